@@ -1,0 +1,128 @@
+// Replays the filings in order, to rebuild who was joined to whom and what was filed meanwhile.
+pub module
+
+import ./dockets { DocketId, DocketList }
+import ./notices { Filing, FilingKey, Notice, collate }
+import ./orders { Conflict, leads_after }
+import ./timelines { Entry, History, Memberships }
+
+// A docket's change of group. A docket that's on its own is its own group.
+pub data Move { docket: DocketId, from: DocketId, to: DocketId }
+
+pub data Placement {
+  // The group that the filing belongs to. Any others that it concerns only refer to it.
+  home: DocketId,
+  moves: List<Move>,
+  // Every group that it concerns, including those that a copy was mailed to.
+  groups: List<DocketId>,
+  // The position of the copy that stands for the filing. The others are its duplicates.
+  original: Size,
+  // The numbers of the notices that were mailed under a docket which it doesn't concern.
+  strays: List<Int>,
+}
+
+pub data Accepted { filing: Filing, placement: Placement }
+
+pub type Reason =
+  | unlisted_docket
+  | sequence_taken(group: DocketId, by: FilingKey)
+  | impossible_order(Conflict)
+
+pub data Rejected { filing: Filing, reason: Reason }
+
+pub type Lineage {
+  pub readonly accepted: List<Accepted> = [],
+  pub readonly rejected: List<Rejected> = [],
+  // These four have an item for each listed docket.
+  pub readonly histories: List<History>,
+  pub readonly memberships: List<Memberships>,
+  pub readonly has_led: List<Bool>,
+  leads: List<DocketId>,
+}
+
+pub fn rebuild(dockets: DocketList, notices: [Notice]) -> Lineage {
+  count = dockets.all.size
+  var lineage = Lineage {
+    histories: List.filled(count, History.new()),
+    memberships: List.filled(count, Memberships.new()),
+    has_led: List.filled(count, false),
+    leads: List.filled_by(count, docket => docket),
+  }
+
+  for filing in take collate(notices) { lineage.add(dockets, filing) }
+
+  lineage
+}
+
+fn Lineage.add(edit self, dockets: DocketList, take filing: Filing) {
+  placement = @place(dockets, filing) catch reason {
+    @rejected.push(Rejected { filing, reason })
+    return
+  }
+
+  sequence = filing.key.sequence
+  for Move { docket, to, .. } in placement.moves {
+    @memberships[docket].change_lead(sequence, if to == docket { none } else { to })
+    @leads[docket] = to
+    if to != docket { @has_led[to] = true }
+  }
+
+  for group in placement.groups {
+    @histories[group].add(Entry { sequence, filing: @accepted.size })
+  }
+
+  @accepted.push(Accepted { filing, placement })
+}
+
+// Decides where the next filing goes, or fails if it contradicts the history so far.
+fn Lineage.place(self, dockets: DocketList, filing: Filing) -> Placement fails Reason {
+  mailed_under = filing.copies.map(notice => dockets.id(filing.key.court, notice.docket))
+  mailed_groups = mailed_under.filter_map(docket => docket.map(id => @leads[id]))
+  if mailed_groups.is_empty() { fail Reason.unlisted_docket }
+
+  moves = @moves(dockets, filing) catch conflict { fail Reason.impossible_order(conflict) }
+  home = @home(moves, mailed_groups)
+  var concerned = Set.of([home])
+  for move in moves { concerned.extend([move.from, move.to]) }
+
+  groups = concerned.union(Set.of(mailed_groups)).keys().sorted()
+  for group in groups {
+    if @histories[group].entries.last() is some(last) and last.sequence == filing.key.sequence {
+      fail Reason.sequence_taken(group, @accepted[last.filing].filing.key)
+    }
+  }
+
+  var strays = List<Int>(), original: Size? = mailed_under.find(home)
+  for at, docket in mailed_under {
+    if docket is some(id) and concerned.has(@leads[id]) {
+      if original is none { original = at }
+    } else {
+      strays.push(filing.copies[at].number)
+    }
+  }
+
+  // If every copy went astray, the first stands for the filing.
+  Placement { home, moves, groups, original: original else 0, strays }
+}
+
+fn Lineage.moves(self, dockets: DocketList, filing: Filing) -> List<Move> {
+  events = filing.events()
+  var moves = List<Move>()
+  if events.is_empty() { return moves }
+
+  for docket, to in leads_after(@leads, events, dockets, filing.key.court) {
+    if to != @leads[docket] { moves.push(Move { docket, from: @leads[docket], to }) }
+  }
+
+  moves
+}
+
+// An order belongs to the group that it adds to, or else the one that it takes from. Any other
+// filing belongs where it was mailed, and to a consolidated group sooner than to a lone docket.
+fn Lineage.home(self, moves: [Move], mailed_groups: [DocketId]) -> DocketId {
+  joined = moves.filter(move => move.to != move.docket).map(move => move.to)
+  joined.min()
+    else moves.map(move => move.from).min()
+    else mailed_groups.min_by(group => (not @has_led[group], group))
+    else panic("a filing is mailed under a listed docket before it's placed")
+}
