@@ -1,3 +1,4 @@
+import random
 import ./notices { Event }
 import ./timelines { Stay }
 
@@ -81,4 +82,120 @@ test "an order that's rejected changes nothing" {
 
 test "a filing needs a copy under a listed docket" {
   expect rebuilt([notice("9", 10)]).rejected[0].reason == :unlisted_docket
+}
+
+// Generated mailboxes use few dockets and numbers, so that notices often collide. Docket 4 isn't
+// listed.
+type Small = Int where 0 <= it <= 4
+type Sequence = Int where 0 <= it <= 9
+type Act = plain | join(Small, Small) | leave(Small) | move(Small, Small)
+data Mail { docket: Small, sequence: Sequence, is_second_document: Bool, act: Act }
+
+fn Mail.notice(self) -> Notice {
+  events: List<Event> = match @act {
+    :plain => []
+    :join(member, lead) => [:consolidation("{member}", "{lead}")]
+    :leave(member) => [:severance("{member}", none)]
+    :move(member, lead) => [:new_lead("{member}", none, "{lead}")]
+  }
+
+  notice("{@docket}", @sequence, events, if @is_second_document { 2 } else { 1 })
+}
+
+// The leads that the clerk would see for a docket at a sequence number.
+fn Lineage.leads_at(self, docket: DocketId, sequence: Int) -> List<DocketId> {
+  @memberships[docket].stays
+    .filter(stay => stay.joined <= sequence < (stay.left else 100))
+    .map(stay => stay.lead)
+}
+
+test "the spec's rules hold for any mailbox" (mailbox: List<Mail>) {
+  lineage = rebuilt(mailbox.map(mail => mail.notice()))
+  filings = lineage.accepted.map(it => it.filing) + lineage.rejected.map(it => it.filing)
+
+  expect filings.flat_map(filing => filing.copies.map(it => it.number)).sorted()
+    == List.filled_by(mailbox.size, at => at + 1)
+
+  places = List.filled_by(mailbox.size, at => {
+    filings.find_where(filing => filing.copies.any(it => it.number == at + 1))
+  })
+
+  for i, a in mailbox {
+    for j, b in mailbox {
+      expect (places[i] == places[j])
+        == (a.sequence == b.sequence and a.is_second_document == b.is_second_document)
+    }
+  }
+
+  for at, accepted in lineage.accepted {
+    entry = Entry { sequence: accepted.filing.key.sequence, filing: at }
+    expect lineage.histories[accepted.placement.home].entries.has(entry)
+  }
+
+  for docket in 0..4 {
+    sequences = lineage.sequences(docket)
+    for at in 1..sequences.size { expect sequences[at - 1] < sequences[at] }
+    for sequence in 0..10 {
+      leads = lineage.leads_at(docket, sequence)
+      expect leads.size <= 1 and not leads.has(docket)
+      for lead in leads { expect lineage.leads_at(lead, sequence).is_empty() }
+    }
+  }
+}
+
+test "the order of the mail doesn't change the history" (mailbox: List<Mail>, seed: u32) {
+  notices = mailbox.map(mail => mail.notice())
+  var shuffled = copy notices, rng = random.new(seed)
+  rng.shuffle(edit shuffled)
+  (a, b) = (rebuilt(notices), rebuilt(shuffled))
+
+  expect a.accepted.map(it => (it.filing.key, it.placement.home))
+    == b.accepted.map(it => (it.filing.key, it.placement.home))
+  for docket in 0..4 {
+    expect a.memberships[docket].stays == b.memberships[docket].stays
+    expect a.histories[docket].entries == b.histories[docket].entries
+  }
+}
+
+// A plain model of one filing, in which `lead_of` has only the members. Returns false if the
+// filing is a contradiction.
+fn model_step(edit lead_of: Map<Int, Int>, mail: Mail) -> Bool {
+  if mail.docket == 4 { return false }
+  (member, lead) = match mail.act {
+    :plain => return true
+    :leave(leaver) => return lead_of.swap_remove(leaver) is not none
+    :join(joiner, target) | :move(joiner, target) => (joiner, target)
+  }
+
+  if member == 4 or lead == 4 { return false }
+  if mail.act is :join(_, _) {
+    if lead_of.has(lead) or (lead_of.get(member) else lead) != lead { return false }
+  } else if (lead_of.get(lead) else member) != member and lead != member {
+    return false
+  }
+
+  for docket in 0..4 {
+    if docket == member or lead_of.get(docket) == member { lead_of[docket] = lead }
+  }
+
+  _ = lead_of.swap_remove(lead)
+  true
+}
+
+test "memberships match a plain model" (mailbox: List<Mail>) {
+  lineage = rebuilt(List.filled_by(mailbox.size, at => {
+    var next = mailbox[at].notice()
+    next.key.sequence = at - mailbox.size
+    next
+  }))
+
+  var lead_of = Map<Int, Int>()
+  for at, mail in mailbox {
+    sequence = at - mailbox.size
+    expect model_step(edit lead_of, mail)
+      == lineage.accepted.any(it => it.filing.key.sequence == sequence)
+    for docket in 0..4 {
+      expect lineage.leads_at(docket, sequence).first() == lead_of.get(docket)
+    }
+  }
 }
