@@ -1,0 +1,129 @@
+// The fields that identify a notice. Several parts of a message may give one, and have to agree.
+import unicode
+import history/dockets { normal_court, normal_number }
+import history/notices { DocumentNumber }
+
+pub table Field | title: Str               | header: Str {
+  court         | "court"                  | "x-court"
+  docket        | "docket number"          | "x-case-number"
+  sequence      | "filing sequence number" | "x-filing-sequence"
+  document      | "document number"        | "x-document-number"
+}
+
+// Why a message can't be used as a notice, in words for the clerk.
+pub data Flaw { message: Text }
+
+pub data Fields {
+  court: Text? = none,
+  docket: Text? = none,
+  sequence: Int? = none,
+  document: DocumentNumber? = none,
+}
+
+pub type Label = field(Field) | docket_text
+
+// Reads a label in a notice's text, or a column's name in a docket sheet.
+pub fn parse_label(name: Str) -> Label? {
+  var words = name.lower_ascii().replace("_", " ").replace(".", " ").words().list().join(" ")
+  for suffix in [" number", " no", " #"] { words = copy words.trim_suffix(suffix) }
+
+  match words[..] {
+    "court" => :field(:court)
+    "case" | "docket" => :field(:docket)
+    "filing sequence" | "sequence" | "seq" => :field(:sequence)
+    "document" | "doc" => :field(:document)
+    "docket text" | "text" | "description" => :docket_text
+    else => none
+  }
+}
+
+pub fn Fields.set(edit self, field: Field, value: Str) {
+  match field {
+    :court => agree(edit @court, normal_court(value), field, value)
+    :docket => agree(edit @docket, parse_docket(value), field, value)
+    :sequence => agree(edit @sequence, parse_number(value), field, value)
+    :document => agree(edit @document, parse_document(value), field, value)
+  }
+}
+
+fn agree<T: Equal + Copy>(edit known: T?, take parsed: T?, field: Field, value: Str) {
+  if parsed is none {
+    fail Flaw { message: "its {field.title} can't be read: {value}" }
+  }
+
+  if known is not none and known != parsed {
+    fail Flaw { message: "it gives more than one {field.title}, of which one is {value}" }
+  }
+
+  known = parsed
+}
+
+fn Fields.has(self, field: Field) -> Bool {
+  match field {
+    :court => @court is not none
+    :docket => @docket is not none
+    :sequence => @sequence is not none
+    :document => @document is not none
+  }
+}
+
+// The case's name may follow its number.
+pub fn parse_docket(value: Str) -> Text? {
+  normal_number((try value.words().first()).trim_chars(punctuation))
+}
+
+const punctuation = ascii_set(".,;:")
+
+pub fn parse_number(value: Str) -> Int? { value.trim_prefix("#").trim().parse_digits(10) }
+
+pub fn parse_document(value: Str) -> DocumentNumber? {
+  lower = value.lower_ascii()
+  if lower == "none" or lower == "no document attached" { return [] }
+
+  var document = List<Int>()
+  for piece in lower.trim_suffix("(no document attached)").split('-') {
+    document.push(try parse_number(piece))
+  }
+
+  document
+}
+
+// Reads lines such as "Case Number: 1:24-cv-00101", and returns the docket text, on one line.
+pub fn Fields.read_lines(edit self, text: Str) -> Text {
+  var stated = Fields {}, docket_text = List<Str>(), is_in_docket_text = false
+  for raw_line in text.lines() {
+    line = unicode.trim(raw_line)
+    if is_footer(line) and is_in_docket_text { break }
+
+    (name, rest) = line.cut(':')
+    value = unicode.trim(rest else "")
+    match if rest is none { none } else { parse_label(name) } {
+      // A line of the docket text may happen to begin as a field that's already been given does.
+      some(:field(field)) if not (is_in_docket_text and stated.has(field)) => {
+        is_in_docket_text = false
+        if not value.is_empty() {
+          stated.set(field, value)
+          @set(field, value)
+        }
+      }
+      some(:docket_text) => {
+        is_in_docket_text = true
+        docket_text.push(value)
+      }
+      else => if is_in_docket_text { docket_text.push(line) }
+    }
+  }
+
+  one_line(docket_text.join(" "))
+}
+
+// What follows the docket text may name other cases, and mustn't be read as part of an order.
+fn is_footer(line: Str) -> Bool {
+  lower = line.lower_ascii()
+  line == "--"
+    or lower.contains("notice has been electronically mailed to")
+    or lower.contains("notice has been delivered by other means")
+    or lower.starts_with("the following document(s)")
+}
+
+pub fn one_line(text: Str) -> Text { text.replace("\u{a0}", " ").words().list().join(" ") }
