@@ -1,0 +1,42 @@
+const separator = "From ecf@example.org Mon Mar  4 10:00:00 2024\n"
+
+fn mail(sequence: Int) -> Text {
+  "{separator}X-Court: c\n\nCase: 1\nSequence: {sequence}\nDocument: 1\n\n"
+}
+
+fn read_in_chunks(file: [u8], chunk_size: Int = 100) -> Mailbox {
+  require chunk_size > 0
+
+  var at = 0
+  Mailbox.read(() => {
+    if at >= file.size { return none }
+    chunk = file[at..].first_items(chunk_size)
+    at += chunk.size
+    copy chunk
+  })
+}
+
+test "every message is numbered and kept, however the file is cut into chunks" {
+  file = "{mail(7)}{separator}Subject: Lunch?\nMessage-ID: <l@x>\n\nNoon.\n\n{mail(5)}"
+  mailbox = read_in_chunks(file, each(1, 7, 1000))
+  expect mailbox.count == 3
+  expect mailbox.notices.map(it => (it.number, it.key.sequence)) == [(1, 7), (3, 5)]
+  expect mailbox.unreadable == [
+    Unreadable {
+      number: 2,
+      message_id: "l@x",
+      subject: "Lunch?",
+      problem: "it gives no docket number",
+    },
+  ]
+}
+
+test "a Content-Length can't hide the next notice" {
+  file = "{separator}Content-Length: {mail(5).size + 3}\n\nx\n\n{mail(5)}\n{mail(6)}"
+  expect read_in_chunks(file).notices.size == 2
+}
+
+test "an empty file is an empty mailbox, but other text isn't one" {
+  expect read_in_chunks("").count == 0
+  expect read_in_chunks("Dear clerk,\n") fails mbox.FormatError {}
+}

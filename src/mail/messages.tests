@@ -1,0 +1,51 @@
+fn read(mail: Str) -> Notice { read_notice(1, mail) }
+
+const labelled = "Court: nysd\nCase Number: 1:24-cv-1\nSequence: 40\nDocument: 12\n"
+
+test "a notice is read from its headers and its decoded text" {
+  mail = """
+    From: ECF <ecf_bounces@ecf.NYSD.uscourts.gov>
+    Subject: =?utf-8?Q?Activity_in_Case_1:24-cv-00001-ABC?= Alder v. Acme
+    Message-ID: <m1@example.org>
+    Date: Mon, 4 Mar 2024 23:30:00 -0500
+    X-Filing-Sequence: 40
+    Content-Type: text/plain; charset=iso-8859-1
+    Content-Transfer-Encoding: quoted-printable
+
+    Document Number: 1=
+    2
+    Docket Text: ANSWER by Caf=E9 Ltd.
+    """
+  expect read(mail.replace("\n", each("\n", "\r\n"))) == Notice {
+    number: 1,
+    key: FilingKey { court: "nysd", sequence: 40, document: [12] },
+    docket: "1:24-cv-00001",
+    text: "ANSWER by Café Ltd.",
+    message_id: "m1@example.org",
+    mailed_on: time.Date.of(2024, 3, 4),
+  }
+}
+
+test "the sender and the subject count only if nothing else gives the court and the docket" {
+  notice = read("From: a@cand.uscourts.gov\nSubject: Activity in Case 3:20-cv-9\n\n{labelled}")
+  expect notice.key.court == "nysd" and notice.docket == "1:24-cv-00001"
+}
+
+test "the headers and the text have to agree" {
+  expect read("X-Case-Number: 1:2024-CV-00001\n\n{labelled}").docket == "1:24-cv-00001"
+  expect read("X-Filing-Sequence: 41\n\n{labelled}") fails Flaw {
+    message: "it gives more than one filing sequence number, of which one is 40",
+  }
+}
+
+test "each of the four fields is needed" {
+  label = each("Court", "Case Number", "Sequence", "Document")
+  expect read("Subject: x\n\n{labelled.replace(label, "Other")}") fails Flaw { .. }
+}
+
+test "mail that's cut short or can't be decoded is a flaw" {
+  cut_short = "Content-Type: multipart/mixed; boundary=b\n\n--b\n\n{labelled}"
+  expect read("{cut_short}--b--\n").key.sequence == 40
+  expect read(cut_short) fails Flaw { .. }
+  expect read("Content-Transfer-Encoding: rot13\n\n{labelled}") fails Flaw { .. }
+}
