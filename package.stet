@@ -3,6 +3,7 @@ stet 55 sha384:26ddffcae810c9e652173bd82c143449b901fbec22662ef3d37be99e9c436ea6b
 // The layers use no ports. Only src/main.stet reads files and prints.
 folder src/history restricted
 folder src/mail restricted
+folder src/report restricted
 
 // All that this program may access.
 limits src/main.stet

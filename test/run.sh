@@ -19,9 +19,10 @@ expect_text() {
 }
 
 echo "nysd | 1:24-cv-1" > dockets
-expect_exit 0 "$PROGRAM" dockets
+: > empty
+expect_exit 0 "$PROGRAM" empty dockets
 
-expect_exit 2 "$PROGRAM" missing
+expect_exit 2 "$PROGRAM" missing dockets
 expect_text err 'no such file or folder'
 
 expect_exit 0 "$PROGRAM" --help
