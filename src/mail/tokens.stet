@@ -1,0 +1,208 @@
+// Splits docket text into sentences, and picks out the words that matter to an order.
+import history/dockets { DocketList, federal_number, normal_number }
+
+// What's needed to tell which words name dockets.
+pub data Context { dockets: read DocketList, court: Str, mailed_under: Str }
+
+pub table Action | infinitive: Str | participle: Str  | gerund: Str       | noun: Str {
+  consolidate    | "consolidate"   | "consolidated"   | "consolidating"   | "consolidation"
+  sever          | "sever"         | "severed"        | "severing"        | "severance"
+  deconsolidate  | "deconsolidate" | "deconsolidated" | "deconsolidating" | "deconsolidation"
+  reassign       | "reassign"      | "reassigned"     | "reassigning"     | "reassignment"
+}
+
+pub type Preposition = into | alongside | from | within
+
+pub type Token =
+  | docket(Text)
+  | passive(Action)  // "is severed"
+  | active(Action)   // "severing"
+  | mention          // an action that's spoken of but not taken, as in "motion to sever"
+  | preposition(Preposition)
+  | lead  // "lead case"
+  | judge(Text)
+  | auxiliary  // "is"
+  | conjunction
+  | pause  // a comma, a colon or a bracket
+  | denial
+  | doubt  // a word that may undo or limit the rest of the sentence
+  | other
+
+// The words of a sentence, with "," for each pause.
+pub type Sentence = List<Text>
+
+pub fn is_one_of(word: Str, choices: Str) -> Bool { choices.words().has(word) }
+
+pub fn sentences(text: Str) -> List<Sentence> {
+  var spaced: Text = text.replace(";", " . ")
+  for mark in [",", "(", ")", ": "] { spaced = spaced.replace(mark, " , ") }
+
+  var all = List<Sentence>(), sentence = List<Text>()
+  for raw in spaced.words() {
+    word = raw.trim_chars(decoration)
+    stem = word.trim_suffix(".")
+    if stem.size < word.size and not is_abbreviation(stem.lower_ascii()) {
+      if not stem.is_empty() { sentence.push(stem) }
+      all.push(replace(edit sentence, []))
+    } else if not word.is_empty() {
+      sentence.push(word)
+    }
+  }
+
+  all.push(sentence)
+  all.filter(words => not words.is_empty())
+}
+
+const decoration = ascii_set("\"'[]*#:")
+
+fn is_abbreviation(stem: Str) -> Bool {
+  stem.size == 1 and stem[0].is_letter()
+    or stem.has('.') and not stem.bytes.any(byte => byte.is_digit())
+    or is_one_of(stem, "no nos vs hon inc corp co ltd al jr sr st civ fed doc dkt")
+}
+
+pub fn plain_word(word: Str) -> Text { word.lower_ascii().trim_suffix(".") }
+
+// Returns the docket that a word names. It needn't be listed, so that a mistake can be reported.
+fn Context.docket(self, word: Str) -> Text? {
+  bare = word.trim_prefix("no.")
+  number = try normal_number(bare)
+  if @dockets.id(@court, number) is not none { return number }
+  if federal_number(bare) is not none {
+    is_date = bare.split('-').any(it => is_one_of(it, months))
+    return if is_date { none } else { @dockets.complete(@court, number) }
+  }
+
+  is_alike = shape(number) == shape(@mailed_under) and number.parse_digits(10) is none
+  if is_alike { number } else { none }
+}
+
+const months = "jan feb mar apr may jun jul aug sep oct nov dec"
+
+fn shape(number: Str) -> List<u8> {
+  number.bytes.map(byte => if byte.is_digit() { u8('0') } else { byte })
+}
+
+// A sentence in lower case, without the words that only add emphasis.
+type Words { plain: List<Text>, written: List<Text>, dockets: List<Text?>, granted_at: Int? }
+
+pub fn tokenize(sentence: Sentence, context: Context) -> List<Token> {
+  written = sentence.filter(word => not is_one_of(plain_word(word), "hereby now further also"))
+  plain = written.map(word => plain_word(word))
+  words = Words {
+    plain,
+    written,
+    dockets: plain.map(word => context.docket(word)),
+    granted_at: granted_request(plain),
+  }
+
+  var tokens = List<Token>()
+  for at in 0..plain.size {
+    if words.is_this_case(at) {
+      tokens.push(:docket(context.mailed_under))
+    } else if words.token(at) is some(token) {
+      tokens.push(token)
+    }
+  }
+
+  tokens
+}
+
+// Finds "sever" in "granting motion to sever", but not in "granting leave to file a motion to
+// sever".
+fn granted_request(words: [Text]) -> Int? {
+  if not words.any(word => is_one_of(word, "granting granted grants")) { return none }
+  to = try words.find_where(word => is_one_of(word, "to for"))
+  if to > 0 and is_one_of(words[to - 1], "motion motions") { to + 1 } else { none }
+}
+
+// Returns "" before the first word and after the last.
+fn Words.at(self, at: Int) -> Str { @plain.get(at) else "" }
+
+fn Words.is_docket(self, at: Int) -> Bool { 0 <= at < @dockets.size and @dockets[at] is not none }
+
+// Whether this is "case" in "this case" or "Case severed", with no number to say which.
+fn Words.is_this_case(self, at: Int) -> Bool {
+  if not is_one_of(@at(at), "case action matter") { return false }
+  if @at(at - 1) == "this" {
+    var next = at + 1
+    while is_one_of(@at(next), ", no number") { next += 1 }
+    return not @is_docket(next)
+  }
+
+  verb = if @at(at + 1) == "is" { at + 2 } else { at + 1 }
+  (at == 0 or is_one_of(@at(at - 1), ", the")) and Action.all.any(it => it.participle == @at(verb))
+}
+
+// Returns none for a word that may come between two others without changing how they relate.
+fn Words.token(self, at: Int) -> Token? {
+  if @dockets[at] is some(number) { return :docket(number) }
+  word = @plain[at]
+  for action in Action.all {
+    if word == action.participle { return @participle(at, action) }
+    if word == action.infinitive and @granted_at == at { return :active(action) }
+    if word == action.gerund and not @follows_cited_order(at) { return :active(action) }
+    if word == "{action.infinitive}s" { return :active(action) }
+    if word == action.infinitive or word == action.gerund or word == action.noun { return :mention }
+  }
+
+  if @judge(at) is some(name) { return :judge(name) }
+  if word == "lead" and not is_one_of(@at(at + 1), "counsel plaintiff plaintiffs attorney") {
+    return :lead
+  }
+
+  if word == "may" and @at(at + 1) == "be" or word == "part" and @at(at - 1) == "in" {
+    return :doubt
+  }
+
+  match word[..] {
+    "into" | "to" | "under" => :preposition(:into)
+    "with" => :preposition(:alongside)
+    "from" => :preposition(:from)
+    "in" | "of" | "on" | "against" => :preposition(:within)
+    "is" | "are" | "shall" | "be" | "has" | "have" | "been" | "remains" | "remain" => :auxiliary
+    "and" | "&" => :conjunction
+    "," => :pause
+    "deny" | "denies" | "denying" | "denied" => :denial
+    "not" | "never" | "neither" | "nor" | "longer" | "except" | "but" | "if" | "unless" => :doubt
+    "whether" | "why" | "should" | "would" | "will" | "was" | "were" | "previously" => :doubt
+    "vacating" | "vacated" | "requests" | "argues" | "proposes" | "recommends" => :doubt
+    "case" | "cases" | "action" | "actions" | "docket" | "dockets" | "civil" | "member" => none
+    "no" | "nos" | "number" | "numbers" | "the" | "this" | "as" | "designated" => none
+    else => :other
+  }
+}
+
+// Tells "is consolidated" and "consolidated into" from "the consolidated complaint".
+fn Words.participle(self, at: Int, action: Action) -> Token {
+  (previous, next) = (@at(at - 1), @at(at + 1))
+  if is_one_of(previous, "is are been") or previous == "be" and @at(at - 2) == "shall" {
+    return :passive(action)
+  }
+
+  if is_one_of(previous, "be not longer was were") { return :mention }
+  has_subject = at == 0 or @is_docket(at - 1) or is_one_of(previous, "case cases action and ,")
+  is_verb = next.is_empty() or is_one_of(next, "into with under to from for as and ,")
+  if has_subject and is_verb { :passive(action) } else { :other }
+}
+
+// Whether this comes after words such as "the order" or "[12] Order", which cite an earlier one.
+fn Words.follows_cited_order(self, at: Int) -> Bool {
+  article = @at(at - 2)
+  @at(at - 1) == "order"
+    and (is_one_of(article, "the an its prior court's re") or article.parse_digits(10) is not none)
+}
+
+// Reads the title and the name in "to Magistrate Judge Ann B. Lee".
+fn Words.judge(self, at: Int) -> Text? {
+  if @at(at - 1) != "to" and not (@at(at - 1) == "the" and @at(at - 2) == "to") { return none }
+  var end = at
+  while end < @plain.size
+      and not @written[end].starts_with(@plain[end])
+      and not is_one_of(@plain[end], "the to for and as in from by pursuant effective signed") {
+    end += 1
+  }
+
+  is_judge = @plain[at..end].any(word => is_one_of(word, "judge hon honorable justice"))
+  if is_judge { @written[at..end].join(" ") } else { none }
+}
