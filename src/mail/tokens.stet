@@ -24,6 +24,7 @@ pub type Token =
   | auxiliary  // "is"
   | conjunction
   | pause  // a comma, a colon or a bracket
+  | granted
   | denial
   | doubt  // a word that may undo or limit the rest of the sentence
   | other
@@ -108,12 +109,16 @@ pub fn tokenize(sentence: Sentence, context: Context) -> List<Token> {
   tokens
 }
 
-// Finds "sever" in "granting motion to sever", but not in "granting leave to file a motion to
-// sever".
+// Finds "sever" in "granting motion to sever" and "the motion to sever is granted", but not in
+// "granting leave to file a motion to sever".
 fn granted_request(words: [Text]) -> Int? {
-  if not words.any(word => is_one_of(word, "granting granted grants")) { return none }
   to = try words.find_where(word => is_one_of(word, "to for"))
-  if to > 0 and is_one_of(words[to - 1], "motion motions") { to + 1 } else { none }
+  (before, after) = (words[..to], words[to..])
+  if not is_one_of(try before.last(), "motion motions") { return none }
+  if before.any(word => is_one_of(word, "granting grants")) { return to + 1 }
+
+  verb = try after.find_where(word => is_one_of(word, "is are"))
+  if after.get(verb + 1) is some("granted") { to + 1 } else { none }
 }
 
 // Returns "" before the first word and after the last.
@@ -163,6 +168,7 @@ fn Words.token(self, at: Int) -> Token? {
     "is" | "are" | "shall" | "be" | "has" | "have" | "been" | "remains" | "remain" => :auxiliary
     "and" | "&" => :conjunction
     "," => :pause
+    "granted" => :granted
     "deny" | "denies" | "denying" | "denied" => :denial
     "not" | "never" | "neither" | "nor" | "longer" | "except" | "but" | "if" | "unless" => :doubt
     "whether" | "why" | "should" | "would" | "will" | "was" | "were" | "previously" => :doubt

@@ -1,0 +1,152 @@
+// Works out which dockets one sentence of an order acts on. It gives up rather than guess.
+import history/notices { Event }
+import ./tokens { Action, Preposition, Token }
+
+pub data Unclear {}
+
+// Returns the dockets that a sentence calls the lead, as in "lead case X" or "X is the lead".
+pub fn named_leads(tokens: [Token]) -> List<Text> {
+  var leads = List<Text>()
+  words = tokens.filter(token => token is not :pause | :auxiliary)
+  var position = 0  // in `words`
+  for at, token in tokens {
+    if token is :pause | :auxiliary { continue }
+    if token is :lead {
+      if tokens.get(at + 1) is some(:docket(number)) {
+        leads.push(number)
+      } else if words.get(position - 1) is some(:docket(number)) {
+        leads.push(number)
+      } else if words.get(position + 1) is some(:docket(number)) {
+        leads.push(number)
+      }
+    }
+
+    position += 1
+  }
+
+  leads
+}
+
+// One verb, and the dockets around it by the part that they play.
+data Phrase {
+  action: Action? = none,
+  is_active: Bool = false,
+  subjects: Set<Text> = Set(),
+  into: Set<Text> = Set(),
+  alongside: Set<Text> = Set(),
+  from: Set<Text> = Set(),
+  judge: Text? = none,
+  // The preposition that the next docket falls under.
+  preposition: Preposition? = none,
+}
+
+// `leads` are the dockets that the whole order names as the lead.
+pub fn sentence_events(sentence: [Token], leads: Set<Text>) -> List<Event> fails Unclear {
+  if sentence.any(token => token is :doubt | :denial) { fail Unclear {} }
+
+  tokens = sentence.filter(token => token is not :pause)
+  var events = List<Event>(), phrase = Phrase {}
+  for at, token in tokens {
+    match token {
+      :docket(number) => {
+        if begins_another_statement(tokens[at + 1..]) { fail Unclear {} }
+        phrase.add_docket(number, tokens.get(at - 1), leads)
+      }
+      :passive(action) | :active(action) => {
+        is_active = token is :active(_)
+        if phrase.action is not none and not phrase.is_heading_for(action) {
+          // The subjects carry over, as in "X is severed from Y and consolidated into Z".
+          if tokens[..at].last_where(it => it is not :auxiliary) != :conjunction { fail Unclear {} }
+          events.append(phrase.events(leads))
+          has_own = is_active and tokens.get(at + 1) is some(:docket(_))
+          phrase = Phrase { subjects: if has_own { Set() } else { phrase.subjects } }
+        } else if is_active and not phrase.subjects.is_empty() {
+          fail Unclear {}
+        }
+
+        phrase.action = action
+        phrase.is_active = is_active
+        phrase.preposition = none
+      }
+      :preposition(preposition) => if phrase.action is not none and preposition != :within {
+        phrase.preposition = preposition
+      }
+      :judge(name) => if phrase.action == :reassign { phrase.judge = name }
+      :mention | :lead | :auxiliary | :conjunction | :pause | :granted | :denial | :doubt
+        | :other => {}
+    }
+  }
+
+  events + phrase.events(leads)
+}
+
+// Whether the docket before `rest` has a verb of its own, as in "and X is dismissed".
+fn begins_another_statement(rest: [Token]) -> Bool {
+  rest.first() == :auxiliary
+    and rest.first_where(token => token is not :auxiliary)
+      is not some(:passive(_) | :lead | :granted)
+}
+
+// Whether the phrase so far only announces the action, as in "ORDER SEVERING CASE: X is severed".
+fn Phrase.is_heading_for(self, action: Action) -> Bool {
+  @action == action and @into.is_empty() and @alongside.is_empty() and @from.is_empty()
+}
+
+fn Phrase.add_docket(edit self, number: Str, previous: Token?, leads: Set<Text>) {
+  if previous is some(:preposition(preposition)) and (preposition == :within or @action is none) {
+    // "The claims in X" aren't X itself. But "all filings are made in Y" may follow an order.
+    if @into.has(number) or @alongside.has(number) { return }
+    fail Unclear {}
+  }
+
+  match @preposition {
+    some(:into) => @into.add(number)
+    some(:alongside) => @alongside.add(number)
+    some(:from) => @from.add(number)
+    some(:within) | none => {
+      if @action is not none and not @is_active and not leads.has(number) { fail Unclear {} }
+      @subjects.add(number)
+    }
+  }
+}
+
+fn at_most_one(numbers: Set<Text>) -> Text? {
+  if numbers.size > 1 { fail Unclear {} }
+  copy numbers.keys().first()
+}
+
+// The same text is mailed under the lead, where "this case" can't be its own member. So a docket
+// is never joined to itself, or taken from itself.
+fn Phrase.events(self, leads: Set<Text>) -> List<Event> {
+  from = at_most_one(@from)
+  members = @subjects.filter(number => number != from)
+  has_target = not @into.is_empty() or not @alongside.is_empty()
+  if @judge is some(name) {
+    if has_target { fail Unclear {} }
+    return [:new_judge(name)]
+  }
+
+  if @subjects.is_empty() { fail Unclear {} }
+  match @action else fail Unclear {} {
+    :sever | :deconsolidate => {
+      if has_target { fail Unclear {} }
+      members.map(member => Event.severance(member, from))
+    }
+    :reassign => {
+      lead = at_most_one(@into) else fail Unclear {}
+      members.filter(member => member != lead).map(member => Event.new_lead(member, from, lead))
+    }
+    :consolidate => {
+      if from is not none { fail Unclear {} }
+      lead = at_most_one(@into)
+        else at_most_one(leads)
+        else at_most_one(@alongside)
+        else fail Unclear {}
+      named = @subjects.union(@alongside)
+
+      // A lead from another sentence may be another group's.
+      if @into.is_empty() and has_target and not named.has(lead) { fail Unclear {} }
+      named.filter(member => member != lead).map(member => Event.consolidation(member, lead))
+    }
+  }
+}

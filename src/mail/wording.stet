@@ -1,0 +1,94 @@
+// Recognises consolidation, severance and reassignment in a notice's docket text.
+import history/notices { Event }
+import ./sentences { named_leads, sentence_events }
+import ./tokens { Context, Token, is_one_of, plain_word, tokenize }
+
+pub data Reading {
+  events: List<Event> = [],
+  // The text may order something that isn't among the events, so the clerk should read it.
+  is_unclear: Bool = false,
+}
+
+pub fn read_events(text: Str, context: Context) -> Reading {
+  lower = text.lower_ascii()
+  if not ["consolidat", "sever", "reassign"].any(stem => lower.contains(stem)) { return Reading {} }
+
+  written = tokens.sentences(text)
+  all = written.map(sentence => tokenize(sentence, context))
+  is_relevant = all.any(sentence => has_verb(sentence) or is_undecided(sentence))
+  match author(written[0], all[0]) {
+    :party => Reading {
+      is_unclear: is_relevant and ["granted", "so ordered"].any(it => lower.contains(it)),
+    }
+    :unknown => Reading { is_unclear: is_relevant }
+    :court => read_order(all, is_relevant)
+  }
+}
+
+fn has_verb(sentence: [Token]) -> Bool { sentence.any(token => token is :passive(_) | :active(_)) }
+
+fn is_undecided(sentence: [Token]) -> Bool { sentence.has(:mention) and not sentence.has(:denial) }
+
+fn read_order(all: [List<Token>], is_relevant: Bool) -> Reading {
+  // A lead that a docket is taken from isn't the lead of a consolidation in the same order.
+  leads = Set.of(all.flat_map(sentence => named_leads(sentence)))
+    .difference(Set.of(all.flat_map(sentence => former_leads(sentence))))
+
+  var reading = Reading {}, has_understood = false
+  for sentence in all {
+    if not has_verb(sentence) { continue }
+    events = sentence_events(sentence, leads) catch _ {
+      // A heading such as "ORDER CONSOLIDATING CASES" names no docket, and leaves nothing out.
+      if sentence.any(token => token is :docket(_)) { reading.is_unclear = true }
+      continue
+    }
+
+    reading.events.append(events)
+    has_understood = true
+  }
+
+  if is_relevant and not has_understood { reading.is_unclear = true }
+  reading
+}
+
+fn former_leads(sentence: [Token]) -> List<Text> {
+  words = sentence.filter(token => token is not :lead | :pause)
+  var leads = List<Text>()
+  for at in 1..words.size {
+    if words[at - 1] == :preposition(:from) and words[at] is :docket(number) { leads.push(number) }
+  }
+
+  leads
+}
+
+type Author = court | party | unknown
+
+// Docket text begins with the kind of document, in this many words at most.
+const heading_size = 4
+
+// Only the court's own entries change the groups, whatever a party's paper says.
+fn author(first_sentence: [Text], first_tokens: [Token]) -> Author {
+  words = first_sentence.map(word => plain_word(word))
+  heading = words.first_items(heading_size)
+  for at, word in heading {
+    if is_one_of(word, "order ordered minute") { return :court }
+    if is_one_of(word, "memorandum stipulation") {
+      is_signed = words[at + 1..].first_items(2).any(it => is_one_of(it, "order opinion"))
+      return if is_signed { :court } else { :party }
+    }
+
+    if is_one_of(word, party_papers) { return :party }
+  }
+
+  // A clerk's entry may have no heading, or one such as "NOTICE OF CASE REASSIGNMENT".
+  opening = if words.starts_with(["notice", "of"]) { first_tokens[2..] } else { first_tokens[..] }
+  match opening.first_where(token => token != :lead) {
+    some(:docket(_) | :passive(_) | :mention) => :court
+    else => :unknown
+  }
+}
+
+const party_papers = """
+  affidavit answer appeal application brief complaint declaration letter motion objection opposition
+  petition proposed recommendation reply report request response
+  """

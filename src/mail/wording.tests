@@ -1,0 +1,123 @@
+import history/dockets { DocketList }
+
+// The dockets are A1, B2, L3 and M4, and the notice is mailed under A1.
+fn read(text: Str, mailed_under: Str = "a1") -> Reading {
+  dockets = DocketList.parse("c|A1\nc|B2\nc|L3\nc|M4")
+  read_events(text, Context { dockets, court: "c", mailed_under })
+}
+
+test "a consolidation is recognised" {
+  text = each(
+    "ORDER: Case A1 is consolidated into L3. Signed by Judge Lee on 3/4/2024.",
+    "A1 is hereby CONSOLIDATED with lead case No. L3 for all purposes.",
+    "Case consolidated with L3",
+    "This case shall be consolidated under L3, and all filings shall be made in L3.",
+    "ORDER consolidating A1 into L3 pursuant to Fed. R. Civ. P. 42(a).",
+    "ORDER granting [12] Motion to Consolidate this action with L3.",
+    "ORDER CONSOLIDATING CASES: A1 is consolidated into L3.",
+    "ORDER CONSOLIDATING CASES. L3 (lead case), A1 are consolidated.",
+    "MEMORANDUM AND ORDER: L3 is consolidated with A1, with L3 as the lead case.",
+    "NOTICE OF CONSOLIDATION: A1 and L3 are consolidated. The lead case is L3.",
+  )
+  expect read(text) == Reading { events: [:consolidation("a1", "l3")] }
+}
+
+test "one order can join several dockets" {
+  text = each(
+    "ORDER: Birch v. Acme Inc., A1, and Cole v. Acme, B2, are consolidated into L3.",
+    "ORDER: A1 is consolidated with B2 under lead case L3.",
+    "ORDER: A1 is consolidated into L3; B2 is consolidated into L3.",
+  )
+  expect read(text) == Reading { events: [:consolidation("a1", "l3"), :consolidation("b2", "l3")] }
+}
+
+test "a severance is recognised" {
+  text = each(
+    "ORDER: A1 is severed from lead case L3.",
+    "ORDER deconsolidating this case from L3",
+    "ORDER: The motion to sever A1 from L3 is GRANTED.",
+  )
+  expect read(text) == Reading { events: [:severance("a1", "l3")] }
+  expect read("Case severed.") == Reading { events: [:severance("a1", none)] }
+}
+
+test "a reassignment is to a judge or to a lead" {
+  expect read("NOTICE OF CASE REASSIGNMENT. Case reassigned to Judge Ann B. Lee. Judge Kim is off.")
+    == Reading { events: [:new_judge("Judge Ann B. Lee")] }
+  expect read("ORDER: A1 is reassigned from lead case L3 to lead case M4.")
+    == Reading { events: [:new_lead("a1", "l3", "m4")] }
+}
+
+test "one sentence can do two things" {
+  expect read("ORDER: A1 is severed from lead case L3 and consolidated with M4.")
+    == Reading { events: [:severance("a1", "l3"), :consolidation("a1", "m4")] }
+  expect read("ORDER severing A1 from L3 and consolidating B2 into M4")
+    == Reading { events: [:severance("a1", "l3"), :consolidation("b2", "m4")] }
+  expect read("ORDER: A1 is consolidated into L3 and is reassigned to Judge Lee.")
+    == Reading { events: [:consolidation("a1", "l3"), :new_judge("Judge Lee")] }
+}
+
+test "the lead's copy of an order about this case does nothing" {
+  text = each("This case is consolidated into L3.", "This case is severed from L3.")
+  expect read(text, "l3") == Reading {}
+}
+
+test "a request, a refusal or a passing word does nothing" {
+  text = each(
+    "MOTION to Consolidate A1 with L3, filed by Acme.",
+    "Joint MOTION for an order consolidating A1 into L3.",
+    "PROPOSED ORDER: A1 is consolidated into L3.",
+    "NOTICE of Proposed Order consolidating A1 into L3.",
+    "MEMORANDUM in support of order consolidating A1 into L3.",
+    "NOTICE OF APPEAL from [9] Order severing A1 from L3.",
+    "ORDER denying [12] Motion to Consolidate A1 with L3.",
+    "ORDER granting motion to stay and denying motion to sever A1.",
+    "ORDER setting a schedule for the consolidated cases A1 and L3.",
+    "ORDER on several motions in A1.",
+  )
+  expect read(text) == Reading {}
+}
+
+test "wording that could mean something else is left to the clerk" {
+  text = each(
+    "ORDER: A1 is not consolidated into L3.",
+    "ORDER TO SHOW CAUSE why A1 should not be consolidated into L3.",
+    "ORDER: If nobody objects, A1 shall be consolidated into L3.",
+    "ORDER vacating order consolidating A1 into L3.",
+    "ORDER re [9] Order consolidating A1 into L3.",
+    "ORDER: A1 was consolidated into L3 last year.",
+    "ORDER granting in part motion to consolidate A1 and B2 with L3.",
+    "ORDER granting leave to file a motion to consolidate A1 with L3.",
+    "ORDER: The claims against Acme in A1 are severed.",
+    "ORDER: A1 and B2 are consolidated.",
+    "ORDER: A1 is consolidated with B2 and L3.",
+    "ORDER: A1 is consolidated with lead case L3 and B2 is dismissed.",
+    "ORDER: B2 is dismissed and A1 is consolidated into L3.",
+    "ORDER dismissing B2 and consolidating A1 into L3.",
+    "ORDER: Motion to consolidate A1 with L3 taken under advisement, extension granted.",
+    "ORDER: A1 is consolidated with B2. Lead case L3 is stayed.",
+    "ORDER OF CONSOLIDATION.",
+    "STATUS UPDATE stating that A1 is consolidated into L3.",
+    "LETTER asking to consolidate A1 with L3. SO ORDERED.",
+  )
+  expect read(text) == Reading { is_unclear: true }
+}
+
+test "a clear sentence counts beside an unclear one" {
+  expect read("ORDER: A1 is consolidated into L3. Count 2 of B2 is severed.")
+    == Reading { events: [:consolidation("a1", "l3")], is_unclear: true }
+}
+
+const vocabulary: List<Text> = """
+  A1 B2 L3 this case is are and , . lead into with from to consolidated consolidating severed
+  reassigned Judge order ordered motion consolidate granted notice of
+  """.words()
+  .map(word => copy word)
+
+test "no motion or proposed order has an event, whatever it says" (choices: List<u8>) {
+  text = choices.map(choice => vocabulary[choice % vocabulary.size]).join(" ")
+  _ = read(text)
+  expect read("MOTION {text}").events.is_empty()
+  expect read("Proposed Order {text}").events.is_empty()
+  expect read("ORDER denying {text.replace(".", "")}").events.is_empty()
+}
