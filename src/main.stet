@@ -26,10 +26,10 @@ fn read_dockets(file: cli.File) -> DocketList {
   }
 }
 
-fn read_mailbox(file: cli.FileOrDash) -> Mailbox {
+fn read_mailbox(file: cli.FileOrDash, dockets: DocketList) -> Mailbox {
   {
     var reader = io.reader_or_stdin(file.path())
-    Mailbox.read(() => reader.next())
+    Mailbox.read(dockets, () => reader.next())
   } catch e {
     message: Text = match e {
       io.Error(problem) => problem.unquoted()
@@ -47,7 +47,7 @@ fn refuse(input: BadInput) -> u8 {
 fn main() -> u8 {
   options = cli.read<Options>("lineage") catch e { return cli.report(e) }
   dockets = read_dockets(options.dockets) catch e { return refuse(e) }
-  mailbox = read_mailbox(options.mailbox) catch e { return refuse(e) }
+  mailbox = read_mailbox(options.mailbox, dockets) catch e { return refuse(e) }
 
   history = lineage.rebuild(dockets, mailbox.notices)
   io.write_stdout(reports.render(dockets, mailbox, history)) catch e {

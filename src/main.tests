@@ -106,3 +106,119 @@ test "a report that's lost ends the tool with 3" with scenarios {
     expect process.wait_for_exit(1m) == 3
   })
 }
+
+const example_mailbox: [u8] = embed "../examples/notices.mbox"
+const example_dockets: [u8] = embed "../examples/dockets.txt"
+
+test "the README's example" with scenarios {
+  stdout = """
+    Group led by nysd 1:24-cv-00101 (Alder v. Acme)
+      Member 1:24-cv-00102 (Birch v. Acme)
+        joined at 110, still joined: 4 entries while joined, 110 to 140
+      Member 1:24-cv-00103 (Cole v. Acme)
+        joined at 110, left at 140: 3 entries while joined, 110 to 131
+      Sequence 110, document 5
+        consolidation: 1:24-cv-00102 joins 1:24-cv-00101
+        consolidation: 1:24-cv-00103 joins 1:24-cv-00101
+        filing: notice 1, mailed under 1:24-cv-00101 on 2024-03-05
+          | ORDER: Cases 1:24-cv-102 and 1:24-cv-103 are consolidated into lead case 1:24-cv-101.
+        duplicate of notice 1: notice 2, mailed under 1:24-cv-00102 on 2024-03-05
+      Sequence 125, document 6
+        filing: notice 5, mailed under 1:24-cv-00101 on 2024-03-12
+          | ANSWER to the consolidated complaint.
+        duplicate of notice 5: notice 4, mailed under 1:24-cv-00103 on 2024-03-12
+      Sequence 131, document 7
+        reassignment: to Judge Ann Lee
+        filing: notice 7, mailed under 1:24-cv-00101 on 2024-03-15
+          | Case reassigned to Judge Ann Lee.
+      Sequence 140, document 8
+        severance: 1:24-cv-00103 leaves 1:24-cv-00101
+        filing: notice 6, mailed under 1:24-cv-00103 on 2024-03-20
+          | ORDER: This case is severed from 1:24-cv-101.
+
+    On its own: nysd 1:24-cv-00102 (Birch v. Acme)
+      Sequence 104, document 1
+        filing: notice 3, mailed under 1:24-cv-00102 on 2024-03-02
+          | MOTION to Consolidate this case with 1:24-cv-101.
+      Sequence 110, document 5: see the history of 1:24-cv-00101
+        consolidation: 1:24-cv-00102 joins 1:24-cv-00101
+
+    Contradictions
+      Sequence 152, document 9, in nysd
+        reason: 1:24-cv-00103 wasn't joined to a lead then
+        contradiction: notice 8, mailed under 1:24-cv-00103 on 2024-03-26
+          | ORDER: This case is severed from 1:24-cv-101.
+
+    8 notices: 5 filings, 2 duplicates, 1 contradiction.
+
+    """
+  with_tool(() => {
+    write_file("notices", example_mailbox)
+    write_file("known", example_dockets)
+    expect run_command("notices known") == CommandResult { exit_code: 1, stdout }
+  })
+}
+
+test "a docket that's reassigned to another lead shows in both groups" with scenarios {
+  mails = [
+    mail(3, 10, "Case consolidated into 1:24-cv-1."),
+    mail(3, 20, "Case reassigned to lead case 1:24-cv-2."),
+    mail(2, 30, "ORDER OF SEVERANCE."),
+    mail(1, 30, "ORDER OF SEVERANCE."),
+  ]
+  stdout = """
+    Group led by nysd 1:24-cv-00001 (Alder v. Acme)
+      Member 1:24-cv-00003
+        joined at 10, left at 20: 1 entry while joined, 10
+      Sequence 10, document 1
+        consolidation: 1:24-cv-00003 joins 1:24-cv-00001
+        filing: notice 1, mailed under 1:24-cv-00003
+          | Case consolidated into 1:24-cv-1.
+      Sequence 20, document 1: see the history of 1:24-cv-00002
+        reassignment: 1:24-cv-00003 leaves 1:24-cv-00001 and joins 1:24-cv-00002
+      Sequence 30, document 1: see the history of 1:24-cv-00002
+
+    Group led by nysd 1:24-cv-00002
+      Member 1:24-cv-00003
+        joined at 20, still joined: 2 entries while joined, 20 to 30
+      Sequence 20, document 1
+        reassignment: 1:24-cv-00003 leaves 1:24-cv-00001 and joins 1:24-cv-00002
+        filing: notice 2, mailed under 1:24-cv-00003
+          | Case reassigned to lead case 1:24-cv-2.
+      Sequence 30, document 1
+        filing: notice 3, mailed under 1:24-cv-00002
+          CHECK: it may order a consolidation, severance or reassignment that isn't shown
+          | ORDER OF SEVERANCE.
+        duplicate of notice 3: notice 4, mailed under 1:24-cv-00001
+          CHECK: it may order a consolidation, severance or reassignment that isn't shown
+          CHECK: 1:24-cv-00001 wasn't in this group then
+
+    4 notices: 3 filings, 1 duplicate, 0 contradictions.
+    3 lines are marked CHECK.
+
+    """
+  with_tool(() => { expect run_on(mails) == CommandResult { stdout } })
+}
+
+test "each impossible order is explained" with scenarios {
+  (text, reason) = each(
+    ("Case consolidated into 1:24-cv-9.", "it names 1:24-cv-00009, which isn't on the docket list"),
+    ("Case consolidated into 1:24-cv-3.", "1:24-cv-00002 was already joined to 1:24-cv-00001"),
+    (
+      "Case severed from 1:24-cv-3.",
+      "1:24-cv-00002 was joined to 1:24-cv-00001 then, not 1:24-cv-00003",
+    ),
+    (
+      "1:24-cv-3 is consolidated into this case.",
+      "1:24-cv-00002 can't lead while it's joined to 1:24-cv-00001",
+    ),
+    (
+      "Case reassigned to 1:24-cv-3. Case consolidated into 1:24-cv-1.",
+      "it gives 1:24-cv-00002 two leads",
+    ),
+  )
+  with_tool(() => {
+    outcome = run_on([mail(2, 10, "Case consolidated into 1:24-cv-1."), mail(2, 20, text)])
+    expect outcome.exit_code == 1 and outcome.stdout.contains("reason: {reason}\n")
+  })
+}

@@ -33,10 +33,11 @@ pub data Rejected { filing: Filing, reason: Reason }
 pub type Lineage {
   pub readonly accepted: List<Accepted> = [],
   pub readonly rejected: List<Rejected> = [],
-  // These four have an item for each listed docket.
+  // The rest have an item for each listed docket.
   pub readonly histories: List<History>,
   pub readonly memberships: List<Memberships>,
-  pub readonly has_led: List<Bool>,
+  has_led: List<Bool>,
+  member_counts: List<Int>,
   leads: List<DocketId>,
 }
 
@@ -46,6 +47,7 @@ pub fn rebuild(dockets: DocketList, notices: [Notice]) -> Lineage {
     histories: List.filled(count, History.new()),
     memberships: List.filled(count, Memberships.new()),
     has_led: List.filled(count, false),
+    member_counts: List.filled(count, 0),
     leads: List.filled_by(count, docket => docket),
   }
 
@@ -61,10 +63,14 @@ fn Lineage.add(edit self, dockets: DocketList, take filing: Filing) {
   }
 
   sequence = filing.key.sequence
-  for Move { docket, to, .. } in placement.moves {
+  for Move { docket, from, to } in placement.moves {
     @memberships[docket].change_lead(sequence, if to == docket { none } else { to })
     @leads[docket] = to
-    if to != docket { @has_led[to] = true }
+    if from != docket { @member_counts[from] -= 1 }
+    if to != docket {
+      @member_counts[to] += 1
+      @has_led[to] = true
+    }
   }
 
   for group in placement.groups {
@@ -118,11 +124,11 @@ fn Lineage.moves(self, dockets: DocketList, filing: Filing) -> List<Move> {
 }
 
 // An order belongs to the group that it adds to, or else the one that it takes from. Any other
-// filing belongs where it was mailed, and to a consolidated group sooner than to a lone docket.
+// filing belongs where it was mailed, by preference to a group that has members, or once had.
 fn Lineage.home(self, moves: [Move], mailed_groups: [DocketId]) -> DocketId {
   joined = moves.filter(move => move.to != move.docket).map(move => move.to)
   joined.min()
     else moves.map(move => move.from).min()
-    else mailed_groups.min_by(group => (not @has_led[group], group))
+    else mailed_groups.min_by(group => (@member_counts[group] == 0, not @has_led[group], group))
     else panic("a filing is mailed under a listed docket before it's placed")
 }

@@ -24,6 +24,7 @@ pub data Notice {
   docket: Text,  // the docket that it was mailed under
   text: Text = "",
   events: List<Event> = [],
+  remarks: List<Text> = [],  // what the clerk should check by hand
   message_id: Text? = none,
   mailed_on: time.Date? = none,
 }

@@ -4,6 +4,7 @@ pub module
 import system
 import extra/mbox
 import extra/mime
+import history/dockets { DocketList }
 import history/notices { Notice }
 import ./messages
 
@@ -21,23 +22,23 @@ pub type Mailbox {
       == if 1 <= number <= @count { 1 } else { 0 }
   }
 
-pub fn Mailbox.read<E>(next_chunk: fn() -> List<u8>? fails E) -> Mailbox
+pub fn Mailbox.read<E>(dockets: DocketList, next_chunk: fn() -> List<u8>? fails E) -> Mailbox
     fails E | mbox.FormatError | mbox.TooLargeError {
   var mailbox = Mailbox {}, reader = mbox.Reader.new()
   reader.max_message_bytes = system.no_limit
   reader.trusts_content_length = false  // A wrong length could hide the next notice.
   while reader.next(() => next_chunk()) is some(message) {
-    if not message.is_folder_data() { mailbox.add(message.bytes) }
+    if not message.is_folder_data() { mailbox.add(message.bytes, dockets) }
   }
 
   mailbox
 }
 
-fn Mailbox.add(edit self, bytes: [u8]) {
+fn Mailbox.add(edit self, bytes: [u8], dockets: DocketList) {
   claim @count == old @count + 1
 
   number = @count + 1
-  @notices.push(messages.read_notice(number, bytes)) catch flaw {
+  @notices.push(messages.read_notice(number, bytes, dockets)) catch flaw {
     headers = mime.Headers.parse(bytes)
     @unreadable.push(Unreadable {
       number,

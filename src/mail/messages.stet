@@ -2,10 +2,15 @@
 import time
 import zone
 import extra/mime
+import history/dockets { DocketList }
 import history/notices { FilingKey, Notice }
 import ./fields { Field, Fields, Flaw, parse_docket }
+import ./tokens { Context }
+import ./wording
 
-pub fn read_notice(number: Int, bytes: [u8]) -> Notice fails Flaw {
+const unclear_wording = "it may order a consolidation, severance or reassignment that isn't shown"
+
+pub fn read_notice(number: Int, bytes: [u8], dockets: DocketList) -> Notice fails Flaw {
   // A message that's cut short could still be read, but as another number or another order.
   (message, problems) = mime.parse(bytes, mime.Limits {})
   if problems.first() is some(problem) { fail Flaw { message: "the mail is damaged: {problem}" } }
@@ -18,15 +23,19 @@ pub fn read_notice(number: Int, bytes: [u8]) -> Notice fails Flaw {
   }
 
   text = fields.read_lines(message.body_parts("text/plain").map(part => part_text(part)).join("\n"))
-  docket = fields.docket else subject_docket(message.headers) else fail missing(:docket)
+  given_docket = fields.docket else subject_docket(message.headers) else fail missing(:docket)
   court = fields.court else sender_court(message.headers) else fail missing(:court)
   sequence = fields.sequence else fail missing(:sequence)
   document = fields.document else fail missing(:document)
+  docket = dockets.complete(court, given_docket)
+  reading = wording.read_events(text, Context { dockets, court, mailed_under: docket })
   Notice {
     number,
     key: FilingKey { court, sequence, document },
     docket,
     text,
+    events: reading.events,
+    remarks: if reading.is_unclear { [unclear_wording] } else { [] },
     message_id: message_id(message.headers),
     mailed_on: mailed_on(message.headers),
   }

@@ -1,4 +1,4 @@
-fn read(mail: Str) -> Notice { read_notice(1, mail) }
+fn read(mail: Str) -> Notice { read_notice(1, mail, DocketList.parse("nysd | 1:24-cv-1")) }
 
 const labelled = "Court: nysd\nCase Number: 1:24-cv-1\nSequence: 40\nDocument: 12\n"
 

@@ -124,6 +124,7 @@ fn Report.add_filing(edit self, accepted: Accepted) {
 
 fn Report.add_copy(edit self, role: Str, notice: Notice, strays: [Int]) {
   @line(2, "{role}: {describe_notice(notice)}")
+  for remark in notice.remarks { @check(remark) }
   if strays.has(notice.number) {
     is_listed = @dockets.id(notice.key.court, notice.docket) is not none
     problem = if is_listed { "wasn't in this group then" } else { "isn't on the docket list" }
