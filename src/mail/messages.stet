@@ -5,6 +5,7 @@ import extra/mime
 import history/dockets { DocketList }
 import history/notices { FilingKey, Notice }
 import ./fields { Field, Fields, Flaw, parse_docket }
+import ./html_text { html_text }
 import ./tokens { Context }
 import ./wording
 
@@ -46,7 +47,8 @@ fn missing(field: Field) -> Flaw { Flaw { message: "it gives no {field.title}" }
 // Old mail often names the wrong charset, which only spoils accents. Lost bytes are a flaw.
 fn part_text(part: mime.Part) -> Text {
   _ = part.decoded_body_strict() catch e { fail Flaw { message: "the mail is damaged: {e}" } }
-  part.text_lossy()
+  text = part.text_lossy()
+  if part.headers.content_type() == "text/html" { html_text(text) } else { text }
 }
 
 // Reads a subject such as "Activity in Case 1:24-cv-00101 Alder v. Acme".

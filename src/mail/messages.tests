@@ -49,3 +49,24 @@ test "mail that's cut short or can't be decoded is a flaw" {
   expect read(cut_short) fails Flaw { .. }
   expect read("Content-Transfer-Encoding: rot13\n\n{labelled}") fails Flaw { .. }
 }
+
+test "an HTML notice is read as its plain form is" {
+  mail = """
+    From: ecf_bounces@nysd.uscourts.gov
+    Content-Type: text/html
+
+    <html><head><title>Sequence: 1</title></head><body><!-- Document: 2 -->
+    <table><tr><td><strong>Case&nbsp;Number:</strong></td>
+    <td><a href="x">1:24-cv-00002-ABC</a></td></tr>
+    <tr><td>Document Number:</td><td><a>12</a></td></tr></table>
+    <pre>Filer: Acme
+    Sequence: 40</pre>
+    <p><strong>Docket Text:</strong><br><b>ORDER: This case is con<i>solidated</i> into
+    24-cv-1 (Alder &amp; Co.).</b></p>
+    <br><b>1:24-cv-00002 Notice has been electronically mailed to:</b> Ann
+    """
+  notice = read(mail)
+  expect notice.key == FilingKey { court: "nysd", sequence: 40, document: [12] }
+  expect notice.text == "ORDER: This case is consolidated into 24-cv-1 (Alder & Co.)."
+  expect notice.events == [:consolidation("1:24-cv-00002", "1:24-cv-00001")]
+}
