@@ -58,6 +58,22 @@ fn agree<T: Equal + Copy>(edit known: T?, take parsed: T?, field: Field, value: 
   known = parsed
 }
 
+// Adds what a docket sheet says of the same filing. The sheet may be the lead's, so its docket
+// needn't be the one that the notice was mailed under.
+pub fn Fields.add_from_sheet(edit self, heading: Fields, entry: Fields) {
+  fill(edit @court, heading.court, :court)
+  fill(edit @sequence, entry.sequence, :sequence)
+  fill(edit @document, entry.document, :document)
+}
+
+fn fill<T: Equal + Copy>(edit known: T?, take given: T?, field: Field) {
+  if known is none {
+    known = given
+  } else if given is not none and given != known {
+    fail Flaw { message: "its docket sheet gives another {field.title}" }
+  }
+}
+
 fn Fields.has(self, field: Field) -> Bool {
   match field {
     :court => @court is not none

@@ -6,39 +6,117 @@ import history/dockets { DocketList }
 import history/notices { FilingKey, Notice }
 import ./fields { Field, Fields, Flaw, parse_docket }
 import ./html_text { html_text }
+import ./sheets { Sheet }
 import ./tokens { Context }
 import ./wording
 
 const unclear_wording = "it may order a consolidation, severance or reassignment that isn't shown"
+
+// What a message says, before it's known to be a whole notice.
+data Draft {
+  fields: Fields = Fields {},
+  text: Text = "",
+  sheet_texts: List<SheetText> = [],
+  sheet_docket: Text? = none,
+  remarks: List<Text> = [],
+}
+
+// A docket sheet's text for the filing. "This case" in it is the sheet's docket, if it names one.
+data SheetText { docket: Text?, text: Text }
 
 pub fn read_notice(number: Int, bytes: [u8], dockets: DocketList) -> Notice fails Flaw {
   // A message that's cut short could still be read, but as another number or another order.
   (message, problems) = mime.parse(bytes, mime.Limits {})
   if problems.first() is some(problem) { fail Flaw { message: "the mail is damaged: {problem}" } }
 
-  var fields = Fields {}
+  headers = message.headers
+  draft = read_parts(message)
+  fields = draft.fields
+  docket =
+    fields.docket else subject_docket(headers) else draft.sheet_docket else fail missing(:docket)
+  court = fields.court else sender_court(headers) else fail missing(:court)
+  sequence = fields.sequence else fail missing(:sequence)
+  document = fields.document else fail missing(:document)
+  var notice = Notice {
+    number,
+    key: FilingKey { court, sequence, document },
+    docket: dockets.complete(court, docket),
+    remarks: draft.remarks,
+    message_id: message_id(headers),
+    mailed_on: mailed_on(headers),
+  }
+
+  add_wording(edit notice, draft, dockets)
+  notice
+}
+
+fn read_parts(message: mime.Part) -> Draft {
+  var draft = Draft {}
   for field in Field.all {
     for value in message.headers.get_all(field.header) {
-      if not value.is_empty() { fields.set(field, mime.decode_header_text(value)) }
+      if not value.is_empty() { draft.fields.set(field, mime.decode_header_text(value)) }
     }
   }
 
-  text = fields.read_lines(message.body_parts("text/plain").map(part => part_text(part)).join("\n"))
-  given_docket = fields.docket else subject_docket(message.headers) else fail missing(:docket)
-  court = fields.court else sender_court(message.headers) else fail missing(:court)
-  sequence = fields.sequence else fail missing(:sequence)
-  document = fields.document else fail missing(:document)
-  docket = dockets.complete(court, given_docket)
-  reading = wording.read_events(text, Context { dockets, court, mailed_under: docket })
-  Notice {
-    number,
-    key: FilingKey { court, sequence, document },
-    docket,
-    text,
-    events: reading.events,
-    remarks: if reading.is_unclear { [unclear_wording] } else { [] },
-    message_id: message_id(message.headers),
-    mailed_on: mailed_on(message.headers),
+  texts =
+    message.body_parts("text/plain").filter(part => not is_sheet(part)).map(part => part_text(part))
+  draft.text = draft.fields.read_lines(texts.join("\n"))
+  for part in message.attachments() {
+    if is_sheet(part) { draft.add_sheet(part) }
+  }
+
+  draft
+}
+
+fn file_name(part: mime.Part) -> Text { (part.headers.file_name() else "").lower_ascii() }
+
+fn is_sheet(part: mime.Part) -> Bool {
+  file_name(part).contains("docket") or part.headers.content_type() == "text/csv"
+}
+
+// Returns none for a sheet that's damaged, or in another format, such as PDF.
+fn read_sheet(part: mime.Part) -> Sheet? {
+  kind = part.headers.content_type()
+  is_text = kind.starts_with("text/") and kind != "text/html"
+  if not is_text and not [".csv", ".tsv", ".txt"].any(it => file_name(part).ends_with(it)) {
+    return none
+  }
+
+  Sheet.parse(part_text(part)) catch _ { return none }
+}
+
+fn Draft.add_sheet(edit self, part: mime.Part) {
+  sheet = read_sheet(part) else {
+    @remarks.push_unique("its docket sheet can't be read")
+    return
+  }
+
+  if @sheet_docket is none { @sheet_docket = sheet.heading.docket }
+  if sheet.row_for(@fields) is some(row) {
+    @fields.add_from_sheet(sheet.heading, row.fields)
+    @sheet_texts.push(SheetText { docket: sheet.heading.docket, text: row.text })
+  } else {
+    @fields.add_from_sheet(sheet.heading, Fields {})
+    @remarks.push_unique("its docket sheet has no one entry for this filing")
+  }
+}
+
+// Gives the notice its text, and the events that the text and the docket sheet describe.
+fn add_wording(edit notice: Notice, draft: Draft, dockets: DocketList) {
+  court = notice.key.court
+  for source in [SheetText { docket: none, text: draft.text }] + draft.sheet_texts {
+    mailed_under = dockets.complete(court, source.docket else notice.docket)
+    reading = wording.read_events(source.text, Context { dockets, court, mailed_under })
+    known = Set.of(notice.events)
+    added = reading.events.filter(event => not known.has(event))
+    if notice.text.is_empty() {
+      notice.text = source.text
+    } else if source.text != notice.text and (reading.is_unclear or not added.is_empty()) {
+      notice.remarks.push("its docket sheet says: {source.text}")
+    }
+
+    notice.events.append(added)
+    if reading.is_unclear { notice.remarks.push_unique(unclear_wording) }
   }
 }
 

@@ -1,3 +1,5 @@
+import codec
+
 fn read(mail: Str) -> Notice { read_notice(1, mail, DocketList.parse("nysd | 1:24-cv-1")) }
 
 const labelled = "Court: nysd\nCase Number: 1:24-cv-1\nSequence: 40\nDocument: 12\n"
@@ -69,4 +71,63 @@ test "an HTML notice is read as its plain form is" {
   expect notice.key == FilingKey { court: "nysd", sequence: 40, document: [12] }
   expect notice.text == "ORDER: This case is consolidated into 24-cv-1 (Alder & Co.)."
   expect notice.events == [:consolidation("1:24-cv-00002", "1:24-cv-00001")]
+}
+
+fn with_sheet(text: Str, body: Str, headers: Str = "Content-Type: text/csv") -> Text {
+  "Content-Type: multipart/mixed; boundary=b\n\n--b\n\n{text}\n--b\n{headers}\n\n{body}\n--b--\n"
+}
+
+const sheet = """
+  Court: nysd
+  Case Number: 1:24-cv-2
+  Sequence,Document,Docket Text
+  30,11,Case severed.
+  40,12,Case consolidated into 1:24-cv-1.
+  """
+
+test "the docket sheet gives what the notice leaves out" {
+  (body, headers) = each(
+    (sheet, "Content-Type: text/csv"),
+    (sheet, "Content-Type: text/plain; name=Docket.txt"),
+    (
+      codec.base64(sheet),
+      "Content-Type: application/octet-stream; name=docket.csv\nContent-Transfer-Encoding: base64",
+    ),
+  )
+  expect read(with_sheet(each("Document: 12", "Sequence: 40"), body, headers)) == Notice {
+    number: 1,
+    key: FilingKey { court: "nysd", sequence: 40, document: [12] },
+    docket: "1:24-cv-00002",
+    text: "Case consolidated into 1:24-cv-1.",
+    events: [:consolidation("1:24-cv-00002", "1:24-cv-00001")],
+  }
+}
+
+test "an order that only the docket sheet has is about the sheet's docket, and is quoted" {
+  notice = read(with_sheet("{labelled}Docket Text: ORDER.", sheet))
+  expect notice.docket == "1:24-cv-00001"
+  expect notice.events == [:consolidation("1:24-cv-00002", "1:24-cv-00001")]
+  expect notice.remarks == ["its docket sheet says: Case consolidated into 1:24-cv-1."]
+}
+
+test "a docket sheet that disagrees is a flaw" {
+  expect read(with_sheet(labelled, sheet.replace("40,12", "40,13"))) fails Flaw {
+    message: "its docket sheet gives another document number",
+  }
+
+  expect read(with_sheet(labelled, sheet.replace("nysd", "cand"))) fails Flaw {
+    message: "its docket sheet gives another court",
+  }
+}
+
+test "a docket sheet that's no help gets a remark, and other attachments are left alone" {
+  unreadable = each(
+    with_sheet(labelled, "%PDF", "Content-Type: application/pdf; name=docket.pdf"),
+    with_sheet(labelled, "{sheet}\n50,13,\"unclosed"),
+  )
+  expect read(unreadable).remarks == ["its docket sheet can't be read"]
+  expect read(with_sheet(labelled, sheet.replace("40,12", "41,12"))).remarks
+    == ["its docket sheet has no one entry for this filing"]
+  expect read(with_sheet(labelled, "%PDF", "Content-Type: application/pdf; name=order.pdf")).remarks
+    .is_empty()
 }

@@ -1,0 +1,74 @@
+// Reads a docket sheet: labelled lines, and then perhaps a table with a row for each entry.
+import csv
+import ./fields { Fields, Label, one_line, parse_document, parse_label, parse_number }
+
+// `heading` has the sheet's court and docket.
+pub data Sheet { heading: Fields, rows: List<Row> }
+
+pub data Row { fields: Fields, text: Text }
+
+pub fn Sheet.parse(whole: Str) -> Sheet {
+  text = whole.trim_prefix("\u{feff}")
+  var heading = Fields {}, start = 0
+  for line in text.split('\n') {
+    if table_separator(line) is some(separator) {
+      _ = heading.read_lines(text[..start])
+      return Sheet { heading, rows: table_rows(text[start..], separator) }
+    }
+
+    start += line.size + 1
+  }
+
+  // With no table, the labelled lines are about one entry.
+  docket_text = heading.read_lines(text)
+  Sheet { heading, rows: [Row { fields: heading, text: docket_text }] }
+}
+
+// Returns the separator if this line names a table's columns.
+fn table_separator(line: Str) -> csv.Separator? {
+  separators: [csv.Separator; 3] = [',', '|', '\t']
+  separators.first_where(separator => {
+    labels = line.split(separator).filter_map(name => parse_label(name.replace("\"", "")))
+    labels.size > 1 and labels.has(:field(:sequence))
+  })
+}
+
+fn table_rows(text: Str, separator: csv.Separator) -> List<Row> {
+  // Only CSV quotes its cells.
+  lines = if separator == ',' {
+    csv.rows(text, separator)
+  } else {
+    text.lines().map(line => line.split(separator).map(cell => copy cell))
+  }
+
+  labels = lines[0].map(name => parse_label(name))
+  lines[1..].filter_map(cells => parse_row(labels, cells))
+}
+
+// Returns none for a line with no sequence number, such as a rule or a footer.
+fn parse_row(labels: [Label?], cells: [Text]) -> Row? {
+  sequence = try parse_number(cell(labels, cells, :field(:sequence)))
+  fields = Fields { sequence, document: parse_document(cell(labels, cells, :field(:document))) }
+  Row { fields, text: cell(labels, cells, :docket_text) }
+}
+
+// Returns "" if the table has no such column, or the row stops short of it.
+fn cell(labels: [Label?], cells: [Text], label: Label) -> Text {
+  column = labels.find(label) else return ""
+  one_line(cells.get(column) else "")
+}
+
+// Finds the one row for a notice, by its sequence number if it has one, or else by its document.
+pub fn Sheet.row_for(self, notice: Fields) -> Row? {
+  candidates = @rows.filter(row => {
+    if notice.sequence is not none and row.fields.sequence is not none {
+      return row.fields.sequence == notice.sequence
+    }
+
+    notice.document is none or row.fields.document is none or row.fields.document == notice.document
+  })
+
+  if candidates is [only] { return only }
+  if candidates.filter(row => row.fields.document == notice.document) is [only] { return only }
+  none
+}

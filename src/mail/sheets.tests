@@ -1,0 +1,25 @@
+test "a table may be separated by commas, bars or tabs" {
+  table = each(
+    "\"Seq. No.\",Filed,Document,Docket Text\r\n7,1 May,3,\"ANSWER, by\r\nAcme\"\r\n\r\nEnd\r\n",
+    "| Docket Text | Doc # | Sequence |\n|---|---|---|\n| ANSWER, by Acme | 3 | 7 |\n",
+    "filing_sequence\tdocument_number\tdescription\n7\t3\tANSWER, by Acme",
+  )
+  expect Sheet.parse("\u{feff}Court: NYSD\nCase: 1:24-cv-1\n\n{table}") == Sheet {
+    heading: Fields { court: "nysd", docket: "1:24-cv-00001" },
+    rows: [Row { fields: Fields { sequence: 7, document: [3] }, text: "ANSWER, by Acme" }],
+  }
+}
+
+test "a sheet with no table is about one entry" {
+  sheet = Sheet.parse("Sequence: 7\nDocket Text: ANSWER")
+  expect sheet.row_for(Fields { document: [3] })?.text == "ANSWER"
+  expect sheet.row_for(Fields { sequence: 8 }) is none
+}
+
+test "a row is used only if no other could be the notice's" {
+  sheet = Sheet.parse("Sequence,Document,Text\n7,3,a\n8,4,b\n8,5,c\n9,3,d")
+  expect sheet.row_for(Fields { sequence: 7 })?.text == "a"
+  expect sheet.row_for(Fields { document: [4] })?.text == "b"
+  expect sheet.row_for(Fields { sequence: 8, document: [5] })?.text == "c"
+  expect sheet.row_for(each(Fields {}, Fields { sequence: 8 }, Fields { document: [3] })) is none
+}
