@@ -222,3 +222,65 @@ test "each impossible order is explained" with scenarios {
     expect outcome.exit_code == 1 and outcome.stdout.contains("reason: {reason}\n")
   })
 }
+
+// Docket 4 isn't listed, and a document of 0 stands for mail that isn't a notice.
+type Small = Int where 1 <= it <= 4
+type Sequence = Int where 1 <= it <= 9
+type Document = Int where 0 <= it <= 2
+type Act = plain | join(Small) | leave | move(Small)
+data Mail { docket: Small, sequence: Sequence, document: Document, act: Act }
+
+fn Mail.text(self) -> Text {
+  if @document == 0 {
+    return "From ann@example.org Mon Mar  4 10:00:00 2024\n\nLunch?\n\n"
+  }
+
+  wording: Text = match @act {
+    :plain => "ANSWER"
+    :join(lead) => "Case consolidated into 1:24-cv-{lead}."
+    :leave => "Case severed."
+    :move(lead) => "Case reassigned to 1:24-cv-{lead}."
+  }
+
+  mail(@docket, @sequence, wording, @document)
+}
+
+fn leading_number(text: Str) -> Int {
+  text.cut(',').0.to_int() else panic("expected a number at the start of {text}")
+}
+
+test "the printed report has each notice once, under its own filing, in order" (mailbox: List<Mail>)
+    with scenarios {
+  with_tool(() => {
+    outcome = run_on(mailbox.map(it => it.text()))
+    var numbers = List<Int>(), heading = "", original = 0, last_sequence = 0
+    var filings = Set<Text>(), is_history = true
+    for line in outcome.stdout.lines() {
+      if line == "Contradictions" { is_history = false }
+      if line.is_empty() { last_sequence = 0 }
+      if line.strip_prefix("  Sequence ") is some(rest) {
+        expect not is_history or leading_number(rest) > last_sequence
+        last_sequence = leading_number(rest)
+        heading = rest.trim_suffix(", in nysd")
+      }
+
+      (role, some(rest)) = line.trim().cut_text(": notice ") else continue
+      number = leading_number(rest)
+      numbers.push(number)
+      sent = mailbox[number - 1]
+      expect sent.document == 0 or heading == "{sent.sequence}, document {sent.document}"
+      if role == "filing" {
+        expect is_history and not filings.has(heading)
+        filings.add(heading)
+        original = number
+      } else if is_history {
+        expect role == "duplicate of notice {original}"
+      } else {
+        expect role == "contradiction" and (sent.document == 0 or not filings.has(heading))
+      }
+    }
+
+    expect numbers.sorted() == List.filled_by(mailbox.size, at => at + 1)
+    expect outcome.exit_code == if is_history { 0 } else { 1 }
+  })
+}

@@ -1,29 +1,29 @@
 #!/bin/sh
-# Tests the output and exit codes of the built program, $PROGRAM. It runs in an empty folder.
+# Runs the built program, $PROGRAM, on a large mailbox that's out of order. It starts in an empty
+# folder.
 set -eu
 
-# Runs a command, saves what it prints in the files out and err, and checks its exit code.
-expect_exit() {
-  expected_code=$1
-  shift
-  code=0
-  "$@" > out 2> err || code=$?
-  if [ "$code" != "$expected_code" ]; then
-    echo "$*: expected exit code $expected_code, but got $code: $(cat err)"
-    exit 1
-  fi
-}
+# 200 groups of 5 dockets. Each has 100 filings, which are mailed under all 5, newest first. The
+# first filing consolidates the group.
+awk 'BEGIN { for (d = 1; d <= 1000; d++) print "nysd | 1:24-cv-" d }' > dockets
+awk 'BEGIN {
+  for (document = 100; document >= 1; document--) for (d = 1; d <= 1000; d++) {
+    lead = d - (d - 1) % 5
+    print "From ecf@nysd.uscourts.gov Mon Mar  4 10:00:00 2024\nFrom: ecf@nysd.uscourts.gov\n"
+    print "Case Number: 1:24-cv-" d "\nSequence: " (document * 1000 + lead) "\nDocument: " document
+    if (document == 1) print "Docket Text: This case is consolidated into 1:24-cv-" lead ".\n"
+    else print "Docket Text: ORDER on the schedule of the consolidated cases.\n"
+  }
+}' > mailbox
 
-expect_text() {
-  grep -qF -- "$2" "$1" || { echo "expected '$2' in $1, but got: $(cat "$1")"; exit 1; }
-}
+"$PROGRAM" mailbox dockets > report
+[ "$(tail -n 1 report)" = "100,000 notices: 20,000 filings, 80,000 duplicates, 0 contradictions." ]
+[ "$(grep -c '^Group led by' report)" = 200 ]
+[ "$(grep -c 'still joined: 100 entries' report)" = 800 ]
 
-echo "nysd | 1:24-cv-1" > dockets
-: > empty
-expect_exit 0 "$PROGRAM" empty dockets
+cat mailbox | "$PROGRAM" - dockets | cmp - report
 
-expect_exit 2 "$PROGRAM" missing dockets
-expect_text err 'no such file or folder'
-
-expect_exit 0 "$PROGRAM" --help
-expect_text out usage
+code=0
+"$PROGRAM" missing dockets 2> error || code=$?
+[ "$code" = 2 ]
+grep -q 'no such file or folder' error
