@@ -41,7 +41,18 @@ pub type Lineage {
   leads: List<DocketId>,
 }
 
+// How many times a filing is among the accepted and the rejected ones.
+spec fn Lineage.places_of(self, filing: Filing) -> Int {
+  @accepted.count(it => identical(it.filing, filing))
+    + @rejected.count(it => identical(it.filing, filing))
+}
+
 pub fn rebuild(dockets: DocketList, notices: [Notice]) -> Lineage {
+  // Each filing, with all its notices, is accepted or rejected, once. No other is made up.
+  claim every filing: Filing {
+    result.places_of(filing) == collate(notices).count(it => identical(it, filing))
+  }
+
   count = dockets.all.size
   var lineage = Lineage {
     histories: List.filled(count, History.new()),
@@ -51,12 +62,30 @@ pub fn rebuild(dockets: DocketList, notices: [Notice]) -> Lineage {
     leads: List.filled_by(count, docket => docket),
   }
 
-  for filing in take collate(notices) { lineage.add(dockets, filing) }
+  filings = collate(notices)
+  spec all = filings
+  for at, next in take filings {
+    invariant every filing: Filing {
+      lineage.places_of(filing) == all[..at].count(it => identical(it, filing))
+    }
+
+    lineage.add(dockets, next)
+  }
 
   lineage
 }
 
 fn Lineage.add(edit self, dockets: DocketList, take filing: Filing) {
+  claim every other: Filing {
+    @places_of(other)
+      == (old self).places_of(other) + if identical(old filing, other) { 1 } else { 0 }
+  }
+
+  // A contradiction leaves no mark on the history.
+  claim if @rejected.size > old @rejected.size {
+    identical(@memberships, old @memberships) and identical(@histories, old @histories)
+  }
+
   placement = @place(dockets, filing) catch reason {
     @rejected.push(Rejected { filing, reason })
     return
