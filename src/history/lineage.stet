@@ -18,7 +18,7 @@ pub data Placement {
   // The position of the copy that stands for the filing. The others are its duplicates.
   original: Size,
   // The numbers of the notices that were mailed under a docket which it doesn't concern.
-  strays: List<Int>,
+  strays: Set<Int>,
 }
 
 pub data Accepted { filing: Filing, placement: Placement }
@@ -127,12 +127,12 @@ fn Lineage.place(self, dockets: DocketList, filing: Filing) -> Placement fails R
     }
   }
 
-  var strays = List<Int>(), original: Size? = mailed_under.find(home)
+  var strays = Set<Int>(), original: Size? = mailed_under.find(home)
   for at, docket in mailed_under {
     if docket is some(id) and concerned.has(@leads[id]) {
       if original is none { original = at }
     } else {
-      strays.push(filing.copies[at].number)
+      strays.add(filing.copies[at].number)
     }
   }
 

@@ -51,7 +51,7 @@ test "the lead's copy stands for the filing, and copies from outside the group a
     notice("1", 20),
   ])
   expect lineage.accepted[1].placement
-    == Placement { home: 1, moves: [], groups: [0, 1], original: 3, strays: [2, 3] }
+    == Placement { home: 1, moves: [], groups: [0, 1], original: 3, strays: Set.of([2, 3]) }
 }
 
 test "a sequence number is used once in a group, but another group may have it too" {

@@ -122,7 +122,7 @@ fn Report.add_filing(edit self, accepted: Accepted) {
   }
 }
 
-fn Report.add_copy(edit self, role: Str, notice: Notice, strays: [Int]) {
+fn Report.add_copy(edit self, role: Str, notice: Notice, strays: Set<Int>) {
   @line(2, "{role}: {describe_notice(notice)}")
   for remark in notice.remarks { @check(remark) }
   if strays.has(notice.number) {
