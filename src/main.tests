@@ -284,3 +284,10 @@ test "the printed report has each notice once, under its own filing, in order" (
     expect outcome.exit_code == if is_history { 0 } else { 1 }
   })
 }
+
+test "a contradiction keeps its remarks" with scenarios {
+  with_tool(() => {
+    expect run_on([mail(9, 1, "ORDER OF SEVERANCE.")]).stdout
+      .contains("contradiction: notice 1, mailed under 1:24-cv-00009\n      CHECK: it may order")
+  })
+}

@@ -162,7 +162,7 @@ fn Report.add_contradictions(edit self, unreadable: [Unreadable]) {
     @line(1, "Sequence {key.sequence}, {document(key)}, in {key.court}")
     @line(2, "reason: {@explain(rejected.reason)}")
     for at, notice in rejected.filing.copies {
-      @line(2, "contradiction: {describe_notice(notice)}")
+      @add_copy("contradiction", notice, Set())
       if at == 0 or notice.text != rejected.filing.copies[0].text { @quote(notice.text) }
     }
   }
