@@ -85,7 +85,13 @@ fn shape(number: Str) -> List<u8> {
 }
 
 // A sentence in lower case, without the words that only add emphasis.
-type Words { plain: List<Text>, written: List<Text>, dockets: List<Text?>, granted_at: Int? }
+type Words {
+  plain: List<Text>,
+  written: List<Text>,
+  dockets: List<Text?>,
+  granted_at: Int?,
+  requested_at: Int?,  // where a request that isn't being granted begins
+}
 
 pub fn tokenize(sentence: Sentence, context: Context) -> List<Token> {
   written = sentence.filter(word => not is_one_of(plain_word(word), "hereby now further also"))
@@ -95,6 +101,7 @@ pub fn tokenize(sentence: Sentence, context: Context) -> List<Token> {
     written,
     dockets: plain.map(word => context.docket(word)),
     granted_at: granted_request(plain),
+    requested_at: open_request(plain),
   }
 
   var tokens = List<Token>()
@@ -119,6 +126,11 @@ fn granted_request(words: [Text]) -> Int? {
 
   verb = try after.find_where(word => is_one_of(word, "is are"))
   if after.get(verb + 1) is some("granted") { to + 1 } else { none }
+}
+
+fn open_request(words: [Text]) -> Int? {
+  at = try words.find_where(word => is_one_of(word, "motion motions proposed request application"))
+  if words[..at].has("granting") { none } else { at }
 }
 
 // Returns "" before the first word and after the last.
@@ -146,7 +158,7 @@ fn Words.token(self, at: Int) -> Token? {
   for action in Action.all {
     if word == action.participle { return @participle(at, action) }
     if word == action.infinitive and @granted_at == at { return :active(action) }
-    if word == action.gerund and not @follows_cited_order(at) { return :active(action) }
+    if word == action.gerund and @is_own_act(at) { return :active(action) }
     if word == "{action.infinitive}s" { return :active(action) }
     if word == action.infinitive or word == action.gerund or word == action.noun { return :mention }
   }
@@ -168,7 +180,7 @@ fn Words.token(self, at: Int) -> Token? {
     "is" | "are" | "shall" | "be" | "has" | "have" | "been" | "remains" | "remain" => :auxiliary
     "and" | "&" => :conjunction
     "," => :pause
-    "granted" => :granted
+    "granted" | "granting" | "grants" => :granted
     "deny" | "denies" | "denying" | "denied" => :denial
     "not" | "never" | "neither" | "nor" | "longer" | "except" | "but" | "if" | "unless" => :doubt
     "whether" | "why" | "should" | "would" | "will" | "was" | "were" | "previously" => :doubt
@@ -192,11 +204,14 @@ fn Words.participle(self, at: Int, action: Action) -> Token {
   if has_subject and is_verb { :passive(action) } else { :other }
 }
 
-// Whether this comes after words such as "the order" or "[12] Order", which cite an earlier one.
-fn Words.follows_cited_order(self, at: Int) -> Bool {
+// Whether a word such as "severing" says what this order does. It doesn't in "hearing on severing",
+// "the order severing" or "motion for an order staying and severing".
+fn Words.is_own_act(self, at: Int) -> Bool {
+  if at > 0 and not is_one_of(@at(at - 1), "order and ,") { return false }
   article = @at(at - 2)
-  @at(at - 1) == "order"
+  is_cited = @at(at - 1) == "order"
     and (is_one_of(article, "the an its prior court's re") or article.parse_digits(10) is not none)
+  not is_cited and (@requested_at else at) >= at
 }
 
 // Reads the title and the name in "to Magistrate Judge Ann B. Lee".

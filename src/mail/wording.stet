@@ -27,7 +27,9 @@ pub fn read_events(text: Str, context: Context) -> Reading {
 
 fn has_verb(sentence: [Token]) -> Bool { sentence.any(token => token is :passive(_) | :active(_)) }
 
-fn is_undecided(sentence: [Token]) -> Bool { sentence.has(:mention) and not sentence.has(:denial) }
+fn is_undecided(sentence: [Token]) -> Bool {
+  sentence.has(:mention) and (sentence.has(:granted) or not sentence.has(:denial))
+}
 
 fn read_order(all: [List<Token>], is_relevant: Bool) -> Reading {
   // A lead that a docket is taken from isn't the lead of a consolidation in the same order.
@@ -35,11 +37,16 @@ fn read_order(all: [List<Token>], is_relevant: Bool) -> Reading {
     .difference(Set.of(all.flat_map(sentence => former_leads(sentence))))
 
   var reading = Reading {}, has_understood = false
-  for sentence in all {
-    if not has_verb(sentence) { continue }
+  for at, sentence in all {
+    // A heading such as "ORDER CONSOLIDATING CASES" names no docket, and leaves nothing out.
+    is_heading = at == 0 and not sentence.any(token => token is :docket(_))
+    if not has_verb(sentence) {
+      if is_undecided(sentence) and not is_heading { reading.is_unclear = true }
+      continue
+    }
+
     events = sentence_events(sentence, leads) catch _ {
-      // A heading such as "ORDER CONSOLIDATING CASES" names no docket, and leaves nothing out.
-      if sentence.any(token => token is :docket(_)) { reading.is_unclear = true }
+      if not is_heading { reading.is_unclear = true }
       continue
     }
 

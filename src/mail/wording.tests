@@ -14,6 +14,7 @@ test "a consolidation is recognised" {
     "This case shall be consolidated under L3, and all filings shall be made in L3.",
     "ORDER consolidating A1 into L3 pursuant to Fed. R. Civ. P. 42(a).",
     "ORDER granting [12] Motion to Consolidate this action with L3.",
+    "ORDER granting motion to stay, and consolidating A1 into L3.",
     "ORDER CONSOLIDATING CASES: A1 is consolidated into L3.",
     "ORDER CONSOLIDATING CASES. L3 (lead case), A1 are consolidated.",
     "MEMORANDUM AND ORDER: L3 is consolidated with A1, with L3 as the lead case.",
@@ -71,7 +72,6 @@ test "a request, a refusal or a passing word does nothing" {
     "MEMORANDUM in support of order consolidating A1 into L3.",
     "NOTICE OF APPEAL from [9] Order severing A1 from L3.",
     "ORDER denying [12] Motion to Consolidate A1 with L3.",
-    "ORDER granting motion to stay and denying motion to sever A1.",
     "ORDER setting a schedule for the consolidated cases A1 and L3.",
     "ORDER on several motions in A1.",
   )
@@ -96,6 +96,11 @@ test "wording that could mean something else is left to the clerk" {
     "ORDER dismissing B2 and consolidating A1 into L3.",
     "ORDER: Motion to consolidate A1 with L3 taken under advisement, extension granted.",
     "ORDER: A1 is consolidated with B2. Lead case L3 is stayed.",
+    "ORDER granting motion to stay and denying motion to sever A1.",
+    "ORDER denying motion to stay and granting motion to sever A1.",
+    "Minute Entry: hearing held on consolidating A1 into L3.",
+    "ORDER setting a hearing on Proposed Order Consolidating A1 into L3.",
+    "ORDER on Motion for Order Appointing Counsel and Consolidating A1 into L3.",
     "ORDER OF CONSOLIDATION.",
     "STATUS UPDATE stating that A1 is consolidated into L3.",
     "LETTER asking to consolidate A1 with L3. SO ORDERED.",
@@ -104,7 +109,12 @@ test "wording that could mean something else is left to the clerk" {
 }
 
 test "a clear sentence counts beside an unclear one" {
-  expect read("ORDER: A1 is consolidated into L3. Count 2 of B2 is severed.")
+  unclear = each(
+    "Count 2 of B2 is severed.",
+    "The remaining cases are severed.",
+    "Motion for severance of B2: granted.",
+  )
+  expect read("ORDER: A1 is consolidated into L3. {unclear}")
     == Reading { events: [:consolidation("a1", "l3")], is_unclear: true }
 }
 
