@@ -24,3 +24,29 @@
    the contradictions list.
 5. Asking for a consolidation, or being refused one, never joins a docket.
 6. The order of the mail never changes who was joined when, or which filings a history has.
+
+## Other rules
+- A member is joined from the order that joins it up to, but not including, the one that ends that.
+- What's filed in a docket while it isn't a member goes in its own history, and contradicts nothing.
+- A filing is printed once. Another group that it concerns has an entry that points to it, which uses
+  up that sequence number there too.
+- A filing that's mailed to several groups belongs to one that has members, or else once had, and
+  then to the lowest docket number.
+- The lead's copy stands for a filing, or else the first in the mailbox from a docket it concerns.
+- A filing orders all that its copies say. If any of that is impossible, none of it takes effect, and
+  all its notices are contradictions.
+- "This case" means the docket that each copy was mailed under, or in a docket sheet, the sheet's.
+- "A is consolidated with B" makes B the lead, unless the order names another.
+- A lead that joins another group takes its members with it.
+- A consolidation can't take a member from another lead, or make a member a lead. A reassignment can.
+- Repeating a consolidation changes nothing. Severing a docket that isn't a member is a contradiction.
+- Only the court's entries have events. A motion, a proposed order or a denial has none.
+- A sentence that's negated, conditional, in the past tense or about only some claims does nothing,
+  and is marked CHECK. Such marks don't change the exit code.
+- A message is a contradiction if it's damaged, lacks a field, gives two values for one, or was mailed
+  under no listed docket and isn't a copy of one that was. So is mail that isn't a notice, and a
+  notice that's forwarded as an attachment.
+- A docket sheet's rows for other filings aren't used, so the history has only what was mailed.
+- Federal docket numbers are compared without judges' initials, leading zeros or the century. One with
+  no office, such as 24-cv-101, means the one listed docket that it fits. Case never matters.
+- "No document attached" is a document number like any other, and comes before the rest.

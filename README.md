@@ -1,4 +1,74 @@
 # lineage
 
-Reads a mailbox of electronic filing notices, and rebuilds the history of each consolidated group of
-court cases.
+When court cases are consolidated, each filing notice is mailed once for the lead docket and again
+for each member. `lineage` reads a mailbox of those notices, removes the copies, and prints each
+group's history in filing order: when each member joined or left, what was filed meanwhile, and which
+notices contradict it.
+
+    stet build -o tmp/lineage
+    tmp/lineage examples/notices.mbox examples/dockets.txt
+
+The report begins:
+
+    Group led by nysd 1:24-cv-00101 (Alder v. Acme)
+      Member 1:24-cv-00102 (Birch v. Acme)
+        joined at 110, still joined: 4 entries while joined, 110 to 140
+      Member 1:24-cv-00103 (Cole v. Acme)
+        joined at 110, left at 140: 3 entries while joined, 110 to 131
+      Sequence 110, document 5
+        consolidation: 1:24-cv-00102 joins 1:24-cv-00101
+        consolidation: 1:24-cv-00103 joins 1:24-cv-00101
+        filing: notice 1, mailed under 1:24-cv-00101 on 2024-03-05
+          | ORDER: Cases 1:24-cv-102 and 1:24-cv-103 are consolidated into lead case 1:24-cv-101.
+        duplicate of notice 1: notice 2, mailed under 1:24-cv-00102 on 2024-03-05
+
+Notices are numbered by their place in the mailbox. A line marked `CHECK` is something to read by
+hand, such as an order whose wording wasn't understood.
+
+The exit code is 0 if there are no contradictions, 1 if there are (as in the example), 2 if the
+mailbox or the docket list can't be used, and 3 if the report couldn't be written.
+
+## What it reads
+
+**The docket list** has a line `COURT | DOCKET NUMBER | TITLE` for each docket. The title is optional,
+and `#` begins a comment line. Write the court as the notices do.
+
+**The mailbox** is an mbox file, or `-` for standard input. A notice is plain text or HTML, and needs
+four fields:
+
+| Line in its text | Or header | If neither is there |
+|-|-|-|
+| `Court:` | `X-Court` | the docket sheet, or `nysd` from a sender at nysd.uscourts.gov |
+| `Case Number:` | `X-Case-Number` | a subject of `Activity in Case …`, or the docket sheet |
+| `Filing Sequence Number:` | `X-Filing-Sequence` | the docket sheet's row for the document |
+| `Document Number:` | `X-Document-Number` | the docket sheet's row for the sequence number |
+
+**A docket sheet** is a CSV attachment, or a text attachment with "docket" in its name. It may begin
+with the same labelled lines. Its table has the columns `Sequence`, `Document` and `Docket Text`,
+separated by commas, bars or tabs. A sheet in PDF or HTML isn't read, and is marked `CHECK`.
+
+**Events** come from what follows `Docket Text:`, and from the sheet's row. These are the main forms,
+where A may be "this case", or a list of dockets:
+
+- A is consolidated into (or with) L. ORDER granting motion to consolidate A with L.
+- A is severed (or deconsolidated) from L.
+- A is reassigned from L to M. Case reassigned to Judge Lee.
+
+## What's proved, and what's only tested
+
+Proved:
+- Notices are gathered into one filing exactly when their court, sequence number and document number,
+  as read from the mail, agree.
+- Within a history, sequence numbers strictly increase, and a docket's stays with its leads never
+  overlap. Both rest on a check that's made at run time whenever a history or a stay is changed.
+- Each message taken from the mailbox is kept once, as a notice or as unreadable. Each filing, with
+  all its notices, is then either accepted or rejected, once.
+- A rejected filing changes no history and no membership.
+- The entries counted for a member's stay are exactly those of the group within its range.
+
+Only tested:
+- Splitting the mailbox, reading fields and docket sheets, and recognising events in the wording.
+- Which filings are rejected, which group each belongs to, and what an order does to the groups. The
+  memberships are compared with a plain model on generated mailboxes.
+- That the order of the mail doesn't change the history.
+- That the printed report shows each notice once, under its own filing and in order.
