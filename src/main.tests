@@ -291,3 +291,93 @@ test "a contradiction keeps its remarks" with scenarios {
       .contains("contradiction: notice 1, mailed under 1:24-cv-00009\n      CHECK: it may order")
   })
 }
+
+// A filing's text, in which #101 stands for 1:24-cv-101, and the dockets that it's mailed under.
+data Order { text: Text, mailed_under: List<Int> }
+
+fn order(text: Str, mailed_under: [Int]) -> Order {
+  Order { text: text.replace("#", "1:24-cv-"), mailed_under }
+}
+
+// The orders get the sequence numbers 10, 20 and so on. Dockets 101 to 105 are listed.
+fn run_orders(orders: [Order]) -> CommandResult {
+  var mails = ""
+  for at, next in orders {
+    for docket in next.mailed_under { mails.add(mail(docket, (at + 1) * 10, next.text, at + 1)) }
+  }
+
+  write_file("five", List.filled_by(5, at => "nysd | 1:24-cv-{101 + at}").join("\n"))
+  run_command("- five", input: mails)
+}
+
+test "a refusal or a request is left to the clerk" with scenarios {
+  orders = [
+    order("ORDER: The Court declines to order #102 consolidated with #101.", [101]),
+    order("Minute Entry: Defendant moved to have #103 consolidated with #101. Decision reserved.", [
+      101,
+    ]),
+    order("ORDER: Defendant contends that #104 is consolidated with #101. Denied.", [101]),
+  ]
+  stdout = """
+    On its own: nysd 1:24-cv-00101
+      Sequence 10, document 1
+        filing: notice 1, mailed under 1:24-cv-00101
+          CHECK: it may order a consolidation, severance or reassignment that isn't shown
+          | ORDER: The Court declines to order 1:24-cv-102 consolidated with 1:24-cv-101.
+      Sequence 20, document 2
+        filing: notice 2, mailed under 1:24-cv-00101
+          CHECK: it may order a consolidation, severance or reassignment that isn't shown
+          | Minute Entry: Defendant moved to have 1:24-cv-103 consolidated with 1:24-cv-101.
+          | Decision reserved.
+      Sequence 30, document 3
+        filing: notice 3, mailed under 1:24-cv-00101
+          CHECK: it may order a consolidation, severance or reassignment that isn't shown
+          | ORDER: Defendant contends that 1:24-cv-104 is consolidated with 1:24-cv-101. Denied.
+
+    3 notices: 3 filings, 0 duplicates, 0 contradictions.
+    3 lines are marked CHECK.
+
+    """
+  with_tool(() => { expect run_orders(orders) == CommandResult { stdout } })
+}
+
+test "a condition is left to the clerk" with scenarios {
+  orders = [
+    order("ORDER: Briefing is stayed until #102 is consolidated with #101.", [101]),
+    order("ORDER: #103 is consolidated into #101 once the fee is paid.", [101]),
+    order("IT IS ORDERED that #102 is consolidated into #101 for all purposes.", [101]),
+  ]
+  stdout = """
+    Group led by nysd 1:24-cv-00101
+      Member 1:24-cv-00102
+        joined at 30, still joined: 1 entry while joined, 30
+      Sequence 10, document 1
+        filing: notice 1, mailed under 1:24-cv-00101
+          CHECK: it may order a consolidation, severance or reassignment that isn't shown
+          | ORDER: Briefing is stayed until 1:24-cv-102 is consolidated with 1:24-cv-101.
+      Sequence 20, document 2
+        filing: notice 2, mailed under 1:24-cv-00101
+          CHECK: it may order a consolidation, severance or reassignment that isn't shown
+          | ORDER: 1:24-cv-103 is consolidated into 1:24-cv-101 once the fee is paid.
+      Sequence 30, document 3
+        consolidation: 1:24-cv-00102 joins 1:24-cv-00101
+        filing: notice 3, mailed under 1:24-cv-00101
+          | IT IS ORDERED that 1:24-cv-102 is consolidated into 1:24-cv-101 for all purposes.
+
+    3 notices: 3 filings, 0 duplicates, 0 contradictions.
+    2 lines are marked CHECK.
+
+    """
+  with_tool(() => { expect run_orders(orders) == CommandResult { stdout } })
+}
+
+test "severing a count doesn't sever the docket in the heading" with scenarios {
+  with_tool(() => {
+    report = run_orders([
+      order("ORDER: #102 is consolidated into #101.", [101]),
+      order("ORDER (#102): Count III is severed and stayed.", [101]),
+    ]).stdout
+    expect report.contains("joined at 10, still joined")
+    expect report.ends_with("1 line is marked CHECK.\n")
+  })
+}
