@@ -131,3 +131,106 @@ test "no motion or proposed order has an event, whatever it says" (choices: List
   expect read("Proposed Order {text}").events.is_empty()
   expect read("ORDER denying {text.replace(".", "")}").events.is_empty()
 }
+
+type Choice = Int where 0 <= it < 1000
+
+fn pick(choices: Str, choice: Choice) -> Text {
+  all = choices.split('|').list()
+  all[choice % all.size]
+}
+
+const headings = "ORDER:|Minute Entry:|MEMORANDUM OPINION AND ORDER:|AMENDED ORDER NO. 3:|ORDER."
+
+const openings = """
+  |IT IS ORDERED that|It is hereby ORDERED that|Accordingly,|For the reasons stated,|
+  Pursuant to Rule 42(a),|Accordingly, pursuant to Fed. R. Civ. P. 42(a)(2), IT IS ORDERED that
+  """
+
+const subjects = """
+  A1|Case No. A1 (ABC)|Birch v. Acme, Inc., A1,|A1 (Bank of Utah et al. v. The Acme Co.)|
+  In re Acme Widget Litigation, A1,|BIRCH V. ACME CORP., A1,
+  """
+
+// An order about A1 that has only what README.md allows before its verb.
+data PlainOrder { heading: Choice, opening: Choice, subject: Choice, verb: Choice }
+
+fn PlainOrder.pieces(self) -> List<Text> {
+  verbs = "is consolidated with L3|shall be severed from L3|reassigned to lead case L3"
+  [pick(headings, @heading), pick(openings, @opening), pick(subjects, @subject), pick(verbs, @verb)]
+}
+
+fn PlainOrder.event(self) -> Event {
+  events: [Event; 3] = [
+    :consolidation("a1", "l3"),
+    :severance("a1", "l3"),
+    :new_lead("a1", none, "l3"),
+  ]
+  events[@verb % 3]
+}
+
+test "a plain order counts, with any heading, opening and case name" (order: PlainOrder) {
+  expect read(order.pieces().join(" ")) == Reading { events: [order.event()] }
+}
+
+type Letter = u8 where 'a' <= it <= 'z'
+
+test "any other word before the verb leaves an order to the clerk" (
+  order: PlainOrder,
+  letters: List<Letter>,
+  place: Choice,
+) {
+  var pieces = order.pieces()
+  word = letters.into_text() else panic("letters are text")
+  pieces.insert(1 + place % 3, "z{word},")
+  expect read(pieces.join(" ")) == Reading { is_unclear: true }
+}
+
+test "no request, refusal or condition before the verb changes who is joined" (
+  order: PlainOrder,
+  lead_in: Choice,
+  is_upper: Bool,
+) {
+  lead_ins = """
+    The Court declines to order|Defendant moved to have|Acme contends|Acme asks that|When|After|
+    Assuming|Nothing here means that|The parties shall brief how|Count III of|No|
+    Defendant moved to have discovery stayed; and|Acme asks that discovery be stayed; that|
+    Acme seeks the following; discovery is stayed;|Acme wants B2 consolidated with M4;|
+    Once the fee is paid;|If nobody objects;|ORDER CONSOLIDATING CASES: Acme wants
+    """
+  var pieces = order.pieces()
+  pieces[1] = pick(lead_ins, lead_in)
+
+  // Before a number, "No" is short for "number".
+  if pieces[1] == "No" { pieces[2] = "case in A1" }
+  text = pieces.join(" ")
+  expect read(if is_upper { text.upper_ascii() } else { text }) == Reading { is_unclear: true }
+}
+
+test "no order with a condition after its verb changes who is joined" (
+  order: PlainOrder,
+  mark: Choice,
+  condition: Choice,
+) {
+  conditions = """
+    until trial|once the fee is paid|in the event of a remand|but only once it is served|
+    if nobody objects|unless Acme objects|provided that the fee is paid|subject to payment|
+    upon payment|when the stay ends|on condition that Acme agrees|so long as Acme agrees
+    """
+  text = "{order.pieces().join(" ")}{pick("|,|;", mark)} {pick(conditions, condition)}."
+  expect read(text) == Reading { is_unclear: true }
+}
+
+test "a request or a refusal doesn't choose the lead" {
+  aside = each(
+    "Acme asks that A1 be the lead case.",
+    "The Court declines to make A1 the lead case.",
+    "A1 is the lead case once the fee is paid.",
+    "The Court declines to order B2 consolidated with lead case A1.",
+  )
+  expect read("ORDER: A1 is consolidated with L3. {aside}")
+    == Reading { events: [:consolidation("a1", "l3")], is_unclear: true }
+}
+
+test "a docket in the heading doesn't move with the one that the order names" {
+  expect read("ORDER (B2): A1 is severed from L3.") == Reading { events: [:severance("a1", "l3")] }
+}
