@@ -29,18 +29,20 @@ pub type Token =
   | doubt  // a word that may undo or limit the rest of the sentence
   | other
 
-// The words of a sentence, with "," for each pause.
+pub fn Token.is_verb(self) -> Bool { self is :passive(_) | :active(_) }
+
+// The words of a sentence, with ":" and ";" for those marks, and "," for a comma or a bracket.
 pub type Sentence = List<Text>
 
 pub fn is_one_of(word: Str, choices: Str) -> Bool { choices.words().has(word) }
 
 pub fn sentences(text: Str) -> List<Sentence> {
-  var spaced: Text = text.replace(";", " . ")
-  for mark in [",", "(", ")", ": "] { spaced = spaced.replace(mark, " , ") }
+  var spaced: Text = text.replace(";", " ; ").replace(": ", " : ")
+  for mark in [",", "(", ")"] { spaced = spaced.replace(mark, " , ") }
 
   var all = List<Sentence>(), sentence = List<Text>()
   for raw in spaced.words() {
-    word = raw.trim_chars(decoration)
+    word = if raw == ":" { raw } else { raw.trim_chars(decoration) }
     stem = word.trim_suffix(".")
     if stem.size < word.size and not is_abbreviation(stem.lower_ascii()) {
       if not stem.is_empty() { sentence.push(stem) }
@@ -93,9 +95,12 @@ type Words {
   requested_at: Int?,  // where a request that isn't being granted begins
 }
 
-pub fn tokenize(sentence: Sentence, context: Context) -> List<Token> {
+// `plain` is in lower case, and is "," for every pause. A word such as "the" has no token.
+pub data Word { written: Text, plain: Text, token: Token? }
+
+pub fn tokenize(sentence: Sentence, context: Context) -> List<Word> {
   written = sentence.filter(word => not is_one_of(plain_word(word), "hereby now further also"))
-  plain = written.map(word => plain_word(word))
+  plain = written.map(word => if is_one_of(word, ": ;") { "," } else { plain_word(word) })
   words = Words {
     plain,
     written,
@@ -104,17 +109,14 @@ pub fn tokenize(sentence: Sentence, context: Context) -> List<Token> {
     requested_at: open_request(plain),
   }
 
-  var tokens = List<Token>()
-  for at in 0..plain.size {
-    if words.is_this_case(at) {
-      tokens.push(:docket(context.mailed_under))
-    } else if words.token(at) is some(token) {
-      tokens.push(token)
-    }
-  }
-
-  tokens
+  List.filled_by(plain.size, at => Word {
+    written: written[at],
+    plain: plain[at],
+    token: if words.is_this_case(at) { :docket(context.mailed_under) } else { words.token(at) },
+  })
 }
+
+pub fn tokens_in(words: [Word]) -> List<Token> { words.filter_map(word => word.token) }
 
 // Finds "sever" in "granting motion to sever" and "the motion to sever is granted", but not in
 // "granting leave to file a motion to sever".
@@ -220,7 +222,7 @@ fn Words.judge(self, at: Int) -> Text? {
   var end = at
   while end < @plain.size
       and not @written[end].starts_with(@plain[end])
-      and not is_one_of(@plain[end], "the to for and as in from by pursuant effective signed") {
+      and not is_one_of(@plain[end], ", the to for and as in from by pursuant effective signed") {
     end += 1
   }
 

@@ -1,7 +1,8 @@
 // Recognises consolidation, severance and reassignment in a notice's docket text.
 import history/notices { Event }
-import ./sentences { named_leads, sentence_events }
-import ./tokens { Context, Token, is_one_of, plain_word, tokenize }
+import ./clauses { Clause }
+import ./sentences { Unclear, named_leads, sentence_events }
+import ./tokens { Context, Token, is_one_of, plain_word }
 
 pub data Reading {
   events: List<Event> = [],
@@ -13,10 +14,9 @@ pub fn read_events(text: Str, context: Context) -> Reading {
   lower = text.lower_ascii()
   if not ["consolidat", "sever", "reassign"].any(stem => lower.contains(stem)) { return Reading {} }
 
-  written = tokens.sentences(text)
-  all = written.map(sentence => tokenize(sentence, context))
-  is_relevant = all.any(sentence => has_verb(sentence) or is_undecided(sentence))
-  match author(written[0], all[0]) {
+  all = tokens.sentences(text).flat_map(sentence => clauses.split(sentence, context))
+  is_relevant = all.any(clause => has_verb(clause.tokens) or is_undecided(clause.tokens))
+  match author(all[0].written, all[0].tokens) {
     :party => Reading {
       is_unclear: is_relevant and ["granted", "so ordered"].any(it => lower.contains(it)),
     }
@@ -25,27 +25,27 @@ pub fn read_events(text: Str, context: Context) -> Reading {
   }
 }
 
-fn has_verb(sentence: [Token]) -> Bool { sentence.any(token => token is :passive(_) | :active(_)) }
+fn has_verb(sentence: [Token]) -> Bool { sentence.any(token => token.is_verb()) }
 
 fn is_undecided(sentence: [Token]) -> Bool {
   sentence.has(:mention) and (sentence.has(:granted) or not sentence.has(:denial))
 }
 
-fn read_order(all: [List<Token>], is_relevant: Bool) -> Reading {
+fn read_order(all: [Clause], is_relevant: Bool) -> Reading {
   // A lead that a docket is taken from isn't the lead of a consolidation in the same order.
-  leads = Set.of(all.flat_map(sentence => named_leads(sentence)))
-    .difference(Set.of(all.flat_map(sentence => former_leads(sentence))))
+  leads = Set.of(all.flat_map(clause => named_leads(clause.tokens)))
+    .difference(Set.of(all.flat_map(clause => former_leads(clause.tokens))))
 
   var reading = Reading {}, has_understood = false
-  for at, sentence in all {
-    // A heading such as "ORDER CONSOLIDATING CASES" names no docket, and leaves nothing out.
-    is_heading = at == 0 and not sentence.any(token => token is :docket(_))
+  for at, clause in all {
+    sentence = clause.tokens
+    is_heading = at == 0 and is_title(clause)
     if not has_verb(sentence) {
       if is_undecided(sentence) and not is_heading { reading.is_unclear = true }
       continue
     }
 
-    events = sentence_events(sentence, leads) catch _ {
+    events = clause_events(clause, leads) catch _ {
       if not is_heading { reading.is_unclear = true }
       continue
     }
@@ -56,6 +56,20 @@ fn read_order(all: [List<Token>], is_relevant: Bool) -> Reading {
 
   if is_relevant and not has_understood { reading.is_unclear = true }
   reading
+}
+
+// A title such as "ORDER CONSOLIDATING CASES" names no docket, and leaves nothing out.
+fn is_title(clause: Clause) -> Bool {
+  not clause.tokens.any(
+    token => token is :docket(_) or token is :passive(_) and not clause.is_plain
+  )
+}
+
+// A new judge doesn't change who is joined, so its wording needn't be plain.
+fn clause_events(clause: Clause, leads: Set<Text>) -> List<Event> fails Unclear {
+  events = sentence_events(clause.tokens, leads)
+  if not clause.is_plain and events.any(event => event is not :new_judge(_)) { fail Unclear {} }
+  events
 }
 
 fn former_leads(sentence: [Token]) -> List<Text> {

@@ -220,6 +220,24 @@ test "no order with a condition after its verb changes who is joined" (
   expect read(text) == Reading { is_unclear: true }
 }
 
+test "a word with a capital isn't taken for a part of a case name" {
+  lead_in = each("Count III of", "After", "Defendant Wants", "Acme Moved To Have")
+  expect read("ORDER: {lead_in} Birch v. Acme, A1, severed from L3.")
+    == Reading { is_unclear: true }
+}
+
+test "other words may stand in another clause, after the verb, or before a new judge" {
+  text = each(
+    "ORDER: Discovery is stayed until June; A1 is consolidated into L3.",
+    "ORDER denying [4] Motion to Stay; granting [5] Acme's Motion to Consolidate A1 with L3.",
+    "ORDER: The Court consolidates A1 with L3, as provided in Rule 42.",
+    "Minute Entry for proceedings held before Judge Ann Lee: A1 consolidated with L3 for trial.",
+  )
+  expect read(text) == Reading { events: [:consolidation("a1", "l3")] }
+  expect read("ORDER: Owing to a conflict, this case is reassigned to Judge Lee until June.")
+    == Reading { events: [:new_judge("Judge Lee")] }
+}
+
 test "a request or a refusal doesn't choose the lead" {
   aside = each(
     "Acme asks that A1 be the lead case.",

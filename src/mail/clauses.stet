@@ -1,0 +1,74 @@
+// Splits a sentence at its semicolons, and decides which clauses may change who is joined.
+import ./outlines { Part, outline }
+import ./tokens { Context, Sentence, Token, Word, is_one_of, tokenize, tokens_in }
+
+pub data Clause {
+  written: List<Text>,
+  tokens: List<Token>,
+  // Nothing in the sentence could make it a request, a refusal or a condition.
+  is_plain: Bool,
+}
+
+pub fn split(sentence: Sentence, context: Context) -> List<Clause> {
+  pieces = sentence.split_where(word => word == ";").filter(piece => not piece.is_empty())
+  var clauses = List<Clause>(), is_conditional = false, is_reported = false, follows_order = true
+  for written in pieces {
+    words = tokenize(written, context)
+    parts = outline(words)
+    is_plain = not is_reported
+      and (follows_order or stands_alone(words, parts))
+      and not parts.has(:condition)
+      and lead_in(parts).all(part => is_understood(part))
+    clauses.push(Clause { written, tokens: tokens_in(words), is_plain })
+
+    follows_order = is_plain and (has_verb(parts) or parts.all(part => is_understood(part)))
+    if not follows_order and introduces_more(words, parts) { is_reported = true }
+    if begins_with_condition(parts) { is_conditional = true }
+  }
+
+  if is_conditional {
+    for edit clause in clauses { clause.is_plain = false }
+  }
+
+  clauses
+}
+
+fn is_verb(part: Part) -> Bool { part is :token(token) and token.is_verb() }
+fn has_verb(parts: [Part]) -> Bool { parts.any(part => is_verb(part)) }
+
+// Returns what stands before the last verb, leaving out a closing "and reassigned to Judge Lee".
+fn lead_in(parts: [Part]) -> [Part] {
+  last = parts.find_last_where(part => is_verb(part)) else return parts[..0]
+  is_new_judge = parts[last] is :token(:passive(:reassign) | :active(:reassign))
+    and parts[last..].any(part => part is :token(:judge(_)))
+  earlier = parts[..last].find_last_where(part => is_verb(part))
+  parts[..if is_new_judge { earlier else last } else { last }]
+}
+
+fn is_understood(part: Part) -> Bool {
+  match part {
+    :token(token) => token is not :mention | :denial | :doubt
+    :case_name | :unknown("that") => true
+    :condition | :unknown(_) => false
+  }
+}
+
+// Whether a clause can't be the rest of the one before, as "and X severed" is after "Acme moved to
+// have discovery stayed".
+fn stands_alone(words: [Word], parts: [Part]) -> Bool {
+  first = words.first()?.plain else ""
+  first == "granting" or not is_one_of(first, "and that") and lead_in(parts).has(:token(:auxiliary))
+}
+
+// Whether a clause that isn't an order may cover all that follow, as "Acme contends that …" does.
+fn introduces_more(words: [Word], parts: [Part]) -> Bool {
+  has_verb(parts)
+    or parts.has(:unknown("that"))
+    or words.any(word => is_one_of(word.plain, "following follows"))
+}
+
+// A clause such as "but only once the fee is paid" is a condition on the others.
+fn begins_with_condition(parts: [Part]) -> Bool {
+  parts.first_where(part => part is not :token(:pause | :conjunction | :doubt) | :unknown("only"))
+    == :condition
+}
