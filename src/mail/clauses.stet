@@ -1,5 +1,5 @@
 // Splits a sentence at its semicolons, and decides which clauses may change who is joined.
-import ./outlines { Part, outline }
+import ./outlines { Part, outline, without_caption }
 import ./tokens { Context, Sentence, Token, Word, is_one_of, tokenize, tokens_in }
 
 pub data Clause {
@@ -17,9 +17,9 @@ pub fn split(sentence: Sentence, context: Context) -> List<Clause> {
     parts = outline(words)
     is_plain = not is_reported
       and (follows_order or stands_alone(words, parts))
-      and not parts.has(:condition)
+      and not parts.any(part => part is :condition | :token(:doubt | :denial))
       and lead_in(parts).all(part => is_understood(part))
-    clauses.push(Clause { written, tokens: tokens_in(words), is_plain })
+    clauses.push(Clause { written, tokens: tokens_in(without_caption(words)), is_plain })
 
     follows_order = is_plain and (has_verb(parts) or parts.all(part => is_understood(part)))
     if not follows_order and introduces_more(words, parts) { is_reported = true }
@@ -36,13 +36,20 @@ pub fn split(sentence: Sentence, context: Context) -> List<Clause> {
 fn is_verb(part: Part) -> Bool { part is :token(token) and token.is_verb() }
 fn has_verb(parts: [Part]) -> Bool { parts.any(part => is_verb(part)) }
 
-// Returns what stands before the last verb, leaving out a closing "and reassigned to Judge Lee".
+// Returns what stands before the last verb, leaving out a closing "and reassigned to Judge Lee". A
+// clause with no verb can still choose the lead, so there it's what stands before "lead".
 fn lead_in(parts: [Part]) -> [Part] {
-  last = parts.find_last_where(part => is_verb(part)) else return parts[..0]
+  last = parts.find_last_where(part => is_verb(part)) else return before_lead(parts)
   is_new_judge = parts[last] is :token(:passive(:reassign) | :active(:reassign))
     and parts[last..].any(part => part is :token(:judge(_)))
   earlier = parts[..last].find_last_where(part => is_verb(part))
   parts[..if is_new_judge { earlier else last } else { last }]
+}
+
+// "In lead case X" only recalls which the lead is, whatever comes before it.
+fn before_lead(parts: [Part]) -> [Part] {
+  lead = parts.find(:token(:lead)) else return parts[..0]
+  if parts.get(lead - 1) == :token(:preposition(:within)) { parts[..0] } else { parts[..lead] }
 }
 
 fn is_understood(part: Part) -> Bool {

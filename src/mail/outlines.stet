@@ -42,7 +42,7 @@ fn is_link(words: [Word], at: Int) -> Bool {
   word.token is none or is_initials or is_one_of(word.plain, links)
 }
 
-const links = "both each these following related above-captioned matter matters designates serve"
+const links = "both each these following related above-captioned matter matters designates"
 
 // A phrase has a slot for each word, and pauses between them don't count. In a slot, | separates
 // the choices, and ? at the end makes it optional. # is a number, 's is a possessive, and * is any
@@ -150,6 +150,21 @@ fn heading_size(words: [Word]) -> Int {
   }
 
   size
+}
+
+// In "ORDER (X): Y is severed", X only says where the order was entered.
+pub fn without_caption(words: [Word]) -> List<Word> {
+  start = heading_size(words)
+  colon = words.find_where(word => word.written == ":") else 0
+  verb = words.find_where(word => word.token is some(:passive(_))) else 0
+  is_caption = 0 < start < colon < verb
+    and words[start..colon].all(
+      word => word.token is none | some(:docket(_) | :pause | :conjunction)
+    )
+    and words[colon..verb].any(
+      word => word.token is some(:docket(_)) and not is_one_of(word.plain, "case action matter")
+    )
+  if is_caption { words[..start] + words[colon..] } else { copy words }
 }
 
 // Measures "before Judge Ann Lee", if a colon follows it.

@@ -33,8 +33,9 @@ fn is_undecided(sentence: [Token]) -> Bool {
 
 fn read_order(all: [Clause], is_relevant: Bool) -> Reading {
   // A lead that a docket is taken from isn't the lead of a consolidation in the same order.
-  leads = Set.of(all.flat_map(clause => named_leads(clause.tokens)))
-    .difference(Set.of(all.flat_map(clause => former_leads(clause.tokens))))
+  plain = all.filter(clause => clause.is_plain)
+  leads = Set.of(plain.flat_map(clause => named_leads(clause.tokens)))
+    .difference(Set.of(plain.flat_map(clause => former_leads(clause.tokens))))
 
   var reading = Reading {}, has_understood = false
   for at, clause in all {
@@ -54,7 +55,10 @@ fn read_order(all: [Clause], is_relevant: Bool) -> Reading {
     has_understood = true
   }
 
-  if is_relevant and not has_understood { reading.is_unclear = true }
+  if is_relevant and not has_understood or has_other_lead(all, reading.events) {
+    reading.is_unclear = true
+  }
+
   reading
 }
 
@@ -70,6 +74,16 @@ fn clause_events(clause: Clause, leads: Set<Text>) -> List<Event> fails Unclear 
   events = sentence_events(clause.tokens, leads)
   if not clause.is_plain and events.any(event => event is not :new_judge(_)) { fail Unclear {} }
   events
+}
+
+// Whether wording that isn't plain names a lead, and the order was taken to have other ones.
+fn has_other_lead(all: [Clause], events: [Event]) -> Bool {
+  chosen =
+    Set.of(events.filter_map(event => if event is :consolidation(_, lead) { lead } else { none }))
+  not chosen.is_empty()
+    and all.any(
+      clause => not clause.is_plain and named_leads(clause.tokens).any(lead => not chosen.has(lead))
+    )
 }
 
 fn former_leads(sentence: [Token]) -> List<Text> {

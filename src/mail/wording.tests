@@ -249,6 +249,16 @@ test "a request or a refusal doesn't choose the lead" {
     == Reading { events: [:consolidation("a1", "l3")], is_unclear: true }
 }
 
+test "another sentence can name the lead plainly" {
+  naming = each(
+    "L3 is designated the lead case.",
+    "The Court designates L3 as the lead case.",
+    "All filings shall be made in lead case L3.",
+  )
+  expect read("ORDER: L3 is consolidated with A1. {naming}")
+    == Reading { events: [:consolidation("a1", "l3")] }
+}
+
 test "a docket in the heading doesn't move with the one that the order names" {
   expect read("ORDER (B2): A1 is severed from L3.") == Reading { events: [:severance("a1", "l3")] }
 }
