@@ -381,3 +381,49 @@ test "severing a count doesn't sever the docket in the heading" with scenarios {
     expect report.ends_with("1 line is marked CHECK.\n")
   })
 }
+
+test "a list with semicolons is joined, and a range or a short form is left to the clerk"
+    with scenarios {
+  orders = [
+    order("ORDER: Cases #102 through #104 are consolidated into #101.", [101]),
+    order("ORDER: Cases #102, -103 and -104 are consolidated into #101.", [101]),
+    order("ORDER: Cases #102; #103; and #104 are consolidated into #101.", [101]),
+  ]
+  stdout = """
+    Group led by nysd 1:24-cv-00101
+      Member 1:24-cv-00102
+        joined at 30, still joined: 1 entry while joined, 30
+      Member 1:24-cv-00103
+        joined at 30, still joined: 1 entry while joined, 30
+      Member 1:24-cv-00104
+        joined at 30, still joined: 1 entry while joined, 30
+      Sequence 10, document 1
+        filing: notice 1, mailed under 1:24-cv-00101
+          CHECK: it may order a consolidation, severance or reassignment that isn't shown
+          | ORDER: Cases 1:24-cv-102 through 1:24-cv-104 are consolidated into 1:24-cv-101.
+      Sequence 20, document 2
+        filing: notice 2, mailed under 1:24-cv-00101
+          CHECK: it may order a consolidation, severance or reassignment that isn't shown
+          | ORDER: Cases 1:24-cv-102, -103 and -104 are consolidated into 1:24-cv-101.
+      Sequence 30, document 3
+        consolidation: 1:24-cv-00102 joins 1:24-cv-00101
+        consolidation: 1:24-cv-00103 joins 1:24-cv-00101
+        consolidation: 1:24-cv-00104 joins 1:24-cv-00101
+        filing: notice 3, mailed under 1:24-cv-00101
+          | ORDER: Cases 1:24-cv-102; 1:24-cv-103; and 1:24-cv-104 are consolidated into
+          | 1:24-cv-101.
+
+    3 notices: 3 filings, 0 duplicates, 0 contradictions.
+    2 lines are marked CHECK.
+
+    """
+  with_tool(() => { expect run_orders(orders) == CommandResult { stdout } })
+}
+
+test "a short form after the verb is left to the clerk" with scenarios {
+  text = "ORDER consolidating #102, {each("24cv103", "24 Civ. 103")} and #104 into #101."
+  with_tool(() => {
+    report = run_orders([order(text, [101])]).stdout
+    expect report.starts_with("On its own") and report.ends_with("1 line is marked CHECK.\n")
+  })
+}
