@@ -262,3 +262,58 @@ test "another sentence can name the lead plainly" {
 test "a docket in the heading doesn't move with the one that the order names" {
   expect read("ORDER (B2): A1 is severed from L3.") == Reading { events: [:severance("a1", "l3")] }
 }
+
+// Here #102 stands for 1:24-cv-102, and the dockets are 101 to 106.
+fn read_federal(text: Str) -> Reading {
+  dockets = DocketList.parse(List.filled_by(6, at => "c|1:24-cv-{101 + at}").join("\n"))
+  context = Context { dockets, court: "c", mailed_under: "1:24-cv-00101" }
+  read_events(text.replace("#", "1:24-cv-"), context)
+}
+
+fn moved(reading: Reading) -> List<Int> {
+  reading.events.filter_map(event => match event {
+    :consolidation(member, _) | :severance(member, _) | :new_lead(member, _, _) =>
+      member.last_bytes(3).to_int()
+    :new_judge(_) => none
+  })
+}
+
+// A sentence that lists 102, 103 and 104. In each spelling, @ stands for the number.
+data Listing { frame: Choice, mark: Choice, spellings: [Choice; 3] }
+
+fn Listing.items(self) -> List<Text> {
+  spellings = "#@|No. 24-cv-@|Birch v. Acme, #@|#@ (Cole v. Acme, Inc.)|Dale v. Acme Ins., #@"
+  List.filled_by(3, at => pick(spellings, @spellings[at]).replace("@", "{102 + at}"))
+}
+
+fn Listing.text(self, items: [Text]) -> Text {
+  frames = """
+    ORDER: Cases LIST are consolidated into #101|ORDER: LIST consolidated with #101|
+    ORDER consolidating LIST into #101|ORDER severing LIST|ORDER reassigning LIST to #101|
+    ORDER granting motion to sever LIST from #101|ORDER: Lead case #101 is consolidated with LIST
+    """
+  mark = pick(",|;", @mark)
+  list = "{items[..items.size - 1].join("{mark} ")}{pick(" and|{mark} and|{mark}", @mark / 2)} {items[items.size - 1]}"
+  pick(frames, @frame).replace("LIST", list)
+}
+
+test "every docket in a list moves, however it's punctuated" (listing: Listing) {
+  reading = read_federal(listing.text(listing.items()))
+  expect moved(reading) == [102, 103, 104] and not reading.is_unclear
+}
+
+test "no docket in a list moves if one isn't written in full, and the clerk is told" (
+  listing: Listing,
+  place: Choice,
+  form: Choice,
+) {
+  forms = """
+    -105|–105|105|24cv105|1:24CV105|24-105|cv-105|24 Civ. 105|24 CV 105|No. 105|Dale v. Acme, 24cv105|
+    105 (Dale v. Acme)|#105 through #106|#105 thru 106|#105 - #106|#105–106|#105-106|#105-#106|#105/106|
+    #105 (Dale v. Acme) through #106|#105 et seq.
+    """
+  var items = listing.items()
+  items.insert(place % 4, pick(forms, form).trim())
+  reading = read_federal("{listing.text(items).trim_suffix(".")}. #106 is severed.")
+  expect moved(reading) == [106] and reading.is_unclear
+}
