@@ -1,5 +1,6 @@
 // Splits a sentence at its semicolons, and decides which clauses may change who is joined.
-import ./outlines { Part, outline, without_caption }
+import ./lists { has_unread_item, split_outside_lists }
+import ./outlines { Part, has_verb, is_verb, outline, without_caption }
 import ./tokens { Context, Sentence, Token, Word, is_one_of, tokenize, tokens_in }
 
 pub data Clause {
@@ -7,19 +8,25 @@ pub data Clause {
   tokens: List<Token>,
   // Nothing in the sentence could make it a request, a refusal or a condition.
   is_plain: Bool,
+  // It lists a case by a range or a short form.
+  has_unread_item: Bool,
 }
 
 pub fn split(sentence: Sentence, context: Context) -> List<Clause> {
-  pieces = sentence.split_where(word => word == ";").filter(piece => not piece.is_empty())
   var clauses = List<Clause>(), is_conditional = false, is_reported = false, follows_order = true
-  for written in pieces {
+  for written in split_outside_lists(sentence, context) {
     words = tokenize(written, context)
     parts = outline(words)
     is_plain = not is_reported
       and (follows_order or stands_alone(words, parts))
       and not parts.any(part => part is :condition | :token(:doubt | :denial))
       and lead_in(parts).all(part => is_understood(part))
-    clauses.push(Clause { written, tokens: tokens_in(without_caption(words)), is_plain })
+    clauses.push(Clause {
+      written,
+      tokens: tokens_in(without_caption(words)),
+      is_plain,
+      has_unread_item: has_unread_item(words, parts),
+    })
 
     follows_order = is_plain and (has_verb(parts) or parts.all(part => is_understood(part)))
     if not follows_order and introduces_more(words, parts) { is_reported = true }
@@ -32,9 +39,6 @@ pub fn split(sentence: Sentence, context: Context) -> List<Clause> {
 
   clauses
 }
-
-fn is_verb(part: Part) -> Bool { part is :token(token) and token.is_verb() }
-fn has_verb(parts: [Part]) -> Bool { parts.any(part => is_verb(part)) }
 
 // Returns what stands before the last verb, leaving out a closing "and reassigned to Judge Lee". A
 // clause with no verb can still choose the lead, so there it's what stands before "lead".

@@ -4,6 +4,9 @@ import ./tokens { Token, Word, is_one_of }
 
 pub type Part = token(Token) | case_name | condition | unknown(Text)
 
+pub fn is_verb(part: Part) -> Bool { part is :token(token) and token.is_verb() }
+pub fn has_verb(parts: [Part]) -> Bool { parts.any(part => is_verb(part)) }
+
 pub fn outline(words: [Word]) -> List<Part> {
   var parts = List<Part>(), at = heading_size(words)
   names = case_names(words, at)

@@ -38,13 +38,21 @@ pub fn is_one_of(word: Str, choices: Str) -> Bool { choices.words().has(word) }
 
 pub fn sentences(text: Str) -> List<Sentence> {
   var spaced: Text = text.replace(";", " ; ").replace(": ", " : ")
-  for mark in [",", "(", ")"] { spaced = spaced.replace(mark, " , ") }
+  for mark in [",", "(", ")"] { spaced = spaced.replace(mark, " {mark} ") }
 
   var all = List<Sentence>(), sentence = List<Text>()
-  for raw in spaced.words() {
-    word = if raw == ":" { raw } else { raw.trim_chars(decoration) }
+  raws = spaced.words().list()
+  for at, raw in raws {
+    word = match raw {
+      ":" => ":"
+      "(" | ")" => ","
+      else => raw.trim_chars(decoration)
+    }
+
     stem = word.trim_suffix(".")
-    if stem.size < word.size and not is_abbreviation(stem.lower_ascii()) {
+    if stem.size < word.size
+        and not is_abbreviation(stem.lower_ascii())
+        and not is_one_of(raws.get(at + 1) else "", ", ; and & v.") {
       if not stem.is_empty() { sentence.push(stem) }
       all.push(replace(edit sentence, []))
     } else if not word.is_empty() {
@@ -60,8 +68,9 @@ const decoration = ascii_set("\"'[]*#:")
 
 fn is_abbreviation(stem: Str) -> Bool {
   stem.size == 1 and stem[0].is_letter()
-    or stem.has('.') and not stem.bytes.any(byte => byte.is_digit())
+    or stem.has('.') and not has_digit(stem)
     or is_one_of(stem, "no nos vs hon inc corp co ltd al jr sr st civ fed doc dkt")
+    or is_one_of(stem, "assn bros cr crim cv dept ins mfg nat univ")
 }
 
 pub fn plain_word(word: Str) -> Text { word.lower_ascii().trim_suffix(".") }
@@ -73,12 +82,21 @@ fn Context.docket(self, word: Str) -> Text? {
   if @dockets.id(@court, number) is not none { return number }
   if federal_number(bare) is not none {
     is_date = bare.split('-').any(it => is_one_of(it, months))
-    return if is_date { none } else { @dockets.complete(@court, number) }
+    full = @dockets.complete(@court, number)
+    return if is_date or @dockets.id(@court, full) is none and is_range(full) { none } else { full }
   }
 
   is_alike = shape(number) == shape(@mailed_under) and number.parse_digits(10) is none
   if is_alike { number } else { none }
 }
+
+// Tells 1:24-cv-102-104 from 1:24-cr-102-2, which is the docket of a second defendant.
+fn is_range(number: Str) -> Bool {
+  pieces = number.split('-').list()
+  pieces[1] != "cr" and pieces[3..].any(piece => has_digit(piece))
+}
+
+pub fn has_digit(word: Str) -> Bool { word.bytes.any(byte => byte.is_digit()) }
 
 const months = "jan feb mar apr may jun jul aug sep oct nov dec"
 
@@ -201,7 +219,7 @@ fn Words.participle(self, at: Int, action: Action) -> Token {
   }
 
   if is_one_of(previous, "be not longer was were") { return :mention }
-  has_subject = at == 0 or @is_docket(at - 1) or is_one_of(previous, "case cases action and ,")
+  has_subject = at == 0 or has_digit(previous) or is_one_of(previous, "case cases action and ,")
   is_verb = next.is_empty() or is_one_of(next, "into with under to from for as and ,")
   if has_subject and is_verb { :passive(action) } else { :other }
 }

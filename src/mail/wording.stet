@@ -64,15 +64,20 @@ fn read_order(all: [Clause], is_relevant: Bool) -> Reading {
 
 // A title such as "ORDER CONSOLIDATING CASES" names no docket, and leaves nothing out.
 fn is_title(clause: Clause) -> Bool {
-  not clause.tokens.any(
-    token => token is :docket(_) or token is :passive(_) and not clause.is_plain
-  )
+  not clause.has_unread_item
+    and not clause.tokens.any(
+      token => token is :docket(_) or token is :passive(_) and not clause.is_plain
+    )
 }
 
 // A new judge doesn't change who is joined, so its wording needn't be plain.
 fn clause_events(clause: Clause, leads: Set<Text>) -> List<Event> fails Unclear {
   events = sentence_events(clause.tokens, leads)
-  if not clause.is_plain and events.any(event => event is not :new_judge(_)) { fail Unclear {} }
+  if (not clause.is_plain or clause.has_unread_item)
+      and events.any(event => event is not :new_judge(_)) {
+    fail Unclear {}
+  }
+
   events
 }
 

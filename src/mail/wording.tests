@@ -317,3 +317,41 @@ test "no docket in a list moves if one isn't written in full, and the clerk is t
   reading = read_federal("{listing.text(items).trim_suffix(".")}. #106 is severed.")
   expect moved(reading) == [106] and reading.is_unclear
 }
+
+test "other lists that can't be read whole are left to the clerk" {
+  text = each(
+    "ORDER consolidating #102 to #104. The lead case is #101.",
+    "ORDER consolidating the cases between #102 and #104 into #101.",
+    "ORDER consolidating #102 and Cole v. Acme into #101.",
+    "ORDER: Cases #102 (the Birch action); #103; and #104 are consolidated into #101.",
+    "ORDER: Acme moved to have #102; #103; and #104 consolidated with #101.",
+    "ORDER: Briefing is stayed until #102; and #103 are consolidated with #101.",
+    "ORDER: #101 is consolidated with #102; and #103.",
+    "ORDER severing #102; #103; and #104 is consolidated into #101.",
+  )
+  expect read_federal(text) == Reading { is_unclear: true }
+}
+
+test "a semicolon between two statements doesn't make a list" {
+  text = each(
+    "ORDER: Discovery is stayed in #104; #102 is consolidated into #101; #103 is severed.",
+    "ORDER: #104 is dismissed; #102 and #103 are consolidated into #101; #105 closed.",
+    "ORDER: #102 is consolidated into #101; #103; and #105 are consolidated into #105.",
+    "ORDER CONSOLIDATING CASES: #102; and #103 are consolidated into #101.",
+  )
+  reading = read_federal(text)
+  expect moved(reading) == [102, 103] and not reading.is_unclear
+}
+
+test "a date, a count or a document's number isn't a short form" {
+  rest = each(
+    "(Dkt. 12)",
+    "[12] for trial",
+    "on 3/4/2024",
+    ", 2024-03-04",
+    "through trial",
+    ", and 30 days are allowed",
+  )
+  reading = read_federal("ORDER consolidating #102 to #101 {rest}.")
+  expect moved(reading) == [102] and not reading.is_unclear
+}

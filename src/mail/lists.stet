@@ -1,0 +1,200 @@
+// Finds where a list of dockets runs on past a semicolon, and whether all of it can be read.
+import ./outlines { Part, has_verb, is_verb, outline }
+import ./tokens { Context, Sentence, Word, has_digit, is_one_of, tokenize }
+
+// Splits a sentence at each semicolon that isn't between two items of a list.
+pub fn split_outside_lists(sentence: Sentence, context: Context) -> List<List<Text>> {
+  written = sentence.split_where(word => word == ";").filter(words => not words.is_empty())
+  if written.size < 2 { return written.map(words => copy words) }
+
+  pieces = written.map(words => Piece.of(tokenize(words, context)))
+  var continues = List.filled(pieces.size, false), is_subject = false
+  for at in reverse 1..pieces.size {
+    is_subject =
+      pieces[at].has_own_verb() or is_subject and pieces[at].is_bare() and continues[at + 1]
+    continues[at] = is_one_list(pieces[at - 1], pieces[at], is_subject)
+  }
+
+  var clauses = List<List<Text>>()
+  for at, words in written {
+    if continues[at] { clauses[clauses.size - 1].push(",") } else { clauses.push([]) }
+    clauses[clauses.size - 1].extend(words)
+  }
+
+  clauses
+}
+
+// `is_subject` is whether `after` begins the subject of a later verb. Where it's unclear, the
+// pieces are kept together, since they're then left to the clerk whole.
+fn is_one_list(before: Piece, after: Piece, is_subject: Bool) -> Bool {
+  if not before.has_list() or not after.has_list() { return false }
+  if not after.begins_with_item() and (after.has_any_verb() or before.is_closed()) { return false }
+  if before.is_bare() { return true }
+  if after.is_singular { return false }
+  if before.is_closed() { return not is_subject }
+  if before.is_order() { return not after.has_own_verb() }
+  not before.has_own_verb() or before.ends_with_item()
+}
+
+// What stands between two semicolons. It's singular if it begins "X is".
+type Piece { parts: List<Part>, is_singular: Bool }
+
+fn Piece.of(words: [Word]) -> Piece {
+  parts = outline(words).filter(part => part is not :token(:pause | :lead) | :unknown("no"))
+  is_singular = parts.first() != :token(:conjunction)
+    and words.first_where(word => word.token == :auxiliary)?.plain == "is"
+  var piece = Piece { parts, is_singular }
+  piece.is_singular = is_singular and piece.has_own_verb()
+  piece
+}
+
+fn is_item(part: Part) -> Bool {
+  part is :token(:docket(_)) | :case_name
+    or part is :unknown(word) and (has_digit(word) or is_one_of(word, case_kinds))
+}
+
+fn is_in_list(part: Part) -> Bool {
+  is_item(part) or part == :token(:conjunction) or is_range(part)
+}
+
+fn is_any_verb(part: Part) -> Bool {
+  is_verb(part) or part == :token(:auxiliary) or part is :unknown(word) and word.ends_with("ed")
+}
+
+fn Piece.is_bare(self) -> Bool { @parts.all(part => is_in_list(part)) }
+fn Piece.ends_with_item(self) -> Bool { @parts.last() is some(part) and is_item(part) }
+
+fn Piece.begins_with_item(self) -> Bool {
+  @parts.first_where(part => part != :token(:conjunction)) is some(part) and is_item(part)
+}
+
+fn Piece.has_list(self) -> Bool {
+  objects = @parts[(@parts.find_last_where(part => is_verb(part)) else -1) + 1..]
+  @parts.any(part => part is :token(:docket(_)) or is_short_form(part))
+    or not objects.is_empty() and objects.all(part => is_in_list(part))
+}
+
+fn Piece.has_any_verb(self) -> Bool {
+  @parts.any(part => is_any_verb(part) or part is :token(:mention | :granted | :denial))
+}
+
+fn Piece.has_own_verb(self) -> Bool {
+  @parts.first_where(part => not is_in_list(part)) is some(part) and is_any_verb(part)
+}
+
+// Whether it's an order as it stands, which "ORDER consolidating X" isn't yet.
+fn Piece.is_order(self) -> Bool {
+  has_verb(@parts) and @parts.any(part => part is :token(:passive(_) | :preposition(:alongside)))
+}
+
+// Whether it's an order that ends with its lead, of which there's only one.
+fn Piece.is_closed(self) -> Bool {
+  has_verb(@parts)
+    and @parts.last_where(
+      part => is_verb(part) or part is :token(:preposition(:into | :from | :alongside))
+    ) is some(:token(:preposition(:into | :from)))
+}
+
+// Whether a clause lists a case in any way but by its full number.
+pub fn has_unread_item(words: [Word], parts: [Part]) -> Bool {
+  spaced = parts.filter(part => part is not :case_name | :token(:lead) | :unknown("no"))
+  for at, part in spaced {
+    if is_short_form(part)
+        or is_range(part) and is_in_range(spaced, at)
+        or is_listed_number(spaced, at) {
+      return true
+    }
+  }
+
+  items = parts.filter(part => part is not :token(:pause | :lead) | :unknown("no"))
+  for at, part in items {
+    if part == :case_name and has_no_number(items, at) { return true }
+  }
+
+  has_range_with_to(words)
+}
+
+const case_kinds = "cv civ cr crim mc misc md mj bk"
+
+// Such as "-103", "24cv103" or "1:24-cv-102/103".
+fn is_short_form(part: Part) -> Bool {
+  :unknown(word) = part else return false
+  has_digit(word)
+    and (["-", "–", "—"].any(dash => word.starts_with(dash))
+      or word.split_in(not_letters).any(letters => is_one_of(letters, case_kinds)))
+}
+
+const not_letters = ascii_set_where(byte => not byte.is_letter())
+
+fn is_range(part: Part) -> Bool {
+  part is :unknown(word) and is_one_of(word, "through thru between - -- – — et seq")
+}
+
+// Such as "103" or "24-103", but not a date.
+fn is_number(part: Part) -> Bool {
+  part is :unknown(word)
+    and word.count("-") <= 1
+    and word.replace("-", "").parse_digits(10) is not none
+}
+
+fn is_separator(part: Part) -> Bool { part is :token(:pause | :conjunction) }
+
+// Returns the nearest parts on each side, apart from commas and "and".
+fn neighbors(parts: [Part], at: Int) -> (Part?, Part?) {
+  (
+    copy parts[..at].last_where(part => not is_separator(part)),
+    copy parts[at + 1..].first_where(part => not is_separator(part)),
+  )
+}
+
+fn is_in_range(parts: [Part], at: Int) -> Bool {
+  (before, some(after)) = neighbors(parts, at) else return false
+  (before is some(:token(:docket(_))) or parts[at] == :unknown("between"))
+    and (after is :token(:docket(_)) | :unknown("seq") or is_number(after))
+}
+
+// Whether a number stands for a docket, as in "X, 103 and 24 Civ. 104".
+fn is_listed_number(parts: [Part], at: Int) -> Bool {
+  :unknown(digits) = parts[at] else return false
+  if not is_number(parts[at]) { return false }
+  (previous, next) = (parts.get(at - 1), parts.get(at + 1))
+  if [previous, next].any(it => it is some(:unknown(word)) and is_one_of(word, case_kinds)) {
+    return true
+  }
+
+  // "X [12]" cites a document, and "X, and 30 days" counts something.
+  if previous is some(:token(:docket(_))) { return false }
+  if digits.size <= 2 and next is some(:unknown(word)) and word != "for" { return false }
+
+  (before, after) = neighbors(parts, at)
+  before is some(:token(:docket(_) | :preposition(:into | :alongside)))
+    or after is some(:token(:docket(_)))
+}
+
+fn has_no_number(parts: [Part], at: Int) -> Bool {
+  beside = [parts.get(at - 1), parts.get(at + 1)]
+  not beside.any(part => part is some(:token(:docket(_))))
+    and beside.any(part => part is some(:case_name | :token(:conjunction)))
+}
+
+// "Consolidating 102 to 104" may be a range, which "consolidating 102 to 101" can't be.
+fn has_range_with_to(words: [Word]) -> Bool {
+  kept = words.filter(word => word.token is not none)
+  var is_consolidation = false
+  for at, word in kept {
+    if word.token is some(:passive(action) | :active(action)) {
+      is_consolidation = action == :consolidate
+    }
+
+    if is_consolidation
+        and word.plain == "to"
+        and kept[at - 1].token is some(:docket(first))
+        and has_digit(kept[at - 1].plain)
+        and kept.get(at + 1)?.token is some(:docket(last))
+        and first < last {
+      return true
+    }
+  }
+
+  false
+}
