@@ -427,3 +427,63 @@ test "a short form after the verb is left to the clerk" with scenarios {
     expect report.starts_with("On its own") and report.ends_with("1 line is marked CHECK.\n")
   })
 }
+
+test "severing this case is left to the clerk if two members have a copy" with scenarios {
+  orders = [
+    order("ORDER: #102 and #103 are consolidated into #101.", [101]),
+    order("ORDER: This case is severed from #101.", [101, 102, 103]),
+  ]
+  stdout = """
+    Group led by nysd 1:24-cv-00101
+      Member 1:24-cv-00102
+        joined at 10, still joined: 2 entries while joined, 10 to 20
+      Member 1:24-cv-00103
+        joined at 10, still joined: 2 entries while joined, 10 to 20
+      Sequence 10, document 1
+        consolidation: 1:24-cv-00102 joins 1:24-cv-00101
+        consolidation: 1:24-cv-00103 joins 1:24-cv-00101
+        filing: notice 1, mailed under 1:24-cv-00101
+          | ORDER: 1:24-cv-102 and 1:24-cv-103 are consolidated into 1:24-cv-101.
+      Sequence 20, document 2
+        filing: notice 2, mailed under 1:24-cv-00101
+          CHECK: it may order a consolidation, severance or reassignment that isn't shown
+          | ORDER: This case is severed from 1:24-cv-101.
+        duplicate of notice 2: notice 3, mailed under 1:24-cv-00102
+          CHECK: it may order a consolidation, severance or reassignment that isn't shown
+        duplicate of notice 2: notice 4, mailed under 1:24-cv-00103
+          CHECK: it may order a consolidation, severance or reassignment that isn't shown
+
+    4 notices: 2 filings, 2 duplicates, 0 contradictions.
+    3 lines are marked CHECK.
+
+    """
+  with_tool(() => { expect run_orders(orders) == CommandResult { stdout } })
+}
+
+test "the one member with a copy is severed, though its lead has one too" with scenarios {
+  orders = [
+    order("ORDER: #102 and #103 are consolidated into #101.", [101]),
+    order("ORDER: This case is severed.", [103, 101]),
+  ]
+  stdout = """
+    Group led by nysd 1:24-cv-00101
+      Member 1:24-cv-00102
+        joined at 10, still joined: 2 entries while joined, 10 to 20
+      Member 1:24-cv-00103
+        joined at 10, left at 20: 1 entry while joined, 10
+      Sequence 10, document 1
+        consolidation: 1:24-cv-00102 joins 1:24-cv-00101
+        consolidation: 1:24-cv-00103 joins 1:24-cv-00101
+        filing: notice 1, mailed under 1:24-cv-00101
+          | ORDER: 1:24-cv-102 and 1:24-cv-103 are consolidated into 1:24-cv-101.
+      Sequence 20, document 2
+        severance: 1:24-cv-00103 leaves 1:24-cv-00101
+        filing: notice 3, mailed under 1:24-cv-00101
+          | ORDER: This case is severed.
+        duplicate of notice 3: notice 2, mailed under 1:24-cv-00103
+
+    3 notices: 2 filings, 1 duplicate, 0 contradictions.
+
+    """
+  with_tool(() => { expect run_orders(orders) == CommandResult { stdout } })
+}
