@@ -487,3 +487,77 @@ test "the one member with a copy is severed, though its lead has one too" with s
     """
   with_tool(() => { expect run_orders(orders) == CommandResult { stdout } })
 }
+
+type Listed = Int where 101 <= it <= 105
+
+// The dockets that a filing is mailed under, in the order of the mail and perhaps more than once.
+type Copies = List<Listed> where 1 <= it.size <= 6
+
+// What the report shows of the last order.
+data Outcome { changes: List<Text> = [], checks: Int = 0, is_contradiction: Bool = false }
+
+// Before the order, 101 leads 102 and 103, and 104 and 105 are on their own.
+fn outcome_of(text: Str, copies: Copies) -> Outcome {
+  run = run_orders([order("#102 and #103 are consolidated into #101.", [101]), order(text, copies)])
+  var changes = Set<Text>(), is_last = false
+  for line in run.stdout.lines() {
+    if line.starts_with("  Sequence ") { is_last = line.starts_with("  Sequence 20") }
+    (kind, some(change)) = line.trim().cut_text(": ") else continue
+    if is_last and ["consolidation", "severance", "reassignment"].any(it => it == kind) {
+      changes.add(change.replace("1:24-cv-00", ""))
+    }
+  }
+
+  Outcome {
+    changes: changes.keys().sorted(),
+    checks: run.stdout.count("CHECK: it may order"),
+    is_contradiction: run.exit_code == 1,
+  }
+}
+
+fn members_among(copies: Copies) -> List<Int> { [102, 103].filter(docket => copies.has(docket)) }
+
+test "this case is severed only if the copies point to one member" (
+  copies: Copies,
+  names_lead: Bool,
+) with scenarios {
+  with_tool(() => {
+    outcome =
+      outcome_of("This case is severed{if names_lead { " from #101" } else { "" }}.", copies)
+    match members_among(copies) {
+      [] => expect outcome
+        == Outcome { is_contradiction: not names_lead or copies.any(it => it != 101) }
+      [member] => expect outcome == Outcome { changes: ["{member} leaves 101"] }
+      else => expect outcome == Outcome { checks: copies.size }
+    }
+  })
+}
+
+test "no sentence about this case takes two members from their lead" (copies: Copies)
+    with scenarios {
+  text = each(
+    "This case is reassigned to lead case #104.",
+    "This case is reassigned from #101 to #104.",
+    "This case is severed from #101 and consolidated with #104.",
+    "This case is severed and reassigned to Judge Lee.",
+    "This case and #103 are severed.",
+  )
+  with_tool(() => {
+    expect outcome_of(text, [102, 103] + copies.first_items(4))
+      == Outcome { checks: 2 + copies.first_items(4).size }
+  })
+}
+
+test "all of a sentence that severs this case is about the member" with scenarios {
+  with_tool(() => {
+    expect outcome_of("This case is severed from #101 and consolidated with #104.", [101, 103, 104])
+      == Outcome { changes: ["103 leaves 101 and joins 104"] }
+  })
+}
+
+test "consolidating this case joins each docket that has a copy" with scenarios {
+  with_tool(() => {
+    expect outcome_of("This case is consolidated into #101.", [101, 102, 104, 105])
+      == Outcome { changes: ["104 joins 101", "105 joins 101"] }
+  })
+}
