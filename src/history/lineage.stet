@@ -1,8 +1,9 @@
 // Replays the filings in order, to rebuild who was joined to whom and what was filed meanwhile.
 pub module
 
+import ./copies { Ruling, combine }
 import ./dockets { DocketId, DocketList }
-import ./notices { Filing, FilingKey, Notice, collate }
+import ./notices { Event, Filing, FilingKey, Notice, collate }
 import ./orders { Conflict, leads_after }
 import ./timelines { Entry, History, Memberships }
 
@@ -21,14 +22,14 @@ pub data Placement {
   strays: Set<Int>,
 }
 
-pub data Accepted { filing: Filing, placement: Placement }
+pub data Accepted { filing: Filing, ruling: Ruling, placement: Placement }
 
 pub type Reason =
   | unlisted_docket
   | sequence_taken(group: DocketId, by: FilingKey)
   | impossible_order(Conflict)
 
-pub data Rejected { filing: Filing, reason: Reason }
+pub data Rejected { filing: Filing, ruling: Ruling, reason: Reason }
 
 pub type Lineage {
   pub readonly accepted: List<Accepted> = [],
@@ -86,8 +87,9 @@ fn Lineage.add(edit self, dockets: DocketList, take filing: Filing) {
     identical(@memberships, old @memberships) and identical(@histories, old @histories)
   }
 
-  placement = @place(dockets, filing) catch reason {
-    @rejected.push(Rejected { filing, reason })
+  ruling = combine(filing, @leads, dockets)
+  placement = @place(dockets, filing, ruling.events) catch reason {
+    @rejected.push(Rejected { filing, ruling, reason })
     return
   }
 
@@ -106,16 +108,20 @@ fn Lineage.add(edit self, dockets: DocketList, take filing: Filing) {
     @histories[group].add(Entry { sequence, filing: @accepted.size })
   }
 
-  @accepted.push(Accepted { filing, placement })
+  @accepted.push(Accepted { filing, ruling, placement })
 }
 
 // Decides where the next filing goes, or fails if it contradicts the history so far.
-fn Lineage.place(self, dockets: DocketList, filing: Filing) -> Placement fails Reason {
+fn Lineage.place(self, dockets: DocketList, filing: Filing, events: [Event]) -> Placement
+    fails Reason {
   mailed_under = filing.copies.map(notice => dockets.id(filing.key.court, notice.docket))
   mailed_groups = mailed_under.filter_map(docket => docket.map(id => @leads[id]))
   if mailed_groups.is_empty() { fail Reason.unlisted_docket }
 
-  moves = @moves(dockets, filing) catch conflict { fail Reason.impossible_order(conflict) }
+  moves = @moves(dockets, filing.key.court, events) catch conflict {
+    fail Reason.impossible_order(conflict)
+  }
+
   home = @home(moves, mailed_groups)
   var concerned = Set.of([home])
   for move in moves { concerned.extend([move.from, move.to]) }
@@ -140,12 +146,11 @@ fn Lineage.place(self, dockets: DocketList, filing: Filing) -> Placement fails R
   Placement { home, moves, groups, original: original else 0, strays }
 }
 
-fn Lineage.moves(self, dockets: DocketList, filing: Filing) -> List<Move> {
-  events = filing.events()
+fn Lineage.moves(self, dockets: DocketList, court: Str, events: [Event]) -> List<Move> {
   var moves = List<Move>()
   if events.is_empty() { return moves }
 
-  for docket, to in leads_after(@leads, events, dockets, filing.key.court) {
+  for docket, to in leads_after(@leads, events, dockets, court) {
     if to != @leads[docket] { moves.push(Move { docket, from: @leads[docket], to }) }
   }
 

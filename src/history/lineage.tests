@@ -1,5 +1,5 @@
 import random
-import ./notices { Event }
+import ./notices { Statement }
 import ./timelines { Stay }
 
 // Each docket is named for its id.
@@ -7,7 +7,7 @@ fn four_dockets() -> DocketList { DocketList.parse("c|0\nc|1\nc|2\nc|3") }
 
 fn notice(docket: Str, sequence: Int, events: List<Event> = [], document: Int = 1) -> Notice {
   key = FilingKey { court: "c", sequence, document: [document] }
-  Notice { number: 0, docket, key, events }
+  Notice { number: 0, docket, key, statements: [Statement { mailed_under: docket, events }] }
 }
 
 fn rebuilt(notices: [Notice]) -> Lineage {

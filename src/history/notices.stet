@@ -18,12 +18,53 @@ pub type Event =
   | new_lead(member: Text, from: Text?, lead: Text)
   | new_judge(Text)
 
+// Returns the docket that moves.
+pub fn Event.member(self) -> Text? {
+  match self {
+    :severance(member, _) | :consolidation(member, _) | :new_lead(member, _, _) => member
+    :new_judge(_) => none
+  }
+}
+
+// Stands for a docket in a statement's events. It has no digit, so it's no docket's number.
+pub const this_case = "this case"
+
+// What one sentence orders, on the copy or the docket sheet of one docket.
+pub data Statement { mailed_under: Text, events: List<Event> }
+
+// Returns the events if "this case" is the docket that it was mailed under. That may be the lead,
+// and a docket is never joined to itself, or taken from itself.
+pub fn Statement.resolved(self) -> List<Event> { @events.filter_map(event => @resolve(event)) }
+
+fn Statement.number(self, docket: Str) -> Text {
+  if docket == this_case { @mailed_under } else { docket }
+}
+
+// Whether one is "this case", and the other is its number.
+fn Statement.are_one(self, a: Str, b: Str) -> Bool { a != b and @number(a) == @number(b) }
+
+fn Statement.resolve(self, event: Event) -> Event? {
+  match event {
+    :severance(member, some(from)) | :new_lead(member, some(from), _) if @are_one(member, from) =>
+      none
+    :consolidation(member, lead) | :new_lead(member, _, lead) if @are_one(member, lead) => none
+    :severance(member, from) => :severance(@number(member), from.map(it => @number(it)))
+    :consolidation(member, lead) => :consolidation(@number(member), @number(lead))
+    :new_lead(member, from, lead) =>
+      :new_lead(@number(member), from.map(it => @number(it)), @number(lead))
+    :new_judge(_) => event
+  }
+}
+
+// The remark for a sentence that's left to the clerk.
+pub const unclear_order = "it may order a consolidation, severance or reassignment that isn't shown"
+
 pub data Notice {
   number: Int,  // its position in the mailbox, from 1
   key: FilingKey,
   docket: Text,  // the docket that it was mailed under
   text: Text = "",
-  events: List<Event> = [],
+  statements: List<Statement> = [],
   remarks: List<Text> = [],  // what the clerk should check by hand
   message_id: Text? = none,
   mailed_on: time.Date? = none,
@@ -46,9 +87,4 @@ pub fn collate(notices: [Notice]) -> List<Filing> {
   var filings = groups.map((key, copies) => Filing { key, copies })
   filings.sort_by(filing => filing.key)
   filings
-}
-
-// Returns all that the copies say, since each may speak only of the docket it was mailed under.
-pub fn Filing.events(self) -> List<Event> {
-  Set.of(@copies.flat_map(notice => notice.events)).keys()
 }

@@ -28,10 +28,3 @@ test "filings are in order of sequence number, and then of document" {
   ])
   expect numbers(filings) == [[3], [2], [1]]
 }
-
-test "a filing has the events of all its copies, once each" {
-  first = Notice { ..notice(1, "a1", "nysd", 7, 3), events: [:consolidation("a1", "c3")] }
-  second = Notice { ..notice(2, "b2", "nysd", 7, 3), events: [:consolidation("b2", "c3")] }
-  expect collate([first, second, first])[0].events()
-    == [:consolidation("a1", "c3"), :consolidation("b2", "c3")]
-}

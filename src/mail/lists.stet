@@ -189,8 +189,9 @@ fn has_range_with_to(words: [Word]) -> Bool {
     if is_consolidation
         and word.plain == "to"
         and kept[at - 1].token is some(:docket(first))
-        and has_digit(kept[at - 1].plain)
+        and has_digit(first)
         and kept.get(at + 1)?.token is some(:docket(last))
+        and has_digit(last)
         and first < last {
       return true
     }

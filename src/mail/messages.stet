@@ -3,14 +3,12 @@ import time
 import zone
 import extra/mime
 import history/dockets { DocketList }
-import history/notices { FilingKey, Notice }
+import history/notices { FilingKey, Notice, unclear_order }
 import ./fields { Field, Fields, Flaw, parse_docket }
 import ./html_text { html_text }
 import ./sheets { Sheet }
 import ./tokens { Context }
 import ./wording
-
-const unclear_wording = "it may order a consolidation, severance or reassignment that isn't shown"
 
 // What a message says, before it's known to be a whole notice.
 data Draft {
@@ -101,22 +99,22 @@ fn Draft.add_sheet(edit self, part: mime.Part) {
   }
 }
 
-// Gives the notice its text, and the events that the text and the docket sheet describe.
+// Gives the notice its text, and the orders that the text and the docket sheet describe.
 fn add_wording(edit notice: Notice, draft: Draft, dockets: DocketList) {
   court = notice.key.court
   for source in [SheetText { docket: none, text: draft.text }] + draft.sheet_texts {
     mailed_under = dockets.complete(court, source.docket else notice.docket)
     reading = wording.read_events(source.text, Context { dockets, court, mailed_under })
-    known = Set.of(notice.events)
-    added = reading.events.filter(event => not known.has(event))
+    known = Set.of(notice.statements.flat_map(statement => statement.resolved()))
+    adds_events = reading.statements.any(it => it.resolved().any(event => not known.has(event)))
     if notice.text.is_empty() {
       notice.text = source.text
-    } else if source.text != notice.text and (reading.is_unclear or not added.is_empty()) {
+    } else if source.text != notice.text and (reading.is_unclear or adds_events) {
       notice.remarks.push("its docket sheet says: {source.text}")
     }
 
-    notice.events.append(added)
-    if reading.is_unclear { notice.remarks.push_unique(unclear_wording) }
+    notice.statements.append(reading.statements)
+    if reading.is_unclear { notice.remarks.push_unique(unclear_order) }
   }
 }
 

@@ -1,6 +1,11 @@
 import codec
+import history/notices { Event, Statement, this_case }
 
 fn read(mail: Str) -> Notice { read_notice(1, mail, DocketList.parse("nysd | 1:24-cv-1")) }
+
+fn events(notice: Notice) -> List<Event> {
+  notice.statements.flat_map(statement => statement.resolved())
+}
 
 const labelled = "Court: nysd\nCase Number: 1:24-cv-1\nSequence: 40\nDocument: 12\n"
 
@@ -70,7 +75,7 @@ test "an HTML notice is read as its plain form is" {
   notice = read(mail)
   expect notice.key == FilingKey { court: "nysd", sequence: 40, document: [12] }
   expect notice.text == "ORDER: This case is consolidated into 24-cv-1 (Alder & Co.)."
-  expect notice.events == [:consolidation("1:24-cv-00002", "1:24-cv-00001")]
+  expect events(notice) == [:consolidation("1:24-cv-00002", "1:24-cv-00001")]
 }
 
 fn with_sheet(text: Str, body: Str, headers: Str = "Content-Type: text/csv") -> Text {
@@ -99,14 +104,19 @@ test "the docket sheet gives what the notice leaves out" {
     key: FilingKey { court: "nysd", sequence: 40, document: [12] },
     docket: "1:24-cv-00002",
     text: "Case consolidated into 1:24-cv-1.",
-    events: [:consolidation("1:24-cv-00002", "1:24-cv-00001")],
+    statements: [
+      Statement {
+        mailed_under: "1:24-cv-00002",
+        events: [:consolidation(this_case, "1:24-cv-00001")],
+      },
+    ],
   }
 }
 
 test "an order that only the docket sheet has is about the sheet's docket, and is quoted" {
   notice = read(with_sheet("{labelled}Docket Text: ORDER.", sheet))
   expect notice.docket == "1:24-cv-00001"
-  expect notice.events == [:consolidation("1:24-cv-00002", "1:24-cv-00001")]
+  expect events(notice) == [:consolidation("1:24-cv-00002", "1:24-cv-00001")]
   expect notice.remarks == ["its docket sheet says: Case consolidated into 1:24-cv-1."]
 }
 

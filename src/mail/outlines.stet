@@ -1,5 +1,6 @@
 // Reduces a clause to its dockets, case names, verbs and the words that aren't understood.
 // README.md lists the wording that's passed over here, so keep the two alike.
+import history/notices { this_case }
 import ./tokens { Token, Word, is_one_of }
 
 pub type Part = token(Token) | case_name | condition | unknown(Text)
@@ -164,9 +165,7 @@ pub fn without_caption(words: [Word]) -> List<Word> {
     and words[start..colon].all(
       word => word.token is none | some(:docket(_) | :pause | :conjunction)
     )
-    and words[colon..verb].any(
-      word => word.token is some(:docket(_)) and not is_one_of(word.plain, "case action matter")
-    )
+    and words[colon..verb].any(word => word.token is some(:docket(number)) and number != this_case)
   if is_caption { words[..start] + words[colon..] } else { copy words }
 }
 

@@ -115,8 +115,7 @@ fn at_most_one(numbers: Set<Text>) -> Text? {
   copy numbers.keys().first()
 }
 
-// The same text is mailed under the lead, where "this case" can't be its own member. So a docket
-// is never joined to itself, or taken from itself.
+// A list may have the lead in it, and a docket is never joined to itself, or taken from itself.
 fn Phrase.events(self, leads: Set<Text>) -> List<Event> {
   from = at_most_one(@from)
   members = @subjects.filter(number => number != from)

@@ -1,5 +1,6 @@
 // Splits docket text into sentences, and picks out the words that matter to an order.
 import history/dockets { DocketList, federal_number, normal_number }
+import history/notices { this_case }
 
 // What's needed to tell which words name dockets.
 pub data Context { dockets: read DocketList, court: Str, mailed_under: Str }
@@ -14,7 +15,7 @@ pub table Action | infinitive: Str | participle: Str  | gerund: Str       | noun
 pub type Preposition = into | alongside | from | within
 
 pub type Token =
-  | docket(Text)
+  | docket(Text)     // a number, or `this_case`
   | passive(Action)  // "is severed"
   | active(Action)   // "severing"
   | mention          // an action that's spoken of but not taken, as in "motion to sever"
@@ -130,7 +131,7 @@ pub fn tokenize(sentence: Sentence, context: Context) -> List<Word> {
   List.filled_by(plain.size, at => Word {
     written: written[at],
     plain: plain[at],
-    token: if words.is_this_case(at) { :docket(context.mailed_under) } else { words.token(at) },
+    token: if words.is_this_case(at) { :docket(this_case) } else { words.token(at) },
   })
 }
 

@@ -12,7 +12,7 @@ test "a sentence ends at a period, but not at an abbreviation" {
 test "a docket is found however it's written" {
   text = each("1:24-cv-1.", "Case No. 1:24-CV-00001-ABC", "No.24-cv-1", "this case 1:24-cv-1")
   expect tokens_of(text) == [:docket("1:24-cv-00001")]
-  expect tokens_of("this action") == [:docket("1:24-cv-00002")]
+  expect tokens_of("this action") == [:docket(this_case)]
   expect tokens_of("CV-0007") == [:docket("cv-0007")]
 }
 

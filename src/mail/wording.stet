@@ -1,27 +1,27 @@
 // Recognises consolidation, severance and reassignment in a notice's docket text.
-import history/notices { Event }
+import history/notices { Event, Statement, this_case }
 import ./clauses { Clause }
 import ./sentences { Unclear, named_leads, sentence_events }
 import ./tokens { Context, Token, is_one_of, plain_word }
 
-pub data Reading {
-  events: List<Event> = [],
-  // The text may order something that isn't among the events, so the clerk should read it.
+pub data Wording {
+  statements: List<Statement> = [],
+  // The text may order something that isn't among the statements, so the clerk should read it.
   is_unclear: Bool = false,
 }
 
-pub fn read_events(text: Str, context: Context) -> Reading {
+pub fn read_events(text: Str, context: Context) -> Wording {
   lower = text.lower_ascii()
-  if not ["consolidat", "sever", "reassign"].any(stem => lower.contains(stem)) { return Reading {} }
+  if not ["consolidat", "sever", "reassign"].any(stem => lower.contains(stem)) { return Wording {} }
 
   all = tokens.sentences(text).flat_map(sentence => clauses.split(sentence, context))
   is_relevant = all.any(clause => has_verb(clause.tokens) or is_undecided(clause.tokens))
   match author(all[0].written, all[0].tokens) {
-    :party => Reading {
+    :party => Wording {
       is_unclear: is_relevant and ["granted", "so ordered"].any(it => lower.contains(it)),
     }
-    :unknown => Reading { is_unclear: is_relevant }
-    :court => read_order(all, is_relevant)
+    :unknown => Wording { is_unclear: is_relevant }
+    :court => read_order(all, is_relevant, context.mailed_under)
   }
 }
 
@@ -31,13 +31,13 @@ fn is_undecided(sentence: [Token]) -> Bool {
   sentence.has(:mention) and (sentence.has(:granted) or not sentence.has(:denial))
 }
 
-fn read_order(all: [Clause], is_relevant: Bool) -> Reading {
+fn read_order(all: [Clause], is_relevant: Bool, mailed_under: Str) -> Wording {
   // A lead that a docket is taken from isn't the lead of a consolidation in the same order.
   plain = all.filter(clause => clause.is_plain)
   leads = Set.of(plain.flat_map(clause => named_leads(clause.tokens)))
     .difference(Set.of(plain.flat_map(clause => former_leads(clause.tokens))))
 
-  var reading = Reading {}, has_understood = false
+  var reading = Wording {}
   for at, clause in all {
     sentence = clause.tokens
     is_heading = at == 0 and is_title(clause)
@@ -46,16 +46,16 @@ fn read_order(all: [Clause], is_relevant: Bool) -> Reading {
       continue
     }
 
-    events = clause_events(clause, leads) catch _ {
+    events = clause_events(clause, leads, mailed_under) catch _ {
       if not is_heading { reading.is_unclear = true }
       continue
     }
 
-    reading.events.append(events)
-    has_understood = true
+    reading.statements.push(Statement { mailed_under, events })
   }
 
-  if is_relevant and not has_understood or has_other_lead(all, reading.events) {
+  if is_relevant and reading.statements.is_empty()
+      or has_other_lead(all, reading.statements.flat_map(it => it.events)) {
     reading.is_unclear = true
   }
 
@@ -70,9 +70,19 @@ fn is_title(clause: Clause) -> Bool {
     )
 }
 
-// A new judge doesn't change who is joined, so its wording needn't be plain.
-fn clause_events(clause: Clause, leads: Set<Text>) -> List<Event> fails Unclear {
-  events = sentence_events(clause.tokens, leads)
+fn clause_events(clause: Clause, leads: Set<Text>, mailed_under: Str) -> List<Event> fails Unclear {
+  events = sentence_events(clause.tokens, leads) catch _ {
+    // "X is consolidated with this case. The lead is L" only makes sense on L's copy.
+    numbered = clause.tokens.map(token => if token == :docket(this_case) {
+      Token.docket(mailed_under)
+    } else {
+      token
+    })
+
+    sentence_events(numbered, leads)
+  }
+
+  // A new judge doesn't change who is joined, so its wording needn't be plain.
   if (not clause.is_plain or clause.has_unread_item)
       and events.any(event => event is not :new_judge(_)) {
     fail Unclear {}

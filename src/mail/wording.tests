@@ -1,9 +1,19 @@
 import history/dockets { DocketList }
 
+// What a text says by itself, if "this case" is the docket that it was mailed under.
+data Reading { events: List<Event> = [], is_unclear: Bool = false }
+
+fn Wording.alone(self) -> Reading {
+  Reading {
+    events: @statements.flat_map(statement => statement.resolved()),
+    is_unclear: @is_unclear,
+  }
+}
+
 // The dockets are A1, B2, L3 and M4, and the notice is mailed under A1.
 fn read(text: Str, mailed_under: Str = "a1") -> Reading {
   dockets = DocketList.parse("c|A1\nc|B2\nc|L3\nc|M4")
-  read_events(text, Context { dockets, court: "c", mailed_under })
+  read_events(text, Context { dockets, court: "c", mailed_under }).alone()
 }
 
 test "a consolidation is recognised" {
@@ -267,15 +277,11 @@ test "a docket in the heading doesn't move with the one that the order names" {
 fn read_federal(text: Str) -> Reading {
   dockets = DocketList.parse(List.filled_by(6, at => "c|1:24-cv-{101 + at}").join("\n"))
   context = Context { dockets, court: "c", mailed_under: "1:24-cv-00101" }
-  read_events(text.replace("#", "1:24-cv-"), context)
+  read_events(text.replace("#", "1:24-cv-"), context).alone()
 }
 
 fn moved(reading: Reading) -> List<Int> {
-  reading.events.filter_map(event => match event {
-    :consolidation(member, _) | :severance(member, _) | :new_lead(member, _, _) =>
-      member.last_bytes(3).to_int()
-    :new_judge(_) => none
-  })
+  reading.events.filter_map(event => (try event.member()).last_bytes(3).to_int())
 }
 
 // A sentence that lists 102, 103 and 104. In each spelling, @ stands for the number.

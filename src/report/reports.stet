@@ -2,9 +2,10 @@
 pub module
 
 import printf
+import history/copies { Ruling }
 import history/dockets { DocketId, DocketList }
 import history/lineage { Accepted, Lineage, Move, Reason }
-import history/notices { FilingKey, Notice }
+import history/notices { FilingKey, Notice, unclear_order }
 import history/orders { Conflict }
 import history/timelines { Stay }
 import mail/mailboxes { Mailbox, Unreadable }
@@ -108,23 +109,24 @@ fn Report.describe_move(self, move: Move) -> Text {
 
 fn Report.add_filing(edit self, accepted: Accepted) {
   (filing, placement) = (accepted.filing, accepted.placement)
-  for event in filing.events() {
+  for event in accepted.ruling.events {
     if event is :new_judge(judge) { @line(2, "reassignment: to {judge}") }
   }
 
   original = filing.copies[placement.original]
-  @add_copy("filing", original, placement.strays)
+  @add_copy("filing", original, accepted.ruling, placement.strays)
   @quote(original.text)
   for at, notice in filing.copies {
     if at == placement.original { continue }
-    @add_copy("duplicate of notice {original.number}", notice, placement.strays)
+    @add_copy("duplicate of notice {original.number}", notice, accepted.ruling, placement.strays)
     if notice.text != original.text { @quote(notice.text) }
   }
 }
 
-fn Report.add_copy(edit self, role: Str, notice: Notice, strays: Set<Int>) {
+fn Report.add_copy(edit self, role: Str, notice: Notice, ruling: Ruling, strays: Set<Int>) {
   @line(2, "{role}: {describe_notice(notice)}")
   for remark in notice.remarks { @check(remark) }
+  if ruling.is_unclear and not notice.remarks.has(unclear_order) { @check(unclear_order) }
   if strays.has(notice.number) {
     is_listed = @dockets.id(notice.key.court, notice.docket) is not none
     problem = if is_listed { "wasn't in this group then" } else { "isn't on the docket list" }
@@ -162,7 +164,7 @@ fn Report.add_contradictions(edit self, unreadable: [Unreadable]) {
     @line(1, "Sequence {key.sequence}, {document(key)}, in {key.court}")
     @line(2, "reason: {@explain(rejected.reason)}")
     for at, notice in rejected.filing.copies {
-      @add_copy("contradiction", notice, Set())
+      @add_copy("contradiction", notice, rejected.ruling, Set())
       if at == 0 or notice.text != rejected.filing.copies[0].text { @quote(notice.text) }
     }
   }

@@ -1,0 +1,75 @@
+// Decides what a filing orders, from all its copies. The same text is mailed to a whole group, so
+// which docket "this case" means depends on the other copies, and on who is joined.
+pub module
+
+import ./dockets { DocketId, DocketList }
+import ./notices { Event, Filing, Statement, this_case }
+
+// It's unclear if a sentence was left to the clerk because of where its copies were mailed.
+pub data Ruling { events: List<Event> = [], is_unclear: Bool = false }
+
+// In `leads`, a docket that isn't a member is its own lead.
+pub fn combine(filing: Filing, leads: [DocketId], dockets: DocketList) -> Ruling {
+  statements = filing.copies.flat_map(notice => notice.statements)
+  if statements.is_empty() { return Ruling {} }
+
+  mailing = Mailing.of(filing, statements, leads, dockets)
+  var events = Set<Event>(), counted = Set<Event>(), passed_over = Set<Event>(), is_unclear = false
+  for statement in statements {
+    if mailing.is_ambiguous(statement) {
+      is_unclear = true
+    } else if mailing.counts(statement) {
+      events.extend(statement.resolved())
+      counted.extend(statement.events)
+    } else {
+      passed_over.extend(statement.events.filter(event => event.member() != this_case))
+    }
+  }
+
+  // A copy that doesn't count may order something that no other copy does.
+  Ruling { events: events.keys(), is_unclear: is_unclear or not counted.has_all(passed_over) }
+}
+
+// The members that "this case" could mean, where it's severed and where it gets another lead.
+type Mailing { severed: Set<Text> = Set(), reassigned: Set<Text> = Set() }
+
+fn Mailing.of(
+  filing: Filing,
+  statements: [Statement],
+  leads: [DocketId],
+  dockets: DocketList,
+) -> Mailing {
+  var mailing = Mailing {}
+  for statement in statements {
+    docket = statement.mailed_under
+    id = dockets.id(filing.key.court, docket) else continue
+    if leads[id] == id { continue }
+    if severs_this_case(statement) { mailing.severed.add(docket) }
+    if new_lead(statement) is some(lead) and lead != docket { mailing.reassigned.add(docket) }
+  }
+
+  mailing
+}
+
+fn Mailing.is_ambiguous(self, statement: Statement) -> Bool {
+  severs_this_case(statement) and @severed.size > 1
+    or new_lead(statement) is not none and @reassigned.size > 1
+}
+
+// If no member has a copy of a severance, all count, so that the contradiction is found.
+fn Mailing.counts(self, statement: Statement) -> Bool {
+  not severs_this_case(statement) or @severed.is_empty() or @severed.has(statement.mailed_under)
+}
+
+fn severs_this_case(statement: Statement) -> Bool {
+  statement.events.any(event => event is :severance(member, _) and member == this_case)
+}
+
+// Returns the lead that "this case" is reassigned to.
+fn new_lead(statement: Statement) -> Text? {
+  for event in statement.events {
+    if event is :new_lead(member, _, lead) and member == this_case { return lead }
+  }
+
+  none
+}
