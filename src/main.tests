@@ -561,3 +561,53 @@ test "consolidating this case joins each docket that has a copy" with scenarios 
       == Outcome { changes: ["104 joins 101", "105 joins 101"] }
   })
 }
+
+test "dockets that are consolidated with this action join the lead" with scenarios {
+  orders = [
+    order("ORDER: #102 and #103 are consolidated with this action.", [102, 101, 103]),
+    order("ORDER: #104 is consolidated with this action.", [101, 102, 103, 104]),
+  ]
+  stdout = """
+    Group led by nysd 1:24-cv-00101
+      Member 1:24-cv-00102
+        joined at 10, still joined: 2 entries while joined, 10 to 20
+      Member 1:24-cv-00103
+        joined at 10, still joined: 2 entries while joined, 10 to 20
+      Member 1:24-cv-00104
+        joined at 20, still joined: 1 entry while joined, 20
+      Sequence 10, document 1
+        consolidation: 1:24-cv-00102 joins 1:24-cv-00101
+        consolidation: 1:24-cv-00103 joins 1:24-cv-00101
+        filing: notice 2, mailed under 1:24-cv-00101
+          | ORDER: 1:24-cv-102 and 1:24-cv-103 are consolidated with this action.
+        duplicate of notice 2: notice 1, mailed under 1:24-cv-00102
+        duplicate of notice 2: notice 3, mailed under 1:24-cv-00103
+      Sequence 20, document 2
+        consolidation: 1:24-cv-00104 joins 1:24-cv-00101
+        filing: notice 4, mailed under 1:24-cv-00101
+          | ORDER: 1:24-cv-104 is consolidated with this action.
+        duplicate of notice 4: notice 5, mailed under 1:24-cv-00102
+        duplicate of notice 4: notice 6, mailed under 1:24-cv-00103
+        duplicate of notice 4: notice 7, mailed under 1:24-cv-00104
+
+    7 notices: 2 filings, 5 duplicates, 0 contradictions.
+
+    """
+  with_tool(() => { expect run_orders(orders) == CommandResult { stdout } })
+}
+
+test "a docket that's named as a member isn't this action" with scenarios {
+  orders = [order("ORDER: #102 and #103 are consolidated with this action.", [102])]
+  stdout = """
+    On its own: nysd 1:24-cv-00102
+      Sequence 10, document 1
+        filing: notice 1, mailed under 1:24-cv-00102
+          CHECK: it may order a consolidation, severance or reassignment that isn't shown
+          | ORDER: 1:24-cv-102 and 1:24-cv-103 are consolidated with this action.
+
+    1 notice: 1 filing, 0 duplicates, 0 contradictions.
+    1 line is marked CHECK.
+
+    """
+  with_tool(() => { expect run_orders(orders) == CommandResult { stdout } })
+}
