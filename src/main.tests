@@ -611,3 +611,47 @@ test "a docket that's named as a member isn't this action" with scenarios {
     """
   with_tool(() => { expect run_orders(orders) == CommandResult { stdout } })
 }
+
+test "this case leads only on a copy that could be the lead's" (copies: Copies) with scenarios {
+  text = each(
+    "ORDER: #104 and #105 are consolidated with this action.",
+    "ORDER consolidating #104 and #105 into this case.",
+    "ORDER: #104 and #105 are consolidated. This case is the lead case.",
+    "ORDER: #104 and #105 are reassigned to this case.",
+  )
+  with_tool(() => {
+    expect outcome_of(text, copies)
+      == if copies.has(101) {
+        Outcome { changes: ["104 joins 101", "105 joins 101"] }
+      } else if members_among(copies).is_empty() {
+        Outcome { checks: copies.size }
+      } else {
+        Outcome { is_contradiction: true }  // A member can't lead.
+      }
+  })
+}
+
+test "a member is severed from this case only on its lead's copy" (copies: Copies) with scenarios {
+  with_tool(() => {
+    expect outcome_of("ORDER: #102 is severed from this case.", copies)
+      == if copies.all(docket => docket == 102) {
+        Outcome { checks: copies.size }
+      } else if copies.has(101) and copies.all(docket => docket <= 103) {
+        Outcome { changes: ["102 leaves 101"] }
+      } else {
+        Outcome { is_contradiction: true }
+      }
+  })
+}
+
+test "a sentence that no copy counts for leaves the others, and its mark, as they are"
+    with scenarios {
+  with_tool(() => {
+    unclear = "#104 is consolidated with this action."
+    expect outcome_of("{unclear} #103 is severed.", [104])
+      == Outcome { changes: ["103 leaves 101"], checks: 1 }
+    expect outcome_of("{unclear} #105 is severed. Count 2 is severed.", [104, 104]).checks == 2
+    expect outcome_of("{unclear} #105 is severed.", [104])
+      == Outcome { checks: 1, is_contradiction: true }
+  })
+}
