@@ -30,8 +30,13 @@ pub fn combine(filing: Filing, leads: [DocketId], dockets: DocketList) -> Ruling
   Ruling { events: events.keys(), is_unclear: is_unclear or not counted.has_all(passed_over) }
 }
 
-// The members that "this case" could mean, where it's severed and where it gets another lead.
-type Mailing { severed: Set<Text> = Set(), reassigned: Set<Text> = Set() }
+type Mailing {
+  // The members that "this case" could mean, where it's severed and where it gets another lead.
+  severed: Set<Text> = Set(),
+  reassigned: Set<Text> = Set(),
+  // The members whose lead has a copy too.
+  followers: Set<Text> = Set(),
+}
 
 fn Mailing.of(
   filing: Filing,
@@ -39,11 +44,13 @@ fn Mailing.of(
   leads: [DocketId],
   dockets: DocketList,
 ) -> Mailing {
+  recipients = Set.of(filing.copies.map(it => it.docket) + statements.map(it => it.mailed_under))
   var mailing = Mailing {}
   for statement in statements {
     docket = statement.mailed_under
     id = dockets.id(filing.key.court, docket) else continue
     if leads[id] == id { continue }
+    if recipients.has(dockets.all[leads[id]].number) { mailing.followers.add(docket) }
     if severs_this_case(statement) { mailing.severed.add(docket) }
     if new_lead(statement) is some(lead) and lead != docket { mailing.reassigned.add(docket) }
   }
@@ -56,9 +63,15 @@ fn Mailing.is_ambiguous(self, statement: Statement) -> Bool {
     or new_lead(statement) is not none and @reassigned.size > 1
 }
 
-// If no member has a copy of a severance, all count, so that the contradiction is found.
 fn Mailing.counts(self, statement: Statement) -> Bool {
-  not severs_this_case(statement) or @severed.is_empty() or @severed.has(statement.mailed_under)
+  docket = statement.mailed_under
+  if statement.events.any(event => event.leads().has(this_case)) {
+    is_named = statement.events.any(event => event.member() == docket or event.leads().has(docket))
+    if is_named or @followers.has(docket) { return false }
+  }
+
+  // If no member has a copy of a severance, all count, so that the contradiction is found.
+  not severs_this_case(statement) or @severed.is_empty() or @severed.has(docket)
 }
 
 fn severs_this_case(statement: Statement) -> Bool {

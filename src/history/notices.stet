@@ -26,6 +26,15 @@ pub fn Event.member(self) -> Text? {
   }
 }
 
+// Returns the lead that the docket leaves and the one that it joins, where they're given.
+pub fn Event.leads(self) -> List<Text> {
+  match self {
+    :severance(_, some(lead)) | :consolidation(_, lead) | :new_lead(_, none, lead) => [lead]
+    :new_lead(_, some(from), lead) => [from, lead]
+    :severance(_, none) | :new_judge(_) => []
+  }
+}
+
 // Stands for a docket in a statement's events. It has no digit, so it's no docket's number.
 pub const this_case = "this case"
 
