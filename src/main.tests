@@ -655,3 +655,41 @@ test "a sentence that no copy counts for leaves the others, and its mark, as the
       == Outcome { checks: 1, is_contradiction: true }
   })
 }
+
+test "a docket that's de-consolidated or unconsolidated is severed" with scenarios {
+  orders = [
+    order("ORDER: #102 and #103 are consolidated into #101.", [101]),
+    order("ORDER (#102): Count III is severed and stayed.", [101]),
+    order("ORDER: #102 is de-consolidated from #101.", [101]),
+    order("ORDER: #103 is unconsolidated from #101.", [101]),
+  ]
+  stdout = """
+    Group led by nysd 1:24-cv-00101
+      Member 1:24-cv-00102
+        joined at 10, left at 30: 2 entries while joined, 10 to 20
+      Member 1:24-cv-00103
+        joined at 10, left at 40: 3 entries while joined, 10 to 30
+      Sequence 10, document 1
+        consolidation: 1:24-cv-00102 joins 1:24-cv-00101
+        consolidation: 1:24-cv-00103 joins 1:24-cv-00101
+        filing: notice 1, mailed under 1:24-cv-00101
+          | ORDER: 1:24-cv-102 and 1:24-cv-103 are consolidated into 1:24-cv-101.
+      Sequence 20, document 2
+        filing: notice 2, mailed under 1:24-cv-00101
+          CHECK: it may order a consolidation, severance or reassignment that isn't shown
+          | ORDER (1:24-cv-102): Count III is severed and stayed.
+      Sequence 30, document 3
+        severance: 1:24-cv-00102 leaves 1:24-cv-00101
+        filing: notice 3, mailed under 1:24-cv-00101
+          | ORDER: 1:24-cv-102 is de-consolidated from 1:24-cv-101.
+      Sequence 40, document 4
+        severance: 1:24-cv-00103 leaves 1:24-cv-00101
+        filing: notice 4, mailed under 1:24-cv-00101
+          | ORDER: 1:24-cv-103 is unconsolidated from 1:24-cv-101.
+
+    4 notices: 4 filings, 0 duplicates, 0 contradictions.
+    1 line is marked CHECK.
+
+    """
+  with_tool(() => { expect run_orders(orders) == CommandResult { stdout } })
+}
