@@ -361,3 +361,30 @@ test "a date, a count or a document's number isn't a short form" {
   reading = read_federal("ORDER consolidating #102 to #101 {rest}.")
   expect moved(reading) == [102] and not reading.is_unclear
 }
+
+test "every spelling of a deconsolidation severs, in every form of the verb" {
+  // Mail may be wrapped at the hyphen.
+  stem = "{each("de", "un", "DE", "Un")}{each("", "-", "- ", "\u{2011}")}consolidat"
+  text = each(
+    "ORDER: A1 is {stem}ed from L3.",
+    "Case {stem}ed from L3.",
+    "ORDER {stem}ing A1 from L3.",
+    "ORDER granting motion to {stem}e A1 from L3.",
+    "ORDER: The Court {stem}es A1 from L3.",
+  )
+  expect read(text) == Reading { events: [:severance("a1", "l3")] }
+  expect read("ORDER OF {stem}ion.") == Reading { is_unclear: true }
+  expect read("ORDER denying motion to {stem}e A1 from L3.") == Reading {}
+  expect read("ORDER setting a schedule for the {stem}ed cases A1 and B2.") == Reading {}
+}
+
+test "an order isn't passed over in silence for a word or a prefix before its verb" (
+  letters: List<Letter>,
+  gap: Choice,
+  verb: Choice,
+) {
+  word = letters.into_text() else panic("letters are text")
+  verbs = "consolidated with|severed from|reassigned to"
+  expect read("ORDER: A1 is z{word}{pick("|-| ", gap)}{pick(verbs, verb)} L3.")
+    == Reading { is_unclear: true }
+}
