@@ -118,7 +118,8 @@ type Words {
 pub data Word { written: Text, plain: Text, token: Token? }
 
 pub fn tokenize(sentence: Sentence, context: Context) -> List<Word> {
-  written = sentence.filter(word => not is_one_of(plain_word(word), "hereby now further also"))
+  written =
+    respelled(sentence.filter(word => not is_one_of(plain_word(word), "hereby now further also")))
   plain = written.map(word => if is_one_of(word, ": ;") { "," } else { plain_word(word) })
   words = Words {
     plain,
@@ -133,6 +134,31 @@ pub fn tokenize(sentence: Sentence, context: Context) -> List<Word> {
     plain: plain[at],
     token: if words.is_this_case(at) { :docket(this_case) } else { words.token(at) },
   })
+}
+
+// Spells "de-consolidated" and "unconsolidated" as Action does, even if a line ended at the hyphen.
+fn respelled(take words: List<Text>) -> List<Text> {
+  var all = List<Text>()
+  for word in take words {
+    lower = word.lower_ascii()
+    (prefix, some(ending)) = lower.cut_text("consolidat") else {
+      all.push(word)
+      continue
+    }
+
+    is_wrapped = prefix.is_empty() and is_undoing(all.last() else "")
+    if is_wrapped { _ = all.pop() }
+    all.push(if is_wrapped or is_undoing(prefix) { "deconsolidat{ending}" } else { word })
+  }
+
+  all
+}
+
+fn is_undoing(prefix: Str) -> Bool {
+  is_one_of(
+    prefix.lower_ascii().trim_suffix("-").trim_suffix("\u{2010}").trim_suffix("\u{2011}"),
+    "de un",
+  )
 }
 
 pub fn tokens_in(words: [Word]) -> List<Token> { words.filter_map(word => word.token) }
@@ -184,6 +210,7 @@ fn Words.token(self, at: Int) -> Token? {
     if word == action.infinitive or word == action.gerund or word == action.noun { return :mention }
   }
 
+  if @is_unread_verb(at) { return :mention }
   if @judge(at) is some(name) { return :judge(name) }
   if word == "lead" and not is_one_of(@at(at + 1), "counsel plaintiff plaintiffs attorney") {
     return :lead
@@ -222,7 +249,15 @@ fn Words.participle(self, at: Int, action: Action) -> Token {
   if is_one_of(previous, "be not longer was were") { return :mention }
   has_subject = at == 0 or has_digit(previous) or is_one_of(previous, "case cases action and ,")
   is_verb = next.is_empty() or is_one_of(next, "into with under to from for as and ,")
-  if has_subject and is_verb { :passive(action) } else { :other }
+  if has_subject and is_verb { return :passive(action) }
+  if @is_unread_verb(at) { :mention } else { :other }
+}
+
+// Whether this is the verb in "is reconsolidated with" or "is therefore severed from".
+fn Words.is_unread_verb(self, at: Int) -> Bool {
+  Action.all.any(action => @plain[at].ends_with(action.participle))
+    and is_one_of(@at(at + 1), "into with under to from")
+    and [at - 1, at - 2].any(before => is_one_of(@at(before), "is are be been"))
 }
 
 // Whether a word such as "severing" says what this order does. It doesn't in "hearing on severing",
