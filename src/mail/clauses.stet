@@ -1,7 +1,7 @@
 // Splits a sentence at its semicolons, and decides which clauses may change who is joined.
 import ./lists { has_unread_item, split_outside_lists }
-import ./outlines { Part, has_verb, is_verb, outline, without_caption }
-import ./tokens { Context, Sentence, Token, Word, is_one_of, tokenize, tokens_in }
+import ./outlines { Part, has_verb, is_verb, outline, tokens_without_caption }
+import ./tokens { Context, Sentence, Token, Word, is_one_of, tokenize }
 
 pub data Clause {
   written: List<Text>,
@@ -14,16 +14,21 @@ pub data Clause {
 
 pub fn split(sentence: Sentence, context: Context) -> List<Clause> {
   var clauses = List<Clause>(), is_conditional = false, is_reported = false, follows_order = true
-  for written in split_outside_lists(sentence, context) {
+  all = split_outside_lists(sentence, context)
+  for written in all {
     words = tokenize(written, context)
-    parts = outline(words)
+
+    // Most sentences order nothing, and an outline is slow to make.
+    is_needed = all.size > 1
+      or words.any(word => word.token is some(:passive(_) | :active(_) | :mention | :lead))
+    parts = if is_needed { outline(words) } else { List<Part>() }
     is_plain = not is_reported
       and (follows_order or stands_alone(words, parts))
       and not parts.any(part => part is :condition | :token(:doubt | :denial))
       and lead_in(parts).all(part => is_understood(part))
     clauses.push(Clause {
       written,
-      tokens: tokens_in(without_caption(words)),
+      tokens: tokens_without_caption(words),
       is_plain,
       has_unread_item: has_unread_item(words, parts),
     })

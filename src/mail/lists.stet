@@ -1,4 +1,5 @@
 // Finds where a list of dockets runs on past a semicolon, and whether all of it can be read.
+import history/notices { this_case }
 import ./outlines { Part, has_verb, is_verb, outline }
 import ./tokens { Context, Sentence, Word, has_digit, is_one_of, tokenize }
 
@@ -30,22 +31,24 @@ fn is_one_list(before: Piece, after: Piece, is_subject: Bool) -> Bool {
   if not before.has_list() or not after.has_list() { return false }
   if not after.begins_with_item() and (after.has_any_verb() or before.is_closed()) { return false }
   if before.is_bare() { return true }
-  if after.is_singular { return false }
+  if after.is_singular() { return false }
   if before.is_closed() { return not is_subject }
   if before.is_order() { return not after.has_own_verb() }
   not before.has_own_verb() or before.ends_with_item()
 }
 
-// What stands between two semicolons. It's singular if it begins "X is".
-type Piece { parts: List<Part>, is_singular: Bool }
+// What stands between two semicolons.
+type Piece { parts: List<Part>, has_is: Bool }
 
 fn Piece.of(words: [Word]) -> Piece {
-  parts = outline(words).filter(part => part is not :token(:pause | :lead) | :unknown("no"))
-  is_singular = parts.first() != :token(:conjunction)
-    and words.first_where(word => word.token == :auxiliary)?.plain == "is"
-  var piece = Piece { parts, is_singular }
-  piece.is_singular = is_singular and piece.has_own_verb()
-  piece
+  Piece {
+    parts: without_gaps(outline(words)),
+    has_is: words.first_where(word => word.token == :auxiliary)?.plain == "is",
+  }
+}
+
+fn without_gaps(parts: [Part]) -> List<Part> {
+  parts.filter(part => part is not :token(:pause | :lead) | :unknown("no"))
 }
 
 fn is_item(part: Part) -> Bool {
@@ -82,6 +85,13 @@ fn Piece.has_own_verb(self) -> Bool {
   @parts.first_where(part => not is_in_list(part)) is some(part) and is_any_verb(part)
 }
 
+// Whether it begins as "X is …" or "Case closed" does, which the end of a list can't.
+fn Piece.is_singular(self) -> Bool {
+  @has_own_verb()
+    and @parts[0] != :token(:conjunction)
+    and (@has_is or @parts[0] == :token(:docket(this_case)))
+}
+
 // Whether it's an order as it stands, which "ORDER consolidating X" isn't yet.
 fn Piece.is_order(self) -> Bool {
   has_verb(@parts) and @parts.any(part => part is :token(:passive(_) | :preposition(:alongside)))
@@ -106,7 +116,7 @@ pub fn has_unread_item(words: [Word], parts: [Part]) -> Bool {
     }
   }
 
-  items = parts.filter(part => part is not :token(:pause | :lead) | :unknown("no"))
+  items = without_gaps(parts)
   for at, part in items {
     if part == :case_name and has_no_number(items, at) { return true }
   }
@@ -162,8 +172,8 @@ fn is_listed_number(parts: [Part], at: Int) -> Bool {
     return true
   }
 
-  // "X [12]" cites a document, and "X, and 30 days" counts something.
-  if previous is some(:token(:docket(_))) { return false }
+  // "X [12]" and "Rule 42, and X" cite something, and "X, and 30 days" counts something.
+  if previous is some(:token(:docket(_)) | :unknown("rule" | "dkt" | "doc")) { return false }
   if digits.size <= 2 and next is some(:unknown(word)) and word != "for" { return false }
 
   (before, after) = neighbors(parts, at)

@@ -1,7 +1,7 @@
 // Reduces a clause to its dockets, case names, verbs and the words that aren't understood.
 // README.md lists the wording that's passed over here, so keep the two alike.
 import history/notices { this_case }
-import ./tokens { Token, Word, is_one_of }
+import ./tokens { Token, Word, is_one_of, tokens_in }
 
 pub type Part = token(Token) | case_name | condition | unknown(Text)
 
@@ -63,12 +63,14 @@ fn phrases(lines: Str) -> List<Phrase> {
 }
 
 const set_phrases = phrases("""
-  it is so? ordered that?
+  it is so|therefore? ordered that?
   ordered that?
   accordingly|therefore
   for the reasons stated above|below|herein? on? the? record?
   for the foregoing reasons
   pursuant to rule # a|b? 1|2|3?
+  pursuant to federal rule of civil procedure # a|b? 1|2|3?
+  of the federal rules of civil procedure
   pursuant to fed r civ p # a|b? 1|2|3?
   the court orders? that?
   granting #? 's? joint|unopposed? motion to|for * and
@@ -77,6 +79,7 @@ const set_phrases = phrases("""
   's? joint|unopposed? motion|motions to
   motion is granted
   for all? further|pretrial? purposes|proceedings|trial
+  as well as
   as provided
   upon consent
   """)
@@ -128,7 +131,7 @@ fn is_choice(word: Word, choice: Str) -> Bool {
 const kinds = "order entry opinion notice"
 
 const heading_words = """
-  , and minute memorandum decision stipulation stipulated consent agreed amended corrected text only
+  , & and minute memorandum decision stipulation stipulated consent agreed amended corrected text only
   text-only paperless electronic docket oral sealed scheduling pretrial case management transfer
   consolidation severance reassignment initial final first second third supplemental omnibus
   """
@@ -137,7 +140,7 @@ const heading_ends = phrases("""
   of|on|re|regarding case? consolidation|severance|deconsolidation|reassignment
   no|number? #
   for proceedings held?
-  that
+  that|-|--|–|—
   """)
 
 // Measures a heading such as "AMENDED ORDER NO. 3", or returns 0 if the words begin with none.
@@ -157,16 +160,16 @@ fn heading_size(words: [Word]) -> Int {
 }
 
 // In "ORDER (X): Y is severed", X only says where the order was entered.
-pub fn without_caption(words: [Word]) -> List<Word> {
-  start = heading_size(words)
+pub fn tokens_without_caption(words: [Word]) -> List<Token> {
   colon = words.find_where(word => word.written == ":") else 0
   verb = words.find_where(word => word.token is some(:passive(_))) else 0
-  is_caption = 0 < start < colon < verb
+  start = if colon < verb { heading_size(words) } else { 0 }
+  is_caption = 0 < start < colon
     and words[start..colon].all(
       word => word.token is none | some(:docket(_) | :pause | :conjunction)
     )
     and words[colon..verb].any(word => word.token is some(:docket(number)) and number != this_case)
-  if is_caption { words[..start] + words[colon..] } else { copy words }
+  if is_caption { tokens_in(words[..start]) + tokens_in(words[colon..]) } else { tokens_in(words) }
 }
 
 // Measures "before Judge Ann Lee", if a colon follows it.
@@ -205,7 +208,12 @@ fn plaintiff_size(words: [Word]) -> Int {
   for at, word in reverse words {
     if is_party_word(word) {
       is_capitals = word.plain.size > 1 and word.written == word.written.upper_ascii()
-      if is_capitals and not is_one_of(word.plain, name_ends) { capitals += 1 }
+      if is_capitals
+          and not is_one_of(word.plain, name_ends)
+          and not is_one_of(word.plain, bodies) {
+        capitals += 1
+      }
+
       if capitals > 1 { break }
       size = words.size - at
     } else if size == 0 or not is_inside_name(words, at) {
@@ -221,10 +229,14 @@ fn plaintiff_size(words: [Word]) -> Int {
 fn party_size(words: [Word]) -> Int {
   var size = 0
   for at, word in words {
-    if is_party_word(word) { size = at + 1 } else if not is_inside_name(words, at) { break }
+    if is_party_word(word) or at == 0 and word.token == :other {
+      size = at + 1
+    } else if not is_inside_name(words, at) {
+      break
+    }
   }
 
-  if size == 0 and words.first()?.token == :other { 1 } else { size }
+  size
 }
 
 fn is_party_word(word: Word) -> Bool { is_name_word(word) or is_one_of(word.plain, name_ends) }

@@ -118,47 +118,44 @@ type Words {
 pub data Word { written: Text, plain: Text, token: Token? }
 
 pub fn tokenize(sentence: Sentence, context: Context) -> List<Word> {
-  written =
-    respelled(sentence.filter(word => not is_one_of(plain_word(word), "hereby now further also")))
-  plain = written.map(word => if is_one_of(word, ": ;") { "," } else { plain_word(word) })
+  (written, plain) = spell(sentence)
   words = Words {
-    plain,
-    written,
     dockets: plain.map(word => context.docket(word)),
     granted_at: granted_request(plain),
     requested_at: open_request(plain),
+    plain,
+    written,
   }
 
-  List.filled_by(plain.size, at => Word {
-    written: written[at],
-    plain: plain[at],
+  List.filled_by(words.plain.size, at => Word {
+    written: words.written[at],
+    plain: words.plain[at],
     token: if words.is_this_case(at) { :docket(this_case) } else { words.token(at) },
   })
 }
 
-// Spells "de-consolidated" and "unconsolidated" as Action does, even if a line ended at the hyphen.
-fn respelled(take words: List<Text>) -> List<Text> {
-  var all = List<Text>()
-  for word in take words {
-    lower = word.lower_ascii()
-    (prefix, some(ending)) = lower.cut_text("consolidat") else {
-      all.push(word)
-      continue
+// Returns the words as they're written and as they're compared. "De-consolidated" and
+// "unconsolidated" are spelled as Action does, even if a line of the mail ended at the hyphen.
+fn spell(sentence: Sentence) -> (List<Text>, List<Text>) {
+  var all_written = List<Text>(), all_plain = List<Text>()
+  for written in sentence {
+    var plain: Text = if written is ":" | ";" { "," } else { plain_word(written) }
+    if plain[..] is "hereby" | "now" | "further" | "also" { continue }
+    if plain.cut_text("consolidat") is (prefix, some(ending)) {
+      is_wrapped = prefix.is_empty() and is_undoing(all_plain.last() else "")
+      if is_wrapped { _ = (all_written.pop(), all_plain.pop()) }
+      if is_wrapped or is_undoing(prefix) { plain = "deconsolidat{ending}" }
     }
 
-    is_wrapped = prefix.is_empty() and is_undoing(all.last() else "")
-    if is_wrapped { _ = all.pop() }
-    all.push(if is_wrapped or is_undoing(prefix) { "deconsolidat{ending}" } else { word })
+    all_written.push(written)
+    all_plain.push(plain)
   }
 
-  all
+  (all_written, all_plain)
 }
 
 fn is_undoing(prefix: Str) -> Bool {
-  is_one_of(
-    prefix.lower_ascii().trim_suffix("-").trim_suffix("\u{2010}").trim_suffix("\u{2011}"),
-    "de un",
-  )
+  is_one_of(prefix.trim_suffix("-").trim_suffix("\u{2010}").trim_suffix("\u{2011}"), "de un")
 }
 
 pub fn tokens_in(words: [Word]) -> List<Token> { words.filter_map(word => word.token) }
@@ -176,7 +173,9 @@ fn granted_request(words: [Text]) -> Int? {
 }
 
 fn open_request(words: [Text]) -> Int? {
-  at = try words.find_where(word => is_one_of(word, "motion motions proposed request application"))
+  at = try words.find_where(
+    word => word[..] is "motion" | "motions" | "proposed" | "request" | "application"
+  )
   if words[..at].has("granting") { none } else { at }
 }
 
@@ -187,7 +186,7 @@ fn Words.is_docket(self, at: Int) -> Bool { 0 <= at < @dockets.size and @dockets
 
 // Whether this is "case" in "this case" or "Case severed", with no number to say which.
 fn Words.is_this_case(self, at: Int) -> Bool {
-  if not is_one_of(@at(at), "case action matter") { return false }
+  if @at(at) is not "case" | "action" | "matter" { return false }
   if @at(at - 1) == "this" {
     var next = at + 1
     while is_one_of(@at(next), ", no number") { next += 1 }
@@ -206,7 +205,7 @@ fn Words.token(self, at: Int) -> Token? {
     if word == action.participle { return @participle(at, action) }
     if word == action.infinitive and @granted_at == at { return :active(action) }
     if word == action.gerund and @is_own_act(at) { return :active(action) }
-    if word == "{action.infinitive}s" { return :active(action) }
+    if word.strip_suffix("s") == action.infinitive { return :active(action) }
     if word == action.infinitive or word == action.gerund or word == action.noun { return :mention }
   }
 
@@ -255,9 +254,9 @@ fn Words.participle(self, at: Int, action: Action) -> Token {
 
 // Whether this is the verb in "is reconsolidated with" or "is therefore severed from".
 fn Words.is_unread_verb(self, at: Int) -> Bool {
-  Action.all.any(action => @plain[at].ends_with(action.participle))
-    and is_one_of(@at(at + 1), "into with under to from")
+  @at(at + 1) is "into" | "with" | "under" | "to" | "from"
     and [at - 1, at - 2].any(before => is_one_of(@at(before), "is are be been"))
+    and Action.all.any(action => @plain[at].replace("-", "").ends_with(action.participle))
 }
 
 // Whether a word such as "severing" says what this order does. It doesn't in "hearing on severing",
@@ -275,8 +274,8 @@ fn Words.judge(self, at: Int) -> Text? {
   if @at(at - 1) != "to" and not (@at(at - 1) == "the" and @at(at - 2) == "to") { return none }
   var end = at
   while end < @plain.size
-      and not @written[end].starts_with(@plain[end])
-      and not is_one_of(@plain[end], ", the to for and as in from by pursuant effective signed") {
+      and not @written[end].starts_with(plain_word(@written[end]))
+      and not is_one_of(@plain[end], "the to for and as in from by pursuant effective signed") {
     end += 1
   }
 

@@ -12,7 +12,9 @@ pub data Wording {
 
 pub fn read_events(text: Str, context: Context) -> Wording {
   lower = text.lower_ascii()
-  if not ["consolidat", "sever", "reassign"].any(stem => lower.contains(stem)) { return Wording {} }
+  if not ["consolidat", "sever", "reassign", "re-assign"].any(stem => lower.contains(stem)) {
+    return Wording {}
+  }
 
   all = tokens.sentences(text).flat_map(sentence => clauses.split(sentence, context))
   is_relevant = all.any(clause => has_verb(clause.tokens) or is_undecided(clause.tokens))

@@ -384,7 +384,21 @@ test "an order isn't passed over in silence for a word or a prefix before its ve
   verb: Choice,
 ) {
   word = letters.into_text() else panic("letters are text")
-  verbs = "consolidated with|severed from|reassigned to"
+  verbs = "consolidated with|severed from|reassigned to|re-assigned to"
   expect read("ORDER: A1 is z{word}{pick("|-| ", gap)}{pick(verbs, verb)} L3.")
     == Reading { is_unclear: true }
+}
+
+test "common variants of the plain wording count too" {
+  text = each(
+    "OPINION & ORDER - A1 is consolidated into L3.",
+    "ORDER: IT IS THEREFORE ORDERED that A1 as well as L3 are consolidated into L3.",
+    "ORDER: Pursuant to Federal Rule of Civil Procedure 42(a), A1 is consolidated into L3.",
+    "ORDER: Pursuant to Rule 42 of the Federal Rules of Civil Procedure, A1 is consolidated into L3.",
+    "ORDER: UNITED STATES V. 3M CO., A1, IS CONSOLIDATED INTO L3.",
+    "ORDER: A1 is consolidated into L3 under Rule 42, and L3 is the lead case.",
+  )
+  expect read(text) == Reading { events: [:consolidation("a1", "l3")] }
+  expect read("ORDER: Judge Kim recused in L3; case reassigned to Judge Lee.")
+    == Reading { events: [:new_judge("Judge Lee")] }
 }
