@@ -24,7 +24,7 @@ pub fn split(sentence: Sentence, context: Context) -> List<Clause> {
     parts = if is_needed { outline(words) } else { List<Part>() }
     is_plain = not is_reported
       and (follows_order or stands_alone(words, parts))
-      and not parts.any(part => part is :condition | :token(:doubt | :denial))
+      and not parts.any(part => part is :token(:doubt | :denial))
       and lead_in(parts).all(part => is_understood(part))
     clauses.push(Clause {
       written,
@@ -35,9 +35,10 @@ pub fn split(sentence: Sentence, context: Context) -> List<Clause> {
 
     follows_order = is_plain and (has_verb(parts) or parts.all(part => is_understood(part)))
     if not follows_order and introduces_more(words, parts) { is_reported = true }
-    if begins_with_condition(parts) { is_conditional = true }
+    if parts.has(:condition) { is_conditional = true }
   }
 
+  // A condition in one clause may be about any of them.
   if is_conditional {
     for edit clause in clauses { clause.is_plain = false }
   }
@@ -81,10 +82,4 @@ fn introduces_more(words: [Word], parts: [Part]) -> Bool {
   has_verb(parts)
     or parts.has(:unknown("that"))
     or words.any(word => is_one_of(word.plain, "following follows"))
-}
-
-// A clause such as "but only once the fee is paid" is a condition on the others.
-fn begins_with_condition(parts: [Part]) -> Bool {
-  parts.first_where(part => part is not :token(:pause | :conjunction | :doubt) | :unknown("only"))
-    == :condition
 }

@@ -18,7 +18,7 @@ pub fn split_outside_lists(sentence: Sentence, context: Context) -> List<List<Te
 
   var clauses = List<List<Text>>()
   for at, words in written {
-    if continues[at] { clauses[clauses.size - 1].push(",") } else { clauses.push([]) }
+    if continues[at] { clauses[clauses.size - 1].push(";") } else { clauses.push([]) }
     clauses[clauses.size - 1].extend(words)
   }
 

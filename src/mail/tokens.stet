@@ -190,7 +190,10 @@ fn Words.is_this_case(self, at: Int) -> Bool {
   if @at(at - 1) == "this" {
     var next = at + 1
     while is_one_of(@at(next), ", no number") { next += 1 }
-    return not @is_docket(next)
+
+    // In "this case, X and Y", X is the next in a list, and not this case's number.
+    is_list = @at(at + 1) == "," and (@written[at + 1] == ";" or @at(next + 1) == "and")
+    return is_list or not @is_docket(next)
   }
 
   verb = if @at(at + 1) == "is" { at + 2 } else { at + 1 }

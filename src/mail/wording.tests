@@ -224,7 +224,8 @@ test "no order with a condition after its verb changes who is joined" (
   conditions = """
     until trial|once the fee is paid|in the event of a remand|but only once it is served|
     if nobody objects|unless Acme objects|provided that the fee is paid|subject to payment|
-    upon payment|when the stay ends|on condition that Acme agrees|so long as Acme agrees
+    upon payment|when the stay ends|on condition that Acme agrees|so long as Acme agrees|
+    this takes effect once the fee is paid
     """
   text = "{order.pieces().join(" ")}{pick("|,|;", mark)} {pick(conditions, condition)}."
   expect read(text) == Reading { is_unclear: true }
@@ -238,7 +239,7 @@ test "a word with a capital isn't taken for a part of a case name" {
 
 test "other words may stand in another clause, after the verb, or before a new judge" {
   text = each(
-    "ORDER: Discovery is stayed until June; A1 is consolidated into L3.",
+    "ORDER: Discovery is stayed; A1 is consolidated into L3.",
     "ORDER denying [4] Motion to Stay; granting [5] Acme's Motion to Consolidate A1 with L3.",
     "ORDER: The Court consolidates A1 with L3, as provided in Rule 42.",
     "Minute Entry for proceedings held before Judge Ann Lee: A1 consolidated with L3 for trial.",
@@ -401,4 +402,10 @@ test "common variants of the plain wording count too" {
   expect read(text) == Reading { events: [:consolidation("a1", "l3")] }
   expect read("ORDER: Judge Kim recused in L3; case reassigned to Judge Lee.")
     == Reading { events: [:new_judge("Judge Lee")] }
+}
+
+test "this case can begin a list" {
+  list = each("This case; #102; and #103", "This case, #102 and #103")
+  expect moved(read_federal("{list} are consolidated into #104.")) == [101, 102, 103]
+  expect moved(read_federal("ORDER: This case, #102, is consolidated into #104.")) == [102]
 }
