@@ -51,8 +51,49 @@ separated by commas, bars or tabs. A sheet in PDF or HTML isn't read, and is mar
 where A may be "this case", or a list of dockets:
 
 - A is consolidated into (or with) L. ORDER granting motion to consolidate A with L.
-- A is severed (or deconsolidated) from L.
+- A is severed (or deconsolidated, de-consolidated or unconsolidated) from L.
 - A is reassigned from L to M. Case reassigned to Judge Lee.
+
+## What's left to the clerk
+
+A sentence that's left to the clerk does nothing, and its notice is marked `CHECK`.
+
+**A sentence changes who is joined only if all that stands before its verb is on this list:**
+
+- The entry's heading, such as `ORDER`, `AMENDED SCHEDULING ORDER NO. 3`, `MEMORANDUM OPINION AND
+  ORDER`, `NOTICE OF CONSOLIDATION` or `Minute Entry for proceedings held before Judge Lee:`.
+- Dockets, and case names such as `Birch v. Acme, Inc.` or `In re Acme Litigation`.
+- Linking words, such as "and", "as well as", "the", "these", "Case No.", "lead", "hereby", "is" and
+  "shall be". An earlier verb may stand there too, with "for all purposes" or "for trial".
+- These openings:
+  - "IT IS ORDERED that", "ORDERED that", "The Court" and "The Court orders"
+  - "Accordingly" and "Therefore"
+  - "For the reasons stated" (above, below, herein or on the record) and "For the foregoing reasons"
+  - "Pursuant to Rule 42(a)", or another rule, also as "Fed. R. Civ. P." or written out
+  - "Granting the motion to", "The motion to … is granted" and "The motion is granted"
+  - "Granting motion to stay, and", with any one word in place of "stay"
+
+Any other such sentence is left to the clerk. So is one that has "until", "once" or "in the event"
+anywhere, or "if", "unless", "when", "upon", "provided", "subject to", "contingent", "on condition"
+or "as soon (or long) as". After a semicolon, an order counts if it follows another order, or is a
+statement of its own, as in "Discovery is stayed; A is severed".
+
+**The limit of that rule** is that it reads one sentence, and what follows the verb only for listed
+words. "A is consolidated into L after the fee is paid" joins A, and so does an order that the next
+sentence takes back. Capitalised words beside a "v." can also pass for part of a case name.
+
+**A list moves whole or not at all.** Commas or semicolons may separate its dockets. A sentence with
+a range (`1:24-cv-102 through 1:24-cv-104`) or a short form (`-103`, `24cv103`, `24 Civ. 104`) is left
+to the clerk.
+
+**"This case"** is the docket that a copy was mailed under, and the copies are weighed together:
+
+- "This case is consolidated into L" joins each docket that it was mailed under.
+- If this case is severed, or reassigned to another lead, and two or more members have a copy, the
+  sentence is left to the clerk on every copy. If one member has a copy of a severance, it leaves.
+- Where this case is the lead, as in "A is consolidated with this action", a copy doesn't count if
+  the sentence names its docket, or if it's a member's and the lead has a copy too. If no copy
+  counts, the sentence is left to the clerk on every copy.
 
 ## What's proved, and what's only tested
 
@@ -67,7 +108,8 @@ Proved:
 - The entries counted for a member's stay are exactly those of the group within its range.
 
 Only tested:
-- Splitting the mailbox, reading fields and docket sheets, and recognising events in the wording.
+- Splitting the mailbox, reading fields and docket sheets, and recognising events in the wording. That
+  includes which sentences are left to the clerk, and which docket "this case" means.
 - Which filings are rejected, which group each belongs to, and what an order does to the groups. The
   memberships are compared with a plain model on generated mailboxes.
 - That the order of the mail doesn't change the history.
