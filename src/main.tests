@@ -693,3 +693,116 @@ test "a docket that's de-consolidated or unconsolidated is severed" with scenari
     """
   with_tool(() => { expect run_orders(orders) == CommandResult { stdout } })
 }
+
+test "a docket that shall serve as the lead case leads, and its member can be severed"
+    with scenarios {
+  orders = [
+    order("ORDER: #101 is consolidated with #102. #101 shall serve as the lead case.", [101, 102]),
+    order("ANSWER to complaint.", [101, 102]),
+    order("ORDER: #102 is severed from #101.", [101, 102]),
+  ]
+  stdout = """
+    Group led by nysd 1:24-cv-00101
+      Member 1:24-cv-00102
+        joined at 10, left at 30: 2 entries while joined, 10 to 20
+      Sequence 10, document 1
+        consolidation: 1:24-cv-00102 joins 1:24-cv-00101
+        filing: notice 1, mailed under 1:24-cv-00101
+          | ORDER: 1:24-cv-101 is consolidated with 1:24-cv-102. 1:24-cv-101 shall serve as the lead
+          | case.
+        duplicate of notice 1: notice 2, mailed under 1:24-cv-00102
+      Sequence 20, document 2
+        filing: notice 3, mailed under 1:24-cv-00101
+          | ANSWER to complaint.
+        duplicate of notice 3: notice 4, mailed under 1:24-cv-00102
+      Sequence 30, document 3
+        severance: 1:24-cv-00102 leaves 1:24-cv-00101
+        filing: notice 5, mailed under 1:24-cv-00101
+          | ORDER: 1:24-cv-102 is severed from 1:24-cv-101.
+        duplicate of notice 5: notice 6, mailed under 1:24-cv-00102
+
+    6 notices: 3 filings, 3 duplicates, 0 contradictions.
+
+    """
+  with_tool(() => { expect run_orders(orders) == CommandResult { stdout } })
+}
+
+test "this case leads if it will be the lead case" with scenarios {
+  orders = [
+    order("ORDER: This case is consolidated with #102 and #103. This case will be the lead case.", [
+      103, 101, 102,
+    ]),
+  ]
+  stdout = """
+    Group led by nysd 1:24-cv-00101
+      Member 1:24-cv-00102
+        joined at 10, still joined: 1 entry while joined, 10
+      Member 1:24-cv-00103
+        joined at 10, still joined: 1 entry while joined, 10
+      Sequence 10, document 1
+        consolidation: 1:24-cv-00102 joins 1:24-cv-00101
+        consolidation: 1:24-cv-00103 joins 1:24-cv-00101
+        filing: notice 2, mailed under 1:24-cv-00101
+          | ORDER: This case is consolidated with 1:24-cv-102 and 1:24-cv-103. This case will be the
+          | lead case.
+        duplicate of notice 2: notice 1, mailed under 1:24-cv-00103
+        duplicate of notice 2: notice 3, mailed under 1:24-cv-00102
+
+    3 notices: 1 filing, 2 duplicates, 0 contradictions.
+
+    """
+  with_tool(() => { expect run_orders(orders) == CommandResult { stdout } })
+}
+
+test "the lead case may be deemed so, or come after the verb" with scenarios {
+  orders = [
+    order("ORDER: #101 and #102 are consolidated. The lead case will be #101.", [101]),
+    order("ORDER: #103 is consolidated with #104. #104 is deemed the lead case.", [104]),
+  ]
+  stdout = """
+    Group led by nysd 1:24-cv-00101
+      Member 1:24-cv-00102
+        joined at 10, still joined: 1 entry while joined, 10
+      Sequence 10, document 1
+        consolidation: 1:24-cv-00102 joins 1:24-cv-00101
+        filing: notice 1, mailed under 1:24-cv-00101
+          | ORDER: 1:24-cv-101 and 1:24-cv-102 are consolidated. The lead case will be 1:24-cv-101.
+
+    Group led by nysd 1:24-cv-00104
+      Member 1:24-cv-00103
+        joined at 20, still joined: 1 entry while joined, 20
+      Sequence 20, document 2
+        consolidation: 1:24-cv-00103 joins 1:24-cv-00104
+        filing: notice 2, mailed under 1:24-cv-00104
+          | ORDER: 1:24-cv-103 is consolidated with 1:24-cv-104. 1:24-cv-104 is deemed the lead
+          | case.
+
+    2 notices: 2 filings, 0 duplicates, 0 contradictions.
+
+    """
+  with_tool(() => { expect run_orders(orders) == CommandResult { stdout } })
+}
+
+test "a docket that will lead on a condition doesn't, and the clerk is told" with scenarios {
+  orders = [
+    order("ORDER: #102 is consolidated with #101. #102 will be the lead case if Acme consents.", [
+      101,
+    ]),
+  ]
+  stdout = """
+    Group led by nysd 1:24-cv-00101
+      Member 1:24-cv-00102
+        joined at 10, still joined: 1 entry while joined, 10
+      Sequence 10, document 1
+        consolidation: 1:24-cv-00102 joins 1:24-cv-00101
+        filing: notice 1, mailed under 1:24-cv-00101
+          CHECK: it may order a consolidation, severance or reassignment that isn't shown
+          | ORDER: 1:24-cv-102 is consolidated with 1:24-cv-101. 1:24-cv-102 will be the lead case
+          | if Acme consents.
+
+    1 notice: 1 filing, 0 duplicates, 0 contradictions.
+    1 line is marked CHECK.
+
+    """
+  with_tool(() => { expect run_orders(orders) == CommandResult { stdout } })
+}
