@@ -409,3 +409,68 @@ test "this case can begin a list" {
   expect moved(read_federal("{list} are consolidated into #104.")) == [101, 102, 103]
   expect moved(read_federal("ORDER: This case, #102, is consolidated into #104.")) == [102]
 }
+
+// Words that name L3 as the lead, on a copy that was mailed under L3.
+data Naming { form: Choice, subject: Choice }
+
+fn Naming.text(self) -> Text {
+  forms = """
+    @ is designated the lead case|@ shall be the lead case|@ shall serve as the lead case|
+    @ will serve as the lead case|@ will be the lead case|@ will be designated as the lead case|
+    @ is deemed the lead case|@ is hereby deemed the lead case for all purposes|
+    @ shall serve as lead|the lead case is @|the lead case will be @
+    """
+  pick(forms, @form)
+    .trim()
+    .replace("@", pick("L3|Case No. L3|this case|this action, L3,", @subject))
+}
+
+test "the lead that an order names leads, in any of the forms and wherever they stand" (
+  naming: Naming,
+  frame: Choice,
+  is_upper: Bool,
+) {
+  frames = """
+    L3 is consolidated with A1. @|L3 is consolidated with A1; @|L3 is consolidated with A1, and @|
+    @. L3 is consolidated with A1|A1 and L3 are consolidated. IT IS FURTHER ORDERED that @|
+    L3 is consolidated with A1. Discovery is stayed in A1; @|L3 is consolidated with A1 (@)
+    """
+  text = "ORDER: {pick(frames, frame).replace("@", naming.text())}."
+
+  // "This case" takes the place of the lead's number throughout.
+  whole: Text = if naming.text().contains("L3") { text } else { text.replace("L3", "this case") }
+  expect read(if is_upper { whole.upper_ascii() } else { whole }, "l3")
+    == Reading { events: [:consolidation("a1", "l3")] }
+}
+
+test "in a request, a refusal or a condition, no form names the lead, and each is marked" (
+  naming: Naming,
+  frame: Choice,
+) {
+  frames = """
+    Acme contends that @|The Court declines to order that @|If nobody objects, @|@ once the fee is paid|
+    The request that @ is denied|Acme seeks the following; @|@; this is subject to appeal
+    """
+  expect read(
+    "ORDER: L3 is consolidated with A1. {pick(frames, frame).replace("@", naming.text())}.",
+    "l3",
+  ) == Reading { events: [:consolidation("l3", "a1")], is_unclear: true }
+}
+
+test "the same words mean no more than before where they name no lead" {
+  aside = each(
+    "A1 shall serve the lead case defendants.",
+    "Counsel in A1 will serve as lead class counsel.",
+    "A1 will not be the lead case.",
+    "The lead case will be stayed in A1.",
+  )
+  expect read("ORDER: A1 is consolidated with L3. {aside}")
+    == Reading { events: [:consolidation("a1", "l3")] }
+
+  future = each(
+    "A1 will be consolidated with lead case L3.",
+    "The lead case will be consolidated with A1.",
+    "A1 is consolidated with L3, which will be the lead case.",
+  )
+  expect read("ORDER: {future}") == Reading { is_unclear: true }
+}
