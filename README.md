@@ -54,6 +54,13 @@ where A may be "this case", or a list of dockets:
 - A is severed (or deconsolidated, de-consolidated or unconsolidated) from L.
 - A is reassigned from L to M. Case reassigned to Judge Lee.
 
+**The lead** is the docket after "into", or the one that the order names, by its number or as "this
+case":
+
+- Lead case L. L is (or shall be, or will be) the lead case. The lead case is (or will be) L.
+- L is (or will be) designated as the lead case. L is deemed the lead case.
+- L shall (or will) serve as the lead case.
+
 ## What's left to the clerk
 
 A sentence that's left to the clerk does nothing, and its notice is marked `CHECK`.

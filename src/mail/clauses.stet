@@ -74,7 +74,9 @@ fn is_understood(part: Part) -> Bool {
 // have discovery stayed".
 fn stands_alone(words: [Word], parts: [Part]) -> Bool {
   first = words.first()?.plain else ""
-  first == "granting" or not is_one_of(first, "and that") and lead_in(parts).has(:token(:auxiliary))
+  has_own_verb =
+    lead_in(parts).has(:token(:auxiliary)) or parts.starts_with([:token(:lead), :token(:auxiliary)])
+  first == "granting" or not is_one_of(first, "and that") and has_own_verb
 }
 
 // Whether a clause that isn't an order may cover all that follow, as "Acme contends that …" does.

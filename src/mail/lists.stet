@@ -1,7 +1,7 @@
 // Finds where a list of dockets runs on past a semicolon, and whether all of it can be read.
 import history/notices { this_case }
 import ./outlines { Part, has_verb, is_verb, outline }
-import ./tokens { Context, Sentence, Word, has_digit, is_one_of, tokenize }
+import ./tokens { Context, Sentence, Word, has_digit, is_one_of, tokenize, tokens_in }
 
 // Splits a sentence at each semicolon that isn't between two items of a list.
 pub fn split_outside_lists(sentence: Sentence, context: Context) -> List<List<Text>> {
@@ -38,12 +38,14 @@ fn is_one_list(before: Piece, after: Piece, is_subject: Bool) -> Bool {
 }
 
 // What stands between two semicolons.
-type Piece { parts: List<Part>, has_is: Bool }
+type Piece { parts: List<Part>, has_singular_verb: Bool }
 
 fn Piece.of(words: [Word]) -> Piece {
+  predicate = words[words.find_where(word => word.token == :auxiliary) else words.size..]
   Piece {
     parts: without_gaps(outline(words)),
-    has_is: words.first_where(word => word.token == :auxiliary)?.plain == "is",
+    has_singular_verb: predicate.first()?.plain == "is"
+      or tokens_in(predicate).first_where(token => token != :auxiliary) == :lead,
   }
 }
 
@@ -85,11 +87,12 @@ fn Piece.has_own_verb(self) -> Bool {
   @parts.first_where(part => not is_in_list(part)) is some(part) and is_any_verb(part)
 }
 
-// Whether it begins as "X is …" or "Case closed" does, which the end of a list can't.
+// Whether it begins as "X is …", "X shall be the lead" or "Case closed" does, which the end of a
+// list can't.
 fn Piece.is_singular(self) -> Bool {
   @has_own_verb()
     and @parts[0] != :token(:conjunction)
-    and (@has_is or @parts[0] == :token(:docket(this_case)))
+    and (@has_singular_verb or @parts[0] == :token(:docket(this_case)))
 }
 
 // Whether it's an order as it stands, which "ORDER consolidating X" isn't yet.

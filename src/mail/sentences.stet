@@ -12,7 +12,8 @@ pub fn named_leads(tokens: [Token]) -> List<Text> {
   for at, token in tokens {
     if token is :pause | :auxiliary { continue }
     if token is :lead {
-      if tokens.get(at + 1) is some(:docket(number)) {
+      // "With X, the lead case is Y" isn't about X.
+      if tokens.get(at + 1) != :pause and words.get(position + 1) is some(:docket(number)) {
         leads.push(number)
       } else if words.get(position - 1) is some(:docket(number)) {
         leads.push(number)

@@ -127,11 +127,47 @@ pub fn tokenize(sentence: Sentence, context: Context) -> List<Word> {
     written,
   }
 
-  List.filled_by(words.plain.size, at => Word {
+  var all = List.filled_by(words.plain.size, at => Word {
     written: words.written[at],
     plain: words.plain[at],
     token: if words.is_this_case(at) { :docket(this_case) } else { words.token(at) },
   })
+
+  words.read_namings(edit all)
+  all
+}
+
+// Between a docket and "the lead case", "will" is read as "shall", and "serve" and "deemed" are
+// passed over, as "designated" is. Anywhere else, they keep their tokens.
+fn Words.read_namings(self, edit all: [Word]) {
+  var start = 0
+  for end in 1..all.size {
+    if all[end].token is none | some(:auxiliary | :pause) or @is_naming_verb(end) { continue }
+    is_naming = match (all[start].token, all[end].token) {
+      (some(:lead), some(:docket(_))) => true
+      // "Lead class counsel" isn't a case.
+      (some(:docket(_)), some(:lead)) =>
+        all.get(end + 1)?.token != :other or @at(end + 2) != "counsel"
+      else => false
+    }
+
+    for at in start + 1..end {
+      if is_naming and @is_naming_verb(at) {
+        all[at].token = if @at(at) == "will" { :auxiliary } else { none }
+      }
+    }
+
+    start = end
+  }
+}
+
+fn Words.is_naming_verb(self, at: Int) -> Bool {
+  match @at(at) {
+    "will" => @at(at + 1) == "be" or @at(at + 1) == "serve" and @at(at + 2) == "as"
+    "serve" => @at(at + 1) == "as"
+    "deemed" => true
+    else => false
+  }
 }
 
 // Returns the words as they're written and as they're compared. "De-consolidated" and

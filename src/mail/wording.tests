@@ -443,6 +443,11 @@ test "the lead that an order names leads, in any of the forms and wherever they 
     == Reading { events: [:consolidation("a1", "l3")] }
 }
 
+test "the lead is the docket after the verb, though another stands before it" {
+  expect read("ORDER: L3 is consolidated with A1 (the lead case is this action, L3).", "l3")
+    == Reading { events: [:consolidation("a1", "l3")] }
+}
+
 test "in a request, a refusal or a condition, no form names the lead, and each is marked" (
   naming: Naming,
   frame: Choice,
