@@ -806,3 +806,8 @@ test "a docket that will lead on a condition doesn't, and the clerk is told" wit
     """
   with_tool(() => { expect run_orders(orders) == CommandResult { stdout } })
 }
+
+test "a request after the verb doesn't choose the lead" with scenarios {
+  text = "ORDER: #105 is consolidated with #104, and Acme asks that #105 be the lead case."
+  with_tool(() => { expect outcome_of(text, [104]) == Outcome { checks: 1 } })
+}
