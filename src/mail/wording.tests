@@ -479,3 +479,35 @@ test "the same words mean no more than before where they name no lead" {
   )
   expect read("ORDER: {future}") == Reading { is_unclear: true }
 }
+
+test "a request or a refusal chooses no lead, wherever it stands" (
+  naming: Naming,
+  request: Choice,
+  gap: Choice,
+) {
+  requests = """
+    Acme asks that @|Plaintiffs contend that @|Defendants request that @|Acme moved that @|
+    the Court declines to order that @|Acme suggests that, for convenience, @|Acme wants L3 as the lead case|
+    the Court refuses to make L3 the lead case|Acme asks that all filings be made in lead case L3|
+    Acme's motion to have L3 serve as the lead case is pending|Acme moves to designate L3 as the lead case
+    """
+  asked = pick(requests, request).replace("@", naming.text())
+  reading =
+    read("ORDER: L3 is consolidated with A1{pick(".|;|, and|, although", gap)} {asked}.", "l3")
+
+  // In the same clause, the request takes the order with it to the clerk.
+  events: List<Event> = if gap % 4 < 2 { [:consolidation("l3", "a1")] } else { [] }
+  expect reading == Reading { events, is_unclear: true }
+}
+
+test "the court's own words after the verb still choose the lead, as does a request that it grants" {
+  rest = each(
+    " and designating L3 as the lead case",
+    " and directing that all motions be filed in lead case L3",
+    ", as Acme asks, with L3 as the lead case",
+    " and granting Acme's request that L3 serve as the lead case",
+    ". The motion to have L3 designated the lead case is granted",
+  )
+  expect read("ORDER consolidating L3 with A1{rest}.")
+    == Reading { events: [:consolidation("a1", "l3")] }
+}
