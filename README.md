@@ -89,6 +89,11 @@ statement of its own, as in "Discovery is stayed; A is severed".
 words. "A is consolidated into L after the fee is paid" joins A, and so does an order that the next
 sentence takes back. Capitalised words beside a "v." can also pass for part of a case name.
 
+**A request, a refusal or a condition names no lead.** A sentence that only names the lead is held to
+the same list, up to the word "lead". After a verb, or before "in lead case L", a request or a refusal
+is known only by words such as "asks that", "contends that", "seeks", "declines to", or a "motion to
+designate" that isn't granted. If a lead is named after those, their clause is left to the clerk.
+
 **A list moves whole or not at all.** Commas or semicolons may separate its dockets. A sentence with
 a range (`1:24-cv-102 through 1:24-cv-104`) or a short form (`-103`, `24cv103`, `24 Civ. 104`) is left
 to the clerk.

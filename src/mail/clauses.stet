@@ -1,7 +1,8 @@
 // Splits a sentence at its semicolons, and decides which clauses may change who is joined.
 import ./lists { has_unread_item, split_outside_lists }
-import ./outlines { Part, has_verb, is_verb, outline, tokens_without_caption }
-import ./tokens { Context, Sentence, Token, Word, is_one_of, tokenize }
+import ./outlines { Part, has_verb, is_verb, outline, request_start, tokens_without_caption }
+import ./sentences { named_leads }
+import ./tokens { Context, Sentence, Token, Word, is_one_of, tokenize, tokens_in }
 
 pub data Clause {
   written: List<Text>,
@@ -26,6 +27,7 @@ pub fn split(sentence: Sentence, context: Context) -> List<Clause> {
       and (follows_order or stands_alone(words, parts))
       and not parts.any(part => part is :token(:doubt | :denial))
       and lead_in(parts).all(part => is_understood(part))
+      and not asks_for_lead(words)
     clauses.push(Clause {
       written,
       tokens: tokens_without_caption(words),
@@ -60,6 +62,13 @@ fn lead_in(parts: [Part]) -> [Part] {
 fn before_lead(parts: [Part]) -> [Part] {
   lead = parts.find(:token(:lead)) else return parts[..0]
   if parts.get(lead - 1) == :token(:preposition(:within)) { parts[..0] } else { parts[..lead] }
+}
+
+// The lead-in doesn't cover what follows the verb, as in ", and Acme asks that X be the lead".
+fn asks_for_lead(words: [Word]) -> Bool {
+  words.any(word => word.token == :lead)
+    and request_start(words) is some(start)
+    and not named_leads(tokens_in(words[start..])).is_empty()
 }
 
 fn is_understood(part: Part) -> Bool {

@@ -92,6 +92,32 @@ const conditions = phrases("""
   as|so long|soon as
   """)
 
+const askings = phrases("""
+  ask|asks|asked|contend|contends|suggest|suggests|urge|urges|propose|argue that|to|for
+  decline|declines|declined|refuse|refuses|refused to
+  move|moves|moved that|for
+  move|moves|moved to have|make|name|deem|designate|appoint
+  seeks|wants|prefers
+  """)
+
+const motions = phrases("""
+  request|requested that
+  motion|motions|request to have|make|name|deem|designate|appoint
+  """)
+
+// Finds where a request or a refusal begins. A motion that's granted isn't one.
+pub fn request_start(words: [Word]) -> Int? {
+  is_granted = words.any(word => word.token == :granted)
+  for at in 0..words.size {
+    if phrase_size(words[at..], askings) is not none
+        or not is_granted and phrase_size(words[at..], motions) is not none {
+      return at
+    }
+  }
+
+  none
+}
+
 // Returns how many words the first phrase that fits takes up.
 fn phrase_size(words: [Word], choices: [Phrase]) -> Int? {
   if (try words.first()).plain == "," { return none }

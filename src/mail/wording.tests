@@ -495,8 +495,11 @@ test "a request or a refusal chooses no lead, wherever it stands" (
   reading =
     read("ORDER: L3 is consolidated with A1{pick(".|;|, and|, although", gap)} {asked}.", "l3")
 
-  // In the same clause, the request takes the order with it to the clerk.
-  events: List<Event> = if gap % 4 < 2 { [:consolidation("l3", "a1")] } else { [] }
+  // In the same clause, the request takes the order with it to the clerk. After a semicolon, words
+  // with no verb such as "is" could be the rest of a list, so they're in the same clause too.
+  has_own_verb = asked.words().any(word => is_one_of(word, "is be shall will"))
+  is_apart = gap % 4 == 0 or gap % 4 == 1 and has_own_verb
+  events: List<Event> = if is_apart { [:consolidation("l3", "a1")] } else { [] }
   expect reading == Reading { events, is_unclear: true }
 }
 
