@@ -811,3 +811,74 @@ test "a request after the verb doesn't choose the lead" with scenarios {
   text = "ORDER: #105 is consolidated with #104, and Acme asks that #105 be the lead case."
   with_tool(() => { expect outcome_of(text, [104]) == Outcome { checks: 1 } })
 }
+
+test "a later case that leads only by the order of the words is marked on every copy"
+    with scenarios {
+  orders = [
+    order("ORDER: This case is consolidated with #102. All future filings shall be made in #101.", [
+      101, 102,
+    ]),
+  ]
+  stdout = """
+    Group led by nysd 1:24-cv-00102
+      Member 1:24-cv-00101
+        joined at 10, still joined: 1 entry while joined, 10
+      Sequence 10, document 1
+        consolidation: 1:24-cv-00101 joins 1:24-cv-00102
+        filing: notice 2, mailed under 1:24-cv-00102
+          CHECK: only the order of the words makes 1:24-cv-00102 the lead
+          | ORDER: This case is consolidated with 1:24-cv-102. All future filings shall be made in
+          | 1:24-cv-101.
+        duplicate of notice 2: notice 1, mailed under 1:24-cv-00101
+          CHECK: only the order of the words makes 1:24-cv-00102 the lead
+
+    2 notices: 1 filing, 1 duplicate, 0 contradictions.
+    2 lines are marked CHECK.
+
+    """
+  with_tool(() => { expect run_orders(orders) == CommandResult { stdout } })
+}
+
+test "a lead that's earlier, or that's named, isn't marked" with scenarios {
+  mails = [
+    mail(900, 10, "ORDER: 1:24-cv-101 is consolidated with 1:23-cv-900.")
+      .replace("1:24-cv-900", "1:23-cv-900"),
+    mail(103, 20, "ORDER: 1:24-cv-102 is consolidated into 1:24-cv-103.", 2),
+    mail(105, 30, "ORDER: 1:24-cv-104 is consolidated with lead case 1:24-cv-105.", 3),
+  ]
+  stdout = """
+    Group led by nysd 1:23-cv-00900
+      Member 1:24-cv-00101
+        joined at 10, still joined: 1 entry while joined, 10
+      Sequence 10, document 1
+        consolidation: 1:24-cv-00101 joins 1:23-cv-00900
+        filing: notice 1, mailed under 1:23-cv-00900
+          | ORDER: 1:24-cv-101 is consolidated with 1:23-cv-900.
+
+    Group led by nysd 1:24-cv-00103
+      Member 1:24-cv-00102
+        joined at 20, still joined: 1 entry while joined, 20
+      Sequence 20, document 2
+        consolidation: 1:24-cv-00102 joins 1:24-cv-00103
+        filing: notice 2, mailed under 1:24-cv-00103
+          | ORDER: 1:24-cv-102 is consolidated into 1:24-cv-103.
+
+    Group led by nysd 1:24-cv-00105
+      Member 1:24-cv-00104
+        joined at 30, still joined: 1 entry while joined, 30
+      Sequence 30, document 3
+        consolidation: 1:24-cv-00104 joins 1:24-cv-00105
+        filing: notice 3, mailed under 1:24-cv-00105
+          | ORDER: 1:24-cv-104 is consolidated with lead case 1:24-cv-105.
+
+    3 notices: 3 filings, 0 duplicates, 0 contradictions.
+
+    """
+  with_tool(() => {
+    write_file(
+      "six",
+      List.filled_by(5, at => "nysd | 1:24-cv-{101 + at}\n").join("") + "nysd | 1:23-cv-900",
+    )
+    expect run_command("- six", input: mails.join("")) == CommandResult { stdout }
+  })
+}
