@@ -882,3 +882,99 @@ test "a lead that's earlier, or that's named, isn't marked" with scenarios {
     expect run_command("- six", input: mails.join("")) == CommandResult { stdout }
   })
 }
+
+// The years span a century's end, and the serial numbers differ in length.
+type Pick = Int where 0 <= it <= 4
+data Number { year: Pick, serial: Pick, is_criminal: Bool }
+
+fn Number.filed(self) -> (Int, Int) {
+  ([1998, 1999, 2000, 2023, 2024][@year], [9, 10, 101, 99_999, 100_000][@serial])
+}
+
+fn Number.text(self, office: Int) -> Text {
+  (year, serial) = @filed()
+  "{office}:{(year % 100).zero_pad(2)}-{if @is_criminal { "cr" } else { "cv" }}-{serial.zero_pad(5)}"
+}
+
+// $A and $B join $L. Each wording has the dockets that it's mailed under.
+table Joining | wording: Str                                      | copies: Str              | is_named: Bool {
+  bare        | "$A and $B are consolidated with $L."             | "$A"                     | false
+  active      | "ORDER consolidating $A and $B with $L."          | "$L $B $A"               | false
+  this_member | "This case is consolidated with $L."              | "$B $L $A"               | false
+  this_lead   | "$A and $B are consolidated with this action."    | "$A $L $B"               | false
+  unread      | "$A and $B are consolidated with $L. File in $L." | "$L $L"                  | false
+  requested   | "$A and $B are consolidated with $L. Acme asks that $L be the lead." | "$L"  | false
+  into        | "$A and $B are consolidated into $L."             | "$A $L"                  | true
+  with_lead   | "This case is consolidated with lead case $L."    | "$A $B $L"               | true
+  named_after | "$A and $B are consolidated with $L. $L is deemed the lead case." | "$L $A"  | true
+  named_first | "$L is consolidated with $A and $B. $L shall serve as the lead case." | "$B" | true
+}
+
+test "every copy is marked exactly where the order of the words puts a case under a later one" (
+  a: Number,
+  b: Number,
+  lead: Number,
+  joining: Joining,
+) with scenarios {
+  numbers = [("$A", a.text(1)), ("$B", b.text(3)), ("$L", lead.text(2))]
+  copies = joining.copies.words().list()
+  var mails =
+    copies.map(docket => mail(0, 10, joining.wording).replace("1:24-cv-0", docket)).join("")
+  for (name, number) in numbers { mails = mails.replace(name, number) }
+
+  is_doubtful = not joining.is_named and [a, b].any(member => member.filed() < lead.filed())
+  mark = "\n      CHECK: only the order of the words makes {lead.text(2)} the lead\n"
+  with_tool(() => {
+    write_file("three", numbers.map(((_, number)) => "nysd | {number}\n").join(""))
+    run = run_command("- three", input: mails)
+    expect run.exit_code == 0 and run.stdout.starts_with("Group led by nysd {lead.text(2)}\n")
+    expect run.stdout.count("still joined") == 2
+    expect run.stdout.count(mark) == if is_doubtful { copies.size } else { 0 }
+    expect run.stdout.count("CHECK") == run.stdout.count(mark)
+  })
+}
+
+// Returns the last three digits of each lead that's marked, in the order of the report.
+fn doubtful_leads(report: Str) -> List<Text> {
+  report.lines().filter_map(line => {
+    lead = try line.trim().strip_prefix("CHECK: only the order of the words makes ")
+    copy lead.trim_suffix(" the lead").last_bytes(3)
+  })
+}
+
+test "each consolidation in an order is judged by its own words" with scenarios {
+  (text, marked) = each(
+    ("#104 is consolidated with #105. #102 is consolidated with #103.", "103 105"),
+    ("ORDER consolidating #104 with #105 and consolidating #102 into #103.", "105"),
+    ("#102 is consolidated with #103. #102 is consolidated into #103.", ""),
+    ("#102 is consolidated with #103. #101 is consolidated into #103.", "103"),
+    ("#102 is consolidated with #103. #103 will be the lead case if Acme consents.", "103"),
+    ("#104 is severed from lead case #105. #102 is consolidated with #105.", "105"),
+    ("#104 is severed from #105. #102 is consolidated with lead case #105.", ""),
+    ("#102 is consolidated with #103 once the fee is paid.", ""),
+  )
+  with_tool(() => {
+    run = run_orders([order("#104 is consolidated into #105.", [105]), order(text, [102])])
+    expect run.exit_code == 0 and doubtful_leads(run.stdout).join(" ") == marked
+  })
+}
+
+test "a copy that says nothing is marked too, as is a contradiction" with scenarios {
+  with_tool(() => {
+    order_text = "1:24-cv-1 is consolidated with 1:24-cv-2."
+    expect doubtful_leads(run_on([mail(1, 10, "ORDER."), mail(2, 10, order_text)]).stdout)
+      == ["002", "002"]
+
+    run = run_on([mail(2, 10, "Case consolidated into 1:24-cv-1."), mail(1, 20, order_text)])
+    expect run.exit_code == 1 and doubtful_leads(run.stdout) == ["002"]
+  })
+}
+
+test "only federal numbers are compared" with scenarios {
+  (member, lead) = each(("a1", "b2"), ("a1", "1:24-cv-2"), ("1:24-cv-1", "b2"))
+  with_tool(() => {
+    write_file("mixed", "{docket_list}nysd | a1\nnysd | b2\n")
+    run = run_command("- mixed", input: mail(1, 10, "{member} is consolidated with {lead}."))
+    expect run.stdout.contains("still joined") and doubtful_leads(run.stdout).is_empty()
+  })
+}
