@@ -61,6 +61,19 @@ case":
 - L is (or will be) designated as the lead case. L is deemed the lead case.
 - L shall (or will) serve as the lead case.
 
+**If no lead is named** in those words, "A is consolidated with B" makes B the lead. The earliest case
+usually leads, so if B is later than a docket that the sentence puts under it, every copy of the filing
+is marked:
+
+    CHECK: only the order of the words makes 1:24-cv-00102 the lead
+
+Later means a later year, or the same year and a higher serial number. "Into B" and "with lead case B"
+name the lead, so they get no mark. The mark doesn't change the exit code.
+
+**The limit of that mark** is that it goes by the numbers, and only federal ones. If B is the earliest
+case, or a number isn't federal, B leads with no mark, even where the order chose A in words that
+aren't understood, such as "All future filings shall be made in A".
+
 ## What's left to the clerk
 
 A sentence that's left to the clerk does nothing, and its notice is marked `CHECK`.

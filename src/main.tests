@@ -930,7 +930,7 @@ test "every copy is marked exactly where the order of the words puts a case unde
     expect run.exit_code == 0 and run.stdout.starts_with("Group led by nysd {lead.text(2)}\n")
     expect run.stdout.count("still joined") == 2
     expect run.stdout.count(mark) == if is_doubtful { copies.size } else { 0 }
-    expect run.stdout.count("CHECK") == run.stdout.count(mark)
+    expect run.stdout.count("CHECK:") == run.stdout.count(mark)
   })
 }
 

@@ -2,11 +2,16 @@
 // which docket "this case" means depends on the other copies, and on who is joined.
 pub module
 
-import ./dockets { DocketId, DocketList }
+import ./dockets { DocketId, DocketList, is_later }
 import ./notices { Event, Filing, Statement, this_case }
 
-// It's unclear if a sentence was left to the clerk because of where its copies were mailed.
-pub data Ruling { events: List<Event> = [], is_unclear: Bool = false }
+pub data Ruling {
+  events: List<Event> = [],
+  // A sentence was left to the clerk because of where its copies were mailed.
+  is_unclear: Bool = false,
+  // The dockets that only the order of the words makes the lead of an earlier case, sorted.
+  doubtful_leads: List<Text> = [],
+}
 
 // In `leads`, a docket that isn't a member is its own lead.
 pub fn combine(filing: Filing, leads: [DocketId], dockets: DocketList) -> Ruling {
@@ -15,19 +20,37 @@ pub fn combine(filing: Filing, leads: [DocketId], dockets: DocketList) -> Ruling
 
   mailing = Mailing.of(filing, statements, leads, dockets)
   var events = Set<Event>(), counted = Set<Event>(), passed_over = Set<Event>(), is_unclear = false
+  var stated = Set<Event>()  // the consolidations whose lead some sentence names
   for statement in statements {
     if mailing.is_ambiguous(statement) {
       is_unclear = true
     } else if mailing.counts(statement) {
-      events.extend(statement.resolved())
+      for event in statement.resolved() {
+        if event is :consolidation(_, lead) and not statement.assumes(lead) { stated.add(event) }
+        events.add(event)
+      }
+
       counted.extend(statement.events)
     } else {
       passed_over.extend(statement.events.filter(event => event.member() != this_case))
     }
   }
 
-  // A copy that doesn't count may order something that no other copy does.
-  Ruling { events: events.keys(), is_unclear: is_unclear or not counted.has_all(passed_over) }
+  Ruling {
+    events: events.keys(),
+    // A copy that doesn't count may order something that no other copy does.
+    is_unclear: is_unclear or not counted.has_all(passed_over),
+    doubtful_leads: later_leads(events.difference(stated)),
+  }
+}
+
+fn later_leads(events: Set<Event>) -> List<Text> {
+  var leads = Set<Text>()
+  for event in events {
+    if event is :consolidation(member, lead) and is_later(lead, member) { leads.add(lead) }
+  }
+
+  leads.keys().sorted()
 }
 
 type Mailing {

@@ -40,6 +40,19 @@ pub fn federal_number(word: Str) -> Text? {
   number
 }
 
+// Whether both are federal numbers, and the first has a later year, or else a higher serial number.
+pub fn is_later(number: Str, other: Str) -> Bool {
+  year_and_serial(number) is some(a) and year_and_serial(other) is some(b) and a > b
+}
+
+// The century isn't kept, so 69 to 99 are taken for the 1900s, as POSIX takes them.
+fn year_and_serial(word: Str) -> (Int, Int)? {
+  number = try federal_number(word)
+  pieces = number.split('-').list()
+  year = try pieces[0].last_bytes(2).to_int()
+  (year + if year >= 69 { 1900 } else { 2000 }, try pieces[2].to_int())
+}
+
 fn is_digits(text: Str) -> Bool { text.size > 0 and text.bytes.all(byte => byte.is_digit()) }
 fn is_letters(text: Str) -> Bool { text.size > 0 and text.bytes.all(byte => byte.is_letter()) }
 

@@ -39,11 +39,19 @@ pub fn Event.leads(self) -> List<Text> {
 pub const this_case = "this case"
 
 // What one sentence orders, on the copy or the docket sheet of one docket.
-pub data Statement { mailed_under: Text, events: List<Event> }
+pub data Statement {
+  mailed_under: Text,
+  events: List<Event>,
+  // The dockets that lead a consolidation only because they stand after "with".
+  assumed_leads: List<Text> = [],
+}
 
 // Returns the events if "this case" is the docket that it was mailed under. That may be the lead,
 // and a docket is never joined to itself, or taken from itself.
 pub fn Statement.resolved(self) -> List<Event> { @events.filter_map(event => @resolve(event)) }
+
+// Whether "with" is all that makes a docket the lead, by its number or as "this case".
+pub fn Statement.assumes(self, lead: Str) -> Bool { @assumed_leads.any(it => @number(it) == lead) }
 
 fn Statement.number(self, docket: Str) -> Text {
   if docket == this_case { @mailed_under } else { docket }

@@ -1,5 +1,5 @@
 // Works out which dockets one sentence of an order acts on. It gives up rather than guess.
-import history/notices { Event }
+import history/notices { Event, Statement }
 import ./tokens { Action, Preposition, Token }
 
 pub data Unclear {}
@@ -42,11 +42,12 @@ data Phrase {
 }
 
 // `leads` are the dockets that the whole order names as the lead.
-pub fn sentence_events(sentence: [Token], leads: Set<Text>) -> List<Event> fails Unclear {
+pub fn read_sentence(sentence: [Token], leads: Set<Text>, mailed_under: Str) -> Statement
+    fails Unclear {
   if sentence.any(token => token is :doubt | :denial) { fail Unclear {} }
 
   tokens = sentence.filter(token => token is not :pause)
-  var events = List<Event>(), phrase = Phrase {}
+  var statement = Statement { mailed_under, events: [] }, phrase = Phrase {}
   for at, token in tokens {
     match token {
       :docket(number) => {
@@ -58,7 +59,7 @@ pub fn sentence_events(sentence: [Token], leads: Set<Text>) -> List<Event> fails
         if phrase.action is not none and not phrase.is_heading_for(action) {
           // The subjects carry over, as in "X is severed from Y and consolidated into Z".
           if tokens[..at].last_where(it => it is not :auxiliary) != :conjunction { fail Unclear {} }
-          events.append(phrase.events(leads))
+          phrase.add_to(edit statement, leads)
           has_own = is_active and tokens.get(at + 1) is some(:docket(_))
           phrase = Phrase { subjects: if has_own { Set() } else { phrase.subjects } }
         } else if is_active and not phrase.subjects.is_empty() {
@@ -78,7 +79,8 @@ pub fn sentence_events(sentence: [Token], leads: Set<Text>) -> List<Event> fails
     }
   }
 
-  events + phrase.events(leads)
+  phrase.add_to(edit statement, leads)
+  statement
 }
 
 // Whether the docket before `rest` has a verb of its own, as in "and X is dismissed".
@@ -114,6 +116,13 @@ fn Phrase.add_docket(edit self, number: Str, previous: Token?, leads: Set<Text>)
 fn at_most_one(numbers: Set<Text>) -> Text? {
   if numbers.size > 1 { fail Unclear {} }
   copy numbers.keys().first()
+}
+
+fn Phrase.add_to(self, edit statement: Statement, leads: Set<Text>) {
+  statement.events.append(@events(leads))
+  if @action == :consolidate and @into.is_empty() and leads.is_empty() {
+    statement.assumed_leads.append(@alongside.keys())
+  }
 }
 
 // A list may have the lead in it, and a docket is never joined to itself, or taken from itself.

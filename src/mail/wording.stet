@@ -1,7 +1,7 @@
 // Recognises consolidation, severance and reassignment in a notice's docket text.
 import history/notices { Event, Statement, this_case }
 import ./clauses { Clause }
-import ./sentences { Unclear, named_leads, sentence_events }
+import ./sentences { Unclear, named_leads, read_sentence }
 import ./tokens { Context, Token, is_one_of, plain_word }
 
 pub data Wording {
@@ -39,6 +39,12 @@ fn read_order(all: [Clause], is_relevant: Bool, mailed_under: Str) -> Wording {
   leads = Set.of(plain.flat_map(clause => named_leads(clause.tokens)))
     .difference(Set.of(plain.flat_map(clause => former_leads(clause.tokens))))
 
+  // But if it's called the lead elsewhere, as in "with lead case X", choosing it is no guess.
+  named = Set.of(plain.flat_map(clause => {
+    former = Set.of(former_leads(clause.tokens))
+    named_leads(clause.tokens).filter(lead => not former.has(lead))
+  }))
+
   var reading = Wording {}
   for at, clause in all {
     sentence = clause.tokens
@@ -48,12 +54,13 @@ fn read_order(all: [Clause], is_relevant: Bool, mailed_under: Str) -> Wording {
       continue
     }
 
-    events = clause_events(clause, leads, mailed_under) catch _ {
+    var statement = read_clause(clause, leads, mailed_under) catch _ {
       if not is_heading { reading.is_unclear = true }
       continue
     }
 
-    reading.statements.push(Statement { mailed_under, events })
+    statement.assumed_leads.retain(lead => not named.has(lead))
+    reading.statements.push(statement)
   }
 
   if is_relevant and reading.statements.is_empty()
@@ -72,8 +79,8 @@ fn is_title(clause: Clause) -> Bool {
     )
 }
 
-fn clause_events(clause: Clause, leads: Set<Text>, mailed_under: Str) -> List<Event> fails Unclear {
-  events = sentence_events(clause.tokens, leads) catch _ {
+fn read_clause(clause: Clause, leads: Set<Text>, mailed_under: Str) -> Statement fails Unclear {
+  statement = read_sentence(clause.tokens, leads, mailed_under) catch _ {
     // "X is consolidated with this case. The lead is L" only makes sense on L's copy.
     numbered = clause.tokens.map(token => if token == :docket(this_case) {
       Token.docket(mailed_under)
@@ -81,16 +88,16 @@ fn clause_events(clause: Clause, leads: Set<Text>, mailed_under: Str) -> List<Ev
       token
     })
 
-    sentence_events(numbered, leads)
+    read_sentence(numbered, leads, mailed_under)
   }
 
   // A new judge doesn't change who is joined, so its wording needn't be plain.
   if (not clause.is_plain or clause.has_unread_item)
-      and events.any(event => event is not :new_judge(_)) {
+      and statement.events.any(event => event is not :new_judge(_)) {
     fail Unclear {}
   }
 
-  events
+  statement
 }
 
 // Whether wording that isn't plain names a lead, and the order was taken to have other ones.

@@ -127,6 +127,7 @@ fn Report.add_copy(edit self, role: Str, notice: Notice, ruling: Ruling, strays:
   @line(2, "{role}: {describe_notice(notice)}")
   for remark in notice.remarks { @check(remark) }
   if ruling.is_unclear and not notice.remarks.has(unclear_order) { @check(unclear_order) }
+  for lead in ruling.doubtful_leads { @check("only the order of the words makes {lead} the lead") }
   if strays.has(notice.number) {
     is_listed = @dockets.id(notice.key.court, notice.docket) is not none
     problem = if is_listed { "wasn't in this group then" } else { "isn't on the docket list" }
