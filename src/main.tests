@@ -978,3 +978,46 @@ test "only federal numbers are compared" with scenarios {
     expect run.stdout.contains("still joined") and doubtful_leads(run.stdout).is_empty()
   })
 }
+
+test "reassigning this case is left to the clerk if a member and its lead have a copy"
+    with scenarios {
+  orders = [
+    order("ORDER: #102 and #103 are consolidated into #101.", [101]),
+    order("ORDER: This case is reassigned to lead case #104.", [101, 102]),
+    order("ORDER: This case is reassigned from #101 to lead case #104.", [101, 103]),
+  ]
+  stdout = """
+    Group led by nysd 1:24-cv-00101
+      Member 1:24-cv-00102
+        joined at 10, still joined: 3 entries while joined, 10 to 30
+      Member 1:24-cv-00103
+        joined at 10, left at 30: 2 entries while joined, 10 to 20
+      Sequence 10, document 1
+        consolidation: 1:24-cv-00102 joins 1:24-cv-00101
+        consolidation: 1:24-cv-00103 joins 1:24-cv-00101
+        filing: notice 1, mailed under 1:24-cv-00101
+          | ORDER: 1:24-cv-102 and 1:24-cv-103 are consolidated into 1:24-cv-101.
+      Sequence 20, document 2
+        filing: notice 2, mailed under 1:24-cv-00101
+          CHECK: it may order a consolidation, severance or reassignment that isn't shown
+          | ORDER: This case is reassigned to lead case 1:24-cv-104.
+        duplicate of notice 2: notice 3, mailed under 1:24-cv-00102
+          CHECK: it may order a consolidation, severance or reassignment that isn't shown
+      Sequence 30, document 3: see the history of 1:24-cv-00104
+        reassignment: 1:24-cv-00103 leaves 1:24-cv-00101 and joins 1:24-cv-00104
+
+    Group led by nysd 1:24-cv-00104
+      Member 1:24-cv-00103
+        joined at 30, still joined: 1 entry while joined, 30
+      Sequence 30, document 3
+        reassignment: 1:24-cv-00103 leaves 1:24-cv-00101 and joins 1:24-cv-00104
+        filing: notice 4, mailed under 1:24-cv-00101
+          | ORDER: This case is reassigned from 1:24-cv-101 to lead case 1:24-cv-104.
+        duplicate of notice 4: notice 5, mailed under 1:24-cv-00103
+
+    5 notices: 3 filings, 2 duplicates, 0 contradictions.
+    2 lines are marked CHECK.
+
+    """
+  with_tool(() => { expect run_orders(orders) == CommandResult { stdout } })
+}
