@@ -1021,3 +1021,46 @@ test "reassigning this case is left to the clerk if a member and its lead have a
     """
   with_tool(() => { expect run_orders(orders) == CommandResult { stdout } })
 }
+
+test "this case is reassigned only if the copies point to the member or to the group" (
+  copies: Copies,
+  target: Listed,
+) with scenarios {
+  // The new lead's own copy moves nothing.
+  movers = [101, 102, 103, 104, 105].filter(docket => copies.has(docket) and docket != target)
+  in_group = movers.filter(docket => docket <= 103)
+  with_tool(() => {
+    outcome = outcome_of("This case is reassigned to lead case #{target}.", copies)
+    if in_group.size > 1 {
+      expect outcome == Outcome { checks: copies.size }
+    } else if target is 102 | 103 and not movers.is_empty() and not movers.has(101) {
+      expect outcome == Outcome { is_contradiction: true }  // A member can't lead.
+    } else {
+      changes = [101, 102, 103, 104, 105].filter_map(docket => {
+        is_member = docket is 102 | 103
+        if not movers.has(docket) and not (is_member and movers.has(101)) { return none }
+        if not is_member { return "{docket} joins {target}" }
+        if target == 101 { return none }
+        if target == docket {
+          "{docket} leaves 101"
+        } else {
+          "{docket} leaves 101 and joins {target}"
+        }
+      })
+
+      expect outcome == Outcome { changes }
+    }
+  })
+}
+
+test "a reassignment that says which lead this case leaves moves just the member" with scenarios {
+  text = each(
+    "This case is reassigned from #101 to lead case #104.",
+    "This case is severed from #101 and reassigned to lead case #104.",
+    "This case is severed and reassigned to lead case #104.",
+  )
+  copies: Copies = each([101, 102], [102, 101], [104, 102, 101, 102])
+  with_tool(() => {
+    expect outcome_of(text, copies) == Outcome { changes: ["102 leaves 101 and joins 104"] }
+  })
+}

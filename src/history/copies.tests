@@ -32,3 +32,10 @@ test "the clerk is told of what only a copy that doesn't count orders" {
   expect ruling([("0", leave + [:severance("1", none)]), ("2", leave)])
     == Ruling { events: [:severance("2", none)], is_unclear: true }
 }
+
+test "a member and its lead both move if their copies send them to different leads" {
+  expect ruling([
+    ("0", [:new_lead(this_case, none, "3")]),
+    ("1", [:new_lead(this_case, none, "4")]),
+  ]) == Ruling { events: [:new_lead("0", none, "3"), :new_lead("1", none, "4")] }
+}
