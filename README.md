@@ -116,6 +116,9 @@ to the clerk.
 - "This case is consolidated into L" joins each docket that it was mailed under.
 - If this case is severed, or reassigned to another lead, and two or more members have a copy, the
   sentence is left to the clerk on every copy. If one member has a copy of a severance, it leaves.
+- "This case is reassigned to lead case M" is left to the clerk on every copy if it would move both a
+  member and its lead, each by its own copy. With "from L", just the member moves. Mailed under the
+  lead alone, it moves the group.
 - Where this case is the lead, as in "A is consolidated with this action", a copy doesn't count if
   the sentence names its docket, or if it's a member's and the lead has a copy too. If no copy
   counts, the sentence is left to the clerk on every copy.

@@ -59,6 +59,8 @@ type Mailing {
   reassigned: Set<Text> = Set(),
   // The members whose lead has a copy too.
   followers: Set<Text> = Set(),
+  // The new leads that both a member and its lead would move to, each by its own copy.
+  shared_targets: Set<Text> = Set(),
 }
 
 fn Mailing.of(
@@ -78,12 +80,25 @@ fn Mailing.of(
     if new_lead(statement) is some(lead) and lead != docket { mailing.reassigned.add(docket) }
   }
 
+  var member_moves = Set<(DocketId, Text)>(), group_moves = Set<(DocketId, Text)>()
+  for statement in statements {
+    target = new_lead(statement) else continue
+    id = dockets.id(filing.key.court, statement.mailed_under) else continue
+    if target == statement.mailed_under or not mailing.counts(statement) { continue }
+    if leads[id] != id {
+      member_moves.add((leads[id], target))
+    } else if statement.events.has(:new_lead(this_case, none, target)) {
+      group_moves.add((id, target))  // With "from", it can only be about a member.
+    }
+  }
+
+  for (_, target) in member_moves.intersection(group_moves) { mailing.shared_targets.add(target) }
   mailing
 }
 
 fn Mailing.is_ambiguous(self, statement: Statement) -> Bool {
   severs_this_case(statement) and @severed.size > 1
-    or new_lead(statement) is not none and @reassigned.size > 1
+    or new_lead(statement) is some(target) and (@reassigned.size > 1 or @shared_targets.has(target))
 }
 
 fn Mailing.counts(self, statement: Statement) -> Bool {
