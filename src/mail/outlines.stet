@@ -93,11 +93,12 @@ const conditions = phrases("""
   """)
 
 const askings = phrases("""
-  ask|asks|asked|contend|contends|suggest|suggests|urge|urges|propose|argue that|to|for
-  decline|declines|declined|refuse|refuses|refused to
+  ask|asks|asked|suggest|suggests|suggested|urge|urges|urged|propose|proposed that|to|for
+  argue|argued|contend|contends|contended that
+  decline|declines|declined|refuse|refuses|refused|object|objects|objected to
   move|moves|moved that|for
   move|moves|moved to have|make|name|deem|designate|appoint
-  seeks|wants|prefers
+  seeks|wants|prefers|opposes|rejects
   """)
 
 const motions = phrases("""

@@ -487,6 +487,7 @@ test "a request or a refusal chooses no lead, wherever it stands" (
 ) {
   requests = """
     Acme asks that @|Plaintiffs contend that @|Defendants request that @|Acme moved that @|
+    Acme proposed that @|Acme argued that @|Acme objects to L3 as the lead case|
     the Court declines to order that @|Acme suggests that, for convenience, @|Acme wants L3 as the lead case|
     the Court refuses to make L3 the lead case|Acme asks that all filings be made in lead case L3|
     Acme's motion to have L3 serve as the lead case is pending|Acme moves to designate L3 as the lead case
