@@ -1,25 +1,13 @@
 # Notes
 
 ## Open questions
-1. **What do the court's notices look like?** SPEC.md gives no sample. They're taken to be like the
-   US federal courts' Notices of Electronic Filing, with a filing sequence number added. Try a real
-   mailbox before relying on the result.
-2. **Is a copy that was mailed outside its filing's group a contradiction?** For example, a severed
-   member still gets the lead's notice. SPEC.md says that notices are one filing "whichever docket
-   they were mailed under", so it stays a duplicate, with a remark for the clerk.
-3. **Which of two filings keeps a sequence number that both have in one group?** The one with the
-   lower document number does, so that the order of the mail doesn't decide. The other is a
-   contradiction.
-4. **Does "reassignment" mean a new judge or a new lead docket?** Both are recognised. Only a new
-   lead changes who is joined.
-5. **Should an order count if it names a docket that isn't on the clerk's list?** It may be a typing
-   mistake, so the whole order is a contradiction until the docket is added to the list.
-6. **Does "This case is reassigned to lead case M" move the whole group, if the lead and just one
-   member have a copy?** It does, since the lead's copy counts and a lead takes its members with it.
-   Only for a severance is the one member known to be meant. With "from L", just the member moves.
-7. **Should more words after the verb count as a condition?** The owner named "until", "once" and "in
-   the event". README.md adds others, such as "provided" and "subject to", to keep rule 5. They also
-   send some sound orders to the clerk, such as one that's "subject to further order".
+1. **Is 1:99-cv-5 earlier than 1:24-cv-101?** A docket number has no century, so the years 69 to 99
+   are taken for the 1900s, and it is.
+2. **Do the members that a lead takes with it count as dockets "which the sentence puts under" the new
+   lead?** They don't. The mark for a doubtful lead compares only the dockets that the sentence itself
+   joins, by number or as "this case".
+3. **Does "into B" in one sentence name the lead for "A is consolidated with B" in another?** Only if
+   it's about A too. Otherwise a later B is marked, since A's place still rests on the word order.
 
 ## Rules that must always hold
 1. Two notices are one filing exactly when their court, filing sequence number and document number
@@ -28,12 +16,22 @@
 3. A member docket is never shown as joined to two lead dockets over overlapping sequence ranges.
 4. Every notice ends up in exactly one place: as a filing, as a duplicate of a named filing, or in
    the contradictions list.
-5. A request, a refusal or a condition never changes who is joined. README.md gives the limit of
-   what's recognised as one.
+5. A request, a refusal or a condition never changes who is joined, and never chooses the lead.
+   README.md gives the limit of what's recognised as one.
 6. The order of the mail never changes who was joined when, or which filings a history has.
 7. The dockets that one sentence lists all move, or none does and the clerk is told.
+8. Where only the order of the words puts an earlier case under a later one, the clerk is told.
 
 ## Other rules
+- Notices are like the US federal courts' Notices of Electronic Filing, with a filing sequence number
+  added.
+- A copy that was mailed outside its filing's group stays a duplicate, and is marked CHECK.
+- If two filings have one sequence number in a group, the one with the lower document number keeps it.
+  The other is a contradiction.
+- A reassignment is to a new judge or to a new lead. Only a new lead changes who is joined.
+- An order that names a docket which isn't on the clerk's list is a contradiction, all of it.
+- Each word of condition that README.md lists counts after the verb too, even in a sound order, such
+  as one that's "subject to further order".
 - A member is joined from the order that joins it up to, but not including, the one that ends that.
 - What's filed in a docket while it isn't a member goes in its own history, and contradicts nothing.
 - A filing is printed once. Another group that it concerns has an entry that points to it, which uses
@@ -48,8 +46,12 @@
 - This case is the lead in "A is severed from this case" too, so the same copies count for it.
 - If one member has a copy of "This case is severed", no other copy counts for any of that sentence.
   If no member has, it's a contradiction, except that the lead's own "severed from L" does nothing.
-- "A is consolidated with B" makes B the lead, unless the order names another. Wording that would be
-  left to the clerk names no lead, and is marked CHECK if it speaks of another than the one chosen.
+- Wording that would be left to the clerk names no lead, and is marked CHECK if it speaks of another
+  than the one chosen.
+- A doubtful lead is marked once on each copy, after the mark for a sentence that's left to the clerk.
+  It's marked in a contradiction too, and where the order only repeats a consolidation.
+- The office and the kind of case don't make one docket later than another.
+- A member and its lead both move if their copies reassign "this case" to different leads.
 - A docket in the heading, as in "ORDER (A): B is severed", doesn't move with the one that's named.
 - "Consolidating A to B" is taken for a range if B is the higher number. That's left to the clerk, as
   is a list in which a case has a name but no number.

@@ -137,7 +137,8 @@ Proved:
 
 Only tested:
 - Splitting the mailbox, reading fields and docket sheets, and recognising events in the wording. That
-  includes which sentences are left to the clerk, and which docket "this case" means.
+  includes which sentences are left to the clerk, which docket is the lead, when a lead is marked as
+  doubtful, and which docket "this case" means.
 - Which filings are rejected, which group each belongs to, and what an order does to the groups. The
   memberships are compared with a plain model on generated mailboxes.
 - That the order of the mail doesn't change the history.
