@@ -1,4 +1,5 @@
 import random
+import ./drawn
 import ./notices { Statement }
 import ./timelines { Stay }
 
@@ -10,10 +11,10 @@ fn notice(docket: Str, sequence: Int, events: List<Event> = [], document: Int = 
   Notice { number: 0, docket, key, statements: [Statement { mailed_under: docket, events }] }
 }
 
-fn rebuilt(notices: [Notice]) -> Lineage {
+fn rebuilt(notices: [Notice], dockets: DocketList = four_dockets()) -> Lineage {
   var numbered = copy notices
   for at in 0..numbered.size { numbered[at].number = at + 1 }
-  rebuild(four_dockets(), numbered)
+  rebuild(dockets, numbered)
 }
 
 fn Lineage.sequences(self, group: DocketId) -> List<Int> {
@@ -109,8 +110,8 @@ fn Lineage.leads_at(self, docket: DocketId, sequence: Int) -> List<DocketId> {
     .map(stay => stay.lead)
 }
 
-test "the spec's rules hold for any mailbox" (mailbox: List<Mail>) {
-  lineage = rebuilt(mailbox.map(mail => mail.notice()))
+fn expect_the_rules(mailbox: [Notice], dockets: DocketList) {
+  lineage = rebuilt(mailbox, dockets)
   filings = lineage.accepted.map(it => it.filing) + lineage.rejected.map(it => it.filing)
 
   expect filings.flat_map(filing => filing.copies.map(it => it.number)).sorted()
@@ -123,7 +124,9 @@ test "the spec's rules hold for any mailbox" (mailbox: List<Mail>) {
   for i, a in mailbox {
     for j, b in mailbox {
       expect (places[i] == places[j])
-        == (a.sequence == b.sequence and a.is_second_document == b.is_second_document)
+        == (a.key.court == b.key.court
+          and a.key.sequence == b.key.sequence
+          and a.key.document == b.key.document)
     }
   }
 
@@ -132,10 +135,11 @@ test "the spec's rules hold for any mailbox" (mailbox: List<Mail>) {
     expect lineage.histories[accepted.placement.home].entries.has(entry)
   }
 
-  for docket in 0..4 {
+  last = mailbox.map(it => it.key.sequence).max() else 0
+  for docket in 0..dockets.all.size {
     sequences = lineage.sequences(docket)
     for at in 1..sequences.size { expect sequences[at - 1] < sequences[at] }
-    for sequence in 0..10 {
+    for sequence in 0..=last {
       leads = lineage.leads_at(docket, sequence)
       expect leads.size <= 1 and not leads.has(docket)
       for lead in leads { expect lineage.leads_at(lead, sequence).is_empty() }
@@ -143,18 +147,73 @@ test "the spec's rules hold for any mailbox" (mailbox: List<Mail>) {
   }
 }
 
-test "the order of the mail doesn't change the history" (mailbox: List<Mail>, seed: u32) {
-  notices = mailbox.map(mail => mail.notice())
+fn expect_one_history(notices: [Notice], dockets: DocketList, seed: u32) {
   var shuffled = copy notices, rng = random.new(seed)
   rng.shuffle(edit shuffled)
-  (a, b) = (rebuilt(notices), rebuilt(shuffled))
+  (a, b) = (rebuilt(notices, dockets), rebuilt(shuffled, dockets))
 
   expect a.accepted.map(it => (it.filing.key, it.placement.home))
     == b.accepted.map(it => (it.filing.key, it.placement.home))
-  for docket in 0..4 {
+  for docket in 0..dockets.all.size {
     expect a.memberships[docket].stays == b.memberships[docket].stays
     expect a.histories[docket].entries == b.histories[docket].entries
   }
+}
+
+test "the spec's rules hold for any mailbox" (mailbox: List<Mail>) {
+  expect_the_rules(mailbox.map(mail => mail.notice()), four_dockets())
+}
+
+test "the order of the mail doesn't change the history" (mailbox: List<Mail>, seed: u32) {
+  expect_one_history(mailbox.map(mail => mail.notice()), four_dockets(), seed)
+}
+
+fn two_courts() -> DocketList { DocketList.parse(drawn.docket_list()) }
+
+fn long_mailbox(seed: u32) -> List<Notice> { drawn.ready_made(drawn.mailbox(seed)) }
+
+test "the spec's rules hold for a long mailbox from two courts" (seed: u32) {
+  expect_the_rules(long_mailbox(seed), two_courts())
+}
+
+test "the order of the mail doesn't change a long history" (seed: u32, order: u32) {
+  expect_one_history(long_mailbox(seed), two_courts(), order)
+}
+
+test "one court's mail doesn't change another's history" (seed: u32) {
+  (dockets, notices) = (two_courts(), long_mailbox(seed))
+  both = rebuilt(notices, dockets)
+  for court in drawn.courts {
+    alone = rebuilt(notices.filter(it => it.key.court == court), dockets)
+    for id, docket in dockets.all {
+      if docket.court != court { continue }
+      expect both.memberships[id].stays == alone.memberships[id].stays
+      expect both.sequences(id) == alone.sequences(id)
+    }
+  }
+}
+
+test "the long mailboxes reach the cases that they're drawn for" {
+  var late = List<Accepted>(), rejected = List<Rejected>(), shared_numbers = 0
+  for seed in 0..20 {
+    lineage = rebuilt(long_mailbox(u32(seed)), two_courts())
+    late.append(lineage.accepted.filter(it => it.filing.key.sequence > 10))
+    rejected.append(lineage.rejected)
+    numbers = lineage.accepted.map(it => (it.filing.key.sequence, it.filing.key.document))
+    shared_numbers += numbers.size - Set.of(numbers).size
+  }
+
+  orders = late.filter(it => not it.placement.moves.is_empty())
+  expect shared_numbers >= 10
+  expect orders.count(it => it.placement.moves.size > 1 and it.ruling.events.size > 1) >= 10
+  expect orders.count(it => it.filing.copies.any(notice => {
+    notice.statements.any(
+      said => said.mailed_under != notice.docket and said.resolved() != said.events
+    )
+  })) >= 10
+
+  expect late.count(it => it.ruling.is_unclear) >= 5
+  expect rejected.count(it => it.reason is :sequence_taken(_, _)) >= 10
 }
 
 // A plain model of one filing, in which `lead_of` has only the members. Returns false if the

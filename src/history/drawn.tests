@@ -1,0 +1,102 @@
+// Draws long mailboxes for the tests of whole histories. Two courts share their docket numbers and
+// their sequence numbers, and an order may list dockets, say "this case", or be in a docket sheet.
+import random { Rng }
+import ./notices { Event, FilingKey, Notice, Statement, this_case }
+
+pub const courts: List<Text> = ["cand", "nysd"]
+
+// A docket is 1 to 6, and in a sentence 0 stands for "this case".
+pub const this = 0
+
+// Each court has a docket that only the other one lists.
+pub fn listed(court: Str) -> List<Int> {
+  if court == "cand" { [2, 3, 4, 5, 6] } else { [1, 2, 3, 4, 5] }
+}
+
+pub fn number(docket: Int) -> Text {
+  if docket == this { this_case } else { "1:24-cv-0000{docket}" }
+}
+
+pub fn docket_list() -> Text {
+  courts.flat_map(court => listed(court).map(docket => "{court} | {number(docket)}\n")).join("")
+}
+
+pub type Verb = consolidated | severed | reassigned
+
+// `from` is the lead that the members leave, if it's given, and `to` is the one that they join.
+pub data Sentence { verb: Verb, members: List<Int>, from: Int?, to: Int? }
+
+// Some sentences, and the docket whose copy or docket sheet has them.
+pub data Page { docket: Int, sentences: List<Sentence> }
+
+pub data Mail { court: Text, sequence: Int, document: Int, text: Page, sheet: Page? }
+
+pub fn Mail.pages(self) -> List<Page> {
+  if @sheet is some(sheet) { [@text, sheet] } else { [@text] }
+}
+
+// Returns the copies of 40 filings, in no order.
+pub fn mailbox(seed: u32) -> List<Mail> {
+  var rng = random.new(seed), mails = List<Mail>()
+  for at in 0..40 {
+    court = courts[rng.below(2)]
+    (sequence, document) = (at * 2 / 3 + rng.below(2), rng.between(1, 2))
+    sentences = draw_sentences(edit rng)
+    for _ in 0..rng.between(1, 3) {
+      // The copies nearly always agree, though some have the order only in a docket sheet.
+      var text = Page { docket: draw_docket(edit rng), sentences }, sheet: Page? = none
+      if rng.chance(0.25) { sheet = Page { docket: draw_docket(edit rng), sentences } }
+      if rng.chance(if sheet is none { 0.1 } else { 0.6 }) { text.sentences = [] }
+      if rng.chance(0.05) { text.sentences = draw_sentences(edit rng) }
+      mails.push(Mail { court, sequence, document, text, sheet })
+    }
+  }
+
+  rng.shuffle(edit mails)
+  mails
+}
+
+fn draw_docket(edit rng: Rng) -> Int {
+  if rng.chance(0.1) { rng.between(1, 6) } else { rng.between(2, 5) }
+}
+
+fn draw_sentences(edit rng: Rng) -> List<Sentence> {
+  var sentences = List<Sentence>()
+  for _ in 0..[0, 1, 1, 1, 1, 2][rng.below(6)] { sentences.push(draw_sentence(edit rng)) }
+  sentences
+}
+
+// No sentence names a docket twice, though "this case" may turn out to be one that it names.
+fn draw_sentence(edit rng: Rng) -> Sentence {
+  var names: List<Int> = [this, 2, 3, 4, 5]
+  if rng.chance(0.2) { names.extend([1, 6]) }
+  rng.shuffle(edit names)
+  verb = Verb.all[rng.below(3)]
+  Sentence {
+    verb,
+    members: names[2..3 + [0, 0, 0, 1, 1, 2][rng.below(6)]],
+    from: if verb != :consolidated and rng.chance(0.3) { names[0] } else { none },
+    to: if verb == :severed { none } else { names[1] },
+  }
+}
+
+fn Sentence.events(self) -> List<Event> {
+  from = @from.map(docket => number(docket))
+  @members.map(member => match @to {
+    none => Event.severance(number(member), from)
+    some(to) if @verb == :consolidated => Event.consolidation(number(member), number(to))
+    some(to) => Event.new_lead(number(member), from, number(to))
+  })
+}
+
+// Returns the notices that the mail would be read as, without their numbers.
+pub fn ready_made(mails: [Mail]) -> List<Notice> {
+  mails.map(mail => Notice {
+    number: 0,
+    key: FilingKey { court: mail.court, sequence: mail.sequence, document: [mail.document] },
+    docket: number(mail.text.docket),
+    statements: mail.pages().flat_map(page => {
+      page.sentences.map(it => Statement { mailed_under: number(page.docket), events: it.events() })
+    }),
+  })
+}
