@@ -1,4 +1,6 @@
 // These tests run the real main on a simulated machine.
+import history/drawn
+import history/model
 import server/scenarios { CommandResult, run_command, start_command, write_file }
 
 const docket_list = "nysd | 1:24-cv-1 | Alder v. Acme\nnysd | 1:24-cv-2\nnysd | 1:24-cv-3\n"
@@ -1062,5 +1064,49 @@ test "a reassignment that says which lead this case leaves moves just the member
   copies: Copies = each([101, 102], [102, 101], [104, 102, 101, 102])
   with_tool(() => {
     expect outcome_of(text, copies) == Outcome { changes: ["102 leaves 101 and joins 104"] }
+  })
+}
+
+// Reads a report back into the model's facts. A docket is known by its last digit.
+fn facts_in(report: Str) -> List<Text> {
+  var facts = List<Text>(), group = ""
+  for block in report.replace("\n    ", " ").lines() {
+    if (block.strip_prefix("Group led by ") else block.strip_prefix("On its own: "))
+        is some(heading) {
+      group = "{heading.first_bytes(4)} {heading.last_bytes(1)}"
+    }
+
+    if block.strip_prefix("  Member 1:24-cv-0000") is some(rest) {
+      facts.push("{group} leads {rest.first_bytes(1)}, {rest[2..].cut_text(" entr").0}")
+    }
+
+    if not block.starts_with("  Sequence ") or block.contains("see the history") { continue }
+    notices =
+      "{block.count(", mailed under")} notices, {block.count("CHECK: it may order")} unclear"
+    filing = block.words().list()[..4].join(" ").trim_suffix(",")
+    facts.push(match block.cut_text("{filing}, in ").1 {
+      some(rest) => "{rest.first_bytes(4)} refuses {filing}: {notices}"
+      none => "{group} has {filing}: {notices}"
+    })
+  }
+
+  facts.sorted()
+}
+
+test "the report of a long mailbox from two courts matches a plain model, in any order" (seed: u32)
+    with scenarios {
+  mails = drawn.mailbox(seed)
+  expected = model.facts(mails)
+  with_tool(() => {
+    write_file("both", drawn.docket_list())
+    for sent in [mails, mails.reversed()] {
+      run = run_command("- both", input: sent.map(it => it.message()).join(""))
+      facts = facts_in(run.stdout)
+
+      // The first of these only makes a failure short.
+      expect facts.filter(it => not expected.has(it)) == expected.filter(it => not facts.has(it))
+      expect facts == expected
+      expect run.exit_code == if expected.any(fact => fact.contains("refuses")) { 1 } else { 0 }
+    }
   })
 }

@@ -100,3 +100,44 @@ pub fn ready_made(mails: [Mail]) -> List<Notice> {
     }),
   })
 }
+
+fn Sentence.wording(self) -> Text {
+  members = @members.map(member => number(member)).join(" and ")
+  from = @from.map(docket => " from {number(docket)}") else ""
+  to = @to.map(docket => " {if @verb == :consolidated { "into" } else { "to" }} {number(docket)}")
+    else ""
+  "{members} {if @members.size > 1 { "are" } else { "is" }} {@verb.name}{from}{to}."
+}
+
+fn Page.wording(self) -> Text {
+  "ORDER. {@sentences.map(it => "ORDERED that {it.wording()}").join(" ")}"
+}
+
+// Returns the mail as it stands in an mbox file.
+pub fn Mail.message(self) -> Text {
+  sheet = @sheet.map(page => """
+    --part
+    Content-Type: text/csv
+
+    Case Number: {number(page.docket)}
+    Sequence,Document,Docket Text
+    99,9,Case severed.
+    {@sequence},{@document},{page.wording()}
+
+    """)
+  """
+    From ecf@{@court}.uscourts.gov Mon Mar  4 10:00:00 2024
+    From: ecf@{@court}.uscourts.gov
+    Content-Type: multipart/mixed; boundary=part
+
+    --part
+
+    Case Number: {number(@text.docket)}
+    Filing Sequence Number: {@sequence}
+    Document Number: {@document}
+    Docket Text: {@text.wording()}
+    {sheet else ""}--part--
+
+
+    """
+}
