@@ -62,6 +62,10 @@ pub type DocketList {
   // The full numbers that each number without an office could stand for, by court.
   full_numbers: Map<(Text, Text), List<Text>>,
 }
+  claim every key, id in @ids {
+    id < @all.size and @all[id].court == key.0 and @all[id].number == key.1
+  }
+  claim every id, docket in @all { @ids.get((docket.court, docket.number)) == id }
 
 pub data BadLine { line_number: Int, problem: Text }
 
@@ -69,6 +73,9 @@ pub data BadLine { line_number: Int, problem: Text }
 pub fn DocketList.parse(text: Str) -> DocketList fails BadLine {
   var all = List<Docket>(), seen = Set<(Text, Text)>()
   for index, line in text.trim_prefix("\u{feff}").lines() {
+    invariant every docket in all { seen.has((docket.court, docket.number)) }
+    invariant all.all_distinct(docket => (docket.court, docket.number))
+
     if line.is_blank() or line.trim().starts_with("#") { continue }
     line_number = index + 1
     docket = parse_line(line)
@@ -82,8 +89,12 @@ pub fn DocketList.parse(text: Str) -> DocketList fails BadLine {
   }
 
   all.sort_by(docket => (docket.court[..], docket.number[..]))
+  prove all.all_distinct(docket => (docket.court, docket.number))
   var list = DocketList { all, ids: Map(), full_numbers: Map() }
   for id, docket in all {
+    invariant list.all == all
+    invariant every at in 0..id { list.ids.get((all[at].court, all[at].number)) == at }
+
     list.ids[(docket.court, docket.number)] = id
     if docket.number.cut(':') is (_, some(short)) {
       list.full_numbers.get_or_insert((docket.court, short), []).push(docket.number)
@@ -104,7 +115,18 @@ fn parse_line(line: Str) -> Docket? {
   }
 }
 
-pub fn DocketList.id(self, court: Str, number: Str) -> DocketId? { @ids.get((court, number)) }
+pub fn DocketList.id(self, court: Str, number: Str) -> DocketId? {
+  // It finds the docket with that court and number, if there is one.
+  claim if result is some(id) {
+    id < @all.size and @all[id].court == court and @all[id].number == number
+  }
+
+  claim every id, docket in @all {
+    if docket.court == court and docket.number == number { result == id }
+  }
+
+  @ids.get((court, number))
+}
 
 // Adds the office to a number that has none, if just one listed docket fits.
 pub fn DocketList.complete(self, court: Str, number: Str) -> Text {

@@ -11,6 +11,13 @@ pub data FilingKey { court: Text, sequence: Int, document: DocumentNumber }
 
 pub FilingKey is Ordered
 
+// Whether a filing may be placed before another. The courts have nothing to do with each other.
+pub spec fn FilingKey.precedes(self, other: FilingKey) -> Bool {
+  @court != other.court
+    or @sequence < other.sequence
+    or @sequence == other.sequence and @document < other.document
+}
+
 // What an order does. The dockets are numbers in the notice's own court.
 pub type Event =
   | severance(member: Text, from: Text?)
@@ -100,8 +107,18 @@ pub fn collate(notices: [Notice]) -> List<Filing> {
   claim every notice in notices { result.any(filing => filing.key == notice.key) }
   claim result.all_distinct(filing => filing.key)
 
+  // A court's filings come by sequence number, and those that share one by document number.
+  claim every j in 0..result.size {
+    every i in 0..j { result[i].key.precedes(result[j].key) }
+  }
+
   groups = notices.group_by(notice => notice.key)
   var filings = groups.map((key, copies) => Filing { key, copies })
   filings.sort_by(filing => filing.key)
+  prove every j in 0..filings.size {
+    every i in 0..j { not (filings[j].key < filings[i].key) }
+  }
+
+  prove filings.all_distinct(filing => filing.key)
   filings
 }
