@@ -41,6 +41,17 @@ pub type Lineage {
   member_counts: List<Int>,
   leads: List<DocketId>,
 }
+  claim @histories.size == @leads.size and @memberships.size == @leads.size
+  claim @has_led.size == @leads.size and @member_counts.size == @leads.size
+  // Later filings are placed by the three private lists. They agree with the stays that are
+  // printed.
+  claim every docket, lead in @leads {
+    @memberships[docket].lead() == if lead == docket { none } else { lead }
+  }
+  claim every group, count in @member_counts {
+    count == @memberships.count(it => it.lead() == group)
+  }
+  claim every group, has_led in @has_led { has_led == @memberships.any(it => it.has_joined(group)) }
 
 // How many times a filing is among the accepted and the rejected ones.
 spec fn Lineage.places_of(self, filing: Filing) -> Int {
@@ -82,9 +93,9 @@ fn Lineage.add(edit self, dockets: DocketList, take filing: Filing) {
       == (old self).places_of(other) + if identical(old filing, other) { 1 } else { 0 }
   }
 
-  // A contradiction leaves no mark on the history.
+  // A contradiction leaves no mark on the history, or on how later filings are placed.
   claim if @rejected.size > old @rejected.size {
-    identical(@memberships, old @memberships) and identical(@histories, old @histories)
+    identical(self, Lineage { ..old self, rejected: @rejected })
   }
 
   ruling = combine(filing, @leads, dockets)
@@ -94,7 +105,9 @@ fn Lineage.add(edit self, dockets: DocketList, take filing: Filing) {
   }
 
   sequence = filing.key.sequence
-  for Move { docket, from, to } in placement.moves {
+  for at, Move { docket, from, to } in placement.moves {
+    invariant every move in placement.moves[at..] { move.from == @leads[move.docket] }
+
     @memberships[docket].change_lead(sequence, if to == docket { none } else { to })
     @leads[docket] = to
     if from != docket { @member_counts[from] -= 1 }
@@ -147,10 +160,20 @@ fn Lineage.place(self, dockets: DocketList, filing: Filing, events: [Event]) -> 
 }
 
 fn Lineage.moves(self, dockets: DocketList, court: Str, events: [Event]) -> List<Move> {
+  claim if succeeds {
+    every move in result {
+      move.docket < @leads.size and move.from == @leads[move.docket]
+    }
+  }
+
+  claim if succeeds { result.all_distinct(move => move.docket) }
+
   var moves = List<Move>()
   if events.is_empty() { return moves }
 
   for docket, to in leads_after(@leads, events, dockets, court) {
+    invariant every move in moves { move.docket < docket }
+
     if to != @leads[docket] { moves.push(Move { docket, from: @leads[docket], to }) }
   }
 

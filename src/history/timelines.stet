@@ -31,10 +31,15 @@ pub fn Memberships.lead(self) -> DocketId? {
   if stay.left is none { stay.lead } else { none }
 }
 
+pub spec fn Memberships.has_joined(self, lead: DocketId) -> Bool {
+  @stays.any(stay => stay.lead == lead)
+}
+
 // Leaves the current lead, if there is one, and joins `lead`, unless that's none.
 pub fn Memberships.change_lead(edit self, sequence: Int, lead: DocketId?) {
   require if @stays.last() is some(last) { (last.left else last.joined) < sequence }
   claim @lead() == lead
+  claim every id: DocketId { @has_joined(id) == ((old self).has_joined(id) or lead == id) }
 
   if @lead() is not none { @stays[@stays.size - 1].left = sequence }
   if lead is some(id) { @stays.push(Stay { lead: id, joined: sequence }) }
