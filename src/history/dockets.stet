@@ -115,7 +115,14 @@ fn parse_line(line: Str) -> Docket? {
   }
 }
 
+// What `id` finds, for claims to use.
+pub spec fn DocketList.position(self, court: Str, number: Str) -> DocketId? {
+  @all.find_where(docket => docket.court == court and docket.number == number)
+}
+
 pub fn DocketList.id(self, court: Str, number: Str) -> DocketId? {
+  claim result == @position(court, number)
+
   // It finds the docket with that court and number, if there is one.
   claim if result is some(id) {
     id < @all.size and @all[id].court == court and @all[id].number == number

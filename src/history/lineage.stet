@@ -4,7 +4,7 @@ pub module
 import ./copies { Ruling, combine }
 import ./dockets { DocketId, DocketList }
 import ./notices { Event, Filing, FilingKey, Notice, collate }
-import ./orders { Conflict, leads_after }
+import ./orders { Conflict, Order, are_groups, leads_after }
 import ./timelines { Entry, History, Memberships }
 
 // A docket's change of group. A docket that's on its own is its own group.
@@ -65,6 +65,9 @@ pub fn rebuild(dockets: DocketList, notices: [Notice]) -> Lineage {
     result.places_of(filing) == collate(notices).count(it => identical(it, filing))
   }
 
+  // Each docket ends with a lead in its own court, and no lead is a member.
+  claim are_groups(result.leads, dockets)
+
   count = dockets.all.size
   var lineage = Lineage {
     histories: List.filled(count, History.new()),
@@ -77,6 +80,7 @@ pub fn rebuild(dockets: DocketList, notices: [Notice]) -> Lineage {
   filings = collate(notices)
   spec all = filings
   for at, next in take filings {
+    invariant are_groups(lineage.leads, dockets)
     invariant every filing: Filing {
       lineage.places_of(filing) == all[..at].count(it => identical(it, filing))
     }
@@ -88,6 +92,8 @@ pub fn rebuild(dockets: DocketList, notices: [Notice]) -> Lineage {
 }
 
 fn Lineage.add(edit self, dockets: DocketList, take filing: Filing) {
+  proved require are_groups(@leads, dockets)
+  claim are_groups(@leads, dockets)
   claim every other: Filing {
     @places_of(other)
       == (old self).places_of(other) + if identical(old filing, other) { 1 } else { 0 }
@@ -98,6 +104,14 @@ fn Lineage.add(edit self, dockets: DocketList, take filing: Filing) {
     identical(self, Lineage { ..old self, rejected: @rejected })
   }
 
+  // An accepted filing leaves the groups just as its order does.
+  claim if @accepted.size > old @accepted.size {
+    events = @accepted[@accepted.size - 1].ruling.events
+    order = Order { before: old @leads, events, dockets, court: (old filing).key.court }
+    every docket, lead in @leads { lead == order.lead_after(docket) }
+  }
+
+  spec before = @leads
   ruling = combine(filing, @leads, dockets)
   placement = @place(dockets, filing, ruling.events) catch reason {
     @rejected.push(Rejected { filing, ruling, reason })
@@ -107,6 +121,10 @@ fn Lineage.add(edit self, dockets: DocketList, take filing: Filing) {
   sequence = filing.key.sequence
   for at, Move { docket, from, to } in placement.moves {
     invariant every move in placement.moves[at..] { move.from == @leads[move.docket] }
+    invariant every move in placement.moves[..at] { move.to == @leads[move.docket] }
+    invariant every other, lead in @leads {
+      lead == before[other] or placement.moves[..at].any(move => move.docket == other)
+    }
 
     @memberships[docket].change_lead(sequence, if to == docket { none } else { to })
     @leads[docket] = to
@@ -127,6 +145,11 @@ fn Lineage.add(edit self, dockets: DocketList, take filing: Filing) {
 // Decides where the next filing goes, or fails if it contradicts the history so far.
 fn Lineage.place(self, dockets: DocketList, filing: Filing, events: [Event]) -> Placement
     fails Reason {
+  proved require are_groups(@leads, dockets)
+  claim if succeeds {
+    are_moves(result.moves, Order { before: @leads, events, dockets, court: filing.key.court })
+  }
+
   mailed_under = filing.copies.map(notice => dockets.id(filing.key.court, notice.docket))
   mailed_groups = mailed_under.filter_map(docket => docket.map(id => @leads[id]))
   if mailed_groups.is_empty() { fail Reason.unlisted_docket }
@@ -159,20 +182,34 @@ fn Lineage.place(self, dockets: DocketList, filing: Filing, events: [Event]) -> 
   Placement { home, moves, groups, original: original else 0, strays }
 }
 
-fn Lineage.moves(self, dockets: DocketList, court: Str, events: [Event]) -> List<Move> {
-  claim if succeeds {
-    every move in result {
-      move.docket < @leads.size and move.from == @leads[move.docket]
+// Whether there's one move for each docket whose lead changes, and no other.
+spec fn are_moves(moves: [Move], order: Order) -> Bool {
+  moves.all_distinct(move => move.docket)
+    and moves.all(move => move.is_made_by(order))
+    and order.leaves_groups()
+    and every docket, lead in order.before {
+      order.lead_after(docket) == lead or moves.any(move => move.docket == docket)
     }
-  }
+}
 
-  claim if succeeds { result.all_distinct(move => move.docket) }
+spec fn Move.is_made_by(self, order: Order) -> Bool {
+  order.before.get(@docket) == @from and @to == order.lead_after(@docket) and @from != @to
+}
+
+fn Lineage.moves(self, dockets: DocketList, court: Str, events: [Event]) -> List<Move> {
+  proved require are_groups(@leads, dockets)
+  spec order = Order { before: @leads, events, dockets, court }
+  claim if succeeds { are_moves(result, order) }
 
   var moves = List<Move>()
   if events.is_empty() { return moves }
 
   for docket, to in leads_after(@leads, events, dockets, court) {
-    invariant every move in moves { move.docket < docket }
+    invariant moves.all_distinct(move => move.docket)
+    invariant every move in moves { move.docket < docket and move.is_made_by(order) }
+    invariant every done in 0..docket {
+      order.lead_after(done) == @leads[done] or moves.any(move => move.docket == done)
+    }
 
     if to != @leads[docket] { moves.push(Move { docket, from: @leads[docket], to }) }
   }

@@ -13,6 +13,68 @@ pub type Conflict =
   | two_leads(member: DocketId)
   | lead_is_member(lead: DocketId, of: DocketId)
 
+// Each docket has a lead in its own court, and no lead is a member.
+pub spec fn are_groups(leads: [DocketId], dockets: DocketList) -> Bool {
+  leads.size == dockets.all.size and every docket, lead in leads {
+    lead < leads.size
+      and leads[lead] == lead
+      and dockets.all[lead].court == dockets.all[docket].court
+  }
+}
+
+// An order, and the groups that it finds. Only the claims use it.
+pub spec data Order {
+  before: List<DocketId>,
+  events: List<Event>,
+  dockets: DocketList,
+  court: Text,
+}
+
+spec fn Order.id(self, number: Str) -> DocketId? { @dockets.position(@court, number) }
+
+spec fn Order.severs(self, docket: DocketId) -> Bool {
+  any event in @events { event is :severance(member, _) and @id(member) == docket }
+}
+
+spec fn Order.sends(self, docket: DocketId, lead: Int) -> Bool {
+  any event in @events {
+    event is :consolidation(member, to) | :new_lead(member, _, to)
+      and @id(member) == docket
+      and @id(to) == lead
+  }
+}
+
+spec fn Order.target(self, docket: DocketId) -> Int? {
+  opaque
+
+  claim if result is some(lead) { 0 <= lead < @before.size and @sends(docket, lead) }
+  claim every lead in 0..@before.size {
+    if @sends(docket, lead) { result is not none }
+  }
+
+  range_list(0, @before.size).first_where(lead => @sends(docket, lead))
+}
+
+spec fn Order.kept_lead(self, docket: DocketId) -> DocketId {
+  if @severs(docket) { docket } else { @before.get(docket) else docket }
+}
+
+// A docket goes where it's sent, or else where its lead is sent, unless it's severed.
+pub spec fn Order.lead_after(self, docket: DocketId) -> Int {
+  @target(docket) else @target(@kept_lead(docket)) else @kept_lead(docket)
+}
+
+// It moves dockets only within its own court, and makes no member a lead.
+pub spec fn Order.leaves_groups(self) -> Bool {
+  @before.size == @dockets.all.size and every docket, was in @before {
+    lead = @lead_after(docket)
+    0 <= lead < @before.size
+      and @lead_after(lead) == lead
+      and (lead == was
+        or @dockets.all[docket].court == @court and @dockets.all[lead].court == @court)
+  }
+}
+
 // Returns each docket's lead after an order. Here and in `before`, a docket that isn't a member is
 // its own lead. The events take effect together, so their order doesn't matter.
 pub fn leads_after(
@@ -21,8 +83,59 @@ pub fn leads_after(
   dockets: DocketList,
   court: Str,
 ) -> List<DocketId> fails Conflict {
+  proved require are_groups(before, dockets)
+  spec order = Order { before, events, dockets, court }
+  claim if succeeds { result.size == before.size and order.leaves_groups() }
+  claim if succeeds {
+    every docket, lead in result { lead == order.lead_after(docket) }
+  }
+
+  // Every docket that it names is listed, and goes where it's sent.
+  claim if succeeds {
+    every event in events {
+      match event {
+        :consolidation(member, to) | :new_lead(member, _, to) =>
+          order.id(member) is some(docket) and result[docket] == order.id(to)
+        :severance(member, _) => order.id(member) is some(docket)
+          and before[docket] != docket
+          and (result[docket] == docket or order.sends(docket, result[docket]))
+        :new_judge(_) => true
+      }
+    }
+  }
+
+  // No other docket moves, unless its lead takes it along.
+  claim if succeeds {
+    every docket, lead in result {
+      order.sends(docket, lead)
+        or if order.severs(docket) {
+          lead == docket
+        } else {
+          lead == before[docket] or order.sends(before[docket], lead)
+        }
+    }
+  }
+
   var draft = Draft { leads: copy before, targets: Map(), consolidated: [] }
-  for event in events {
+  for at, event in events {
+    spec done = Order { before, events: events[..at], dockets, court }
+
+    invariant draft.leads.size == before.size
+    invariant every docket, lead in draft.leads {
+      lead == if done.severs(docket) { docket } else { before[docket] }
+    }
+
+    invariant every docket, lead in draft.targets { done.sends(docket, lead) }
+    invariant every earlier in events[..at] {
+      match earlier {
+        :consolidation(member, to) | :new_lead(member, _, to) => order.id(member) is some(docket)
+          and order.id(to) is some(lead)
+          and draft.targets.get(docket) == lead
+        :severance(member, _) => order.id(member) is some(docket) and before[docket] != docket
+        :new_judge(_) => true
+      }
+    }
+
     match event {
       :severance(number, from) => {
         member = listed(dockets, court, number)
@@ -44,6 +157,7 @@ pub fn leads_after(
     }
   }
 
+  prove every docket in 0..before.size { draft.targets.get(docket) == order.target(docket) }
   draft.finish()
 }
 
