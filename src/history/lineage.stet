@@ -52,6 +52,30 @@ pub type Lineage {
     count == @memberships.count(it => it.lead() == group)
   }
   claim every group, has_led in @has_led { has_led == @memberships.any(it => it.has_joined(group)) }
+  // An entry has the sequence number of the filing that it points to.
+  claim every history in @histories {
+    every entry in history.entries {
+      @accepted.get(entry.filing)?.filing.key.sequence == entry.sequence
+    }
+  }
+  // A docket's latest move is in the history of the group that it's now in.
+  claim every docket, lead in @leads {
+    lead < @histories.size
+      and if @memberships[docket].last_change() is some(sequence) { @histories[lead].has(sequence) }
+  }
+
+// Each history has only its own court's filings.
+spec fn Lineage.keeps_courts_apart(self, dockets: DocketList) -> Bool {
+  @histories.size == dockets.all.size and every group, history in @histories {
+    every entry in history.entries {
+      @accepted[entry.filing].filing.key.court == dockets.all[group].court
+    }
+  }
+}
+
+spec fn Lineage.comes_before(self, key: FilingKey) -> Bool {
+  every earlier in @accepted { earlier.filing.key.precedes(key) }
+}
 
 // How many times a filing is among the accepted and the rejected ones.
 spec fn Lineage.places_of(self, filing: Filing) -> Int {
@@ -67,6 +91,7 @@ pub fn rebuild(dockets: DocketList, notices: [Notice]) -> Lineage {
 
   // Each docket ends with a lead in its own court, and no lead is a member.
   claim are_groups(result.leads, dockets)
+  claim result.keeps_courts_apart(dockets)
 
   count = dockets.all.size
   var lineage = Lineage {
@@ -80,7 +105,8 @@ pub fn rebuild(dockets: DocketList, notices: [Notice]) -> Lineage {
   filings = collate(notices)
   spec all = filings
   for at, next in take filings {
-    invariant are_groups(lineage.leads, dockets)
+    invariant are_groups(lineage.leads, dockets) and lineage.keeps_courts_apart(dockets)
+    invariant every later in all[at..] { lineage.comes_before(later.key) }
     invariant every filing: Filing {
       lineage.places_of(filing) == all[..at].count(it => identical(it, filing))
     }
@@ -92,8 +118,13 @@ pub fn rebuild(dockets: DocketList, notices: [Notice]) -> Lineage {
 }
 
 fn Lineage.add(edit self, dockets: DocketList, take filing: Filing) {
-  proved require are_groups(@leads, dockets)
-  claim are_groups(@leads, dockets)
+  proved require are_groups(@leads, dockets) and @keeps_courts_apart(dockets)
+  proved require @comes_before(filing.key)
+  claim are_groups(@leads, dockets) and @keeps_courts_apart(dockets)
+  claim every later: FilingKey {
+    if (old self).comes_before(later) and (old filing).key.precedes(later) { @comes_before(later) }
+  }
+
   claim every other: Filing {
     @places_of(other)
       == (old self).places_of(other) + if identical(old filing, other) { 1 } else { 0 }
@@ -126,6 +157,14 @@ fn Lineage.add(edit self, dockets: DocketList, take filing: Filing) {
       lead == before[other] or placement.moves[..at].any(move => move.docket == other)
     }
 
+    invariant every other, memberships in @memberships {
+      if placement.moves[..at].any(move => move.docket == other) {
+        memberships.last_change() == sequence
+      } else {
+        identical(memberships, old @memberships[other])
+      }
+    }
+
     @memberships[docket].change_lead(sequence, if to == docket { none } else { to })
     @leads[docket] = to
     if from != docket { @member_counts[from] -= 1 }
@@ -135,7 +174,18 @@ fn Lineage.add(edit self, dockets: DocketList, take filing: Filing) {
     }
   }
 
-  for group in placement.groups {
+  for at, group in placement.groups {
+    invariant @histories.size == old @histories.size
+    invariant every other, history in @histories {
+      history.entries
+        == (old @histories)[other].entries
+          + if placement.groups[..at].has(other) {
+            [Entry { sequence, filing: @accepted.size }]
+          } else {
+            []
+          }
+    }
+
     @histories[group].add(Entry { sequence, filing: @accepted.size })
   }
 
@@ -145,7 +195,20 @@ fn Lineage.add(edit self, dockets: DocketList, take filing: Filing) {
 // Decides where the next filing goes, or fails if it contradicts the history so far.
 fn Lineage.place(self, dockets: DocketList, filing: Filing, events: [Event]) -> Placement
     fails Reason {
-  proved require are_groups(@leads, dockets)
+  proved require are_groups(@leads, dockets) and @keeps_courts_apart(dockets)
+  proved require @comes_before(filing.key)
+  claim if succeeds { result.groups.all_distinct(group => group) }
+  claim if succeeds {
+    every move in result.moves { result.groups.has(move.from) and result.groups.has(move.to) }
+  }
+
+  claim if succeeds {
+    every group in result.groups {
+      dockets.all.get(group)?.court == filing.key.court
+        and @histories[group].is_before(filing.key.sequence)
+    }
+  }
+
   claim if succeeds {
     are_moves(result.moves, Order { before: @leads, events, dockets, court: filing.key.court })
   }
@@ -158,12 +221,27 @@ fn Lineage.place(self, dockets: DocketList, filing: Filing, events: [Event]) -> 
     fail Reason.impossible_order(conflict)
   }
 
+  prove every group in mailed_groups { dockets.all.get(group)?.court == filing.key.court }
+  prove every move in moves {
+    dockets.all.get(move.from)?.court == filing.key.court
+      and dockets.all.get(move.to)?.court == filing.key.court
+  }
+
   home = @home(moves, mailed_groups)
   var concerned = Set.of([home])
-  for move in moves { concerned.extend([move.from, move.to]) }
+  for at, move in moves {
+    invariant concerned.has(home)
+    invariant every done in moves[..at] { concerned.has(done.from) and concerned.has(done.to) }
+    invariant every group in concerned { dockets.all.get(group)?.court == filing.key.court }
+
+    concerned.extend([move.from, move.to])
+  }
 
   groups = concerned.union(Set.of(mailed_groups)).keys().sorted()
-  for group in groups {
+  prove every group in groups { dockets.all.get(group)?.court == filing.key.court }
+  for at, group in groups {
+    invariant every done in groups[..at] { @histories[done].is_before(filing.key.sequence) }
+
     if @histories[group].entries.last() is some(last) and last.sequence == filing.key.sequence {
       fail Reason.sequence_taken(group, @accepted[last.filing].filing.key)
     }
@@ -220,6 +298,8 @@ fn Lineage.moves(self, dockets: DocketList, court: Str, events: [Event]) -> List
 // An order belongs to the group that it adds to, or else the one that it takes from. Any other
 // filing belongs where it was mailed, by preference to a group that has members, or once had.
 fn Lineage.home(self, moves: [Move], mailed_groups: [DocketId]) -> DocketId {
+  claim mailed_groups.has(result) or moves.any(move => move.from == result or move.to == result)
+
   joined = moves.filter(move => move.to != move.docket).map(move => move.to)
   joined.min()
     else moves.map(move => move.from).min()

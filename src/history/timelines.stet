@@ -35,9 +35,16 @@ pub spec fn Memberships.has_joined(self, lead: DocketId) -> Bool {
   @stays.any(stay => stay.lead == lead)
 }
 
+pub spec fn Memberships.last_change(self) -> Int? {
+  stay = try @stays.last()
+  stay.left else stay.joined
+}
+
 // Leaves the current lead, if there is one, and joins `lead`, unless that's none.
 pub fn Memberships.change_lead(edit self, sequence: Int, lead: DocketId?) {
   require if @stays.last() is some(last) { (last.left else last.joined) < sequence }
+  proved require if @last_change() is some(last) { last < sequence }
+  claim if (old self).lead() != lead { @last_change() == sequence }
   claim @lead() == lead
   claim every id: DocketId { @has_joined(id) == ((old self).has_joined(id) or lead == id) }
 
@@ -56,8 +63,17 @@ pub type History { pub readonly entries: List<Entry> = [] }
 
 pub fn History.new() -> History { History {} }
 
+pub spec fn History.is_before(self, sequence: Int) -> Bool {
+  every entry in @entries { entry.sequence < sequence }
+}
+
+pub spec fn History.has(self, sequence: Int) -> Bool {
+  any entry in @entries { entry.sequence == sequence }
+}
+
 pub fn History.add(edit self, entry: Entry) {
   require if @entries.last() is some(last) { last.sequence < entry.sequence }
+  proved require @is_before(entry.sequence)
   claim @entries == old @entries + [entry]
 
   @entries.push(entry)
