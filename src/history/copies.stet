@@ -4,6 +4,7 @@ pub module
 
 import ./dockets { DocketId, DocketList, is_later }
 import ./notices { Event, Filing, Statement, this_case }
+import ./orders { are_groups }
 
 pub data Ruling {
   events: List<Event> = [],
@@ -15,6 +16,8 @@ pub data Ruling {
 
 // In `leads`, a docket that isn't a member is its own lead.
 pub fn combine(filing: Filing, leads: [DocketId], dockets: DocketList) -> Ruling {
+  proved require are_groups(leads, dockets)
+
   statements = filing.copies.flat_map(notice => notice.statements)
   if statements.is_empty() { return Ruling {} }
 
@@ -69,6 +72,8 @@ fn Mailing.of(
   leads: [DocketId],
   dockets: DocketList,
 ) -> Mailing {
+  proved require are_groups(leads, dockets)
+
   recipients = Set.of(filing.copies.map(it => it.docket) + statements.map(it => it.mailed_under))
   var mailing = Mailing {}
   for statement in statements {

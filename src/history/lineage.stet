@@ -1,6 +1,8 @@
 // Replays the filings in order, to rebuild who was joined to whom and what was filed meanwhile.
 pub module
 
+must only panic explicitly
+
 import ./copies { Ruling, combine }
 import ./dockets { DocketId, DocketList }
 import ./notices { Event, Filing, FilingKey, Notice, collate }
@@ -298,11 +300,12 @@ fn Lineage.moves(self, dockets: DocketList, court: Str, events: [Event]) -> List
 // An order belongs to the group that it adds to, or else the one that it takes from. Any other
 // filing belongs where it was mailed, by preference to a group that has members, or once had.
 fn Lineage.home(self, moves: [Move], mailed_groups: [DocketId]) -> DocketId {
+  proved require not mailed_groups.is_empty() and mailed_groups.all(group => group < @leads.size)
   claim mailed_groups.has(result) or moves.any(move => move.from == result or move.to == result)
 
   joined = moves.filter(move => move.to != move.docket).map(move => move.to)
   joined.min()
     else moves.map(move => move.from).min()
     else mailed_groups.min_by(group => (@member_counts[group] == 0, not @has_led[group], group))
-    else panic("a filing is mailed under a listed docket before it's placed")
+    else never
 }

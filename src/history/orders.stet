@@ -121,6 +121,7 @@ pub fn leads_after(
     spec done = Order { before, events: events[..at], dockets, court }
 
     invariant draft.leads.size == before.size
+    invariant draft.consolidated.all(member => member < before.size)
     invariant every docket, lead in draft.leads {
       lead == if done.severs(docket) { docket } else { before[docket] }
     }
@@ -166,6 +167,8 @@ fn listed(dockets: DocketList, court: Str, number: Str) -> DocketId {
 }
 
 fn check_lead(leads: [DocketId], member: DocketId, named: DocketId) {
+  proved require member < leads.size
+
   actual = leads[member]
   if actual == member { fail Conflict.not_joined(member) }
   if actual != named { fail Conflict.other_lead(member, named, actual) }
@@ -180,11 +183,17 @@ fn Draft.send(edit self, member: DocketId, lead: DocketId) {
 
 // Where a docket ends up. A lead that joins another group takes its members with it.
 fn Draft.destination(self, docket: DocketId) -> DocketId {
+  proved require docket < @leads.size
+
   lead = @leads[docket]
   @targets.get(docket) else @targets.get(lead) else lead
 }
 
 fn Draft.finish(self) -> List<DocketId> {
+  proved require @consolidated.all(member => member < @leads.size)
+  proved require @leads.all(lead => lead < @leads.size)
+  proved require every _, lead in @targets { lead < @leads.size }
+
   // Unlike a reassignment, a consolidation can't take a member from its lead, or make it a lead.
   for member in @consolidated {
     (lead, target) = (@leads[member], @destination(member))
