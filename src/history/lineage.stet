@@ -65,6 +65,18 @@ pub type Lineage {
     lead < @histories.size
       and if @memberships[docket].last_change() is some(sequence) { @histories[lead].has(sequence) }
   }
+  // The report finds each accepted filing through an entry in its home's history.
+  claim every at, accepted in @accepted {
+    accepted.placement.original < accepted.filing.copies.size
+      and @histories.get(accepted.placement.home) is some(history)
+      and history.entries.has(Entry { sequence: accepted.filing.key.sequence, filing: at })
+  }
+  // A stay begins with an entry in its lead's history, so the report has one to show for it.
+  claim every memberships in @memberships {
+    every stay in memberships.stays {
+      @histories.get(stay.lead) is some(history) and history.has(stay.joined)
+    }
+  }
 
 // Each history has only its own court's filings.
 spec fn Lineage.keeps_courts_apart(self, dockets: DocketList) -> Bool {
@@ -155,6 +167,13 @@ fn Lineage.add(edit self, dockets: DocketList, take filing: Filing) {
   for at, Move { docket, from, to } in placement.moves {
     invariant every move in placement.moves[at..] { move.from == @leads[move.docket] }
     invariant every move in placement.moves[..at] { move.to == @leads[move.docket] }
+    invariant every memberships in @memberships {
+      every stay in memberships.stays {
+        stay.joined == sequence and placement.groups.has(stay.lead)
+          or @histories.get(stay.lead) is some(history) and history.has(stay.joined)
+      }
+    }
+
     invariant every other, lead in @leads {
       lead == before[other] or placement.moves[..at].any(move => move.docket == other)
     }
@@ -201,6 +220,10 @@ fn Lineage.place(self, dockets: DocketList, filing: Filing, events: [Event]) -> 
   proved require @comes_before(filing.key)
   claim if succeeds { result.groups.all_distinct(group => group) }
   claim if succeeds {
+    result.groups.has(result.home) and result.original < filing.copies.size
+  }
+
+  claim if succeeds {
     every move in result.moves { result.groups.has(move.from) and result.groups.has(move.to) }
   }
 
@@ -239,7 +262,10 @@ fn Lineage.place(self, dockets: DocketList, filing: Filing, events: [Event]) -> 
     concerned.extend([move.from, move.to])
   }
 
-  groups = concerned.union(Set.of(mailed_groups)).keys().sorted()
+  all_groups = concerned.union(Set.of(mailed_groups))
+  groups = all_groups.keys().sorted()
+  prove every group: DocketId { groups.has(group) == all_groups.has(group) }
+  prove groups.has(home)
   prove every group in groups { dockets.all.get(group)?.court == filing.key.court }
   for at, group in groups {
     invariant every done in groups[..at] { @histories[done].is_before(filing.key.sequence) }
@@ -251,6 +277,8 @@ fn Lineage.place(self, dockets: DocketList, filing: Filing, events: [Event]) -> 
 
   var strays = Set<Int>(), original: Size? = mailed_under.find(home)
   for at, docket in mailed_under {
+    invariant if original is some(found) { found < mailed_under.size }
+
     if docket is some(id) and concerned.has(@leads[id]) {
       if original is none { original = at }
     } else {

@@ -46,6 +46,11 @@ pub fn Memberships.change_lead(edit self, sequence: Int, lead: DocketId?) {
   proved require if @last_change() is some(last) { last < sequence }
   claim if (old self).lead() != lead { @last_change() == sequence }
   claim @lead() == lead
+  claim every stay in @stays {
+    stay.lead == lead and stay.joined == sequence
+      or any was in old @stays { was.lead == stay.lead and was.joined == stay.joined }
+  }
+
   claim every id: DocketId { @has_joined(id) == ((old self).has_joined(id) or lead == id) }
 
   if @lead() is not none { @stays[@stays.size - 1].left = sequence }
