@@ -17,6 +17,7 @@ pub data Ruling {
 // In `leads`, a docket that isn't a member is its own lead.
 pub fn combine(filing: Filing, leads: [DocketId], dockets: DocketList) -> Ruling {
   proved require are_groups(leads, dockets)
+  claim if filing.copies.all(notice => notice.statements.is_empty()) { result.events.is_empty() }
 
   statements = filing.copies.flat_map(notice => notice.statements)
   if statements.is_empty() { return Ruling {} }

@@ -97,6 +97,25 @@ spec fn Lineage.places_of(self, filing: Filing) -> Int {
     + @rejected.count(it => identical(it.filing, filing))
 }
 
+// Whether a copy was mailed under a docket that the stays now show in this group.
+spec fn Lineage.is_mailed_to(self, dockets: DocketList, filing: Filing, group: DocketId) -> Bool {
+  any notice in filing.copies {
+    dockets.position(filing.key.court, notice.docket) is some(docket)
+      and (@memberships.get(docket)?.lead() else docket) == group
+  }
+}
+
+spec fn Lineage.has_room_for(self, dockets: DocketList, filing: Filing) -> Bool {
+  (any group in 0..@histories.size { @is_mailed_to(dockets, filing, group) })
+    and every group, history in @histories {
+      not (@is_mailed_to(dockets, filing, group) and history.has(filing.key.sequence))
+    }
+}
+
+spec fn is_changed(moves: [Move], group: DocketId) -> Bool {
+  moves.any(move => move.from == group or move.to == group)
+}
+
 pub fn rebuild(dockets: DocketList, notices: [Notice]) -> Lineage {
   // Each filing, with all its notices, is accepted or rejected, once. No other is made up.
   claim every filing: Filing {
@@ -154,6 +173,22 @@ fn Lineage.add(edit self, dockets: DocketList, take filing: Filing) {
     events = @accepted[@accepted.size - 1].ruling.events
     order = Order { before: old @leads, events, dockets, court: (old filing).key.court }
     every docket, lead in @leads { lead == order.lead_after(docket) }
+  }
+
+  // It's added once to each group that it's mailed to or changes, and to no other.
+  claim if @accepted.size > old @accepted.size {
+    entry = Entry { sequence: (old filing).key.sequence, filing: old @accepted.size }
+    every group, history in @histories {
+      is_concerned = (old self).is_mailed_to(dockets, old filing, group)
+        or is_changed(@accepted[@accepted.size - 1].placement.moves, group)
+      history.entries == (old @histories)[group].entries + if is_concerned { [entry] } else { [] }
+    }
+  }
+
+  // A filing that orders nothing is accepted exactly if it has a group, and its number is free
+  // there.
+  claim if (old filing).copies.all(notice => notice.statements.is_empty()) {
+    (@accepted.size > old @accepted.size) == (old self).has_room_for(dockets, old filing)
   }
 
   spec before = @leads
@@ -228,6 +263,15 @@ fn Lineage.place(self, dockets: DocketList, filing: Filing, events: [Event]) -> 
   }
 
   claim if succeeds {
+    every group: DocketId {
+      result.groups.has(group)
+        == (@is_mailed_to(dockets, filing, group) or is_changed(result.moves, group))
+    }
+  }
+
+  claim if events.is_empty() { succeeds == @has_room_for(dockets, filing) }
+
+  claim if succeeds {
     every group in result.groups {
       dockets.all.get(group)?.court == filing.key.court
         and @histories[group].is_before(filing.key.sequence)
@@ -240,6 +284,19 @@ fn Lineage.place(self, dockets: DocketList, filing: Filing, events: [Event]) -> 
 
   mailed_under = filing.copies.map(notice => dockets.id(filing.key.court, notice.docket))
   mailed_groups = mailed_under.filter_map(docket => docket.map(id => @leads[id]))
+  prove every group in mailed_groups { @is_mailed_to(dockets, filing, group) }
+  prove every at, notice in filing.copies {
+    mailed_under[at] == dockets.position(filing.key.court, notice.docket)
+  }
+
+  prove every docket in mailed_under {
+    if docket is some(id) { mailed_groups.has(@leads[id]) }
+  }
+
+  prove every group: DocketId {
+    if @is_mailed_to(dockets, filing, group) { mailed_groups.has(group) }
+  }
+
   if mailed_groups.is_empty() { fail Reason.unlisted_docket }
 
   moves = @moves(dockets, filing.key.court, events) catch conflict {
@@ -256,6 +313,7 @@ fn Lineage.place(self, dockets: DocketList, filing: Filing, events: [Event]) -> 
   var concerned = Set.of([home])
   for at, move in moves {
     invariant concerned.has(home)
+    invariant every group in concerned { group == home or is_changed(moves, group) }
     invariant every done in moves[..at] { concerned.has(done.from) and concerned.has(done.to) }
     invariant every group in concerned { dockets.all.get(group)?.court == filing.key.court }
 
@@ -266,11 +324,17 @@ fn Lineage.place(self, dockets: DocketList, filing: Filing, events: [Event]) -> 
   groups = all_groups.keys().sorted()
   prove every group: DocketId { groups.has(group) == all_groups.has(group) }
   prove groups.has(home)
+  prove every group in groups {
+    @is_mailed_to(dockets, filing, group) or is_changed(moves, group)
+  }
+
   prove every group in groups { dockets.all.get(group)?.court == filing.key.court }
   for at, group in groups {
     invariant every done in groups[..at] { @histories[done].is_before(filing.key.sequence) }
 
     if @histories[group].entries.last() is some(last) and last.sequence == filing.key.sequence {
+      prove @histories[group].has(filing.key.sequence)
+      prove if events.is_empty() { @is_mailed_to(dockets, filing, group) }
       fail Reason.sequence_taken(group, @accepted[last.filing].filing.key)
     }
   }
@@ -307,6 +371,7 @@ spec fn Move.is_made_by(self, order: Order) -> Bool {
 fn Lineage.moves(self, dockets: DocketList, court: Str, events: [Event]) -> List<Move> {
   proved require are_groups(@leads, dockets)
   spec order = Order { before: @leads, events, dockets, court }
+  claim if events.is_empty() { succeeds and result.is_empty() }
   claim if succeeds { are_moves(result, order) }
 
   var moves = List<Move>()
@@ -325,11 +390,20 @@ fn Lineage.moves(self, dockets: DocketList, court: Str, events: [Event]) -> List
   moves
 }
 
+// By the stays, a group has members (0), once had (1) or never has (2).
+spec fn Lineage.standing(self, group: DocketId) -> Int {
+  if @memberships.any(it => it.lead() == group) { return 0 }
+  if @memberships.any(it => it.has_joined(group)) { 1 } else { 2 }
+}
+
 // An order belongs to the group that it adds to, or else the one that it takes from. Any other
 // filing belongs where it was mailed, by preference to a group that has members, or once had.
 fn Lineage.home(self, moves: [Move], mailed_groups: [DocketId]) -> DocketId {
   proved require not mailed_groups.is_empty() and mailed_groups.all(group => group < @leads.size)
-  claim mailed_groups.has(result) or moves.any(move => move.from == result or move.to == result)
+  claim mailed_groups.has(result) or is_changed(moves, result)
+  claim if moves.is_empty() {
+    every group in mailed_groups { (@standing(result), result) <= (@standing(group), group) }
+  }
 
   joined = moves.filter(move => move.to != move.docket).map(move => move.to)
   joined.min()
