@@ -49,7 +49,7 @@ spec fn Order.target(self, docket: DocketId) -> Int? {
 
   claim if result is some(lead) { 0 <= lead < @before.size and @sends(docket, lead) }
   claim every lead in 0..@before.size {
-    if @sends(docket, lead) { result is not none }
+    if @sends(docket, lead) { result is some(first) and first <= lead }
   }
 
   range_list(0, @before.size).first_where(lead => @sends(docket, lead))
@@ -75,6 +75,52 @@ pub spec fn Order.leaves_groups(self) -> Bool {
   }
 }
 
+// Whether a docket is a member, and of the lead that's named, if one is.
+spec fn Order.finds_joined(self, docket: DocketId, named: Text?) -> Bool {
+  @before.get(docket) is some(lead)
+    and lead != docket
+    and if named is some(number) { @id(number) == lead } else { true }
+}
+
+spec fn Order.allows(self, event: Event) -> Bool {
+  match event {
+    :severance(member, from) => @id(member) is some(docket) and @finds_joined(docket, from)
+    :new_lead(member, from, to) => @id(member) is some(docket)
+      and @id(to) is some(lead)
+      and @lead_after(docket) == lead
+      and @lead_after(lead) == lead
+      and (from is none or @finds_joined(docket, from))
+    :consolidation(member, to) => @id(member) is some(docket)
+      and @id(to) is some(lead)
+      and @lead_after(docket) == lead
+      and @lead_after(lead) == lead
+      and @kept_lead(lead) == lead
+      and @lead_after(@kept_lead(docket)) == lead
+    :new_judge(_) => true
+  }
+}
+
+pub spec fn Order.is_possible(self) -> Bool {
+  every event in @events { @allows(event) }
+}
+
+// The order of the events changes neither whether an order is possible, nor what it does.
+pub proof fn order_of_events_is_ignored(a: Order, b: Order) {
+  require identical(a, Order { ..b, events: a.events })
+  require a.events.all(event => b.events.has(event)) and b.events.all(event => a.events.has(event))
+  claim every docket: DocketId { a.lead_after(docket) == b.lead_after(docket) }
+  claim a.is_possible() == b.is_possible()
+
+  prove every docket: DocketId { a.severs(docket) == b.severs(docket) }
+  prove every docket: DocketId {
+    every lead in 0..a.before.size { a.sends(docket, lead) == b.sends(docket, lead) }
+  }
+
+  prove every docket: DocketId { a.target(docket) == b.target(docket) }
+  prove every docket: DocketId { a.lead_after(docket) == b.lead_after(docket) }
+  prove every event in a.events { a.allows(event) == b.allows(event) }
+}
+
 // Returns each docket's lead after an order. Here and in `before`, a docket that isn't a member is
 // its own lead. The events take effect together, so their order doesn't matter.
 pub fn leads_after(
@@ -85,6 +131,7 @@ pub fn leads_after(
 ) -> List<DocketId> fails Conflict {
   proved require are_groups(before, dockets)
   spec order = Order { before, events, dockets, court }
+  claim succeeds == order.is_possible()
   claim if succeeds { result.size == before.size and order.leaves_groups() }
   claim if succeeds {
     every docket, lead in result { lead == order.lead_after(docket) }
@@ -122,6 +169,22 @@ pub fn leads_after(
 
     invariant draft.leads.size == before.size
     invariant draft.consolidated.all(member => member < before.size)
+    invariant every docket in draft.consolidated {
+      any earlier in events[..at] {
+        earlier is :consolidation(member, _) and order.id(member) == docket
+      }
+    }
+
+    invariant every earlier in events[..at] {
+      match earlier {
+        :consolidation(member, _) =>
+          order.id(member) is some(docket) and draft.consolidated.has(docket)
+        :severance(member, some(from)) | :new_lead(member, some(from), _) =>
+          order.id(member) is some(docket) and order.finds_joined(docket, from)
+        else => true
+      }
+    }
+
     invariant every docket, lead in draft.leads {
       lead == if done.severs(docket) { docket } else { before[docket] }
     }
@@ -159,6 +222,8 @@ pub fn leads_after(
   }
 
   prove every docket in 0..before.size { draft.targets.get(docket) == order.target(docket) }
+  prove every docket in 0..before.size { draft.leads[docket] == order.kept_lead(docket) }
+  prove every docket in 0..before.size { draft.destination(docket) == order.lead_after(docket) }
   draft.finish()
 }
 
