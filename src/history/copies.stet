@@ -4,7 +4,7 @@ pub module
 
 import ./dockets { DocketId, DocketList, is_later }
 import ./notices { Event, Filing, Statement, this_case }
-import ./orders { are_groups }
+import ./order_rules { are_groups }
 
 pub data Ruling {
   events: List<Event> = [],

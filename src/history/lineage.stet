@@ -6,7 +6,8 @@ must only panic explicitly
 import ./copies { Ruling, combine }
 import ./dockets { DocketId, DocketList }
 import ./notices { Event, Filing, FilingKey, Notice, collate }
-import ./orders { Conflict, Order, are_groups, leads_after }
+import ./order_rules { Order, are_groups }
+import ./orders { Conflict, leads_after }
 import ./timelines { Entry, History, Memberships }
 
 // A docket's change of group. A docket that's on its own is its own group.
