@@ -2,6 +2,7 @@
 // which docket "this case" means depends on the other copies, and on who is joined.
 pub module
 
+import ./copy_rules { Copies, is_severance, is_this_lead, names_own_docket, target_of }
 import ./dockets { DocketId, DocketList, is_later }
 import ./notices { Event, Filing, Statement, this_case }
 import ./order_rules { are_groups }
@@ -18,6 +19,17 @@ pub data Ruling {
 pub fn combine(filing: Filing, leads: [DocketId], dockets: DocketList) -> Ruling {
   proved require are_groups(leads, dockets)
   claim if filing.copies.all(notice => notice.statements.is_empty()) { result.events.is_empty() }
+  spec copies = Copies { notices: filing.copies, leads, dockets, court: filing.key.court }
+  claim every event: Event { result.events.has(event) == copies.orders(event) }
+
+  // The clerk is told of an ambiguous sentence, and of a docket that's named in one that doesn't
+  // count, unless another says the same of it.
+  claim result.is_unclear or every statement in copies.statements() {
+    not copies.is_ambiguous(statement) and every event in statement.events {
+      event.has_member(this_case)
+        or copies.statements().any(it => copies.is_obeyed(it) and it.events.has(event))
+    }
+  }
 
   statements = filing.copies.flat_map(notice => notice.statements)
   if statements.is_empty() { return Ruling {} }
@@ -25,11 +37,31 @@ pub fn combine(filing: Filing, leads: [DocketId], dockets: DocketList) -> Ruling
   mailing = Mailing.of(filing, statements, leads, dockets)
   var events = Set<Event>(), counted = Set<Event>(), passed_over = Set<Event>(), is_unclear = false
   var stated = Set<Event>()  // the consolidations whose lead some sentence names
-  for statement in statements {
+  for at, statement in statements {
+    invariant every event: Event {
+      events.has(event) == statements[..at].any(it => copies.is_obeyed(it) and it.means(event))
+    }
+
+    invariant every event in counted {
+      statements.any(it => copies.is_obeyed(it) and it.events.has(event))
+    }
+
+    invariant is_unclear or every done in statements[..at] {
+      not copies.is_ambiguous(done)
+        and (copies.counts(done)
+          or every event in done.events { event.has_member(this_case) or passed_over.has(event) })
+    }
+
     if mailing.is_ambiguous(statement) {
       is_unclear = true
     } else if mailing.counts(statement) {
-      for event in statement.resolved() {
+      resolved = statement.resolved()
+      spec earlier = events
+      for next, event in resolved {
+        invariant every other: Event {
+          events.has(other) == (earlier.has(other) or resolved[..next].has(other))
+        }
+
         if event is :consolidation(_, lead) and not statement.assumes(lead) { stated.add(event) }
         events.add(event)
       }
@@ -74,10 +106,33 @@ fn Mailing.of(
   dockets: DocketList,
 ) -> Mailing {
   proved require are_groups(leads, dockets)
+  spec copies = Copies { notices: filing.copies, leads, dockets, court: filing.key.court }
+  proved require statements == copies.statements()
+  claim every statement in statements { result.counts(statement) == copies.counts(statement) }
+  claim every statement in statements {
+    result.is_ambiguous(statement) == copies.is_ambiguous(statement)
+  }
 
   recipients = Set.of(filing.copies.map(it => it.docket) + statements.map(it => it.mailed_under))
+  prove every docket: Text { recipients.has(docket) == copies.has_copy(docket) }
   var mailing = Mailing {}
-  for statement in statements {
+  for at, statement in statements {
+    invariant mailing.shared_targets.is_empty()
+    invariant every docket: Text {
+      mailing.followers.has(docket)
+        == (copies.is_follower(docket) and statements[..at].any(it => it.mailed_under == docket))
+    }
+
+    invariant every docket: Text {
+      mailing.severed.has(docket)
+        == statements[..at].any(it => it.mailed_under == docket and copies.severs_member(it))
+    }
+
+    invariant every docket: Text {
+      mailing.reassigned.has(docket)
+        == statements[..at].any(it => it.mailed_under == docket and copies.reassigns_member(it))
+    }
+
     docket = statement.mailed_under
     id = dockets.id(filing.key.court, docket) else continue
     if leads[id] == id { continue }
@@ -86,8 +141,39 @@ fn Mailing.of(
     if new_lead(statement) is some(lead) and lead != docket { mailing.reassigned.add(docket) }
   }
 
+  prove mailing.severed.is_empty() == not statements.any(it => copies.severs_member(it))
+  prove every statement in statements {
+    mailing.severed.has(statement.mailed_under) or not copies.severs_member(statement)
+  }
+
+  prove every statement in statements {
+    mailing.reassigned.has(statement.mailed_under) or not copies.reassigns_member(statement)
+  }
+
+  prove (mailing.severed.size > 1) == copies.severs_two() by { has_two(mailing.severed) }
+  prove (mailing.reassigned.size > 1) == copies.reassigns_two() by { has_two(mailing.reassigned) }
+  prove every statement in statements {
+    mailing.followers.has(statement.mailed_under) == copies.is_follower(statement.mailed_under)
+  }
+
+  prove every statement in statements {
+    if is_severance(statement) {
+      mailing.severed.has(statement.mailed_under) == copies.severs_member(statement)
+    }
+  }
+
+  prove every statement in statements { mailing.counts(statement) == copies.counts(statement) }
+
   var member_moves = Set<(DocketId, Text)>(), group_moves = Set<(DocketId, Text)>()
-  for statement in statements {
+  for at, statement in statements {
+    invariant every move: (DocketId, Text) {
+      member_moves.has(move) == statements[..at].any(it => copies.sends_member(it, move.0, move.1))
+    }
+
+    invariant every move: (DocketId, Text) {
+      group_moves.has(move) == statements[..at].any(it => copies.sends_group(it, move.0, move.1))
+    }
+
     target = new_lead(statement) else continue
     id = dockets.id(filing.key.court, statement.mailed_under) else continue
     if target == statement.mailed_under or not mailing.counts(statement) { continue }
@@ -98,8 +184,40 @@ fn Mailing.of(
     }
   }
 
-  for (_, target) in member_moves.intersection(group_moves) { mailing.shared_targets.add(target) }
+  shared = member_moves.intersection(group_moves)
+  prove every move: (DocketId, Text) {
+    shared.has(move) == (member_moves.has(move) and group_moves.has(move))
+  }
+
+  for (_, target) in shared { mailing.shared_targets.add(target) }
+  prove every move in shared { mailing.shared_targets.has(move.1) }
+  prove every target in mailing.shared_targets {
+    any move in shared { move.1 == target }
+  }
+
+  prove every move in shared { copies.is_shared(move.1) }
+  prove every target: Text {
+    every group: DocketId {
+      if statements.any(it => copies.sends_member(it, group, target))
+          and statements.any(it => copies.sends_group(it, group, target)) {
+        shared.has((group, target))
+      }
+    }
+  }
+
+  prove every target: Text {
+    mailing.shared_targets.has(target) == copies.is_shared(target)
+  }
+
   mailing
+}
+
+proof fn has_two(dockets: Set<Text>) {
+  claim (dockets.size > 1) == any a in dockets {
+    any b in dockets { a != b }
+  }
+
+  if dockets.keys() is [a, b, ..] { prove dockets.has(a) and dockets.has(b) and a != b }
 }
 
 fn Mailing.is_ambiguous(self, statement: Statement) -> Bool {
@@ -108,6 +226,13 @@ fn Mailing.is_ambiguous(self, statement: Statement) -> Bool {
 }
 
 fn Mailing.counts(self, statement: Statement) -> Bool {
+  claim result
+    == (not (is_this_lead(statement)
+        and (names_own_docket(statement) or @followers.has(statement.mailed_under)))
+      and (not is_severance(statement)
+        or @severed.is_empty()
+        or @severed.has(statement.mailed_under)))
+
   docket = statement.mailed_under
   if statement.events.any(event => event.leads().has(this_case)) {
     is_named = statement.events.any(event => event.member() == docket or event.leads().has(docket))
@@ -119,11 +244,15 @@ fn Mailing.counts(self, statement: Statement) -> Bool {
 }
 
 fn severs_this_case(statement: Statement) -> Bool {
+  claim result == is_severance(statement)
+
   statement.events.any(event => event is :severance(member, _) and member == this_case)
 }
 
 // Returns the lead that "this case" is reassigned to.
 fn new_lead(statement: Statement) -> Text? {
+  claim result == target_of(statement)
+
   for event in statement.events {
     if event is :new_lead(member, _, lead) and member == this_case { return lead }
   }

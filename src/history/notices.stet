@@ -35,10 +35,26 @@ pub fn Event.member(self) -> Text? {
 
 // Returns the lead that the docket leaves and the one that it joins, where they're given.
 pub fn Event.leads(self) -> List<Text> {
+  claim every docket: Text { result.has(docket) == @has_lead(docket) }
+
   match self {
     :severance(_, some(lead)) | :consolidation(_, lead) | :new_lead(_, none, lead) => [lead]
     :new_lead(_, some(from), lead) => [from, lead]
     :severance(_, none) | :new_judge(_) => []
+  }
+}
+
+pub spec fn Event.has_member(self, docket: Str) -> Bool {
+  self is :severance(member, _) | :consolidation(member, _) | :new_lead(member, _, _)
+    and member == docket
+}
+
+pub spec fn Event.has_lead(self, docket: Str) -> Bool {
+  match self {
+    :severance(_, from) => from == docket
+    :consolidation(_, lead) => lead == docket
+    :new_lead(_, from, lead) => from == docket or lead == docket
+    :new_judge(_) => false
   }
 }
 
@@ -55,7 +71,13 @@ pub data Statement {
 
 // Returns the events if "this case" is the docket that it was mailed under. That may be the lead,
 // and a docket is never joined to itself, or taken from itself.
-pub fn Statement.resolved(self) -> List<Event> { @events.filter_map(event => @resolve(event)) }
+pub fn Statement.resolved(self) -> List<Event> {
+  claim every event: Event { result.has(event) == @means(event) }
+
+  @events.filter_map(event => @resolve(event))
+}
+
+pub spec fn Statement.means(self, event: Event) -> Bool { @events.any(it => @resolve(it) == event) }
 
 // Whether "with" is all that makes a docket the lead, by its number or as "this case".
 pub fn Statement.assumes(self, lead: Str) -> Bool { @assumed_leads.any(it => @number(it) == lead) }

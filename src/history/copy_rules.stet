@@ -1,0 +1,130 @@
+// The rules for weighing a filing's copies, stated plainly. None of this runs: copies.stet is
+// proved to follow it.
+import ./dockets { DocketId, DocketList }
+import ./notices { Event, Notice, Statement, this_case }
+
+// A filing's copies, and the groups that it finds.
+pub spec data Copies {
+  notices: List<Notice>,
+  leads: List<DocketId>,
+  dockets: DocketList,
+  court: Text,
+}
+
+pub spec fn Copies.statements(self) -> [Statement] {
+  @notices.flat_map(notice => notice.statements)
+}
+
+pub spec fn Copies.id(self, docket: Str) -> DocketId? { @dockets.position(@court, docket) }
+
+// Returns none unless the docket is a member.
+pub spec fn Copies.lead(self, docket: Str) -> DocketId? {
+  id = try @id(docket)
+  lead = try @leads.get(id)
+  if lead == id { none } else { lead }
+}
+
+pub spec fn Copies.has_copy(self, docket: Str) -> Bool {
+  @notices.any(it => it.docket == docket) or @statements().any(it => it.mailed_under == docket)
+}
+
+// Whether it's a member whose lead has a copy too.
+pub spec fn Copies.is_follower(self, docket: Str) -> Bool {
+  @lead(docket) is some(lead) and @dockets.all.get(lead) is some(it) and @has_copy(it.number)
+}
+
+pub spec fn is_severance(statement: Statement) -> Bool {
+  any event in statement.events { event is :severance(member, _) and member == this_case }
+}
+
+// The lead that "this case" is reassigned to.
+pub spec fn target_of(statement: Statement) -> Text? {
+  event =
+    try statement.events.first_where(it => it is :new_lead(member, _, _) and member == this_case)
+  if event is :new_lead(_, _, lead) { lead } else { none }
+}
+
+pub spec fn Copies.severs_member(self, statement: Statement) -> Bool {
+  @lead(statement.mailed_under) is not none and is_severance(statement)
+}
+
+pub spec fn Copies.reassigns_member(self, statement: Statement) -> Bool {
+  @lead(statement.mailed_under) is not none
+    and target_of(statement) is some(lead)
+    and lead != statement.mailed_under
+}
+
+pub spec fn is_this_lead(statement: Statement) -> Bool {
+  statement.events.any(it => it.has_lead(this_case))
+}
+
+pub spec fn names_own_docket(statement: Statement) -> Bool {
+  docket = statement.mailed_under
+  statement.events.any(it => it.has_member(docket) or it.has_lead(docket))
+}
+
+// Whether "this case" could be the docket that the sentence was mailed under.
+pub spec fn Copies.counts(self, statement: Statement) -> Bool {
+  not (is_this_lead(statement)
+      and (names_own_docket(statement) or @is_follower(statement.mailed_under)))
+    and (not is_severance(statement)
+      or @severs_member(statement)
+      or not @statements().any(it => @severs_member(it)))
+}
+
+// Whether a copy that counts sends a member of `group` to `target`.
+pub spec fn Copies.sends_member(self, statement: Statement, group: DocketId, target: Str) -> Bool {
+  @sends(statement, target) and @lead(statement.mailed_under) == group
+}
+
+// Whether a copy that counts sends the whole of `group` to `target`.
+pub spec fn Copies.sends_group(self, statement: Statement, group: DocketId, target: Str) -> Bool {
+  @sends(statement, target)
+    and @id(statement.mailed_under) == group
+    and @lead(statement.mailed_under) is none
+    and statement.events.any(
+      it => it is :new_lead(member, none, lead) and member == this_case and lead == target
+    )
+}
+
+spec fn Copies.sends(self, statement: Statement, target: Str) -> Bool {
+  target_of(statement) == target and target != statement.mailed_under and @counts(statement)
+}
+
+pub spec fn Copies.is_shared(self, target: Str) -> Bool {
+  any group: DocketId {
+    @statements().any(it => @sends_member(it, group, target))
+      and @statements().any(it => @sends_group(it, group, target))
+  }
+}
+
+pub spec fn Copies.severs_two(self) -> Bool {
+  any a in @statements() {
+    any b in @statements() {
+      a.mailed_under != b.mailed_under and @severs_member(a) and @severs_member(b)
+    }
+  }
+}
+
+pub spec fn Copies.reassigns_two(self) -> Bool {
+  any a in @statements() {
+    any b in @statements() {
+      a.mailed_under != b.mailed_under and @reassigns_member(a) and @reassigns_member(b)
+    }
+  }
+}
+
+// Whether the sentence is left to the clerk on every copy.
+pub spec fn Copies.is_ambiguous(self, statement: Statement) -> Bool {
+  is_severance(statement) and @severs_two()
+    or target_of(statement) is some(target) and (@reassigns_two() or @is_shared(target))
+}
+
+pub spec fn Copies.is_obeyed(self, statement: Statement) -> Bool {
+  @counts(statement) and not @is_ambiguous(statement)
+}
+
+// A filing orders all that its obeyed sentences say, and nothing else.
+pub spec fn Copies.orders(self, event: Event) -> Bool {
+  any statement in @statements() { @is_obeyed(statement) and statement.means(event) }
+}
