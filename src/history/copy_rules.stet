@@ -128,3 +128,60 @@ pub spec fn Copies.is_obeyed(self, statement: Statement) -> Bool {
 pub spec fn Copies.orders(self, event: Event) -> Bool {
   any statement in @statements() { @is_obeyed(statement) and statement.means(event) }
 }
+
+// The order of the mail doesn't change what a filing orders, and nor does a copy that comes twice.
+pub proof fn order_of_copies_is_ignored(a: Copies, b: Copies) {
+  require identical(a, Copies { ..b, notices: a.notices })
+  require a.notices.all(it => b.notices.any(other => say_the_same(it, other)))
+  require b.notices.all(it => a.notices.any(other => say_the_same(it, other)))
+  claim every event: Event { a.orders(event) == b.orders(event) }
+
+  prove every it in a.statements() { b.statements().has(it) }
+  prove every it in b.statements() { a.statements().has(it) }
+  prove every it in a.dockets.all { a.has_copy(it.number) == b.has_copy(it.number) }
+  prove every it in a.statements() {
+    a.severs_member(it) == b.severs_member(it) and a.reassigns_member(it) == b.reassigns_member(it)
+  }
+
+  prove a.statements().any(it => a.severs_member(it))
+    == b.statements().any(it => b.severs_member(it))
+  prove every it in a.statements() {
+    a.is_follower(it.mailed_under) == b.is_follower(it.mailed_under)
+  }
+
+  prove every it in a.statements() { a.counts(it) == b.counts(it) }
+  prove a.severs_two() == b.severs_two()
+  prove a.reassigns_two() == b.reassigns_two()
+  prove every it in a.statements() {
+    if target_of(it) is some(target) { a.is_shared(target) == b.is_shared(target) }
+  }
+
+  prove every it in a.statements() { a.is_obeyed(it) == b.is_obeyed(it) }
+}
+
+// A notice's number is its place in the mail, so it's left out.
+spec fn say_the_same(a: Notice, b: Notice) -> Bool {
+  a.docket == b.docket and a.statements == b.statements
+}
+
+// The same words are mailed to a whole group, so obeying every copy would break the group up.
+pub proof fn this_case_is_one_member(copies: Copies, a: Statement, b: Statement) {
+  require copies.statements().has(a) and copies.is_obeyed(a)
+  require copies.statements().has(b) and copies.is_obeyed(b)
+  require copies.severs_member(a) and is_severance(b)
+    or copies.reassigns_member(a) and copies.reassigns_member(b)
+  claim a.mailed_under == b.mailed_under
+}
+
+// A sentence that gives every docket's number is obeyed whole, whatever the other copies say.
+pub proof fn numbers_are_obeyed(copies: Copies, statement: Statement) {
+  require copies.statements().has(statement)
+  require every event in statement.events {
+    not event.has_member(this_case) and not event.has_lead(this_case)
+  }
+
+  claim every event in statement.events { copies.orders(event) }
+
+  prove copies.is_obeyed(statement)
+  prove every event in statement.events { statement.means(event) }
+}

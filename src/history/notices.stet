@@ -90,6 +90,8 @@ fn Statement.number(self, docket: Str) -> Text {
 fn Statement.are_one(self, a: Str, b: Str) -> Bool { a != b and @number(a) == @number(b) }
 
 fn Statement.resolve(self, event: Event) -> Event? {
+  claim if not event.has_member(this_case) and not event.has_lead(this_case) { result == event }
+
   match event {
     :severance(member, some(from)) | :new_lead(member, some(from), _) if @are_one(member, from) =>
       none
