@@ -18,7 +18,7 @@ pub data Ruling {
 // In `leads`, a docket that isn't a member is its own lead.
 pub fn combine(filing: Filing, leads: [DocketId], dockets: DocketList) -> Ruling {
   proved require are_groups(leads, dockets)
-  claim if filing.copies.all(notice => notice.statements.is_empty()) { result.events.is_empty() }
+
   spec copies = Copies { notices: filing.copies, leads, dockets, court: filing.key.court }
   claim every event: Event { result.events.has(event) == copies.orders(event) }
 

@@ -4,6 +4,7 @@ pub module
 must only panic explicitly
 
 import ./copies { Ruling, combine }
+import ./copy_rules { Copies }
 import ./dockets { DocketId, DocketList }
 import ./notices { Event, Filing, FilingKey, Notice, collate }
 import ./order_rules { Order, are_groups }
@@ -106,11 +107,29 @@ spec fn Lineage.is_mailed_to(self, dockets: DocketList, filing: Filing, group: D
   }
 }
 
-spec fn Lineage.has_room_for(self, dockets: DocketList, filing: Filing) -> Bool {
-  (any group in 0..@histories.size { @is_mailed_to(dockets, filing, group) })
+// Whether a filing is mailed to a group, or its order changes that group.
+spec fn Lineage.concerns(self, filing: Filing, order: Order, group: DocketId) -> Bool {
+  @is_mailed_to(order.dockets, filing, group) or order.changes(group)
+}
+
+// A filing needs a group, a possible order, and a sequence number that's free wherever it goes.
+spec fn Lineage.admits(self, filing: Filing, order: Order) -> Bool {
+  (any group in 0..@histories.size { @is_mailed_to(order.dockets, filing, group) })
+    and order.is_possible()
     and every group, history in @histories {
-      not (@is_mailed_to(dockets, filing, group) and history.has(filing.key.sequence))
+      not (@concerns(filing, order, group) and history.has(filing.key.sequence))
     }
+}
+
+// What the one filing that was added to `was` was taken to order.
+spec fn Lineage.order_since(self, was: Lineage, dockets: DocketList, court: Str) -> Order {
+  ruling = if @accepted.size > was.accepted.size {
+    @accepted.last()?.ruling
+  } else {
+    @rejected.last()?.ruling
+  }
+
+  Order { before: was.leads, events: ruling?.events else [], dockets, court }
 }
 
 spec fn is_changed(moves: [Move], group: DocketId) -> Bool {
@@ -164,35 +183,46 @@ fn Lineage.add(edit self, dockets: DocketList, take filing: Filing) {
       == (old self).places_of(other) + if identical(old filing, other) { 1 } else { 0 }
   }
 
+  // The filing orders what its copies say, and is accepted exactly if the history admits that.
+  spec was = old self
+  spec key = (old filing).key
+  spec copies = Copies { notices: (old filing).copies, leads: was.leads, dockets, court: key.court }
+  claim every event: Event {
+    @order_since(was, dockets, key.court).events.has(event) == copies.orders(event)
+  }
+
+  claim (@accepted.size > was.accepted.size)
+    == was.admits(old filing, @order_since(was, dockets, key.court))
+
   // A contradiction leaves no mark on the history, or on how later filings are placed.
   claim if @rejected.size > old @rejected.size {
     identical(self, Lineage { ..old self, rejected: @rejected })
   }
 
-  // An accepted filing leaves the groups just as its order does.
-  claim if @accepted.size > old @accepted.size {
-    events = @accepted[@accepted.size - 1].ruling.events
-    order = Order { before: old @leads, events, dockets, court: (old filing).key.court }
-    every docket, lead in @leads { lead == order.lead_after(docket) }
-  }
-
-  // It's added once to each group that it's mailed to or changes, and to no other.
-  claim if @accepted.size > old @accepted.size {
-    entry = Entry { sequence: (old filing).key.sequence, filing: old @accepted.size }
-    every group, history in @histories {
-      is_concerned = (old self).is_mailed_to(dockets, old filing, group)
-        or is_changed(@accepted[@accepted.size - 1].placement.moves, group)
-      history.entries == (old @histories)[group].entries + if is_concerned { [entry] } else { [] }
+  // An accepted filing moves the dockets as its order does, at its own sequence number.
+  claim if @accepted.size > was.accepted.size {
+    order = @order_since(was, dockets, key.court)
+    every docket, lead in @leads {
+      lead == order.lead_after(docket)
+        and if lead == was.leads[docket] {
+          identical(@memberships[docket], was.memberships[docket])
+        } else {
+          @memberships[docket].last_change() == key.sequence
+        }
     }
   }
 
-  // A filing that orders nothing is accepted exactly if it has a group, and its number is free
-  // there.
-  claim if (old filing).copies.all(notice => notice.statements.is_empty()) {
-    (@accepted.size > old @accepted.size) == (old self).has_room_for(dockets, old filing)
+  // It's added once to each group that it concerns, and to no other.
+  claim if @accepted.size > was.accepted.size {
+    order = @order_since(was, dockets, key.court)
+    entry = Entry { sequence: key.sequence, filing: was.accepted.size }
+    every group, history in @histories {
+      history.entries
+        == was.histories[group].entries
+          + if was.concerns(old filing, order, group) { [entry] } else { [] }
+    }
   }
 
-  spec before = @leads
   ruling = combine(filing, @leads, dockets)
   placement = @place(dockets, filing, ruling.events) catch reason {
     @rejected.push(Rejected { filing, ruling, reason })
@@ -211,7 +241,7 @@ fn Lineage.add(edit self, dockets: DocketList, take filing: Filing) {
     }
 
     invariant every other, lead in @leads {
-      lead == before[other] or placement.moves[..at].any(move => move.docket == other)
+      lead == was.leads[other] or placement.moves[..at].any(move => move.docket == other)
     }
 
     invariant every other, memberships in @memberships {
@@ -263,14 +293,11 @@ fn Lineage.place(self, dockets: DocketList, filing: Filing, events: [Event]) -> 
     every move in result.moves { result.groups.has(move.from) and result.groups.has(move.to) }
   }
 
+  spec order = Order { before: @leads, events, dockets, court: filing.key.court }
+  claim succeeds == @admits(filing, order)
   claim if succeeds {
-    every group: DocketId {
-      result.groups.has(group)
-        == (@is_mailed_to(dockets, filing, group) or is_changed(result.moves, group))
-    }
+    every group: DocketId { result.groups.has(group) == @concerns(filing, order, group) }
   }
-
-  claim if events.is_empty() { succeeds == @has_room_for(dockets, filing) }
 
   claim if succeeds {
     every group in result.groups {
@@ -279,9 +306,7 @@ fn Lineage.place(self, dockets: DocketList, filing: Filing, events: [Event]) -> 
     }
   }
 
-  claim if succeeds {
-    are_moves(result.moves, Order { before: @leads, events, dockets, court: filing.key.court })
-  }
+  claim if succeeds { are_moves(result.moves, order) }
 
   mailed_under = filing.copies.map(notice => dockets.id(filing.key.court, notice.docket))
   mailed_groups = mailed_under.filter_map(docket => docket.map(id => @leads[id]))
@@ -310,6 +335,7 @@ fn Lineage.place(self, dockets: DocketList, filing: Filing, events: [Event]) -> 
       and dockets.all.get(move.to)?.court == filing.key.court
   }
 
+  prove every group: DocketId { is_changed(moves, group) == order.changes(group) }
   home = @home(moves, mailed_groups)
   var concerned = Set.of([home])
   for at, move in moves {
@@ -325,9 +351,7 @@ fn Lineage.place(self, dockets: DocketList, filing: Filing, events: [Event]) -> 
   groups = all_groups.keys().sorted()
   prove every group: DocketId { groups.has(group) == all_groups.has(group) }
   prove groups.has(home)
-  prove every group in groups {
-    @is_mailed_to(dockets, filing, group) or is_changed(moves, group)
-  }
+  prove every group: DocketId { groups.has(group) == @concerns(filing, order, group) }
 
   prove every group in groups { dockets.all.get(group)?.court == filing.key.court }
   for at, group in groups {
@@ -335,7 +359,7 @@ fn Lineage.place(self, dockets: DocketList, filing: Filing, events: [Event]) -> 
 
     if @histories[group].entries.last() is some(last) and last.sequence == filing.key.sequence {
       prove @histories[group].has(filing.key.sequence)
-      prove if events.is_empty() { @is_mailed_to(dockets, filing, group) }
+      prove @concerns(filing, order, group)
       fail Reason.sequence_taken(group, @accepted[last.filing].filing.key)
     }
   }
@@ -372,7 +396,7 @@ spec fn Move.is_made_by(self, order: Order) -> Bool {
 fn Lineage.moves(self, dockets: DocketList, court: Str, events: [Event]) -> List<Move> {
   proved require are_groups(@leads, dockets)
   spec order = Order { before: @leads, events, dockets, court }
-  claim if events.is_empty() { succeeds and result.is_empty() }
+  claim succeeds == order.is_possible()
   claim if succeeds { are_moves(result, order) }
 
   var moves = List<Move>()

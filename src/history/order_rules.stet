@@ -53,6 +53,13 @@ pub spec fn Order.lead_after(self, docket: DocketId) -> Int {
   @target(docket) else @target(@kept_lead(docket)) else @kept_lead(docket)
 }
 
+// Whether a docket joins or leaves a group.
+pub spec fn Order.changes(self, group: DocketId) -> Bool {
+  any docket, was in @before {
+    @lead_after(docket) != was and (was == group or @lead_after(docket) == group)
+  }
+}
+
 // It moves dockets only within its own court, and makes no member a lead.
 pub spec fn Order.leaves_groups(self) -> Bool {
   @before.size == @dockets.all.size and every docket, was in @before {

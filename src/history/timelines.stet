@@ -35,6 +35,10 @@ pub spec fn Memberships.has_joined(self, lead: DocketId) -> Bool {
   @stays.any(stay => stay.lead == lead)
 }
 
+pub spec fn Memberships.was_joined(self, lead: DocketId, sequence: Int) -> Bool {
+  @stays.any(stay => stay.lead == lead and stay.covers(sequence))
+}
+
 pub spec fn Memberships.last_change(self) -> Int? {
   stay = try @stays.last()
   stay.left else stay.joined
@@ -46,6 +50,16 @@ pub fn Memberships.change_lead(edit self, sequence: Int, lead: DocketId?) {
   proved require if @last_change() is some(last) { last < sequence }
   claim if (old self).lead() != lead { @last_change() == sequence }
   claim @lead() == lead
+
+  // What's shown of any earlier sequence number stays as it was.
+  claim every earlier: Int {
+    every id: DocketId {
+      if earlier < sequence {
+        @was_joined(id, earlier) == (old self).was_joined(id, earlier)
+      }
+    }
+  }
+
   claim every stay in @stays {
     stay.lead == lead and stay.joined == sequence
       or any was in old @stays { was.lead == stay.lead and was.joined == stay.joined }
