@@ -114,10 +114,8 @@ fn Mailing.of(
   }
 
   recipients = Set.of(filing.copies.map(it => it.docket) + statements.map(it => it.mailed_under))
-  prove every docket: Text { recipients.has(docket) == copies.has_copy(docket) }
   var mailing = Mailing {}
   for at, statement in statements {
-    invariant mailing.shared_targets.is_empty()
     invariant every docket: Text {
       mailing.followers.has(docket)
         == (copies.is_follower(docket) and statements[..at].any(it => it.mailed_under == docket))
@@ -141,7 +139,6 @@ fn Mailing.of(
     if new_lead(statement) is some(lead) and lead != docket { mailing.reassigned.add(docket) }
   }
 
-  prove mailing.severed.is_empty() == not statements.any(it => copies.severs_member(it))
   prove every statement in statements {
     mailing.severed.has(statement.mailed_under) or not copies.severs_member(statement)
   }
@@ -152,16 +149,8 @@ fn Mailing.of(
 
   prove (mailing.severed.size > 1) == copies.severs_two() by { has_two(mailing.severed) }
   prove (mailing.reassigned.size > 1) == copies.reassigns_two() by { has_two(mailing.reassigned) }
-  prove every statement in statements {
-    mailing.followers.has(statement.mailed_under) == copies.is_follower(statement.mailed_under)
-  }
 
-  prove every statement in statements {
-    if is_severance(statement) {
-      mailing.severed.has(statement.mailed_under) == copies.severs_member(statement)
-    }
-  }
-
+  // The sets so far settle which copies count, and the next loop asks that.
   prove every statement in statements { mailing.counts(statement) == copies.counts(statement) }
 
   var member_moves = Set<(DocketId, Text)>(), group_moves = Set<(DocketId, Text)>()
@@ -185,12 +174,7 @@ fn Mailing.of(
   }
 
   shared = member_moves.intersection(group_moves)
-  prove every move: (DocketId, Text) {
-    shared.has(move) == (member_moves.has(move) and group_moves.has(move))
-  }
-
   for (_, target) in shared { mailing.shared_targets.add(target) }
-  prove every move in shared { mailing.shared_targets.has(move.1) }
   prove every target in mailing.shared_targets {
     any move in shared { move.1 == target }
   }

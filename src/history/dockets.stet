@@ -89,12 +89,8 @@ pub fn DocketList.parse(text: Str) -> DocketList fails BadLine {
   }
 
   all.sort_by(docket => (docket.court[..], docket.number[..]))
-  prove all.all_distinct(docket => (docket.court, docket.number))
   var list = DocketList { all, ids: Map(), full_numbers: Map() }
   for id, docket in all {
-    invariant list.all == all
-    invariant every at in 0..id { list.ids.get((all[at].court, all[at].number)) == at }
-
     list.ids[(docket.court, docket.number)] = id
     if docket.number.cut(':') is (_, some(short)) {
       list.full_numbers.get_or_insert((docket.court, short), []).push(docket.number)

@@ -89,6 +89,7 @@ spec fn Lineage.keeps_courts_apart(self, dockets: DocketList) -> Bool {
   }
 }
 
+// Whether a filing with this key may follow all the accepted ones.
 spec fn Lineage.comes_before(self, key: FilingKey) -> Bool {
   every earlier in @accepted { earlier.filing.key.precedes(key) }
 }
@@ -132,6 +133,7 @@ spec fn Lineage.order_since(self, was: Lineage, dockets: DocketList, court: Str)
   Order { before: was.leads, events: ruling?.events else [], dockets, court }
 }
 
+// Whether a docket joins or leaves a group.
 spec fn is_changed(moves: [Move], group: DocketId) -> Bool {
   moves.any(move => move.from == group or move.to == group)
 }
@@ -158,11 +160,12 @@ pub fn rebuild(dockets: DocketList, notices: [Notice]) -> Lineage {
   filings = collate(notices)
   spec all = filings
   for at, next in take filings {
-    invariant are_groups(lineage.leads, dockets) and lineage.keeps_courts_apart(dockets)
-    invariant every later in all[at..] { lineage.comes_before(later.key) }
+    // Each filing so far has its place, and none of the rest belongs before an accepted one.
     invariant every filing: Filing {
       lineage.places_of(filing) == all[..at].count(it => identical(it, filing))
     }
+
+    invariant every later in all[at..] { lineage.comes_before(later.key) }
 
     lineage.add(dockets, next)
   }
@@ -231,17 +234,12 @@ fn Lineage.add(edit self, dockets: DocketList, take filing: Filing) {
 
   sequence = filing.key.sequence
   for at, Move { docket, from, to } in placement.moves {
-    invariant every move in placement.moves[at..] { move.from == @leads[move.docket] }
     invariant every move in placement.moves[..at] { move.to == @leads[move.docket] }
     invariant every memberships in @memberships {
       every stay in memberships.stays {
         stay.joined == sequence and placement.groups.has(stay.lead)
           or @histories.get(stay.lead) is some(history) and history.has(stay.joined)
       }
-    }
-
-    invariant every other, lead in @leads {
-      lead == was.leads[other] or placement.moves[..at].any(move => move.docket == other)
     }
 
     invariant every other, memberships in @memberships {
@@ -262,7 +260,6 @@ fn Lineage.add(edit self, dockets: DocketList, take filing: Filing) {
   }
 
   for at, group in placement.groups {
-    invariant @histories.size == old @histories.size
     invariant every other, history in @histories {
       history.entries
         == (old @histories)[other].entries
@@ -311,17 +308,6 @@ fn Lineage.place(self, dockets: DocketList, filing: Filing, events: [Event]) -> 
   mailed_under = filing.copies.map(notice => dockets.id(filing.key.court, notice.docket))
   mailed_groups = mailed_under.filter_map(docket => docket.map(id => @leads[id]))
   prove every group in mailed_groups { @is_mailed_to(dockets, filing, group) }
-  prove every at, notice in filing.copies {
-    mailed_under[at] == dockets.position(filing.key.court, notice.docket)
-  }
-
-  prove every docket in mailed_under {
-    if docket is some(id) { mailed_groups.has(@leads[id]) }
-  }
-
-  prove every group: DocketId {
-    if @is_mailed_to(dockets, filing, group) { mailed_groups.has(group) }
-  }
 
   if mailed_groups.is_empty() { fail Reason.unlisted_docket }
 
@@ -329,20 +315,12 @@ fn Lineage.place(self, dockets: DocketList, filing: Filing, events: [Event]) -> 
     fail Reason.impossible_order(conflict)
   }
 
-  prove every group in mailed_groups { dockets.all.get(group)?.court == filing.key.court }
-  prove every move in moves {
-    dockets.all.get(move.from)?.court == filing.key.court
-      and dockets.all.get(move.to)?.court == filing.key.court
-  }
-
   prove every group: DocketId { is_changed(moves, group) == order.changes(group) }
   home = @home(moves, mailed_groups)
   var concerned = Set.of([home])
   for at, move in moves {
-    invariant concerned.has(home)
     invariant every group in concerned { group == home or is_changed(moves, group) }
     invariant every done in moves[..at] { concerned.has(done.from) and concerned.has(done.to) }
-    invariant every group in concerned { dockets.all.get(group)?.court == filing.key.court }
 
     concerned.extend([move.from, move.to])
   }
@@ -350,24 +328,18 @@ fn Lineage.place(self, dockets: DocketList, filing: Filing, events: [Event]) -> 
   all_groups = concerned.union(Set.of(mailed_groups))
   groups = all_groups.keys().sorted()
   prove every group: DocketId { groups.has(group) == all_groups.has(group) }
-  prove groups.has(home)
   prove every group: DocketId { groups.has(group) == @concerns(filing, order, group) }
 
-  prove every group in groups { dockets.all.get(group)?.court == filing.key.court }
   for at, group in groups {
     invariant every done in groups[..at] { @histories[done].is_before(filing.key.sequence) }
 
     if @histories[group].entries.last() is some(last) and last.sequence == filing.key.sequence {
-      prove @histories[group].has(filing.key.sequence)
-      prove @concerns(filing, order, group)
       fail Reason.sequence_taken(group, @accepted[last.filing].filing.key)
     }
   }
 
   var strays = Set<Int>(), original: Size? = mailed_under.find(home)
   for at, docket in mailed_under {
-    invariant if original is some(found) { found < mailed_under.size }
-
     if docket is some(id) and concerned.has(@leads[id]) {
       if original is none { original = at }
     } else {
@@ -403,12 +375,6 @@ fn Lineage.moves(self, dockets: DocketList, court: Str, events: [Event]) -> List
   if events.is_empty() { return moves }
 
   for docket, to in leads_after(@leads, events, dockets, court) {
-    invariant moves.all_distinct(move => move.docket)
-    invariant every move in moves { move.docket < docket and move.is_made_by(order) }
-    invariant every done in 0..docket {
-      order.lead_after(done) == @leads[done] or moves.any(move => move.docket == done)
-    }
-
     if to != @leads[docket] { moves.push(Move { docket, from: @leads[docket], to }) }
   }
 

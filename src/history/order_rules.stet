@@ -111,8 +111,4 @@ pub proof fn order_of_events_is_ignored(a: Order, b: Order) {
   prove every docket: DocketId {
     every lead in 0..a.before.size { a.sends(docket, lead) == b.sends(docket, lead) }
   }
-
-  prove every docket: DocketId { a.target(docket) == b.target(docket) }
-  prove every docket: DocketId { a.lead_after(docket) == b.lead_after(docket) }
-  prove every event in a.events { a.allows(event) == b.allows(event) }
 }

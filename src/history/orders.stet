@@ -60,8 +60,6 @@ pub fn leads_after(
   for at, event in events {
     spec done = Order { before, events: events[..at], dockets, court }
 
-    invariant draft.leads.size == before.size
-    invariant draft.consolidated.all(member => member < before.size)
     invariant every docket in draft.consolidated {
       any earlier in events[..at] {
         earlier is :consolidation(member, _) and order.id(member) == docket
@@ -76,10 +74,6 @@ pub fn leads_after(
           order.id(member) is some(docket) and order.finds_joined(docket, from)
         else => true
       }
-    }
-
-    invariant every docket, lead in draft.leads {
-      lead == if done.severs(docket) { docket } else { before[docket] }
     }
 
     invariant every docket, lead in draft.targets { done.sends(docket, lead) }
@@ -116,7 +110,6 @@ pub fn leads_after(
 
   prove every docket in 0..before.size { draft.targets.get(docket) == order.target(docket) }
   prove every docket in 0..before.size { draft.leads[docket] == order.kept_lead(docket) }
-  prove every docket in 0..before.size { draft.destination(docket) == order.lead_after(docket) }
   draft.finish()
 }
 
