@@ -215,6 +215,11 @@ fn Lineage.add(edit self, dockets: DocketList, take filing: Filing) {
     }
   }
 
+  // The moves that it's printed with are those changes, once each.
+  claim if @accepted.size > was.accepted.size {
+    are_moves(@accepted[@accepted.size - 1].placement.moves, @order_since(was, dockets, key.court))
+  }
+
   // It's added once to each group that it concerns, and to no other.
   claim if @accepted.size > was.accepted.size {
     order = @order_since(was, dockets, key.court)

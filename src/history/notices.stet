@@ -92,6 +92,24 @@ fn Statement.are_one(self, a: Str, b: Str) -> Bool { a != b and @number(a) == @n
 fn Statement.resolve(self, event: Event) -> Event? {
   claim if not event.has_member(this_case) and not event.has_lead(this_case) { result == event }
 
+  // "This case" becomes the docket that it was mailed under, and no other docket changes.
+  claim if result is some(resolved) {
+    every docket: Text {
+      resolved.has_member(docket)
+          == (docket != this_case and event.has_member(docket)
+            or docket == @mailed_under and event.has_member(this_case))
+        and resolved.has_lead(docket)
+          == (docket != this_case and event.has_lead(docket)
+            or docket == @mailed_under and event.has_lead(this_case))
+    }
+  }
+
+  // An event is dropped only if "this case" makes a docket its own lead.
+  claim if result is none {
+    event.has_member(this_case) and event.has_lead(@mailed_under)
+      or event.has_member(@mailed_under) and event.has_lead(this_case)
+  }
+
   match event {
     :severance(member, some(from)) | :new_lead(member, some(from), _) if @are_one(member, from) =>
       none
