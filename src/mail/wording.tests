@@ -1,3 +1,4 @@
+import random
 import history/dockets { DocketList }
 
 // What a text says by itself, if "this case" is the docket that it was mailed under.
@@ -514,4 +515,36 @@ test "the court's own words after the verb still choose the lead, as does a requ
   )
   expect read("ORDER consolidating L3 with A1{rest}.")
     == Reading { events: [:consolidation("a1", "l3")] }
+}
+
+// The reader's indexes aren't proved, so these are words that it looks before, after or inside.
+const awkward_words: List<Text> = """
+  1:24-cv-1 1:24-cv-2 24-cv-3 1:24-cv-9 1:24-cv-2-4 24-cv -103 103 no.1:24-cv-2 ; ; : : , , . ( ) [ ]
+  " # * - – é É de- un- ORDER Notice of Minute Entry by before Judge Lee v. In re Acme Inc. et al.
+  this case action No. is are shall will be serve as deemed the lead counsel and through to into with
+  from in hereby consolidated consolidating consolidation severed severs reassigned granting motion
+  granted asks that if
+  """.words()
+  .map(word => copy word)
+
+test "no wording crashes the reader, or moves a docket that it doesn't name" (seed: u32) {
+  dockets = DocketList.parse("c|1:24-cv-1\nc|1:24-cv-2\nc|1:24-cv-3\nc|1:24-cv-4")
+  context = Context { dockets, court: "c", mailed_under: "1:24-cv-00001" }
+  var rng = random.new(seed)
+  for _ in 0..20 {
+    opening = "|Notice of|ORDER:|ORDER: 1:24-cv-2 is consolidated into|Case severed"
+    var words = pick(opening, rng.below(1000)).words().map(word => copy word)
+    for _ in 0..rng.between(1, 12) {
+      at = if rng.chance(0.8) { words.size } else { rng.below(words.size + 1) }
+      words.insert(at, awkward_words[rng.below(awkward_words.size)])
+    }
+
+    text = words.join(" ")
+    for event in read_events(text, context).alone().events {
+      for docket in event.leads() + [event.member() else context.mailed_under] {
+        expect docket == context.mailed_under
+          or text.contains("cv-{docket.cut_text("-0000").1 else "?"}")
+      }
+    }
+  }
 }
