@@ -1110,3 +1110,57 @@ test "the report of a long mailbox from two courts matches a plain model, in any
     }
   })
 }
+
+test "an order that adds to two groups is printed whole under the first" with scenarios {
+  orders = [
+    order("#105 is consolidated into #101.", [101]),
+    order("#104 is consolidated into #103. #102 is consolidated into #101.", [103]),
+  ]
+  stdout = """
+    Group led by nysd 1:24-cv-00101
+      Member 1:24-cv-00105
+        joined at 10, still joined: 2 entries while joined, 10 to 20
+      Member 1:24-cv-00102
+        joined at 20, still joined: 1 entry while joined, 20
+      Sequence 10, document 1
+        consolidation: 1:24-cv-00105 joins 1:24-cv-00101
+        filing: notice 1, mailed under 1:24-cv-00101
+          | 1:24-cv-105 is consolidated into 1:24-cv-101.
+      Sequence 20, document 2
+        consolidation: 1:24-cv-00102 joins 1:24-cv-00101
+        consolidation: 1:24-cv-00104 joins 1:24-cv-00103
+        filing: notice 2, mailed under 1:24-cv-00103
+          | 1:24-cv-104 is consolidated into 1:24-cv-103. 1:24-cv-102 is consolidated into
+          | 1:24-cv-101.
+
+    Group led by nysd 1:24-cv-00103
+      Member 1:24-cv-00104
+        joined at 20, still joined: 1 entry while joined, 20
+      Sequence 20, document 2: see the history of 1:24-cv-00101
+        consolidation: 1:24-cv-00104 joins 1:24-cv-00103
+
+    2 notices: 2 filings, 0 duplicates, 0 contradictions.
+
+    """
+  with_tool(() => { expect run_orders(orders) == CommandResult { stdout } })
+}
+
+test "each copy of a contradiction is counted, and is quoted if it differs" with scenarios {
+  mails = [mail(1, 10, "ORDER."), mail(2, 10, "Case severed."), mail(3, 10, "ORDER.")]
+  stdout = """
+    Contradictions
+      Sequence 10, document 1, in nysd
+        reason: 1:24-cv-00002 wasn't joined to a lead then
+        contradiction: notice 1, mailed under 1:24-cv-00001
+          | ORDER.
+        contradiction: notice 2, mailed under 1:24-cv-00002
+          | Case severed.
+        contradiction: notice 3, mailed under 1:24-cv-00003
+
+    3 notices: 0 filings, 0 duplicates, 3 contradictions.
+
+    """
+  with_tool(() => {
+    expect run_on(mails) == CommandResult { exit_code: 1, stdout }
+  })
+}

@@ -141,3 +141,22 @@ test "a docket sheet that's no help gets a remark, and other attachments are lef
   expect read(with_sheet(labelled, "%PDF", "Content-Type: application/pdf; name=order.pdf")).remarks
     .is_empty()
 }
+
+test "a number with no office means the listed docket, in a notice and in its docket sheet" {
+  mail = with_sheet("{labelled}Docket Text: ORDER.", sheet).replace("Number: 1:24", "Number: 24")
+  notice = read_notice(1, mail, DocketList.parse("nysd | 1:24-cv-1\nnysd | 1:24-cv-2"))
+  expect notice.docket == "1:24-cv-00001"
+  expect events(notice) == [:consolidation("1:24-cv-00002", "1:24-cv-00001")]
+}
+
+test "a condition that only the docket sheet has is left to the clerk, and is quoted" {
+  text = "Case consolidated into 1:24-cv-1 once the fee is paid."
+  notice = read(
+    with_sheet(
+      "{labelled}Docket Text: ORDER.",
+      sheet.replace("Case consolidated into 1:24-cv-1.", text),
+    )
+  )
+  expect events(notice).is_empty()
+  expect notice.remarks == ["its docket sheet says: {text}", unclear_order]
+}
