@@ -38,6 +38,8 @@
   up that sequence number there too.
 - A filing that's mailed to several groups belongs to one that has members, or else once had, and
   then to the lowest docket number.
+- An order that moves dockets belongs to the group that it adds to, or else the one that it takes
+  from. If there are several, that's the one with the lowest docket number.
 - The lead's copy stands for a filing, or else the first in the mailbox from a docket it concerns.
 - A filing orders all that its copies say, where they count. If any of that is impossible, none of
   it takes effect, and all its notices are contradictions.

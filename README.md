@@ -125,21 +125,46 @@ to the clerk.
 
 ## What's proved, and what's only tested
 
+The proofs begin with the notices and the docket list as they were read, and end with the histories
+that the report is printed from. Reading the mail and printing the report are only tested.
+
 Proved:
-- Notices are gathered into one filing exactly when their court, sequence number and document number,
-  as read from the mail, agree.
+- Each message taken from the mailbox is kept once, as a notice or as unreadable.
+- Notices are gathered into one filing exactly when their court, sequence number and document number
+  agree. A court's filings are taken by sequence number, and then by document number. Each, with all
+  its notices, is accepted or rejected, once.
 - Within a history, sequence numbers strictly increase, and a docket's stays with its leads never
-  overlap. Both rest on a check that's made at run time whenever a history or a stay is changed.
-- Each message taken from the mailbox is kept once, as a notice or as unreadable. Each filing, with
-  all its notices, is then either accepted or rejected, once.
-- A rejected filing changes no history and no membership.
+  overlap. No filing can fail the checks at run time that back up those two rules, or any index in
+  src/history.
+- A filing orders just what its copies say, weighed by the rules for "this case" above. At most one
+  member's copies sever "this case", and at most one member's reassign it to another lead. A sentence
+  with no "this case" always counts, whole.
+- A filing is flagged for the clerk if its copies make a sentence ambiguous, or if a sentence that
+  doesn't count moves a numbered docket and no other says the same. That the flag is printed, and
+  that it isn't raised needlessly, is only tested.
+- A filing is accepted exactly when it's mailed under a listed docket, its order is possible, and its
+  sequence number is free in each group that it's mailed to or changes. Those groups each get one
+  entry for it, and no other does. Who is in a group is judged by the stays that are printed.
+- An accepted order puts each docket that it consolidates, severs or reassigns where it says, at its
+  own sequence number. No other docket moves, unless its lead takes it along.
+- After each filing, every lead is in its members' court and isn't a member itself, and a history has
+  only its own court's filings.
+- A rejected filing changes nothing but the list of contradictions.
+- The order of a filing's copies doesn't change what it orders, and the order of those events changes
+  neither whether they're possible nor where a docket ends up. That's proved for one filing. Over a
+  whole mailbox it's tested.
 - The entries counted for a member's stay are exactly those of the group within its range.
 
+The rules that the code is proved to follow are in src/history/copy_rules.stet and order_rules.stet.
+
 Only tested:
-- Splitting the mailbox, reading fields and docket sheets, and recognising events in the wording. That
-  includes which sentences are left to the clerk, which docket is the lead, when a lead is marked as
-  doubtful, and which docket "this case" means.
-- Which filings are rejected, which group each belongs to, and what an order does to the groups. The
-  memberships are compared with a plain model on generated mailboxes.
-- That the order of the mail doesn't change the history.
+- Splitting the mailbox, reading the docket list, fields and docket sheets, and recognising events in
+  the wording. That includes which wording is left to the clerk, whether a list is read whole, which
+  docket is the lead, and when a lead is marked as doubtful.
+- Which of its groups a filing is printed under, which copy stands for it, which copies are marked as
+  outside the group, and the reason that's given for a contradiction.
 - That the printed report shows each notice once, under its own filing and in order.
+- That the order of the mail doesn't change the history. Generated mailboxes from two courts, with
+  lists of dockets, "this case" and docket sheets, go through the command in two orders, and their
+  reports are compared with a plain model.
+- That no mail crashes the reading or the printing. Their indexes are checked at run time.
