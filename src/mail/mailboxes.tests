@@ -40,3 +40,8 @@ test "an empty file is an empty mailbox, but other text isn't one" {
   expect read_in_chunks("").count == 0
   expect read_in_chunks("Dear clerk,\n") fails mbox.FormatError {}
 }
+
+test "a notice isn't dropped for a header that a mail server uses" {
+  file = mail(5) + mail(6).replace("X-Court", "X-IMAP: 1 2\nX-Court")
+  expect read_in_chunks(file).notices.map(it => it.key.sequence) == [5, 6]
+}
