@@ -45,3 +45,31 @@ test "a notice isn't dropped for a header that a mail server uses" {
   file = mail(5) + mail(6).replace("X-Court", "X-IMAP: 1 2\nX-Court")
   expect read_in_chunks(file).notices.map(it => it.key.sequence) == [5, 6]
 }
+
+// What mail programs write in a message's header, for their own use.
+table Mark | line: Str {
+  imap     | "X-IMAP: 1 2"
+  base     | "X-IMAPbase: 1 2"
+  deleted  | "X-Status: D"
+  expunged | "X-Mozilla-Status: 0008"
+  length   | "Content-Length: 0"
+}
+
+type Kind = notice | other_mail | folder_data
+
+test "all mail is kept, whatever a mail program marked it with" (sent: List<(Kind, List<Mark>)>) {
+  file = sent.map(((kind, marks)) => {
+    message: Text = match kind {
+      :notice => mail(5)
+      :other_mail => "{separator}Subject: Lunch?\n\nNoon.\n\n"
+      :folder_data =>
+        "{separator}Subject: DON'T DELETE THIS MESSAGE -- FOLDER INTERNAL DATA\nX-IMAP: 1 2\n\n"
+    }
+
+    message.replace(separator, separator + marks.map(mark => "{mark.line}\n").join(""))
+  })
+
+  mailbox = read_in_chunks(file.join(""))
+  expect mailbox.notices.size == sent.count(it => it.0 == :notice)
+  expect mailbox.unreadable.size == sent.count(it => it.0 == :other_mail)
+}
