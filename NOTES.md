@@ -67,6 +67,7 @@
 - A message is a contradiction if it's damaged, lacks a field, gives two values for one, or was mailed
   under no listed docket and isn't a copy of one that was. So is mail that isn't a notice, and a
   notice that's forwarded as an attachment.
+- A mail server's own "FOLDER INTERNAL DATA" message isn't mail, and is the only one that's skipped.
 - A docket sheet's rows for other filings aren't used, so the history has only what was mailed.
 - Federal docket numbers are compared without judges' initials, leading zeros or the century. One with
   no office, such as 24-cv-101, means the one listed docket that it fits. Case never matters.

@@ -28,10 +28,17 @@ pub fn Mailbox.read<E>(dockets: DocketList, next_chunk: fn() -> List<u8>? fails 
   reader.max_message_bytes = system.no_limit
   reader.trusts_content_length = false  // A wrong length could hide the next notice.
   while reader.next(() => next_chunk()) is some(message) {
-    if not message.is_folder_data() { mailbox.add(message.bytes, dockets) }
+    if not is_folder_data(message) { mailbox.add(message.bytes, dockets) }
   }
 
   mailbox
+}
+
+// Whether it's a mail server's own record, and not mail. Real mail may have the same header.
+fn is_folder_data(message: mbox.Message) -> Bool {
+  message.is_folder_data()
+    and mime.Headers.parse(message.bytes).get_text("subject") is some(subject)
+    and subject.contains("FOLDER INTERNAL DATA")
 }
 
 fn Mailbox.add(edit self, bytes: [u8], dockets: DocketList) {
