@@ -73,3 +73,9 @@ test "all mail is kept, whatever a mail program marked it with" (sent: List<(Kin
   expect mailbox.notices.size == sent.count(it => it.0 == :notice)
   expect mailbox.unreadable.size == sent.count(it => it.0 == :other_mail)
 }
+
+test "a notice isn't swallowed by the one before it" {
+  first = "{mail(5)}Docket Text: ANSWER\nNotice has been electronically mailed to: Ann\n\n"
+  mailbox = read_in_chunks(first + mail(6).replace(separator, "From root\n"))
+  expect mailbox.unreadable.map(it => it.problem) == ["it holds more than one notice"]
+}
