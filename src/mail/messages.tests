@@ -160,3 +160,28 @@ test "a condition that only the docket sheet has is left to the clerk, and is qu
   expect events(notice).is_empty()
   expect notice.remarks == ["its docket sheet says: {text}", unclear_order]
 }
+
+type Digit = Int where 1 <= it <= 2
+data Sent { docket: Digit, sequence: Digit, document: Digit }
+
+fn Sent.message(self, is_in_headers: Bool) -> Text {
+  values = "A: 1:24-cv-{@docket}\nB: {@sequence}\nC: {@document}\n"
+  (a, b, c) = if is_in_headers {
+    ("X-Case-Number", "X-Filing-Sequence", "X-Document-Number")
+  } else {
+    ("\nCase Number", "Sequence", "Document")
+  }
+
+  "X-Court: nysd\n{values.replace("C:", "{c}:").replace("B:", "{b}:").replace("A:", "{a}:")}\n"
+}
+
+test "a message with two notices is a flaw, unless they're the same" (
+  first: Sent,
+  second: Sent,
+  is_in_headers: Bool,
+) {
+  text =
+    "Docket Text: ANSWER\n{each("", "--\n", "Notice has been electronically mailed to: Ann\n")}"
+  mail = [first, second].map(sent => sent.message(is_in_headers) + text).join("\n")
+  expect (read(mail).key.sequence catch _ { 0 }) == if first == second { first.sequence } else { 0 }
+}
