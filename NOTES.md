@@ -65,8 +65,8 @@
 - A sentence that's negated, conditional, in the past tense or about only some claims does nothing,
   and is marked CHECK. Such marks don't change the exit code.
 - A message is a contradiction if it's damaged, lacks a field, gives two values for one, or was mailed
-  under no listed docket and isn't a copy of one that was. So is mail that isn't a notice, and a
-  notice that's forwarded as an attachment.
+  under no listed docket and isn't a copy of one that was. So is mail that isn't a notice, a
+  notice that's forwarded as an attachment, and a message that holds two different notices.
 - A mail server's own "FOLDER INTERNAL DATA" message isn't mail, and is the only one that's skipped.
 - A docket sheet's rows for other filings aren't used, so the history has only what was mailed.
 - Federal docket numbers are compared without judges' initials, leading zeros or the century. One with

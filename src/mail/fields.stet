@@ -130,7 +130,31 @@ pub fn Fields.read_lines(edit self, text: Str) -> Text {
     }
   }
 
+  @check_is_one_notice(text)
   one_line(docket_text.join(" "))
+}
+
+// A second notice would pass for the rest of the first one's docket text, or for its footer. So if
+// a text begins again, all its labelled lines have to agree, wherever they stand.
+fn Fields.check_is_one_notice(self, text: Str) {
+  var values = List<(Field, Str)>(), texts = 0
+  for line in text.lines() {
+    (name, some(rest)) = unicode.trim(line).cut(':') else continue
+    value = unicode.trim(rest)
+    if name.equals_no_case_ascii("docket text") { texts += 1 }
+    if field_named(name) is some(field) and not value.is_empty() { values.push((field, value)) }
+  }
+
+  if texts < 2 and values.count(it => it.0 == :sequence) < 2 { return }
+  var all = copy self
+  for (field, value) in values {
+    all.set(field, value) catch _ { fail Flaw { message: "it holds more than one notice" } }
+  }
+}
+
+fn field_named(name: Str) -> Field? {
+  if parse_label(name) is some(:field(field)) { return field }
+  Field.all.first_where(field => name.equals_no_case_ascii(field.header))
 }
 
 // What follows the docket text may name other cases, and mustn't be read as part of an order.
