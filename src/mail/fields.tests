@@ -50,3 +50,11 @@ test "a field that's malformed, or has two values, is a flaw" {
   expect read_text(text) fails Flaw { .. }
   expect read_text("Sequence: 4\nSeq: 04").0.sequence == 4
 }
+
+test "an order isn't cut short by a line that begins as a label does, or that the footer is on" {
+  expect read_text("Docket Text: Minute Entry before the\nCourt:\nA1 is severed.")
+    == (Fields {}, "Minute Entry before the Court: A1 is severed.")
+  expect read_text(
+    "Docket Text: ORDER.\nA1 is severed. Notice has been electronically mailed to:"
+  ).1 == "ORDER. A1 is severed."
+}

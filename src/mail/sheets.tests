@@ -23,3 +23,8 @@ test "a row is used only if no other could be the notice's" {
   expect sheet.row_for(Fields { sequence: 8, document: [5] })?.text == "c"
   expect sheet.row_for(each(Fields {}, Fields { sequence: 8 }, Fields { document: [3] })) is none
 }
+
+test "a row's text isn't cut short at a comma, or at the end of its line" {
+  row = each("7,3,A1 and B2, C3", "7,3,\"A1 and B2,\"\n,,C3")
+  expect Sheet.parse("Sequence,Document,Text\n{row}").rows.map(it => it.text) == ["A1 and B2, C3"]
+}
