@@ -58,3 +58,18 @@ test "an order isn't cut short by a line that begins as a label does, or that th
     "Docket Text: ORDER.\nA1 is severed. Notice has been electronically mailed to:"
   ).1 == "ORDER. A1 is severed."
 }
+
+const order_words: List<Text> = """
+  ORDER of the Court: A1 is joined to lead case: L3, with docket: B2, and this text: Acme may object.
+  """.words()
+  .map(word => copy word)
+
+test "a docket text is read whole, wherever its lines break" (breaks: [Bool; 21]) {
+  var text = "Docket Text:"
+  for at, word in order_words + ["L3 Notice has been electronically mailed to: Ann"] {
+    text.add("{if breaks[at] or at == order_words.size { "\n" } else { " " }}{word}")
+  }
+
+  expect read_text(text) == (Fields {}, order_words.join(" "))
+  expect read_text(text.replace("\nL3 Notice", " L3 Notice")) == read_text(text)
+}

@@ -28,3 +28,30 @@ test "a row's text isn't cut short at a comma, or at the end of its line" {
   row = each("7,3,A1 and B2, C3", "7,3,\"A1 and B2,\"\n,,C3")
   expect Sheet.parse("Sequence,Document,Text\n{row}").rows.map(it => it.text) == ["A1 and B2, C3"]
 }
+
+type Gap = space | separator | new_line
+
+test "a row's text is read whole, whatever is between its words" (gaps: List<Gap>, is_last: Bool) {
+  mark = each(",", "|", "\t")
+  (before, after) = if is_last { (mark, "") } else { ("", mark) }
+  var written = "w", text = "w"
+  for gap in gaps {
+    written.add(match gap {
+      :space => " w"
+      :separator => "{mark} w"
+      :new_line => "{after}\n{mark}{before}w"
+    })
+
+    text.add(if gap == :separator { "{mark.trim()} w" } else { " w" })
+  }
+
+  // The document is on the row's first line.
+  (first, rest) = "{written}{after}".cut('\n')
+  table = if is_last {
+    "Seq{mark}Doc{mark}Text\n7{mark}3{mark}{written}"
+  } else {
+    "Seq{mark}Text{mark}Doc\n7{mark}{first}3\n{rest else ""}"
+  }
+
+  expect Sheet.parse(table).rows == [Row { fields: Fields { sequence: 7, document: [3] }, text }]
+}
