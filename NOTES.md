@@ -68,6 +68,9 @@
   under no listed docket and isn't a copy of one that was. So is mail that isn't a notice, a
   notice that's forwarded as an attachment, and a message that holds two different notices.
 - A mail server's own "FOLDER INTERNAL DATA" message isn't mail, and is the only one that's skipped.
+- Inside a docket text, a line such as "Court: A is severed" or "case: L" is more of the text.
+- A docket sheet's line with too many cells has the separator in its text. A line with nothing but
+  text continues the row above it.
 - A docket sheet's rows for other filings aren't used, so the history has only what was mailed.
 - Federal docket numbers are compared without judges' initials, leading zeros or the century. One with
   no office, such as 24-cv-101, means the one listed docket that it fits. Case never matters.

@@ -2,6 +2,7 @@
 import unicode
 import history/dockets { normal_court, normal_number }
 import history/notices { DocumentNumber }
+import ./tokens { has_digit }
 
 pub table Field | title: Str               | header: Str {
   court         | "court"                  | "x-court"
@@ -109,29 +110,45 @@ pub fn Fields.read_lines(edit self, text: Str) -> Text {
   var stated = Fields {}, docket_text = List<Str>(), is_in_docket_text = false
   for raw_line in text.lines() {
     line = unicode.trim(raw_line)
-    if is_footer(line) and is_in_docket_text { break }
-
     (name, rest) = line.cut(':')
     value = unicode.trim(rest else "")
-    match if rest is none { none } else { parse_label(name) } {
-      // A line of the docket text may happen to begin as a field that's already been given does.
-      some(:field(field)) if not (is_in_docket_text and stated.has(field)) => {
-        is_in_docket_text = false
-        if not value.is_empty() {
-          stated.set(field, value)
-          @set(field, value)
-        }
+    var label = if rest is none { none } else { parse_label(name) }
+    if is_in_docket_text and label is some(found) {
+      // A line of the docket text may happen to begin as a label does.
+      is_given = found is :field(field) and stated.has(field)
+      if is_given or docket_text.last() != "" and reads_as_prose(found, name, value) {
+        label = none
       }
-      some(:docket_text) => {
-        is_in_docket_text = true
-        docket_text.push(value)
+    }
+
+    if label is some(:field(field)) {
+      is_in_docket_text = false
+      if not value.is_empty() {
+        stated.set(field, value)
+        @set(field, value)
       }
-      else => if is_in_docket_text { docket_text.push(line) }
+    } else if label is not none or is_in_docket_text {
+      is_in_docket_text = true
+      more = if label is none { line } else { value }
+      last = before_footer(more)
+      docket_text.push(last else more)
+      if last is not none { break }
     }
   }
 
   @check_is_one_notice(text)
   one_line(docket_text.join(" "))
+}
+
+// Whether a labelled line could be the rest of a sentence, as in "by the / Court: X is severed".
+fn reads_as_prose(label: Label, name: Str, value: Str) -> Bool {
+  is_lower = name == name.lower_ascii()
+  match label {
+    :field(:court) => is_lower or value.words().count() != 1 or has_digit(value)
+    :field(:docket) => is_lower or parse_docket(value) is none
+    :field(:sequence | :document) => value.is_empty()
+    :docket_text => not name.equals_no_case_ascii("docket text")
+  }
 }
 
 // A second notice would pass for the rest of the first one's docket text, or for its footer. So if
@@ -158,12 +175,17 @@ fn field_named(name: Str) -> Field? {
 }
 
 // What follows the docket text may name other cases, and mustn't be read as part of an order.
-fn is_footer(line: Str) -> Bool {
+// Returns what stands before that, or none if it doesn't begin on this line.
+fn before_footer(line: Str) -> Str? {
   lower = line.lower_ascii()
-  line == "--"
-    or lower.contains("notice has been electronically mailed to")
-    or lower.contains("notice has been delivered by other means")
-    or lower.starts_with("the following document(s)")
+  if line == "--" or lower.starts_with("the following document(s)") { return "" }
+  start = try (lower.find_bytes("notice has been electronically mailed to")
+    else lower.find_bytes("notice has been delivered by other means"))
+
+  // The footer may begin with the number of the docket that it's about.
+  before = line[..start].trim()
+  last = before.words().last() else ""
+  if has_digit(last) and not last.ends_with(".") { before.trim_suffix(last) } else { before }
 }
 
 pub fn one_line(text: Str) -> Text { text.replace("\u{a0}", " ").words().list().join(" ") }

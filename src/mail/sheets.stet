@@ -42,7 +42,31 @@ fn table_rows(text: Str, separator: csv.Separator) -> List<Row> {
   }
 
   labels = lines[0].map(name => parse_label(name))
-  lines[1..].filter_map(cells => parse_row(labels, cells))
+  var rows = List<Row>(), follows_row = false
+  for line in lines[1..] {
+    cells = with_whole_text(labels, line, separator)
+    more = cell(labels, cells, :docket_text)
+    if parse_row(labels, cells) is some(row) {
+      rows.push(row)
+      follows_row = true
+    } else if follows_row and not more.is_empty() and cells.count(it => not it.is_blank()) == 1 {
+      rows[rows.size - 1].text.add(" {more}")  // The row's text goes on in a line of its own.
+    } else {
+      follows_row = false
+    }
+  }
+
+  rows
+}
+
+// A line with too many cells has the separator in its text, so those cells are joined again.
+fn with_whole_text(labels: [Label?], cells: [Text], separator: csv.Separator) -> List<Text> {
+  start = labels.find(:docket_text) else return cells
+  filled = (cells.find_last_where(it => not it.is_blank()) else 0) + 1
+  size = if start == labels.size - 1 { filled } else { cells.size }
+  if size <= labels.size { return cells }
+  end = start + 1 + size - labels.size
+  cells[..start] + [cells[start..end].join("{Char(separator)}")] + cells[end..]
 }
 
 // Returns none for a line with no sequence number, such as a rule or a footer.
