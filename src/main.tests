@@ -1164,3 +1164,12 @@ test "each copy of a contradiction is counted, and is quoted if it differs" with
     expect run_on(mails) == CommandResult { exit_code: 1, stdout }
   })
 }
+
+test "a docket that an order only speaks of doesn't move, or become the lead" with scenarios {
+  text = each(
+    "ORDER severing #102 and staying #103.",
+    "ORDER: #104 is consolidated with #101, and the Clerk shall send a copy to #105.",
+    "ORDER severing #102 (Signed by Judge Lee) Associated Cases: #102, #103",
+  )
+  with_tool(() => { expect outcome_of(text, [101]) == Outcome { checks: 1 } })
+}
