@@ -102,6 +102,11 @@ statement of its own, as in "Discovery is stayed; A is severed".
 words. "A is consolidated into L after the fee is paid" joins A, and so does an order that the next
 sentence takes back. Capitalised words beside a "v." can also pass for part of a case name.
 
+**A docket after the verb has to belong to it.** If other words come between, as in "severing A and
+staying B" or "A is consolidated with L, and the Clerk shall send a copy to B", the sentence is left
+to the clerk. Words may still describe a docket, as in "A (the Birch action) and B" or "into the
+earliest case, L". The rest of the sentence may name the lead, or a docket that it has already named.
+
 **A request, a refusal or a condition names no lead.** A sentence that only names the lead is held to
 the same list, up to the word "lead". After a verb, or before "in lead case L", a request or a refusal
 is known only by words such as "asks that", "contends that", "seeks", "declines to", or a "motion to

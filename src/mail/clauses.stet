@@ -1,5 +1,6 @@
 // Splits a sentence at its semicolons, and decides which clauses may change who is joined.
 import ./lists { has_unread_item, split_outside_lists }
+import ./objects { has_stray_docket }
 import ./outlines { Part, has_verb, is_verb, outline, request_start, tokens_without_caption }
 import ./sentences { named_leads }
 import ./tokens { Context, Sentence, Token, Word, is_one_of, tokenize, tokens_in }
@@ -11,6 +12,8 @@ pub data Clause {
   is_plain: Bool,
   // It lists a case by a range or a short form.
   has_unread_item: Bool,
+  // After its verb, it names a docket that other words may be about.
+  has_stray_docket: Bool,
 }
 
 pub fn split(sentence: Sentence, context: Context) -> List<Clause> {
@@ -28,9 +31,11 @@ pub fn split(sentence: Sentence, context: Context) -> List<Clause> {
       and not parts.any(part => part is :token(:doubt | :denial))
       and lead_in(parts).all(part => is_understood(part))
       and not asks_for_lead(words)
+    tokens = tokens_without_caption(words)
     clauses.push(Clause {
       written,
-      tokens: tokens_without_caption(words),
+      has_stray_docket: has_stray_docket(parts, named_leads(tokens)),
+      tokens,
       is_plain,
       has_unread_item: has_unread_item(words, parts),
     })

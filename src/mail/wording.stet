@@ -92,7 +92,7 @@ fn read_clause(clause: Clause, leads: Set<Text>, mailed_under: Str) -> Statement
   }
 
   // A new judge doesn't change who is joined, so its wording needn't be plain.
-  if (not clause.is_plain or clause.has_unread_item)
+  if (not clause.is_plain or clause.has_unread_item or clause.has_stray_docket)
       and statement.events.any(event => event is not :new_judge(_)) {
     fail Unclear {}
   }
