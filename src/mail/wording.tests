@@ -581,3 +581,12 @@ test "a docket may be described, and the order may go on about the same ones" {
   )
   expect read_federal(text) == read_federal("#102 and #103 are consolidated into #101.")
 }
+
+test "half of a list doesn't move if the rest has no number, or has other dashes" {
+  text = each(
+    "ORDER severing #102 and the Cole action from #101.",
+    "ORDER: #102 and the related cases are consolidated into #101.",
+    "ORDER severing #102 and 1:24\u{2011}cv\u{2011}103.",
+  )
+  expect read_federal(text) == Reading { is_unclear: true }
+}
