@@ -590,3 +590,23 @@ test "half of a list doesn't move if the rest has no number, or has other dashes
   )
   expect read_federal(text) == Reading { is_unclear: true }
 }
+
+test "no docket in a list moves if it ends with a case that can't be read" (
+  listing: Listing,
+  form: Choice,
+  dash: Choice,
+) {
+  forms = """
+    the Dale action|the related cases|all related actions|all other member cases|its companion case|
+    any later-filed cases|1:24~cv~105|24~cv~105|1:24~CV~00105~ABC
+    """
+  last = pick(forms, form).trim().replace("~", pick("\u{2010}|\u{2011}|–|—|\u{2212}", dash))
+  text = Listing { ..listing, mark: listing.mark - listing.mark % 6 }.text(listing.items() + [last])
+  expect read_federal(text) == Reading { is_unclear: true }
+}
+
+test "cases that an order goes on to speak of aren't in its list" {
+  rest = each("and the cases are stayed", "and closing the case", "and the Clerk closes the case")
+  expect read_federal("ORDER consolidating #102 into #101 {rest}.")
+    == read_federal("#102 is consolidated into #101.")
+}
