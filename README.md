@@ -114,7 +114,8 @@ designate" that isn't granted. If a lead is named after those, their clause is l
 
 **A list moves whole or not at all.** Commas or semicolons may separate its dockets. A sentence with
 a range (`1:24-cv-102 through 1:24-cv-104`) or a short form (`-103`, `24cv103`, `24 Civ. 104`) is left
-to the clerk.
+to the clerk. So is one that goes on with a case that has no number, such as "and the Birch action" or
+"and all related cases". Other descriptions, such as "and MDL 2543", can pass unnoticed.
 
 **"This case"** is the docket that a copy was mailed under, and the copies are weighed together:
 

@@ -28,6 +28,7 @@ pub fn split_outside_lists(sentence: Sentence, context: Context) -> List<List<Te
 // `is_subject` is whether `after` begins the subject of a later verb. Where it's unclear, the
 // pieces are kept together, since they're then left to the clerk whole.
 fn is_one_list(before: Piece, after: Piece, is_subject: Bool) -> Bool {
+  if before.has_list() and after.is_described { return true }
   if not before.has_list() or not after.has_list() { return false }
   if not after.begins_with_item() and (after.has_any_verb() or before.is_closed()) { return false }
   if before.is_bare() { return true }
@@ -38,12 +39,13 @@ fn is_one_list(before: Piece, after: Piece, is_subject: Bool) -> Bool {
 }
 
 // What stands between two semicolons.
-type Piece { parts: List<Part>, has_singular_verb: Bool }
+type Piece { parts: List<Part>, has_singular_verb: Bool, is_described: Bool }
 
 fn Piece.of(words: [Word]) -> Piece {
   predicate = words[words.find_where(word => word.token == :auxiliary) else words.size..]
   Piece {
     parts: without_gaps(outline(words)),
+    is_described: adds_described_item(words, follows_verb: true),
     has_singular_verb: predicate.first()?.plain == "is"
       or tokens_in(predicate).first_where(token => token != :auxiliary) == :lead,
   }
@@ -124,7 +126,7 @@ pub fn has_unread_item(words: [Word], parts: [Part]) -> Bool {
     if part == :case_name and has_no_number(items, at) { return true }
   }
 
-  has_range_with_to(words)
+  has_range_with_to(words) or has_described_item(words)
 }
 
 const case_kinds = "cv civ cr crim mc misc md mj bk"
@@ -134,10 +136,10 @@ fn is_short_form(part: Part) -> Bool {
   :unknown(word) = part else return false
   has_digit(word)
     and (["-", "–", "—"].any(dash => word.starts_with(dash))
-      or word.split_in(not_letters).any(letters => is_one_of(letters, case_kinds)))
+      or word.bytes
+        .split_where(byte => not byte.is_letter())
+        .any(letters => case_kinds.words().any(kind => kind.bytes == letters)))
 }
-
-const not_letters = ascii_set_where(byte => not byte.is_letter())
 
 fn is_range(part: Part) -> Bool {
   part is :unknown(word) and is_one_of(word, "through thru between - -- – — et seq")
@@ -188,6 +190,35 @@ fn has_no_number(parts: [Part], at: Int) -> Bool {
   beside = [parts.get(at - 1), parts.get(at + 1)]
   not beside.any(part => part is some(:token(:docket(_))))
     and beside.any(part => part is some(:case_name | :token(:conjunction)))
+}
+
+fn has_described_item(words: [Word]) -> Bool {
+  var follows_docket = false, follows_verb = false
+  for at, word in words {
+    if follows_docket and adds_described_item(words[at..], follows_verb) { return true }
+    if word.token is some(:docket(_)) { follows_docket = true }
+    if word.token is some(token) and token.is_verb() { follows_verb = true }
+  }
+
+  false
+}
+
+// Whether the words begin as "and the Birch action" or "and all related cases" does.
+fn adds_described_item(words: [Word], follows_verb: Bool) -> Bool {
+  [first, article, ..] = words else return false
+  if first.token != :conjunction or not is_one_of(article.plain, "the all any its their other") {
+    return false
+  }
+
+  end = words.first_items(5).find_where(word => is_one_of(word.plain, "case cases action actions"))
+    else return false
+  if words[1..=end].any(word => word.token is not none | some(:other)) { return false }
+
+  // It may have a number after all, or begin a statement, as "and the cases are stayed" does.
+  next =
+    words[end + 1..].first_where(word => word.token is not none | some(:pause)) else return true
+  is_verb = next.token is some(:auxiliary | :passive(_)) or next.plain.ends_with("ed")
+  next.token is not some(:docket(_)) and not (follows_verb and is_verb)
 }
 
 // "Consolidating 102 to 104" may be a range, which "consolidating 102 to 101" can't be.

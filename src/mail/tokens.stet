@@ -285,7 +285,8 @@ fn Words.participle(self, at: Int, action: Action) -> Token {
   }
 
   if is_one_of(previous, "be not longer was were") { return :mention }
-  has_subject = at == 0 or has_digit(previous) or is_one_of(previous, "case cases action and ,")
+  has_subject =
+    at == 0 or has_digit(previous) or is_one_of(previous, "case cases action actions and ,")
   is_verb = next.is_empty() or is_one_of(next, "into with under to from for as and ,")
   if has_subject and is_verb { return :passive(action) }
   if @is_unread_verb(at) { :mention } else { :other }

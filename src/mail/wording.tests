@@ -601,12 +601,20 @@ test "no docket in a list moves if it ends with a case that can't be read" (
     any later-filed cases|1:24~cv~105|24~cv~105|1:24~CV~00105~ABC
     """
   last = pick(forms, form).trim().replace("~", pick("\u{2010}|\u{2011}|–|—|\u{2212}", dash))
-  text = Listing { ..listing, mark: listing.mark - listing.mark % 6 }.text(listing.items() + [last])
+
+  // These marks end the list with "and". After a bare comma, the words may describe the last
+  // docket.
+  text = Listing { ..listing, mark: listing.mark % 4 }.text(listing.items() + [last])
   expect read_federal(text) == Reading { is_unclear: true }
 }
 
 test "cases that an order goes on to speak of aren't in its list" {
-  rest = each("and the cases are stayed", "and closing the case", "and the Clerk closes the case")
+  rest = each(
+    "and the cases are stayed",
+    "and the member case closed",
+    "and closing the case",
+    "and the Clerk closes the case",
+  )
   expect read_federal("ORDER consolidating #102 into #101 {rest}.")
     == read_federal("#102 is consolidated into #101.")
 }
