@@ -618,3 +618,12 @@ test "cases that an order goes on to speak of aren't in its list" {
   expect read_federal("ORDER consolidating #102 into #101 {rest}.")
     == read_federal("#102 is consolidated into #101.")
 }
+
+test "a condition or a limit straight after an order leaves it to the clerk" {
+  text = each(
+    "ORDER: A1 is consolidated into L3 after the fee is paid.",
+    "ORDER: A1 shall be consolidated into L3 absent objection.",
+    "ORDER: A1 is severed from L3 as to Count III only.",
+  )
+  expect read(text) == Reading { is_unclear: true }
+}
