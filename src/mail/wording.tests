@@ -627,3 +627,27 @@ test "a condition or a limit straight after an order leaves it to the clerk" {
   )
   expect read(text) == Reading { is_unclear: true }
 }
+
+test "no order that's held back or narrowed by its next words changes who is joined" (
+  order: PlainOrder,
+  gap: Choice,
+  limit: Choice,
+) {
+  limits = """
+    after the fee is paid|only after service|effective after remand|pending payment|absent objection|
+    assuming nobody objects|barring an appeal|whenever Acme asks|depending on the appeal|
+    as to Count III|only as to Acme|with respect to the claims against Acme|for Count III|
+    only for claims 1 and 2|insofar as it concerns Acme|to the extent stated|(entered in error)
+    """
+  text = "{order.pieces().join(" ")}{pick("|,| for all purposes", gap)} {pick(limits, limit)}."
+  expect read(text) == Reading { is_unclear: true }
+}
+
+test "those words don't hold back an order where they're about something else" {
+  text = each(
+    "ORDER: A1 is consolidated into L3, and answers are due 21 days after service.",
+    "ORDER: A1 is consolidated into L3 and all pending deadlines are stayed.",
+    "ORDER: Discovery is stayed in B2 pending appeal; A1 is consolidated into L3.",
+  )
+  expect read(text) == Reading { events: [:consolidation("a1", "l3")] }
+}
