@@ -98,8 +98,12 @@ anywhere, or "if", "unless", "when", "upon", "provided", "subject to", "continge
 or "as soon (or long) as". After a semicolon, an order counts if it follows another order, or is a
 statement of its own, as in "Discovery is stayed; A is severed".
 
+Some words leave an order to the clerk only if they come straight after its verb or a docket:
+"after", "pending", "absent", "assuming", "barring", "whenever", "depending on", "as to", "with
+respect to", "insofar as", "to the extent", "count", "claims" and "entered in error".
+
 **The limit of that rule** is that it reads one sentence, and what follows the verb only for listed
-words. "A is consolidated into L after the fee is paid" joins A, and so does an order that the next
+words. "A is consolidated into L the day the fee is paid" joins A, and so does an order that the next
 sentence takes back. Capitalised words beside a "v." can also pass for part of a case name.
 
 **A docket after the verb has to belong to it.** If other words come between, as in "severing A and

@@ -18,6 +18,8 @@ pub fn outline(words: [Word]) -> List<Part> {
       size = found
     } else if phrase_size(words[at..], conditions) is not none {
       parts.push(:condition)
+    } else if phrase_size(words[at..], limits) is not none and can_be_limited(parts) {
+      parts.push(:token(:doubt))
     } else if names.get(at) is some(end) {
       parts.push(:case_name)
       size = end - at
@@ -32,6 +34,12 @@ pub fn outline(words: [Word]) -> List<Part> {
   }
 
   parts
+}
+
+// Whether the next words would be about an order's verb, or its dockets.
+fn can_be_limited(parts: [Part]) -> Bool {
+  last = parts.last_where(part => part != :token(:pause)) else return false
+  is_verb(last) or last is :token(:docket(_) | :lead | :granted) | :case_name
 }
 
 fn is_link(words: [Word], at: Int) -> Bool {
@@ -90,6 +98,18 @@ const conditions = phrases("""
   subject to
   on the? condition
   as|so long|soon as
+  """)
+
+// These hold an order back, or narrow it, but only if they come straight after it.
+const limits = phrases("""
+  only|effective? after|pending|absent|assuming|barring|whenever
+  depending|dependent on
+  only? as to
+  only? with respect|regard to
+  only? insofar as
+  only? to the extent
+  only? for? count|counts|claim|claims|counterclaim|counterclaims
+  entered|filed in error
   """)
 
 const askings = phrases("""
