@@ -651,3 +651,13 @@ test "those words don't hold back an order where they're about something else" {
   )
   expect read(text) == Reading { events: [:consolidation("a1", "l3")] }
 }
+
+test "an order in words that aren't understood is marked" {
+  text = each(
+    "ORDER: A1 is therefore severed.",
+    "ORDER: The Court has consolidated A1 with L3.",
+    "ORDER: Case re-assigned to Judge Lee.",
+    "ORDER denying motion to stay and consolidating A1 into L3.",
+  )
+  expect read(text) == Reading { is_unclear: true }
+}
