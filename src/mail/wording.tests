@@ -661,3 +661,39 @@ test "an order in words that aren't understood is marked" {
   )
   expect read(text) == Reading { is_unclear: true }
 }
+
+test "no verb of an order is passed over, whatever is around it" (
+  letters: List<Letter>,
+  frame: Choice,
+  verb: Choice,
+) {
+  frames = """
+    A1 is ~ @ed|A1 is ~ ~ @ed today|A1 ~ @ed from L3|A1 ~ @ed|The Court ~ @ed A1|
+    The Court ~ @ed this case|A1 is “@ed”|A1 is @ed!|A1 is @ed.Signed by Judge Lee|
+    A1 ~-@ed with L3|The Court is re-@ing A1|The Clerk shall re-@e A1|
+    The motion to ~ is denied, and the Clerk shall @e A1|
+    The Clerk shall @e A1, and the motion to ~ is denied|denying motion to ~ and @ing A1|
+    denying motion to ~ and directing @ion of A1
+    """
+  word = letters.into_text() else panic("letters are text")
+  text = pick(frames, frame)
+    .replace("~", "z{word}")
+    .replace("@", pick("consolidat|sever|reassign", verb))
+    .replace("severe ", "sever ")
+    .replace("reassigne ", "reassign ")
+    .replace("severion", "severance")
+    .replace("reassignion", "reassignment")
+  expect read("ORDER: {text}.") == Reading { is_unclear: true }
+}
+
+test "an adjective or a plain denial still isn't marked" {
+  text = each(
+    "ORDER: Answers are due in the consolidated action.",
+    "ORDER: The Consolidated Amended Complaint is dismissed.",
+    "ORDER on the consolidated and amended complaint.",
+    "ORDER denying motion to stay and motion to sever A1.",
+    "ORDER denying motion to sever and reassign A1.",
+    "ORDER: The motion to consolidate A1 and B2 is denied.",
+  )
+  expect read(text) == Reading {}
+}
