@@ -14,6 +14,8 @@ pub data Clause {
   has_unread_item: Bool,
   // After its verb, it names a docket that other words may be about.
   has_stray_docket: Bool,
+  // It speaks of an action that it doesn't plainly deny.
+  is_undecided: Bool,
 }
 
 pub fn split(sentence: Sentence, context: Context) -> List<Clause> {
@@ -37,6 +39,7 @@ pub fn split(sentence: Sentence, context: Context) -> List<Clause> {
       has_stray_docket: has_stray_docket(parts, named_leads(tokens)),
       tokens,
       is_plain,
+      is_undecided: is_undecided(words),
       has_unread_item: has_unread_item(words, parts),
     })
 
@@ -51,6 +54,25 @@ pub fn split(sentence: Sentence, context: Context) -> List<Clause> {
   }
 
   clauses
+}
+
+fn is_undecided(words: [Word]) -> Bool {
+  if not words.any(word => word.token == :mention) { return false }
+  if words.any(word => word.token == :granted) { return true }
+
+  // A denial covers what's asked for. In "denying a stay and severing X", it doesn't reach the
+  // rest.
+  is_denial = words.any(word => word.token == :denial)
+  pieces = words.split_where(word => word.token == :conjunction)
+  for at, piece in pieces {
+    mention = piece.find_where(word => word.token == :mention) else continue
+    is_asked = piece[..mention].any(
+      word => is_one_of(word.plain, "motion motions request application")
+    ) or mention == 0 and pieces.get(at - 1)?.last()?.token == :mention
+    if not piece.any(word => word.token == :denial) and not (is_denial and is_asked) { return true }
+  }
+
+  false
 }
 
 // Returns what stands before the last verb, leaving out a closing "and reassigned to Judge Lee". A

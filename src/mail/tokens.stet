@@ -292,11 +292,35 @@ fn Words.participle(self, at: Int, action: Action) -> Token {
   if @is_unread_verb(at) { :mention } else { :other }
 }
 
-// Whether this is the verb in "is reconsolidated with" or "is therefore severed from".
+// Whether this may be the verb, as in "is reconsolidated", "stands severed" or "re-assigning".
 fn Words.is_unread_verb(self, at: Int) -> Bool {
-  @at(at + 1) is "into" | "with" | "under" | "to" | "from"
-    and [at - 1, at - 2].any(before => is_one_of(@at(before), "is are be been"))
-    and Action.all.any(action => @plain[at].replace("-", "").ends_with(action.participle))
+  if not has_action(@plain[at]) { return false }
+  word = @plain[at].replace("-", "")
+  Action.all.any(action => {
+    [action.infinitive, action.gerund, action.noun].any(form => word.ends_with(form))
+      or word.contains(action.participle) and not @is_adjective(at)
+  })
+}
+
+// Whether a text may speak of an action. It's in lower case.
+pub fn has_action(text: Str) -> Bool {
+  ["consolidat", "sever", "reassign", "re-assign"].any(stem => text.contains(stem))
+}
+
+// Whether a participle only describes the next word, as in "the consolidated complaint".
+fn Words.is_adjective(self, at: Int) -> Bool {
+  for before in reverse at - 3..at {
+    if is_one_of(@at(before), "is are be been") { return false }
+    if is_one_of(@at(before), "the a an all any in of on for to its this these") {
+      if before == at - 1 { return true }
+      break
+    }
+  }
+
+  next = @at(at + 1)
+  not next.is_empty()
+    and not @is_docket(at + 1)
+    and not is_one_of(next, ", and as by for from herewith into the these this to under with")
 }
 
 // Whether a word such as "severing" says what this order does. It doesn't in "hearing on severing",

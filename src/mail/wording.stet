@@ -2,7 +2,7 @@
 import history/notices { Event, Statement, this_case }
 import ./clauses { Clause }
 import ./sentences { Unclear, named_leads, read_sentence }
-import ./tokens { Context, Token, is_one_of, plain_word }
+import ./tokens { Context, Token, has_action, is_one_of, plain_word }
 
 pub data Wording {
   statements: List<Statement> = [],
@@ -12,12 +12,10 @@ pub data Wording {
 
 pub fn read_events(text: Str, context: Context) -> Wording {
   lower = text.lower_ascii()
-  if not ["consolidat", "sever", "reassign", "re-assign"].any(stem => lower.contains(stem)) {
-    return Wording {}
-  }
+  if not has_action(lower) { return Wording {} }
 
   all = tokens.sentences(text).flat_map(sentence => clauses.split(sentence, context))
-  is_relevant = all.any(clause => has_verb(clause.tokens) or is_undecided(clause.tokens))
+  is_relevant = all.any(clause => has_verb(clause.tokens) or clause.is_undecided)
   match author(all[0].written, all[0].tokens) {
     :party => Wording {
       is_unclear: is_relevant and ["granted", "so ordered"].any(it => lower.contains(it)),
@@ -28,10 +26,6 @@ pub fn read_events(text: Str, context: Context) -> Wording {
 }
 
 fn has_verb(sentence: [Token]) -> Bool { sentence.any(token => token.is_verb()) }
-
-fn is_undecided(sentence: [Token]) -> Bool {
-  sentence.has(:mention) and (sentence.has(:granted) or not sentence.has(:denial))
-}
 
 fn read_order(all: [Clause], is_relevant: Bool, mailed_under: Str) -> Wording {
   // A lead that a docket is taken from isn't the lead of a consolidation in the same order.
@@ -50,7 +44,7 @@ fn read_order(all: [Clause], is_relevant: Bool, mailed_under: Str) -> Wording {
     sentence = clause.tokens
     is_heading = at == 0 and is_title(clause)
     if not has_verb(sentence) {
-      if is_undecided(sentence) and not is_heading { reading.is_unclear = true }
+      if clause.is_undecided and not is_heading { reading.is_unclear = true }
       continue
     }
 
