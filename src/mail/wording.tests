@@ -697,3 +697,10 @@ test "an adjective or a plain denial still isn't marked" {
   )
   expect read(text) == Reading {}
 }
+
+test "the court's heading isn't taken for a party's, or a draft's for the court's" {
+  expect read("MEMORANDUM DECISION AND ORDER: A1 is consolidated into L3.")
+    == Reading { events: [:consolidation("a1", "l3")] }
+  heading = each("LETTER ORDER", "ORDER (PROPOSED)", "Plaintiffs' Draft Order")
+  expect read("{heading}. A1 is consolidated into L3.") == Reading { is_unclear: true }
+}
