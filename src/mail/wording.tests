@@ -704,3 +704,30 @@ test "the court's heading isn't taken for a party's, or a draft's for the court'
   heading = each("LETTER ORDER", "ORDER (PROPOSED)", "Plaintiffs' Draft Order")
   expect read("{heading}. A1 is consolidated into L3.") == Reading { is_unclear: true }
 }
+
+test "whatever the heading, a court's order is never missed, and a party's is never obeyed" (
+  order: PlainOrder,
+  heading: Choice,
+  is_court: Bool,
+  is_upper: Bool,
+) {
+  courts = """
+    Memorandum Decision and Order|Memorandum Decision|Memorandum Endorsement|Memorandum of Opinion|
+    Memorandum - Order|Letter Order|Report and Order|Stipulation and Agreed Order|
+    Stipulation of Consolidation and Order|Motion Hearing held before Judge Lee|Sua Sponte Order|
+    First Amended Case Management Order|Order adopting proposed schedule
+    """
+  parties = """
+    Order (Proposed)|Order [Proposed]|Draft Order|Acme's Unsigned Order|Notice of Lodging Order|
+    Lodged Order|Stipulation and Proposed Order|Memorandum opposing Order|Motion for Order|
+    Notice of Consolidation filed by Acme|Consolidation requested by Acme|Order (Draft)
+    """
+  text =
+    "{pick(if is_court { courts } else { parties }, heading)}. {order.pieces()[1..].join(" ")}."
+  reading = read(if is_upper { text.upper_ascii() } else { text })
+  expect if is_court {
+    reading.events == [order.event()] or reading == Reading { is_unclear: true }
+  } else {
+    reading.events.is_empty()
+  }
+}
