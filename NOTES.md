@@ -62,6 +62,8 @@
 - A consolidation can't take a member from another lead, or make a member a lead. A reassignment can.
 - Repeating a consolidation changes nothing. Severing a docket that isn't a member is a contradiction.
 - Only the court's entries have events. A motion, a proposed order or a denial has none.
+- An entry that may or may not be the court's, such as a "LETTER ORDER" or a "Draft Order", is left to
+  the clerk.
 - A sentence that's negated, conditional, in the past tense or about only some claims does nothing,
   and is marked CHECK. Such marks don't change the exit code.
 - A message is a contradiction if it's damaged, lacks a field, gives two values for one, or was mailed

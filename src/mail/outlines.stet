@@ -177,7 +177,7 @@ fn is_choice(word: Word, choice: Str) -> Bool {
 
 const kinds = "order entry opinion notice"
 
-const heading_words = """
+pub const heading_words = """
   , & and minute memorandum decision stipulation stipulated consent agreed amended corrected text only
   text-only paperless electronic docket oral sealed scheduling pretrial case management transfer
   consolidation severance reassignment initial final first second third supplemental omnibus

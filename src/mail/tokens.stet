@@ -54,7 +54,8 @@ pub fn sentences(text: Str) -> List<Sentence> {
     if stem.size < word.size
         and not is_abbreviation(stem.lower_ascii())
         and not is_one_of(raws.get(at + 1) else "", ", ; and & v.") {
-      if not stem.is_empty() { sentence.push(stem) }
+      last = stem.trim_chars(decoration)
+      if not last.is_empty() { sentence.push(last) }
       all.push(replace(edit sentence, []))
     } else if not word.is_empty() {
       sentence.push(word)

@@ -1,6 +1,7 @@
 // Recognises consolidation, severance and reassignment in a notice's docket text.
 import history/notices { Event, Statement, this_case }
 import ./clauses { Clause }
+import ./outlines { heading_words }
 import ./sentences { Unclear, named_leads, read_sentence }
 import ./tokens { Context, Token, has_action, is_one_of, plain_word }
 
@@ -124,14 +125,20 @@ fn author(first_sentence: [Text], first_tokens: [Token]) -> Author {
   words = first_sentence.map(word => plain_word(word))
   heading = words.first_items(heading_size)
   for at, word in heading {
-    if is_one_of(word, "order ordered minute") { return :court }
-    if is_one_of(word, "memorandum stipulation") {
-      is_signed = words[at + 1..].first_items(2).any(it => is_one_of(it, "order opinion"))
-      return if is_signed { :court } else { :party }
+    rest = words[at + 1..]
+    if is_one_of(word, "order ordered minute") {
+      is_draft = is_one_of(rest.first_where(it => it != ",") else "", "proposed draft")
+        or words[..at].any(it => is_one_of(it, "draft unsigned lodged lodging"))
+      return if is_draft { :unknown } else { :court }
     }
 
-    if is_one_of(word, party_papers) { return :party }
+    if is_one_of(word, "memorandum stipulation") and is_signed(rest) { return :court }
+    if is_one_of(word, party_papers) {
+      return if word != "proposed" and may_be_ruling(rest) { :unknown } else { :party }
+    }
   }
+
+  if not has_verb(first_tokens) and is_submitted(words) { return :unknown }
 
   // A clerk's entry may have no heading, or one such as "NOTICE OF CASE REASSIGNMENT".
   opening = if words.starts_with(["notice", "of"]) { first_tokens[2..] } else { first_tokens[..] }
@@ -141,7 +148,25 @@ fn author(first_sentence: [Text], first_tokens: [Token]) -> Author {
   }
 }
 
+// Whether a heading goes on as "MEMORANDUM DECISION AND ORDER" does.
+fn is_signed(rest: [Text]) -> Bool {
+  kind = rest.first_where(word => word != "of" and not is_one_of(word, heading_words)) else ""
+  is_one_of(kind, "order opinion")
+}
+
+// Whether it goes on as "LETTER ORDER" or "Motion Hearing" does.
+fn may_be_ruling(rest: [Text]) -> Bool {
+  next = rest.first_where(word => not is_one_of(word, "and & - /")) else ""
+  is_one_of(next, "order opinion decision endorsement ruling hearing")
+}
+
+// Whether it says "filed by", or the like.
+fn is_submitted(words: [Text]) -> Bool {
+  by = words.find("by") else return false
+  is_one_of(words.get(by - 1) else "", "filed requested submitted")
+}
+
 const party_papers = """
-  affidavit answer appeal application brief complaint declaration letter motion objection opposition
-  petition proposed recommendation reply report request response
+  affidavit answer appeal application brief complaint declaration letter memorandum motion objection
+  opposition petition proposed recommendation reply report request response stipulation
   """
