@@ -731,3 +731,8 @@ test "whatever the heading, a court's order is never missed, and a party's is ne
     reading.events.is_empty()
   }
 }
+
+test "a judge isn't shown if the court declines to reassign the case" {
+  expect read("ORDER: The Court declines to order this case reassigned to Judge Lee.")
+    == Reading { is_unclear: true }
+}
