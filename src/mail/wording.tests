@@ -736,3 +736,12 @@ test "a judge isn't shown if the court declines to reassign the case" {
   expect read("ORDER: The Court declines to order this case reassigned to Judge Lee.")
     == Reading { is_unclear: true }
 }
+
+test "no request or refusal gives a case a new judge" (request: Choice, subject: Choice) {
+  requests = """
+    The Court declines to order @|The Court refuses to have @|Acme moved to have @|Acme wants @|
+    Acme asks to have @|Acme seeks to have @|Acme's motion to have @|Acme objects to having @
+    """
+  asked = pick(requests, request).replace("@", pick("this case|A1|Birch v. Acme, A1,", subject))
+  expect read("ORDER: {asked} reassigned to Judge Lee.") == Reading { is_unclear: true }
+}
