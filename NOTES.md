@@ -58,6 +58,7 @@
 - "Consolidating A to B" is taken for a range if B is the higher number. That's left to the clerk, as
   is a list in which a case has a name but no number.
 - A new judge is recognised whatever stands before the verb, since it doesn't change who is joined.
+  But after a request or a refusal, such as "moved to have" or "declines to", it's left to the clerk.
 - A lead that joins another group takes its members with it.
 - A consolidation can't take a member from another lead, or make a member a lead. A reassignment can.
 - Repeating a consolidation changes nothing. Severing a docket that isn't a member is a contradiction.

@@ -16,6 +16,8 @@ pub data Clause {
   has_stray_docket: Bool,
   // It speaks of an action that it doesn't plainly deny.
   is_undecided: Bool,
+  // A request or a refusal stands before its verb.
+  is_request: Bool,
 }
 
 pub fn split(sentence: Sentence, context: Context) -> List<Clause> {
@@ -39,6 +41,7 @@ pub fn split(sentence: Sentence, context: Context) -> List<Clause> {
       has_stray_docket: has_stray_docket(parts, named_leads(tokens)),
       tokens,
       is_plain,
+      is_request: is_request(words),
       is_undecided: is_undecided(words),
       has_unread_item: has_unread_item(words, parts),
     })
@@ -54,6 +57,11 @@ pub fn split(sentence: Sentence, context: Context) -> List<Clause> {
   }
 
   clauses
+}
+
+fn is_request(words: [Word]) -> Bool {
+  verb = words.find_where(word => word.token is some(it) and it.is_verb()) else return false
+  request_start(words) is some(start) and start < verb
 }
 
 fn is_undecided(words: [Word]) -> Bool {

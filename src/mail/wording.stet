@@ -75,6 +75,8 @@ fn is_title(clause: Clause) -> Bool {
 }
 
 fn read_clause(clause: Clause, leads: Set<Text>, mailed_under: Str) -> Statement fails Unclear {
+  if clause.is_request { fail Unclear {} }
+
   statement = read_sentence(clause.tokens, leads, mailed_under) catch _ {
     // "X is consolidated with this case. The lead is L" only makes sense on L's copy.
     numbered = clause.tokens.map(token => if token == :docket(this_case) {
