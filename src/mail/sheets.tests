@@ -55,3 +55,8 @@ test "a row's text is read whole, whatever is between its words" (gaps: List<Gap
 
   expect Sheet.parse(table).rows == [Row { fields: Fields { sequence: 7, document: [3] }, text }]
 }
+
+test "a row with no document isn't the row of a notice that has one" {
+  expect Sheet.parse("Sequence,Document,Text\n15,,Case severed.").row_for(Fields { document: [2] })
+    is none
+}
