@@ -60,3 +60,17 @@ test "a row with no document isn't the row of a notice that has one" {
   expect Sheet.parse("Sequence,Document,Text\n15,,Case severed.").row_for(Fields { document: [2] })
     is none
 }
+
+type Document = Int where 1 <= it <= 3
+
+test "a notice with no sequence number gets only the one row for its document" (
+  documents: List<Document?>,
+  wanted: Document,
+) {
+  var table = "Sequence,Document,Text\n"
+  for at, document in documents { table.add("{at},{document.map(it => "{it}") else ""},x\n") }
+
+  row = Sheet.parse(table).row_for(Fields { document: [wanted] })
+  expect row?.fields.sequence
+    == if documents.count(it => it == wanted) == 1 { documents.find(wanted) } else { none }
+}
