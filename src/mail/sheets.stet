@@ -5,7 +5,8 @@ import ./fields { Fields, Label, one_line, parse_document, parse_label, parse_nu
 // `heading` has the sheet's court and docket.
 pub data Sheet { heading: Fields, rows: List<Row> }
 
-pub data Row { fields: Fields, text: Text }
+// `has_no_document` is whether its table has a column for one, which the row leaves blank.
+pub data Row { fields: Fields, text: Text, has_no_document: Bool = false }
 
 pub fn Sheet.parse(whole: Str) -> Sheet {
   text = whole.trim_prefix("\u{feff}")
@@ -73,7 +74,8 @@ fn with_whole_text(labels: [Label?], cells: [Text], separator: csv.Separator) ->
 fn parse_row(labels: [Label?], cells: [Text]) -> Row? {
   sequence = try parse_number(cell(labels, cells, :field(:sequence)))
   fields = Fields { sequence, document: parse_document(cell(labels, cells, :field(:document))) }
-  Row { fields, text: cell(labels, cells, :docket_text) }
+  has_no_document = fields.document is none and labels.has(:field(:document))
+  Row { fields, text: cell(labels, cells, :docket_text), has_no_document }
 }
 
 // Returns "" if the table has no such column, or the row stops short of it.
@@ -89,6 +91,7 @@ pub fn Sheet.row_for(self, notice: Fields) -> Row? {
       return row.fields.sequence == notice.sequence
     }
 
+    if row.has_no_document and notice.document is some([_, ..]) { return false }
     notice.document is none or row.fields.document is none or row.fields.document == notice.document
   })
 
