@@ -3,7 +3,7 @@ import ./lists { has_unread_item, split_outside_lists }
 import ./objects { has_stray_docket }
 import ./outlines { Part, has_verb, is_verb, outline, request_start, tokens_without_caption }
 import ./sentences { named_leads }
-import ./tokens { Context, Sentence, Token, Word, is_one_of, tokenize, tokens_in }
+import ./tokens { Action, Context, Sentence, Token, Word, is_one_of, tokenize, tokens_in }
 
 pub data Clause {
   written: List<Text>,
@@ -76,7 +76,9 @@ fn is_undecided(words: [Word]) -> Bool {
     mention = piece.find_where(word => word.token == :mention) else continue
     is_asked = piece[..mention].any(
       word => is_one_of(word.plain, "motion motions request application")
-    ) or mention == 0 and pieces.get(at - 1)?.last()?.token == :mention
+    )
+      or Action.all.any(it => it.infinitive == piece[0].plain)
+        and pieces.get(at - 1)?.last()?.token == :mention
     if not piece.any(word => word.token == :denial) and not (is_denial and is_asked) { return true }
   }
 

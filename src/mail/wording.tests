@@ -658,6 +658,7 @@ test "an order in words that aren't understood is marked" {
     "ORDER: The Court has consolidated A1 with L3.",
     "ORDER: Case re-assigned to Judge Lee.",
     "ORDER denying motion to stay and consolidating A1 into L3.",
+    "ORDER denying motion to sever and consolidating A1 into L3.",
   )
   expect read(text) == Reading { is_unclear: true }
 }
