@@ -182,10 +182,12 @@ fn before_footer(line: Str) -> Str? {
   start = try (lower.find_bytes("notice has been electronically mailed to")
     else lower.find_bytes("notice has been delivered by other means"))
 
-  // The footer may begin with the number of the docket that it's about.
+  // The footer may begin with the number of the docket that it's about, once the order has ended.
   before = line[..start].trim()
   last = before.words().last() else ""
-  if has_digit(last) and not last.ends_with(".") { before.trim_suffix(last) } else { before }
+  rest = before.trim_suffix(last).trim()
+  has_ended = rest.bytes.last() is none | some('.' | ')' | '0'..='9')
+  if has_ended and has_digit(last) and not last.ends_with(".") { rest } else { before }
 }
 
 pub fn one_line(text: Str) -> Text { text.replace("\u{a0}", " ").words().list().join(" ") }

@@ -73,3 +73,10 @@ test "a docket text is read whole, wherever its lines break" (breaks: [Bool; 21]
   expect read_text(text) == (Fields {}, order_words.join(" "))
   expect read_text(text.replace("\nL3 Notice", " L3 Notice")) == read_text(text)
 }
+
+test "the footer's docket is left out, but not the last docket of an order" {
+  ending = each("B2", "B2 L3")
+  expect read_text(
+    "Docket Text: ORDER severing A1 and {ending} Notice has been delivered by other means"
+  ).1 == "ORDER severing A1 and B2"
+}
