@@ -104,11 +104,20 @@ fn Statement.resolve(self, event: Event) -> Event? {
     }
   }
 
-  // An event is dropped only if "this case" makes a docket its own lead.
-  claim if result is none {
-    event.has_member(this_case) and event.has_lead(@mailed_under)
-      or event.has_member(@mailed_under) and event.has_lead(this_case)
+  // It's the same kind of event, and the lead that's joined isn't swapped with the one that's left.
+  claim match (event, result) {
+    (_, none) | (:severance(_, _), some(:severance(_, _))) => true
+    (:consolidation(_, lead), some(:consolidation(_, to)))
+      | (:new_lead(_, _, lead), some(:new_lead(_, _, to))) => to
+        == if lead == this_case { @mailed_under } else { lead }
+    else => result == event and event is :new_judge(_)
   }
+
+  // An event is dropped exactly if "this case" makes a docket its own lead.
+  claim (result is none)
+    == (@mailed_under != this_case
+      and (event.has_member(this_case) and event.has_lead(@mailed_under)
+        or event.has_member(@mailed_under) and event.has_lead(this_case)))
 
   match event {
     :severance(member, some(from)) | :new_lead(member, some(from), _) if @are_one(member, from) =>
