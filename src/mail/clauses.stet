@@ -10,7 +10,7 @@ pub data Clause {
   tokens: List<Token>,
   // Nothing in the sentence could make it a request, a refusal or a condition.
   is_plain: Bool,
-  // It lists a case by a range or a short form.
+  // It lists a case by a range, a short form or a description.
   has_unread_item: Bool,
   // After its verb, it names a docket that other words may be about.
   has_stray_docket: Bool,
@@ -38,12 +38,12 @@ pub fn split(sentence: Sentence, context: Context) -> List<Clause> {
     tokens = tokens_without_caption(words)
     clauses.push(Clause {
       written,
-      has_stray_docket: has_stray_docket(parts, named_leads(tokens)),
       tokens,
       is_plain,
-      is_request: is_request(words),
-      is_undecided: is_undecided(words),
       has_unread_item: has_unread_item(words, parts),
+      has_stray_docket: has_stray_docket(parts, named_leads(tokens)),
+      is_undecided: is_undecided(words),
+      is_request: is_request(words),
     })
 
     follows_order = is_plain and (has_verb(parts) or parts.all(part => is_understood(part)))
@@ -64,26 +64,28 @@ fn is_request(words: [Word]) -> Bool {
   request_start(words) is some(start) and start < verb
 }
 
+// Past an "and", a denial covers only what's asked for, and not "denying a stay and severing X".
 fn is_undecided(words: [Word]) -> Bool {
-  if not words.any(word => word.token == :mention) { return false }
-  if words.any(word => word.token == :granted) { return true }
+  if not has_token(words, :mention) { return false }
+  if has_token(words, :granted) or not has_token(words, :denial) { return true }
 
-  // A denial covers what's asked for. In "denying a stay and severing X", it doesn't reach the
-  // rest.
-  is_denial = words.any(word => word.token == :denial)
   pieces = words.split_where(word => word.token == :conjunction)
   for at, piece in pieces {
     mention = piece.find_where(word => word.token == :mention) else continue
-    is_asked = piece[..mention].any(
-      word => is_one_of(word.plain, "motion motions request application")
-    )
-      or Action.all.any(it => it.infinitive == piece[0].plain)
-        and pieces.get(at - 1)?.last()?.token == :mention
-    if not piece.any(word => word.token == :denial) and not (is_denial and is_asked) { return true }
+    is_asked = piece[..mention].any(word => is_one_of(word.plain, requests))
+
+    // As in "motion to sever and reassign".
+    is_asked_too = Action.all.any(action => action.infinitive == piece[0].plain)
+      and pieces.get(at - 1)?.last()?.token == :mention
+    if not (has_token(piece, :denial) or is_asked or is_asked_too) { return true }
   }
 
   false
 }
+
+const requests = "motion motions request application"
+
+fn has_token(words: [Word], token: Token) -> Bool { words.any(word => word.token == token) }
 
 // Returns what stands before the last verb, leaving out a closing "and reassigned to Judge Lee". A
 // clause with no verb can still choose the lead, so there it's what stands before "lead".
