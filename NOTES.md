@@ -8,6 +8,20 @@
    joins, by number or as "this case".
 3. **Does "into B" in one sentence name the lead for "A is consolidated with B" in another?** Only if
    it's about A too. Otherwise a later B is marked, since A's place still rests on the word order.
+4. **Should an order in other verbs be marked?** "A is joined with L", "A is transferred to lead case
+   M", "A is removed from the consolidated action", "CONSOLIDATED MEMBER CASE: A" and a bare "A is now
+   the lead case" do nothing, and aren't marked. Marking every court entry that names another listed
+   docket would catch most of them, but would mark many routine orders too.
+5. **Should an order that's taken back be undone, or marked?** "A is consolidated into L. ENTERED IN
+   ERROR." joins A with no mark, as does an order that's struck through in HTML. A later "ORDER vacating
+   [5]" isn't marked either. Any entry with such words could be left to the clerk.
+6. **If a notice makes an order conditional, and its docket sheet or another copy gives it plainly,
+   which counts?** The plain one does, and the notice is marked. The filing could be left to the clerk.
+7. **Should a new judge be shown with the docket that's reassigned?** "A is reassigned to Judge Lee" is
+   printed as "reassignment: to Judge Lee" in the group that it was mailed to, even if A is in another
+   group or isn't listed. The line could name A, and an unlisted A could make it a contradiction.
+8. **Should a notice count only if the court sent it?** Any sender's mail counts if it has the four
+   fields, so a lawyer's message in that form can change the history.
 
 ## Rules that must always hold
 1. Two notices are one filing exactly when their court, filing sequence number and document number
@@ -29,7 +43,8 @@
 - If two filings have one sequence number in a group, the one with the lower document number keeps it.
   The other is a contradiction.
 - A reassignment is to a new judge or to a new lead. Only a new lead changes who is joined.
-- An order that names a docket which isn't on the clerk's list is a contradiction, all of it.
+- An order that moves a docket which isn't on the clerk's list, or names one as a lead, is a
+  contradiction, all of it.
 - Each word of condition that README.md lists counts after the verb too, even in a sound order, such
   as one that's "subject to further order".
 - A member is joined from the order that joins it up to, but not including, the one that ends that.

@@ -106,6 +106,9 @@ respect to", "insofar as", "to the extent", "count", "claims" and "entered in er
 words. "A is consolidated into L the day the fee is paid" joins A, and so does an order that the next
 sentence takes back. Capitalised words beside a "v." can also pass for part of a case name.
 
+**Only the verbs above are looked for.** An order in others, such as "A is joined with L", does nothing
+and isn't marked.
+
 **A docket after the verb has to belong to it.** If other words come between, as in "severing A and
 staying B" or "A is consolidated with L, and the Clerk shall send a copy to B", the sentence is left
 to the clerk. Words may still describe a docket, as in "A (the Birch action) and B" or "into the
@@ -139,7 +142,8 @@ The proofs begin with the notices and the docket list as they were read, and end
 that the report is printed from. Reading the mail and printing the report are only tested.
 
 Proved:
-- Each message taken from the mailbox is kept once, as a notice or as unreadable.
+- Each message that's counted is kept once, as a notice or as unreadable. That every message in the
+  file is counted, and that none hides a second notice, is only tested.
 - Notices are gathered into one filing exactly when their court, sequence number and document number
   agree. A court's filings are taken by sequence number, and then by document number. Each, with all
   its notices, is accepted or rejected, once.
