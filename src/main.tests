@@ -308,8 +308,12 @@ fn run_orders(orders: [Order]) -> CommandResult {
     for docket in next.mailed_under { mails.add(mail(docket, (at + 1) * 10, next.text, at + 1)) }
   }
 
+  run_five([mails])
+}
+
+fn run_five(mails: [Text]) -> CommandResult {
   write_file("five", List.filled_by(5, at => "nysd | 1:24-cv-{101 + at}").join("\n"))
-  run_command("- five", input: mails)
+  run_command("- five", input: mails.join("").replace("#", "1:24-cv-"))
 }
 
 test "a refusal or a request is left to the clerk" with scenarios {
@@ -1172,4 +1176,123 @@ test "a docket that an order only speaks of doesn't move, or become the lead" wi
     "ORDER severing #102 (Signed by Judge Lee) Associated Cases: #102, #103",
   )
   with_tool(() => { expect outcome_of(text, [101]) == Outcome { checks: 1 } })
+}
+
+test "an order that was entered in error joins nothing, and every copy is marked" with scenarios {
+  mails = [
+    mail(101, 10, "ORDER: #102 is consolidated into #101. ENTERED IN ERROR."),
+    mail(102, 10, "ORDER: #102 is consolidated into #101. ENTERED IN ERROR."),
+    mail(101, 11, "ORDER: #103 is consolidated into #101.", 2),
+  ]
+  stdout = """
+    Group led by nysd 1:24-cv-00101
+      Member 1:24-cv-00103
+        joined at 11, still joined: 1 entry while joined, 11
+      Sequence 10, document 1
+        filing: notice 1, mailed under 1:24-cv-00101
+          CHECK: it may have been entered in error, so its order isn't shown
+          | ORDER: 1:24-cv-102 is consolidated into 1:24-cv-101. ENTERED IN ERROR.
+        duplicate of notice 1: notice 2, mailed under 1:24-cv-00102
+          CHECK: it may have been entered in error, so its order isn't shown
+          CHECK: 1:24-cv-00102 wasn't in this group then
+      Sequence 11, document 2
+        consolidation: 1:24-cv-00103 joins 1:24-cv-00101
+        filing: notice 3, mailed under 1:24-cv-00101
+          | ORDER: 1:24-cv-103 is consolidated into 1:24-cv-101.
+
+    3 notices: 2 filings, 1 duplicate, 0 contradictions.
+    3 lines are marked CHECK.
+
+    """
+  with_tool(() => { expect run_five(mails) == CommandResult { stdout } })
+}
+
+test "a stamp on one copy outweighs a plain copy, and a stamped answer isn't marked"
+    with scenarios {
+  mails = [
+    mail(101, 10, "ORDER: #102 and #103 are consolidated into #101."),
+    mail(101, 20, "ORDER: #102 is severed from #101.", 2),
+    mail(102, 20, "ORDER: #102 is severed from #101. (Filed in error.)", 2),
+    mail(101, 30, "ANSWER to complaint. FILED IN ERROR.", 3),
+  ]
+  stdout = """
+    Group led by nysd 1:24-cv-00101
+      Member 1:24-cv-00102
+        joined at 10, still joined: 3 entries while joined, 10 to 30
+      Member 1:24-cv-00103
+        joined at 10, still joined: 3 entries while joined, 10 to 30
+      Sequence 10, document 1
+        consolidation: 1:24-cv-00102 joins 1:24-cv-00101
+        consolidation: 1:24-cv-00103 joins 1:24-cv-00101
+        filing: notice 1, mailed under 1:24-cv-00101
+          | ORDER: 1:24-cv-102 and 1:24-cv-103 are consolidated into 1:24-cv-101.
+      Sequence 20, document 2
+        filing: notice 2, mailed under 1:24-cv-00101
+          CHECK: it may have been entered in error, so its order isn't shown
+          | ORDER: 1:24-cv-102 is severed from 1:24-cv-101.
+        duplicate of notice 2: notice 3, mailed under 1:24-cv-00102
+          CHECK: it may have been entered in error, so its order isn't shown
+          | ORDER: 1:24-cv-102 is severed from 1:24-cv-101. (Filed in error.)
+      Sequence 30, document 3
+        filing: notice 4, mailed under 1:24-cv-00101
+          | ANSWER to complaint. FILED IN ERROR.
+
+    4 notices: 3 filings, 1 duplicate, 0 contradictions.
+    2 lines are marked CHECK.
+
+    """
+  with_tool(() => { expect run_five(mails) == CommandResult { stdout } })
+}
+
+// Attaches a docket sheet with these rows to a mail.
+fn with_rows(message: Str, rows: Str) -> Text {
+  (headers, body) = message.cut_text("\n\n")
+  """
+    {headers}
+    Content-Type: multipart/mixed; boundary=b
+
+    --b
+
+    {body else ""}--b
+    Content-Type: text/csv
+
+    Sequence,Document,Docket Text
+    {rows}
+    --b--
+
+
+    """
+}
+
+test "a stamped row is quoted, and a withdrawn order is no contradiction and no new judge"
+    with scenarios {
+  mails = [
+    with_rows(
+      mail(101, 10, "ORDER: #102 is consolidated into #101."),
+      "10,1,***ENTERED IN ERROR***",
+    ),
+    mail(101, 20, "ORDER: #103 is severed from #101. Entered in error.", 2),
+    mail(101, 30, "Case reassigned to Judge Lee. ENTERED IN ERROR.", 3),
+  ]
+  stdout = """
+    On its own: nysd 1:24-cv-00101
+      Sequence 10, document 1
+        filing: notice 1, mailed under 1:24-cv-00101
+          CHECK: its docket sheet says: ***ENTERED IN ERROR***
+          CHECK: it may have been entered in error, so its order isn't shown
+          | ORDER: 1:24-cv-102 is consolidated into 1:24-cv-101.
+      Sequence 20, document 2
+        filing: notice 2, mailed under 1:24-cv-00101
+          CHECK: it may have been entered in error, so its order isn't shown
+          | ORDER: 1:24-cv-103 is severed from 1:24-cv-101. Entered in error.
+      Sequence 30, document 3
+        filing: notice 3, mailed under 1:24-cv-00101
+          CHECK: it may have been entered in error, so its order isn't shown
+          | Case reassigned to Judge Lee. ENTERED IN ERROR.
+
+    3 notices: 3 filings, 0 duplicates, 0 contradictions.
+    4 lines are marked CHECK.
+
+    """
+  with_tool(() => { expect run_five(mails) == CommandResult { stdout } })
 }
