@@ -1085,8 +1085,9 @@ fn facts_in(report: Str) -> List<Text> {
     }
 
     if not block.starts_with("  Sequence ") or block.contains("see the history") { continue }
-    notices =
-      "{block.count(", mailed under")} notices, {block.count("CHECK: it may order")} unclear"
+    unclear = block.count("CHECK: it may order")
+    withdrawn = block.count("CHECK: it may have been entered in error")
+    notices = "{block.count(", mailed under")} notices, {unclear} unclear, {withdrawn} withdrawn"
     filing = block.words().list()[..4].join(" ").trim_suffix(",")
     facts.push(match block.cut_text("{filing}, in ").1 {
       some(rest) => "{rest.first_bytes(4)} refuses {filing}: {notices}"

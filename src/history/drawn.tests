@@ -1,5 +1,6 @@
 // Draws long mailboxes for the tests of whole histories. Two courts share their docket numbers and
 // their sequence numbers, and an order may list dockets, say "this case", or be in a docket sheet.
+// A few copies and sheets are stamped as an error.
 import random { Rng }
 import ./notices { Event, FilingKey, Notice, Statement, this_case }
 
@@ -27,7 +28,7 @@ pub type Verb = consolidated | severed | reassigned
 pub data Sentence { verb: Verb, members: List<Int>, from: Int?, to: Int? }
 
 // Some sentences, and the docket whose copy or docket sheet has them.
-pub data Page { docket: Int, sentences: List<Sentence> }
+pub data Page { docket: Int, sentences: List<Sentence>, stamp: Text? = none }
 
 pub data Mail { court: Text, sequence: Int, document: Int, text: Page, sheet: Page? }
 
@@ -48,6 +49,8 @@ pub fn mailbox(seed: u32) -> List<Mail> {
       if rng.chance(0.25) { sheet = Page { docket: draw_docket(edit rng), sentences } }
       if rng.chance(if sheet is none { 0.1 } else { 0.6 }) { text.sentences = [] }
       if rng.chance(0.05) { text.sentences = draw_sentences(edit rng) }
+      text.stamp = draw_stamp(edit rng)
+      if edit sheet is some(page) { page.stamp = draw_stamp(edit rng) }
       mails.push(Mail { court, sequence, document, text, sheet })
     }
   }
@@ -58,6 +61,11 @@ pub fn mailbox(seed: u32) -> List<Mail> {
 
 fn draw_docket(edit rng: Rng) -> Int {
   if rng.chance(0.1) { rng.between(1, 6) } else { rng.between(2, 5) }
+}
+
+fn draw_stamp(edit rng: Rng) -> Text? {
+  stamps = ["ENTERED IN ERROR.", "(Filed in error.)", "***Entered In Error***", "FILED  in ERROR"]
+  if rng.chance(0.05) { stamps[rng.below(stamps.size)] } else { none }
 }
 
 fn draw_sentences(edit rng: Rng) -> List<Sentence> {
@@ -95,6 +103,7 @@ pub fn ready_made(mails: [Mail]) -> List<Notice> {
     number: 0,
     key: FilingKey { court: mail.court, sequence: mail.sequence, document: [mail.document] },
     docket: number(mail.text.docket),
+    text: if mail.pages().any(page => page.stamp is not none) { "Filed in error." } else { "" },
     statements: mail.pages().flat_map(page => {
       page.sentences.map(it => Statement { mailed_under: number(page.docket), events: it.events() })
     }),
@@ -110,7 +119,7 @@ fn Sentence.wording(self) -> Text {
 }
 
 fn Page.wording(self) -> Text {
-  "ORDER. {@sentences.map(it => "ORDERED that {it.wording()}").join(" ")}"
+  "ORDER. {@sentences.map(it => "ORDERED that {it.wording()}").join(" ")} {@stamp else ""}"
 }
 
 // Returns the mail as it stands in an mbox file.

@@ -6,7 +6,7 @@ must only panic explicitly
 import ./copies { Ruling, combine }
 import ./copy_rules { Copies }
 import ./dockets { DocketId, DocketList }
-import ./notices { Event, Filing, FilingKey, Notice, collate }
+import ./notices { Event, Filing, FilingKey, Notice, collate, has_stamp }
 import ./order_rules { Order, are_groups }
 import ./orders { Conflict, leads_after }
 import ./timelines { Entry, History, Memberships }
@@ -196,6 +196,11 @@ fn Lineage.add(edit self, dockets: DocketList, take filing: Filing) {
 
   claim (@accepted.size > was.accepted.size)
     == was.admits(old filing, @order_since(was, dockets, key.court))
+
+  // A withdrawn filing never changes who is joined, whichever copy has the stamp.
+  claim if (old filing).copies.any(notice => has_stamp(notice.text)) {
+    every docket, memberships in @memberships { identical(memberships, was.memberships[docket]) }
+  }
 
   // A contradiction leaves no mark on the history, or on how later filings are placed.
   claim if @rejected.size > old @rejected.size {

@@ -43,8 +43,17 @@ fn Court.lead(self, docket: Int) -> Int {
 fn Court.file(edit self, copies: [Mail]) {
   sequence = copies[0].sequence
   filing = "Sequence {sequence}, document {copies[0].document}"
-  (steps, is_unclear) = @weigh(copies)
-  notices = "{copies.size} notices, {if is_unclear { copies.size } else { 0 }} unclear"
+  pages = copies.flat_map(mail => mail.pages())
+  is_withdrawn = pages.any(page => page.stamp is not none)
+  (steps, is_unclear) = if is_withdrawn { (List<Step>(), false) } else { @weigh(copies) }
+  unclear = if is_unclear { copies.size } else { 0 }
+  withdrawn = if is_withdrawn and pages.any(page => not page.sentences.is_empty()) {
+    copies.size
+  } else {
+    0
+  }
+
+  notices = "{copies.size} notices, {unclear} unclear, {withdrawn} withdrawn"
   refusal = "{@name} refuses {filing}: {notices}"
 
   dockets = listed(@name)

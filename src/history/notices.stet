@@ -145,6 +145,12 @@ pub data Notice {
   mailed_on: time.Date? = none,
 }
 
+// Whether a text has the words with which a court withdraws an entry.
+pub fn has_stamp(text: Str) -> Bool {
+  lower = text.lower_ascii()
+  lower.contains("entered in error") or lower.contains("filed in error")
+}
+
 // A filing and all of its notices, in mailbox order.
 pub data Filing { key: FilingKey, copies: List<Notice> }
 
