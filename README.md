@@ -74,6 +74,20 @@ name the lead, so they get no mark. The mark doesn't change the exit code.
 case, or a number isn't federal, B leads with no mark, even where the order chose A in words that
 aren't understood, such as "All future filings shall be made in A".
 
+**A filing is withdrawn** if the docket text of any copy, or its row in a docket sheet, has "entered
+in error" or "filed in error" anywhere, in any capitals. It orders nothing, not even a new judge,
+whatever its other copies say, and is placed as any filing with no order is. If a copy or a row has an
+order, or wording that would be left to the clerk, every copy is marked:
+
+    CHECK: it may have been entered in error, so its order isn't shown
+
+That takes the place of the marks for an order that isn't shown and for a doubtful lead, and doesn't
+change the exit code. Just before it, a stamped row that differs from its notice is quoted.
+
+**The limit of that rule** is that it goes by those words, in that filing. Other words, struck-through
+text and a later order that vacates it undo nothing. Nor does a row in a sheet that came with another
+filing. An order that only says that something else was filed in error is withdrawn itself.
+
 ## What's left to the clerk
 
 A sentence that's left to the clerk does nothing, and its notice is marked `CHECK`.
@@ -104,7 +118,7 @@ respect to", "insofar as", "to the extent", "count", "claims" and "entered in er
 
 **The limit of that rule** is that it reads one sentence, and what follows the verb only for listed
 words. "A is consolidated into L the day the fee is paid" joins A, and so does an order that the next
-sentence takes back. Capitalised words beside a "v." can also pass for part of a case name.
+sentence takes back without a stamp. Capitalised words beside a "v." can also pass for part of a case name.
 
 **Only the verbs above are looked for.** An order in others, such as "A is joined with L", does nothing
 and isn't marked.

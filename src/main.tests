@@ -1297,3 +1297,69 @@ test "a stamped row is quoted, and a withdrawn order is no contradiction and no 
     """
   with_tool(() => { expect run_five(mails) == CommandResult { stdout } })
 }
+
+// Returns the report's marks, with "withdrawn" for the one that a withdrawn order gets.
+fn marks(report: Str) -> List<Text> {
+  report.replace("it may have been entered in error, so its order isn't shown", "withdrawn")
+    .lines()
+    .filter_map(line => copy line.trim().strip_prefix("CHECK: "))
+}
+
+test "the mark for a withdrawn order takes the place of the other marks for it" with scenarios {
+  text = each(
+    "ORDER: #102 is consolidated into #101 once the fee is paid.",
+    "ORDER: #101 is consolidated with #102.",
+    "ORDER: #101 is consolidated with this action.",
+    "ORDER: #109 is severed.",
+  )
+  stamped = each("{text} Filed in error.", "ENTERED IN\nERROR: {text}", "Refiled in error")
+  with_tool(() => {
+    run = run_five([mail(101, 10, text), mail(101, 10, stamped)])
+    expect run.exit_code == 0 and run.stdout.starts_with("On its own")
+    expect marks(run.stdout) == ["withdrawn", "withdrawn"]
+  })
+}
+
+test "a stamped row is quoted once, if it differs and some copy has an order" with scenarios {
+  severs = "Case severed."
+  stamp = "Filed in error."
+  (text, row, other, expected) = each(
+    ("ANSWER", stamp, "ANSWER", ""),
+    ("ORDER.", stamp, severs, "its docket sheet says: {stamp}|withdrawn|withdrawn"),
+    (
+      "ORDER.",
+      "{severs} {stamp}",
+      "",
+      "its docket sheet says: {severs} {stamp}|withdrawn|withdrawn",
+    ),
+    ("ORDER. {stamp}", severs, "", "its docket sheet says: {severs}|withdrawn|withdrawn"),
+    (stamp, stamp, severs, "withdrawn|withdrawn"),
+    ("", stamp, severs, "withdrawn|withdrawn"),
+  )
+  with_tool(() => {
+    run = run_five([with_rows(mail(101, 10, text), "10,1,{row}"), mail(101, 10, other)])
+    expect run.exit_code == 0 and marks(run.stdout).join("|") == expected
+  })
+}
+
+test "a withdrawn order is still a contradiction if any filing there would be" with scenarios {
+  text = "ORDER: #102 is consolidated into #101. Entered in error."
+  withdrawn = each(mail(109, 10, text, 2), mail(101, 10, text, 2))
+  with_tool(() => {
+    run = run_five([mail(101, 10, "ANSWER"), withdrawn])
+    expect run.exit_code == 1 and marks(run.stdout) == ["withdrawn"]
+  })
+}
+
+test "other words, a later order and another filing's row undo nothing" with scenarios {
+  text = "ORDER: #102 is consolidated into #101."
+  mails = each(
+    mail(101, 10, "{text} Docketed in error. STRICKEN."),
+    mail(101, 10, text) + mail(101, 20, "ORDER vacating [1], which was entered in error.", 2),
+    with_rows(mail(101, 10, text), "9,7,Entered in error.\n10,1,{text}"),
+  )
+  with_tool(() => {
+    report = run_five([mails]).stdout
+    expect report.contains("joined at 10, still joined") and marks(report).is_empty()
+  })
+}

@@ -13,6 +13,8 @@ pub data Ruling {
   is_unclear: Bool = false,
   // The dockets that only the order of the words makes the lead of an earlier case, sorted.
   doubtful_leads: List<Text> = [],
+  // The filing was entered in error, and would otherwise order something or be left to the clerk.
+  has_withdrawn_order: Bool = false,
 }
 
 // In `leads`, a docket that isn't a member is its own lead.
@@ -22,13 +24,24 @@ pub fn combine(filing: Filing, leads: [DocketId], dockets: DocketList) -> Ruling
   spec copies = Copies { notices: filing.copies, leads, dockets, court: filing.key.court }
   claim every event: Event { result.events.has(event) == copies.orders(event) }
 
+  // The clerk is told of an order that's withdrawn, in place of any doubt about it.
+  claim result.has_withdrawn_order
+    == (copies.is_withdrawn() and filing.copies.any(notice => notice.may_order()))
+  claim if copies.is_withdrawn() {
+    result.events.is_empty() and not result.is_unclear and result.doubtful_leads.is_empty()
+  }
+
   // The clerk is told of an ambiguous sentence, and of a docket that's named in one that doesn't
   // count, unless another says the same of it.
-  claim result.is_unclear or every statement in copies.statements() {
+  claim result.is_unclear or result.has_withdrawn_order or every statement in copies.statements() {
     not copies.is_ambiguous(statement) and every event in statement.events {
       event.has_member(this_case)
         or copies.statements().any(it => copies.is_obeyed(it) and it.events.has(event))
     }
+  }
+
+  if filing.copies.any(notice => notice.is_stamped()) {
+    return Ruling { has_withdrawn_order: filing.copies.any(notice => notice.may_order()) }
   }
 
   statements = filing.copies.flat_map(notice => notice.statements)

@@ -124,9 +124,12 @@ pub spec fn Copies.is_obeyed(self, statement: Statement) -> Bool {
   @counts(statement) and not @is_ambiguous(statement)
 }
 
-// A filing orders all that its obeyed sentences say, and nothing else.
+pub spec fn Copies.is_withdrawn(self) -> Bool { @notices.any(it => it.is_stamped()) }
+
+// Unless it's withdrawn, a filing orders all that its obeyed sentences say. It orders nothing else.
 pub spec fn Copies.orders(self, event: Event) -> Bool {
-  any statement in @statements() { @is_obeyed(statement) and statement.means(event) }
+  not @is_withdrawn()
+    and any statement in @statements() { @is_obeyed(statement) and statement.means(event) }
 }
 
 // The order of the mail doesn't change what a filing orders, and nor does a copy that comes twice.
@@ -155,7 +158,7 @@ pub proof fn order_of_copies_is_ignored(a: Copies, b: Copies) {
 
 // A notice's number is its place in the mail, so it's left out.
 spec fn say_the_same(a: Notice, b: Notice) -> Bool {
-  a.docket == b.docket and a.statements == b.statements
+  a.docket == b.docket and a.statements == b.statements and a.is_stamped() == b.is_stamped()
 }
 
 // The same words are mailed to a whole group, so obeying every copy would break the group up.
@@ -167,9 +170,9 @@ pub proof fn this_case_is_one_member(copies: Copies, a: Statement, b: Statement)
   claim a.mailed_under == b.mailed_under
 }
 
-// A sentence that gives every docket's number is obeyed whole, whatever the other copies say.
+// A sentence that gives every docket's number is obeyed whole, unless the filing is withdrawn.
 pub proof fn numbers_are_obeyed(copies: Copies, statement: Statement) {
-  require copies.statements().has(statement)
+  require copies.statements().has(statement) and not copies.is_withdrawn()
   require every event in statement.events {
     not event.has_member(this_case) and not event.has_lead(this_case)
   }

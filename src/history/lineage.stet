@@ -198,7 +198,7 @@ fn Lineage.add(edit self, dockets: DocketList, take filing: Filing) {
     == was.admits(old filing, @order_since(was, dockets, key.court))
 
   // A withdrawn filing never changes who is joined, whichever copy has the stamp.
-  claim if (old filing).copies.any(notice => has_stamp(notice.text)) {
+  claim if (old filing).copies.any(notice => has_stamp(notice.text) or notice.stamped_rows != []) {
     every docket, memberships in @memberships { identical(memberships, was.memberships[docket]) }
   }
 
@@ -237,6 +237,10 @@ fn Lineage.add(edit self, dockets: DocketList, take filing: Filing) {
   }
 
   ruling = combine(filing, @leads, dockets)
+  prove if filing.copies.any(notice => has_stamp(notice.text) or notice.stamped_rows != []) {
+    ruling.events.is_empty()
+  }
+
   placement = @place(dockets, filing, ruling.events) catch reason {
     @rejected.push(Rejected { filing, ruling, reason })
     return
@@ -314,6 +318,7 @@ fn Lineage.place(self, dockets: DocketList, filing: Filing, events: [Event]) -> 
   }
 
   claim if succeeds { are_moves(result.moves, order) }
+  claim if succeeds and events.is_empty() { result.moves.is_empty() }
 
   mailed_under = filing.copies.map(notice => dockets.id(filing.key.court, notice.docket))
   mailed_groups = mailed_under.filter_map(docket => docket.map(id => @leads[id]))
@@ -380,6 +385,7 @@ fn Lineage.moves(self, dockets: DocketList, court: Str, events: [Event]) -> List
   spec order = Order { before: @leads, events, dockets, court }
   claim succeeds == order.is_possible()
   claim if succeeds { are_moves(result, order) }
+  claim if succeeds and events.is_empty() { result.is_empty() }
 
   var moves = List<Move>()
   if events.is_empty() { return moves }

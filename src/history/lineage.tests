@@ -195,7 +195,7 @@ test "one court's mail doesn't change another's history" (seed: u32) {
 
 test "the long mailboxes reach the cases that they're drawn for" {
   var late = List<Accepted>(), rejected = List<Rejected>(), shared_numbers = 0
-  for seed in 0..20 {
+  for seed in 0..24 {
     lineage = rebuilt(long_mailbox(u32(seed)), two_courts())
     late.append(lineage.accepted.filter(it => it.filing.key.sequence > 10))
     rejected.append(lineage.rejected)
@@ -213,6 +213,7 @@ test "the long mailboxes reach the cases that they're drawn for" {
   })) >= 10
 
   expect late.count(it => it.ruling.is_unclear) >= 5
+  expect late.count(it => it.ruling.has_withdrawn_order and it.filing.copies.size > 1) >= 10
   expect rejected.count(it => it.reason is :sequence_taken(_, _)) >= 10
 }
 

@@ -134,11 +134,16 @@ fn Statement.resolve(self, event: Event) -> Event? {
 // The remark for a sentence that's left to the clerk.
 pub const unclear_order = "it may order a consolidation, severance or reassignment that isn't shown"
 
+// The remark that quotes a docket sheet's row.
+pub fn sheet_says(row: Str) -> Text { "its docket sheet says: {row}" }
+
 pub data Notice {
   number: Int,  // its position in the mailbox, from 1
   key: FilingKey,
   docket: Text,  // the docket that it was mailed under
   text: Text = "",
+  // Its docket sheets' rows that have a stamp, and differ from `text`.
+  stamped_rows: List<Text> = [],
   statements: List<Statement> = [],
   remarks: List<Text> = [],  // what the clerk should check by hand
   message_id: Text? = none,
@@ -150,6 +155,11 @@ pub fn has_stamp(text: Str) -> Bool {
   lower = text.lower_ascii()
   lower.contains("entered in error") or lower.contains("filed in error")
 }
+
+pub fn Notice.is_stamped(self) -> Bool { has_stamp(@text) or not @stamped_rows.is_empty() }
+
+// Whether it has an order, or wording that's left to the clerk.
+pub fn Notice.may_order(self) -> Bool { not @statements.is_empty() or @remarks.has(unclear_order) }
 
 // A filing and all of its notices, in mailbox order.
 pub data Filing { key: FilingKey, copies: List<Notice> }

@@ -3,7 +3,7 @@ import time
 import zone
 import extra/mime
 import history/dockets { DocketList }
-import history/notices { FilingKey, Notice, unclear_order }
+import history/notices { FilingKey, Notice, has_stamp, sheet_says, unclear_order }
 import ./fields { Field, Fields, Flaw, parse_docket }
 import ./html_text { html_text }
 import ./sheets { Sheet }
@@ -109,8 +109,11 @@ fn add_wording(edit notice: Notice, draft: Draft, dockets: DocketList) {
     adds_events = reading.statements.any(it => it.resolved().any(event => not known.has(event)))
     if notice.text.is_empty() {
       notice.text = source.text
+    } else if source.text != notice.text and has_stamp(source.text) {
+      // Whether it's quoted depends on the filing's other copies.
+      notice.stamped_rows.push_unique(source.text)
     } else if source.text != notice.text and (reading.is_unclear or adds_events) {
-      notice.remarks.push("its docket sheet says: {source.text}")
+      notice.remarks.push(sheet_says(source.text))
     }
 
     notice.statements.append(reading.statements)

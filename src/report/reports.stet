@@ -5,7 +5,7 @@ import printf
 import history/copies { Ruling }
 import history/dockets { DocketId, DocketList }
 import history/lineage { Accepted, Lineage, Move, Reason }
-import history/notices { FilingKey, Notice, unclear_order }
+import history/notices { FilingKey, Notice, sheet_says, unclear_order }
 import history/orders { Conflict }
 import history/timelines { Stay }
 import mail/mailboxes { Mailbox, Unreadable }
@@ -125,7 +125,15 @@ fn Report.add_filing(edit self, accepted: Accepted) {
 
 fn Report.add_copy(edit self, role: Str, notice: Notice, ruling: Ruling, strays: Set<Int>) {
   @line(2, "{role}: {describe_notice(notice)}")
-  for remark in notice.remarks { @check(remark) }
+  for remark in notice.remarks {
+    if remark != unclear_order or not ruling.has_withdrawn_order { @check(remark) }
+  }
+
+  if ruling.has_withdrawn_order {
+    for row in notice.stamped_rows { @check(sheet_says(row)) }
+    @check("it may have been entered in error, so its order isn't shown")
+  }
+
   if ruling.is_unclear and not notice.remarks.has(unclear_order) { @check(unclear_order) }
   for lead in ruling.doubtful_leads { @check("only the order of the words makes {lead} the lead") }
   if strays.has(notice.number) {
