@@ -1,5 +1,6 @@
 // Reads a docket sheet: labelled lines, and then perhaps a table with a row for each entry.
 import csv
+import history/notices { has_stamp }
 import ./fields { Fields, Label, one_line, parse_document, parse_label, parse_number }
 
 // `heading` has the sheet's court and docket.
@@ -75,7 +76,15 @@ fn parse_row(labels: [Label?], cells: [Text]) -> Row? {
   sequence = try parse_number(cell(labels, cells, :field(:sequence)))
   fields = Fields { sequence, document: parse_document(cell(labels, cells, :field(:document))) }
   has_no_document = fields.document is none and labels.has(:field(:document))
-  Row { fields, text: cell(labels, cells, :docket_text), has_no_document }
+  Row { fields, text: row_text(labels, cells), has_no_document }
+}
+
+// A stamp counts anywhere in a row, so one in another cell is added to the text.
+fn row_text(labels: [Label?], cells: [Text]) -> Text {
+  text = cell(labels, cells, :docket_text)
+  if has_stamp(text) { return text }
+  stamp = cells.first_where(it => has_stamp(one_line(it))) else return text
+  one_line("{text} {stamp}")
 }
 
 // Returns "" if the table has no such column, or the row stops short of it.

@@ -74,3 +74,13 @@ test "a notice with no sequence number gets only the one row for its document" (
   expect row?.fields.sequence
     == if documents.count(it => it == wanted) == 1 { documents.find(wanted) } else { none }
 }
+
+test "a stamp in any cell of a row is part of its text, once" {
+  row = each(
+    "7,3,Case severed. Filed in error,Public",
+    "7,3,Case severed.,Filed  in error",
+    "7,Filed in error,Case severed.,",
+  )
+  expect Sheet.parse("Sequence,Document,Text,Status\n{row}").rows.map(it => it.text)
+    == ["Case severed. Filed in error"]
+}
