@@ -1363,3 +1363,72 @@ test "other words, a later order and another filing's row undo nothing" with sce
     expect report.contains("joined at 10, still joined") and marks(report).is_empty()
   })
 }
+
+test "each docket that gets a new judge has its own line, in the order written" with scenarios {
+  orders = [
+    order("ORDER: #102 and #103 are consolidated into #101.", [101]),
+    order("ORDER: #103 and #102 are reassigned to Judge Lee.", [101, 102]),
+    order("ORDER: #102 is severed from #101 and reassigned to Judge Kim.", [101]),
+    order("ORDER: This case is reassigned to Judge Roe.", [101]),
+  ]
+  stdout = """
+    Group led by nysd 1:24-cv-00101
+      Member 1:24-cv-00102
+        joined at 10, left at 30: 2 entries while joined, 10 to 20
+      Member 1:24-cv-00103
+        joined at 10, still joined: 4 entries while joined, 10 to 40
+      Sequence 10, document 1
+        consolidation: 1:24-cv-00102 joins 1:24-cv-00101
+        consolidation: 1:24-cv-00103 joins 1:24-cv-00101
+        filing: notice 1, mailed under 1:24-cv-00101
+          | ORDER: 1:24-cv-102 and 1:24-cv-103 are consolidated into 1:24-cv-101.
+      Sequence 20, document 2
+        reassignment: 1:24-cv-00103 to Judge Lee
+        reassignment: 1:24-cv-00102 to Judge Lee
+        filing: notice 2, mailed under 1:24-cv-00101
+          | ORDER: 1:24-cv-103 and 1:24-cv-102 are reassigned to Judge Lee.
+        duplicate of notice 2: notice 3, mailed under 1:24-cv-00102
+      Sequence 30, document 3
+        severance: 1:24-cv-00102 leaves 1:24-cv-00101
+        reassignment: 1:24-cv-00102 to Judge Kim
+        filing: notice 4, mailed under 1:24-cv-00101
+          | ORDER: 1:24-cv-102 is severed from 1:24-cv-101 and reassigned to Judge Kim.
+      Sequence 40, document 4
+        reassignment: to Judge Roe
+        filing: notice 5, mailed under 1:24-cv-00101
+          | ORDER: This case is reassigned to Judge Roe.
+
+    5 notices: 4 filings, 1 duplicate, 0 contradictions.
+
+    """
+  with_tool(() => { expect run_orders(orders) == CommandResult { stdout } })
+}
+
+test "a new judge's docket needn't be in the group or listed, but a range is left to the clerk"
+    with scenarios {
+  orders = [
+    order("ORDER reassigning #104 to Judge Lee.", [101]),
+    order("ORDER: #999 is reassigned to Judge Kim.", [101]),
+    order("ORDER: #102 through #104 are reassigned to Judge Roe.", [101]),
+  ]
+  stdout = """
+    On its own: nysd 1:24-cv-00101
+      Sequence 10, document 1
+        reassignment: 1:24-cv-00104 to Judge Lee
+        filing: notice 1, mailed under 1:24-cv-00101
+          | ORDER reassigning 1:24-cv-104 to Judge Lee.
+      Sequence 20, document 2
+        reassignment: 1:24-cv-00999 to Judge Kim
+        filing: notice 2, mailed under 1:24-cv-00101
+          | ORDER: 1:24-cv-999 is reassigned to Judge Kim.
+      Sequence 30, document 3
+        filing: notice 3, mailed under 1:24-cv-00101
+          CHECK: it may order a consolidation, severance or reassignment that isn't shown
+          | ORDER: 1:24-cv-102 through 1:24-cv-104 are reassigned to Judge Roe.
+
+    3 notices: 3 filings, 0 duplicates, 0 contradictions.
+    1 line is marked CHECK.
+
+    """
+  with_tool(() => { expect run_orders(orders) == CommandResult { stdout } })
+}
