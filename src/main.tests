@@ -1432,3 +1432,72 @@ test "a new judge's docket needn't be in the group or listed, but a range is lef
     """
   with_tool(() => { expect run_orders(orders) == CommandResult { stdout } })
 }
+
+// Returns the lines for a new judge that an order gets, in order, and then a "?" for each mark.
+fn judge_lines(text: Str, copies: Copies = [101]) -> List<Text> {
+  run = run_orders([order("#102 and #103 are consolidated into #101.", [101]), order(text, copies)])
+  expect run.exit_code == 0
+  lines = run.stdout.replace("1:24-cv-00", "")
+    .lines()
+    .filter_map(line => { copy line.strip_prefix("    reassignment: ") })
+
+  lines.filter(line => line.contains("Judge")) + List.filled(run.stdout.count("CHECK: it may"), "?")
+}
+
+// A sentence that gives some dockets to Judge Lee. 106 and 107 aren't listed, and 100 stands for
+// "this case".
+type Reassigned = Int where 100 <= it <= 107
+data Reassignment { first: Reassigned, more: [Reassigned?; 3], frame: u8, spelling: u8, mark: u8 }
+
+fn choose(choices: Str, choice: u8) -> Text {
+  all = choices.split('|').list()
+  all[choice % all.size].trim()
+}
+
+fn Reassignment.dockets(self) -> List<Reassigned> {
+  Set.of([@first] + @more.filter_map(it => it)).keys()
+}
+
+fn Reassignment.items(self) -> List<Text> {
+  spelling = choose("#@|Case No. #@-ABC|Birch v. Acme, #@|#@ (Cole v. Acme, Inc.)", @spelling)
+  @dockets().map(it => if it == 100 { "this case" } else { spelling.replace("@", "{it}") })
+}
+
+fn Reassignment.text(self, items: [Text]) -> Text {
+  frames = """
+    ORDER: LIST BE reassigned to Judge Lee|ORDER reassigning LIST to Judge Lee|
+    ORDER: Owing to a conflict, LIST BE hereby reassigned from Judge Kim to Judge Lee|
+    ORDER REASSIGNING CASES: LIST shall be reassigned to Judge Lee for all further proceedings|
+    ORDER granting motion to reassign LIST to Judge Lee|ORDER: #105 is stayed. LIST BE reassigned to Judge Lee
+    """
+
+  // In "this case, A", A would be this case's number.
+  mark = if @dockets().has(100) { " and" } else { choose(",|;|, and", @mark) }
+  choose(frames, @frame)
+    .replace("BE", if items.size == 1 { "is" } else { "are" })
+    .replace("LIST", items.join("{mark} "))
+}
+
+test "a new judge is shown once for each docket that's reassigned, and for no other" (
+  sentence: Reassignment,
+  copies: Copies,
+) with scenarios {
+  expected =
+    sentence.dockets().map(it => if it == 100 { "to Judge Lee" } else { "{it} to Judge Lee" })
+  with_tool(() => {
+    expect judge_lines(sentence.text(sentence.items()), copies) == expected
+  })
+}
+
+test "no new judge is shown if a docket's number isn't written in full" (
+  sentence: Reassignment,
+  form: u8,
+  is_alone: Bool,
+) with scenarios {
+  forms =
+    "-109|24cv109|24 Civ. 109|Case No. 109|#108 through #109|#108-109|1:24\u{2011}cv\u{2011}109"
+  others = if is_alone { List<Text>() } else { sentence.items() }
+  with_tool(() => {
+    expect judge_lines(sentence.text(others + [choose(forms, form)])) == ["?"]
+  })
+}
