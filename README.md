@@ -54,6 +54,13 @@ where A may be "this case", or a list of dockets:
 - A is severed (or deconsolidated, de-consolidated or unconsolidated) from L.
 - A is reassigned from L to M. Case reassigned to Judge Lee.
 
+**A new judge** gets a line for each docket that the sentence reassigns by number, in the order written:
+
+    reassignment: 1:24-cv-00102 to Judge Lee
+
+Nothing moves, so the docket needn't be listed, or in the group. "This case", or no docket at all,
+gives `reassignment: to Judge Lee`. A range or a short form is left to the clerk.
+
 **The lead** is the docket after "into", or the one that the order names, by its number or as "this
 case":
 

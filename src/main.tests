@@ -1501,3 +1501,35 @@ test "no new judge is shown if a docket's number isn't written in full" (
     expect judge_lines(sentence.text(others + [choose(forms, form)])) == ["?"]
   })
 }
+
+test "a new judge goes to the dockets of its own verb" with scenarios {
+  (text, expected) = each(
+    ("ORDER severing #102 and reassigning it to Judge Lee.", "102 to Judge Lee"),
+    ("ORDER severing #102 and reassigning lead case #101 to Judge Lee.", "101 to Judge Lee"),
+    ("ORDER: #102 is reassigned (lead case #101) to Judge Lee.", "102 to Judge Lee"),
+    ("ORDER: #104 is consolidated into #101 and reassigned to Judge Lee.", "104 to Judge Lee"),
+    ("ORDER (#101): #102 is reassigned to Judge Lee.", "102 to Judge Lee"),
+    ("ORDER: This case, #102, is reassigned to Judge Lee.", "102 to Judge Lee"),
+    (
+      "ORDER: #103 is reassigned to Judge Lee; #102 is reassigned to Judge Kim.",
+      "103 to Judge Lee|102 to Judge Kim",
+    ),
+    ("ORDER reassigning from Judge Kim #102 to Judge Lee.", "?"),
+    ("ORDER: #102 and the Cole action are reassigned to Judge Lee.", "?"),
+    ("ORDER: 103 and this case are reassigned to Judge Lee.", "?"),
+    ("ORDER reassigning this case and 103 to Judge Lee.", "?"),
+    ("ORDER reassigning 103 to Judge Lee. #102 is severed.", "?"),
+  )
+  with_tool(() => { expect judge_lines(text).join("|") == expected })
+}
+
+test "a new judge for this case, or for no docket, is shown with no number" with scenarios {
+  text = each(
+    "ORDER: Reassigned to Judge Lee.",
+    "ORDER: This case and all related cases are reassigned to Judge Lee.",
+    "ORDER: Pursuant to General Order 14, this case is reassigned to Judge Lee.",
+    "ORDER: Case reassigned to Judge Lee pursuant to 636(c) on 3/4/2024.",
+    "ORDER: This case is consolidated with #104 and reassigned to Judge Lee. #101 is the lead case.",
+  )
+  with_tool(() => { expect judge_lines(text) == ["to Judge Lee"] })
+}

@@ -23,13 +23,13 @@ pub type Event =
   | severance(member: Text, from: Text?)
   | consolidation(member: Text, lead: Text)
   | new_lead(member: Text, from: Text?, lead: Text)
-  | new_judge(Text)
+  | new_judge(docket: Text?, judge: Text)  // There's no docket unless its number is given.
 
 // Returns the docket that moves.
 pub fn Event.member(self) -> Text? {
   match self {
     :severance(member, _) | :consolidation(member, _) | :new_lead(member, _, _) => member
-    :new_judge(_) => none
+    :new_judge(_, _) => none
   }
 }
 
@@ -40,7 +40,7 @@ pub fn Event.leads(self) -> List<Text> {
   match self {
     :severance(_, some(lead)) | :consolidation(_, lead) | :new_lead(_, none, lead) => [lead]
     :new_lead(_, some(from), lead) => [from, lead]
-    :severance(_, none) | :new_judge(_) => []
+    :severance(_, none) | :new_judge(_, _) => []
   }
 }
 
@@ -54,7 +54,7 @@ pub spec fn Event.has_lead(self, docket: Str) -> Bool {
     :severance(_, from) => from == docket
     :consolidation(_, lead) => lead == docket
     :new_lead(_, from, lead) => from == docket or lead == docket
-    :new_judge(_) => false
+    :new_judge(_, _) => false
   }
 }
 
@@ -110,7 +110,7 @@ fn Statement.resolve(self, event: Event) -> Event? {
     (:consolidation(_, lead), some(:consolidation(_, to)))
       | (:new_lead(_, _, lead), some(:new_lead(_, _, to))) => to
         == if lead == this_case { @mailed_under } else { lead }
-    else => result == event and event is :new_judge(_)
+    else => result == event and event is :new_judge(_, _)
   }
 
   // An event is dropped exactly if "this case" makes a docket its own lead.
@@ -127,7 +127,7 @@ fn Statement.resolve(self, event: Event) -> Event? {
     :consolidation(member, lead) => :consolidation(@number(member), @number(lead))
     :new_lead(member, from, lead) =>
       :new_lead(@number(member), from.map(it => @number(it)), @number(lead))
-    :new_judge(_) => event
+    :new_judge(_, _) => event
   }
 }
 

@@ -92,7 +92,7 @@ spec fn Order.allows(self, event: Event) -> Bool {
       and @lead_after(lead) == lead
       and @kept_lead(lead) == lead
       and @lead_after(@kept_lead(docket)) == lead
-    :new_judge(_) => true
+    :new_judge(_, _) => true
   }
 }
 

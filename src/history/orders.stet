@@ -39,7 +39,7 @@ pub fn leads_after(
         :severance(member, _) => order.id(member) is some(docket)
           and before[docket] != docket
           and (result[docket] == docket or order.sends(docket, result[docket]))
-        :new_judge(_) => true
+        :new_judge(_, _) => true
       }
     }
   }
@@ -83,7 +83,7 @@ pub fn leads_after(
           and order.id(to) is some(lead)
           and draft.targets.get(docket) == lead
         :severance(member, _) => order.id(member) is some(docket) and before[docket] != docket
-        :new_judge(_) => true
+        :new_judge(_, _) => true
       }
     }
 
@@ -104,7 +104,7 @@ pub fn leads_after(
         if from is some(named) { check_lead(before, member, listed(dockets, court, named)) }
         draft.send(member, listed(dockets, court, lead))
       }
-      :new_judge(_) => {}
+      :new_judge(_, _) => {}
     }
   }
 

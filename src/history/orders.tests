@@ -11,7 +11,8 @@ test "a docket is consolidated, severed or reassigned" {
 }
 
 test "a new judge, or a consolidation that's repeated, changes nothing" {
-  expect after([:new_judge("Judge Lee"), :consolidation("1", "0")]) == [0, 0, 2, 2, 4]
+  expect after([:new_judge(each(none, "1", "9"), "Judge Lee"), :consolidation("1", "0")])
+    == [0, 0, 2, 2, 4]
 }
 
 test "a lead takes its members with it, unless the order says otherwise" {

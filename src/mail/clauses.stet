@@ -1,5 +1,5 @@
 // Splits a sentence at its semicolons, and decides which clauses may change who is joined.
-import ./lists { has_unread_item, split_outside_lists }
+import ./lists { has_unread_item, has_unread_number, split_outside_lists }
 import ./objects { has_stray_docket }
 import ./outlines { Part, has_verb, is_verb, outline, request_start, tokens_without_caption }
 import ./sentences { named_leads }
@@ -12,6 +12,8 @@ pub data Clause {
   is_plain: Bool,
   // It lists a case by a range, a short form or a description.
   has_unread_item: Bool,
+  // It names a judge, and gives a case's number in a form that isn't read.
+  has_unread_number: Bool,
   // After its verb, it names a docket that other words may be about.
   has_stray_docket: Bool,
   // It speaks of an action that it doesn't plainly deny.
@@ -41,6 +43,7 @@ pub fn split(sentence: Sentence, context: Context) -> List<Clause> {
       tokens,
       is_plain,
       has_unread_item: has_unread_item(words, parts),
+      has_unread_number: tokens.any(token => token is :judge(_)) and has_unread_number(words),
       has_stray_docket: has_stray_docket(parts, named_leads(tokens)),
       is_undecided: is_undecided(words),
       is_request: is_request(words),

@@ -129,6 +129,30 @@ pub fn has_unread_item(words: [Word], parts: [Part]) -> Bool {
   has_range_with_to(words) or has_described_item(words)
 }
 
+// Whether a clause numbers a case in any way but in full. It may have no full number at all, and
+// cite other things freely, so a bare number counts only where a case would stand.
+pub fn has_unread_number(words: [Word]) -> Bool {
+  kept = words.filter(
+    word => word.token != :auxiliary and not is_one_of(word.plain, "this no nos number numbers")
+  )
+
+  for at, word in kept {
+    if word.token != :other or not has_digit(word.plain) { continue }
+    previous = kept.get(at - 1)?.plain else ""
+    (before, after) = (kept.get(at - 1)?.token, kept.get(at + 1)?.token)
+    if is_short_form(:unknown(word.plain))
+        or is_one_of(previous, "{case_kinds} case cases action actions")
+        or before is some(:active(_))
+        or after is some(:passive(_))
+        or before == :conjunction and kept.get(at - 2)?.token is some(:docket(_))
+        or after == :conjunction and kept.get(at + 2)?.token is some(:docket(_)) {
+      return true
+    }
+  }
+
+  false
+}
+
 const case_kinds = "cv civ cr crim mc misc md mj bk"
 
 // Such as "-103", "24cv103" or "1:24-cv-102/103".

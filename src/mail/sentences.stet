@@ -1,5 +1,5 @@
 // Works out which dockets one sentence of an order acts on. It gives up rather than guess.
-import history/notices { Event, Statement }
+import history/notices { Event, Statement, this_case }
 import ./tokens { Action, Preposition, Token }
 
 pub data Unclear {}
@@ -33,6 +33,8 @@ data Phrase {
   action: Action? = none,
   is_active: Bool = false,
   subjects: Set<Text> = Set(),
+  // The subjects that are the verb's own: those before a passive verb, or after an active one.
+  own_subjects: Set<Text> = Set(),
   into: Set<Text> = Set(),
   alongside: Set<Text> = Set(),
   from: Set<Text> = Set(),
@@ -68,6 +70,7 @@ pub fn read_sentence(sentence: [Token], leads: Set<Text>, mailed_under: Str) -> 
 
         phrase.action = action
         phrase.is_active = is_active
+        phrase.own_subjects = if is_active { Set() } else { phrase.subjects }
         phrase.preposition = none
       }
       :preposition(preposition) => if phrase.action is not none and preposition != :within {
@@ -109,6 +112,7 @@ fn Phrase.add_docket(edit self, number: Str, previous: Token?, leads: Set<Text>)
     some(:within) | none => {
       if @action is not none and not @is_active and not leads.has(number) { fail Unclear {} }
       @subjects.add(number)
+      if @is_active { @own_subjects.add(number) }
     }
   }
 }
@@ -131,8 +135,10 @@ fn Phrase.events(self, leads: Set<Text>) -> List<Event> {
   members = @subjects.filter(number => number != from)
   has_target = not @into.is_empty() or not @alongside.is_empty()
   if @judge is some(name) {
-    if has_target { fail Unclear {} }
-    return [:new_judge(name)]
+    if has_target or @subjects.is_empty() and from is not none { fail Unclear {} }
+    if @subjects.is_empty() { return [:new_judge(none, name)] }
+    reassigned = if @own_subjects.is_empty() { @subjects } else { @own_subjects }
+    return reassigned.map(it => Event.new_judge(if it == this_case { none } else { it }, name))
   }
 
   if @subjects.is_empty() { fail Unclear {} }

@@ -69,6 +69,7 @@ fn read_order(all: [Clause], is_relevant: Bool, mailed_under: Str) -> Wording {
 // A title such as "ORDER CONSOLIDATING CASES" names no docket, and leaves nothing out.
 fn is_title(clause: Clause) -> Bool {
   not clause.has_unread_item
+    and not clause.has_unread_number
     and not clause.tokens.any(
       token => token is :docket(_) or token is :passive(_) and not clause.is_plain
     )
@@ -78,20 +79,35 @@ fn read_clause(clause: Clause, leads: Set<Text>, mailed_under: Str) -> Statement
   if clause.is_request { fail Unclear {} }
 
   statement = read_sentence(clause.tokens, leads, mailed_under) catch _ {
-    // "X is consolidated with this case. The lead is L" only makes sense on L's copy.
-    numbered = clause.tokens.map(token => if token == :docket(this_case) {
-      Token.docket(mailed_under)
-    } else {
-      token
-    })
-
-    read_sentence(numbered, leads, mailed_under)
+    read_as_own_copy(clause.tokens, leads, mailed_under)
   }
 
-  // A new judge doesn't change who is joined, so its wording needn't be plain.
-  if (not clause.is_plain or clause.has_unread_item or clause.has_stray_docket)
-      and statement.events.any(event => event is not :new_judge(_)) {
-    fail Unclear {}
+  // A new judge doesn't change who is joined, so its wording needn't be plain. But it has to be
+  // shown with all the dockets that are numbered, and no others.
+  is_list_unclear = clause.has_unread_item or clause.has_stray_docket
+  is_unclear = if statement.events.any(event => event is not :new_judge(_, _)) {
+    is_list_unclear or not clause.is_plain
+  } else {
+    clause.has_unread_number
+      or is_list_unclear and statement.events.any(event => event is :new_judge(some(_), _))
+  }
+
+  if is_unclear { fail Unclear {} }
+  statement
+}
+
+// "X is consolidated with this case. The lead is L" only makes sense on L's copy.
+fn read_as_own_copy(sentence: [Token], leads: Set<Text>, mailed_under: Str) -> Statement
+    fails Unclear {
+  own = Token.docket(mailed_under)
+  numbered = sentence.map(token => if token == :docket(this_case) { own } else { token })
+  var statement = read_sentence(numbered, leads, mailed_under)
+
+  // A new judge is only shown with a number that the sentence gives.
+  for edit event in statement.events {
+    if event is :new_judge(some(docket), judge) and not sentence.has(:docket(docket)) {
+      event = :new_judge(none, judge)
+    }
   }
 
   statement

@@ -55,7 +55,7 @@ test "a severance is recognised" {
 
 test "a reassignment is to a judge or to a lead" {
   expect read("NOTICE OF CASE REASSIGNMENT. Case reassigned to Judge Ann B. Lee. Judge Kim is off.")
-    == Reading { events: [:new_judge("Judge Ann B. Lee")] }
+    == Reading { events: [:new_judge(none, "Judge Ann B. Lee")] }
   expect read("ORDER: A1 is reassigned from lead case L3 to lead case M4.")
     == Reading { events: [:new_lead("a1", "l3", "m4")] }
 }
@@ -66,7 +66,7 @@ test "one sentence can do two things" {
   expect read("ORDER severing A1 from L3 and consolidating B2 into M4")
     == Reading { events: [:severance("a1", "l3"), :consolidation("b2", "m4")] }
   expect read("ORDER: A1 is consolidated into L3 and is reassigned to Judge Lee.")
-    == Reading { events: [:consolidation("a1", "l3"), :new_judge("Judge Lee")] }
+    == Reading { events: [:consolidation("a1", "l3"), :new_judge("a1", "Judge Lee")] }
 }
 
 test "the lead's copy of an order about this case does nothing" {
@@ -247,7 +247,7 @@ test "other words may stand in another clause, after the verb, or before a new j
   )
   expect read(text) == Reading { events: [:consolidation("a1", "l3")] }
   expect read("ORDER: Owing to a conflict, this case is reassigned to Judge Lee until June.")
-    == Reading { events: [:new_judge("Judge Lee")] }
+    == Reading { events: [:new_judge(none, "Judge Lee")] }
 }
 
 test "a request or a refusal doesn't choose the lead" {
@@ -402,7 +402,7 @@ test "common variants of the plain wording count too" {
   )
   expect read(text) == Reading { events: [:consolidation("a1", "l3")] }
   expect read("ORDER: Judge Kim recused in L3; case reassigned to Judge Lee.")
-    == Reading { events: [:new_judge("Judge Lee")] }
+    == Reading { events: [:new_judge(none, "Judge Lee")] }
 }
 
 test "this case can begin a list" {

@@ -110,7 +110,8 @@ fn Report.describe_move(self, move: Move) -> Text {
 fn Report.add_filing(edit self, accepted: Accepted) {
   (filing, placement) = (accepted.filing, accepted.placement)
   for event in accepted.ruling.events {
-    if event is :new_judge(judge) { @line(2, "reassignment: to {judge}") }
+    :new_judge(docket, judge) = event else continue
+    @line(2, "reassignment: {docket.map(number => "{number} ") else ""}to {judge}")
   }
 
   original = filing.copies[placement.original]
