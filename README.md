@@ -59,7 +59,9 @@ where A may be "this case", or a list of dockets:
     reassignment: 1:24-cv-00102 to Judge Lee
 
 Nothing moves, so the docket needn't be listed, or in the group. "This case", or no docket at all,
-gives `reassignment: to Judge Lee`. A range or a short form is left to the clerk.
+gives `reassignment: to Judge Lee`. A range or a short form is left to the clerk. So is a sentence in
+which a docket may belong to other words, as in "A having settled, the rest are reassigned" or "A (lead
+case L) is reassigned". That goes by commas and a few words, so such a docket can still be named.
 
 **The lead** is the docket after "into", or the one that the order names, by its number or as "this
 case":

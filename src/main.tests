@@ -1533,3 +1533,51 @@ test "a new judge for this case, or for no docket, is shown with no number" with
   )
   with_tool(() => { expect judge_lines(text) == ["to Judge Lee"] })
 }
+
+test "a docket that a sentence only speaks of gets no new judge" with scenarios {
+  (text, expected) = each(
+    ("ORDER: #102 having settled, this case is reassigned to Judge Lee.", "to Judge Lee"),
+    ("ORDER in lead case #101: Case reassigned to Judge Lee.", "to Judge Lee"),
+    ("ORDER: #102 having settled, the remaining cases are reassigned to Judge Lee.", "?"),
+    ("ORDER: The Court dismisses #102, and #103 is reassigned to Judge Lee.", "?"),
+    ("ORDER: Judge Kim keeping #104 for trial, #102 and #103 are reassigned to Judge Lee.", "?"),
+    ("ORDER: #104, now closed, Birch v. Acme, #102 and #103 are reassigned to Judge Lee.", "?"),
+    ("ORDER: #102 (lead case #101) is reassigned to Judge Lee.", "?"),
+    ("ORDER reassigning #102 (lead case #101) to Judge Lee.", "?"),
+    ("ORDER reassigning all cases other than #102 to Judge Lee.", "?"),
+  )
+  with_tool(() => { expect judge_lines(text) == [expected] })
+}
+
+test "other words before a list never add their docket to it" (sentence: Reassignment, aside: u8)
+    with scenarios {
+  asides = """
+    #109 having settled,|In lead case #109,|Although #109 stays with Judge Kim,|
+    Now that Birch v. Acme, #109, stands dismissed,|Judge Kim keeping #109 for trial,
+    """
+  items = sentence.items()
+  with_tool(() => {
+    text = sentence.text(["{choose(asides, aside)} {items[0]}"] + items[1..])
+    (lines, whole) = (judge_lines(text), judge_lines(sentence.text(items)))
+
+    // A semicolon may be taken to end a clause that's marked, and then the rest is a statement.
+    expect lines == ["?"] or lines == whole or text.has(';') and lines == whole[1..] + ["?"]
+  })
+}
+
+test "a docket that gets a new judge may be described, and may follow an opening" with scenarios {
+  (text, expected) = each(
+    ("#102 (the Birch action), #103 (the Cole action) and related case #104 are", "102 103 104"),
+    ("#101 (lead case), #102 and the later-filed #103 are", "101 102 103"),
+    ("Lead case #101 and member case #102, now before Judge Kim, are", "101 102"),
+    ("The later-filed cases #102, #103 and #104 are", "102 103 104"),
+    ("#102, as well as #103, is", "102 103"),
+    ("Judge Kim having recused, #102 currently before her is", "102"),
+    ("Pursuant to 28 U.S.C. § 455, #102 is", "102"),
+    ("Effective March 4, 2024, #102 and #103 are", "102 103"),
+  )
+  with_tool(() => {
+    expect judge_lines("ORDER: {text} reassigned to Judge Lee.")
+      == expected.words().map(docket => "{docket} to Judge Lee")
+  })
+}

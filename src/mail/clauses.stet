@@ -3,6 +3,7 @@ import ./lists { has_unread_item, has_unread_number, split_outside_lists }
 import ./objects { has_stray_docket }
 import ./outlines { Part, has_verb, is_verb, outline, request_start, tokens_without_caption }
 import ./sentences { named_leads }
+import ./subjects { Subjects, find_subjects }
 import ./tokens { Action, Context, Sentence, Token, Word, is_one_of, tokenize, tokens_in }
 
 pub data Clause {
@@ -16,6 +17,8 @@ pub data Clause {
   has_unread_number: Bool,
   // After its verb, it names a docket that other words may be about.
   has_stray_docket: Bool,
+  // Which of its dockets a new judge may be for.
+  subjects: Subjects,
   // It speaks of an action that it doesn't plainly deny.
   is_undecided: Bool,
   // A request or a refusal stands before its verb.
@@ -38,13 +41,15 @@ pub fn split(sentence: Sentence, context: Context) -> List<Clause> {
       and lead_in(parts).all(part => is_understood(part))
       and not asks_for_lead(words)
     tokens = tokens_without_caption(words)
+    has_judge = tokens.any(token => token is :judge(_))
     clauses.push(Clause {
       written,
       tokens,
       is_plain,
       has_unread_item: has_unread_item(words, parts),
-      has_unread_number: tokens.any(token => token is :judge(_)) and has_unread_number(words),
+      has_unread_number: has_judge and has_unread_number(words),
       has_stray_docket: has_stray_docket(parts, named_leads(tokens)),
+      subjects: if has_judge { find_subjects(words, parts) } else { :one_list },
       is_undecided: is_undecided(words),
       is_request: is_request(words),
     })

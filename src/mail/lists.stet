@@ -204,10 +204,20 @@ fn is_listed_number(parts: [Part], at: Int) -> Bool {
   // "X [12]" and "Rule 42, and X" cite something, and "X, and 30 days" counts something.
   if previous is some(:token(:docket(_)) | :unknown("rule" | "dkt" | "doc")) { return false }
   if digits.size <= 2 and next is some(:unknown(word)) and word != "for" { return false }
+  if next is some(:token(:pause)) and is_opening(parts[..at]) { return false }
 
   (before, after) = neighbors(parts, at)
   before is some(:token(:docket(_) | :preposition(:into | :alongside)))
     or after is some(:token(:docket(_)))
+}
+
+// Whether these are the words before the last number of "Under General Order 14, X" or "On May 4,
+// 2024, X".
+fn is_opening(parts: [Part]) -> Bool {
+  has_day = parts is [.., day, :token(:pause)] and is_number(day)
+  parts.get(parts.size - if has_day { 3 } else { 1 }) is some(:unknown(word))
+    and not has_digit(word)
+    and not parts.any(part => is_verb(part) or part is :token(:docket(_)))
 }
 
 fn has_no_number(parts: [Part], at: Int) -> Bool {

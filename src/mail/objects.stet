@@ -70,9 +70,9 @@ fn Objects.reaches_across(self, gap: [Part]) -> Bool {
   rest.has(:token(:conjunction)) or rest.starts_with([:token(:pause), :token(:pause)])
 }
 
-fn is_direction(part: Part) -> Bool { part is :token(:preposition(:into | :alongside | :from)) }
+pub fn is_direction(part: Part) -> Bool { part is :token(:preposition(:into | :alongside | :from)) }
 
 // A number such as "[12]" only cites a document.
-fn is_other_word(part: Part) -> Bool {
+pub fn is_other_word(part: Part) -> Bool {
   part is :token(:mention | :judge(_)) or part is :unknown(word) and word.parse_digits(10) is none
 }

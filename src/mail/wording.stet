@@ -78,21 +78,27 @@ fn is_title(clause: Clause) -> Bool {
 fn read_clause(clause: Clause, leads: Set<Text>, mailed_under: Str) -> Statement fails Unclear {
   if clause.is_request { fail Unclear {} }
 
-  statement = read_sentence(clause.tokens, leads, mailed_under) catch _ {
+  var statement = read_sentence(clause.tokens, leads, mailed_under) catch _ {
     read_as_own_copy(clause.tokens, leads, mailed_under)
   }
 
-  // A new judge doesn't change who is joined, so its wording needn't be plain. But it has to be
-  // shown with all the dockets that are numbered, and no others.
   is_list_unclear = clause.has_unread_item or clause.has_stray_docket
-  is_unclear = if statement.events.any(event => event is not :new_judge(_, _)) {
-    is_list_unclear or not clause.is_plain
-  } else {
-    clause.has_unread_number
-      or is_list_unclear and statement.events.any(event => event is :new_judge(some(_), _))
+  if statement.events.any(event => event is not :new_judge(_, _)) {
+    if is_list_unclear or not clause.is_plain { fail Unclear {} }
+    return statement
   }
 
-  if is_unclear { fail Unclear {} }
+  // A new judge doesn't change who is joined, so its wording needn't be plain. But it has to be
+  // shown with all the dockets that it's for, and no others.
+  if clause.subjects == :only_this_case {
+    statement.events.retain(event => event is :new_judge(none, _))
+  }
+
+  has_number = statement.events.any(event => event is :new_judge(some(_), _))
+  if clause.has_unread_number or has_number and (is_list_unclear or clause.subjects == :unclear) {
+    fail Unclear {}
+  }
+
   statement
 }
 
