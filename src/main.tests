@@ -1581,3 +1581,32 @@ test "a docket that gets a new judge may be described, and may follow an opening
       == expected.words().map(docket => "{docket} to Judge Lee")
   })
 }
+
+test "a word or a docket number that flowed mail splits is read whole" with scenarios {
+  flowed = "uscourts.gov\nContent-Type: text/plain; format=flowed"
+  mails = [
+    mail(101, 10, "ORDER: #102 and 1:24- \ncv-103 are consoli \ndated into  \n#101.")
+      .replace("uscourts.gov\n", "{flowed}; delsp=yes\n"),
+    mail(101, 20, "ORDER: #103 is severed \nfrom #101.", 2).replace("uscourts.gov\n", "{flowed}\n"),
+  ]
+  stdout = """
+    Group led by nysd 1:24-cv-00101
+      Member 1:24-cv-00102
+        joined at 10, still joined: 2 entries while joined, 10 to 20
+      Member 1:24-cv-00103
+        joined at 10, left at 20: 1 entry while joined, 10
+      Sequence 10, document 1
+        consolidation: 1:24-cv-00102 joins 1:24-cv-00101
+        consolidation: 1:24-cv-00103 joins 1:24-cv-00101
+        filing: notice 1, mailed under 1:24-cv-00101
+          | ORDER: 1:24-cv-102 and 1:24-cv-103 are consolidated into 1:24-cv-101.
+      Sequence 20, document 2
+        severance: 1:24-cv-00103 leaves 1:24-cv-00101
+        filing: notice 2, mailed under 1:24-cv-00101
+          | ORDER: 1:24-cv-103 is severed from 1:24-cv-101.
+
+    2 notices: 2 filings, 0 duplicates, 0 contradictions.
+
+    """
+  with_tool(() => { expect run_five(mails) == CommandResult { stdout } })
+}
