@@ -1,4 +1,5 @@
 import codec
+import random
 import history/notices { Event, Statement, this_case }
 
 fn read(mail: Str) -> Notice { read_notice(1, mail, DocketList.parse("nysd | 1:24-cv-1")) }
@@ -184,4 +185,40 @@ test "a message with two notices is a flaw, unless they're the same" (
     "Docket Text: ANSWER\n{each("", "--\n", "Notice has been electronically mailed to: Ann\n")}"
   mail = [first, second].map(sent => sent.message(is_in_headers) + text).join("\n")
   expect (read(mail).key.sequence catch _ { 0 }) == if first == second { first.sequence } else { 0 }
+}
+
+const delsp = "Content-Type: text/plain; format=flowed; delsp=yes"
+
+// Breaks the lines anywhere, and indents those that RFC 3676 requires a mailer to.
+fn flowed(text: Str, seed: u32) -> Text {
+  var rng = random.new(seed), sent = ""
+  for line in text.lines() {
+    var piece = ""
+    for letter in line.chars {
+      if piece.is_empty() and letter is ' ' | '>' { sent.push(' ') }
+      piece.push_char(letter)
+      if rng.chance(0.15) { sent.add("{replace(edit piece, "")} \n") }
+    }
+
+    sent.add("{piece}\n")
+  }
+
+  sent
+}
+
+test "flowed mail reads the same wherever its lines are split" (seed: u32, is_base64: Bool) {
+  text = """
+    {labelled}Docket Text: ORDER: Café v. Acme, 1:24-cv-2, is consolidated into 1:24-cv-1.
+    Damages > $5. Entered in error.
+    """
+  body = flowed(text, seed).replace("\n", each("\n", "\r\n"))
+  mail = if is_base64 {
+    "{delsp}\nContent-Transfer-Encoding: base64\n\n{codec.base64(body)}"
+  } else {
+    "{delsp}\n\n{body}"
+  }
+
+  expect read(mail) == read("\n{text}")
+  expect read(with_sheet(labelled, flowed(sheet, seed), "{delsp}; name=docket.txt"))
+    == read(with_sheet(labelled, sheet))
 }
