@@ -43,6 +43,9 @@ four fields:
 | `Filing Sequence Number:` | `X-Filing-Sequence` | the docket sheet's row for the document |
 | `Document Number:` | `X-Document-Number` | the docket sheet's row for the sequence number |
 
+In plain text with `format=flowed; delsp=yes`, a line that ends in a space runs on into the next,
+without that space.
+
 **A docket sheet** is a CSV attachment, or a text attachment with "docket" in its name. It may begin
 with the same labelled lines. Its table has the columns `Sequence`, `Document` and `Docket Text`,
 separated by commas, bars or tabs. A sheet in PDF or HTML isn't read, and is marked `CHECK`.

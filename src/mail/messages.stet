@@ -127,7 +127,31 @@ fn missing(field: Field) -> Flaw { Flaw { message: "it gives no {field.title}" }
 fn part_text(part: mime.Part) -> Text {
   _ = part.decoded_body_strict() catch e { fail Flaw { message: "the mail is damaged: {e}" } }
   text = part.text_lossy()
-  if part.headers.content_type() == "text/html" { html_text(text) } else { text }
+  if part.headers.content_type() == "text/html" { return html_text(text) }
+  if may_split_words(part.headers) { rejoin_lines(text) } else { text }
+}
+
+fn may_split_words(headers: mime.Headers) -> Bool {
+  headers.content_type() == "text/plain"
+    and headers.param_lossy("content-type", "format")?.lower_ascii() == "flowed"
+    and headers.param_lossy("content-type", "delsp")?.lower_ascii() == "yes"
+}
+
+// A line that ends in a space runs on into the next, without that space. But "-- " is the line
+// before a signature, which ends the docket text.
+fn rejoin_lines(text: Str) -> Text {
+  var joined = ""
+  for line in text.lines() {
+    if line == "-- " {
+      joined.add("\n--\n")
+    } else if line.strip_suffix(" ") is some(start) {
+      joined.add(start)
+    } else {
+      joined.add("{line}\n")
+    }
+  }
+
+  joined
 }
 
 // Reads a subject such as "Activity in Case 1:24-cv-00101 Alder v. Acme".

@@ -222,3 +222,17 @@ test "flowed mail reads the same wherever its lines are split" (seed: u32, is_ba
   expect read(with_sheet(labelled, flowed(sheet, seed), "{delsp}; name=docket.txt"))
     == read(with_sheet(labelled, sheet))
 }
+
+test "lines are rejoined only in plain text that's flowed and says delsp=yes" {
+  (kind, text) = each(
+    ("TEXT/Plain; DelSp=\"Yes\"; Format=Flowed", "ANSWER"),
+    ("text/plain; format=flowed", "ANS WER"),
+    ("text/plain; format=flowed; delsp=no", "ANS WER"),
+    ("text/plain; delsp=yes", "ANS WER"),
+  )
+  expect read("Content-Type: {kind}\n\n{labelled}Docket Text: ANS \nWER").text == text
+}
+
+test "a signature in flowed mail isn't part of the docket text" {
+  expect read("{delsp}\n\n{labelled}Docket Text: ANSWER{each("", " ")}\n-- \nAnn").text == "ANSWER"
+}
