@@ -1,27 +1,11 @@
 # Notes
 
 ## Open questions
-1. **Is 1:99-cv-5 earlier than 1:24-cv-101?** A docket number has no century, so the years 69 to 99
-   are taken for the 1900s, and it is.
-2. **Do the members that a lead takes with it count as dockets "which the sentence puts under" the new
-   lead?** They don't. The mark for a doubtful lead compares only the dockets that the sentence itself
-   joins, by number or as "this case".
-3. **Does "into B" in one sentence name the lead for "A is consolidated with B" in another?** Only if
-   it's about A too. Otherwise a later B is marked, since A's place still rests on the word order.
-4. **Should an order in other verbs be marked?** "A is joined with L", "A is transferred to lead case
-   M", "A is removed from the consolidated action", "CONSOLIDATED MEMBER CASE: A" and a bare "A is now
-   the lead case" do nothing, and aren't marked. Marking every court entry that names another listed
-   docket would catch most of them, but would mark many routine orders too.
-5. **Should an order that's taken back be undone, or marked?** "A is consolidated into L. ENTERED IN
-   ERROR." joins A with no mark, as does an order that's struck through in HTML. A later "ORDER vacating
-   [5]" isn't marked either. Any entry with such words could be left to the clerk.
-6. **If a notice makes an order conditional, and its docket sheet or another copy gives it plainly,
-   which counts?** The plain one does, and the notice is marked. The filing could be left to the clerk.
-7. **Should a new judge be shown with the docket that's reassigned?** "A is reassigned to Judge Lee" is
-   printed as "reassignment: to Judge Lee" in the group that it was mailed to, even if A is in another
-   group or isn't listed. The line could name A, and an unlisted A could make it a contradiction.
-8. **Should a notice count only if the court sent it?** Any sender's mail counts if it has the four
-   fields, so a lawyer's message in that form can change the history.
+1. **Should a stamped row count in a sheet that came with another filing?** It doesn't, and isn't
+   marked, since a sheet's rows for other filings aren't used. But a court that stamps an order after
+   mailing it may show that only in the sheets of later notices.
+2. **Should a stamp count if a sheet has two rows that could be the filing's?** Neither row is used,
+   so it doesn't. The notice is marked as having no one entry in its sheet.
 
 ## Rules that must always hold
 1. Two notices are one filing exactly when their court, filing sequence number and document number
@@ -35,6 +19,8 @@
 6. The order of the mail never changes who was joined when, or which filings a history has.
 7. The dockets that one sentence lists all move, or none does and the clerk is told.
 8. Where only the order of the words puts an earlier case under a later one, the clerk is told.
+9. A withdrawn filing never changes who is joined, whichever copy has the stamp.
+10. A new judge for a numbered docket is never shown without that docket.
 
 ## Other rules
 - Notices are like the US federal courts' Notices of Electronic Filing, with a filing sequence number
@@ -56,8 +42,13 @@
 - An order that moves dockets belongs to the group that it adds to, or else the one that it takes
   from. If there are several, that's the one with the lowest docket number.
 - The lead's copy stands for a filing, or else the first in the mailbox from a docket it concerns.
-- A filing orders all that its copies say, where they count. If any of that is impossible, none of
-  it takes effect, and all its notices are contradictions.
+- A filing that isn't withdrawn orders all that its copies say, where they count. If any of that is
+  impossible, none of it takes effect, and all its notices are contradictions.
+- If one copy or row makes an order conditional, and another gives it plainly, the plain one counts,
+  and the notice with the condition is marked. Only a stamp outweighs a plain copy.
+- A stamp counts in any cell of the filing's row, and is quoted after the row's text.
+- A withdrawn filing is still a contradiction if its sequence number is taken, or it was mailed under
+  no listed docket. It's marked there too.
 - In a docket sheet, "this case" means the sheet's docket, which then counts as having a copy.
 - In "this case, A, and B", A is this case's number. In "this case, A and B", it's another docket.
 - This case is the lead in "A is severed from this case" too, so the same copies count for it.
@@ -67,13 +58,23 @@
   than the one chosen.
 - A doubtful lead is marked once on each copy, after the mark for a sentence that's left to the clerk.
   It's marked in a contradiction too, and where the order only repeats a consolidation.
-- The office and the kind of case don't make one docket later than another.
+- The office and the kind of case don't make one docket later than another. The years 69 to 99 are
+  taken for the 1900s.
+- The mark for a doubtful lead compares only the dockets that the sentence itself joins, by number or
+  as "this case", and not the members that a lead takes with it.
+- "Into B" in one sentence names the lead for "A is consolidated with B" in another only if it's about
+  A too.
 - A member and its lead both move if their copies reassign "this case" to different leads.
 - A docket in the heading, as in "ORDER (A): B is severed", doesn't move with the one that's named.
 - "Consolidating A to B" is taken for a range if B is the higher number. That's left to the clerk, as
   is a list in which a case has a name but no number.
 - A new judge is recognised whatever stands before the verb, since it doesn't change who is joined.
   But after a request or a refusal, such as "moved to have" or "declines to", it's left to the clerk.
+- A new judge is left to the clerk if a case has only a short form, even with no list, or if a list
+  with a numbered docket has a case with no number. "This case and all related cases" gets the line
+  with no docket.
+- "This case and A", or "ORDER (A): This case", gives a new judge both lines: A's, and the one with no
+  docket.
 - A lead that joins another group takes its members with it.
 - A consolidation can't take a member from another lead, or make a member a lead. A reassignment can.
 - Repeating a consolidation changes nothing. Severing a docket that isn't a member is a contradiction.
@@ -86,6 +87,7 @@
   under no listed docket and isn't a copy of one that was. So is mail that isn't a notice, a
   notice that's forwarded as an attachment, and a message that holds two different notices.
 - A mail server's own "FOLDER INTERNAL DATA" message isn't mail, and is the only one that's skipped.
+- In flowed mail, the "-- " before a signature doesn't run on, and a space that begins a line is kept.
 - Inside a docket text, a line such as "Court: A is severed" or "case: L" is more of the text.
 - A docket sheet's line with too many cells has the separator in its text. A line with nothing but
   text continues the row above it.

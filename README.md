@@ -43,6 +43,8 @@ four fields:
 | `Filing Sequence Number:` | `X-Filing-Sequence` | the docket sheet's row for the document |
 | `Document Number:` | `X-Document-Number` | the docket sheet's row for the sequence number |
 
+The sender isn't checked. Anyone's mail counts if it has those fields, and can change the history.
+
 In plain text with `format=flowed; delsp=yes`, a line that ends in a space runs on into the next,
 without that space.
 
@@ -126,7 +128,8 @@ statement of its own, as in "Discovery is stayed; A is severed".
 
 Some words leave an order to the clerk only if they come straight after its verb or a docket:
 "after", "pending", "absent", "assuming", "barring", "whenever", "depending on", "as to", "with
-respect to", "insofar as", "to the extent", "count", "claims" and "entered in error".
+respect to", "insofar as", "to the extent", "count", "claims", and an "entered in error" that
+punctuation keeps from being a stamp.
 
 **The limit of that rule** is that it reads one sentence, and what follows the verb only for listed
 words. "A is consolidated into L the day the fee is paid" joins A, and so does an order that the next
@@ -176,11 +179,15 @@ Proved:
 - Within a history, sequence numbers strictly increase, and a docket's stays with its leads never
   overlap. No filing can fail the checks at run time that back up those two rules, or any index in
   src/history.
-- A filing orders just what its copies say, weighed by the rules for "this case" above. At most one
-  member's copies sever "this case", and at most one member's reassign it to another lead. A sentence
-  with no "this case" always counts, whole.
-- A filing is flagged for the clerk if its copies make a sentence ambiguous, or if a sentence that
-  doesn't count moves a numbered docket and no other says the same. That the flag is printed, and
+- A filing in which a stamp was found, on any copy or row, orders nothing and changes no docket's
+  stays. It's flagged as withdrawn exactly if a copy has an order or wording that's left to the clerk,
+  and is then flagged for no other doubt about its order. Finding the stamp, and printing the mark,
+  are only tested.
+- Any other filing orders just what its copies say, weighed by the rules for "this case" above. At
+  most one member's copies sever "this case", and at most one member's reassign it to another lead. A
+  sentence with no "this case" always counts there, whole.
+- Such a filing is flagged for the clerk if its copies make a sentence ambiguous, or if a sentence
+  that doesn't count moves a numbered docket and no other says the same. That the flag is printed, and
   that it isn't raised needlessly, is only tested.
 - A filing is accepted exactly when it's mailed under a listed docket, its order is possible, and its
   sequence number is free in each group that it's mailed to or changes. Those groups each get one
@@ -198,13 +205,14 @@ Proved:
 The rules that the code is proved to follow are in src/history/copy_rules.stet and order_rules.stet.
 
 Only tested:
-- Splitting the mailbox, reading the docket list, fields and docket sheets, and recognising events in
-  the wording. That includes which wording is left to the clerk, whether a list is read whole, which
-  docket is the lead, and when a lead is marked as doubtful.
+- Splitting the mailbox, rejoining flowed lines, reading the docket list, fields and docket sheets, and
+  recognising events in the wording. That includes which wording is left to the clerk, whether a list
+  is read whole, which docket is the lead, when a lead is marked as doubtful, and which dockets a new
+  judge is shown with.
 - Which of its groups a filing is printed under, which copy stands for it, which copies are marked as
   outside the group, and the reason that's given for a contradiction.
 - That the printed report shows each notice once, under its own filing and in order.
 - That the order of the mail doesn't change the history. Generated mailboxes from two courts, with
-  lists of dockets, "this case" and docket sheets, go through the command in two orders, and their
-  reports are compared with a plain model.
+  lists of dockets, "this case", docket sheets and stamps, go through the command in two orders, and
+  their reports are compared with a plain model.
 - That no mail crashes the reading or the printing. Their indexes are checked at run time.
