@@ -133,7 +133,8 @@ punctuation keeps from being a stamp.
 
 **The limit of that rule** is that it reads one sentence, and what follows the verb only for listed
 words. "A is consolidated into L the day the fee is paid" joins A, and so does an order that the next
-sentence takes back without a stamp. Capitalised words beside a "v." can also pass for part of a case name.
+sentence takes back without a stamp. Capitalised words beside a "v." can also pass for part of a case
+name.
 
 **Only the verbs above are looked for.** An order in others, such as "A is joined with L", does nothing
 and isn't marked.
