@@ -1,11 +1,7 @@
 # Notes
 
 ## Open questions
-1. **Should a stamped row count in a sheet that came with another filing?** It doesn't, and isn't
-   marked, since a sheet's rows for other filings aren't used. But a court that stamps an order after
-   mailing it may show that only in the sheets of later notices.
-2. **Should a stamp count if a sheet has two rows that could be the filing's?** Neither row is used,
-   so it doesn't. The notice is marked as having no one entry in its sheet.
+None.
 
 ## Rules that must always hold
 1. Two notices are one filing exactly when their court, filing sequence number and document number
@@ -19,8 +15,13 @@
 6. The order of the mail never changes who was joined when, or which filings a history has.
 7. The dockets that one sentence lists all move, or none does and the clerk is told.
 8. Where only the order of the words puts an earlier case under a later one, the clerk is told.
-9. A withdrawn filing never changes who is joined, whichever copy has the stamp.
+9. A withdrawn filing never changes who is joined, whichever copy has the stamp, and whatever its
+   corrections order. Only `stands` keeps a stamped filing from being withdrawn.
 10. A new judge for a numbered docket is never shown without that docket.
+11. Every correction is shown exactly once: with its filing, or as matching none.
+12. A correction never changes who was joined before its filing's sequence number, or anything in
+    another court.
+13. The order of the corrections never changes who was joined when.
 
 ## Other rules
 - Notices are like the US federal courts' Notices of Electronic Filing, with a filing sequence number
@@ -42,11 +43,16 @@
 - An order that moves dockets belongs to the group that it adds to, or else the one that it takes
   from. If there are several, that's the one with the lowest docket number.
 - The lead's copy stands for a filing, or else the first in the mailbox from a docket it concerns.
-- A filing that isn't withdrawn orders all that its copies say, where they count. If any of that is
-  impossible, none of it takes effect, and all its notices are contradictions.
+- A filing that isn't withdrawn orders all that its copies say, where they count, or else just what
+  the clerk's corrections say. If any of that is impossible, none of it takes effect, and all its
+  notices are contradictions.
 - If one copy or row makes an order conditional, and another gives it plainly, the plain one counts,
-  and the notice with the condition is marked. Only a stamp outweighs a plain copy.
+  and the notice with the condition is marked. Only a stamp or a correction outweighs a plain copy.
 - A stamp counts in any cell of the filing's row, and is quoted after the row's text.
+- A stamped row in a sheet that came with another filing doesn't count, and isn't marked. The clerk
+  can use `nothing` there.
+- If a sheet has two rows that could be the filing's, neither is used, even if it's stamped, and the
+  notice is marked as having no one entry. The clerk can use `nothing` there too.
 - A withdrawn filing is still a contradiction if its sequence number is taken, or it was mailed under
   no listed docket. It's marked there too.
 - In a docket sheet, "this case" means the sheet's docket, which then counts as having a copy.
@@ -95,3 +101,11 @@
 - Federal docket numbers are compared without judges' initials, leading zeros or the century. One with
   no office, such as 24-cv-101, means the one listed docket that it fits. Case never matters.
 - "No document attached" is a document number like any other, and comes before the rest.
+- A correction's docket may end in punctuation, as in a notice's field, but no case name may follow it.
+- A correction's note may have bars in it. A `#` after the start of a line begins no comment.
+- A correction that's repeated is shown each time, and takes effect once.
+- A message that isn't readable as a notice is no filing, so no correction matches it.
+- A corrected filing keeps the mark that quotes a docket sheet's row. But a stamped row is quoted only
+  with the "entered in error" mark, so `nothing` clears both.
+- With `stands`, a stamped row is read and marked as any other row is, by its text alone.
+- A tab or another control character in a correction is shown as U+FFFD, as in the rest of the report.
