@@ -1,0 +1,9 @@
+// What the clerk says that a filing orders, whatever its wording.
+pub module
+
+import ./notices { Event, FilingKey }
+
+pub type Action = order(Event) | nothing
+
+// One line of the clerk's file. `text` is the whole line, trimmed.
+pub data Correction { line_number: Int, text: Text, key: FilingKey, action: Action }
