@@ -1,5 +1,6 @@
 // Decides what a filing orders, from all its copies. The same text is mailed to a whole group, so
-// which docket "this case" means depends on the other copies, and on who is joined.
+// which docket "this case" means depends on the other copies, and on who is joined. The clerk's
+// corrections outweigh the copies, and a stamp outweighs both.
 pub module
 
 import ./copy_rules { Copies, is_severance, is_this_lead, names_own_docket, target_of }
@@ -15,32 +16,48 @@ pub data Ruling {
   doubtful_leads: List<Text> = [],
   // The filing was entered in error, and would otherwise order something or be left to the clerk.
   has_withdrawn_order: Bool = false,
+  // The clerk has said what it orders, so there's no doubt left about its wording.
+  is_corrected: Bool = false,
 }
 
 // In `leads`, a docket that isn't a member is its own lead.
 pub fn combine(filing: Filing, leads: [DocketId], dockets: DocketList) -> Ruling {
   proved require are_groups(leads, dockets)
 
-  spec copies = Copies { notices: filing.copies, leads, dockets, court: filing.key.court }
+  spec copies = Copies.of(filing, leads, dockets)
   claim every event: Event { result.events.has(event) == copies.orders(event) }
 
   // The clerk is told of an order that's withdrawn, in place of any doubt about it.
-  claim result.has_withdrawn_order
-    == (copies.is_withdrawn() and filing.copies.any(notice => notice.may_order()))
-  claim if copies.is_withdrawn() {
-    result.events.is_empty() and not result.is_unclear and result.doubtful_leads.is_empty()
+  claim result.has_withdrawn_order == (copies.is_withdrawn() and copies.may_order())
+  claim if copies.is_withdrawn() { result.events.is_empty() }
+  claim result.is_corrected == copies.is_corrected()
+  claim if copies.is_withdrawn() or copies.is_corrected() {
+    not result.is_unclear and result.doubtful_leads.is_empty()
   }
 
   // The clerk is told of an ambiguous sentence, and of a docket that's named in one that doesn't
   // count, unless another says the same of it.
-  claim result.is_unclear or result.has_withdrawn_order or every statement in copies.statements() {
-    not copies.is_ambiguous(statement) and every event in statement.events {
-      event.has_member(this_case)
-        or copies.statements().any(it => copies.is_obeyed(it) and it.events.has(event))
+  claim result.is_unclear
+    or result.has_withdrawn_order
+    or copies.is_corrected()
+    or every statement in copies.statements() {
+      not copies.is_ambiguous(statement) and every event in statement.events {
+        event.has_member(this_case)
+          or copies.statements().any(it => copies.is_obeyed(it) and it.events.has(event))
+      }
     }
+
+  is_withdrawn = filing.copies.any(notice => notice.is_stamped())
+  if not filing.corrections.is_empty() {
+    ordered = Set.of(filing.corrections.filter_map(correction => correction.event()))
+    if is_withdrawn {
+      return Ruling { has_withdrawn_order: not ordered.is_empty(), is_corrected: true }
+    }
+
+    return Ruling { events: ordered.keys(), is_corrected: true }
   }
 
-  if filing.copies.any(notice => notice.is_stamped()) {
+  if is_withdrawn {
     return Ruling { has_withdrawn_order: filing.copies.any(notice => notice.may_order()) }
   }
 
@@ -119,7 +136,7 @@ fn Mailing.of(
   dockets: DocketList,
 ) -> Mailing {
   proved require are_groups(leads, dockets)
-  spec copies = Copies { notices: filing.copies, leads, dockets, court: filing.key.court }
+  spec copies = Copies.of(filing, leads, dockets)
   proved require statements == copies.statements()
   claim every statement in statements { result.counts(statement) == copies.counts(statement) }
   claim every statement in statements {

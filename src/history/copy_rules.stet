@@ -1,14 +1,26 @@
 // The rules for weighing a filing's copies, stated plainly. None of this runs: copies.stet is
 // proved to follow it.
+import ./corrections { Correction }
 import ./dockets { DocketId, DocketList }
-import ./notices { Event, Notice, Statement, this_case }
+import ./notices { Event, Filing, Notice, Statement, this_case }
 
-// A filing's copies, and the groups that it finds.
+// A filing's copies and corrections, and the groups that it finds.
 pub spec data Copies {
   notices: List<Notice>,
+  corrections: List<Correction>,
   leads: List<DocketId>,
   dockets: DocketList,
   court: Text,
+}
+
+pub spec fn Copies.of(filing: Filing, leads: [DocketId], dockets: DocketList) -> Copies {
+  Copies {
+    notices: filing.copies,
+    corrections: filing.corrections,
+    leads,
+    dockets,
+    court: filing.key.court,
+  }
 }
 
 pub spec fn Copies.statements(self) -> [Statement] {
@@ -126,10 +138,26 @@ pub spec fn Copies.is_obeyed(self, statement: Statement) -> Bool {
 
 pub spec fn Copies.is_withdrawn(self) -> Bool { @notices.any(it => it.is_stamped()) }
 
-// Unless it's withdrawn, a filing orders all that its obeyed sentences say. It orders nothing else.
+pub spec fn Copies.is_corrected(self) -> Bool { not @corrections.is_empty() }
+
+// Whether, but for a stamp, it would have an order or wording that's left to the clerk.
+pub spec fn Copies.may_order(self) -> Bool {
+  if @is_corrected() {
+    @corrections.any(it => it.action is :order(_))
+  } else {
+    @notices.any(it => it.may_order())
+  }
+}
+
+// Unless it's withdrawn, a filing orders all that its corrections say, or if it has none, all that
+// its obeyed sentences say. It orders nothing else.
 pub spec fn Copies.orders(self, event: Event) -> Bool {
   not @is_withdrawn()
-    and any statement in @statements() { @is_obeyed(statement) and statement.means(event) }
+    and if @is_corrected() {
+      @corrections.any(it => it.action == :order(event))
+    } else {
+      any statement in @statements() { @is_obeyed(statement) and statement.means(event) }
+    }
 }
 
 // The order of the mail doesn't change what a filing orders, and nor does a copy that comes twice.
@@ -170,9 +198,12 @@ pub proof fn this_case_is_one_member(copies: Copies, a: Statement, b: Statement)
   claim a.mailed_under == b.mailed_under
 }
 
-// A sentence that gives every docket's number is obeyed whole, unless the filing is withdrawn.
+// A sentence that gives every docket's number is obeyed whole, unless the filing is withdrawn or
+// corrected.
 pub proof fn numbers_are_obeyed(copies: Copies, statement: Statement) {
-  require copies.statements().has(statement) and not copies.is_withdrawn()
+  require copies.statements().has(statement)
+    and not copies.is_withdrawn()
+    and not copies.is_corrected()
   require every event in statement.events {
     not event.has_member(this_case) and not event.has_lead(this_case)
   }

@@ -7,3 +7,9 @@ pub type Action = order(Event) | nothing
 
 // One line of the clerk's file. `text` is the whole line, trimmed.
 pub data Correction { line_number: Int, text: Text, key: FilingKey, action: Action }
+
+pub fn Correction.event(self) -> Event? {
+  claim every event: Event { (result == event) == (@action == :order(event)) }
+
+  if @action is :order(event) { event } else { none }
+}

@@ -5,6 +5,7 @@ must only panic explicitly
 
 import ./copies { Ruling, combine }
 import ./copy_rules { Copies }
+import ./corrections { Correction }
 import ./dockets { DocketId, DocketList }
 import ./notices { Event, Filing, FilingKey, Notice, collate, has_stamp }
 import ./order_rules { Order, are_groups }
@@ -38,6 +39,8 @@ pub data Rejected { filing: Filing, ruling: Ruling, reason: Reason }
 pub type Lineage {
   pub readonly accepted: List<Accepted> = [],
   pub readonly rejected: List<Rejected> = [],
+  // The corrections that match no filing, in the file's order.
+  pub readonly unmatched: List<Correction>,
   // The rest have an item for each listed docket.
   pub readonly histories: List<History>,
   pub readonly memberships: List<Memberships>,
@@ -138,11 +141,15 @@ spec fn is_changed(moves: [Move], group: DocketId) -> Bool {
   moves.any(move => move.from == group or move.to == group)
 }
 
-pub fn rebuild(dockets: DocketList, notices: [Notice]) -> Lineage {
-  // Each filing, with all its notices, is accepted or rejected, once. No other is made up.
+pub fn rebuild(dockets: DocketList, notices: [Notice], corrections: [Correction] = []) -> Lineage {
+  // Each filing, with all its notices and corrections, is accepted or rejected, once. No other is
+  // made up.
   claim every filing: Filing {
-    result.places_of(filing) == collate(notices).count(it => identical(it, filing))
+    result.places_of(filing) == collate(notices, corrections).count(it => identical(it, filing))
   }
+
+  claim result.unmatched
+    == corrections.filter(it => not notices.any(notice => notice.key == it.key))
 
   // Each docket ends with a lead in its own court, and no lead is a member.
   claim are_groups(result.leads, dockets)
@@ -150,6 +157,7 @@ pub fn rebuild(dockets: DocketList, notices: [Notice]) -> Lineage {
 
   count = dockets.all.size
   var lineage = Lineage {
+    unmatched: unmatched(corrections, notices),
     histories: List.filled(count, History.new()),
     memberships: List.filled(count, Memberships.new()),
     has_led: List.filled(count, false),
@@ -157,7 +165,7 @@ pub fn rebuild(dockets: DocketList, notices: [Notice]) -> Lineage {
     leads: List.filled_by(count, docket => docket),
   }
 
-  filings = collate(notices)
+  filings = collate(notices, corrections)
   spec all = filings
   for at, next in take filings {
     // Each filing so far has its place, and none of the rest belongs before an accepted one.
@@ -173,6 +181,12 @@ pub fn rebuild(dockets: DocketList, notices: [Notice]) -> Lineage {
   lineage
 }
 
+fn unmatched(corrections: [Correction], notices: [Notice]) -> List<Correction> {
+  if corrections.is_empty() { return [] }
+  keys = Set.of(notices.map(notice => notice.key))
+  corrections.filter(correction => not keys.has(correction.key))
+}
+
 fn Lineage.add(edit self, dockets: DocketList, take filing: Filing) {
   proved require are_groups(@leads, dockets) and @keeps_courts_apart(dockets)
   proved require @comes_before(filing.key)
@@ -186,10 +200,11 @@ fn Lineage.add(edit self, dockets: DocketList, take filing: Filing) {
       == (old self).places_of(other) + if identical(old filing, other) { 1 } else { 0 }
   }
 
-  // The filing orders what its copies say, and is accepted exactly if the history admits that.
+  // The filing orders what its copies or its corrections say, and is accepted exactly if the
+  // history admits that.
   spec was = old self
   spec key = (old filing).key
-  spec copies = Copies { notices: (old filing).copies, leads: was.leads, dockets, court: key.court }
+  spec copies = Copies.of(old filing, was.leads, dockets)
   claim every event: Event {
     @order_since(was, dockets, key.court).events.has(event) == copies.orders(event)
   }

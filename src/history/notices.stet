@@ -2,6 +2,7 @@
 pub module
 
 import time
+import ./corrections { Correction }
 
 // Document 12 is [12], its first attachment is [12, 1], and an entry with no document is [].
 pub type DocumentNumber = List<Int>
@@ -161,11 +162,11 @@ pub fn Notice.is_stamped(self) -> Bool { has_stamp(@text) or not @stamped_rows.i
 // Whether it has an order, or wording that's left to the clerk.
 pub fn Notice.may_order(self) -> Bool { not @statements.is_empty() or @remarks.has(unclear_order) }
 
-// A filing and all of its notices, in mailbox order.
-pub data Filing { key: FilingKey, copies: List<Notice> }
+// A filing, with all of its notices in mailbox order, and its corrections in the file's order.
+pub data Filing { key: FilingKey, copies: List<Notice>, corrections: List<Correction> = [] }
 
 // Gathers the notices into filings, in filing order.
-pub fn collate(notices: [Notice]) -> List<Filing> {
+pub fn collate(notices: [Notice], corrections: [Correction] = []) -> List<Filing> {
   // A filing has exactly the notices with its key, and each key has exactly one filing.
   claim every filing in result {
     filing.copies.size > 0 and filing.copies == notices.filter(notice => notice.key == filing.key)
@@ -174,13 +175,20 @@ pub fn collate(notices: [Notice]) -> List<Filing> {
   claim every notice in notices { result.any(filing => filing.key == notice.key) }
   claim result.all_distinct(filing => filing.key)
 
+  // It has exactly the corrections with its key too.
+  claim every filing in result {
+    filing.corrections == corrections.filter(correction => correction.key == filing.key)
+  }
+
   // A court's filings come by sequence number, and those that share one by document number.
   claim every j in 0..result.size {
     every i in 0..j { result[i].key.precedes(result[j].key) }
   }
 
   groups = notices.group_by(notice => notice.key)
-  var filings = groups.map((key, copies) => Filing { key, copies })
+  corrected = corrections.group_by(correction => correction.key)
+  var filings =
+    groups.map((key, copies) => Filing { key, copies, corrections: corrected.get(key) else [] })
   filings.sort_by(filing => filing.key)
   prove every j in 0..filings.size {
     every i in 0..j { not (filings[j].key < filings[i].key) }

@@ -3,6 +3,7 @@ pub module
 
 import printf
 import history/copies { Ruling }
+import history/corrections { Correction }
 import history/dockets { DocketId, DocketList }
 import history/lineage { Accepted, Lineage, Move, Reason }
 import history/notices { FilingKey, Notice, sheet_says, unclear_order }
@@ -19,6 +20,7 @@ pub fn render(dockets: DocketList, mailbox: Mailbox, lineage: Lineage) -> Text {
   var report = Report { dockets, lineage }
   report.add_histories()
   report.add_contradictions(mailbox.unreadable)
+  report.add_unmatched()
   report.add_summary(mailbox)
   take report.text
 }
@@ -114,6 +116,7 @@ fn Report.add_filing(edit self, accepted: Accepted) {
     @line(2, "reassignment: {docket.map(number => "{number} ") else ""}to {judge}")
   }
 
+  @add_corrections(2, filing.corrections)
   original = filing.copies[placement.original]
   @add_copy("filing", original, accepted.ruling, placement.strays)
   @quote(original.text)
@@ -124,10 +127,17 @@ fn Report.add_filing(edit self, accepted: Accepted) {
   }
 }
 
+fn Report.add_corrections(edit self, depth: Int, corrections: [Correction]) {
+  for correction in corrections {
+    @line(depth, "correction, line {correction.line_number}: {correction.text}")
+  }
+}
+
 fn Report.add_copy(edit self, role: Str, notice: Notice, ruling: Ruling, strays: Set<Int>) {
   @line(2, "{role}: {describe_notice(notice)}")
+  ignores_wording = ruling.has_withdrawn_order or ruling.is_corrected
   for remark in notice.remarks {
-    if remark != unclear_order or not ruling.has_withdrawn_order { @check(remark) }
+    if remark != unclear_order or not ignores_wording { @check(remark) }
   }
 
   if ruling.has_withdrawn_order {
@@ -173,6 +183,7 @@ fn Report.add_contradictions(edit self, unreadable: [Unreadable]) {
     key = rejected.filing.key
     @line(1, "Sequence {key.sequence}, {document(key)}, in {key.court}")
     @line(2, "reason: {@explain(rejected.reason)}")
+    @add_corrections(2, rejected.filing.corrections)
     for at, notice in rejected.filing.copies {
       @add_copy("contradiction", notice, rejected.ruling, Set())
       if at == 0 or notice.text != rejected.filing.copies[0].text { @quote(notice.text) }
@@ -208,6 +219,14 @@ fn Report.explain_conflict(self, conflict: Conflict) -> Text {
     :two_leads(member) => "it gives {@number(member)} two leads"
     :lead_is_member(lead, of) => "{@number(lead)} can't lead while it's joined to {@number(of)}"
   }
+}
+
+fn Report.add_unmatched(edit self) {
+  if @lineage.unmatched.is_empty() { return }
+
+  @line(0, "Corrections that match no filing")
+  @add_corrections(1, @lineage.unmatched)
+  @line(0, "")
 }
 
 fn Report.add_summary(edit self, mailbox: Mailbox) {
