@@ -1,6 +1,7 @@
 // These tests run the real main on a simulated machine.
 import history/drawn
 import history/model
+import history/notices
 import server/scenarios { CommandResult, run_command, start_command, write_file }
 
 const docket_list = "nysd | 1:24-cv-1 | Alder v. Acme\nnysd | 1:24-cv-2\nnysd | 1:24-cv-3\n"
@@ -1822,5 +1823,93 @@ test "a file of corrections that can't be used is refused" with scenarios {
     expect run_corrected([mail(101, 10, "MEMO ENDORSEMENT: So ordered.")], lines)
       == refusal("fixes: line 2: 1:24-cv-00130 isn't on the docket list for nysd")
     expect run_command("empty dockets --corrections x") == refusal("x: no such file or folder")
+  })
+}
+
+test "a withdrawn filing stays withdrawn, unless it stands" with scenarios {
+  mails = [
+    mail(101, 10, "ORDER: #102 is joined with #101. ENTERED IN ERROR."),
+    mail(101, 11, "ORDER: #103 is consolidated into #101. Document 9 was filed in error.", 2),
+    mail(101, 12, "ORDER: #103 is severed. ENTERED IN ERROR.", 3),
+    mail(101, 13, "ORDER: #104 is joined with #101. Document 8 was filed in error.", 4),
+  ]
+  lines: List<Text> = [
+    "nysd | 10 | 1 | join #102 to #101",
+    "nysd | 11 | 2 | stands",
+    "nysd | 12 | 3 | nothing",
+    "nysd | 13 | 4 | join #104 to #101",
+    "nysd | 13 | 4 | stands",
+  ]
+  stdout = """
+    Group led by nysd 1:24-cv-00101
+      Member 1:24-cv-00103
+        joined at 11, still joined: 3 entries while joined, 11 to 13
+      Member 1:24-cv-00104
+        joined at 13, still joined: 1 entry while joined, 13
+      Sequence 10, document 1
+        correction, line 1: nysd | 10 | 1 | join 1:24-cv-102 to 1:24-cv-101
+        filing: notice 1, mailed under 1:24-cv-00101
+          CHECK: it may have been entered in error, so its order isn't shown
+          | ORDER: 1:24-cv-102 is joined with 1:24-cv-101. ENTERED IN ERROR.
+      Sequence 11, document 2
+        consolidation: 1:24-cv-00103 joins 1:24-cv-00101
+        correction, line 2: nysd | 11 | 2 | stands
+        filing: notice 2, mailed under 1:24-cv-00101
+          | ORDER: 1:24-cv-103 is consolidated into 1:24-cv-101. Document 9 was filed in error.
+      Sequence 12, document 3
+        correction, line 3: nysd | 12 | 3 | nothing
+        filing: notice 3, mailed under 1:24-cv-00101
+          | ORDER: 1:24-cv-103 is severed. ENTERED IN ERROR.
+      Sequence 13, document 4
+        consolidation: 1:24-cv-00104 joins 1:24-cv-00101
+        correction, line 4: nysd | 13 | 4 | join 1:24-cv-104 to 1:24-cv-101
+        correction, line 5: nysd | 13 | 4 | stands
+        filing: notice 4, mailed under 1:24-cv-00101
+          | ORDER: 1:24-cv-104 is joined with 1:24-cv-101. Document 8 was filed in error.
+
+    4 notices: 4 filings, 0 duplicates, 0 contradictions.
+    1 line is marked CHECK.
+
+    """
+  with_tool(() => {
+    expect run_corrected(mails, lines) == CommandResult { stdout }
+  })
+}
+
+// Returns the marks of filing 10, which has these actions, with a bar between them.
+fn marks_after(mails: [Text], actions: Str) -> Text {
+  lines = actions.split(',').map(action => "nysd | 10 | 1 | {action}")
+  marks(run_corrected(mails, lines).stdout).join("|").replace(notices.unclear_order, "unclear")
+}
+
+test "a correction clears the marks for a filing's wording or its stamp, and no others"
+    with scenarios {
+  unclear = "Case is severed once the fee is paid."
+  doubtful = "#101 is consolidated with #102."
+  stamp = "Filed in error."
+  (text, row, actions, expected) = each(
+    (unclear, unclear, "nothing", ""),
+    (unclear, unclear, "sever #103", ""),
+    (unclear, unclear, "stands", "unclear"),
+    (doubtful, doubtful, "sever #103", ""),
+    (doubtful, stamp, "stands", "only the order of the words makes 1:24-cv-00102 the lead"),
+    ("ORDER.", unclear, "nothing", "its docket sheet says: {unclear}"),
+    (unclear, stamp, "nothing", ""),
+    (unclear, stamp, "stands", "unclear"),
+    (unclear, stamp, "nothing,stands", ""),
+    (unclear, stamp, "sever #103", "its docket sheet says: {stamp}|withdrawn"),
+    ("ORDER.", stamp, "assign #101 to Lee", "its docket sheet says: {stamp}|withdrawn"),
+    ("ORDER.", stamp, "stands,assign #101 to Lee", ""),
+  )
+  with_tool(() => {
+    expect marks_after([with_rows(mail(101, 10, text), "10,1,{row}")], actions) == expected
+  })
+}
+
+test "a corrected filing's copies are marked if they're outside the corrected group"
+    with scenarios {
+  mails = [101, 102, 103].map(docket => mail(docket, 10, "#102 is consolidated into #101."))
+  with_tool(() => {
+    expect marks_after(mails, "join #103 to #101") == "1:24-cv-00102 wasn't in this group then"
   })
 }

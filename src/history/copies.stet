@@ -1,6 +1,6 @@
 // Decides what a filing orders, from all its copies. The same text is mailed to a whole group, so
 // which docket "this case" means depends on the other copies, and on who is joined. The clerk's
-// corrections outweigh the copies, and a stamp outweighs both.
+// corrections outweigh the copies, and a stamp outweighs both unless the filing `stands`.
 pub module
 
 import ./copy_rules { Copies, is_severance, is_this_lead, names_own_docket, target_of }
@@ -48,7 +48,8 @@ pub fn combine(filing: Filing, leads: [DocketId], dockets: DocketList) -> Ruling
     }
 
   is_withdrawn = filing.copies.any(notice => notice.is_stamped())
-  if not filing.corrections.is_empty() {
+    and not filing.corrections.any(correction => correction.action == :stands)
+  if filing.corrections.any(correction => correction.action != :stands) {
     ordered = Set.of(filing.corrections.filter_map(correction => correction.event()))
     if is_withdrawn {
       return Ruling { has_withdrawn_order: not ordered.is_empty(), is_corrected: true }

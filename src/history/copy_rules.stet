@@ -136,9 +136,13 @@ pub spec fn Copies.is_obeyed(self, statement: Statement) -> Bool {
   @counts(statement) and not @is_ambiguous(statement)
 }
 
-pub spec fn Copies.is_withdrawn(self) -> Bool { @notices.any(it => it.is_stamped()) }
+pub spec fn Copies.is_withdrawn(self) -> Bool {
+  @notices.any(it => it.is_stamped()) and not @corrections.any(it => it.action is :stands)
+}
 
-pub spec fn Copies.is_corrected(self) -> Bool { not @corrections.is_empty() }
+pub spec fn Copies.is_corrected(self) -> Bool {
+  @corrections.any(it => it.action is :order(_) | :nothing)
+}
 
 // Whether, but for a stamp, it would have an order or wording that's left to the clerk.
 pub spec fn Copies.may_order(self) -> Bool {
@@ -149,8 +153,8 @@ pub spec fn Copies.may_order(self) -> Bool {
   }
 }
 
-// Unless it's withdrawn, a filing orders all that its corrections say, or if it has none, all that
-// its obeyed sentences say. It orders nothing else.
+// Unless it's withdrawn, a filing orders all that its corrections say, or if it isn't corrected,
+// all that its obeyed sentences say. It orders nothing else.
 pub spec fn Copies.orders(self, event: Event) -> Bool {
   not @is_withdrawn()
     and if @is_corrected() {

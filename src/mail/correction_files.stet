@@ -17,13 +17,13 @@ pub fn parse_corrections(text: Str, dockets: DocketList) -> List<Correction> fai
       fail BadLine { line_number, problem: message }
     }
 
+    all.push(correction)
+    if correction.action == :stands { continue }
     first = first_lines.get_or_insert(correction.key, correction)
     if (first.action == :nothing) != (correction.action == :nothing) {
       problem = "with line {first.line_number}, it gives a filing both \"nothing\" and an order"
       fail BadLine { line_number, problem }
     }
-
-    all.push(correction)
   }
 
   all
@@ -49,6 +49,7 @@ fn parse_action(text: Str, court: Str, dockets: DocketList) -> Action fails Flaw
   lower = text.lower_ascii()
   match lower.words().list() {
     ["nothing"] => :nothing
+    ["stands"] => :stands
     ["sever", member] => :order(:severance(listed(member, court, dockets), none))
     [verb, first, "to", second] if verb == "join" or verb == "move" => {
       (member, lead) = (listed(first, court, dockets), listed(second, court, dockets))
@@ -63,7 +64,7 @@ fn parse_action(text: Str, court: Str, dockets: DocketList) -> Action fails Flaw
   }
 }
 
-const actions = "join A to L, sever A, move A to L, assign A to NAME or nothing"
+const actions = "join A to L, sever A, move A to L, assign A to NAME, nothing or stands"
 
 fn listed(word: Str, court: Str, dockets: DocketList) -> Text fails Flaw {
   number = dockets.complete(court, parse_docket(word) else fail unreadable(:docket, word))

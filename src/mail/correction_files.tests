@@ -31,6 +31,7 @@ test "an action may be in any capitals, and a docket in any of its forms" {
     ("move 1:24-cv-2 To 1:24-cv-1", Action.order(:new_lead(two, none, one))),
     ("Assign 24-cv-2 TO  Zoë  to McKay, J.", Action.order(:new_judge(two, "Zoë  to McKay, J."))),
     ("NOTHING", Action.nothing),
+    ("Stands", Action.stands),
   )
   expect parse("nysd | 10 | 1 | {text} | a note")[0].action == action
 }
@@ -61,6 +62,7 @@ test "an action with other words, or more or fewer, is refused" {
   action = each(
     "merge 1:24-cv-2",
     "nothing at all",
+    "stands corrected",
     "sever",
     "sever 1:24-cv-2 from 1:24-cv-1",
     "sever 1:24-cv-2, 1:24-cv-3",
@@ -94,6 +96,7 @@ test "a filing can't order both nothing and something" {
   (first, last) = each((order, "NYSD|010|1|nothing"), ("NYSD|010|1|nothing", order))
   others = "nysd | 10 | 2 | nothing\ncand | 10 | 1 | nothing\nnysd | 11 | 1 | sever 1:24-cv-2"
   expect parse("{first}\n{others}\n{first}").size == 5
+  expect parse("nysd | 10 | 1 | stands\n{first}\nnysd | 10 | 1 | stands").size == 3
   expect parse("{first}\n{others}\n{last}\nbad too") fails BadLine { line_number: 5, .. }
 }
 
