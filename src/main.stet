@@ -2,7 +2,7 @@
 import cli
 import io
 import system
-import history/corrections { Correction }
+import history/corrections { Correction, standing }
 import history/dockets { BadLine, DocketList }
 import history/lineage
 import mail/correction_files { parse_corrections }
@@ -38,10 +38,10 @@ fn read_corrections(given: cli.File?, dockets: DocketList) -> List<Correction> {
   parse_file(file, text => parse_corrections(text, dockets))
 }
 
-fn read_mailbox(file: cli.FileOrDash, dockets: DocketList) -> Mailbox {
+fn read_mailbox(file: cli.FileOrDash, dockets: DocketList, corrections: [Correction]) -> Mailbox {
   {
     var reader = io.reader_or_stdin(file.path())
-    Mailbox.read(dockets, () => reader.next())
+    Mailbox.read(dockets, standing(corrections), () => reader.next())
   } catch e {
     message: Text = match e {
       io.Error(problem) => problem.unquoted()
@@ -60,7 +60,7 @@ fn main() -> u8 {
   options = cli.read<Options>("lineage") catch e { return cli.report(e) }
   dockets = read_dockets(options.dockets) catch e { return refuse(e) }
   corrections = read_corrections(options.corrections, dockets) catch e { return refuse(e) }
-  mailbox = read_mailbox(options.mailbox, dockets) catch e { return refuse(e) }
+  mailbox = read_mailbox(options.mailbox, dockets, corrections) catch e { return refuse(e) }
 
   history = lineage.rebuild(dockets, mailbox.notices, corrections)
   io.write_stdout(reports.render(dockets, mailbox, history)) catch e {

@@ -1913,3 +1913,25 @@ test "a corrected filing's copies are marked if they're outside the corrected gr
     expect marks_after(mails, "join #103 to #101") == "1:24-cv-00102 wasn't in this group then"
   })
 }
+
+test "a filing that stands is shown just as it would be if its stamp were other words"
+    with scenarios {
+  order = "ORDER: #102 is consolidated into #101"
+  text = each("", "ORDER.", order, "{order} once the fee is paid. No. 9 was STAMP.")
+  rows = each(
+    "10,1,No. 9 was STAMP.,",
+    "10,1,{order}. No. 9 was STAMP.,",
+    "10,1,{order} if Acme consents. No. 9 was STAMP.,",
+    "10,1,{order},No. 9 was STAMP",
+    "10,1,ORDER.,#103 is consolidated into #101. No. 9 was STAMP",
+    "10,1,ORDER: #102 is,No. 9 was STAMP\n,,consolidated into #101.,",
+  )
+  message = with_rows(mail(101, 10, text), rows).replace(",Docket Text", ",Docket Text,Remarks")
+  line = "nysd | 10 | 1 | stands"
+  with_tool(() => {
+    stamped = run_corrected([message.replace("STAMP", "filed in error")], [line])
+    plain = run_five([message.replace("STAMP", "filed in xxxxx")])
+    shown = stamped.stdout.replace("    correction, line 1: {line}\n", "").replace("error", "xxxxx")
+    expect CommandResult { ..stamped, stdout: shown } == plain
+  })
+}

@@ -5,7 +5,7 @@ import system
 import extra/mbox
 import extra/mime
 import history/dockets { DocketList }
-import history/notices { Notice }
+import history/notices { FilingKey, Notice }
 import ./messages
 
 // A message that can't be used as a notice. It's listed with the contradictions.
@@ -22,13 +22,17 @@ pub type Mailbox {
       == if 1 <= number <= @count { 1 } else { 0 }
   }
 
-pub fn Mailbox.read<E>(dockets: DocketList, next_chunk: fn() -> List<u8>? fails E) -> Mailbox
-    fails E | mbox.FormatError | mbox.TooLargeError {
+// `standing` has the filings whose stamps the clerk says are about something else.
+pub fn Mailbox.read<E>(
+  dockets: DocketList,
+  standing: Set<FilingKey>,
+  next_chunk: fn() -> List<u8>? fails E,
+) -> Mailbox fails E | mbox.FormatError | mbox.TooLargeError {
   var mailbox = Mailbox {}, reader = mbox.Reader.new()
   reader.max_message_bytes = system.no_limit
   reader.trusts_content_length = false  // A wrong length could hide the next notice.
   while reader.next(() => next_chunk()) is some(message) {
-    if not is_folder_data(message) { mailbox.add(message.bytes, dockets) }
+    if not is_folder_data(message) { mailbox.add(message.bytes, dockets, standing) }
   }
 
   mailbox
@@ -41,11 +45,11 @@ fn is_folder_data(message: mbox.Message) -> Bool {
     and subject.contains("FOLDER INTERNAL DATA")
 }
 
-fn Mailbox.add(edit self, bytes: [u8], dockets: DocketList) {
+fn Mailbox.add(edit self, bytes: [u8], dockets: DocketList, standing: Set<FilingKey>) {
   claim @count == old @count + 1
 
   number = @count + 1
-  @notices.push(messages.read_notice(number, bytes, dockets)) catch flaw {
+  @notices.push(messages.read_notice(number, bytes, dockets, standing)) catch flaw {
     headers = mime.Headers.parse(bytes)
     @unreadable.push(Unreadable {
       number,

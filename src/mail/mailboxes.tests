@@ -8,7 +8,7 @@ fn read_in_chunks(file: [u8], chunk_size: Int = 100) -> Mailbox {
   require chunk_size > 0
 
   var at = 0
-  Mailbox.read(DocketList.parse(""), () => {
+  Mailbox.read(DocketList.parse(""), Set(), () => {
     if at >= file.size { return none }
     chunk = file[at..].first_items(chunk_size)
     at += chunk.size

@@ -20,9 +20,16 @@ data Draft {
 }
 
 // A docket sheet's text for the filing. "This case" in it is the sheet's docket, if it names one.
-data SheetText { docket: Text?, text: Text }
+// `own_text` is as in its row.
+data SheetText { docket: Text?, text: Text, own_text: Text? = none }
 
-pub fn read_notice(number: Int, bytes: [u8], dockets: DocketList) -> Notice fails Flaw {
+// A notice of one of the `standing` filings is read as if its stamps were any other words.
+pub fn read_notice(
+  number: Int,
+  bytes: [u8],
+  dockets: DocketList,
+  standing: Set<FilingKey> = Set(),
+) -> Notice fails Flaw {
   // A message that's cut short could still be read, but as another number or another order.
   (message, problems) = mime.parse(bytes, mime.Limits {})
   if problems.first() is some(problem) { fail Flaw { message: "the mail is damaged: {problem}" } }
@@ -44,7 +51,8 @@ pub fn read_notice(number: Int, bytes: [u8], dockets: DocketList) -> Notice fail
     mailed_on: mailed_on(headers),
   }
 
-  add_wording(edit notice, draft, dockets)
+  stands = standing.has(notice.key)
+  add_wording(edit notice, draft, dockets, stands)
   notice
 }
 
@@ -92,7 +100,11 @@ fn Draft.add_sheet(edit self, part: mime.Part) {
   if @sheet_docket is none { @sheet_docket = sheet.heading.docket }
   if sheet.row_for(@fields) is some(row) {
     @fields.add_from_sheet(sheet.heading, row.fields)
-    @sheet_texts.push(SheetText { docket: sheet.heading.docket, text: row.text })
+    @sheet_texts.push(SheetText {
+      docket: sheet.heading.docket,
+      text: row.text,
+      own_text: row.own_text,
+    })
   } else {
     @fields.add_from_sheet(sheet.heading, Fields {})
     @remarks.push_unique("its docket sheet has no one entry for this filing")
@@ -100,20 +112,21 @@ fn Draft.add_sheet(edit self, part: mime.Part) {
 }
 
 // Gives the notice its text, and the orders that the text and the docket sheet describe.
-fn add_wording(edit notice: Notice, draft: Draft, dockets: DocketList) {
+fn add_wording(edit notice: Notice, draft: Draft, dockets: DocketList, stands: Bool) {
   court = notice.key.court
   for source in [SheetText { docket: none, text: draft.text }] + draft.sheet_texts {
+    text = if stands and source.own_text is some(own) { own } else { source.text }
     mailed_under = dockets.complete(court, source.docket else notice.docket)
-    reading = wording.read_events(source.text, Context { dockets, court, mailed_under })
+    reading = wording.read_events(text, Context { dockets, court, mailed_under })
     known = Set.of(notice.statements.flat_map(statement => statement.resolved()))
     adds_events = reading.statements.any(it => it.resolved().any(event => not known.has(event)))
     if notice.text.is_empty() {
-      notice.text = source.text
-    } else if source.text != notice.text and has_stamp(source.text) {
+      notice.text = text
+    } else if text != notice.text and has_stamp(text) and not stands {
       // Whether it's quoted depends on the filing's other copies.
-      notice.stamped_rows.push_unique(source.text)
-    } else if source.text != notice.text and (reading.is_unclear or adds_events) {
-      notice.remarks.push(sheet_says(source.text))
+      notice.stamped_rows.push_unique(text)
+    } else if text != notice.text and (reading.is_unclear or adds_events) {
+      notice.remarks.push(sheet_says(text))
     }
 
     notice.statements.append(reading.statements)

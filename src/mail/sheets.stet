@@ -6,8 +6,14 @@ import ./fields { Fields, Label, one_line, parse_document, parse_label, parse_nu
 // `heading` has the sheet's court and docket.
 pub data Sheet { heading: Fields, rows: List<Row> }
 
-// `has_no_document` is whether its table has a column for one, which the row leaves blank.
-pub data Row { fields: Fields, text: Text, has_no_document: Bool = false }
+pub data Row {
+  fields: Fields,
+  text: Text,
+  // The text alone, if `text` has a stamp from another cell added to it.
+  own_text: Text? = none,
+  // Whether its table has a column for a document, which the row leaves blank.
+  has_no_document: Bool = false,
+}
 
 pub fn Sheet.parse(whole: Str) -> Sheet {
   text = whole.trim_prefix("\u{feff}")
@@ -52,7 +58,9 @@ fn table_rows(text: Str, separator: csv.Separator) -> List<Row> {
       rows.push(row)
       follows_row = true
     } else if follows_row and not more.is_empty() and cells.count(it => not it.is_blank()) == 1 {
-      rows[rows.size - 1].text.add(" {more}")  // The row's text goes on in a line of its own.
+      edit row = rows[rows.size - 1]  // The row's text goes on in a line of its own.
+      row.text.add(" {more}")
+      row.own_text = row.own_text.map(own => "{own} {more}")
     } else {
       follows_row = false
     }
@@ -76,15 +84,14 @@ fn parse_row(labels: [Label?], cells: [Text]) -> Row? {
   sequence = try parse_number(cell(labels, cells, :field(:sequence)))
   fields = Fields { sequence, document: parse_document(cell(labels, cells, :field(:document))) }
   has_no_document = fields.document is none and labels.has(:field(:document))
-  Row { fields, text: row_text(labels, cells), has_no_document }
-}
-
-// A stamp counts anywhere in a row, so one in another cell is added to the text.
-fn row_text(labels: [Label?], cells: [Text]) -> Text {
   text = cell(labels, cells, :docket_text)
-  if has_stamp(text) { return text }
-  stamp = cells.first_where(it => has_stamp(one_line(it))) else return text
-  one_line("{text} {stamp}")
+
+  // A stamp counts anywhere in a row, so one in another cell is added to the text.
+  if not has_stamp(text) and cells.first_where(it => has_stamp(one_line(it))) is some(stamp) {
+    return Row { fields, text: one_line("{text} {stamp}"), own_text: text, has_no_document }
+  }
+
+  Row { fields, text, has_no_document }
 }
 
 // Returns "" if the table has no such column, or the row stops short of it.
