@@ -1,7 +1,7 @@
 // These tests run the real main on a simulated machine.
 import history/drawn
 import history/model
-import history/notices
+import history/notices { unclear_order }
 import server/scenarios { CommandResult, run_command, start_command, write_file }
 
 const docket_list = "nysd | 1:24-cv-1 | Alder v. Acme\nnysd | 1:24-cv-2\nnysd | 1:24-cv-3\n"
@@ -1085,10 +1085,14 @@ fn facts_in(report: Str) -> List<Text> {
       facts.push("{group} leads {rest.first_bytes(1)}, {rest[2..].cut_text(" entr").0}")
     }
 
+    lines =
+      block.split_text("correction, line ").list()[1..].map(it => leading_number(it.cut(':').0))
+    if block.starts_with("  correction") { facts.push("line {lines[0]} matches no filing") }
     if not block.starts_with("  Sequence ") or block.contains("see the history") { continue }
     unclear = block.count("CHECK: it may order")
     withdrawn = block.count("CHECK: it may have been entered in error")
-    notices = "{block.count(", mailed under")} notices, {unclear} unclear, {withdrawn} withdrawn"
+    copies = block.count(", mailed under")
+    notices = "{copies} notices, {unclear} unclear, {withdrawn} withdrawn, lines {lines}"
     filing = block.words().list()[..4].join(" ").trim_suffix(",")
     facts.push(match block.cut_text("{filing}, in ").1 {
       some(rest) => "{rest.first_bytes(4)} refuses {filing}: {notices}"
@@ -1879,7 +1883,7 @@ test "a withdrawn filing stays withdrawn, unless it stands" with scenarios {
 // Returns the marks of filing 10, which has these actions, with a bar between them.
 fn marks_after(mails: [Text], actions: Str) -> Text {
   lines = actions.split(',').map(action => "nysd | 10 | 1 | {action}")
-  marks(run_corrected(mails, lines).stdout).join("|").replace(notices.unclear_order, "unclear")
+  marks(run_corrected(mails, lines).stdout).join("|").replace(unclear_order, "unclear")
 }
 
 test "a correction clears the marks for a filing's wording or its stamp, and no others"
@@ -1933,5 +1937,28 @@ test "a filing that stands is shown just as it would be if its stamp were other 
     plain = run_five([message.replace("STAMP", "filed in xxxxx")])
     shown = stamped.stdout.replace("    correction, line 1: {line}\n", "").replace("error", "xxxxx")
     expect CommandResult { ..stamped, stdout: shown } == plain
+  })
+}
+
+test "the report of a long corrected mailbox matches a plain model, in any order of the corrections" (
+  seed: u32,
+  clerk: u32,
+) with scenarios {
+  mails = drawn.mailbox(seed)
+  fixes = drawn.fixes(mails, clerk)
+  with_tool(() => {
+    write_file("both", drawn.docket_list())
+    for written in [fixes, fixes.reversed()] {
+      write_file("fixes", written.map(fix => fix.line()).join("\n"))
+      run = run_command("- both --corrections fixes", input: mails.map(it => it.message()).join(""))
+      (facts, expected) = (facts_in(run.stdout), model.facts(mails, written))
+
+      // The first of these only makes a failure short.
+      expect facts.filter(it => not expected.has(it)) == expected.filter(it => not facts.has(it))
+      expect facts == expected
+      expect run.stdout.count("correction, line") == written.size
+      is_faulty = expected.any(fact => fact.contains("refuses") or fact.contains("no filing"))
+      expect run.exit_code == if is_faulty { 1 } else { 0 }
+    }
   })
 }

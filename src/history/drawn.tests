@@ -1,7 +1,8 @@
 // Draws long mailboxes for the tests of whole histories. Two courts share their docket numbers and
 // their sequence numbers, and an order may list dockets, say "this case", or be in a docket sheet.
-// A few copies and sheets are stamped as an error.
+// A few copies and sheets are stamped as an error. The clerk's corrections are drawn apart.
 import random { Rng }
+import ./corrections { Action, Correction }
 import ./notices { Event, FilingKey, Notice, Statement, this_case }
 
 pub const courts: List<Text> = ["cand", "nysd"]
@@ -149,4 +150,70 @@ pub fn Mail.message(self) -> Text {
 
 
     """
+}
+
+pub type Act = join(Int, Int) | sever(Int) | move(Int, Int) | assign(Int) | nothing | stands
+
+// One line of a file of corrections.
+pub data Fix { court: Text, sequence: Int, document: Int, act: Act }
+
+// Returns a sound file's corrections for a mailbox, in no order. A few match no filing.
+pub fn fixes(mails: [Mail], seed: u32) -> List<Fix> {
+  var rng = random.new(seed), all = List<Fix>()
+  keys = mails.map(mail => (mail.court, mail.sequence, mail.document))
+  others =
+    List.filled_by(rng.below(3), _ => (courts[rng.below(2)], rng.below(30), rng.between(1, 3)))
+  for (court, sequence, document) in Set.of(keys + others) {
+    var acts = List<Act>()
+    if rng.chance(0.3) { acts.push(:stands) }
+    count = [0, 0, 0, 0, 1, 1, 2][rng.below(7)]
+    is_nothing = rng.chance(0.25)
+    for _ in 0..count {
+      acts.push(if is_nothing { :nothing } else { draw_order(edit rng, court) })
+    }
+
+    all.append(acts.map(act => Fix { court, sequence, document, act }))
+  }
+
+  rng.shuffle(edit all)
+  all
+}
+
+fn draw_order(edit rng: Rng, court: Str) -> Act {
+  var dockets = listed(court)
+  rng.shuffle(edit dockets)
+  match rng.below(6) {
+    0 | 1 => :join(dockets[0], dockets[1])
+    2 | 3 => :move(dockets[0], dockets[1])
+    4 => :sever(dockets[0])
+    else => :assign(dockets[0])
+  }
+}
+
+pub fn Fix.line(self) -> Text {
+  action: Text = match @act {
+    :join(member, lead) => "join {number(member)} to {number(lead)}"
+    :sever(member) => "sever {number(member)}"
+    :move(member, lead) => "move {number(member)} to {number(lead)}"
+    :assign(docket) => "assign {number(docket)} to Judge Lee"
+    :nothing => "nothing"
+    :stands => "stands"
+  }
+
+  "{@court} | {@sequence} | {@document} | {action}"
+}
+
+// Returns the correction that the line would be read as, without its number.
+pub fn Fix.ready_made(self) -> Correction {
+  action: Action = match @act {
+    :join(member, lead) => :order(:consolidation(number(member), number(lead)))
+    :sever(member) => :order(:severance(number(member), none))
+    :move(member, lead) => :order(:new_lead(number(member), none, number(lead)))
+    :assign(docket) => :order(:new_judge(number(docket), "Judge Lee"))
+    :nothing => :nothing
+    :stands => :stands
+  }
+
+  key = FilingKey { court: @court, sequence: @sequence, document: [@document] }
+  Correction { line_number: 0, text: @line(), key, action }
 }

@@ -259,3 +259,68 @@ test "memberships match a plain model" (mailbox: List<Mail>) {
     }
   }
 }
+
+fn long_corrections(seed: u32, clerk: u32) -> List<Correction> {
+  drawn.fixes(drawn.mailbox(seed), clerk).map(fix => fix.ready_made())
+}
+
+// All that the report is printed from, for one court.
+fn Lineage.shown_for(self, court: Str) -> (List<Accepted>, List<Rejected>) {
+  (
+    @accepted.filter(it => it.filing.key.court == court),
+    @rejected.filter(it => it.filing.key.court == court),
+  )
+}
+
+test "a correction changes nothing before its filing, or in another court" (
+  seed: u32,
+  clerk: u32,
+  choice: u8,
+) {
+  (dockets, notices, all) = (two_courts(), long_mailbox(seed), long_corrections(seed, clerk))
+  if all.is_empty() { return }
+  var others = copy all
+  key = others.remove(choice % all.size).key
+  (a, b) = (rebuild(dockets, notices, all), rebuild(dockets, notices, others))
+  for id, docket in dockets.all {
+    if docket.court == key.court {
+      for sequence in 0..key.sequence {
+        expect a.leads_at(id, sequence) == b.leads_at(id, sequence)
+      }
+    } else {
+      expect a.memberships[id].stays == b.memberships[id].stays
+      expect a.sequences(id) == b.sequences(id)
+      expect a.shown_for(docket.court) == b.shown_for(docket.court)
+    }
+  }
+}
+
+test "the order of the corrections doesn't change who was joined when" (
+  seed: u32,
+  clerk: u32,
+  order: u32,
+) {
+  (dockets, notices, all) = (two_courts(), long_mailbox(seed), long_corrections(seed, clerk))
+  var shuffled = copy all, rng = random.new(order)
+  rng.shuffle(edit shuffled)
+  (a, b) = (rebuild(dockets, notices, all), rebuild(dockets, notices, shuffled))
+  for id in 0..dockets.all.size { expect a.memberships[id].stays == b.memberships[id].stays }
+}
+
+test "the drawn corrections reach the cases that they're drawn for" {
+  var accepted = List<Accepted>(), rejected = List<Rejected>(), unmatched = 0
+  for seed in 0..24 {
+    lineage =
+      rebuild(two_courts(), long_mailbox(u32(seed)), long_corrections(u32(seed), u32(seed + 99)))
+    accepted.append(lineage.accepted.filter(it => not it.filing.corrections.is_empty()))
+    rejected.append(lineage.rejected.filter(it => it.ruling.is_corrected))
+    unmatched += lineage.unmatched.size
+  }
+
+  stamped = accepted.filter(it => it.filing.copies.any(notice => notice.is_stamped()))
+  expect accepted.count(it => it.ruling.is_corrected and it.ruling.events.size > 1) >= 10
+  expect stamped.count(it => it.ruling.has_withdrawn_order) >= 5
+  expect stamped.count(it => not it.placement.moves.is_empty()) >= 5
+  expect rejected.count(it => it.reason is :impossible_order(_)) >= 10
+  expect unmatched >= 10
+}

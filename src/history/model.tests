@@ -1,6 +1,6 @@
 // A slow, plain model of a whole run, written from README.md and NOTES.md. It calls none of the
 // program's code, and looks up who is joined in the stays that it would print.
-import ./drawn { Mail, Sentence, courts, listed, this }
+import ./drawn { Act, Fix, Mail, Sentence, courts, listed, this }
 
 data Stay { member: Int, lead: Int, joined: Int, left: Int? }
 data Entry { group: Int, sequence: Int }
@@ -14,13 +14,17 @@ data Said { docket: Int, sentence: Sentence }
 data Court { name: Text, stays: List<Stay> = [], entries: List<Entry> = [], facts: List<Text> = [] }
 
 // Returns what the report has to say, one fact to a line, sorted.
-pub fn facts(mails: [Mail]) -> List<Text> {
+pub fn facts(mails: [Mail], fixes: [Fix] = []) -> List<Text> {
   var all = List<Text>()
+  for at, fix in fixes {
+    if not mails.any(mail => names(fix, mail)) { all.push("line {at + 1} matches no filing") }
+  }
+
   for name in courts {
     var court = Court { name }
     own = mails.filter(mail => mail.court == name)
     for key in Set.of(own.map(mail => (mail.sequence, mail.document))).keys().sorted() {
-      court.file(own.filter(mail => (mail.sequence, mail.document) == key))
+      court.file(own.filter(mail => (mail.sequence, mail.document) == key), fixes)
     }
 
     for Stay { member, lead, joined, left } in court.stays {
@@ -36,24 +40,43 @@ pub fn facts(mails: [Mail]) -> List<Text> {
   all.sorted()
 }
 
+fn names(fix: Fix, mail: Mail) -> Bool {
+  fix.court == mail.court and fix.sequence == mail.sequence and fix.document == mail.document
+}
+
+fn step_of(act: Act) -> Step? {
+  match act {
+    :join(member, lead) => Step { verb: :consolidated, member, from: none, to: lead }
+    :sever(member) => Step { verb: :severed, member, from: none, to: none }
+    :move(member, lead) => Step { verb: :reassigned, member, from: none, to: lead }
+    :assign(_) | :nothing | :stands => none
+  }
+}
+
 fn Court.lead(self, docket: Int) -> Int {
   @stays.first_where(stay => stay.member == docket and stay.left is none)?.lead else docket
 }
 
-fn Court.file(edit self, copies: [Mail]) {
+fn Court.file(edit self, copies: [Mail], fixes: [Fix]) {
   sequence = copies[0].sequence
   filing = "Sequence {sequence}, document {copies[0].document}"
   pages = copies.flat_map(mail => mail.pages())
-  is_withdrawn = pages.any(page => page.stamp is not none)
-  (steps, is_unclear) = if is_withdrawn { (List<Step>(), false) } else { @weigh(copies) }
-  unclear = if is_unclear { copies.size } else { 0 }
-  withdrawn = if is_withdrawn and pages.any(page => not page.sentences.is_empty()) {
-    copies.size
+  lines = List.filled_by(fixes.size, at => at + 1).filter(line => names(fixes[line - 1], copies[0]))
+  acts = lines.map(line => fixes[line - 1].act)
+  replacing = acts.filter(act => act != :stands)
+  is_withdrawn = pages.any(page => page.stamp is not none) and not acts.has(:stands)
+  (steps, is_unclear) = if is_withdrawn {
+    (List<Step>(), false)
+  } else if replacing.is_empty() {
+    @weigh(copies)
   } else {
-    0
+    (replacing.filter_map(act => step_of(act)), false)
   }
 
-  notices = "{copies.size} notices, {unclear} unclear, {withdrawn} withdrawn"
+  unclear = if is_unclear { copies.size } else { 0 }
+  has_order = not replacing.is_empty() or pages.any(page => not page.sentences.is_empty())
+  withdrawn = if is_withdrawn and has_order and not acts.has(:nothing) { copies.size } else { 0 }
+  notices = "{copies.size} notices, {unclear} unclear, {withdrawn} withdrawn, lines {lines}"
   refusal = "{@name} refuses {filing}: {notices}"
 
   dockets = listed(@name)
