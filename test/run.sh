@@ -23,6 +23,21 @@ awk 'BEGIN {
 
 cat mailbox | "$PROGRAM" - dockets | cmp - report
 
+# Every filing is corrected, and the first one in each group now leaves out its last docket.
+awk 'BEGIN {
+  for (lead = 1; lead <= 1000; lead += 5) {
+    for (d = lead + 1; d <= lead + 3; d++)
+      print "nysd | " (1000 + lead) " | 1 | join 1:24-cv-" d " to 1:24-cv-" lead
+    for (document = 2; document <= 100; document++)
+      print "nysd | " (document * 1000 + lead) " | " document " | nothing"
+  }
+}' > corrections
+
+"$PROGRAM" mailbox dockets --corrections corrections > corrected
+[ "$(grep -c '^    correction, line' corrected)" = 20400 ]
+[ "$(grep -c 'still joined: 100 entries' corrected)" = 600 ]
+[ "$(tail -n 1 corrected)" = "20,000 lines are marked CHECK." ]
+
 code=0
 "$PROGRAM" missing dockets 2> error || code=$?
 [ "$code" = 2 ]
