@@ -188,6 +188,23 @@ pub proof fn order_of_copies_is_ignored(a: Copies, b: Copies) {
   }
 }
 
+// Nor does the order of the corrections, or one that's repeated.
+pub proof fn order_of_corrections_is_ignored(a: Copies, b: Copies) {
+  require identical(a, Copies { ..b, corrections: a.corrections })
+  require a.corrections.all(it => b.corrections.any(other => other.action == it.action))
+  require b.corrections.all(it => a.corrections.any(other => other.action == it.action))
+  claim every event: Event { a.orders(event) == b.orders(event) }
+
+  prove a.is_withdrawn() == b.is_withdrawn() and a.is_corrected() == b.is_corrected()
+  prove a.statements() == b.statements()
+  prove a.severs_two() == b.severs_two()
+  prove a.reassigns_two() == b.reassigns_two()
+  prove every it in a.statements() { a.counts(it) == b.counts(it) }
+  prove every it in a.statements() {
+    if target_of(it) is some(target) { a.is_shared(target) == b.is_shared(target) }
+  }
+}
+
 // A notice's number is its place in the mail, so it's left out.
 spec fn say_the_same(a: Notice, b: Notice) -> Bool {
   a.docket == b.docket and a.statements == b.statements and a.is_stamped() == b.is_stamped()

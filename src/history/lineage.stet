@@ -219,6 +219,17 @@ fn Lineage.add(edit self, dockets: DocketList, take filing: Filing) {
     every docket, memberships in @memberships { identical(memberships, was.memberships[docket]) }
   }
 
+  // Whatever it orders, it never changes who was joined earlier, or anything in another court.
+  claim every docket, memberships in @memberships {
+    memberships.agrees_before(was.memberships[docket], key.sequence)
+  }
+
+  claim every id, docket in dockets.all {
+    docket.court == key.court
+      or identical(@memberships[id], was.memberships[id])
+        and @histories[id].entries == was.histories[id].entries
+  }
+
   // A contradiction leaves no mark on the history, or on how later filings are placed.
   claim if @rejected.size > old @rejected.size {
     identical(self, Lineage { ..old self, rejected: @rejected })
@@ -280,6 +291,10 @@ fn Lineage.add(edit self, dockets: DocketList, take filing: Filing) {
       } else {
         identical(memberships, old @memberships[other])
       }
+    }
+
+    invariant every other, memberships in @memberships {
+      memberships.agrees_before(was.memberships[other], sequence)
     }
 
     @memberships[docket].change_lead(sequence, if to == docket { none } else { to })

@@ -186,12 +186,21 @@ pub fn collate(notices: [Notice], corrections: [Correction] = []) -> List<Filing
   }
 
   groups = notices.group_by(notice => notice.key)
-  corrected = corrections.group_by(correction => correction.key)
-  var filings =
-    groups.map((key, copies) => Filing { key, copies, corrections: corrected.get(key) else [] })
+  var filings = groups.map((key, copies) => Filing { key, copies })
   filings.sort_by(filing => filing.key)
   prove every j in 0..filings.size {
     every i in 0..j { not (filings[j].key < filings[i].key) }
+  }
+
+  corrected = corrections.group_by(correction => correction.key)
+  spec sorted = filings
+  for at, edit filing in filings {
+    invariant every i, it in filings { it.key == sorted[i].key and it.copies == sorted[i].copies }
+    invariant every done in filings[..at] {
+      done.corrections == corrections.filter(correction => correction.key == done.key)
+    }
+
+    filing.corrections = corrected.get(filing.key) else []
   }
 
   filings

@@ -39,6 +39,15 @@ pub spec fn Memberships.was_joined(self, lead: DocketId, sequence: Int) -> Bool 
   @stays.any(stay => stay.lead == lead and stay.covers(sequence))
 }
 
+// Whether both show the same leads at every sequence number before this one.
+pub spec fn Memberships.agrees_before(self, other: Memberships, sequence: Int) -> Bool {
+  every earlier: Int {
+    every id: DocketId {
+      if earlier < sequence { @was_joined(id, earlier) == other.was_joined(id, earlier) }
+    }
+  }
+}
+
 pub spec fn Memberships.last_change(self) -> Int? {
   stay = try @stays.last()
   stay.left else stay.joined
@@ -52,13 +61,7 @@ pub fn Memberships.change_lead(edit self, sequence: Int, lead: DocketId?) {
   claim @lead() == lead
 
   // What's shown of any earlier sequence number stays as it was.
-  claim every earlier: Int {
-    every id: DocketId {
-      if earlier < sequence {
-        @was_joined(id, earlier) == (old self).was_joined(id, earlier)
-      }
-    }
-  }
+  claim @agrees_before(old self, sequence)
 
   claim every stay in @stays {
     stay.lead == lead and stay.joined == sequence
