@@ -182,8 +182,11 @@ pub fn rebuild(dockets: DocketList, notices: [Notice], corrections: [Correction]
 }
 
 fn unmatched(corrections: [Correction], notices: [Notice]) -> List<Correction> {
+  claim result == corrections.filter(it => not notices.any(notice => notice.key == it.key))
+
   if corrections.is_empty() { return [] }
   keys = Set.of(notices.map(notice => notice.key))
+  prove every it in corrections { keys.has(it.key) == notices.any(notice => notice.key == it.key) }
   corrections.filter(correction => not keys.has(correction.key))
 }
 
