@@ -1921,7 +1921,13 @@ test "a corrected filing's copies are marked if they're outside the corrected gr
 test "a filing that stands is shown just as it would be if its stamp were other words"
     with scenarios {
   order = "ORDER: #102 is consolidated into #101"
-  text = each("", "ORDER.", order, "{order} once the fee is paid. No. 9 was STAMP.")
+  text = each(
+    "",
+    "ORDER.",
+    order,
+    "{order}, STAMP as a new action.",
+    "{order} once the fee is paid. No. 9 was STAMP.",
+  )
   rows = each(
     "10,1,No. 9 was STAMP.,",
     "10,1,{order}. No. 9 was STAMP.,",

@@ -186,7 +186,10 @@ fn unmatched(corrections: [Correction], notices: [Notice]) -> List<Correction> {
 
   if corrections.is_empty() { return [] }
   keys = Set.of(notices.map(notice => notice.key))
-  prove every it in corrections { keys.has(it.key) == notices.any(notice => notice.key == it.key) }
+  prove every it in corrections {
+    keys.has(it.key) == notices.any(notice => notice.key == it.key)
+  }
+
   corrections.filter(correction => not keys.has(correction.key))
 }
 

@@ -34,7 +34,7 @@ pub fn split(sentence: Sentence, context: Context) -> List<Clause> {
     // Most sentences order nothing, and an outline is slow to make.
     is_needed = all.size > 1
       or words.any(word => word.token is some(:passive(_) | :active(_) | :mention | :lead))
-    parts = if is_needed { outline(words) } else { List<Part>() }
+    parts = if is_needed { outline(words, context) } else { List<Part>() }
     is_plain = not is_reported
       and (follows_order or stands_alone(words, parts))
       and not parts.any(part => part is :token(:doubt | :denial))

@@ -8,7 +8,7 @@ pub fn split_outside_lists(sentence: Sentence, context: Context) -> List<List<Te
   written = sentence.split_where(word => word == ";").filter(words => not words.is_empty())
   if written.size < 2 { return written.map(words => copy words) }
 
-  pieces = written.map(words => Piece.of(tokenize(words, context)))
+  pieces = written.map(words => Piece.of(tokenize(words, context), context))
   var continues = List.filled(pieces.size, false), is_subject = false
   for at in reverse 1..pieces.size {
     is_subject =
@@ -41,10 +41,10 @@ fn is_one_list(before: Piece, after: Piece, is_subject: Bool) -> Bool {
 // What stands between two semicolons.
 type Piece { parts: List<Part>, has_singular_verb: Bool, is_described: Bool }
 
-fn Piece.of(words: [Word]) -> Piece {
+fn Piece.of(words: [Word], context: Context) -> Piece {
   predicate = words[words.find_where(word => word.token == :auxiliary) else words.size..]
   Piece {
-    parts: without_gaps(outline(words)),
+    parts: without_gaps(outline(words, context)),
     is_described: adds_described_item(words, follows_verb: true),
     has_singular_verb: predicate.first()?.plain == "is"
       or tokens_in(predicate).first_where(token => token != :auxiliary) == :lead,

@@ -117,7 +117,7 @@ fn add_wording(edit notice: Notice, draft: Draft, dockets: DocketList, stands: B
   for source in [SheetText { docket: none, text: draft.text }] + draft.sheet_texts {
     text = if stands and source.own_text is some(own) { own } else { source.text }
     mailed_under = dockets.complete(court, source.docket else notice.docket)
-    reading = wording.read_events(text, Context { dockets, court, mailed_under })
+    reading = wording.read_events(text, Context { dockets, court, mailed_under, stands })
     known = Set.of(notice.statements.flat_map(statement => statement.resolved()))
     adds_events = reading.statements.any(it => it.resolved().any(event => not known.has(event)))
     if notice.text.is_empty() {

@@ -1,14 +1,14 @@
 // Reduces a clause to its dockets, case names, verbs and the words that aren't understood.
 // README.md lists the wording that's passed over here, so keep the two alike.
 import history/notices { this_case }
-import ./tokens { Token, Word, is_one_of, tokens_in }
+import ./tokens { Context, Token, Word, is_one_of, tokens_in }
 
 pub type Part = token(Token) | case_name | condition | unknown(Text)
 
 pub fn is_verb(part: Part) -> Bool { part is :token(token) and token.is_verb() }
 pub fn has_verb(parts: [Part]) -> Bool { parts.any(part => is_verb(part)) }
 
-pub fn outline(words: [Word]) -> List<Part> {
+pub fn outline(words: [Word], context: Context) -> List<Part> {
   var parts = List<Part>(), at = heading_size(words)
   names = case_names(words, at)
   while at < words.size {
@@ -18,7 +18,7 @@ pub fn outline(words: [Word]) -> List<Part> {
       size = found
     } else if phrase_size(words[at..], conditions) is not none {
       parts.push(:condition)
-    } else if phrase_size(words[at..], limits) is not none and can_be_limited(parts) {
+    } else if begins_limit(words[at..], context) and can_be_limited(parts) {
       parts.push(:token(:doubt))
     } else if names.get(at) is some(end) {
       parts.push(:case_name)
@@ -34,6 +34,11 @@ pub fn outline(words: [Word]) -> List<Part> {
   }
 
   parts
+}
+
+fn begins_limit(words: [Word], context: Context) -> Bool {
+  phrase_size(words, limits) is not none
+    or not context.stands and phrase_size(words, stamps) is not none
 }
 
 // Whether the next words would be about an order's verb, or its dockets.
@@ -109,8 +114,10 @@ const limits = phrases("""
   only? insofar as
   only? to the extent
   only? for? count|counts|claim|claims|counterclaim|counterclaims
-  entered|filed in error
   """)
+
+// So do these, unless the filing stands.
+const stamps = phrases("entered|filed in error")
 
 const askings = phrases("""
   ask|asks|asked|suggest|suggests|suggested|urge|urges|urged|propose|proposed that|to|for

@@ -2,8 +2,9 @@
 import history/dockets { DocketList, federal_number, normal_number }
 import history/notices { this_case }
 
-// What's needed to tell which words name dockets.
-pub data Context { dockets: read DocketList, court: Str, mailed_under: Str }
+// What's needed to tell which words name dockets. `stands` is whether the clerk says that the
+// filing's "entered in error" is about something else.
+pub data Context { dockets: read DocketList, court: Str, mailed_under: Str, stands: Bool = false }
 
 pub table Action | infinitive: Str | participle: Str  | gerund: Str       | noun: Str {
   consolidate    | "consolidate"   | "consolidated"   | "consolidating"   | "consolidation"
