@@ -107,5 +107,6 @@ None.
 - A message that isn't readable as a notice is no filing, so no correction matches it.
 - A corrected filing keeps the mark that quotes a docket sheet's row. But a stamped row is quoted only
   with the "entered in error" mark, so `nothing` clears both.
-- With `stands`, a stamped row is read and marked as any other row is, by its text alone.
+- With `stands`, a stamped row is read and marked as any other row is, by its text alone. And the
+  stamp's words hold no order back, even straight after it.
 - A tab or another control character in a correction is shown as U+FFFD, as in the rest of the report.

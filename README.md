@@ -23,10 +23,12 @@ The report begins:
         duplicate of notice 1: notice 2, mailed under 1:24-cv-00102 on 2024-03-05
 
 Notices are numbered by their place in the mailbox. A line marked `CHECK` is something to read by
-hand, such as an order whose wording wasn't understood.
+hand, such as an order whose wording wasn't understood. The clerk can then
+[correct it](#correcting-what-a-filing-orders).
 
-The exit code is 0 if there are no contradictions, 1 if there are (as in the example), 2 if the
-mailbox or the docket list can't be used, and 3 if the report couldn't be written.
+The exit code is 1 if there are contradictions (as in the example) or a correction matches no filing,
+2 if the mailbox, the docket list or the corrections can't be used, 3 if the report couldn't be
+written, and otherwise 0.
 
 ## What it reads
 
@@ -100,7 +102,8 @@ change the exit code. Just before it, a stamped row that differs from its notice
 
 **The limit of that rule** is that it goes by those words, in that filing. Other words, struck-through
 text and a later order that vacates it undo nothing. Nor does a row in a sheet that came with another
-filing. An order that only says that something else was filed in error is withdrawn itself.
+filing. An order that only says that something else was filed in error is withdrawn itself. The clerk
+can undo an order with `nothing`, or keep a filing from being withdrawn with `stands`.
 
 ## What's left to the clerk
 
@@ -166,10 +169,75 @@ to the clerk. So is one that goes on with a case that has no number, such as "an
   the sentence names its docket, or if it's a member's and the lead has a copy too. If no copy
   counts, the sentence is left to the clerk on every copy.
 
+## Correcting what a filing orders
+
+This order is in numbered clauses, so it's left to the clerk:
+
+    tmp/lineage examples/marked.mbox examples/dockets.txt
+
+    On its own: nysd 1:24-cv-00101 (Alder v. Acme)
+      Sequence 110, document 5
+        filing: notice 1, mailed under 1:24-cv-00101
+          CHECK: it may order a consolidation, severance or reassignment that isn't shown
+          | ORDER: (1) 1:24-cv-102 is consolidated into 1:24-cv-101; (2) the trial is put off.
+        duplicate of notice 1: notice 2, mailed under 1:24-cv-00102
+          CHECK: it may order a consolidation, severance or reassignment that isn't shown
+          CHECK: 1:24-cv-00102 wasn't in this group then
+
+The clerk reads it, and writes what it means in a file, as in examples/corrections.txt:
+
+    nysd | 110 | 5 | join 1:24-cv-102 to 1:24-cv-101 | clause 1
+
+With that file, the docket is joined and the marks are gone:
+
+    tmp/lineage examples/marked.mbox examples/dockets.txt --corrections examples/corrections.txt
+
+    Group led by nysd 1:24-cv-00101 (Alder v. Acme)
+      Member 1:24-cv-00102 (Birch v. Acme)
+        joined at 110, still joined: 1 entry while joined, 110
+      Sequence 110, document 5
+        consolidation: 1:24-cv-00102 joins 1:24-cv-00101
+        correction, line 2: nysd | 110 | 5 | join 1:24-cv-102 to 1:24-cv-101 | clause 1
+        filing: notice 1, mailed under 1:24-cv-00101
+          | ORDER: (1) 1:24-cv-102 is consolidated into 1:24-cv-101; (2) the trial is put off.
+        duplicate of notice 1: notice 2, mailed under 1:24-cv-00102
+
+**Each line** is `COURT | SEQUENCE | DOCUMENT | ACTION | NOTE`. The first three name a filing as a
+notice would, with `none` for no document. The note is optional, and `#` begins a comment line. The
+action may be in any capitals. A and L are single docket numbers, in any form that a notice may use.
+
+| Action | Means |
+|-|-|
+| `join A to L` | A is consolidated into L. |
+| `sever A` | A is severed. |
+| `move A to L` | A is reassigned to lead case L. |
+| `assign A to NAME` | A has a new judge, with NAME as written. |
+| `nothing` | The filing orders nothing, as when it's vacated or forged. |
+| `stands` | Its "entered in error" or "filed in error" is about something else. |
+
+**A filing's actions**, apart from `stands`, together replace all that its copies and rows order, even
+a new judge. Later filings are judged by the corrected history. If any of it is impossible, none takes
+effect, the wording doesn't come back, and the filing is a contradiction. Either way, its copies lose
+the marks for an order that isn't shown and for a doubtful lead. Other marks stay where they apply.
+
+**A withdrawn filing stays withdrawn**, since the stamp may have come after the correction. If its
+corrections order something, they take no effect, and every copy gets the "entered in error" mark.
+`nothing` clears that mark. With `stands`, the filing isn't withdrawn, so its other actions count. If
+it has none, its wording counts, and is marked as if it had no stamp. `stands` covers every stamp on
+the filing, even one that comes later.
+
+**Each correction is shown once**, just before its filing's first notice. One that matches no filing
+does nothing, and is listed under "Corrections that match no filing", before the counts.
+
+**The file is refused**, with its first bad line, if a line has a missing or malformed field or an
+unknown action, names a docket that isn't listed for that court, joins or moves a docket to itself, or
+gives a filing both `nothing` and an action that orders something.
+
 ## What's proved, and what's only tested
 
-The proofs begin with the notices and the docket list as they were read, and end with the histories
-that the report is printed from. Reading the mail and printing the report are only tested.
+The proofs begin with the notices, the docket list and the corrections as they were read, and end with
+the histories that the report is printed from. Reading those files and printing the report are only
+tested.
 
 Proved:
 - Each message that's counted is kept once, as a notice or as unreadable. That every message in the
@@ -177,13 +245,17 @@ Proved:
 - Notices are gathered into one filing exactly when their court, sequence number and document number
   agree. A court's filings are taken by sequence number, and then by document number. Each, with all
   its notices, is accepted or rejected, once.
+- Each correction is kept once, in the file's order: with the filing that it names, or else as matching
+  none.
 - Within a history, sequence numbers strictly increase, and a docket's stays with its leads never
   overlap. No filing can fail the checks at run time that back up those two rules, or any index in
   src/history.
 - A filing in which a stamp was found, on any copy or row, orders nothing and changes no docket's
-  stays. It's flagged as withdrawn exactly if a copy has an order or wording that's left to the clerk,
-  and is then flagged for no other doubt about its order. Finding the stamp, and printing the mark,
-  are only tested.
+  stays, unless a correction says that it stands. It's flagged as withdrawn exactly if its corrections
+  order something or, where it has none, a copy has an order or wording that's left to the clerk. It's
+  flagged for no other doubt about its order. Finding the stamp, and printing the mark, are only tested.
+- A filing that isn't withdrawn, and has a correction other than `stands`, orders just what its
+  corrections say. Which marks its copies lose is only tested.
 - Any other filing orders just what its copies say, weighed by the rules for "this case" above. At
   most one member's copies sever "this case", and at most one member's reassign it to another lead. A
   sentence with no "this case" always counts there, whole.
@@ -197,10 +269,12 @@ Proved:
   own sequence number. No other docket moves, unless its lead takes it along.
 - After each filing, every lead is in its members' court and isn't a member itself, and a history has
   only its own court's filings.
+- Placing a filing, corrected or not, never changes who was joined before its sequence number, or
+  another court's stays and histories.
 - A rejected filing changes nothing but the list of contradictions.
-- The order of a filing's copies doesn't change what it orders, and the order of those events changes
-  neither whether they're possible nor where a docket ends up. That's proved for one filing. Over a
-  whole mailbox it's tested.
+- The order of a filing's copies, or of its corrections, doesn't change what it orders, and the order of
+  those events changes neither whether they're possible nor where a docket ends up. That's proved for
+  one filing. Over a whole mailbox it's tested.
 - The entries counted for a member's stay are exactly those of the group within its range.
 
 The rules that the code is proved to follow are in src/history/copy_rules.stet and order_rules.stet.
@@ -210,10 +284,13 @@ Only tested:
   recognising events in the wording. That includes which wording is left to the clerk, whether a list
   is read whole, which docket is the lead, when a lead is marked as doubtful, and which dockets a new
   judge is shown with.
+- Reading the corrections, refusing a bad file, and reading a filing that stands as if it had no stamp.
 - Which of its groups a filing is printed under, which copy stands for it, which copies are marked as
   outside the group, and the reason that's given for a contradiction.
-- That the printed report shows each notice once, under its own filing and in order.
+- That the printed report shows each notice and each correction once, under its own filing and in order.
 - That the order of the mail doesn't change the history. Generated mailboxes from two courts, with
   lists of dockets, "this case", docket sheets and stamps, go through the command in two orders, and
   their reports are compared with a plain model.
+- The same for the order of the corrections, and that taking one away changes no earlier stay and
+  nothing in another court, over a whole mailbox.
 - That no mail crashes the reading or the printing. Their indexes are checked at run time.

@@ -1968,3 +1968,44 @@ test "the report of a long corrected mailbox matches a plain model, in any order
     }
   })
 }
+
+const marked_mailbox: [u8] = embed "../examples/marked.mbox"
+const example_corrections: [u8] = embed "../examples/corrections.txt"
+
+test "the README's example of a correction" with scenarios {
+  marked = """
+    On its own: nysd 1:24-cv-00101 (Alder v. Acme)
+      Sequence 110, document 5
+        filing: notice 1, mailed under 1:24-cv-00101
+          CHECK: it may order a consolidation, severance or reassignment that isn't shown
+          | ORDER: (1) 1:24-cv-102 is consolidated into 1:24-cv-101; (2) the trial is put off.
+        duplicate of notice 1: notice 2, mailed under 1:24-cv-00102
+          CHECK: it may order a consolidation, severance or reassignment that isn't shown
+          CHECK: 1:24-cv-00102 wasn't in this group then
+
+    2 notices: 1 filing, 1 duplicate, 0 contradictions.
+    3 lines are marked CHECK.
+
+    """
+  corrected = """
+    Group led by nysd 1:24-cv-00101 (Alder v. Acme)
+      Member 1:24-cv-00102 (Birch v. Acme)
+        joined at 110, still joined: 1 entry while joined, 110
+      Sequence 110, document 5
+        consolidation: 1:24-cv-00102 joins 1:24-cv-00101
+        correction, line 2: nysd | 110 | 5 | join 1:24-cv-102 to 1:24-cv-101 | clause 1
+        filing: notice 1, mailed under 1:24-cv-00101
+          | ORDER: (1) 1:24-cv-102 is consolidated into 1:24-cv-101; (2) the trial is put off.
+        duplicate of notice 1: notice 2, mailed under 1:24-cv-00102
+
+    2 notices: 1 filing, 1 duplicate, 0 contradictions.
+
+    """
+  with_tool(() => {
+    write_file("notices", marked_mailbox)
+    write_file("known", example_dockets)
+    write_file("fixes", example_corrections)
+    expect run_command("notices known") == CommandResult { stdout: marked }
+    expect run_command("notices known --corrections fixes") == CommandResult { stdout: corrected }
+  })
+}
