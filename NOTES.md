@@ -1,7 +1,10 @@
 # Notes
 
 ## Open questions
-None.
+- Should a later notice lift the "entered in error" stamp of a notice that it replaces? The ticket on
+  replacing reads the filing as if that notice had never been mailed, but it doesn't speak of stamps,
+  and rule 9 says that a stamp on any copy withdraws the filing. Rule 9 is kept: the notice is replaced,
+  and its stamp, or its docket sheet's, still counts. The clerk can use `stands` there.
 
 ## Rules that must always hold
 1. Two notices are one filing exactly when their court, filing sequence number and document number
@@ -22,6 +25,8 @@ None.
 12. A correction never changes who was joined before its filing's sequence number, or anything in
     another court.
 13. The order of the corrections never changes who was joined when.
+14. What only a replaced notice orders never takes effect.
+15. The order of the mail never decides which notices are replaced.
 
 ## Other rules
 - Notices are like the US federal courts' Notices of Electronic Filing, with a filing sequence number
@@ -42,13 +47,24 @@ None.
   then to the lowest docket number.
 - An order that moves dockets belongs to the group that it adds to, or else the one that it takes
   from. If there are several, that's the one with the lowest docket number.
-- The lead's copy stands for a filing, or else the first in the mailbox from a docket it concerns.
-- A filing that isn't withdrawn orders all that its copies say, where they count, or else just what
-  the clerk's corrections say. If any of that is impossible, none of it takes effect, and all its
-  notices are contradictions.
+- The lead's copy stands for a filing, or else the first in the mailbox from a docket it concerns. A
+  replaced notice never does.
+- A filing that isn't withdrawn orders all that its copies say, where they count and aren't replaced,
+  or else just what the clerk's corrections say. If any of that is impossible, none of it takes effect,
+  and all its notices are contradictions.
+- A notice with no docket text of its own is shown with its docket sheet's row, so that's the text by
+  which it replaces another, or is replaced.
+- A notice that's replaced still replaces earlier ones. If a wording is changed and then changed back,
+  the first two notices are both replaced.
+- Texts that differ only in their spacing, or in which control characters they have, look the same in
+  the report, so neither replaces the other. A change of capitals is a change.
+- A contradiction's first notice is quoted, and so is each that differs from it, even if the first is
+  replaced.
 - If one copy or row makes an order conditional, and another gives it plainly, the plain one counts,
-  and the notice with the condition is marked. Only a stamp or a correction outweighs a plain copy.
-- A stamp counts in any cell of the filing's row, and is quoted after the row's text.
+  and the notice with the condition is marked. Only a stamp, a correction or a notice that replaces it
+  outweighs a plain copy.
+- A stamp counts in any cell of the filing's row, and is quoted after the row's text. A replaced notice
+  has only its one mark, so its stamped row isn't quoted.
 - A stamped row in a sheet that came with another filing doesn't count, and isn't marked. The clerk
   can use `nothing` there.
 - If a sheet has two rows that could be the filing's, neither is used, even if it's stamped, and the
