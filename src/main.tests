@@ -2009,3 +2009,227 @@ test "the README's example of a correction" with scenarios {
     expect run_command("notices known --corrections fixes") == CommandResult { stdout: corrected }
   })
 }
+
+// Gives a mail a Date header.
+fn dated(date: Str, message: Str) -> Text {
+  (headers, body) = message.cut_text("\n\n")
+  "{headers}\nDate: {date}\n\n{body else ""}"
+}
+
+fn on_march(day: Int, message: Str) -> Text { dated("{day} Mar 2024 10:00:00 -0500", message) }
+
+test "a notice that's mailed again with other words replaces the earlier one" with scenarios {
+  mails = [
+    mail(101, 10, "ORDER: #102 and #103 are consolidated into #101."),
+    on_march(4, mail(101, 20, "ORDER: #102 is severed.", 2)),
+    on_march(5, mail(101, 20, "ORDER: #103 is severed. Modified on 3/5/2024.", 2)),
+  ]
+  stdout = """
+    Group led by nysd 1:24-cv-00101
+      Member 1:24-cv-00102
+        joined at 10, still joined: 2 entries while joined, 10 to 20
+      Member 1:24-cv-00103
+        joined at 10, left at 20: 1 entry while joined, 10
+      Sequence 10, document 1
+        consolidation: 1:24-cv-00102 joins 1:24-cv-00101
+        consolidation: 1:24-cv-00103 joins 1:24-cv-00101
+        filing: notice 1, mailed under 1:24-cv-00101
+          | ORDER: 1:24-cv-102 and 1:24-cv-103 are consolidated into 1:24-cv-101.
+      Sequence 20, document 2
+        severance: 1:24-cv-00103 leaves 1:24-cv-00101
+        filing: notice 3, mailed under 1:24-cv-00101 on 2024-03-05
+          | ORDER: 1:24-cv-103 is severed. Modified on 3/5/2024.
+        duplicate of notice 3: notice 2, mailed under 1:24-cv-00101 on 2024-03-04
+          CHECK: a later notice replaces it
+          | ORDER: 1:24-cv-102 is severed.
+
+    3 notices: 2 filings, 1 duplicate, 0 contradictions.
+    1 line is marked CHECK.
+
+    """
+  with_tool(() => { expect run_five(mails) == CommandResult { stdout } })
+}
+
+test "a mistyped lead is replaced, by the days and dockets that the report shows" with scenarios {
+  mistyped = mail(101, 10, "ORDER: #102 is consolidated into #110.")
+  mended = mail(101, 10, "ORDER: #102 is consolidated into #101.")
+  mails = [
+    on_march(5, mended.replace("1:24-cv-101", "1:24-cv-102")),
+    dated("Mon, 4 Mar 2024 23:30:00 -0800", mistyped),
+    dated("Tue, 5 Mar 2024 00:30:00 -0500", mended.replace("1:24-cv-101", "24-cv-101")),
+    on_march(4, mistyped.replace("1:24-cv-101", "1:2024-CV-102-ABC")),
+  ]
+  stdout = """
+    Group led by nysd 1:24-cv-00101
+      Member 1:24-cv-00102
+        joined at 10, still joined: 1 entry while joined, 10
+      Sequence 10, document 1
+        consolidation: 1:24-cv-00102 joins 1:24-cv-00101
+        filing: notice 3, mailed under 1:24-cv-00101 on 2024-03-05
+          | ORDER: 1:24-cv-102 is consolidated into 1:24-cv-101.
+        duplicate of notice 3: notice 1, mailed under 1:24-cv-00102 on 2024-03-05
+        duplicate of notice 3: notice 2, mailed under 1:24-cv-00101 on 2024-03-04
+          CHECK: a later notice replaces it
+          | ORDER: 1:24-cv-102 is consolidated into 1:24-cv-110.
+        duplicate of notice 3: notice 4, mailed under 1:24-cv-00102 on 2024-03-04
+          CHECK: a later notice replaces it
+          | ORDER: 1:24-cv-102 is consolidated into 1:24-cv-110.
+
+    4 notices: 1 filing, 3 duplicates, 0 contradictions.
+    2 lines are marked CHECK.
+
+    """
+  with_tool(() => { expect run_five(mails) == CommandResult { stdout } })
+}
+
+test "the same day or text, no text, no date or another docket replaces no notice" with scenarios {
+  mails = [
+    on_march(4, mail(101, 10, "ORDER: #102 is consolidated into #101.")),
+    dated("4 Mar 2024 16:00:00 -0500", mail(101, 10, "ORDER: #103 is consolidated into #101.")),
+    on_march(4, mail(101, 20, "ANSWER.", 2)),
+    on_march(5, mail(101, 20, "ANSWER.", 2)),
+    on_march(6, mail(101, 20, "", 2)),
+    mail(101, 30, "LETTER.", 3),
+    on_march(5, mail(101, 30, "LETTER to the Court.", 3)),
+    dated("soon", mail(101, 30, "LETTER from Acme.", 3)),
+    on_march(6, mail(102, 30, "LETTER from Birch.", 3)),
+  ]
+  stdout = """
+    Group led by nysd 1:24-cv-00101
+      Member 1:24-cv-00102
+        joined at 10, still joined: 3 entries while joined, 10 to 30
+      Member 1:24-cv-00103
+        joined at 10, still joined: 3 entries while joined, 10 to 30
+      Sequence 10, document 1
+        consolidation: 1:24-cv-00102 joins 1:24-cv-00101
+        consolidation: 1:24-cv-00103 joins 1:24-cv-00101
+        filing: notice 1, mailed under 1:24-cv-00101 on 2024-03-04
+          | ORDER: 1:24-cv-102 is consolidated into 1:24-cv-101.
+        duplicate of notice 1: notice 2, mailed under 1:24-cv-00101 on 2024-03-04
+          | ORDER: 1:24-cv-103 is consolidated into 1:24-cv-101.
+      Sequence 20, document 2
+        filing: notice 3, mailed under 1:24-cv-00101 on 2024-03-04
+          | ANSWER.
+        duplicate of notice 3: notice 4, mailed under 1:24-cv-00101 on 2024-03-05
+        duplicate of notice 3: notice 5, mailed under 1:24-cv-00101 on 2024-03-06
+      Sequence 30, document 3
+        filing: notice 6, mailed under 1:24-cv-00101
+          | LETTER.
+        duplicate of notice 6: notice 7, mailed under 1:24-cv-00101 on 2024-03-05
+          | LETTER to the Court.
+        duplicate of notice 6: notice 8, mailed under 1:24-cv-00101
+          | LETTER from Acme.
+        duplicate of notice 6: notice 9, mailed under 1:24-cv-00102 on 2024-03-06
+          | LETTER from Birch.
+
+    9 notices: 3 filings, 6 duplicates, 0 contradictions.
+
+    """
+  with_tool(() => { expect run_five(mails) == CommandResult { stdout } })
+}
+
+test "a replaced order and its marks are gone, though the new wording orders nothing"
+    with scenarios {
+  mails = [
+    on_march(4, mail(101, 10, "ORDER: (1) #103 is consolidated into #101.")),
+    on_march(
+      5,
+      mail(101, 10, "ORDER: #101 is consolidated with #102. Case reassigned to Judge Lee."),
+    ),
+    on_march(6, mail(101, 10, "ORDER: The trial is put off.")),
+  ]
+  stdout = """
+    On its own: nysd 1:24-cv-00101
+      Sequence 10, document 1
+        filing: notice 3, mailed under 1:24-cv-00101 on 2024-03-06
+          | ORDER: The trial is put off.
+        duplicate of notice 3: notice 1, mailed under 1:24-cv-00101 on 2024-03-04
+          CHECK: a later notice replaces it
+          | ORDER: (1) 1:24-cv-103 is consolidated into 1:24-cv-101.
+        duplicate of notice 3: notice 2, mailed under 1:24-cv-00101 on 2024-03-05
+          CHECK: a later notice replaces it
+          | ORDER: 1:24-cv-101 is consolidated with 1:24-cv-102. Case reassigned to Judge Lee.
+
+    3 notices: 1 filing, 2 duplicates, 0 contradictions.
+    2 lines are marked CHECK.
+
+    """
+  with_tool(() => { expect run_five(mails) == CommandResult { stdout } })
+}
+
+test "the old wording doesn't come back if the new one is impossible" with scenarios {
+  mails = [
+    on_march(4, mail(101, 10, "ORDER: #102 is consolidated into #101.")),
+    on_march(5, mail(101, 10, "ORDER: #102 is severed.")),
+  ]
+  stdout = """
+    Contradictions
+      Sequence 10, document 1, in nysd
+        reason: 1:24-cv-00102 wasn't joined to a lead then
+        contradiction: notice 1, mailed under 1:24-cv-00101 on 2024-03-04
+          CHECK: a later notice replaces it
+          | ORDER: 1:24-cv-102 is consolidated into 1:24-cv-101.
+        contradiction: notice 2, mailed under 1:24-cv-00101 on 2024-03-05
+          | ORDER: 1:24-cv-102 is severed.
+
+    2 notices: 0 filings, 0 duplicates, 2 contradictions.
+    1 line is marked CHECK.
+
+    """
+  with_tool(() => {
+    expect run_five(mails) == CommandResult { exit_code: 1, stdout }
+  })
+}
+
+test "a correction outweighs both wordings, and a replaced notice keeps its one mark"
+    with scenarios {
+  mails = [
+    on_march(4, mail(101, 10, "ORDER on motion.")),
+    on_march(4, mail(103, 10, "ORDER on motion.")),
+    on_march(5, mail(101, 10, "ORDER: #103 is consolidated into #101.")),
+    on_march(5, mail(103, 10, "ORDER: #103 is consolidated into #101.")),
+  ]
+  stdout = """
+    Group led by nysd 1:24-cv-00101
+      Member 1:24-cv-00102
+        joined at 10, still joined: 1 entry while joined, 10
+      Sequence 10, document 1
+        consolidation: 1:24-cv-00102 joins 1:24-cv-00101
+        correction, line 1: nysd | 10 | 1 | join 1:24-cv-102 to 1:24-cv-101
+        filing: notice 3, mailed under 1:24-cv-00101 on 2024-03-05
+          | ORDER: 1:24-cv-103 is consolidated into 1:24-cv-101.
+        duplicate of notice 3: notice 1, mailed under 1:24-cv-00101 on 2024-03-04
+          CHECK: a later notice replaces it
+          | ORDER on motion.
+        duplicate of notice 3: notice 2, mailed under 1:24-cv-00103 on 2024-03-04
+          CHECK: a later notice replaces it
+          | ORDER on motion.
+        duplicate of notice 3: notice 4, mailed under 1:24-cv-00103 on 2024-03-05
+          CHECK: 1:24-cv-00103 wasn't in this group then
+
+    4 notices: 1 filing, 3 duplicates, 0 contradictions.
+    3 lines are marked CHECK.
+
+    """
+  with_tool(() => {
+    expect run_corrected(mails, ["nysd | 10 | 1 | join #102 to #101"]) == CommandResult { stdout }
+  })
+}
+
+test "a replaced notice's stamp still withdraws the filing, unless it stands" with scenarios {
+  first = each(
+    mail(101, 10, "ORDER. ENTERED IN ERROR."),
+    with_rows(mail(101, 10, "ORDER."), "10,1,Filed in error."),
+  )
+  mails = [on_march(4, first), on_march(5, mail(101, 10, "ORDER: #102 is consolidated into #101."))]
+  with_tool(() => {
+    for run in [run_five(mails), run_corrected(mails, ["nysd | 10 | 1 | join #103 to #101"])] {
+      expect not run.stdout.contains("joins")
+      expect marks(run.stdout) == ["withdrawn", "a later notice replaces it"]
+    }
+
+    report = run_corrected(mails, ["nysd | 10 | 1 | stands"]).stdout
+    expect report.contains("1:24-cv-00102 joins 1:24-cv-00101")
+    expect marks(report) == ["a later notice replaces it"]
+  })
+}

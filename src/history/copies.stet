@@ -47,8 +47,8 @@ pub fn combine(filing: Filing, leads: [DocketId], dockets: DocketList) -> Ruling
       }
     }
 
-  is_withdrawn = filing.copies.any(notice => notice.is_stamped())
-    and not filing.corrections.any(correction => correction.action == :stands)
+  is_withdrawn =
+    filing.is_stamped() and not filing.corrections.any(correction => correction.action == :stands)
   if filing.corrections.any(correction => correction.action != :stands) {
     ordered = Set.of(filing.corrections.filter_map(correction => correction.event()))
     if is_withdrawn {

@@ -3,6 +3,7 @@ pub module
 
 import time
 import ./corrections { Correction }
+import ./replacements { Version, find_replaced }
 
 // Document 12 is [12], its first attachment is [12, 1], and an entry with no document is [].
 pub type DocumentNumber = List<Int>
@@ -162,8 +163,32 @@ pub fn Notice.is_stamped(self) -> Bool { has_stamp(@text) or not @stamped_rows.i
 // Whether it has an order, or wording that's left to the clerk.
 pub fn Notice.may_order(self) -> Bool { not @statements.is_empty() or @remarks.has(unclear_order) }
 
-// A filing, with all of its notices in mailbox order, and its corrections in the file's order.
-pub data Filing { key: FilingKey, copies: List<Notice>, corrections: List<Correction> = [] }
+fn Notice.version(self) -> Version { Version.of(@docket, @mailed_on, @text) }
+
+// A filing, with its notices in mailbox order, and its corrections in the file's order.
+pub data Filing {
+  key: FilingKey,
+  copies: List<Notice>,         // the notices that it's read from and placed by
+  replaced: List<Notice> = [],  // the rest, which count only for their stamps
+  corrections: List<Correction> = [],
+}
+
+fn Filing.of(key: FilingKey, notices: [Notice]) -> Filing {
+  is_replaced = find_replaced(notices.map(notice => notice.version()))
+  var filing = Filing { key, copies: [] }
+  for at, notice in notices {
+    if is_replaced[at] { filing.replaced.push(notice) } else { filing.copies.push(notice) }
+  }
+
+  filing
+}
+
+pub fn Filing.notice_count(self) -> Int { @copies.size + @replaced.size }
+
+// A later notice replaces an earlier one's wording, but doesn't lift its stamp.
+pub fn Filing.is_stamped(self) -> Bool {
+  @copies.any(notice => notice.is_stamped()) or @replaced.any(notice => notice.is_stamped())
+}
 
 // Gathers the notices into filings, in filing order.
 pub fn collate(notices: [Notice], corrections: [Correction] = []) -> List<Filing> {
@@ -186,7 +211,7 @@ pub fn collate(notices: [Notice], corrections: [Correction] = []) -> List<Filing
   }
 
   groups = notices.group_by(notice => notice.key)
-  var filings = groups.map((key, copies) => Filing { key, copies })
+  var filings = groups.map((key, copies) => Filing.of(key, copies))
   filings.sort_by(filing => filing.key)
   prove every j in 0..filings.size {
     every i in 0..j { not (filings[j].key < filings[i].key) }

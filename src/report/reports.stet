@@ -6,7 +6,7 @@ import history/copies { Ruling }
 import history/corrections { Correction }
 import history/dockets { DocketId, DocketList }
 import history/lineage { Accepted, Lineage, Move, Reason }
-import history/notices { FilingKey, Notice, sheet_says, unclear_order }
+import history/notices { Filing, FilingKey, Notice, sheet_says, unclear_order }
 import history/orders { Conflict }
 import history/timelines { Stay }
 import mail/mailboxes { Mailbox, Unreadable }
@@ -118,13 +118,23 @@ fn Report.add_filing(edit self, accepted: Accepted) {
 
   @add_corrections(2, filing.corrections)
   original = filing.copies[placement.original]
-  @add_copy("filing", original, accepted.ruling, placement.strays)
+  @add_copy("filing", Listed { notice: original }, accepted.ruling, placement.strays)
   @quote(original.text)
-  for at, notice in filing.copies {
-    if at == placement.original { continue }
-    @add_copy("duplicate of notice {original.number}", notice, accepted.ruling, placement.strays)
-    if notice.text != original.text { @quote(notice.text) }
+  for listed in in_mailbox_order(filing) {
+    if listed.notice.number == original.number { continue }
+    @add_copy("duplicate of notice {original.number}", listed, accepted.ruling, placement.strays)
+    if listed.notice.text != original.text { @quote(listed.notice.text) }
   }
+}
+
+data Listed { notice: read Notice, is_replaced: Bool = false }
+
+fn in_mailbox_order(filing: Filing) -> List<Listed> {
+  var all = List<Listed>()
+  for notice in filing.copies { all.push(Listed { notice }) }
+  for notice in filing.replaced { all.push(Listed { notice, is_replaced: true }) }
+  all.sort_by(listed => listed.notice.number)
+  all
 }
 
 fn Report.add_corrections(edit self, depth: Int, corrections: [Correction]) {
@@ -133,8 +143,11 @@ fn Report.add_corrections(edit self, depth: Int, corrections: [Correction]) {
   }
 }
 
-fn Report.add_copy(edit self, role: Str, notice: Notice, ruling: Ruling, strays: Set<Int>) {
+fn Report.add_copy(edit self, role: Str, listed: Listed, ruling: Ruling, strays: Set<Int>) {
+  notice = listed.notice
   @line(2, "{role}: {describe_notice(notice)}")
+  if listed.is_replaced { return @check("a later notice replaces it") }
+
   ignores_wording = ruling.has_withdrawn_order or ruling.is_corrected
   for remark in notice.remarks {
     if remark != unclear_order or not ignores_wording { @check(remark) }
@@ -184,9 +197,10 @@ fn Report.add_contradictions(edit self, unreadable: [Unreadable]) {
     @line(1, "Sequence {key.sequence}, {document(key)}, in {key.court}")
     @line(2, "reason: {@explain(rejected.reason)}")
     @add_corrections(2, rejected.filing.corrections)
-    for at, notice in rejected.filing.copies {
-      @add_copy("contradiction", notice, rejected.ruling, Set())
-      if at == 0 or notice.text != rejected.filing.copies[0].text { @quote(notice.text) }
+    all = in_mailbox_order(rejected.filing)
+    for at, listed in all {
+      @add_copy("contradiction", listed, rejected.ruling, Set())
+      if at == 0 or listed.notice.text != all[0].notice.text { @quote(listed.notice.text) }
     }
   }
 
@@ -230,8 +244,8 @@ fn Report.add_unmatched(edit self) {
 }
 
 fn Report.add_summary(edit self, mailbox: Mailbox) {
-  duplicates = @lineage.accepted.sum(accepted => accepted.filing.copies.size - 1)
-  rejected = @lineage.rejected.sum(rejection => rejection.filing.copies.size)
+  duplicates = @lineage.accepted.sum(accepted => accepted.filing.notice_count() - 1)
+  rejected = @lineage.rejected.sum(rejection => rejection.filing.notice_count())
   counts = [
     @lineage.accepted.size.with_noun("filing", "filings"),
     duplicates.with_noun("duplicate", "duplicates"),
