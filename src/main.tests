@@ -2233,3 +2233,58 @@ test "a replaced notice's stamp still withdraws the filing, unless it stands" wi
     expect marks(report) == ["a later notice replaces it"]
   })
 }
+
+test "a replaced notice's docket sheet orders nothing, and isn't marked" with scenarios {
+  rows = each("10,1,ORDER: #103 is consolidated into #101.", "10,1,Case severed.", "99,9,ANSWER.")
+  mails = [
+    on_march(4, with_rows(mail(101, 10, "ORDER."), rows)),
+    on_march(5, mail(101, 10, "ORDER: #102 is consolidated into #101.")),
+  ]
+  with_tool(() => {
+    run = run_five(mails)
+    expect run.exit_code == 0 and marks(run.stdout) == ["a later notice replaces it"]
+    expect run.stdout.count("joins") == 1 and run.stdout.contains("1:24-cv-00102 joins")
+  })
+}
+
+test "a notice with no text of its own is compared by the row that's shown for it" with scenarios {
+  (rows, count) = each(("10,1,ANSWER.", 0), ("10,1,\n,,ANSWER.", 0), ("10,1,LETTER.", 1))
+  mails = [on_march(4, mail(101, 10, "ANSWER.")), on_march(5, with_rows(mail(101, 10, ""), rows))]
+  with_tool(() => { expect marks(run_five(mails).stdout).size == count })
+}
+
+test "a replaced notice doesn't stand for a filing whose copies all went astray" with scenarios {
+  mails = [
+    on_march(4, mail(105, 10, "ORDER.")),
+    on_march(5, mail(105, 10, "ORDER: #102 is consolidated into #101.")),
+  ]
+  with_tool(() => {
+    report = run_five(mails).stdout
+    expect report.contains("filing: notice 2,")
+    expect marks(report)
+      == ["1:24-cv-00105 wasn't in this group then", "a later notice replaces it"]
+  })
+}
+
+test "a member's copy that wasn't mailed again still counts, with the old wording" with scenarios {
+  mails = [
+    on_march(4, mail(101, 10, "ORDER: #102 is consolidated into #101.")),
+    on_march(4, mail(102, 10, "ORDER: #102 is consolidated into #101.")),
+    on_march(5, mail(101, 10, "ORDER: #103 is consolidated into #101.")),
+  ]
+  with_tool(() => {
+    report = run_five(mails).stdout
+    expect report.contains("1:24-cv-00102 joins") and report.contains("1:24-cv-00103 joins")
+    expect marks(report) == ["a later notice replaces it"]
+  })
+}
+
+test "a stamp that's mailed later withdraws the filing, and replaces the order" with scenarios {
+  order = "ORDER: #102 is consolidated into #101."
+  (text, count) = each(("{order} ENTERED IN ERROR.", 1), ("ENTERED IN ERROR.", 0))
+  with_tool(() => {
+    report = run_five([on_march(4, mail(101, 10, order)), on_march(5, mail(101, 10, text))]).stdout
+    expect not report.contains("joins")
+    expect marks(report) == List<Text>.filled(count, "withdrawn") + ["a later notice replaces it"]
+  })
+}
