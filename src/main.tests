@@ -1092,7 +1092,9 @@ fn facts_in(report: Str) -> List<Text> {
     unclear = block.count("CHECK: it may order")
     withdrawn = block.count("CHECK: it may have been entered in error")
     copies = block.count(", mailed under")
-    notices = "{copies} notices, {unclear} unclear, {withdrawn} withdrawn, lines {lines}"
+    replaced = block.count("CHECK: a later notice replaces it")
+    counts = "{replaced} replaced, {unclear} unclear, {withdrawn} withdrawn"
+    notices = "{copies} notices, {counts}, lines {lines}"
     filing = block.words().list()[..4].join(" ").trim_suffix(",")
     facts.push(match block.cut_text("{filing}, in ").1 {
       some(rest) => "{rest.first_bytes(4)} refuses {filing}: {notices}"
@@ -2286,5 +2288,69 @@ test "a stamp that's mailed later withdraws the filing, and replaces the order" 
     report = run_five([on_march(4, mail(101, 10, order)), on_march(5, mail(101, 10, text))]).stdout
     expect not report.contains("joins")
     expect marks(report) == List<Text>.filled(count, "withdrawn") + ["a later notice replaces it"]
+  })
+}
+
+// Returns the numbers of the notices that are marked as replaced, sorted.
+fn replaced_in(report: Str) -> List<Int> {
+  entries = report.split_text(": notice ").list()[1..]
+  entries
+    .filter(it => it.contains("a later notice replaces it"))
+    .map(it => leading_number(it))
+    .sorted()
+}
+
+test "the report of a long mailbox with mended notices matches a plain model, in any order" (
+  seed: u32,
+  clerk: u32?,
+) with scenarios {
+  mails = drawn.remailed(seed)
+  fixes = clerk.map(it => drawn.fixes(mails, it)) else []
+  expected = model.facts(mails, fixes)
+  with_tool(() => {
+    write_file("both", drawn.docket_list())
+    write_file("fixes", fixes.map(fix => fix.line()).join("\n"))
+    for sent in [mails, mails.reversed()] {
+      run = run_command("- both --corrections fixes", input: sent.map(it => it.message()).join(""))
+      facts = facts_in(run.stdout)
+
+      // The first of these only makes a failure short.
+      expect facts.filter(it => not expected.has(it)) == expected.filter(it => not facts.has(it))
+      expect facts == expected
+      expect replaced_in(run.stdout) == List
+        .filled_by(sent.size, at => at + 1)
+        .filter(it => model.is_replaced(sent[it - 1], sent))
+      is_faulty = expected.any(fact => fact.contains("refuses") or fact.contains("no filing"))
+      expect run.exit_code == if is_faulty { 1 } else { 0 }
+    }
+  })
+}
+
+// Returns a report's lines, without its quotes, its counts and the notices that aren't read.
+fn without_unread(report: Str) -> List<Text> {
+  var lines = List<Text>()
+  for line in report.lines() {
+    if line == "  Not readable as a notice" or line.contains(" notices: ") { break }
+    if line == "      CHECK: a later notice replaces it" {
+      _ = lines.pop()
+    } else if not line.is_empty() and line != "Contradictions" and not line.starts_with("      |") {
+      lines.push(line)
+    }
+  }
+
+  lines
+}
+
+test "with no stamp, filings are shown as if their replaced notices had never been mailed" (
+  seed: u32,
+) with scenarios {
+  mails = drawn.remailed(seed).filter(mail => mail.pages().all(page => page.stamp is none))
+  lunch = "From ann@example.org Mon Mar  4 10:00:00 2024\n\nLunch?\n\n"  // It keeps the numbering.
+  others = mails.map(it => if model.is_replaced(it, mails) { lunch } else { it.message() })
+  with_tool(() => {
+    write_file("both", drawn.docket_list())
+    whole = run_command("- both", input: mails.map(it => it.message()).join(""))
+    expect without_unread(whole.stdout)
+      == without_unread(run_command("- both", input: others.join("")).stdout)
   })
 }

@@ -2,6 +2,7 @@
 // their sequence numbers, and an order may list dockets, say "this case", or be in a docket sheet.
 // A few copies and sheets are stamped as an error. The clerk's corrections are drawn apart.
 import random { Rng }
+import time
 import ./corrections { Action, Correction }
 import ./notices { Event, FilingKey, Notice, Statement, this_case }
 
@@ -31,7 +32,15 @@ pub data Sentence { verb: Verb, members: List<Int>, from: Int?, to: Int? }
 // Some sentences, and the docket whose copy or docket sheet has them.
 pub data Page { docket: Int, sentences: List<Sentence>, stamp: Text? = none }
 
-pub data Mail { court: Text, sequence: Int, document: Int, text: Page, sheet: Page? }
+// `day` is in March 2024.
+pub data Mail {
+  court: Text,
+  sequence: Int,
+  document: Int,
+  text: Page,
+  sheet: Page?,
+  day: Int? = none,
+}
 
 pub fn Mail.pages(self) -> List<Page> {
   if @sheet is some(sheet) { [@text, sheet] } else { [@text] }
@@ -53,6 +62,26 @@ pub fn mailbox(seed: u32) -> List<Mail> {
       text.stamp = draw_stamp(edit rng)
       if edit sheet is some(page) { page.stamp = draw_stamp(edit rng) }
       mails.push(Mail { court, sequence, document, text, sheet })
+    }
+  }
+
+  rng.shuffle(edit mails)
+  mails
+}
+
+// Returns such a mailbox with most of its mail dated, and some mailed again, often in other words.
+pub fn remailed(seed: u32) -> List<Mail> {
+  var rng = random.new(~seed), mails = List<Mail>()
+  for first in mailbox(seed) {
+    for turn in 0..[1, 1, 1, 1, 2, 2, 3][rng.below(7)] {
+      var mail = Mail { ..first, day: if rng.chance(0.9) { rng.between(4, 6) } else { none } }
+      if turn > 0 and rng.chance(0.7) {
+        mail.text.sentences = draw_sentences(edit rng)
+        mail.text.stamp = draw_stamp(edit rng)
+        mail.sheet = none
+      }
+
+      mails.push(mail)
     }
   }
 
@@ -104,7 +133,9 @@ pub fn ready_made(mails: [Mail]) -> List<Notice> {
     number: 0,
     key: FilingKey { court: mail.court, sequence: mail.sequence, document: [mail.document] },
     docket: number(mail.text.docket),
-    text: if mail.pages().any(page => page.stamp is not none) { "Filed in error." } else { "" },
+    text: mail.text.wording().words().list().join(" "),
+    stamped_rows: if mail.sheet?.stamp is some(stamp) { [stamp] } else { [] },
+    mailed_on: if mail.day is some(day) { time.Date.of(2024, 3, day) } else { none },
     statements: mail.pages().flat_map(page => {
       page.sentences.map(it => Statement { mailed_under: number(page.docket), events: it.events() })
     }),
@@ -138,6 +169,7 @@ pub fn Mail.message(self) -> Text {
   """
     From ecf@{@court}.uscourts.gov Mon Mar  4 10:00:00 2024
     From: ecf@{@court}.uscourts.gov
+    Date: {@day.map(day => "{day} Mar 2024 10:00:00 -0500") else "soon"}
     Content-Type: multipart/mixed; boundary=part
 
     --part

@@ -113,13 +113,11 @@ fn Lineage.leads_at(self, docket: DocketId, sequence: Int) -> List<DocketId> {
 fn expect_the_rules(mailbox: [Notice], dockets: DocketList) {
   lineage = rebuilt(mailbox, dockets)
   filings = lineage.accepted.map(it => it.filing) + lineage.rejected.map(it => it.filing)
+  numbers = filings.map(filing => (filing.copies + filing.replaced).map(it => it.number))
 
-  expect filings.flat_map(filing => filing.copies.map(it => it.number)).sorted()
-    == List.filled_by(mailbox.size, at => at + 1)
+  expect numbers.flat_map(it => it).sorted() == List.filled_by(mailbox.size, at => at + 1)
 
-  places = List.filled_by(mailbox.size, at => {
-    filings.find_where(filing => filing.copies.any(it => it.number == at + 1))
-  })
+  places = List.filled_by(mailbox.size, at => numbers.find_where(it => it.has(at + 1)))
 
   for i, a in mailbox {
     for j, b in mailbox {
@@ -323,4 +321,28 @@ test "the drawn corrections reach the cases that they're drawn for" {
   expect stamped.count(it => not it.placement.moves.is_empty()) >= 5
   expect rejected.count(it => it.reason is :impossible_order(_)) >= 10
   expect unmatched >= 10
+}
+
+fn mended_mailbox(seed: u32) -> List<Notice> { drawn.ready_made(drawn.remailed(seed)) }
+
+test "the spec's rules hold where notices are mailed again, in any order" (seed: u32, order: u32) {
+  expect_the_rules(mended_mailbox(seed), two_courts())
+  expect_one_history(mended_mailbox(seed), two_courts(), order)
+}
+
+test "the mended mailboxes reach the cases that they're drawn for" {
+  var accepted = List<Accepted>(), rejected = List<Rejected>()
+  for seed in 0..24 {
+    lineage = rebuilt(mended_mailbox(u32(seed)), two_courts())
+    accepted.append(
+      lineage.accepted.filter(it => it.filing.replaced.any(notice => notice.may_order()))
+    )
+    rejected.append(lineage.rejected.filter(it => not it.filing.replaced.is_empty()))
+  }
+
+  withdrawn = accepted.filter(it => it.ruling.has_withdrawn_order)
+  expect accepted.count(it => not it.placement.moves.is_empty()) >= 10
+  expect accepted.count(it => it.filing.replaced.size > 1) >= 10
+  expect withdrawn.count(it => not it.filing.copies.any(notice => notice.is_stamped())) >= 5
+  expect rejected.count(it => it.reason is :impossible_order(_)) >= 10
 }

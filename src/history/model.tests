@@ -44,6 +44,18 @@ fn names(fix: Fix, mail: Mail) -> Bool {
   fix.court == mail.court and fix.sequence == mail.sequence and fix.document == mail.document
 }
 
+// Drawn pages are worded alike exactly if they're equal, and none is empty.
+pub fn is_replaced(mail: Mail, mails: [Mail]) -> Bool {
+  day = mail.day else return false
+  mails.any(other => {
+    (other.court, other.sequence, other.document) == (mail.court, mail.sequence, mail.document)
+      and other.text.docket == mail.text.docket
+      and other.day is some(later)
+      and later > day
+      and other.text != mail.text
+  })
+}
+
 fn step_of(act: Act) -> Step? {
   match act {
     :join(member, lead) => Step { verb: :consolidated, member, from: none, to: lead }
@@ -57,14 +69,16 @@ fn Court.lead(self, docket: Int) -> Int {
   @stays.first_where(stay => stay.member == docket and stay.left is none)?.lead else docket
 }
 
-fn Court.file(edit self, copies: [Mail], fixes: [Fix]) {
+fn Court.file(edit self, mails: [Mail], fixes: [Fix]) {
+  copies = mails.filter(mail => not is_replaced(mail, mails))
   sequence = copies[0].sequence
   filing = "Sequence {sequence}, document {copies[0].document}"
   pages = copies.flat_map(mail => mail.pages())
   lines = List.filled_by(fixes.size, at => at + 1).filter(line => names(fixes[line - 1], copies[0]))
   acts = lines.map(line => fixes[line - 1].act)
   replacing = acts.filter(act => act != :stands)
-  is_withdrawn = pages.any(page => page.stamp is not none) and not acts.has(:stands)
+  is_stamped = mails.flat_map(mail => mail.pages()).any(page => page.stamp is not none)
+  is_withdrawn = is_stamped and not acts.has(:stands)
   (steps, is_unclear) = if is_withdrawn {
     (List<Step>(), false)
   } else if replacing.is_empty() {
@@ -76,7 +90,8 @@ fn Court.file(edit self, copies: [Mail], fixes: [Fix]) {
   unclear = if is_unclear { copies.size } else { 0 }
   has_order = not replacing.is_empty() or pages.any(page => not page.sentences.is_empty())
   withdrawn = if is_withdrawn and has_order and not acts.has(:nothing) { copies.size } else { 0 }
-  notices = "{copies.size} notices, {unclear} unclear, {withdrawn} withdrawn, lines {lines}"
+  marks = "{mails.size - copies.size} replaced, {unclear} unclear, {withdrawn} withdrawn"
+  notices = "{mails.size} notices, {marks}, lines {lines}"
   refusal = "{@name} refuses {filing}: {notices}"
 
   dockets = listed(@name)
