@@ -38,6 +38,22 @@ awk 'BEGIN {
 [ "$(grep -c 'still joined: 100 entries' corrected)" = 600 ]
 [ "$(tail -n 1 corrected)" = "20,000 lines are marked CHECK." ]
 
+# One filing is mailed 100,000 times, on 28 days, and each time in other words. Only those of the
+# last day name the right member.
+awk 'BEGIN {
+  for (n = 0; n < 100000; n++) {
+    day = n % 28 + 1
+    print "From ecf@nysd.uscourts.gov Mon Mar  4 10:00:00 2024\nFrom: ecf@nysd.uscourts.gov"
+    print "Date: " day " Mar 2024 10:00:00 -0500\n\nCase Number: 1:24-cv-1\nSequence: 1\nDocument: 1"
+    print "Docket Text: 1:24-cv-" (day + 1) " is consolidated into 1:24-cv-1. Version " n ".\n"
+  }
+}' > mended
+
+"$PROGRAM" mended dockets > replaced
+[ "$(grep '^  Member' replaced)" = "  Member 1:24-cv-00029" ]
+[ "$(grep -c 'CHECK: a later notice replaces it' replaced)" = 96429 ]
+grep -q '^100,000 notices: 1 filing, 99,999 duplicates, 0 contradictions.$' replaced
+
 code=0
 "$PROGRAM" missing dockets 2> error || code=$?
 [ "$code" = 2 ]
