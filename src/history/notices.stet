@@ -174,6 +174,11 @@ pub data Filing {
 }
 
 fn Filing.of(key: FilingKey, notices: [Notice]) -> Filing {
+  // Nearly every filing is mailed on one day, and then there's nothing to compare.
+  if notices.all(it => it.mailed_on == notices[0].mailed_on) {
+    return Filing { key, copies: notices }
+  }
+
   is_replaced = find_replaced(notices.map(notice => notice.version()))
   var filing = Filing { key, copies: [] }
   for at, notice in notices {
