@@ -7,6 +7,7 @@ import ./notices { Event, Filing, Notice, Statement, this_case }
 // A filing's copies and corrections, and the groups that it finds.
 pub spec data Copies {
   notices: List<Notice>,
+  replaced: List<Notice>,  // Only their stamps count.
   corrections: List<Correction>,
   leads: List<DocketId>,
   dockets: DocketList,
@@ -16,6 +17,7 @@ pub spec data Copies {
 pub spec fn Copies.of(filing: Filing, leads: [DocketId], dockets: DocketList) -> Copies {
   Copies {
     notices: filing.copies,
+    replaced: filing.replaced,
     corrections: filing.corrections,
     leads,
     dockets,
@@ -137,7 +139,8 @@ pub spec fn Copies.is_obeyed(self, statement: Statement) -> Bool {
 }
 
 pub spec fn Copies.is_withdrawn(self) -> Bool {
-  @notices.any(it => it.is_stamped()) and not @corrections.any(it => it.action is :stands)
+  (@notices.any(it => it.is_stamped()) or @replaced.any(it => it.is_stamped()))
+    and not @corrections.any(it => it.action is :stands)
 }
 
 pub spec fn Copies.is_corrected(self) -> Bool {
@@ -166,7 +169,8 @@ pub spec fn Copies.orders(self, event: Event) -> Bool {
 
 // The order of the mail doesn't change what a filing orders, and nor does a copy that comes twice.
 pub proof fn order_of_copies_is_ignored(a: Copies, b: Copies) {
-  require identical(a, Copies { ..b, notices: a.notices })
+  require identical(a, Copies { ..b, notices: a.notices, replaced: a.replaced })
+  require a.replaced.any(it => it.is_stamped()) == b.replaced.any(it => it.is_stamped())
   require a.notices.all(it => b.notices.any(other => say_the_same(it, other)))
   require b.notices.all(it => a.notices.any(other => say_the_same(it, other)))
   claim every event: Event { a.orders(event) == b.orders(event) }

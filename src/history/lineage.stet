@@ -218,9 +218,10 @@ fn Lineage.add(edit self, dockets: DocketList, take filing: Filing) {
   claim (@accepted.size > was.accepted.size)
     == was.admits(old filing, @order_since(was, dockets, key.court))
 
-  // A withdrawn filing never changes who is joined, whichever copy has the stamp, and whatever its
-  // corrections order.
-  claim if (old filing).copies.any(notice => has_stamp(notice.text) or notice.stamped_rows != [])
+  // A withdrawn filing never changes who is joined, whichever copy has the stamp, even one that's
+  // replaced, and whatever its corrections order.
+  spec mailed = (old filing).copies + (old filing).replaced
+  claim if mailed.any(notice => has_stamp(notice.text) or notice.stamped_rows != [])
       and (old filing).corrections.all(correction => correction.action != :stands) {
     every docket, memberships in @memberships { identical(memberships, was.memberships[docket]) }
   }
@@ -271,7 +272,7 @@ fn Lineage.add(edit self, dockets: DocketList, take filing: Filing) {
   }
 
   ruling = combine(filing, @leads, dockets)
-  prove if filing.copies.any(notice => has_stamp(notice.text) or notice.stamped_rows != [])
+  prove if mailed.any(notice => has_stamp(notice.text) or notice.stamped_rows != [])
       and filing.corrections.all(correction => correction.action != :stands) {
     ruling.events.is_empty()
   }

@@ -165,6 +165,17 @@ pub fn Notice.may_order(self) -> Bool { not @statements.is_empty() or @remarks.h
 
 fn Notice.version(self) -> Version { Version.of(@docket, @mailed_on, @text) }
 
+pub spec fn Notice.is_replaced_in(self, notices: [Notice]) -> Bool {
+  @mailed_on is some(day) and any other in notices {
+    other.key == @key
+      and other.mailed_on is some(later)
+      and later > day
+      and other.version().docket == @version().docket
+      and other.version().text != @version().text
+      and other.version().text != ""
+  }
+}
+
 // A filing, with its notices in mailbox order, and its corrections in the file's order.
 pub data Filing {
   key: FilingKey,
@@ -173,19 +184,29 @@ pub data Filing {
   corrections: List<Correction> = [],
 }
 
-fn Filing.of(key: FilingKey, notices: [Notice]) -> Filing {
+fn Filing.set_aside_replaced(edit self) {
+  proved require @copies.size > 0 and @copies.all(it => it.key == @key) and @replaced.is_empty()
+  claim @is_split_from(old @copies)
+
   // Nearly every filing is mailed on one day, and then there's nothing to compare.
-  if notices.all(it => it.mailed_on == notices[0].mailed_on) {
-    return Filing { key, copies: notices }
-  }
+  if @copies.all(it => it.mailed_on == @copies[0].mailed_on) { return }
 
+  notices = replace(edit @copies, [])
   is_replaced = find_replaced(notices.map(notice => notice.version()))
-  var filing = Filing { key, copies: [] }
+  prove every at, it in notices { is_replaced[at] == it.is_replaced_in(notices) }
   for at, notice in notices {
-    if is_replaced[at] { filing.replaced.push(notice) } else { filing.copies.push(notice) }
-  }
+    invariant @copies == notices[..at].filter(it => not it.is_replaced_in(notices))
+    invariant @replaced == notices[..at].filter(it => it.is_replaced_in(notices))
 
-  filing
+    if is_replaced[at] { @replaced.push(notice) } else { @copies.push(notice) }
+  }
+}
+
+// Whether it has just these notices, with the replaced ones set apart and at least one left.
+spec fn Filing.is_split_from(self, notices: [Notice]) -> Bool {
+  @copies.size > 0
+    and @copies == notices.filter(it => not it.is_replaced_in(notices))
+    and @replaced == notices.filter(it => it.is_replaced_in(notices))
 }
 
 pub fn Filing.notice_count(self) -> Int { @copies.size + @replaced.size }
@@ -199,7 +220,7 @@ pub fn Filing.is_stamped(self) -> Bool {
 pub fn collate(notices: [Notice], corrections: [Correction] = []) -> List<Filing> {
   // A filing has exactly the notices with its key, and each key has exactly one filing.
   claim every filing in result {
-    filing.copies.size > 0 and filing.copies == notices.filter(notice => notice.key == filing.key)
+    filing.is_split_from(notices.filter(notice => notice.key == filing.key))
   }
 
   claim every notice in notices { result.any(filing => filing.key == notice.key) }
@@ -216,7 +237,7 @@ pub fn collate(notices: [Notice], corrections: [Correction] = []) -> List<Filing
   }
 
   groups = notices.group_by(notice => notice.key)
-  var filings = groups.map((key, copies) => Filing.of(key, copies))
+  var filings = groups.map((key, copies) => Filing { key, copies })
   filings.sort_by(filing => filing.key)
   prove every j in 0..filings.size {
     every i in 0..j { not (filings[j].key < filings[i].key) }
@@ -225,11 +246,20 @@ pub fn collate(notices: [Notice], corrections: [Correction] = []) -> List<Filing
   corrected = corrections.group_by(correction => correction.key)
   spec sorted = filings
   for at, edit filing in filings {
-    invariant every i, it in filings { it.key == sorted[i].key and it.copies == sorted[i].copies }
+    invariant every i, it in filings {
+      it.key == sorted[i].key
+        and if i < at {
+          it.is_split_from(sorted[i].copies)
+        } else {
+          it.copies == sorted[i].copies and it.replaced.is_empty()
+        }
+    }
+
     invariant every done in filings[..at] {
       done.corrections == corrections.filter(correction => correction.key == done.key)
     }
 
+    filing.set_aside_replaced()
     filing.corrections = corrected.get(filing.key) else []
   }
 

@@ -6,6 +6,8 @@ import time
 pub data Version { docket: Text, day: time.Date?, text: Text }
 
 pub fn Version.of(docket: Str, day: time.Date?, text: Str) -> Version {
+  claim result.day == day
+
   Version {
     docket: printf.replace_control_chars(docket),
     day,
@@ -13,9 +15,25 @@ pub fn Version.of(docket: Str, day: time.Date?, text: Str) -> Version {
   }
 }
 
+// The rule, for two versions of one filing.
+pub spec fn Version.replaces(self, other: Version) -> Bool {
+  @docket == other.docket
+    and @day is some(day)
+    and other.day is some(other_day)
+    and day > other_day
+    and @text != other.text
+    and @text != ""
+}
+
 // Returns whether each version of one filing is replaced by another. A filing may have thousands,
 // so each is compared with just one.
 pub fn find_replaced(versions: [Version]) -> List<Bool> {
+  claim result.size == versions.size
+  claim every at, version in versions { result[at] == versions.any(it => it.replaces(version)) }
+
+  // Some version is always left to stand for the filing.
+  claim versions.is_empty() or result.has(false)
+
   newest = newest_by_docket(versions)
 
   // What a docket's newest version can't replace has its text, so only another text can.
@@ -26,9 +44,25 @@ pub fn find_replaced(versions: [Version]) -> List<Bool> {
 // The last day on which a docket was mailed a text, and one of the texts of that day.
 data Newest { day: time.Date, text: Text }
 
+spec fn are_newest(newest: Map<Text, Newest>, versions: [Version]) -> Bool {
+  (every docket, last in newest {
+    last.text != ""
+      and versions.any(it => it.docket == docket and it.day == last.day and it.text == last.text)
+  })
+    and every version in versions {
+      if version.day is some(day) and version.text != "" {
+        newest.get(version.docket) is some(last) and last.day >= day
+      }
+    }
+}
+
 fn newest_by_docket(versions: [Version]) -> Map<Text, Newest> {
+  claim are_newest(result, versions)
+
   var newest = Map<Text, Newest>()
-  for version in versions {
+  for at, version in versions {
+    invariant are_newest(newest, versions[..at])
+
     day = version.day else continue
     if version.text.is_empty() { continue }
     if newest.get(version.docket) is some(known) and known.day >= day { continue }
