@@ -235,3 +235,24 @@ pub proof fn numbers_are_obeyed(copies: Copies, statement: Statement) {
 
   claim every event in statement.events { copies.orders(event) }
 }
+
+// What only a replaced notice orders never takes effect. `mailed` has all the filing's notices.
+pub proof fn replaced_orders_are_void(
+  mailed: [Notice],
+  filing: Filing,
+  leads: [DocketId],
+  dockets: DocketList,
+  event: Event,
+) {
+  require filing.is_split_from(mailed)
+  require not filing.corrections.any(it => it.action == :order(event))
+  require every notice in mailed {
+    notice.is_replaced_in(mailed) or not notice.statements.any(it => it.means(event))
+  }
+
+  spec copies = Copies.of(filing, leads, dockets)
+  claim not copies.orders(event)
+
+  prove every notice in filing.copies { not notice.statements.any(it => it.means(event)) }
+  prove every statement in copies.statements() { not statement.means(event) }
+}

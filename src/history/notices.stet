@@ -176,6 +176,19 @@ pub spec fn Notice.is_replaced_in(self, notices: [Notice]) -> Bool {
   }
 }
 
+// The order of the mail, which also numbers the notices, never decides which are replaced.
+pub proof fn order_of_mail_is_ignored(notice: Notice, a: [Notice], b: [Notice]) {
+  require a.all(it => b.any(other => it.is_same_mail(other)))
+  require b.all(it => a.any(other => it.is_same_mail(other)))
+  claim every other in b {
+    if notice.is_same_mail(other) { notice.is_replaced_in(a) == other.is_replaced_in(b) }
+  }
+}
+
+spec fn Notice.is_same_mail(self, other: Notice) -> Bool {
+  self == Notice { ..other, number: @number }
+}
+
 // A filing, with its notices in mailbox order, and its corrections in the file's order.
 pub data Filing {
   key: FilingKey,
@@ -203,7 +216,7 @@ fn Filing.set_aside_replaced(edit self) {
 }
 
 // Whether it has just these notices, with the replaced ones set apart and at least one left.
-spec fn Filing.is_split_from(self, notices: [Notice]) -> Bool {
+pub spec fn Filing.is_split_from(self, notices: [Notice]) -> Bool {
   @copies.size > 0
     and @copies == notices.filter(it => not it.is_replaced_in(notices))
     and @replaced == notices.filter(it => it.is_replaced_in(notices))
