@@ -2354,3 +2354,34 @@ test "with no stamp, filings are shown as if their replaced notices had never be
       == without_unread(run_command("- both", input: others.join("")).stdout)
   })
 }
+
+test "a contradiction's notices are quoted if they differ from the first, even if it's replaced"
+    with scenarios {
+  mails = [
+    on_march(4, mail(101, 10, "ORDER.")),
+    on_march(5, mail(101, 10, "ORDER: #102 is severed.")),
+    on_march(4, mail(102, 10, "ORDER.")),
+    on_march(5, mail(102, 10, "ORDER: #102 is severed.")),
+  ]
+  stdout = """
+    Contradictions
+      Sequence 10, document 1, in nysd
+        reason: 1:24-cv-00102 wasn't joined to a lead then
+        contradiction: notice 1, mailed under 1:24-cv-00101 on 2024-03-04
+          CHECK: a later notice replaces it
+          | ORDER.
+        contradiction: notice 2, mailed under 1:24-cv-00101 on 2024-03-05
+          | ORDER: 1:24-cv-102 is severed.
+        contradiction: notice 3, mailed under 1:24-cv-00102 on 2024-03-04
+          CHECK: a later notice replaces it
+        contradiction: notice 4, mailed under 1:24-cv-00102 on 2024-03-05
+          | ORDER: 1:24-cv-102 is severed.
+
+    4 notices: 0 filings, 0 duplicates, 4 contradictions.
+    2 lines are marked CHECK.
+
+    """
+  with_tool(() => {
+    expect run_five(mails) == CommandResult { exit_code: 1, stdout }
+  })
+}
