@@ -90,10 +90,10 @@ name the lead, so they get no mark. The mark doesn't change the exit code.
 case, or a number isn't federal, B leads with no mark, even where the order chose A in words that
 aren't understood, such as "All future filings shall be made in A".
 
-**A filing is withdrawn** if the docket text of any copy, or its row in a docket sheet, has "entered
-in error" or "filed in error" anywhere, in any capitals. It orders nothing, not even a new judge,
-whatever its other copies say, and is placed as any filing with no order is. If a copy or a row has an
-order, or wording that would be left to the clerk, every copy is marked:
+**A filing is withdrawn** if the docket text of any copy, even a replaced one, or its row in a docket
+sheet, has "entered in error" or "filed in error" anywhere, in any capitals. It orders nothing, not
+even a new judge, whatever its other copies say, and is placed as any filing with no order is. If a copy
+or a row has an order, or wording that would be left to the clerk, every copy is marked:
 
     CHECK: it may have been entered in error, so its order isn't shown
 
@@ -104,6 +104,42 @@ change the exit code. Just before it, a stamped row that differs from its notice
 text and a later order that vacates it undo nothing. Nor does a row in a sheet that came with another
 filing. An order that only says that something else was filed in error is withdrawn itself. The clerk
 can undo an order with `nothing`, or keep a filing from being withdrawn with `stands`.
+
+## A notice that's mailed again
+
+When a court mends an entry, it mails the notice again with the same numbers. **A notice is replaced**
+if another copy of its filing was mailed under the same docket, on a later day, with a docket text
+that's different and isn't empty. Days, dockets and texts are compared as the report shows them, so the
+hour and the time zone don't matter. A notice with no readable date replaces none, and isn't replaced.
+
+The filing is read, placed and marked as if the replaced notice, with its docket sheet, had never been
+mailed. So the other rules here, for what copies order and how they're marked, leave it out. If the new
+wording is impossible, or orders nothing, the old doesn't come back. Corrections outweigh both. The
+replaced notice never stands for the filing. It's still listed and counted, among the duplicates or the
+contradictions, with this one mark in place of any others:
+
+    duplicate of notice 3: notice 2, mailed under 1:24-cv-00101 on 2024-03-04
+      CHECK: a later notice replaces it
+      | ORDER: 1:24-cv-102 is severed.
+
+The mark doesn't change the exit code, and no correction clears it.
+
+**A stamp isn't replaced.** If the replaced notice or its sheet's row says "entered in error" or "filed
+in error", the filing is still withdrawn, until the clerk says that it `stands`. That row isn't quoted,
+so the stamp may be found only in the mail itself.
+
+**The limits of the rule** are that it goes by the day, the docket and the text alone:
+
+- If an entry is mended on the day that it was first mailed, both wordings count, with no mark. So do
+  both rows, if only the docket sheet changes under a notice that has its own text.
+- A copy under one docket never replaces one under another. If the mended notice came only under the
+  lead, a member's old copy still orders what it says, with no mark.
+- Any change of text replaces the whole notice, even if the later one only adds a remark, or leaves out
+  the docket sheet that had the order.
+- The day is the one in the `Date` header, which isn't checked. A notice that's misdated, or old
+  wording that's sent on again later, can replace the right one.
+
+The clerk can [correct](#correcting-what-a-filing-orders) each of those.
 
 ## What's left to the clerk
 
@@ -245,15 +281,20 @@ Proved:
 - Notices are gathered into one filing exactly when their court, sequence number and document number
   agree. A court's filings are taken by sequence number, and then by document number. Each, with all
   its notices, is accepted or rejected, once.
+- A filing's notices are set apart as replaced exactly by the rule above, whatever the order of the
+  mail, and at least one is always left. What only a replaced notice orders is never part of what the
+  filing orders. Below, "copies" are those that are left. That dockets and texts are compared as the
+  report shows them, and printing the mark, are only tested.
 - Each correction is kept once, in the file's order: with the filing that it names, or else as matching
   none.
 - Within a history, sequence numbers strictly increase, and a docket's stays with its leads never
   overlap. No filing can fail the checks at run time that back up those two rules, or any index in
   src/history.
-- A filing in which a stamp was found, on any copy or row, orders nothing and changes no docket's
-  stays, unless a correction says that it stands. It's flagged as withdrawn exactly if its corrections
-  order something or, where it has none, a copy has an order or wording that's left to the clerk. It's
-  flagged for no other doubt about its order. Finding the stamp, and printing the mark, are only tested.
+- A filing in which a stamp was found, on any notice or row, replaced or not, orders nothing and changes
+  no docket's stays, unless a correction says that it stands. It's flagged as withdrawn exactly if its
+  corrections order something or, where it has none, a copy has an order or wording that's left to the
+  clerk. It's flagged for no other doubt about its order. Finding the stamp, and printing the mark, are
+  only tested.
 - A filing that isn't withdrawn, and has a correction other than `stands`, orders just what its
   corrections say. Which marks its copies lose is only tested.
 - Any other filing orders just what its copies say, weighed by the rules for "this case" above. At
@@ -277,20 +318,22 @@ Proved:
   one filing. Over a whole mailbox it's tested.
 - The entries counted for a member's stay are exactly those of the group within its range.
 
-The rules that the code is proved to follow are in src/history/copy_rules.stet and order_rules.stet.
+The rules that the code is proved to follow are in src/history/copy_rules.stet and order_rules.stet,
+and the one for replacing is in notices.stet.
 
 Only tested:
-- Splitting the mailbox, rejoining flowed lines, reading the docket list, fields and docket sheets, and
-  recognising events in the wording. That includes which wording is left to the clerk, whether a list
-  is read whole, which docket is the lead, when a lead is marked as doubtful, and which dockets a new
-  judge is shown with.
+- Splitting the mailbox, rejoining flowed lines, reading the docket list, fields, dates and docket
+  sheets, and recognising events in the wording. That includes which wording is left to the clerk,
+  whether a list is read whole, which docket is the lead, when a lead is marked as doubtful, and which
+  dockets a new judge is shown with.
 - Reading the corrections, refusing a bad file, and reading a filing that stands as if it had no stamp.
 - Which of its groups a filing is printed under, which copy stands for it, which copies are marked as
   outside the group, and the reason that's given for a contradiction.
 - That the printed report shows each notice and each correction once, under its own filing and in order.
 - That the order of the mail doesn't change the history. Generated mailboxes from two courts, with
-  lists of dockets, "this case", docket sheets and stamps, go through the command in two orders, and
-  their reports are compared with a plain model.
+  lists of dockets, "this case", docket sheets, stamps and mended notices, go through the command in two
+  orders, and their reports are compared with a plain model.
+- That the report places and marks a filing with no stamp as if its replaced notices had never come.
 - The same for the order of the corrections, and that taking one away changes no earlier stay and
   nothing in another court, over a whole mailbox.
 - That no mail crashes the reading or the printing. Their indexes are checked at run time.
