@@ -110,7 +110,7 @@ can undo an order with `nothing`, or keep a filing from being withdrawn with `st
 When a court mends an entry, it mails the notice again with the same numbers. **A notice is replaced**
 if another copy of its filing was mailed under the same docket, on a later day, with a docket text
 that's different and isn't empty. Days, dockets and texts are compared as the report shows them, so the
-hour and the time zone don't matter. A notice with no readable date replaces none, and isn't replaced.
+hour doesn't matter. A notice with no readable date replaces none, and isn't replaced.
 
 The filing is read, placed and marked as if the replaced notice, with its docket sheet, had never been
 mailed. So the other rules here, for what copies order and how they're marked, leave it out. If the new
@@ -122,7 +122,7 @@ contradictions, with this one mark in place of any others:
       CHECK: a later notice replaces it
       | ORDER: 1:24-cv-102 is severed.
 
-The mark doesn't change the exit code, and no correction clears it.
+The mark doesn't change the exit code, and it stays if the filing is corrected.
 
 **A stamp isn't replaced.** If the replaced notice or its sheet's row says "entered in error" or "filed
 in error", the filing is still withdrawn, until the clerk says that it `stands`. That row isn't quoted,
