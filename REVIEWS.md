@@ -1,0 +1,116 @@
+# Reviews
+
+## 2027-01-07, at 6e40c04
+
+**Tried,** all through the built program: about 150 wordings of orders; mended notices with stamps,
+docket sheets, corrections and time zones; sheets in other layouts; HTML, CRLF, forwarded, repeated and
+cut-off mail; and the report piped back in. 200,000 random notices caused no crash, and each was printed
+once. Shuffling 40,000 of them changed no history. One order that lists 20,000 dockets takes 0.1 s.
+60,000 orders over 60,000 dockets take 19 s, which grows with the square.
+
+No bug was found in replacing notices, or in the rules for the history. All those below are in reading
+the mail. **In each, the report has no CHECK and the exit code is 0.**
+
+### Bugs, worst first
+
+101 stands for 1:24-cv-101, and so on. Dockets 101 to 109 are listed for nysd, and sequence 10 has
+joined 102 and 103 to 101. Each input is one more notice: sequence 20, document 2, mailed under 101
+unless another docket is given.
+
+**1. A docket that the order leaves out is moved.**
+
+| Docket text | What the program did |
+|-|-|
+| `ORDER severing all cases other than 102.` | severs 102, and keeps 103 |
+| `ORDER consolidating all cases other than 104 into 101.` | joins 104 |
+| `ORDER: 104 is consolidated with lead case 101, and 105 proceeds separately.` | joins 104 and 105 |
+| `ORDER: 104 is consolidated with lead case 101 and 105 dismissed.` | joins 104 and 105 |
+| `ORDER severing 102 and 103 stays in the group.` | severs 102 and 103 |
+
+Right: the docket that's left out doesn't move, or the sentence is left to the clerk. The history says
+the opposite of the order, and README.md says that "a docket after the verb has to belong to it".
+
+**2. The rest of a docket sheet's row is lost if its next line has no separators.** With this sheet, and
+the same order in the notice, 102 is severed:
+
+    Sequence | Document | Docket Text
+    20       | 2        | ORDER: 102 is severed.
+                          ENTERED IN ERROR
+
+Right: the filing is withdrawn and marked. NOTES.md says that "a line with nothing but text continues
+the row above it". Where the notice has no text of its own, `ORDER severing 102` with `and 103.` on the
+next line severs only 102, against rule 7. In a CSV sheet, `20,2,ORDER: 102 is severed` with `if the fee
+is paid.` on the next line severs 102, against rule 5. The report quotes only the first line, so the
+clerk can't see what's missing.
+
+**3. The wrong judge is shown if the sentence names a second one.**
+
+| Docket text | What the program printed |
+|-|-|
+| `Case reassigned to Judge Ann Lee and referred to Magistrate Judge Bo Kim for all pretrial proceedings.` | `reassignment: to Magistrate Judge Bo Kim` |
+| `ORDER: 102 is reassigned to Judge Lee and the motion is referred to Judge Kim.` | `reassignment: 1:24-cv-00102 to Judge Kim` |
+| `Case reassigned to Judge Lee due to Judge Kim's recusal.` | `reassignment: to Judge Kim's` |
+
+Right: Judge Lee, to whom each reassigns the case, or a CHECK. She gets no line at all.
+
+**4. An order about one party or some claims severs the whole docket.** Each of these takes 102 out of
+the group: `ORDER severing Defendant Smith (102).`, `ORDER severing certain claims (102).` and `ORDER
+severing the third-party complaint (102).` Right: nothing moves, and it's marked. NOTES.md says so of a
+sentence "about only some claims", and `ORDER severing the claims against Acme in 102.` gets that.
+
+**5. A docket sheet's order or stamp is passed over, and the sheet isn't marked as unread.**
+- The notice's text is `ORDER`. Its sheet has the columns `Sequence,Document,Description,Docket Text`
+  and the row `20,2,Order,ORDER: 102 is severed.` Nothing is severed. Right: 102 leaves, since the sheet
+  has the three columns that README.md asks for. It does leave if `Description` comes last.
+- The notice says `ORDER: 102 is severed.` Its docket.csv has `Sequence;Document;Docket Text` and
+  `20;2;ORDER: 102 is severed. ENTERED IN ERROR`. 102 is severed. The same happens if the columns are
+  set apart by spaces. Right: those layouts needn't be read, but then the sheet is marked, as a PDF is.
+
+**6. A party's paper is taken for the court's, and the court's for a party's.**
+- `STIPULATION AND ORDER (proposed) submitted by Acme. 104 is consolidated into 101.` joins 104. Right:
+  nothing moves. NOTES.md says that a proposed order has no events.
+- `Application DENIED. 102 is severed. Signed by Judge Lee.` does nothing. Nor does `REPORT AND
+  RECOMMENDATION ADOPTED. 104 is consolidated into 101. Signed by Judge Lee.` Right: the docket moves,
+  or it's marked. NOTES.md leaves "an entry that may or may not be the court's" to the clerk.
+
+**7. A line that resembles a label or the footer loses the order.**
+- The notice has its docket only in `Subject: Activity in Case 105`. Its text is `ORDER: This case is
+  consolidated into 101. All filings shall bear the caption`, with `Case No.: 101` on the next line. It's
+  shown as mailed under 101, and 105 never joins. Right: 105 joins 101, or the notice is reported as
+  giving two dockets.
+- The text is three lines: `ORDER.`, `The following document(s) are stricken: [4].` and `102 is
+  severed.` Nothing is severed, and only "ORDER." is quoted. Right: 102 leaves.
+- `Description: Motion to sever` stands on the line before `Docket Text: ORDER: 102 is severed.` Nothing
+  is severed. Right: 102 leaves, since events "come from what follows `Docket Text:`".
+
+**8. "The lead bellwether" is taken for the lead case.** Mailed under 104, `ORDER: 105 is consolidated
+with 104. 105 shall be the lead bellwether.` joins 104 to 105. Right: 104 leads, since no lead case is
+named, or it's marked.
+
+**9. A judge's name is cut short.** `Case reassigned to Judge Ángel Kelley.` prints `reassignment: to
+Judge`. "Judge José Álvarez" becomes "Judge José", and "Judge Ann de la Cruz" becomes "Judge Ann".
+Right: the whole name.
+
+### Known gaps that could hurt, for the owner to decide
+
+Each was tried, and does what README.md or NOTES.md says.
+
+- **Mended on the same day, or under only some dockets.** "102 is severed" is mended to "103 is
+  severed". Both leave. On the same day there's no mark at all. If 102's own copy wasn't mailed again,
+  the lead's old copy is marked as replaced, so it looks mended, while 102 still leaves.
+- **Any later text replaces an order.** A notice that says only "Modified on 3/5/2024." undoes the
+  severance. A stranger's mail with the same four fields replaces the court's too, and stands for the
+  filing. So now that notices are replaced, the unchecked sender can remove a real order, as well as
+  add a false one. The only mark is the one that a true mending gets.
+- **Time zones can reverse a mending.** A notice dated 5 Mar 01:00 +0000 replaces one that was sent two
+  hours after it, on 4 Mar 22:00 -0500.
+- **A correction outlives the wording that it was written for.** The clerk wrote `sever 102`, and the
+  court then mends the order to sever 103. 102 leaves and 103 stays, with no mark on the new notice.
+  Likewise, `stands` keeps an order in force when the court later adds a real stamp, with no mark for it.
+- **A stamp that can't be seen.** If it's only in a replaced notice's sheet, the mended order is
+  withdrawn, and the report quotes no stamp. This is the open question in NOTES.md.
+- **An order that's taken back still counts, with no mark,** after "ORDER vacating [2]", or if its row is
+  stamped in another filing's sheet. In HTML, `<s>102</s> 103 is severed` severs both.
+- **Other wording, with no mark.** "104 is joined with 101" does nothing. "104 is consolidated into 101
+  the day the fee is paid" joins it now. "105 is consolidated with 104. All future filings shall be made
+  in 105" makes 104 the lead.
