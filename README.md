@@ -271,57 +271,70 @@ gives a filing both `nothing` and an action that orders something.
 
 ## What's proved, and what's only tested
 
-The proofs begin with the notices, the docket list and the corrections as they were read, and end with
-the histories that the report is printed from. Reading those files and printing the report are only
-tested.
+The proofs cover the middle of the job: from the notices, dockets and corrections as they were read, to
+the histories. What comes before and after that is only tested:
 
-Proved:
+- **Reading.** Below, what a copy "says" is what the program recognised in it. Nothing proves that this
+  is what the court wrote, or that every order and stamp was found.
+- **Printing.** Below, a filing is "flagged" when the program decides that the clerk should look at it.
+  Nothing proves that the flag reaches the report as a `CHECK` line.
+
+### Proved
+
+Notices and corrections:
 - Each message that's counted is kept once, as a notice or as unreadable. That every message in the
   file is counted, and that none hides a second notice, is only tested.
-- Notices are gathered into one filing exactly when their court, sequence number and document number
-  agree. A court's filings are taken by sequence number, and then by document number. Each, with all
-  its notices, is accepted or rejected, once.
-- A filing's notices are set apart as replaced exactly by the rule above, whatever the order of the
-  mail, and at least one is always left. What only a replaced notice orders is never part of what the
-  filing orders. Below, "copies" are those that are left. That dockets and texts are compared as the
-  report shows them, and printing the mark, are only tested.
+- Notices are one filing exactly when their court, sequence number and document number agree.
+- A court's filings are taken by sequence number, and then by document number. Each, with all its
+  notices, goes once into the history or into the contradictions.
+- A notice is replaced exactly by [the rule above](#a-notice-thats-mailed-again), whatever the order of
+  the mail, and a filing always has one that isn't. That dockets and texts are compared as the report
+  shows them is only tested.
 - Each correction is kept once, in the file's order: with the filing that it names, or else as matching
   none.
-- Within a history, sequence numbers strictly increase, and a docket's stays with its leads never
-  overlap. No filing can fail the checks at run time that back up those two rules, or any index in
-  src/history.
-- A filing in which a stamp was found, on any notice or row, replaced or not, orders nothing and changes
-  no docket's stays, unless a correction says that it stands. It's flagged as withdrawn exactly if its
-  corrections order something or, where it has none, a copy has an order or wording that's left to the
-  clerk. It's flagged for no other doubt about its order. Finding the stamp, and printing the mark, are
-  only tested.
+
+What a filing orders, where its "copies" are the notices that aren't replaced:
+- What only a replaced notice orders never takes effect. If a copy under another docket still has the
+  old wording, that copy counts.
+- A filing is withdrawn if a stamp was found on any of its notices or rows, replaced or not, and no
+  correction says that it stands. It then orders nothing, and changes nobody's lead.
+- A withdrawn filing is flagged as entered in error exactly if it would otherwise order something, or be
+  left to the clerk. That goes by its corrections if it has any, and else by its copies. It's flagged
+  for no other doubt about its order.
 - A filing that isn't withdrawn, and has a correction other than `stands`, orders just what its
   corrections say. Which marks its copies lose is only tested.
-- Any other filing orders just what its copies say, weighed by the rules for "this case" above. At
-  most one member's copies sever "this case", and at most one member's reassign it to another lead. A
-  sentence with no "this case" always counts there, whole.
-- Such a filing is flagged for the clerk if its copies make a sentence ambiguous, or if a sentence
-  that doesn't count moves a numbered docket and no other says the same. That the flag is printed, and
-  that it isn't raised needlessly, is only tested.
-- A filing is accepted exactly when it's mailed under a listed docket, its order is possible, and its
-  sequence number is free in each group that it's mailed to or changes. Those groups each get one
-  entry for it, and no other does. Who is in a group is judged by the stays that are printed.
-- An accepted order puts each docket that it consolidates, severs or reassigns where it says, at its
-  own sequence number. No other docket moves, unless its lead takes it along.
-- After each filing, every lead is in its members' court and isn't a member itself, and a history has
-  only its own court's filings.
-- Placing a filing, corrected or not, never changes who was joined before its sequence number, or
-  another court's stays and histories.
-- A rejected filing changes nothing but the list of contradictions.
-- The order of a filing's copies, or of its corrections, doesn't change what it orders, and the order of
-  those events changes neither whether they're possible nor where a docket ends up. That's proved for
-  one filing. Over a whole mailbox it's tested.
-- The entries counted for a member's stay are exactly those of the group within its range.
+- Any other filing orders just what its copies say, by the rules for "this case" above. All that was
+  recognised in a sentence with no "this case" counts. At most one member's copies sever "this case",
+  and at most one member's reassign it to another lead.
+- Such a filing is flagged if its copies leave it unclear which docket "this case" is. It's also flagged
+  if a copy that doesn't count would move a docket by its number, and no copy that counts says the same.
+  That it isn't flagged needlessly is only tested.
+- The order of a filing's copies or corrections doesn't change what it orders. The order of its events
+  doesn't change whether they're possible, or where a docket ends up. That's proved for one filing, and
+  only tested over a whole mailbox.
+
+The history:
+- Within a group's history, sequence numbers strictly increase. A docket is never joined to two leads
+  at one sequence number.
+- A filing goes into the history exactly when it's mailed under a listed docket, its order is possible
+  given who is joined, and its sequence number is free in each group that it's mailed to or changes.
+  Each of those groups gets one entry for it, and no other does.
+- Its order puts each docket that it consolidates, severs or reassigns where it says, at the filing's
+  sequence number. No other docket moves, unless its lead takes it along.
+- A filing, corrected or not, never changes who was joined before its sequence number, or anything in
+  another court. One that's a contradiction changes nothing but the list of contradictions.
+- A lead is always in its members' court, and is never a member itself. A history has only its own
+  court's filings.
+- A group's entry is counted as filed while a member was joined exactly if it's within that member's
+  range of sequence numbers.
+- No filing can crash the code in src/history by an index that's out of range, or by failing the checks
+  on rising sequence numbers and overlapping leads.
 
 The rules that the code is proved to follow are in src/history/copy_rules.stet and order_rules.stet,
 and the one for replacing is in notices.stet.
 
-Only tested:
+### Only tested
+
 - Splitting the mailbox, rejoining flowed lines, reading the docket list, fields, dates and docket
   sheets, and recognising events in the wording. That includes which wording is left to the clerk,
   whether a list is read whole, which docket is the lead, when a lead is marked as doubtful, and which
@@ -334,6 +347,6 @@ Only tested:
   lists of dockets, "this case", docket sheets, stamps and mended notices, go through the command in two
   orders, and their reports are compared with a plain model.
 - That the report places and marks a filing with no stamp as if its replaced notices had never come.
-- The same for the order of the corrections, and that taking one away changes no earlier stay and
-  nothing in another court, over a whole mailbox.
+- That over a whole mailbox, the order of the corrections doesn't change the history, and that taking
+  one away changes neither who was joined earlier nor anything in another court.
 - That no mail crashes the reading or the printing. Their indexes are checked at run time.
