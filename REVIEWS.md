@@ -114,3 +114,131 @@ Each was tried, and does what README.md or NOTES.md says.
 - **Other wording, with no mark.** "104 is joined with 101" does nothing. "104 is consolidated into 101
   the day the fee is paid" joins it now. "105 is consolidated with 104. All future filings shall be made
   in 105" makes 104 the lead.
+
+## 2027-01-07, a second look, at b1e8647
+
+The code is as it was in the review above, so its bugs are still open. These are others, numbered on
+from there, and set up in the same way: 102 and 103 are joined to 101, and each input is one more notice.
+
+**Tried,** all through the built program: about 100 more wordings, chiefly with abbreviations, two verbs
+or two sentences; sheets as spreadsheets and mail programs label and save them; one notice or sheet
+inside another; mailboxes joined end to end; changes of lead; and odd corrections. Speed was fine. An
+order that lists 1,000 named cases, mailed under all of them (38 MB), takes 12 s, and 2,000 notices with
+a sheet of 2,000 rows each (192 MB) take 3 s.
+
+Again, all the bugs are in reading the mail. **Unless it says otherwise, the report has no CHECK and the
+exit code is 0.**
+
+### Bugs, worst first
+
+**10. A condition, or the rest of a list, is lost after a common abbreviation.**
+
+| Docket text | What the program did |
+|-|-|
+| `ORDER: 102 is severed effective Mar. 15 unless Acme objects.` | severs 102 |
+| `ORDER: 104 is consolidated into 101 (In re Acme Sec. Litig.) unless a party objects.` | joins 104 |
+| `ORDER: 102 is severed at Mr. Birch's request if he pays the fee.` | severs 102 |
+| `ORDER severing 102 (Birch v. Acme Pharm. Corp.) and 103.` | severs only 102 |
+
+Right: the first three are left to the clerk, by rule 5 and README.md's "unless" or "if" anywhere in the
+sentence. In the last, both move or neither, by rule 7. The answers are right with "March", "Securities
+Litigation" and "Acme Corp."
+
+**11. With two verbs, the first one's docket is moved by the second too.**
+
+| Docket text | What the program did |
+|-|-|
+| `ORDER severing 102 and consolidating Dale v. Acme, 104, into 101.` | 104 joins, and 102 never leaves |
+| `ORDER severing 102 and consolidating related case 104 into 105.` | 104 and 102 both join 105 |
+| `ORDER reassigning 102 to Judge Lee and severing Cole v. Acme, 103.` | severs 103 and 102 |
+
+Right: 102 is on its own after the first two, and stays joined after the third. README.md allows a case
+name beside a docket. The answers are right without the name, or "related case".
+
+**12. A motion is taken as granted when something else was.** Each of these moves the docket:
+- `ORDER on Motion to Consolidate 104 with 101: Acme's request for an extension of time is GRANTED.`
+- `ORDER: The motion to sever 102 having been withdrawn, the motion to stay is granted.`
+- `Minute Entry: Motion to sever 102 taken under advisement, and leave to file a reply is granted.`
+
+Right: nothing moves. By rule 5, a request never changes who is joined.
+
+**13. A change of judge is shown as a consolidation.** `ORDER: 104 is reassigned as related to 101.` and
+`ORDER: 104 is reassigned to the judge presiding over 101.` both print `consolidation: 104 joins 101`,
+and 104's later filings go into the group's history. `ORDER: 102 is reassigned to the judge handling
+105.` takes 102 out of its group. Right: nothing moves, and it's marked. None of them gives a new lead,
+and NOTES.md says that "only a new lead changes who is joined".
+
+**14. A docket that's only mentioned moves a whole group, or becomes the lead.**
+
+| Docket text | What the program did | Right, or else a CHECK |
+|-|-|-|
+| `ORDER: 102 (lead case 101) is reassigned to lead case 105.` | 101, 102 and 103 join 105 | only 102 moves |
+| `ORDER consolidating 104 (related to 105) with 101.` | 101 to 104 all join 105 | 104 joins 101 |
+| `ORDER: 104 and 105 are consolidated with each other. Lead case 101 is stayed.` | both join 101 | neither joins 101 |
+| `ORDER consolidating 104 with lead case 101 and 105 with 106.` | all three join 101 | only 104 joins 101 |
+
+**15. A first sentence that isn't understood is dropped, if a later one is understood.**
+- `ORDER: Birch v. Acme is severed. 104 is consolidated into 101.` joins 104, and shows nothing of the
+  severance. With the sentences the other way round, it's marked.
+- `ORDER: The member cases are deconsolidated. Case reassigned to Judge Lee.` shows only the new judge,
+  and the members are "still joined". So does `ORDER granting motion to sever. Case reassigned to Judge
+  Lee.`
+
+Right: a CHECK, since README.md says that a sentence that's left to the clerk is marked.
+
+**16. A CSV sheet is passed over, with its stamp.** The notice says `ORDER: 102 is severed.` Its
+attachment sheet.csv has the usual columns, and `20,2,ORDER: 102 is severed. ENTERED IN ERROR`. If its
+type is `application/vnd.ms-excel`, `application/octet-stream` or `text/plain`, as mail programs often
+label a CSV file, 102 is severed. Right: the filing is withdrawn, as it is with `text/csv`. README.md
+says that a docket sheet is "a CSV attachment".
+
+**17. A second notice in a message is lost, if it has the same numbers.** One message has the notice
+`ORDER: 102 is severed.`, its "Notice has been electronically mailed to" footer, and then the notice
+again with `ENTERED IN ERROR`. 102 is severed, and the stamp is nowhere in the report. Or a mended notice,
+`ORDER. 103 is severed.`, has the old `ORDER. 102 is severed.` below it, with its fields, after
+"-----Original Message-----". The earlier mail is marked as replaced, which is the only CHECK, yet both
+dockets leave. Right: NOTES.md makes "a message that holds two different notices" a contradiction.
+
+**18. "This case" in a sheet moves the wrong docket.** A notice with no text is mailed under 103. Its
+sheet is 102's, and has the row `20,2,ORDER: This case is severed.` 103 leaves, and 102 stays, if:
+- the sheet's first line is quoted, as a spreadsheet saves `"Case Number: 102 Birch v. Acme, Inc."`,
+- or the sheet gives 102 in a `Case Number` column,
+- or the file has 103's sheet first, and then 102's under its own `Case Number:` line.
+
+Right: 102 leaves, as it does with a plain first line, or the sheet is marked. NOTES.md says that there
+"this case" means the sheet's docket.
+
+**19. Other conditions that README.md lists are missed.** Each of these severs 102:
+- `ORDER: 102 is severed from the group--unless Acme objects.`, and `… severed today—unless …`
+- `ORDER: 102 is severed “subject to further order”.` With straight quotes, it's marked.
+- `ORDER: 102 is severed if/when the fee is paid.`
+- `ORDER: 102 shall be severed upon consent of Acme, which has 14 days to respond.`
+
+Right: each is left to the clerk, by rule 5.
+
+**20. The second of two dockets in the field is dropped.** With `Case Number: 104, 105` and `ORDER: This
+case is consolidated into 101.`, only 104 joins. Right: it's a contradiction, as NOTES.md says of a
+message that "gives two values" for a field, and as it is when they're on two lines.
+
+**21. A sheet that's saved from a spreadsheet makes a sound notice a contradiction.** Its first line is
+padded to the table's width, as `Court: nysd,,`. The order takes no effect, and the exit code is 1. The
+reason is "its docket sheet gives another court", or, if the notice has no `Court:` line, that it wasn't
+mailed under a listed docket. Right: the court is nysd, and the order counts. `Case Number: 102,,` is
+read rightly.
+
+### Gaps that could hurt, for the owner to decide
+
+Each was tried, and has no mark. README.md or NOTES.md allows it, or can be read so.
+
+- **A condition over numbered paragraphs.** "ORDER: If the fee is paid: 1. 104 is consolidated into 101."
+  joins 104 now. With "(1)", it's marked.
+- **An order that comes to nothing.** "104 is consolidated into 104", a likely slip, does nothing. Nor
+  does "This case is consolidated into 101", or "severed from 101", if only 101's copy came. The clerk
+  isn't told that some docket was meant to move.
+- **A new judge on a condition.** "102 is reassigned to Judge Lee subject to her consent", or "once the
+  fee is paid", is shown as done. With "if", it's marked.
+- **A notice that's attached to another notice** is neither read nor reported. Nor is an order in a body
+  with no `Docket Text:` line, where the headers give the fields.
+- **A stamp on a sheet's next line, in another column,** as in `,,,ENTERED IN ERROR` under `Status`,
+  doesn't count, so the order takes effect.
+- **Mail that Thunderbird has marked as deleted,** but hasn't yet compacted away, still counts.
