@@ -1,10 +1,7 @@
 # Notes
 
 ## Open questions
-- Should a later notice lift the "entered in error" stamp of a notice that it replaces? The ticket on
-  replacing reads the filing as if that notice had never been mailed, but it doesn't speak of stamps,
-  and rule 9 says that a stamp on any copy withdraws the filing. Rule 9 is kept: the notice is replaced,
-  and its stamp, or its docket sheet's, still counts. The clerk can use `stands` there.
+None.
 
 ## Rules that must always hold
 1. Two notices are one filing exactly when their court, filing sequence number and document number
@@ -19,7 +16,8 @@
 7. The dockets that one sentence lists all move, or none does and the clerk is told.
 8. Where only the order of the words puts an earlier case under a later one, the clerk is told.
 9. A withdrawn filing never changes who is joined, whichever copy has the stamp, and whatever its
-   corrections order. Only `stands` keeps a stamped filing from being withdrawn.
+   corrections order. Only `stands` keeps a stamped filing from being withdrawn. A later notice
+   doesn't lift the stamp of one that it replaces.
 10. A new judge for a numbered docket is never shown without that docket.
 11. Every correction is shown exactly once: with its filing, or as matching none.
 12. A correction never changes who was joined before its filing's sequence number, or anything in
