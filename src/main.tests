@@ -2385,3 +2385,53 @@ test "a contradiction's notices are quoted if they differ from the first, even i
     expect run_five(mails) == CommandResult { exit_code: 1, stdout }
   })
 }
+
+test "a case that goes to another case's judge joins no group, and leaves none" with scenarios {
+  orders = [
+    order("ORDER: #102 and #103 are consolidated into #101.", [101]),
+    order("ORDER: #104 is reassigned as related to #101.", [104]),
+    order("ORDER: #102 is reassigned to the judge handling #105.", [101]),
+    order("ANSWER to complaint.", [104]),
+    order("ORDER: #103 is reassigned from #101 to the new lead case, #105.", [101]),
+  ]
+  stdout = """
+    Group led by nysd 1:24-cv-00101
+      Member 1:24-cv-00102
+        joined at 10, still joined: 3 entries while joined, 10 to 50
+      Member 1:24-cv-00103
+        joined at 10, left at 50: 2 entries while joined, 10 to 30
+      Sequence 10, document 1
+        consolidation: 1:24-cv-00102 joins 1:24-cv-00101
+        consolidation: 1:24-cv-00103 joins 1:24-cv-00101
+        filing: notice 1, mailed under 1:24-cv-00101
+          | ORDER: 1:24-cv-102 and 1:24-cv-103 are consolidated into 1:24-cv-101.
+      Sequence 30, document 3
+        filing: notice 3, mailed under 1:24-cv-00101
+          CHECK: it may order a consolidation, severance or reassignment that isn't shown
+          | ORDER: 1:24-cv-102 is reassigned to the judge handling 1:24-cv-105.
+      Sequence 50, document 5: see the history of 1:24-cv-00105
+        reassignment: 1:24-cv-00103 leaves 1:24-cv-00101 and joins 1:24-cv-00105
+
+    Group led by nysd 1:24-cv-00105
+      Member 1:24-cv-00103
+        joined at 50, still joined: 1 entry while joined, 50
+      Sequence 50, document 5
+        reassignment: 1:24-cv-00103 leaves 1:24-cv-00101 and joins 1:24-cv-00105
+        filing: notice 5, mailed under 1:24-cv-00101
+          | ORDER: 1:24-cv-103 is reassigned from 1:24-cv-101 to the new lead case, 1:24-cv-105.
+
+    On its own: nysd 1:24-cv-00104
+      Sequence 20, document 2
+        filing: notice 2, mailed under 1:24-cv-00104
+          CHECK: it may order a consolidation, severance or reassignment that isn't shown
+          | ORDER: 1:24-cv-104 is reassigned as related to 1:24-cv-101.
+      Sequence 40, document 4
+        filing: notice 4, mailed under 1:24-cv-00104
+          | ANSWER to complaint.
+
+    5 notices: 5 filings, 0 duplicates, 0 contradictions.
+    2 lines are marked CHECK.
+
+    """
+  with_tool(() => { expect run_orders(orders) == CommandResult { stdout } })
+}
