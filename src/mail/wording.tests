@@ -746,3 +746,63 @@ test "no request or refusal gives a case a new judge" (request: Choice, subject:
   asked = pick(requests, request).replace("@", pick("this case|A1|Birch v. Acme, A1,", subject))
   expect read("ORDER: {asked} reassigned to Judge Lee.") == Reading { is_unclear: true }
 }
+
+// A sentence that reassigns 102, up to its last "to". It has only what README.md allows there.
+data Route { verb: Choice, from: Choice }
+
+fn Route.pieces(self) -> List<Text> {
+  verbs = """
+    ORDER: #102 is reassigned|ORDER reassigning #102|ORDER reassigning Case No. #102 (ABC)|
+    ORDER granting motion to reassign member case Birch v. Acme, Inc., #102,|
+    ORDER REASSIGNING CASE: #102 shall be reassigned|ORDER severing #102 and reassigning it
+    """
+  [pick(verbs, @verb), pick("|from #101|from the lead case, Alder v. Acme, #101,", @from)]
+}
+
+const new_leads = """
+  to #105|to lead case #105|to the new lead case, #105|into Civil Action No. #105|
+  to In re Acme Litigation (#105)|under the lead docket: #105
+  """
+
+test "a reassignment gives a new lead if only the listed words stand before it" (
+  route: Route,
+  lead: Choice,
+  rest: Choice,
+) {
+  rests = "| for all purposes| (Judge Lee)|, before Judge Lee|. The judge is unchanged"
+  reading = read_federal("{route.pieces().join(" ")} {pick(new_leads, lead)}{pick(rests, rest)}.")
+  expect reading.events.last() is some(:new_lead("1:24-cv-00102", _, "1:24-cv-00105"))
+  expect not reading.is_unclear
+}
+
+test "any other word before a new lead leaves the reassignment to the clerk" (
+  route: Route,
+  lead: Choice,
+  letters: List<Letter>,
+  place: Choice,
+) {
+  word = letters.into_text() else panic("letters are text")
+  (to, target) = pick(new_leads, lead).trim().cut(' ')
+  var pieces = route.pieces() + [copy to, target else ""]
+  pieces.insert(1 + place % 3, "z{word},")
+  expect read_federal(pieces.join(" ")) == Reading { is_unclear: true }
+}
+
+test "a change of judge never changes who is joined, or chooses another sentence's lead" (
+  route: Route,
+  change: Choice,
+  docket: Choice,
+  is_upper: Bool,
+) {
+  changes = """
+    as related to @|as a related case to @|to the judge handling @|to the judge presiding over @|
+    to the judge assigned to @|to the magistrate hearing @|to the chambers that heard @|
+    to the lead case's judge, @|to Judge Lee, who has @|to Judge Lee as related to @|
+    to the @ judge|to the @ (Cole v. Acme) judge for trial|to the @ magistrate judge|
+    with #103 to the judge who has @|to the same judge as @
+    """
+  target = pick(changes, change).replace("@", pick("#105|lead case #105|this case", docket))
+  text = "{route.pieces().join(" ")} {target}. {each("", "#104 and #106 are consolidated.")}"
+  expect read_federal(if is_upper { text.upper_ascii() } else { text })
+    == Reading { is_unclear: true }
+}
