@@ -25,6 +25,7 @@ None.
 13. The order of the corrections never changes who was joined when.
 14. What only a replaced notice orders never takes effect.
 15. The order of the mail never decides which notices are replaced.
+16. A change of judge never changes who is joined.
 
 ## Other rules
 - Notices are like the US federal courts' Notices of Electronic Filing, with a filing sequence number

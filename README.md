@@ -183,6 +183,20 @@ staying B" or "A is consolidated with L, and the Clerk shall send a copy to B", 
 to the clerk. Words may still describe a docket, as in "A (the Birch action) and B" or "into the
 earliest case, L". The rest of the sentence may name the lead, or a docket that it has already named.
 
+**A reassignment gives a new lead only if all that stands between its verb and that lead is on this
+list:**
+
+- Dockets, with any judge's initials, and case names.
+- Commas, colons, brackets, "and" and "as well as", and a semicolon within a list.
+- "From", "to", "into" and "under".
+- "The", "this", "these", "both", "it", "them", "new", "current", "former", "lead", "member" and "civil".
+- "Case", "action", "docket", "matter", "No." and "number", and their plurals.
+- "Hereby", "now", "further" and "also", which are passed over anywhere.
+
+Any other reassignment to a docket is left to the clerk, such as "A is reassigned as related to L" or
+"to the judge handling L". So is "to the L judge". **The limit of that rule** is that other words after
+the lead don't count, so "A is reassigned to L as a related case" moves A.
+
 **A request, a refusal or a condition names no lead.** A sentence that only names the lead is held to
 the same list, up to the word "lead". After a verb, or before "in lead case L", a request or a refusal
 is known only by words such as "asks that", "contends that", "seeks", "declines to", or a "motion to

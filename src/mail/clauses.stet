@@ -4,12 +4,14 @@ import ./objects { has_stray_docket }
 import ./outlines { Part, has_verb, is_verb, outline, request_start, tokens_without_caption }
 import ./sentences { named_leads }
 import ./subjects { Subjects, find_subjects }
+import ./targets { has_indirect_lead }
 import ./tokens { Action, Context, Sentence, Token, Word, is_one_of, tokenize, tokens_in }
 
 pub data Clause {
   written: List<Text>,
   tokens: List<Token>,
-  // Nothing in the sentence could make it a request, a refusal or a condition.
+  // Nothing in the sentence could make it a request, a refusal, a condition, or a change of judge
+  // that only looks like a change of lead.
   is_plain: Bool,
   // It lists a case by a range, a short form or a description.
   has_unread_item: Bool,
@@ -45,7 +47,7 @@ pub fn split(sentence: Sentence, context: Context) -> List<Clause> {
     clauses.push(Clause {
       written,
       tokens,
-      is_plain,
+      is_plain: is_plain and not has_indirect_lead(words),
       has_unread_item: has_unread_item(words, parts),
       has_unread_number: has_judge and has_unread_number(words),
       has_stray_docket: has_stray_docket(parts, named_leads(tokens)),

@@ -50,13 +50,16 @@ fn can_be_limited(parts: [Part]) -> Bool {
 fn is_link(words: [Word], at: Int) -> Bool {
   word = words[at]
   if word.plain == "no" { return words.get(at + 1)?.token is some(:docket(_)) }
+  word.token is none or is_initials(words, at) or is_one_of(word.plain, links)
+}
 
-  is_initials = word.written.size <= 3
-    and word.written.bytes.all(byte => byte is 'A'..='Z')
+// Whether this is the "ABC" of "X (ABC)".
+pub fn is_initials(words: [Word], at: Int) -> Bool {
+  words[at].written.size <= 3
+    and words[at].written.bytes.all(byte => byte is 'A'..='Z')
     and words.get(at - 2)?.token is some(:docket(_))
     and words[at - 1].plain == ","
     and words.get(at + 1)?.plain == ","
-  word.token is none or is_initials or is_one_of(word.plain, links)
 }
 
 const links = "both each these following related above-captioned matter matters designates"
@@ -238,7 +241,7 @@ fn signature_size(words: [Word]) -> Int? {
 }
 
 // Returns where each case name ends, by where it begins.
-fn case_names(words: [Word], start: Int) -> Map<Int, Int> {
+pub fn case_names(words: [Word], start: Int) -> Map<Int, Int> {
   var names = Map<Int, Int>(), free = start
   for at in start..words.size {
     if at <= free { continue }
@@ -304,7 +307,7 @@ const bodies = "bank board city county department estate people state states tru
 
 const name_ends = "inc corp co ltd llc llp l.l.c l.p lp n.a p.c plc jr sr et al"
 
-fn is_name_word(word: Word) -> Bool {
+pub fn is_name_word(word: Word) -> Bool {
   first = word.written[0]
   word.token == :other
     and (first is 'A'..='Z' or first > 127)

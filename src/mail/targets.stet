@@ -1,0 +1,74 @@
+// Decides whether a reassignment goes straight to the docket that follows its "to".
+// README.md lists the words that may stand between, so keep the two alike.
+import ./outlines { case_names, is_initials, is_name_word }
+import ./tokens { Word, is_one_of }
+
+// Whether a docket after "to" may only say which judge is meant, as in "to the judge handling X".
+pub fn has_indirect_lead(words: [Word]) -> Bool {
+  for at, word in words {
+    if word.token is not some(:passive(:reassign) | :active(:reassign)) { continue }
+    own = before_next_verb(words[at + 1..])
+    lead = find_lead(own) else continue
+    if not is_direct(own, lead) or begins_with_judge(own[lead + 1..]) { return true }
+  }
+
+  false
+}
+
+fn before_next_verb(words: [Word]) -> [Word] {
+  words[..words.find_where(word => word.token is some(it) and it.is_verb()) else words.size]
+}
+
+// Finds the first docket that falls under "to", and not under "from" or "with".
+fn find_lead(words: [Word]) -> Int? {
+  var is_target = false
+  for at, word in words {
+    match word.token {
+      some(:preposition(:into)) => is_target = true
+      some(:preposition(:from | :alongside)) => is_target = false
+      some(:docket(_)) if is_target => return at
+      else => {}
+    }
+  }
+
+  none
+}
+
+const links = """
+  , & and from to into under the this these both it them new current former lead member civil
+  case cases action actions docket dockets matter matters no nos number numbers
+  """
+
+// Whether there are only dockets, case names and links before `target`.
+fn is_direct(words: [Word], target: Int) -> Bool {
+  names = case_names(words, 0)
+  var at = 0
+  while at < target {
+    word = words[at]
+    if names.get(at) is some(end) {
+      at = end
+    } else if words[at..].first_items(3).map(it => it.plain) == ["as", "well", "as"] {
+      at += 3
+    } else if word.token is some(:docket(_))
+        or is_one_of(word.plain, links)
+        or is_initials(words, at) {
+      at += 1
+    } else {
+      return false
+    }
+  }
+
+  true
+}
+
+// Whether the words go on as they do after X in "to the X judge". "X (Judge Lee)" only says who has
+// the new lead.
+fn begins_with_judge(words: [Word]) -> Bool {
+  judge = words.find_where(word => word.plain == "judge") else return false
+  before = words[..judge]
+  is_kind = is_one_of(before.last()?.plain else "", "district magistrate presiding trial")
+  is_title = words.get(judge + 1) is some(next) and is_name_word(next)
+  not is_title
+    and not before.any(word => word.token is some(:preposition(_) | :conjunction))
+    and is_direct(before, if is_kind { judge - 1 } else { judge })
+}
