@@ -2435,3 +2435,87 @@ test "a case that goes to another case's judge joins no group, and leaves none" 
     """
   with_tool(() => { expect run_orders(orders) == CommandResult { stdout } })
 }
+
+test "a condition after an abbreviation is left to the clerk" with scenarios {
+  orders = [
+    order("ORDER: #102 and #103 are consolidated into #101.", [101]),
+    order("ORDER: #102 is severed effective Mar. 15 unless Acme objects.", [101]),
+    order(
+      "ORDER: #104 is consolidated into #101 (In re Acme Sec. Litig.) unless a party objects.",
+      [101],
+    ),
+    order("ORDER: #102 is severed at Mr. Birch's request if he pays the fee.", [101]),
+  ]
+  stdout = """
+    Group led by nysd 1:24-cv-00101
+      Member 1:24-cv-00102
+        joined at 10, still joined: 4 entries while joined, 10 to 40
+      Member 1:24-cv-00103
+        joined at 10, still joined: 4 entries while joined, 10 to 40
+      Sequence 10, document 1
+        consolidation: 1:24-cv-00102 joins 1:24-cv-00101
+        consolidation: 1:24-cv-00103 joins 1:24-cv-00101
+        filing: notice 1, mailed under 1:24-cv-00101
+          | ORDER: 1:24-cv-102 and 1:24-cv-103 are consolidated into 1:24-cv-101.
+      Sequence 20, document 2
+        filing: notice 2, mailed under 1:24-cv-00101
+          CHECK: it may order a consolidation, severance or reassignment that isn't shown
+          | ORDER: 1:24-cv-102 is severed effective Mar. 15 unless Acme objects.
+      Sequence 30, document 3
+        filing: notice 3, mailed under 1:24-cv-00101
+          CHECK: it may order a consolidation, severance or reassignment that isn't shown
+          | ORDER: 1:24-cv-104 is consolidated into 1:24-cv-101 (In re Acme Sec. Litig.) unless a
+          | party objects.
+      Sequence 40, document 4
+        filing: notice 4, mailed under 1:24-cv-00101
+          CHECK: it may order a consolidation, severance or reassignment that isn't shown
+          | ORDER: 1:24-cv-102 is severed at Mr. Birch's request if he pays the fee.
+
+    4 notices: 4 filings, 0 duplicates, 0 contradictions.
+    3 lines are marked CHECK.
+
+    """
+  with_tool(() => { expect run_orders(orders) == CommandResult { stdout } })
+}
+
+test "a list goes on after an abbreviation, or a full stop in brackets" with scenarios {
+  orders = [
+    order("ORDER: #102 and #103 are consolidated into #101.", [101]),
+    order("ORDER severing #102 (Birch v. Acme Pharm. Corp.) and #103.", [101]),
+    order(
+      "ORDER: #104 (Dale v. Acme Indus. Corp.) and #105 are consolidated into #101. Trial is stayed if Acme appeals.",
+      [101],
+    ),
+  ]
+  stdout = """
+    Group led by nysd 1:24-cv-00101
+      Member 1:24-cv-00102
+        joined at 10, left at 20: 1 entry while joined, 10
+      Member 1:24-cv-00103
+        joined at 10, left at 20: 1 entry while joined, 10
+      Member 1:24-cv-00104
+        joined at 30, still joined: 1 entry while joined, 30
+      Member 1:24-cv-00105
+        joined at 30, still joined: 1 entry while joined, 30
+      Sequence 10, document 1
+        consolidation: 1:24-cv-00102 joins 1:24-cv-00101
+        consolidation: 1:24-cv-00103 joins 1:24-cv-00101
+        filing: notice 1, mailed under 1:24-cv-00101
+          | ORDER: 1:24-cv-102 and 1:24-cv-103 are consolidated into 1:24-cv-101.
+      Sequence 20, document 2
+        severance: 1:24-cv-00102 leaves 1:24-cv-00101
+        severance: 1:24-cv-00103 leaves 1:24-cv-00101
+        filing: notice 2, mailed under 1:24-cv-00101
+          | ORDER severing 1:24-cv-102 (Birch v. Acme Pharm. Corp.) and 1:24-cv-103.
+      Sequence 30, document 3
+        consolidation: 1:24-cv-00104 joins 1:24-cv-00101
+        consolidation: 1:24-cv-00105 joins 1:24-cv-00101
+        filing: notice 3, mailed under 1:24-cv-00101
+          | ORDER: 1:24-cv-104 (Dale v. Acme Indus. Corp.) and 1:24-cv-105 are consolidated into
+          | 1:24-cv-101. Trial is stayed if Acme appeals.
+
+    3 notices: 3 filings, 0 duplicates, 0 contradictions.
+
+    """
+  with_tool(() => { expect run_orders(orders) == CommandResult { stdout } })
+}
