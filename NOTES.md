@@ -26,6 +26,7 @@ None.
 14. What only a replaced notice orders never takes effect.
 15. The order of the mail never decides which notices are replaced.
 16. A change of judge never changes who is joined.
+17. An abbreviation that README.md lists never hides a condition, or part of a list.
 
 ## Other rules
 - Notices are like the US federal courts' Notices of Electronic Filing, with a filing sequence number
@@ -38,6 +39,8 @@ None.
   contradiction, all of it.
 - Each word of condition that README.md lists counts after the verb too, even in a sound order, such
   as one that's "subject to further order".
+- A listed abbreviation counts after a quotation mark, a dash or a slash too, as in "mid-Mar.", but not
+  as the initials that end a docket's number.
 - A member is joined from the order that joins it up to, but not including, the one that ends that.
 - What's filed in a docket while it isn't a member goes in its own history, and contradicts nothing.
 - A filing is printed once. Another group that it concerns has an entry that points to it, which uses

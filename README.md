@@ -145,6 +145,21 @@ The clerk can [correct](#correcting-what-a-filing-orders) each of those.
 
 A sentence that's left to the clerk does nothing, and its notice is marked `CHECK`.
 
+**A full stop ends no sentence** inside a pair of round brackets, before a comma, a semicolon, "and", "&"
+or "v.", or after one of these abbreviations, in any capitals. The sentence is read as if the word were
+written in full.
+
+- Jan., Feb., Mar., Apr., Jun., Jul., Aug., Sep., Sept., Oct., Nov. and Dec.
+- Mr., Mrs., Ms., Dr., Hon., Jr., Sr. and St.
+- Al., Assn., Bros., Co., Corp., Dept., Inc., Ins., Litig., Ltd., Mfg., Nat., Pharm., Sec., Univ. and vs.
+- Civ., Cr., Crim., Cv., Dkt., Doc., Fed., No. and Nos.
+- A single letter, and a word with full stops inside it and no digit, such as S.D.N.Y.
+
+**The limit of that rule** is that it goes by the list. Outside brackets, another abbreviation, such as
+"Indus.", ends the sentence, and can hide a condition or the rest of a list. And a sentence that really
+does end in a listed one, or inside brackets, is read as one with the next. That usually leaves both to
+the clerk.
+
 **A sentence changes who is joined only if all that stands before its verb is on this list:**
 
 - The entry's heading, such as `ORDER`, `AMENDED SCHEDULING ORDER NO. 3`, `MEMORANDUM OPINION AND

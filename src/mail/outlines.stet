@@ -303,7 +303,9 @@ fn is_inside_name(words: [Word], at: Int) -> Bool {
     or words[at].written == "," and is_one_of(words.get(at + 1)?.plain else "", name_ends)
 }
 
-const bodies = "bank board city county department estate people state states trustees university"
+const bodies = """
+  bank board city county department dept estate people state states trustees univ university
+  """
 
 const name_ends = "inc corp co ltd llc llp l.l.c l.p lp n.a p.c plc jr sr et al"
 

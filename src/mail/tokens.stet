@@ -1,4 +1,5 @@
 // Splits docket text into sentences, and picks out the words that matter to an order.
+import unicode
 import history/dockets { DocketList, federal_number, normal_number }
 import history/notices { this_case }
 
@@ -44,20 +45,24 @@ pub fn sentences(text: Str) -> List<Sentence> {
 
   var all = List<Sentence>(), sentence = List<Text>()
   raws = spaced.words().list()
+  closings = bracket_pairs(raws)
+  var brackets_end = 0
   for at, raw in raws {
+    if closings.get(at) is some(closing) { brackets_end = max(brackets_end, closing) }
     word = match raw {
       ":" => ":"
       "(" | ")" => ","
       else => raw.trim_chars(decoration)
     }
 
-    stem = word.trim_suffix(".")
-    if stem.size < word.size
-        and not is_abbreviation(stem.lower_ascii())
-        and not is_one_of(raws.get(at + 1) else "", ", ; and & v.") {
-      last = stem.trim_chars(decoration)
-      if not last.is_empty() { sentence.push(last) }
-      all.push(replace(edit sentence, []))
+    if has_full_stop(word) and not is_one_of(raws.get(at + 1) else "", ", ; and & v.") {
+      last = word.trim_suffix(".").trim_chars(decoration)
+      is_bracketed = at < brackets_end
+      if not last.is_empty() {
+        sentence.push(if is_bracketed { "{last}." } else { last })
+      }
+
+      if not is_bracketed { all.push(replace(edit sentence, [])) }
     } else if not word.is_empty() {
       sentence.push(word)
     }
@@ -69,11 +74,39 @@ pub fn sentences(text: Str) -> List<Sentence> {
 
 const decoration = ascii_set("\"'[]*#:")
 
+// Returns where each pair of round brackets closes, by where it opens.
+fn bracket_pairs(words: [Str]) -> Map<Int, Int> {
+  var pairs = Map<Int, Int>(), open = List<Int>()
+  for at, word in words {
+    if word == "(" { open.push(at) }
+    if word == ")" and open.pop() is some(start) { pairs[start] = at }
+  }
+
+  pairs
+}
+
+// Whether a word ends in a period that isn't an abbreviation's.
+fn has_full_stop(word: Str) -> Bool {
+  word.strip_suffix(".") is some(stem) and not is_abbreviation(stem.lower_ascii())
+}
+
+// README.md lists these and the months, so keep the two alike.
+const abbreviations = """
+  al assn bros civ co corp cr crim cv dept dkt doc dr fed hon inc ins jr litig ltd mfg mr mrs ms nat
+  no nos pharm sec sept sr st univ vs
+  """
+
 fn is_abbreviation(stem: Str) -> Bool {
-  stem.size == 1 and stem[0].is_letter()
+  // Something may stand against it, as in "mid-Mar." But a docket's number may end in initials.
+  (before, letters) = unicode.split_suffix_where(stem, unicode.is_letter)
+  is_listed = is_one_of(letters, abbreviations) or is_one_of(letters, months) and letters != "may"
+  is_listed and before.bytes.count(byte => byte.is_digit()) <= 2
+    or letters.size == 1 and not has_letter_or_digit(before)
     or stem.has('.') and not has_digit(stem)
-    or is_one_of(stem, "no nos vs hon inc corp co ltd al jr sr st civ fed doc dkt")
-    or is_one_of(stem, "assn bros cr crim cv dept ins mfg nat univ")
+}
+
+pub fn has_letter_or_digit(text: Str) -> Bool {
+  text.char_list().any(it => unicode.is_letter(it) or unicode.is_digit(it))
 }
 
 pub fn plain_word(word: Str) -> Text { word.lower_ascii().trim_suffix(".") }
@@ -275,8 +308,16 @@ fn Words.token(self, at: Int) -> Token? {
     "vacating" | "vacated" | "requests" | "argues" | "proposes" | "recommends" => :doubt
     "case" | "cases" | "action" | "actions" | "docket" | "dockets" | "civil" | "member" => none
     "no" | "nos" | "number" | "numbers" | "the" | "this" | "as" | "designated" => none
+    "civ" | "dkt" if @leads_to_docket(at + 1) => none
     else => :other
   }
+}
+
+// Tells "Dkt. No. X" from "Dkt. No. 12", which cites a document.
+fn Words.leads_to_docket(self, at: Int) -> Bool {
+  var next = at
+  while is_one_of(@at(next), "action actions case cases no nos") { next += 1 }
+  @is_docket(next)
 }
 
 // Tells "is consolidated" and "consolidated into" from "the consolidated complaint".
@@ -343,8 +384,10 @@ fn Words.judge(self, at: Int) -> Text? {
       and not @written[end].starts_with(plain_word(@written[end]))
       and not is_one_of(@plain[end], "the to for and as in from by pursuant effective signed") {
     end += 1
+    if has_full_stop(@written[end - 1]) { break }  // as in "(to Judge Lee. Judge Kim is off)"
   }
 
-  is_judge = @plain[at..end].any(word => is_one_of(word, "judge hon honorable justice"))
-  if is_judge { @written[at..end].join(" ") } else { none }
+  if not @plain[at..end].any(word => is_one_of(word, "judge hon honorable justice")) { return none }
+  name = @written[at..end].join(" ")
+  if has_full_stop(@written[end - 1]) { name.trim_suffix(".") } else { name }
 }
