@@ -2519,3 +2519,85 @@ test "a list goes on after an abbreviation, or a full stop in brackets" with sce
     """
   with_tool(() => { expect run_orders(orders) == CommandResult { stdout } })
 }
+
+// Makes a mail's docket sheet a text file whose columns are separated by bars.
+fn with_barred_rows(message: Str, rows: [Str]) -> Text {
+  with_rows(message, rows.join("\n"))
+    .replace("text/csv", "text/plain\nContent-Disposition: attachment; filename=docket.txt")
+    .replace("Sequence,Document,Docket Text", "Sequence | Document | Docket Text")
+}
+
+test "a stamp on the next line of a row withdraws the filing" with scenarios {
+  mails = [
+    mail(101, 10, "ORDER: #102 and #103 are consolidated into #101."),
+    with_barred_rows(mail(101, 20, "ORDER: #102 is severed.", 2), [
+      "20       | 2        | ORDER: #102 is severed.",
+      "                      ENTERED IN ERROR",
+    ]),
+  ]
+  stdout = """
+    Group led by nysd 1:24-cv-00101
+      Member 1:24-cv-00102
+        joined at 10, still joined: 2 entries while joined, 10 to 20
+      Member 1:24-cv-00103
+        joined at 10, still joined: 2 entries while joined, 10 to 20
+      Sequence 10, document 1
+        consolidation: 1:24-cv-00102 joins 1:24-cv-00101
+        consolidation: 1:24-cv-00103 joins 1:24-cv-00101
+        filing: notice 1, mailed under 1:24-cv-00101
+          | ORDER: 1:24-cv-102 and 1:24-cv-103 are consolidated into 1:24-cv-101.
+      Sequence 20, document 2
+        filing: notice 2, mailed under 1:24-cv-00101
+          CHECK: its docket sheet says: ORDER: 1:24-cv-102 is severed. ENTERED IN ERROR
+          CHECK: it may have been entered in error, so its order isn't shown
+          | ORDER: 1:24-cv-102 is severed.
+
+    2 notices: 2 filings, 0 duplicates, 0 contradictions.
+    2 lines are marked CHECK.
+
+    """
+  with_tool(() => { expect run_five(mails) == CommandResult { stdout } })
+}
+
+test "a condition or a list goes on in the next lines of a row, until the row ends" with scenarios {
+  mails = [
+    mail(101, 10, "ORDER: #102 and #103 are consolidated into #101."),
+    with_rows(
+      mail(101, 20, "", 2),
+      "20,2,ORDER: #102 is severed\nif the fee is paid, and not before.\n\nPage 1 of 1",
+    ),
+    with_barred_rows(mail(101, 30, "", 3), [
+      "30       | 3        | ORDER severing",
+      "                      #102",
+      "and #103.",
+      "----------",
+      "Entries that were filed in error are shown in red.",
+    ]),
+  ]
+  stdout = """
+    Group led by nysd 1:24-cv-00101
+      Member 1:24-cv-00102
+        joined at 10, left at 30: 2 entries while joined, 10 to 20
+      Member 1:24-cv-00103
+        joined at 10, left at 30: 2 entries while joined, 10 to 20
+      Sequence 10, document 1
+        consolidation: 1:24-cv-00102 joins 1:24-cv-00101
+        consolidation: 1:24-cv-00103 joins 1:24-cv-00101
+        filing: notice 1, mailed under 1:24-cv-00101
+          | ORDER: 1:24-cv-102 and 1:24-cv-103 are consolidated into 1:24-cv-101.
+      Sequence 20, document 2
+        filing: notice 2, mailed under 1:24-cv-00101
+          CHECK: it may order a consolidation, severance or reassignment that isn't shown
+          | ORDER: 1:24-cv-102 is severed if the fee is paid, and not before.
+      Sequence 30, document 3
+        severance: 1:24-cv-00102 leaves 1:24-cv-00101
+        severance: 1:24-cv-00103 leaves 1:24-cv-00101
+        filing: notice 3, mailed under 1:24-cv-00101
+          | ORDER severing 1:24-cv-102 and 1:24-cv-103.
+
+    3 notices: 3 filings, 0 duplicates, 0 contradictions.
+    1 line is marked CHECK.
+
+    """
+  with_tool(() => { expect run_five(mails) == CommandResult { stdout } })
+}
