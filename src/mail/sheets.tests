@@ -84,3 +84,85 @@ test "a stamp in any cell of a row is part of its text, once" {
   expect Sheet.parse("Sequence,Document,Text,Status\n{row}").rows.map(it => it.text)
     == ["Case severed. Filed in error"]
 }
+
+type Separator = comma | bar | tab
+type Layout = text_last | text_between | with_status
+
+data Table { separator: Separator, layout: Layout, is_crlf: Bool }
+
+table Separator.mark(self) -> Str {
+  :comma => ","
+  :bar   => "|"
+  :tab   => "\t"
+}
+
+// Reads a table that has a row with the text "w", then these lines, and then a row with "z". In the
+// lines, ~ stands for the separator.
+fn Table.texts(self, lines: [Text]) -> List<Text> {
+  (columns, first, last) = match @layout {
+    :text_last => ("Seq~Doc~Text", "7~3~w", "8~4~z")
+    :text_between => ("Seq~Text~Doc", "7~w~3", "8~z~4")
+    :with_status => ("Seq~Doc~Text~Status", "7~3~w~Public", "8~4~z~Public")
+  }
+
+  all: List<Text> = [columns, first] + lines + [last]
+  sheet = all.join(if @is_crlf { "\r\n" } else { "\n" }).replace("~", @separator.mark())
+  Sheet.parse(sheet).rows.map(row => row.text)
+}
+
+// A line of a row after its first. It has fewer cells than any of the tables.
+type Indent = Int where 0 <= it <= 30
+type NextLine = indented(Indent) | tabbed(Indent) | in_second_cell | with_comma | ending_in_comma
+
+fn NextLine.written(self, words: Str) -> Text {
+  match self {
+    :indented(size) => "{" ".repeat(size)}{words}"
+    :tabbed(size) => "{"\t".repeat(size)}{words}"
+    :in_second_cell => "~{words}"
+    :with_comma => "{words}, v"
+    :ending_in_comma => "{words},"
+  }
+}
+
+const next_words: List<Text> = ["ENTERED IN ERROR", "if the fee is paid", "and 1:24-cv-3", "é"]
+
+test "every line of a row is in its text, and nothing after the row has ended" (
+  sheet: Table,
+  lines: List<(NextLine, u8)>,
+  after: List<NextLine>,
+) {
+  written = lines.map(((line, words)) => line.written(next_words[words % next_words.size]))
+  text = one_line("w {written.join(" ").replace("~", "")}")
+  expect sheet.texts(written) == [text, "z"]
+
+  end: Text = each("", "  ", "\u{a0}", "-----", "~~", "~~* * *", "—~—~—")
+  footer = after.map(line => line.written("Entries filed in error are red")) + ["~~v"]
+  expect sheet.texts(written + [end] + footer) == [text, "z"]
+}
+
+test "a stamp counts in any cell of a row's next line" (sheet: Table, column: u8) {
+  var cells: List<Text> = List.filled(if sheet.layout == :with_status { 4 } else { 3 }, "")
+  cells[column % cells.size] = "Filed in error"
+  expect sheet.texts([cells.join("~")]) == ["w Filed in error", "z"]
+}
+
+test "a line that a spreadsheet has padded still continues the row" {
+  sheet = Table { separator: :comma, layout: :with_status, is_crlf: true }
+  expect sheet.texts(["if paid,,,", ",,,Sealed", ",,in full,"]) == ["w if paid in full", "z"]
+}
+
+test "a full line with no sequence number is no part of the row, and ends it" (sheet: Table) {
+  line: Text =
+    each("Seq~Doc~Text~Status", "n/a~5~Filed in error~Public", "~5~Filed in error~Public")
+  expect sheet.texts([line, "if paid"]) == ["w", "z"]
+}
+
+test "a row's text may begin on its next line, and a line above the first row is in none" {
+  expect Sheet.parse("Seq|Doc|Text\nFiled in error\n7|3|\nANSWER").rows.map(it => it.text)
+    == ["ANSWER"]
+}
+
+test "a stamp in another cell stays out of the row's own text, on any line" {
+  rows = each("7,3,A1 is,Filed in error\nsevered", "7,3,A1 is,\n,,,Filed in error\nsevered")
+  expect Sheet.parse("Seq,Doc,Text,Status\n{rows}").rows.map(it => it.own_text) == ["A1 is severed"]
+}
