@@ -1,7 +1,10 @@
 # Notes
 
 ## Open questions
-None.
+- Should a docket sheet's line with no sequence number continue the row above even if it has as many
+  cells as the table has columns? In a CSV sheet with three columns, "if the fee is paid, the bond is
+  posted, and nobody objects" is such a line. But so is a repeated heading, or an entry with no number.
+  The ticket says "fewer cells", so it ends the row and isn't read, unless just one cell is filled.
 
 ## Rules that must always hold
 1. Two notices are one filing exactly when their court, filing sequence number and document number
@@ -27,6 +30,7 @@ None.
 15. The order of the mail never decides which notices are replaced.
 16. A change of judge never changes who is joined.
 17. An abbreviation that README.md lists never hides a condition, or part of a list.
+18. A stamp or a condition counts on any line of its row. README.md says which lines those are.
 
 ## Other rules
 - Notices are like the US federal courts' Notices of Electronic Filing, with a filing sequence number
@@ -113,8 +117,7 @@ None.
 - A mail server's own "FOLDER INTERNAL DATA" message isn't mail, and is the only one that's skipped.
 - In flowed mail, the "-- " before a signature doesn't run on, and a space that begins a line is kept.
 - Inside a docket text, a line such as "Court: A is severed" or "case: L" is more of the text.
-- A docket sheet's line with too many cells has the separator in its text. A line with nothing but
-  text continues the row above it.
+- A docket sheet's line with too many cells has the separator in its text.
 - A docket sheet's rows for other filings aren't used, so the history has only what was mailed.
 - Federal docket numbers are compared without judges' initials, leading zeros or the century. One with
   no office, such as 24-cv-101, means the one listed docket that it fits. Case never matters.

@@ -54,6 +54,19 @@ without that space.
 with the same labelled lines. Its table has the columns `Sequence`, `Document` and `Docket Text`,
 separated by commas, bars or tabs. A sheet in PDF or HTML isn't read, and is marked `CHECK`.
 
+**A row may go on for several lines,** and a stamp or a condition counts on any of them. A line with no
+sequence number, and fewer cells than the table has columns, continues the text of the row above,
+whatever its indent. A blank line, or one with no letter or digit, ends the row. So a footer straight
+under a row is read as part of it.
+
+A line that has all its cells is part of the row too, if it has no sequence number and just one cell is
+filled. That cell continues the text if it's the first or under `Docket Text`, or if tabs separate the
+table. Under another column, only a stamp counts.
+
+**The limit of that rule** is that it goes by the cells. Any other line that has all its cells ends the
+row and isn't read, with no mark. In a CSV sheet with three columns, that includes unquoted words with
+two commas. And a line with a number where the sequence number goes, such as "15, 2024", begins a row.
+
 **Events** come from what follows `Docket Text:`, and from the sheet's row. These are the main forms,
 where A may be "this case", or a list of dockets:
 

@@ -2,6 +2,7 @@
 import csv
 import history/notices { has_stamp }
 import ./fields { Fields, Label, one_line, parse_document, parse_label, parse_number }
+import ./tokens { has_letter_or_digit }
 
 // `heading` has the sheet's court and docket.
 pub data Sheet { heading: Fields, rows: List<Row> }
@@ -44,7 +45,8 @@ fn table_separator(line: Str) -> csv.Separator? {
 fn table_rows(text: Str, separator: csv.Separator) -> List<Row> {
   // Only CSV quotes its cells.
   lines = if separator == ',' {
-    csv.rows(text, separator)
+    var reader = csv.reader_with_blank_lines(text, separator)
+    reader.read_all()
   } else {
     text.lines().map(line => line.split(separator).map(cell => copy cell))
   }
@@ -52,21 +54,63 @@ fn table_rows(text: Str, separator: csv.Separator) -> List<Row> {
   labels = lines[0].map(name => parse_label(name))
   var rows = List<Row>(), follows_row = false
   for line in lines[1..] {
-    cells = with_whole_text(labels, line, separator)
-    more = cell(labels, cells, :docket_text)
-    if parse_row(labels, cells) is some(row) {
+    if parse_row(labels, with_whole_text(labels, line, separator)) is some(row) {
       rows.push(row)
       follows_row = true
-    } else if follows_row and not more.is_empty() and cells.count(it => not it.is_blank()) == 1 {
-      edit row = rows[rows.size - 1]  // The row's text goes on in a line of its own.
-      row.text.add(" {more}")
-      row.own_text = row.own_text.map(own => "{own} {more}")
-    } else {
-      follows_row = false
+    } else if follows_row {
+      follows_row = rows[rows.size - 1].add_line(labels, line, separator)
     }
   }
 
   rows
+}
+
+// Takes a line with no sequence number. Returns false if it's no part of the row, which it ends.
+fn Row.add_line(edit self, labels: [Label?], line: [Text], separator: csv.Separator) -> Bool {
+  if not line.any(it => has_letter_or_digit(it)) { return false }
+  if line.size < labels.size {
+    @add_text(short_line_text(line, separator))
+    return true
+  }
+
+  // A full line may be an entry of its own, unless just one of its cells is filled.
+  cells = with_whole_text(labels, line, separator)
+  if cells.count(it => not it.is_blank()) > 1 { return false }
+  for column, written in cells {
+    // The blank cells may only be padding, or an indent of tabs.
+    is_text = column == labels.find(:docket_text) or column == 0 or separator == '\t'
+    if is_text { @add_text(written) } else { @add_stamp(written) }
+  }
+
+  true
+}
+
+// Joins the cells again. A comma at the end is the sentence's, but other blank cells are a border.
+fn short_line_text(cells: [Text], separator: csv.Separator) -> Text {
+  gap = if separator == ',' { "," } else { " {Char(separator)} " }
+  text = cells.filter(it => not it.is_blank()).join(gap)
+  ends_in_comma =
+    separator == ',' and cells is [first, .., last] and not first.is_blank() and last.is_blank()
+  if ends_in_comma { "{text}," } else { text }
+}
+
+fn Row.add_text(edit self, written: Str) {
+  more = one_line(written)
+  add_words(edit @text, more)
+  if edit @own_text is some(own) { add_words(edit own, more) }
+}
+
+// A stamp counts anywhere in a row, so one in another cell is added to the text.
+fn Row.add_stamp(edit self, written: Str) {
+  words = one_line(written)
+  if not has_stamp(words) or has_stamp(@text) { return }
+  @own_text = @text
+  add_words(edit @text, words)
+}
+
+fn add_words(edit text: Text, words: Str) {
+  if not text.is_empty() and not words.is_empty() { text.push(' ') }
+  text.add(words)
 }
 
 // A line with too many cells has the separator in its text, so those cells are joined again.
@@ -84,14 +128,9 @@ fn parse_row(labels: [Label?], cells: [Text]) -> Row? {
   sequence = try parse_number(cell(labels, cells, :field(:sequence)))
   fields = Fields { sequence, document: parse_document(cell(labels, cells, :field(:document))) }
   has_no_document = fields.document is none and labels.has(:field(:document))
-  text = cell(labels, cells, :docket_text)
-
-  // A stamp counts anywhere in a row, so one in another cell is added to the text.
-  if not has_stamp(text) and cells.first_where(it => has_stamp(one_line(it))) is some(stamp) {
-    return Row { fields, text: one_line("{text} {stamp}"), own_text: text, has_no_document }
-  }
-
-  Row { fields, text, has_no_document }
+  var row = Row { fields, text: cell(labels, cells, :docket_text), has_no_document }
+  for written in cells { row.add_stamp(written) }
+  row
 }
 
 // Returns "" if the table has no such column, or the row stops short of it.
