@@ -2601,3 +2601,46 @@ test "a condition or a list goes on in the next lines of a row, until the row en
     """
   with_tool(() => { expect run_five(mails) == CommandResult { stdout } })
 }
+
+test "a first sentence that isn't understood is marked, unless the rest carries it out"
+    with scenarios {
+  orders = [
+    order("ORDER: #102 and #103 are consolidated into #101.", [101]),
+    order("ORDER granting motion to sever. Case reassigned to Judge Lee.", [101]),
+    order("ORDER: Birch v. Acme is severed. #104 is consolidated into #101.", [101]),
+    order("ORDER granting motion to sever. #103 is deconsolidated.", [101]),
+  ]
+  stdout = """
+    Group led by nysd 1:24-cv-00101
+      Member 1:24-cv-00102
+        joined at 10, still joined: 4 entries while joined, 10 to 40
+      Member 1:24-cv-00103
+        joined at 10, left at 40: 3 entries while joined, 10 to 30
+      Member 1:24-cv-00104
+        joined at 30, still joined: 2 entries while joined, 30 to 40
+      Sequence 10, document 1
+        consolidation: 1:24-cv-00102 joins 1:24-cv-00101
+        consolidation: 1:24-cv-00103 joins 1:24-cv-00101
+        filing: notice 1, mailed under 1:24-cv-00101
+          | ORDER: 1:24-cv-102 and 1:24-cv-103 are consolidated into 1:24-cv-101.
+      Sequence 20, document 2
+        reassignment: to Judge Lee
+        filing: notice 2, mailed under 1:24-cv-00101
+          CHECK: it may order a consolidation, severance or reassignment that isn't shown
+          | ORDER granting motion to sever. Case reassigned to Judge Lee.
+      Sequence 30, document 3
+        consolidation: 1:24-cv-00104 joins 1:24-cv-00101
+        filing: notice 3, mailed under 1:24-cv-00101
+          CHECK: it may order a consolidation, severance or reassignment that isn't shown
+          | ORDER: Birch v. Acme is severed. 1:24-cv-104 is consolidated into 1:24-cv-101.
+      Sequence 40, document 4
+        severance: 1:24-cv-00103 leaves 1:24-cv-00101
+        filing: notice 4, mailed under 1:24-cv-00101
+          | ORDER granting motion to sever. 1:24-cv-103 is deconsolidated.
+
+    4 notices: 4 filings, 0 duplicates, 0 contradictions.
+    2 lines are marked CHECK.
+
+    """
+  with_tool(() => { expect run_orders(orders) == CommandResult { stdout } })
+}
