@@ -203,6 +203,16 @@ words. "A is consolidated into L the day the fee is paid" joins A, and so does a
 sentence takes back without a stamp. Capitalised words beside a "v." can also pass for part of a case
 name.
 
+**A first sentence that isn't understood is marked too,** though the later ones still count. It's passed
+over only if it names no case, and later sentences carry out each kind of action in it, as in "ORDER
+granting motion to sever. A is severed". The kinds are consolidating, reassigning, and severing or
+deconsolidating. A case is named by its number in any form, as "this case", by a name such as `Birch v.
+Acme`, or as "the Birch action". A semicolon may stand in place of the full stop.
+
+**The limit of that rule** is that it compares only the kinds. "ORDER severing the remaining cases. A is
+severed" severs just A, with no mark. And a number of three digits or more is taken for a case's if it
+stands where one would, as in "motion to sever [112]".
+
 **Only the verbs above are looked for.** An order in others, such as "A is joined with L", does nothing
 and isn't marked.
 

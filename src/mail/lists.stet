@@ -153,6 +153,15 @@ pub fn has_unread_number(words: [Word]) -> Bool {
   false
 }
 
+// Whether one such as "103" stands where a case would. A shorter one may count or cite something.
+pub fn has_bare_number(words: [Word]) -> Bool {
+  has_unread_number(
+    words.filter(
+      word => not has_digit(word.plain) or word.plain.size > 2 and is_number(:unknown(word.plain))
+    )
+  )
+}
+
 const case_kinds = "cv civ cr crim mc misc md mj bk"
 
 // Such as "-103", "24cv103" or "1:24-cv-102/103".

@@ -3,6 +3,7 @@ import history/notices { Event, Statement, this_case }
 import ./clauses { Clause }
 import ./outlines { heading_words }
 import ./sentences { Unclear, named_leads, read_sentence }
+import ./titles { is_title }
 import ./tokens { Context, Token, has_action, is_one_of, plain_word }
 
 pub data Wording {
@@ -22,13 +23,13 @@ pub fn read_events(text: Str, context: Context) -> Wording {
       is_unclear: is_relevant and ["granted", "so ordered"].any(it => lower.contains(it)),
     }
     :unknown => Wording { is_unclear: is_relevant }
-    :court => read_order(all, is_relevant, context.mailed_under)
+    :court => read_order(all, is_relevant, context)
   }
 }
 
 fn has_verb(sentence: [Token]) -> Bool { sentence.any(token => token.is_verb()) }
 
-fn read_order(all: [Clause], is_relevant: Bool, mailed_under: Str) -> Wording {
+fn read_order(all: [Clause], is_relevant: Bool, context: Context) -> Wording {
   // A lead that a docket is taken from isn't the lead of a consolidation in the same order.
   plain = all.filter(clause => clause.is_plain)
   leads = Set.of(plain.flat_map(clause => named_leads(clause.tokens)))
@@ -40,39 +41,27 @@ fn read_order(all: [Clause], is_relevant: Bool, mailed_under: Str) -> Wording {
     named_leads(clause.tokens).filter(lead => not former.has(lead))
   }))
 
-  var reading = Wording {}
+  var statements = List<Statement>(), unread = List<Int>()
   for at, clause in all {
-    sentence = clause.tokens
-    is_heading = at == 0 and is_title(clause)
-    if not has_verb(sentence) {
-      if clause.is_undecided and not is_heading { reading.is_unclear = true }
+    if not has_verb(clause.tokens) {
+      if clause.is_undecided { unread.push(at) }
       continue
     }
 
-    var statement = read_clause(clause, leads, mailed_under) catch _ {
-      if not is_heading { reading.is_unclear = true }
+    var statement = read_clause(clause, leads, context.mailed_under) catch _ {
+      unread.push(at)
       continue
     }
 
     statement.assumed_leads.retain(lead => not named.has(lead))
-    reading.statements.push(statement)
+    statements.push(statement)
   }
 
-  if is_relevant and reading.statements.is_empty()
-      or has_other_lead(all, reading.statements.flat_map(it => it.events)) {
-    reading.is_unclear = true
-  }
-
-  reading
-}
-
-// A title such as "ORDER CONSOLIDATING CASES" names no docket, and leaves nothing out.
-fn is_title(clause: Clause) -> Bool {
-  not clause.has_unread_item
-    and not clause.has_unread_number
-    and not clause.tokens.any(
-      token => token is :docket(_) or token is :passive(_) and not clause.is_plain
-    )
+  events = statements.flat_map(it => it.events)
+  is_unclear = unread.any(at => at > 0 or not is_title(all[at], events, context))
+    or is_relevant and statements.is_empty()
+    or has_other_lead(all, events)
+  Wording { statements, is_unclear }
 }
 
 fn read_clause(clause: Clause, leads: Set<Text>, mailed_under: Str) -> Statement fails Unclear {

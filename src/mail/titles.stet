@@ -1,0 +1,57 @@
+// Decides whether a first clause that isn't understood only announces the rest of its order.
+import history/notices { Event }
+import ./clauses { Clause }
+import ./lists { has_bare_number }
+import ./outlines { is_name_word, outline }
+import ./tokens { Context, Word, is_one_of, tokenize }
+
+// A title such as "ORDER CONSOLIDATING CASES" names no case, and `events` carry out all of it.
+pub fn is_title(clause: Clause, events: [Event], context: Context) -> Bool {
+  words = tokenize(clause.written, context)
+  not names_case(clause, words, context)
+    and (clause.is_plain or not clause.tokens.any(token => token is :passive(_)))
+    and words.flat_map(word => kinds_in(word)).all(kind => events.any(it => kind_of(it) == kind))
+}
+
+fn names_case(clause: Clause, words: [Word], context: Context) -> Bool {
+  clause.tokens.any(token => token is :docket(_))
+    or clause.has_unread_item
+    or clause.has_unread_number
+    or has_bare_number(words)
+    or outline(words, context).has(:case_name)
+    or has_party_case(words)
+}
+
+// Whether it names a case as "the Birch action" does.
+fn has_party_case(words: [Word]) -> Bool {
+  for at, word in words {
+    if word.plain != "the" { continue }
+    rest = words[at + 1..]
+    end = rest.find_where(it => not is_name_word(it)) else continue
+    if end > 0 and is_one_of(rest[end].written, "case cases action actions matter") { return true }
+  }
+
+  false
+}
+
+// Deconsolidating is a severance too.
+type Kind = consolidation | severance | reassignment
+
+fn kind_of(event: Event) -> Kind {
+  match event {
+    :consolidation(_, _) => :consolidation
+    :severance(_, _) => :severance
+    :new_lead(_, _, _) | :new_judge(_, _) => :reassignment
+  }
+}
+
+// One word may have several, as "sever/reassign" does. An adjective has none.
+fn kinds_in(word: Word) -> List<Kind> {
+  if word.token is not some(:passive(_) | :active(_) | :mention) { return [] }
+  letters = word.plain.replace("-", "").replace("deconsolidat", "sever")
+  var kinds = List<Kind>()
+  if letters.contains("consolidat") { kinds.push(:consolidation) }
+  if letters.contains("sever") { kinds.push(:severance) }
+  if letters.contains("reassign") { kinds.push(:reassignment) }
+  kinds
+}
