@@ -2644,3 +2644,46 @@ test "a first sentence that isn't understood is marked, unless the rest carries 
     """
   with_tool(() => { expect run_orders(orders) == CommandResult { stdout } })
 }
+
+test "the first of two judges is the new one, unless other words stand before the name"
+    with scenarios {
+  orders = [
+    order("ORDER: #102 and #103 are consolidated into #101.", [101]),
+    order(
+      "Case reassigned to Judge Ann Lee and referred to Magistrate Judge Bo Kim for all pretrial proceedings.",
+      [101],
+    ),
+    order("ORDER: #102 is reassigned to Judge Lee due to Judge Kim's recusal.", [101]),
+    order("ORDER: This case is reassigned due to Judge Kim's recusal to Judge Lee.", [101]),
+  ]
+  stdout = """
+    Group led by nysd 1:24-cv-00101
+      Member 1:24-cv-00102
+        joined at 10, still joined: 4 entries while joined, 10 to 40
+      Member 1:24-cv-00103
+        joined at 10, still joined: 4 entries while joined, 10 to 40
+      Sequence 10, document 1
+        consolidation: 1:24-cv-00102 joins 1:24-cv-00101
+        consolidation: 1:24-cv-00103 joins 1:24-cv-00101
+        filing: notice 1, mailed under 1:24-cv-00101
+          | ORDER: 1:24-cv-102 and 1:24-cv-103 are consolidated into 1:24-cv-101.
+      Sequence 20, document 2
+        reassignment: to Judge Ann Lee
+        filing: notice 2, mailed under 1:24-cv-00101
+          | Case reassigned to Judge Ann Lee and referred to Magistrate Judge Bo Kim for all
+          | pretrial proceedings.
+      Sequence 30, document 3
+        reassignment: 1:24-cv-00102 to Judge Lee
+        filing: notice 3, mailed under 1:24-cv-00101
+          | ORDER: 1:24-cv-102 is reassigned to Judge Lee due to Judge Kim's recusal.
+      Sequence 40, document 4
+        filing: notice 4, mailed under 1:24-cv-00101
+          CHECK: it may order a consolidation, severance or reassignment that isn't shown
+          | ORDER: This case is reassigned due to Judge Kim's recusal to Judge Lee.
+
+    4 notices: 4 filings, 0 duplicates, 0 contradictions.
+    1 line is marked CHECK.
+
+    """
+  with_tool(() => { expect run_orders(orders) == CommandResult { stdout } })
+}
