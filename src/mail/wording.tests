@@ -953,3 +953,56 @@ test "a count, a date or a document's number in a title names no case" {
   )
   expect read_federal("{title}. #102 is severed.") == read_federal("#102 is severed.")
 }
+
+const judges = "Judge Ann Lee|the Hon. Ann B. Lee|U.S. District Judge Lee"
+
+const second_judges = """
+  and referred to Magistrate Judge Bo Kim for all pretrial proceedings|due to Judge Kim's recusal|
+  and the motion is referred to Judge Kim|, owing to Judge Kim's leave|(with thanks to Judge Kim)|
+  and the referral is reassigned to Judge Kim|, with a copy to Judge Kim and to Judge Roe
+  """
+
+test "a judge who's named later never takes the new judge's place" (
+  route: Route,
+  judge: Choice,
+  second: Choice,
+  is_upper: Bool,
+) {
+  start = "{route.pieces().join(" ")} to {pick(judges, judge)}"
+  [alone, whole] = ["{start}.", "{start} {pick(second_judges, second)}."].map(
+    text => read_federal(if is_upper { text.upper_ascii() } else { text })
+  ) else panic("there are two")
+  expect alone.events.last() is some(:new_judge(_, name)) and name.lower_ascii().ends_with(" lee")
+  expect whole == alone
+}
+
+test "with two judges, any other word before the first leaves the sentence to the clerk" (
+  route: Route,
+  judge: Choice,
+  second: Choice,
+  letters: List<Letter>,
+) {
+  word = letters.into_text() else panic("letters are text")
+  aside = each("z{word}", "from Judge Roe", "due to Judge Roe's z{word}")
+  start = "{route.pieces().join(" ")} {aside} to {pick(judges, judge)}"
+  expect read_federal("{start} {pick(second_judges, second)}.") == Reading { is_unclear: true }
+}
+
+test "other words may stand before a judge who's the only one after the verb" {
+  text = each(
+    "Case is reassigned due to a conflict to Judge Lee.",
+    "Case reassigned and referred to Judge Lee.",
+    "Case is reassigned at random to Judge Lee, and all papers go to Judge Lee.",
+    "ORDER: Due to Judge Kim's recusal, this case is reassigned at random to Judge Lee.",
+  )
+  expect read(text) == Reading { events: [:new_judge(none, "Judge Lee")] }
+}
+
+test "the second judge isn't shown because the new one isn't named, or isn't recognised" {
+  text = each(
+    "Case is reassigned due to Judge Kim's recusal.",
+    "Case reassigned to Ann Lee owing to the Hon. Bo Kim's leave.",
+    "Case reassigned to visiting Judge Lee and referred to Magistrate Judge Kim.",
+  )
+  expect read(text) == Reading { is_unclear: true }
+}
