@@ -83,6 +83,15 @@ gives `reassignment: to Judge Lee`. A range or a short form is left to the clerk
 which a docket may belong to other words, as in "A having settled, the rest are reassigned" or "A (lead
 case L) is reassigned". That goes by commas and a few words, so such a docket can still be named.
 
+**Where two judges each follow a "to"** after the verb, the first is the new judge, as in "reassigned to
+Judge Lee and referred to Magistrate Judge Kim". Between the verb and that name there may be only
+[what may stand before a new lead](#whats-left-to-the-clerk). Otherwise the sentence is left to the
+clerk, even if those words are "from Judge Roe".
+
+**The limit of that rule** is that a judge is known by "Judge", "Hon.", "Honorable" or "Justice" among
+the capitalised words after "to". If only one is found, that one is shown whatever stands before it. But
+it's left to the clerk after "due to" or "owing to", or after a "referred to" that follows another "to".
+
 **The lead** is the docket after "into", or the one that the order names, by its number or as "this
 case":
 

@@ -4,7 +4,7 @@ import ./objects { has_stray_docket }
 import ./outlines { Part, has_verb, is_verb, outline, request_start, tokens_without_caption }
 import ./sentences { named_leads }
 import ./subjects { Subjects, find_subjects }
-import ./targets { has_indirect_lead }
+import ./targets { has_doubtful_judge, has_indirect_lead }
 import ./tokens { Action, Context, Sentence, Token, Word, is_one_of, tokenize, tokens_in }
 
 pub data Clause {
@@ -17,6 +17,8 @@ pub data Clause {
   has_unread_item: Bool,
   // It names a judge, and gives a case's number in a form that isn't read.
   has_unread_number: Bool,
+  // The first judge that it names may not be the new one.
+  has_doubtful_judge: Bool,
   // After its verb, it names a docket that other words may be about.
   has_stray_docket: Bool,
   // Which of its dockets a new judge may be for.
@@ -50,6 +52,7 @@ pub fn split(sentence: Sentence, context: Context) -> List<Clause> {
       is_plain: is_plain and not has_indirect_lead(words),
       has_unread_item: has_unread_item(words, parts),
       has_unread_number: has_judge and has_unread_number(words),
+      has_doubtful_judge: has_judge and has_doubtful_judge(words),
       has_stray_docket: has_stray_docket(parts, named_leads(tokens)),
       subjects: if has_judge { find_subjects(words, parts) } else { :one_list },
       is_undecided: is_undecided(words),

@@ -76,7 +76,7 @@ pub fn read_sentence(sentence: [Token], leads: Set<Text>, mailed_under: Str) -> 
       :preposition(preposition) => if phrase.action is not none and preposition != :within {
         phrase.preposition = preposition
       }
-      :judge(name) => if phrase.action == :reassign { phrase.judge = name }
+      :judge(name) => if phrase.action == :reassign and phrase.judge is none { phrase.judge = name }
       :mention | :lead | :auxiliary | :conjunction | :pause | :granted | :denial | :doubt
         | :other => {}
     }

@@ -1,4 +1,4 @@
-// Decides whether a reassignment goes straight to the docket that follows its "to".
+// Decides whether a reassignment goes straight to the docket or the judge after its "to".
 // README.md lists the words that may stand between, so keep the two alike.
 import ./outlines { case_names, is_initials, is_name_word }
 import ./tokens { Word, is_one_of }
@@ -6,13 +6,39 @@ import ./tokens { Word, is_one_of }
 // Whether a docket after "to" may only say which judge is meant, as in "to the judge handling X".
 pub fn has_indirect_lead(words: [Word]) -> Bool {
   for at, word in words {
-    if word.token is not some(:passive(:reassign) | :active(:reassign)) { continue }
+    if not is_reassigning(word) { continue }
     own = before_next_verb(words[at + 1..])
     lead = find_lead(own) else continue
     if not is_direct(own, lead) or begins_with_judge(own[lead + 1..]) { return true }
   }
 
   false
+}
+
+// Whether the first judge after a "to" may not be the new one, as in "reassigned due to Judge Kim's
+// recusal to Judge Lee".
+pub fn has_doubtful_judge(words: [Word]) -> Bool {
+  for at, word in words {
+    if not is_reassigning(word) { continue }
+    rest = words[at + 1..]
+    first = before_next_verb(rest).find_where(it => it.token is some(:judge(_))) else continue
+    has_second = rest.any(it => it.token is some(:judge(_)) and it.token != rest[first].token)
+    if has_second and not is_direct(rest, first) or ends_in_aside(rest[..first]) { return true }
+  }
+
+  false
+}
+
+// Whether the last "to" is another word's, as in "due to" and "to Ann Lee and referred to".
+fn ends_in_aside(words: [Word]) -> Bool {
+  to = words.find_last_where(word => word.plain == "to") else return false
+  previous = words.get(to - 1)?.plain else ""
+  is_one_of(previous, "due owing")
+    or previous == "referred" and words[..to].any(word => word.plain == "to")
+}
+
+fn is_reassigning(word: Word) -> Bool {
+  word.token is some(:passive(:reassign) | :active(:reassign))
 }
 
 fn before_next_verb(words: [Word]) -> [Word] {

@@ -382,7 +382,8 @@ fn Words.judge(self, at: Int) -> Text? {
   var end = at
   while end < @plain.size
       and not @written[end].starts_with(plain_word(@written[end]))
-      and not is_one_of(@plain[end], "the to for and as in from by pursuant effective signed") {
+      and not is_one_of(@plain[end], "the to for and as in from by pursuant effective signed")
+      and not (is_one_of(@plain[end], "due owing") and @at(end + 1) == "to") {
     end += 1
     if has_full_stop(@written[end - 1]) { break }  // as in "(to Judge Lee. Judge Kim is off)"
   }

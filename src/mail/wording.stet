@@ -65,7 +65,7 @@ fn read_order(all: [Clause], is_relevant: Bool, context: Context) -> Wording {
 }
 
 fn read_clause(clause: Clause, leads: Set<Text>, mailed_under: Str) -> Statement fails Unclear {
-  if clause.is_request { fail Unclear {} }
+  if clause.is_request or clause.has_doubtful_judge { fail Unclear {} }
 
   var statement = read_sentence(clause.tokens, leads, mailed_under) catch _ {
     read_as_own_copy(clause.tokens, leads, mailed_under)

@@ -959,7 +959,7 @@ const judges = "Judge Ann Lee|the Hon. Ann B. Lee|U.S. District Judge Lee"
 const second_judges = """
   and referred to Magistrate Judge Bo Kim for all pretrial proceedings|due to Judge Kim's recusal|
   and the motion is referred to Judge Kim|, owing to Judge Kim's leave|(with thanks to Judge Kim)|
-  and the referral is reassigned to Judge Kim|, with a copy to Judge Kim and to Judge Roe
+  , with a copy to Judge Kim and to Judge Roe
   """
 
 test "a judge who's named later never takes the new judge's place" (
@@ -986,6 +986,16 @@ test "with two judges, any other word before the first leaves the sentence to th
   aside = each("z{word}", "from Judge Roe", "due to Judge Roe's z{word}")
   start = "{route.pieces().join(" ")} {aside} to {pick(judges, judge)}"
   expect read_federal("{start} {pick(second_judges, second)}.") == Reading { is_unclear: true }
+}
+
+test "a second verb's judge doesn't take the first one's place" {
+  rest = "to Judge Lee and the referral is reassigned to Judge Kim."
+  expect read("ORDER: B2 is reassigned {rest}")
+    == Reading { events: [:new_judge("b2", "Judge Lee")] }
+  expect read("ORDER: B2 is reassigned at random {rest}") == Reading { is_unclear: true }
+
+  // Here B2 stands before the second verb, among other words.
+  expect read("ORDER reassigning B2 {rest}") == Reading { is_unclear: true }
 }
 
 test "other words may stand before a judge who's the only one after the verb" {
