@@ -1016,3 +1016,12 @@ test "the second judge isn't shown because the new one isn't named, or isn't rec
   )
   expect read(text) == Reading { is_unclear: true }
 }
+
+test "a reassignment with no \"is\" is left to the clerk too, and isn't lost" {
+  text = each(
+    "Case reassigned due to Judge Kim's recusal to Judge Lee.",
+    "ORDER: A1 reassigned because related to L3.",
+    "ORDER: A1 is severed and reassigned due to Judge Kim's recusal to Judge Lee.",
+  )
+  expect read(text) == Reading { is_unclear: true }
+}
