@@ -1025,3 +1025,23 @@ test "a reassignment with no \"is\" is left to the clerk too, and isn't lost" {
   )
   expect read(text) == Reading { is_unclear: true }
 }
+
+test "whatever follows a bare \"reassigned\", the clerk is told that it goes somewhere" (
+  subject: Choice,
+  letters: List<Letter>,
+  target: Choice,
+) {
+  word = letters.into_text() else panic("letters are text")
+  start = pick("Case|ORDER:|ORDER: A1|ORDER: This action|ORDER: A1 and B2|ORDER: Cases", subject)
+  rest = pick("L3|the judge handling L3|Judge Lee|Judge Lee and referred to Judge Kim", target)
+  expect read("{start} reassigned z{word} to {rest}.") == Reading { is_unclear: true }
+}
+
+test "\"reassigned\" may still only describe a case" {
+  text = each(
+    "ORDER: Papers in the reassigned action go to Judge Lee.",
+    "ORDER: Reassigned cases keep their dates, and papers go to Judge Lee.",
+    "ORDER: Cases reassigned last week keep their dates.",
+  )
+  expect read(text) == Reading {}
+}
