@@ -98,6 +98,8 @@
   is a list in which a case has a name but no number.
 - A new judge is recognised whatever stands before the verb, since it doesn't change who is joined.
   But after a request or a refusal, such as "moved to have" or "declines to", it's left to the clerk.
+- A reassignment with no "is", and other words before its "to", is left to the clerk, as in "Case
+  reassigned at random to Judge Lee".
 - A new judge is left to the clerk if a case has only a short form, even with no list, or if a list
   with a numbered docket has a case with no number. "This case and all related cases" gets the line
   with no docket.

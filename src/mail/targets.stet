@@ -19,11 +19,16 @@ pub fn has_indirect_lead(words: [Word]) -> Bool {
 // recusal to Judge Lee".
 pub fn has_doubtful_judge(words: [Word]) -> Bool {
   for at, word in words {
-    if not is_reassigning(word) { continue }
+    // With no "is" before it, the verb may only have been read as a mention.
+    if not is_reassigning(word) and not (word.token == :mention and word.plain == "reassigned") {
+      continue
+    }
+
     rest = words[at + 1..]
     first = before_next_verb(rest).find_where(it => it.token is some(:judge(_))) else continue
     has_second = rest.any(it => it.token is some(:judge(_)) and it.token != rest[first].token)
-    if has_second and not is_direct(rest, first) or ends_in_aside(rest[..first]) { return true }
+    if has_second and not is_direct(rest, first) { return true }
+    if is_reassigning(word) and ends_in_aside(rest[..first]) { return true }
   }
 
   false

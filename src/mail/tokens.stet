@@ -332,7 +332,13 @@ fn Words.participle(self, at: Int, action: Action) -> Token {
     at == 0 or has_digit(previous) or is_one_of(previous, "case cases action actions and ,")
   is_verb = next.is_empty() or is_one_of(next, "into with under to from for as and ,")
   if has_subject and is_verb { return :passive(action) }
-  if @is_unread_verb(at) { :mention } else { :other }
+
+  // As in "Case reassigned at random to X".
+  goes_somewhere = action == :reassign
+    and has_subject
+    and not is_one_of(next, "case cases action actions")
+    and @plain[at..].has("to")
+  if goes_somewhere or @is_unread_verb(at) { :mention } else { :other }
 }
 
 // Whether this may be the verb, as in "is reconsolidated", "stands severed" or "re-assigning".
