@@ -237,7 +237,7 @@ list:**
 - Commas, colons, brackets, "and" and "as well as", and a semicolon within a list.
 - "From", "to", "into" and "under".
 - "The", "this", "these", "both", "it", "them", "new", "current", "former", "lead", "member" and "civil".
-- "Case", "action", "docket", "matter", "No." and "number", and their plurals.
+- "Case", "action", "docket", "matter", "No." and "number", their plurals, "Civ." and "Dkt."
 - "Hereby", "now", "further" and "also", which are passed over anywhere.
 
 Any other reassignment to a docket is left to the clerk, such as "A is reassigned as related to L" or

@@ -66,8 +66,8 @@ fn find_lead(words: [Word]) -> Int? {
 }
 
 const links = """
-  , & and from to into under the this these both it them new current former lead member civil
-  case cases action actions docket dockets matter matters no nos number numbers
+  , & and from to into under the this these both it them new current former lead member civil civ
+  case cases action actions docket dockets dkt matter matters no nos number numbers
   """
 
 // Whether there are only dockets, case names and links before `target`.

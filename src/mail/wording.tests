@@ -523,7 +523,7 @@ const awkward_words: List<Text> = """
   " # * - – é É de- un- ORDER Notice of Minute Entry by before Judge Lee v. In re Acme Inc. et al.
   this case action No. is are shall will be serve as deemed the lead counsel and through to into with
   from in hereby consolidated consolidating consolidation severed severs reassigned granting motion
-  granted asks that if
+  granted asks that if Mar. Civ. Lee. due referred judge well
   """.words()
   .map(word => copy word)
 
@@ -857,7 +857,9 @@ test "a sentence is read as if its abbreviation were written in full, whatever i
 
 test "the words before a docket's number may be shortened too" {
   kind = each("Civ. No.", "Civil No.", "Civ. Action", "Dkt. No.", "Dkt.", "Docket")
-  expect read_federal("ORDER: {kind} #102 is severed.") == read_federal("ORDER: #102 is severed.")
+  order = each("@#102 is severed.", "#102 is reassigned to @#105.")
+  expect read_federal("ORDER: {order.replace("@", "{kind} ")}")
+    == read_federal("ORDER: {order.replace("@", "")}")
 }
 
 test "no full stop ends a sentence inside a pair of brackets" (
