@@ -398,8 +398,9 @@ and the one for replacing is in notices.stet.
 
 - Splitting the mailbox, rejoining flowed lines, reading the docket list, fields, dates and docket
   sheets, and recognising events in the wording. That includes which wording is left to the clerk,
-  whether a list is read whole, which docket is the lead, when a lead is marked as doubtful, and which
-  dockets a new judge is shown with.
+  where a sentence or a docket sheet's row ends, whether a list is read whole, which docket is the lead,
+  when a lead is marked as doubtful, that a change of judge moves no docket, who the new judge is, and
+  which dockets that judge is shown with.
 - Reading the corrections, refusing a bad file, and reading a filing that stands as if it had no stamp.
 - Which of its groups a filing is printed under, which copy stands for it, which copies are marked as
   outside the group, and the reason that's given for a contradiction.

@@ -1,5 +1,8 @@
 # Reviews
 
+Bugs 2, 3, 10, 13 and 15 below have since been fixed, and a stamp that's alone on a row's next line now
+counts in any column. The other bugs are still open.
+
 ## 2027-01-07, at 6e40c04
 
 **Tried,** all through the built program: about 150 wordings of orders; mended notices with stamps,
