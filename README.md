@@ -30,6 +30,91 @@ The exit code is 1 if there are contradictions (as in the example) or a correcti
 2 if the mailbox, the docket list or the corrections can't be used, 3 if the report couldn't be
 written, and otherwise 0.
 
+## Known wrong answers
+
+The program is known to give these wrong answers. **Most of them have no `CHECK`,** and leave the exit
+code at 0, so compare any order that matters with the history. They're exceptions to the rules that
+follow. A correction can set right what a filing orders, so long as its notice was read.
+
+In the examples, 101 stands for 1:24-cv-101, and so on. Dockets 102 and 103 are joined to 101.
+
+**The wrong docket moves, or becomes the lead.**
+
+- A docket that the order leaves out can be moved. "ORDER severing all cases other than 102" severs
+  102, and "104 is consolidated with lead case 101, and 105 proceeds separately" joins 105 too.
+- An order about one party or some claims can sever the whole docket, as "ORDER severing Defendant
+  Smith (102)" does.
+- One verb's docket can be moved by the next verb too. "ORDER severing 102 and consolidating related
+  case 104 into 105" joins 102 to 105.
+- A docket that's only mentioned can move, or become the lead. "102 (lead case 101) is reassigned to
+  lead case 105" moves the whole group, and "ORDER consolidating 104 (related to 105) with 101" makes
+  105 the lead.
+- Other words can be taken to name the lead, as "105 shall be the lead bellwether" is. And the court's
+  choice can be missed, so that 104 leads after "105 is consolidated with 104. All future filings shall
+  be made in 105".
+
+**Something takes effect that the court hasn't ordered, or has taken back.**
+
+- A motion can be taken as granted when something else was. "ORDER: The motion to sever 102 having been
+  withdrawn, the motion to stay is granted" severs 102.
+- A party's paper can pass for the court's, as one headed "STIPULATION AND ORDER (proposed)" does.
+- A listed word of condition is missed if a dash, a slash or a curly quotation mark touches it, as in
+  "102 is severed today—unless Acme objects". "Upon consent of Acme" is never taken for a condition.
+- A condition is missed if it's in other words, as in "the day the fee is paid", or if it stands over
+  numbered paragraphs, as in "If the fee is paid: 1. 104 is consolidated into 101".
+- A new judge is shown in spite of most conditions, as in "102 is reassigned to Judge Lee subject to
+  her consent".
+- An order still counts after a later "ORDER vacating" it, or if its stamp is only in another filing's
+  docket sheet. Words that are struck through in HTML count too, so `<s>102</s> 103 is severed` severs
+  both.
+
+**An order is lost, or is shown only in part.**
+
+- A verb with no "is" before it can be taken for an adjective, so "ORDER: 102 severed effective today"
+  does nothing. Nor does an order with another verb, such as "104 is joined with 101".
+- The court's entry can pass for a party's, so "Application DENIED. 102 is severed" does nothing.
+- An order can come to nothing without the clerk being told. "104 is consolidated into 104" does, and
+  so does "This case is consolidated into 101" if only 101's copy came.
+- A judge's name is cut short at a word that doesn't begin with a capital from A to Z. "Judge José
+  Álvarez" is shown as "Judge José".
+
+**A message is misread.**
+
+- A line that resembles a label or the footer can lose the order. That happens if a line of the docket
+  text begins "The following document(s)", if `Description: Motion to sever` stands before it, or if it
+  has the line `Case No.: 101` and only the subject gave the notice's docket.
+- Only the first docket in a field such as `Case Number: 104, 105` is read.
+- A second notice with the same numbers in one message isn't reported. After the first one's footer,
+  it's lost, with any stamp. After "-----Original Message-----", its old wording counts too.
+- A notice that's attached to another notice is neither read nor reported. Nor is an order in a message
+  that has its fields in the headers, and no `Docket Text:` line.
+- Mail that Thunderbird has marked as deleted still counts, until the folder is compacted.
+
+**A docket sheet is misread.**
+
+- A sheet is passed over, with its order or stamp, if semicolons or spaces separate its columns, or if
+  a `Description` column comes before `Docket Text`. So is a file such as sheet.csv that the mail labels
+  as anything but `text/csv`, as mail programs often do.
+- A row's next line is lost if it has as many cells as the table. In a CSV sheet with three columns, "if
+  the fee is paid, the bond is posted, and nobody objects" is such a line.
+- "This case" in a row can move the wrong docket. That happens if the sheet's `Case Number:` line is in
+  quotation marks, if the docket is given in a column, or if one file holds two dockets' sheets.
+- A line that a spreadsheet has padded, such as `Court: nysd,,`, makes a sound notice a contradiction.
+  This one is reported, and the exit code is 1.
+
+**The wrong version of a mended order counts.** At most, these get the marks that a sound mending or a
+true stamp would.
+
+- If "102 is severed" is mended to "103 is severed" on the same day, or under only some of the dockets
+  that it was mailed under, both leave.
+- Any later text replaces an order, even "Modified on 3/5/2024", and even in a stranger's mail.
+- Time zones can reverse a mending. A notice of 5 Mar 01:00 +0000 replaces one that was sent two hours
+  after it, on 4 Mar 22:00 -0500.
+- A correction outlives the wording that it was written for. `sever 102` still holds after the court
+  mends the order to sever 103, and `stands` still holds after it adds a real stamp.
+- A stamp that's only in a replaced notice's docket sheet withdraws the mended order, and the report
+  doesn't quote that stamp.
+
 ## What it reads
 
 **The docket list** has a line `COURT | DOCKET NUMBER | TITLE` for each docket. The title is optional,
@@ -50,9 +135,11 @@ The sender isn't checked. Anyone's mail counts if it has those fields, and can c
 In plain text with `format=flowed; delsp=yes`, a line that ends in a space runs on into the next,
 without that space.
 
-**A docket sheet** is a CSV attachment, or a text attachment with "docket" in its name. It may begin
-with the same labelled lines. Its table has the columns `Sequence`, `Document` and `Docket Text`,
-separated by commas, bars or tabs. A sheet in PDF or HTML isn't read, and is marked `CHECK`.
+**A docket sheet** is an attachment that the mail labels as `text/csv`, or a text attachment with
+"docket" in its name. It may begin with the same labelled lines. Its table has the columns `Sequence`,
+`Document` and `Docket Text`, separated by commas, bars or tabs. A sheet in PDF or HTML isn't read, and
+is marked `CHECK` if it has "docket" in its name. [Other sheets](#known-wrong-answers) can be passed
+over with no mark.
 
 **A row may go on for several lines,** and a stamp or a condition counts on any of them. A line with no
 sequence number, and fewer cells than the table has columns, continues the text of the row above,
@@ -67,8 +154,9 @@ table. Under another column, only a stamp counts.
 row and isn't read, with no mark. In a CSV sheet with three columns, that includes unquoted words with
 two commas. And a line with a number where the sequence number goes, such as "15, 2024", begins a row.
 
-**Events** come from what follows `Docket Text:`, and from the sheet's row. These are the main forms,
-where A may be "this case", or a list of dockets:
+**Events** come from the docket text, and from the sheet's row. The docket text is what follows `Docket
+Text:`, up to a line that looks like a label or the footer. These are the main forms, where A may be
+"this case", or a list of dockets:
 
 - A is consolidated into (or with) L. ORDER granting motion to consolidate A with L.
 - A is severed (or deconsolidated, de-consolidated or unconsolidated) from L.
@@ -113,9 +201,10 @@ case, or a number isn't federal, B leads with no mark, even where the order chos
 aren't understood, such as "All future filings shall be made in A".
 
 **A filing is withdrawn** if the docket text of any copy, even a replaced one, or its row in a docket
-sheet, has "entered in error" or "filed in error" anywhere, in any capitals. It orders nothing, not
-even a new judge, whatever its other copies say, and is placed as any filing with no order is. If a copy
-or a row has an order, or wording that would be left to the clerk, every copy is marked:
+sheet that's read, has "entered in error" or "filed in error" anywhere, in any capitals. Those words are
+called a stamp. The filing orders nothing, not even a new judge, whatever its other copies say, and is
+placed as any filing with no order is. If a copy or a row has an order, or wording that would be left
+to the clerk, every copy is marked:
 
     CHECK: it may have been entered in error, so its order isn't shown
 
@@ -197,10 +286,12 @@ the clerk.
   - "Granting the motion to", "The motion to … is granted" and "The motion is granted"
   - "Granting motion to stay, and", with any one word in place of "stay"
 
-Any other such sentence is left to the clerk. So is one that has "until", "once" or "in the event"
-anywhere, or "if", "unless", "when", "upon", "provided", "subject to", "contingent", "on condition"
-or "as soon (or long) as". After a semicolon, an order counts if it follows another order, or is a
-statement of its own, as in "Discovery is stayed; A is severed".
+Any other such sentence is left to the clerk. So is one that has a word of condition, before or after
+its verb, even in a sound order such as one that's "subject to further order". Those words are "until",
+"once", "in the event", "if", "unless", "when", "upon", "provided", "subject to", "contingent", "on
+condition" and "as soon (or long) as". They count only as words of their own, and not in "as provided"
+or "upon consent". After a semicolon, an order counts if it follows another order, or is a statement of
+its own, as in "Discovery is stayed; A is severed".
 
 Some words leave an order to the clerk only if they come straight after its verb or a docket:
 "after", "pending", "absent", "assuming", "barring", "whenever", "depending on", "as to", "with
@@ -210,7 +301,7 @@ punctuation keeps from being a stamp.
 **The limit of that rule** is that it reads one sentence, and what follows the verb only for listed
 words. "A is consolidated into L the day the fee is paid" joins A, and so does an order that the next
 sentence takes back without a stamp. Capitalised words beside a "v." can also pass for part of a case
-name.
+name. And "the motion to sever A" can be taken as granted when a later motion in its sentence is.
 
 **A first sentence that isn't understood is marked too,** though the later ones still count. It's passed
 over only if it names no case, and later sentences carry out each kind of action in it, as in "ORDER
@@ -223,12 +314,17 @@ severed" severs just A, with no mark. And a number of three digits or more is ta
 stands where one would, as in "motion to sever [112]".
 
 **Only the verbs above are looked for.** An order in others, such as "A is joined with L", does nothing
-and isn't marked.
+and isn't marked. The same goes for a verb that's taken for an adjective, as in "A severed effective
+today".
 
-**A docket after the verb has to belong to it.** If other words come between, as in "severing A and
-staying B" or "A is consolidated with L, and the Clerk shall send a copy to B", the sentence is left
-to the clerk. Words may still describe a docket, as in "A (the Birch action) and B" or "into the
-earliest case, L". The rest of the sentence may name the lead, or a docket that it has already named.
+**A docket that other words cut off from the verb** leaves the sentence to the clerk, as in "severing A
+and staying B" or "A is consolidated with L, and the Clerk shall send a copy to B". Words may still
+describe a docket, as in "A (the Birch action) and B" or "into the earliest case, L". The rest of the
+sentence may name the lead, or a docket that it has already named.
+
+**The limit of that rule** is that it looks at the words before a docket, and can take them for a
+description. So a docket that doesn't belong to the verb [can still move](#known-wrong-answers), as A
+does in "severing all cases other than A".
 
 **A reassignment gives a new lead only if all that stands between its verb and that lead is on this
 list:**
@@ -244,15 +340,16 @@ Any other reassignment to a docket is left to the clerk, such as "A is reassigne
 "to the judge handling L". So is "to the L judge". **The limit of that rule** is that other words after
 the lead don't count, so "A is reassigned to L as a related case" moves A.
 
-**A request, a refusal or a condition names no lead.** A sentence that only names the lead is held to
-the same list, up to the word "lead". After a verb, or before "in lead case L", a request or a refusal
-is known only by words such as "asks that", "contends that", "seeks", "declines to", or a "motion to
-designate" that isn't granted. If a lead is named after those, their clause is left to the clerk.
+**A request, a refusal or a condition that's recognised names no lead.** A sentence that only names the
+lead is held to the list of what may stand before a verb, up to the word "lead". After a verb, or before
+"in lead case L", a request or a refusal is known only by words such as "asks that", "contends that",
+"seeks", "declines to", or a "motion to designate" that isn't granted. If a lead is named after those,
+their clause is left to the clerk.
 
-**A list moves whole or not at all.** Commas or semicolons may separate its dockets. A sentence with
-a range (`1:24-cv-102 through 1:24-cv-104`) or a short form (`-103`, `24cv103`, `24 Civ. 104`) is left
-to the clerk. So is one that goes on with a case that has no number, such as "and the Birch action" or
-"and all related cases". Other descriptions, such as "and MDL 2543", can pass unnoticed.
+**A list that's recognised moves whole or not at all.** Commas or semicolons may separate its dockets. A
+sentence with a range (`1:24-cv-102 through 1:24-cv-104`) or a short form (`-103`, `24cv103`, `24 Civ.
+104`) is left to the clerk. So is one that goes on with a case that has no number, such as "and the Birch
+action" or "and all related cases". Other descriptions, such as "and MDL 2543", can pass unnoticed.
 
 **"This case"** is the docket that a copy was mailed under, and the copies are weighed together:
 
