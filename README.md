@@ -1,9 +1,19 @@
 # lineage
 
-When court cases are consolidated, each filing notice is mailed once for the lead docket and again
-for each member. `lineage` reads a mailbox of those notices, removes the copies, and prints each
-group's history in filing order: when each member joined or left, what was filed meanwhile, and which
+When court cases are consolidated, the court mails each filing notice once for the lead docket, and
+again for each member docket. `lineage` is a command for the clerk who has to work out from that mail
+what happened. It reads a mailbox of notices, removes the copies, and prints each group's history in
+filing order. The history shows when each member joined or left, what was filed meanwhile, and which
 notices contradict it.
+
+The notices are like the US federal courts' Notices of Electronic Filing, with a filing sequence number
+added.
+
+## Running it
+
+You need the notices in an mbox file, and a list of the dockets that you know of, with a line such as
+`nysd | 1:24-cv-00101 | Alder v. Acme` for each. From the top of this project, these commands build the
+program and run it on an example of both:
 
     stet build -o tmp/lineage
     tmp/lineage examples/notices.mbox examples/dockets.txt
@@ -22,13 +32,156 @@ The report begins:
           | ORDER: Cases 1:24-cv-102 and 1:24-cv-103 are consolidated into lead case 1:24-cv-101.
         duplicate of notice 1: notice 2, mailed under 1:24-cv-00102 on 2024-03-05
 
-Notices are numbered by their place in the mailbox. A line marked `CHECK` is something to read by
-hand, such as an order whose wording wasn't understood. The clerk can then
-[correct it](#correcting-what-a-filing-orders).
+Notices are numbered by their place in the mailbox, and a line that begins with a bar quotes one. A
+notice that doesn't fit the history is listed near the end, under "Contradictions", with the reason.
 
-The exit code is 1 if there are contradictions (as in the example) or a correction matches no filing,
-2 if the mailbox, the docket list or the corrections can't be used, 3 if the report couldn't be
-written, and otherwise 0.
+The exit code is 1 if there are contradictions, as there are in the example, or if a correction matches
+no filing. It's 2 if the mailbox, the docket list or the corrections can't be used, and 3 if the report
+couldn't be written. Otherwise it's 0.
+
+## What to do about a CHECK
+
+A line marked `CHECK` asks you to read the notice above it by hand. The report's last line counts these
+marks, and they don't change the exit code. If the history has a filing wrong, write what the filing
+really orders in a file of corrections, and run the command again with that file.
+
+| If the mark says | Then |
+|-|-|
+| it may order a consolidation, severance or reassignment that isn't shown | A sentence wasn't understood, so it did nothing. Read the order, and write corrections for all that it does, or `nothing`. |
+| only the order of the words makes B the lead | The program guessed the lead. Write a `join` for each member, with the right lead. |
+| it may have been entered in error, so its order isn't shown | Write `nothing` if the court withdrew the filing, or `stands` if those words are about something else. |
+| a later notice replaces it | The court mailed other words later, and only those count. Correct the filing if they shouldn't. |
+| its docket sheet says … | The attached sheet differs from the notice. See that the history agrees with both. |
+| its docket sheet can't be read, or has no one entry for this filing | Read the sheet yourself, since an order or a stamp in it didn't count. |
+| A wasn't in this group then | The copy was mailed under a docket outside the group, and is still counted as a copy. Look for an earlier order that was missed. |
+| A isn't on the docket list | Add the docket to your list, if it belongs there. |
+
+For example, this order is in numbered clauses, which the program doesn't understand:
+
+    tmp/lineage examples/marked.mbox examples/dockets.txt
+
+The report begins:
+
+    On its own: nysd 1:24-cv-00101 (Alder v. Acme)
+      Sequence 110, document 5
+        filing: notice 1, mailed under 1:24-cv-00101
+          CHECK: it may order a consolidation, severance or reassignment that isn't shown
+          | ORDER: (1) 1:24-cv-102 is consolidated into 1:24-cv-101; (2) the trial is put off.
+        duplicate of notice 1: notice 2, mailed under 1:24-cv-00102
+          CHECK: it may order a consolidation, severance or reassignment that isn't shown
+          CHECK: 1:24-cv-00102 wasn't in this group then
+
+Read the order, and write what it means in a file, as examples/corrections.txt does. The line gives the
+court, the sequence number, the document number, the action and a note:
+
+    nysd | 110 | 5 | join 1:24-cv-102 to 1:24-cv-101 | clause 1
+
+With that file, the docket is joined and the marks are gone:
+
+    tmp/lineage examples/marked.mbox examples/dockets.txt --corrections examples/corrections.txt
+
+The report now begins:
+
+    Group led by nysd 1:24-cv-00101 (Alder v. Acme)
+      Member 1:24-cv-00102 (Birch v. Acme)
+        joined at 110, still joined: 1 entry while joined, 110
+      Sequence 110, document 5
+        consolidation: 1:24-cv-00102 joins 1:24-cv-00101
+        correction, line 2: nysd | 110 | 5 | join 1:24-cv-102 to 1:24-cv-101 | clause 1
+        filing: notice 1, mailed under 1:24-cv-00101
+          | ORDER: (1) 1:24-cv-102 is consolidated into 1:24-cv-101; (2) the trial is put off.
+        duplicate of notice 1: notice 2, mailed under 1:24-cv-00102
+
+[Correcting what a filing orders](#correcting-what-a-filing-orders) lists all the actions. A report with
+no `CHECK` can still be wrong, in the ways that are listed under [Known wrong
+answers](#known-wrong-answers).
+
+## What's proved, and what's only tested
+
+What's proved holds for every input, and what's tested holds for the inputs that were tried. The proofs
+cover the middle of the job, from the notices, dockets and corrections as they were read, to the
+histories. What comes before and after that is only tested:
+
+- **Reading.** Below, what a copy "says" is what the program recognised in it. Nothing proves that this
+  is what the court wrote, or that every order and stamp was found.
+- **Printing.** Below, a filing is "flagged" when the program decides that the clerk should look at it.
+  Nothing proves that the flag reaches the report as a `CHECK` line.
+
+### Proved
+
+These are proved of notices and corrections:
+- Each message that's counted is kept once, as a notice or as unreadable. That every message in the
+  file is counted, and that none hides a second notice, is only tested.
+- Notices are one filing exactly when their court, sequence number and document number agree.
+- A court's filings are taken by sequence number, and then by document number. Each, with all its
+  notices, goes once into the history or into the contradictions.
+- A notice is replaced exactly by [the rule for mended notices](#a-notice-thats-mailed-again), whatever the order of
+  the mail, and a filing always has one that isn't. That dockets and texts are compared as the report
+  shows them is only tested.
+- Each correction is kept once, in the file's order: with the filing that it names, or else as matching
+  none.
+
+These are proved of what a filing orders, where its "copies" are the notices that aren't replaced:
+- What only a replaced notice orders never takes effect. If a copy under another docket still has the
+  old wording, that copy counts.
+- A filing is withdrawn if a stamp was found on any of its notices or rows, replaced or not, and no
+  correction says that it stands. It then orders nothing, and changes nobody's lead.
+- A withdrawn filing is flagged as entered in error exactly if it would otherwise order something, or be
+  left to the clerk. That goes by its corrections if it has any, and else by its copies. It's flagged
+  for no other doubt about its order.
+- A filing that isn't withdrawn, and has a correction other than `stands`, orders just what its
+  corrections say. Which marks its copies lose is only tested.
+- Any other filing orders just what its copies say, by [the rules for "this
+  case"](#whats-left-to-the-clerk). All that was recognised in a sentence with no "this case" counts. At
+  most one member's copies sever "this case", and at most one member's reassign it to another lead.
+- Such a filing is flagged if its copies leave it unclear which docket "this case" is. It's also flagged
+  if a copy that doesn't count would move a docket by its number, and no copy that counts says the same.
+  That it isn't flagged needlessly is only tested.
+- The order of a filing's copies or corrections doesn't change what it orders. The order of its events
+  doesn't change whether they're possible, or where a docket ends up. That's proved for one filing, and
+  only tested over a whole mailbox.
+
+These are proved of the history:
+- Within a group's history, sequence numbers strictly increase. A docket is never joined to two leads
+  at one sequence number.
+- A filing goes into the history exactly when it's mailed under a listed docket, its order is possible
+  given who is joined, and its sequence number is free in each group that it's mailed to or changes.
+  Each of those groups gets one entry for it, and no other does.
+- Its order puts each docket that it consolidates, severs or reassigns where it says, at the filing's
+  sequence number. No other docket moves, unless its lead takes it along.
+- A filing, corrected or not, never changes who was joined before its sequence number, or anything in
+  another court. One that's a contradiction changes nothing but the list of contradictions.
+- A lead is always in its members' court, and is never a member itself. A history has only its own
+  court's filings.
+- A group's entry is counted as filed while a member was joined exactly if it's within that member's
+  range of sequence numbers.
+- No filing can crash the code in src/history by an index that's out of range, or by failing the checks
+  on rising sequence numbers and overlapping leads.
+
+The rules that the code is proved to follow are in src/history/copy_rules.stet and order_rules.stet,
+and the one for replacing is in notices.stet.
+
+### Only tested
+
+- All the reading of the mail is only tested: splitting the mailbox, rejoining flowed lines, reading the
+  docket list, fields, dates and docket sheets, and recognising events in the wording. That includes
+  which wording is left to the clerk, where a sentence or a docket sheet's row ends, whether a list is
+  read whole, which docket is the lead, when a lead is marked as doubtful, that a change of judge moves
+  no docket, who the new judge is, and which dockets that judge is shown with.
+- So are reading the corrections, refusing a bad file, and reading a filing that stands as if it had no
+  stamp.
+- Tests alone check which of its groups a filing is printed under, which copy stands for it, which
+  copies are marked as outside the group, and the reason that's given for a contradiction.
+- They check that the printed report shows each notice and each correction once, under its own filing
+  and in order.
+- They check that the order of the mail doesn't change the history. Generated mailboxes from two courts,
+  with lists of dockets, "this case", docket sheets, stamps and mended notices, go through the command
+  in two orders, and their reports are compared with a plain model.
+- They check that the report places and marks a filing with no stamp as if its replaced notices had
+  never come.
+- They check that over a whole mailbox, the order of the corrections doesn't change the history, and
+  that taking one away changes neither who was joined earlier nor anything in another court.
+- They check that no mail crashes the reading or the printing, whose indexes are checked at run time.
 
 ## Known wrong answers
 
@@ -154,6 +307,8 @@ table. Under another column, only a stamp counts.
 row and isn't read, with no mark. In a CSV sheet with three columns, that includes unquoted words with
 two commas. And a line with a number where the sequence number goes, such as "15, 2024", begins a row.
 
+## How an order is read
+
 **Events** come from the docket text, and from the sheet's row. The docket text is what follows `Docket
 Text:`, up to a line that looks like a label or the footer. These are the main forms, where A may be
 "this case", or a list of dockets:
@@ -199,58 +354,6 @@ name the lead, so they get no mark. The mark doesn't change the exit code.
 **The limit of that mark** is that it goes by the numbers, and only federal ones. If B is the earliest
 case, or a number isn't federal, B leads with no mark, even where the order chose A in words that
 aren't understood, such as "All future filings shall be made in A".
-
-**A filing is withdrawn** if the docket text of any copy, even a replaced one, or its row in a docket
-sheet that's read, has "entered in error" or "filed in error" anywhere, in any capitals. Those words are
-called a stamp. The filing orders nothing, not even a new judge, whatever its other copies say, and is
-placed as any filing with no order is. If a copy or a row has an order, or wording that would be left
-to the clerk, every copy is marked:
-
-    CHECK: it may have been entered in error, so its order isn't shown
-
-That takes the place of the marks for an order that isn't shown and for a doubtful lead, and doesn't
-change the exit code. Just before it, a stamped row that differs from its notice is quoted.
-
-**The limit of that rule** is that it goes by those words, in that filing. Other words, struck-through
-text and a later order that vacates it undo nothing. Nor does a row in a sheet that came with another
-filing. An order that only says that something else was filed in error is withdrawn itself. The clerk
-can undo an order with `nothing`, or keep a filing from being withdrawn with `stands`.
-
-## A notice that's mailed again
-
-When a court mends an entry, it mails the notice again with the same numbers. **A notice is replaced**
-if another copy of its filing was mailed under the same docket, on a later day, with a docket text
-that's different and isn't empty. Days, dockets and texts are compared as the report shows them, so the
-hour doesn't matter. A notice with no readable date replaces none, and isn't replaced.
-
-The filing is read, placed and marked as if the replaced notice, with its docket sheet, had never been
-mailed. So the other rules here, for what copies order and how they're marked, leave it out. If the new
-wording is impossible, or orders nothing, the old doesn't come back. Corrections outweigh both. The
-replaced notice never stands for the filing. It's still listed and counted, among the duplicates or the
-contradictions, with this one mark in place of any others:
-
-    duplicate of notice 3: notice 2, mailed under 1:24-cv-00101 on 2024-03-04
-      CHECK: a later notice replaces it
-      | ORDER: 1:24-cv-102 is severed.
-
-The mark doesn't change the exit code, and it stays if the filing is corrected.
-
-**A stamp isn't replaced.** If the replaced notice or its sheet's row says "entered in error" or "filed
-in error", the filing is still withdrawn, until the clerk says that it `stands`. That row isn't quoted,
-so the stamp may be found only in the mail itself.
-
-**The limits of the rule** are that it goes by the day, the docket and the text alone:
-
-- If an entry is mended on the day that it was first mailed, both wordings count, with no mark. So do
-  both rows, if only the docket sheet changes under a notice that has its own text.
-- A copy under one docket never replaces one under another. If the mended notice came only under the
-  lead, a member's old copy still orders what it says, with no mark.
-- Any change of text replaces the whole notice, even if the later one only adds a remark, or leaves out
-  the docket sheet that had the order.
-- The day is the one in the `Date` header, which isn't checked. A notice that's misdated, or old
-  wording that's sent on again later, can replace the right one.
-
-The clerk can [correct](#correcting-what-a-filing-orders) each of those.
 
 ## What's left to the clerk
 
@@ -363,38 +466,63 @@ action" or "and all related cases". Other descriptions, such as "and MDL 2543", 
   the sentence names its docket, or if it's a member's and the lead has a copy too. If no copy
   counts, the sentence is left to the clerk on every copy.
 
+## A filing that's entered in error
+
+**A filing is withdrawn** if the docket text of any copy, even a replaced one, or its row in a docket
+sheet that's read, has "entered in error" or "filed in error" anywhere, in any capitals. Those words are
+called a stamp. The filing orders nothing, not even a new judge, whatever its other copies say, and is
+placed as any filing with no order is. If a copy or a row has an order, or wording that would be left
+to the clerk, every copy is marked:
+
+    CHECK: it may have been entered in error, so its order isn't shown
+
+That takes the place of the marks for an order that isn't shown and for a doubtful lead, and doesn't
+change the exit code. Just before it, a stamped row that differs from its notice is quoted.
+
+**The limit of that rule** is that it goes by those words, in that filing. Other words, struck-through
+text and a later order that vacates it undo nothing. Nor does a row in a sheet that came with another
+filing. An order that only says that something else was filed in error is withdrawn itself. The clerk
+can undo an order with `nothing`, or keep a filing from being withdrawn with `stands`.
+
+## A notice that's mailed again
+
+When a court mends an entry, it mails the notice again with the same numbers. **A notice is replaced**
+if another copy of its filing was mailed under the same docket, on a later day, with a docket text
+that's different and isn't empty. Days, dockets and texts are compared as the report shows them, so the
+hour doesn't matter. A notice with no readable date replaces none, and isn't replaced.
+
+The filing is read, placed and marked as if the replaced notice, with its docket sheet, had never been
+mailed. So the other rules here, for what copies order and how they're marked, leave it out. If the new
+wording is impossible, or orders nothing, the old doesn't come back. Corrections outweigh both. The
+replaced notice never stands for the filing. It's still listed and counted, among the duplicates or the
+contradictions, with this one mark in place of any others:
+
+    duplicate of notice 3: notice 2, mailed under 1:24-cv-00101 on 2024-03-04
+      CHECK: a later notice replaces it
+      | ORDER: 1:24-cv-102 is severed.
+
+The mark doesn't change the exit code, and it stays if the filing is corrected.
+
+**A stamp isn't replaced.** If the replaced notice or its sheet's row says "entered in error" or "filed
+in error", the filing is still withdrawn, until the clerk says that it `stands`. That row isn't quoted,
+so the stamp may be found only in the mail itself.
+
+**The limits of the rule** are that it goes by the day, the docket and the text alone:
+
+- If an entry is mended on the day that it was first mailed, both wordings count, with no mark. So do
+  both rows, if only the docket sheet changes under a notice that has its own text.
+- A copy under one docket never replaces one under another. If the mended notice came only under the
+  lead, a member's old copy still orders what it says, with no mark.
+- Any change of text replaces the whole notice, even if the later one only adds a remark, or leaves out
+  the docket sheet that had the order.
+- The day is the one in the `Date` header, which isn't checked. A notice that's misdated, or old
+  wording that's sent on again later, can replace the right one.
+
+The clerk can [correct](#correcting-what-a-filing-orders) each of those.
+
 ## Correcting what a filing orders
 
-This order is in numbered clauses, so it's left to the clerk:
-
-    tmp/lineage examples/marked.mbox examples/dockets.txt
-
-    On its own: nysd 1:24-cv-00101 (Alder v. Acme)
-      Sequence 110, document 5
-        filing: notice 1, mailed under 1:24-cv-00101
-          CHECK: it may order a consolidation, severance or reassignment that isn't shown
-          | ORDER: (1) 1:24-cv-102 is consolidated into 1:24-cv-101; (2) the trial is put off.
-        duplicate of notice 1: notice 2, mailed under 1:24-cv-00102
-          CHECK: it may order a consolidation, severance or reassignment that isn't shown
-          CHECK: 1:24-cv-00102 wasn't in this group then
-
-The clerk reads it, and writes what it means in a file, as in examples/corrections.txt:
-
-    nysd | 110 | 5 | join 1:24-cv-102 to 1:24-cv-101 | clause 1
-
-With that file, the docket is joined and the marks are gone:
-
-    tmp/lineage examples/marked.mbox examples/dockets.txt --corrections examples/corrections.txt
-
-    Group led by nysd 1:24-cv-00101 (Alder v. Acme)
-      Member 1:24-cv-00102 (Birch v. Acme)
-        joined at 110, still joined: 1 entry while joined, 110
-      Sequence 110, document 5
-        consolidation: 1:24-cv-00102 joins 1:24-cv-00101
-        correction, line 2: nysd | 110 | 5 | join 1:24-cv-102 to 1:24-cv-101 | clause 1
-        filing: notice 1, mailed under 1:24-cv-00101
-          | ORDER: (1) 1:24-cv-102 is consolidated into 1:24-cv-101; (2) the trial is put off.
-        duplicate of notice 1: notice 2, mailed under 1:24-cv-00102
+The file of corrections is named by `--corrections FILE`.
 
 **Each line** is `COURT | SEQUENCE | DOCUMENT | ACTION | NOTE`. The first three name a filing as a
 notice would, with `none` for no document. The note is optional, and `#` begins a comment line. The
@@ -426,86 +554,3 @@ does nothing, and is listed under "Corrections that match no filing", before the
 **The file is refused**, with its first bad line, if a line has a missing or malformed field or an
 unknown action, names a docket that isn't listed for that court, joins or moves a docket to itself, or
 gives a filing both `nothing` and an action that orders something.
-
-## What's proved, and what's only tested
-
-The proofs cover the middle of the job: from the notices, dockets and corrections as they were read, to
-the histories. What comes before and after that is only tested:
-
-- **Reading.** Below, what a copy "says" is what the program recognised in it. Nothing proves that this
-  is what the court wrote, or that every order and stamp was found.
-- **Printing.** Below, a filing is "flagged" when the program decides that the clerk should look at it.
-  Nothing proves that the flag reaches the report as a `CHECK` line.
-
-### Proved
-
-Notices and corrections:
-- Each message that's counted is kept once, as a notice or as unreadable. That every message in the
-  file is counted, and that none hides a second notice, is only tested.
-- Notices are one filing exactly when their court, sequence number and document number agree.
-- A court's filings are taken by sequence number, and then by document number. Each, with all its
-  notices, goes once into the history or into the contradictions.
-- A notice is replaced exactly by [the rule above](#a-notice-thats-mailed-again), whatever the order of
-  the mail, and a filing always has one that isn't. That dockets and texts are compared as the report
-  shows them is only tested.
-- Each correction is kept once, in the file's order: with the filing that it names, or else as matching
-  none.
-
-What a filing orders, where its "copies" are the notices that aren't replaced:
-- What only a replaced notice orders never takes effect. If a copy under another docket still has the
-  old wording, that copy counts.
-- A filing is withdrawn if a stamp was found on any of its notices or rows, replaced or not, and no
-  correction says that it stands. It then orders nothing, and changes nobody's lead.
-- A withdrawn filing is flagged as entered in error exactly if it would otherwise order something, or be
-  left to the clerk. That goes by its corrections if it has any, and else by its copies. It's flagged
-  for no other doubt about its order.
-- A filing that isn't withdrawn, and has a correction other than `stands`, orders just what its
-  corrections say. Which marks its copies lose is only tested.
-- Any other filing orders just what its copies say, by the rules for "this case" above. All that was
-  recognised in a sentence with no "this case" counts. At most one member's copies sever "this case",
-  and at most one member's reassign it to another lead.
-- Such a filing is flagged if its copies leave it unclear which docket "this case" is. It's also flagged
-  if a copy that doesn't count would move a docket by its number, and no copy that counts says the same.
-  That it isn't flagged needlessly is only tested.
-- The order of a filing's copies or corrections doesn't change what it orders. The order of its events
-  doesn't change whether they're possible, or where a docket ends up. That's proved for one filing, and
-  only tested over a whole mailbox.
-
-The history:
-- Within a group's history, sequence numbers strictly increase. A docket is never joined to two leads
-  at one sequence number.
-- A filing goes into the history exactly when it's mailed under a listed docket, its order is possible
-  given who is joined, and its sequence number is free in each group that it's mailed to or changes.
-  Each of those groups gets one entry for it, and no other does.
-- Its order puts each docket that it consolidates, severs or reassigns where it says, at the filing's
-  sequence number. No other docket moves, unless its lead takes it along.
-- A filing, corrected or not, never changes who was joined before its sequence number, or anything in
-  another court. One that's a contradiction changes nothing but the list of contradictions.
-- A lead is always in its members' court, and is never a member itself. A history has only its own
-  court's filings.
-- A group's entry is counted as filed while a member was joined exactly if it's within that member's
-  range of sequence numbers.
-- No filing can crash the code in src/history by an index that's out of range, or by failing the checks
-  on rising sequence numbers and overlapping leads.
-
-The rules that the code is proved to follow are in src/history/copy_rules.stet and order_rules.stet,
-and the one for replacing is in notices.stet.
-
-### Only tested
-
-- Splitting the mailbox, rejoining flowed lines, reading the docket list, fields, dates and docket
-  sheets, and recognising events in the wording. That includes which wording is left to the clerk,
-  where a sentence or a docket sheet's row ends, whether a list is read whole, which docket is the lead,
-  when a lead is marked as doubtful, that a change of judge moves no docket, who the new judge is, and
-  which dockets that judge is shown with.
-- Reading the corrections, refusing a bad file, and reading a filing that stands as if it had no stamp.
-- Which of its groups a filing is printed under, which copy stands for it, which copies are marked as
-  outside the group, and the reason that's given for a contradiction.
-- That the printed report shows each notice and each correction once, under its own filing and in order.
-- That the order of the mail doesn't change the history. Generated mailboxes from two courts, with
-  lists of dockets, "this case", docket sheets, stamps and mended notices, go through the command in two
-  orders, and their reports are compared with a plain model.
-- That the report places and marks a filing with no stamp as if its replaced notices had never come.
-- That over a whole mailbox, the order of the corrections doesn't change the history, and that taking
-  one away changes neither who was joined earlier nor anything in another court.
-- That no mail crashes the reading or the printing. Their indexes are checked at run time.
