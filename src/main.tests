@@ -2,6 +2,7 @@
 import history/drawn
 import history/model
 import history/notices { unclear_order }
+import mail/shorthand { Choice, in_full, pick }
 import server/scenarios { CommandResult, run_command, start_command, write_file }
 
 const docket_list = "nysd | 1:24-cv-1 | Alder v. Acme\nnysd | 1:24-cv-2\nnysd | 1:24-cv-3\n"
@@ -298,11 +299,9 @@ test "a contradiction keeps its remarks" with scenarios {
 // A filing's text, in which #101 stands for 1:24-cv-101, and the dockets that it's mailed under.
 data Order { text: Text, mailed_under: List<Int> }
 
-fn order(text: Str, mailed_under: [Int]) -> Order {
-  Order { text: text.replace("#", "1:24-cv-"), mailed_under }
-}
+fn order(text: Str, mailed_under: [Int]) -> Order { Order { text, mailed_under } }
 
-// The orders get the sequence numbers 10, 20 and so on. Dockets 101 to 105 are listed.
+// The orders get the sequence numbers 10, 20 and so on.
 fn run_orders(orders: [Order]) -> CommandResult {
   var mails = ""
   for at, next in orders {
@@ -312,9 +311,23 @@ fn run_orders(orders: [Order]) -> CommandResult {
   run_five([mails])
 }
 
-fn run_five(mails: [Text]) -> CommandResult {
-  write_file("five", List.filled_by(5, at => "nysd | 1:24-cv-{101 + at}").join("\n"))
-  run_command("- five", input: mails.join("").replace("#", "1:24-cv-"))
+// Runs the command on mail in which #101 stands for 1:24-cv-101, and with a file of corrections if
+// its lines are given. Dockets 101 to 105 are listed for nysd, and 102 for cand.
+fn run_five(mails: [Text], corrections: List<Text>? = none) -> CommandResult {
+  nysd = List.filled_by(5, at => "nysd | #{101 + at}\n").join("")
+  run_with(
+    in_full("{nysd}cand | #102"),
+    in_full(mails.join("")),
+    corrections.map(lines => in_full(lines.join("\n"))),
+  )
+}
+
+// Runs the command on these files. The mailbox is its standard input.
+fn run_with(dockets: Str, mailbox: Str, corrections: Text? = none) -> CommandResult {
+  write_file("known", dockets)
+  fixes = corrections else return run_command("- known", input: mailbox)
+  write_file("fixes", fixes)
+  run_command("- known --corrections fixes", input: mailbox)
 }
 
 test "a refusal or a request is left to the clerk" with scenarios {
@@ -881,12 +894,9 @@ test "a lead that's earlier, or that's named, isn't marked" with scenarios {
     3 notices: 3 filings, 0 duplicates, 0 contradictions.
 
     """
+  dockets = List.filled_by(5, at => "nysd | 1:24-cv-{101 + at}\n").join("") + "nysd | 1:23-cv-900"
   with_tool(() => {
-    write_file(
-      "six",
-      List.filled_by(5, at => "nysd | 1:24-cv-{101 + at}\n").join("") + "nysd | 1:23-cv-900",
-    )
-    expect run_command("- six", input: mails.join("")) == CommandResult { stdout }
+    expect run_with(dockets, mails.join("")) == CommandResult { stdout }
   })
 }
 
@@ -932,8 +942,7 @@ test "every copy is marked exactly where the order of the words puts a case unde
   is_doubtful = not joining.is_named and [a, b].any(member => member.filed() < lead.filed())
   mark = "\n      CHECK: only the order of the words makes {lead.text(2)} the lead\n"
   with_tool(() => {
-    write_file("three", numbers.map(((_, number)) => "nysd | {number}\n").join(""))
-    run = run_command("- three", input: mails)
+    run = run_with(numbers.map(((_, number)) => "nysd | {number}\n").join(""), mails)
     expect run.exit_code == 0 and run.stdout.starts_with("Group led by nysd {lead.text(2)}\n")
     expect run.stdout.count("still joined") == 2
     expect run.stdout.count(mark) == if is_doubtful { copies.size } else { 0 }
@@ -980,8 +989,8 @@ test "a copy that says nothing is marked too, as is a contradiction" with scenar
 test "only federal numbers are compared" with scenarios {
   (member, lead) = each(("a1", "b2"), ("a1", "1:24-cv-2"), ("1:24-cv-1", "b2"))
   with_tool(() => {
-    write_file("mixed", "{docket_list}nysd | a1\nnysd | b2\n")
-    run = run_command("- mixed", input: mail(1, 10, "{member} is consolidated with {lead}."))
+    dockets = "{docket_list}nysd | a1\nnysd | b2\n"
+    run = run_with(dockets, mail(1, 10, "{member} is consolidated with {lead}."))
     expect run.stdout.contains("still joined") and doubtful_leads(run.stdout).is_empty()
   })
 }
@@ -1105,21 +1114,42 @@ fn facts_in(report: Str) -> List<Text> {
   facts.sorted()
 }
 
+// Returns the numbers of the notices that are marked as replaced, sorted.
+fn replaced_in(report: Str) -> List<Int> {
+  entries = report.split_text(": notice ").list()[1..]
+  entries
+    .filter(it => it.contains("a later notice replaces it"))
+    .map(it => leading_number(it))
+    .sorted()
+}
+
+// Runs the command, with a file of corrections if there are `fixes`, and expects the report to
+// have just the model's facts.
+fn expect_report(mails: [drawn.Mail], fixes: List<drawn.Fix>?, expected: [Text]) {
+  run = run_with(
+    drawn.docket_list(),
+    mails.map(it => it.message()).join(""),
+    fixes.map(all => all.map(fix => fix.line()).join("\n")),
+  )
+  facts = facts_in(run.stdout)
+
+  // The first of these only makes a failure short.
+  expect facts.filter(it => not expected.has(it)) == expected.filter(it => not facts.has(it))
+  expect facts == expected
+
+  numbers = List.filled_by(mails.size, at => at + 1)
+  expect replaced_in(run.stdout) == numbers.filter(it => model.is_replaced(mails[it - 1], mails))
+  expect run.stdout.count("correction, line") == (fixes?.size else 0)
+  is_faulty = expected.any(fact => fact.contains("refuses") or fact.contains("no filing"))
+  expect run.exit_code == if is_faulty { 1 } else { 0 }
+}
+
 test "the report of a long mailbox from two courts matches a plain model, in any order" (seed: u32)
     with scenarios {
   mails = drawn.mailbox(seed)
   expected = model.facts(mails)
   with_tool(() => {
-    write_file("both", drawn.docket_list())
-    for sent in [mails, mails.reversed()] {
-      run = run_command("- both", input: sent.map(it => it.message()).join(""))
-      facts = facts_in(run.stdout)
-
-      // The first of these only makes a failure short.
-      expect facts.filter(it => not expected.has(it)) == expected.filter(it => not facts.has(it))
-      expect facts == expected
-      expect run.exit_code == if expected.any(fact => fact.contains("refuses")) { 1 } else { 0 }
-    }
+    for sent in [mails, mails.reversed()] { expect_report(sent, none, expected) }
   })
 }
 
@@ -1454,11 +1484,13 @@ fn judge_lines(text: Str, copies: Copies = [101]) -> List<Text> {
 // A sentence that gives some dockets to Judge Lee. 106 and 107 aren't listed, and 100 stands for
 // "this case".
 type Reassigned = Int where 100 <= it <= 107
-data Reassignment { first: Reassigned, more: [Reassigned?; 3], frame: u8, spelling: u8, mark: u8 }
 
-fn choose(choices: Str, choice: u8) -> Text {
-  all = choices.split('|').list()
-  all[choice % all.size].trim()
+data Reassignment {
+  first: Reassigned,
+  more: [Reassigned?; 3],
+  frame: Choice,
+  spelling: Choice,
+  mark: Choice,
 }
 
 fn Reassignment.dockets(self) -> List<Reassigned> {
@@ -1466,7 +1498,7 @@ fn Reassignment.dockets(self) -> List<Reassigned> {
 }
 
 fn Reassignment.items(self) -> List<Text> {
-  spelling = choose("#@|Case No. #@-ABC|Birch v. Acme, #@|#@ (Cole v. Acme, Inc.)", @spelling)
+  spelling = pick("#@|Case No. #@-ABC|Birch v. Acme, #@|#@ (Cole v. Acme, Inc.)", @spelling)
   @dockets().map(it => if it == 100 { "this case" } else { spelling.replace("@", "{it}") })
 }
 
@@ -1479,8 +1511,8 @@ fn Reassignment.text(self, items: [Text]) -> Text {
     """
 
   // In "this case, A", A would be this case's number.
-  mark = if @dockets().has(100) { " and" } else { choose(",|;|, and", @mark) }
-  choose(frames, @frame)
+  mark = if @dockets().has(100) { " and" } else { pick(",|;|, and", @mark) }
+  pick(frames, @frame)
     .replace("BE", if items.size == 1 { "is" } else { "are" })
     .replace("LIST", items.join("{mark} "))
 }
@@ -1498,14 +1530,14 @@ test "a new judge is shown once for each docket that's reassigned, and for no ot
 
 test "no new judge is shown if a docket's number isn't written in full" (
   sentence: Reassignment,
-  form: u8,
+  form: Choice,
   is_alone: Bool,
 ) with scenarios {
   forms =
     "-109|24cv109|24 Civ. 109|Case No. 109|#108 through #109|#108-109|1:24\u{2011}cv\u{2011}109"
   others = if is_alone { List<Text>() } else { sentence.items() }
   with_tool(() => {
-    expect judge_lines(sentence.text(others + [choose(forms, form)])) == ["?"]
+    expect judge_lines(sentence.text(others + [pick(forms, form)])) == ["?"]
   })
 }
 
@@ -1556,15 +1588,17 @@ test "a docket that a sentence only speaks of gets no new judge" with scenarios 
   with_tool(() => { expect judge_lines(text) == [expected] })
 }
 
-test "other words before a list never add their docket to it" (sentence: Reassignment, aside: u8)
-    with scenarios {
+test "other words before a list never add their docket to it" (
+  sentence: Reassignment,
+  aside: Choice,
+) with scenarios {
   asides = """
     #109 having settled,|In lead case #109,|Although #109 stays with Judge Kim,|
     Now that Birch v. Acme, #109, stands dismissed,|Judge Kim keeping #109 for trial,
     """
   items = sentence.items()
   with_tool(() => {
-    text = sentence.text(["{choose(asides, aside)} {items[0]}"] + items[1..])
+    text = sentence.text(["{pick(asides, aside)} {items[0]}"] + items[1..])
     (lines, whole) = (judge_lines(text), judge_lines(sentence.text(items)))
 
     // A semicolon may be taken to end a clause that's marked, and then the rest is a statement.
@@ -1618,16 +1652,6 @@ test "a word or a docket number that flowed mail splits is read whole" with scen
   with_tool(() => { expect run_five(mails) == CommandResult { stdout } })
 }
 
-// As `run_five`, with a file of these lines as the corrections.
-fn run_corrected(mails: [Text], lines: [Text]) -> CommandResult {
-  write_file(
-    "five",
-    List.filled_by(5, at => "nysd | 1:24-cv-{101 + at}\n").join("") + "cand | 1:24-cv-102",
-  )
-  write_file("fixes", lines.map(line => line.replace("#1", "1:24-cv-1")).join("\n"))
-  run_command("- five --corrections fixes", input: mails.join("").replace("#", "1:24-cv-"))
-}
-
 test "a corrected order loses its marks, and later filings are judged by it" with scenarios {
   text = "ORDER: (1) #102 is consolidated into #101; (2) the trial is put off."
   mails = [
@@ -1665,8 +1689,8 @@ test "a corrected order loses its marks, and later filings are judged by it" wit
 
     """
   with_tool(() => {
-    expect run_corrected(mails, lines) == CommandResult { stdout }
-    expect run_corrected(mails, lines[..2]) == run_five(mails)
+    expect run_five(mails, lines) == CommandResult { stdout }
+    expect run_five(mails, lines[..2]) == run_five(mails)
   })
 }
 
@@ -1693,7 +1717,7 @@ test "a filing that orders nothing joins no docket, and has no new judge" with s
 
     """
   with_tool(() => {
-    expect run_corrected(mails, ["nysd | 10 | 1 | nothing | vacated"]) == CommandResult { stdout }
+    expect run_five(mails, ["nysd | 10 | 1 | nothing | vacated"]) == CommandResult { stdout }
   })
 }
 
@@ -1723,9 +1747,7 @@ test "corrections replace a doubtful lead, and can name a new judge" with scenar
     2 notices: 1 filing, 1 duplicate, 0 contradictions.
 
     """
-  with_tool(() => {
-    expect run_corrected(mails, lines) == CommandResult { stdout }
-  })
+  with_tool(() => { expect run_five(mails, lines) == CommandResult { stdout } })
 }
 
 test "a correction is shown only in the history that has its filing's notices" with scenarios {
@@ -1763,9 +1785,7 @@ test "a correction is shown only in the history that has its filing's notices" w
     2 notices: 2 filings, 0 duplicates, 0 contradictions.
 
     """
-  with_tool(() => {
-    expect run_corrected(mails, lines) == CommandResult { stdout }
-  })
+  with_tool(() => { expect run_five(mails, lines) == CommandResult { stdout } })
 }
 
 test "if one correction is impossible, neither the others nor the wording takes effect"
@@ -1786,7 +1806,7 @@ test "if one correction is impossible, neither the others nor the wording takes 
 
     """
   with_tool(() => {
-    expect run_corrected(mails, lines) == CommandResult { exit_code: 1, stdout }
+    expect run_five(mails, lines) == CommandResult { exit_code: 1, stdout }
   })
 }
 
@@ -1815,7 +1835,7 @@ test "corrections that match no filing do nothing, and are listed" with scenario
 
     """
   with_tool(() => {
-    expect run_corrected(mails, lines) == CommandResult { exit_code: 1, stdout }
+    expect run_five(mails, lines) == CommandResult { exit_code: 1, stdout }
   })
 }
 
@@ -1826,7 +1846,7 @@ test "a file of corrections that can't be used is refused" with scenarios {
     "nysd | 10 | 1 | merge #103",
   ]
   with_tool(() => {
-    expect run_corrected([mail(101, 10, "MEMO ENDORSEMENT: So ordered.")], lines)
+    expect run_five([mail(101, 10, "MEMO ENDORSEMENT: So ordered.")], lines)
       == refusal("fixes: line 2: 1:24-cv-00130 isn't on the docket list for nysd")
     expect run_command("empty dockets --corrections x") == refusal("x: no such file or folder")
   })
@@ -1877,15 +1897,13 @@ test "a withdrawn filing stays withdrawn, unless it stands" with scenarios {
     1 line is marked CHECK.
 
     """
-  with_tool(() => {
-    expect run_corrected(mails, lines) == CommandResult { stdout }
-  })
+  with_tool(() => { expect run_five(mails, lines) == CommandResult { stdout } })
 }
 
 // Returns the marks of filing 10, which has these actions, with a bar between them.
 fn marks_after(mails: [Text], actions: Str) -> Text {
   lines = actions.split(',').map(action => "nysd | 10 | 1 | {action}")
-  marks(run_corrected(mails, lines).stdout).join("|").replace(unclear_order, "unclear")
+  marks(run_five(mails, lines).stdout).join("|").replace(unclear_order, "unclear")
 }
 
 test "a correction clears the marks for a filing's wording or its stamp, and no others"
@@ -1941,7 +1959,7 @@ test "a filing that stands is shown just as it would be if its stamp were other 
   message = with_rows(mail(101, 10, text), rows).replace(",Docket Text", ",Docket Text,Remarks")
   line = "nysd | 10 | 1 | stands"
   with_tool(() => {
-    stamped = run_corrected([message.replace("STAMP", "filed in error")], [line])
+    stamped = run_five([message.replace("STAMP", "filed in error")], [line])
     plain = run_five([message.replace("STAMP", "filed in xxxxx")])
     shown = stamped.stdout.replace("    correction, line 1: {line}\n", "").replace("error", "xxxxx")
     expect CommandResult { ..stamped, stdout: shown } == plain
@@ -1955,18 +1973,8 @@ test "the report of a long corrected mailbox matches a plain model, in any order
   mails = drawn.mailbox(seed)
   fixes = drawn.fixes(mails, clerk)
   with_tool(() => {
-    write_file("both", drawn.docket_list())
     for written in [fixes, fixes.reversed()] {
-      write_file("fixes", written.map(fix => fix.line()).join("\n"))
-      run = run_command("- both --corrections fixes", input: mails.map(it => it.message()).join(""))
-      (facts, expected) = (facts_in(run.stdout), model.facts(mails, written))
-
-      // The first of these only makes a failure short.
-      expect facts.filter(it => not expected.has(it)) == expected.filter(it => not facts.has(it))
-      expect facts == expected
-      expect run.stdout.count("correction, line") == written.size
-      is_faulty = expected.any(fact => fact.contains("refuses") or fact.contains("no filing"))
-      expect run.exit_code == if is_faulty { 1 } else { 0 }
+      expect_report(mails, written, model.facts(mails, written))
     }
   })
 }
@@ -2214,7 +2222,7 @@ test "a correction outweighs both wordings, and a replaced notice keeps its one 
 
     """
   with_tool(() => {
-    expect run_corrected(mails, ["nysd | 10 | 1 | join #102 to #101"]) == CommandResult { stdout }
+    expect run_five(mails, ["nysd | 10 | 1 | join #102 to #101"]) == CommandResult { stdout }
   })
 }
 
@@ -2225,12 +2233,12 @@ test "a replaced notice's stamp still withdraws the filing, unless it stands" wi
   )
   mails = [on_march(4, first), on_march(5, mail(101, 10, "ORDER: #102 is consolidated into #101."))]
   with_tool(() => {
-    for run in [run_five(mails), run_corrected(mails, ["nysd | 10 | 1 | join #103 to #101"])] {
+    for run in [run_five(mails), run_five(mails, ["nysd | 10 | 1 | join #103 to #101"])] {
       expect not run.stdout.contains("joins")
       expect marks(run.stdout) == ["withdrawn", "a later notice replaces it"]
     }
 
-    report = run_corrected(mails, ["nysd | 10 | 1 | stands"]).stdout
+    report = run_five(mails, ["nysd | 10 | 1 | stands"]).stdout
     expect report.contains("1:24-cv-00102 joins 1:24-cv-00101")
     expect marks(report) == ["a later notice replaces it"]
   })
@@ -2291,15 +2299,6 @@ test "a stamp that's mailed later withdraws the filing, and replaces the order" 
   })
 }
 
-// Returns the numbers of the notices that are marked as replaced, sorted.
-fn replaced_in(report: Str) -> List<Int> {
-  entries = report.split_text(": notice ").list()[1..]
-  entries
-    .filter(it => it.contains("a later notice replaces it"))
-    .map(it => leading_number(it))
-    .sorted()
-}
-
 test "the report of a long mailbox with mended notices matches a plain model, in any order" (
   seed: u32,
   clerk: u32?,
@@ -2308,21 +2307,7 @@ test "the report of a long mailbox with mended notices matches a plain model, in
   fixes = clerk.map(it => drawn.fixes(mails, it)) else []
   expected = model.facts(mails, fixes)
   with_tool(() => {
-    write_file("both", drawn.docket_list())
-    write_file("fixes", fixes.map(fix => fix.line()).join("\n"))
-    for sent in [mails, mails.reversed()] {
-      run = run_command("- both --corrections fixes", input: sent.map(it => it.message()).join(""))
-      facts = facts_in(run.stdout)
-
-      // The first of these only makes a failure short.
-      expect facts.filter(it => not expected.has(it)) == expected.filter(it => not facts.has(it))
-      expect facts == expected
-      expect replaced_in(run.stdout) == List
-        .filled_by(sent.size, at => at + 1)
-        .filter(it => model.is_replaced(sent[it - 1], sent))
-      is_faulty = expected.any(fact => fact.contains("refuses") or fact.contains("no filing"))
-      expect run.exit_code == if is_faulty { 1 } else { 0 }
-    }
+    for sent in [mails, mails.reversed()] { expect_report(sent, fixes, expected) }
   })
 }
 
@@ -2348,10 +2333,9 @@ test "with no stamp, filings are shown as if their replaced notices had never be
   lunch = "From ann@example.org Mon Mar  4 10:00:00 2024\n\nLunch?\n\n"  // It keeps the numbering.
   others = mails.map(it => if model.is_replaced(it, mails) { lunch } else { it.message() })
   with_tool(() => {
-    write_file("both", drawn.docket_list())
-    whole = run_command("- both", input: mails.map(it => it.message()).join(""))
+    whole = run_with(drawn.docket_list(), mails.map(it => it.message()).join(""))
     expect without_unread(whole.stdout)
-      == without_unread(run_command("- both", input: others.join("")).stdout)
+      == without_unread(run_with(drawn.docket_list(), others.join("")).stdout)
   })
 }
 

@@ -1,5 +1,6 @@
 import random
 import history/dockets { DocketList }
+import ./shorthand { Choice, in_full, pick }
 
 // What a text says by itself, if "this case" is the docket that it was mailed under.
 data Reading { events: List<Event> = [], is_unclear: Bool = false }
@@ -143,13 +144,6 @@ test "no motion or proposed order has an event, whatever it says" (choices: List
   expect read("ORDER denying {text.replace(".", "")}").events.is_empty()
 }
 
-type Choice = Int where 0 <= it < 1000
-
-fn pick(choices: Str, choice: Choice) -> Text {
-  all = choices.split('|').list()
-  all[choice % all.size]
-}
-
 const headings = "ORDER:|Minute Entry:|MEMORANDUM OPINION AND ORDER:|AMENDED ORDER NO. 3:|ORDER."
 
 const openings = """
@@ -279,7 +273,7 @@ test "a docket in the heading doesn't move with the one that the order names" {
 fn read_federal(text: Str) -> Reading {
   dockets = DocketList.parse(List.filled_by(6, at => "c|1:24-cv-{101 + at}").join("\n"))
   context = Context { dockets, court: "c", mailed_under: "1:24-cv-00101" }
-  read_events(text.replace("#", "1:24-cv-"), context).alone()
+  read_events(in_full(text), context).alone()
 }
 
 fn moved(reading: Reading) -> List<Int> {
@@ -321,7 +315,7 @@ test "no docket in a list moves if one isn't written in full, and the clerk is t
     #105 (Dale v. Acme) through #106|#105 et seq.
     """
   var items = listing.items()
-  items.insert(place % 4, pick(forms, form).trim())
+  items.insert(place % 4, pick(forms, form))
   reading = read_federal("{listing.text(items).trim_suffix(".")}. #106 is severed.")
   expect moved(reading) == [106] and reading.is_unclear
 }
@@ -421,9 +415,7 @@ fn Naming.text(self) -> Text {
     @ is deemed the lead case|@ is hereby deemed the lead case for all purposes|
     @ shall serve as lead|the lead case is @|the lead case will be @
     """
-  pick(forms, @form)
-    .trim()
-    .replace("@", pick("L3|Case No. L3|this case|this action, L3,", @subject))
+  pick(forms, @form).replace("@", pick("L3|Case No. L3|this case|this action, L3,", @subject))
 }
 
 test "the lead that an order names leads, in any of the forms and wherever they stand" (
@@ -600,7 +592,7 @@ test "no docket in a list moves if it ends with a case that can't be read" (
     the Dale action|the related cases|all related actions|all other member cases|its companion case|
     any later-filed cases|1:24~cv~105|24~cv~105|1:24~CV~00105~ABC
     """
-  last = pick(forms, form).trim().replace("~", pick("\u{2010}|\u{2011}|–|—|\u{2212}", dash))
+  last = pick(forms, form).replace("~", pick("\u{2010}|\u{2011}|–|—|\u{2212}", dash))
 
   // These marks end the list with "and". After a bare comma, the words may describe the last
   // docket.
@@ -782,7 +774,7 @@ test "any other word before a new lead leaves the reassignment to the clerk" (
   place: Choice,
 ) {
   word = letters.into_text() else panic("letters are text")
-  (to, target) = pick(new_leads, lead).trim().cut(' ')
+  (to, target) = pick(new_leads, lead).cut(' ')
   var pieces = route.pieces() + [copy to, target else ""]
   pieces.insert(1 + place % 3, "z{word},")
   expect read_federal(pieces.join(" ")) == Reading { is_unclear: true }
@@ -851,7 +843,7 @@ test "a sentence is read as if its abbreviation were written in full, whatever i
     "ORDER: Effective @ 4, 2024, #102 and #103 are reassigned to Judge Lee",
   ]
   text = frames[frame % frames.size].replace("@", "{pick("|\"|“|[|mid-|15-|Acme/|—", before)}@")
-  (short, some(full)) = pick(shortened, word).trim().cut(' ') else panic("it has two words")
+  (short, some(full)) = pick(shortened, word).cut(' ') else panic("it has two words")
   expect read_federal("{text.replace("@", short)}.") == read_federal("{text.replace("@", full)}.")
 }
 
