@@ -1,0 +1,50 @@
+// Writes the mail that the scenes in this folder send.
+
+pub fn mail(docket: Int, sequence: Int, text: Str, document: Int = 1) -> Text {
+  """
+    From ecf@nysd.uscourts.gov Mon Mar  4 10:00:00 2024
+    From: ecf@nysd.uscourts.gov
+
+    Case Number: 1:24-cv-{docket}
+    Filing Sequence Number: {sequence}
+    Document Number: {document}
+    Docket Text: {text}
+
+
+    """
+}
+
+// Gives a mail a Date header.
+pub fn dated(date: Str, message: Str) -> Text {
+  (headers, body) = message.cut_text("\n\n")
+  "{headers}\nDate: {date}\n\n{body else ""}"
+}
+
+pub fn on_march(day: Int, message: Str) -> Text { dated("{day} Mar 2024 10:00:00 -0500", message) }
+
+// Attaches a docket sheet with these rows to a mail.
+pub fn with_rows(message: Str, rows: Str) -> Text {
+  (headers, body) = message.cut_text("\n\n")
+  """
+    {headers}
+    Content-Type: multipart/mixed; boundary=b
+
+    --b
+
+    {body else ""}--b
+    Content-Type: text/csv
+
+    Sequence,Document,Docket Text
+    {rows}
+    --b--
+
+
+    """
+}
+
+// Makes a mail's docket sheet a text file whose columns are separated by bars.
+pub fn with_barred_rows(message: Str, rows: [Str]) -> Text {
+  with_rows(message, rows.join("\n"))
+    .replace("text/csv", "text/plain\nContent-Disposition: attachment; filename=docket.txt")
+    .replace("Sequence,Document,Docket Text", "Sequence | Document | Docket Text")
+}
