@@ -1,7 +1,7 @@
 // The command's files, exit codes and examples. Its rules each have a file of tests in scenes/.
 import server/scenarios { CommandResult, run_command, start_command, write_file }
 import ./scenes/mailing { mail }
-import ./scenes/running { refusal, run_on, with_tool }
+import ./scenes/running { refusal, run_on, run_with, with_tool }
 
 const example_mailbox: [u8] = embed "../examples/notices.mbox"
 const example_dockets: [u8] = embed "../examples/dockets.txt"
@@ -118,6 +118,13 @@ test "input that can't be used is refused" with scenarios {
     write_file("bad", "nysd | 1:24-cv-1\nnysd\n")
     expect run_command("empty bad")
       == refusal("bad: line 2: expected COURT | DOCKET NUMBER | TITLE")
+  })
+}
+
+test "a docket that's listed twice is refused, however it's spelled" with scenarios {
+  with_tool(() => {
+    expect run_with("nysd | 1:24-cv-101\nNYSD | 1:2024-CV-00101-ABC\n", mail(101, 10, "COMPLAINT"))
+      == refusal("known: line 2: 1:24-cv-00101 is listed twice")
   })
 }
 

@@ -241,3 +241,54 @@ test "a corrected filing's copies are marked if they're outside the corrected gr
     expect marks_after(mails, "join #103 to #101") == "1:24-cv-00102 wasn't in this group then"
   })
 }
+
+test "a copy's marks come in order, none comes twice, and a correction leaves the row's"
+    with scenarios {
+  row = "ORDER: #102 is severed if Acme agrees."
+  mails = [
+    mail(101, 10, "ORDER: #102 and #103 are consolidated into #101."),
+    with_rows(mail(104, 20, "ORDER.", 2), "20,2,{row}"),
+    mail(101, 20, "ORDER.", 2),
+    with_rows(mail(101, 30, "ORDER.", 3), "30,3,{row}"),
+    mail(102, 40, "ORDER: This case is severed. Count II is severed.", 4),
+    mail(103, 40, "ORDER: This case is severed.", 4),
+  ]
+  stdout = """
+    Group led by nysd 1:24-cv-00101
+      Member 1:24-cv-00102
+        joined at 10, still joined: 4 entries while joined, 10 to 40
+      Member 1:24-cv-00103
+        joined at 10, still joined: 4 entries while joined, 10 to 40
+      Sequence 10, document 1
+        consolidation: 1:24-cv-00102 joins 1:24-cv-00101
+        consolidation: 1:24-cv-00103 joins 1:24-cv-00101
+        filing: notice 1, mailed under 1:24-cv-00101
+          | ORDER: 1:24-cv-102 and 1:24-cv-103 are consolidated into 1:24-cv-101.
+      Sequence 20, document 2
+        filing: notice 3, mailed under 1:24-cv-00101
+          | ORDER.
+        duplicate of notice 3: notice 2, mailed under 1:24-cv-00104
+          CHECK: its docket sheet says: ORDER: 1:24-cv-102 is severed if Acme agrees.
+          CHECK: it may order a consolidation, severance or reassignment that isn't shown
+          CHECK: 1:24-cv-00104 wasn't in this group then
+      Sequence 30, document 3
+        correction, line 1: nysd | 30 | 3 | nothing
+        filing: notice 4, mailed under 1:24-cv-00101
+          CHECK: its docket sheet says: ORDER: 1:24-cv-102 is severed if Acme agrees.
+          | ORDER.
+      Sequence 40, document 4
+        filing: notice 5, mailed under 1:24-cv-00102
+          CHECK: it may order a consolidation, severance or reassignment that isn't shown
+          | ORDER: This case is severed. Count II is severed.
+        duplicate of notice 5: notice 6, mailed under 1:24-cv-00103
+          CHECK: it may order a consolidation, severance or reassignment that isn't shown
+          | ORDER: This case is severed.
+
+    6 notices: 4 filings, 2 duplicates, 0 contradictions.
+    6 lines are marked CHECK.
+
+    """
+  with_tool(() => {
+    expect run_five(mails, ["nysd | 30 | 3 | nothing"]) == CommandResult { stdout }
+  })
+}

@@ -1,7 +1,7 @@
 // Where each notice and each filing is printed, and why one is a contradiction.
 import server/scenarios { CommandResult }
 import ./mailing { mail }
-import ./running { leading_number, order, run_on, run_orders, with_tool }
+import ./running { leading_number, order, run_on, run_orders, run_with, with_tool }
 
 // Docket 4 isn't listed, and a document of 0 stands for mail that isn't a notice.
 type Small = Int where 1 <= it <= 4
@@ -229,5 +229,100 @@ test "each copy of a contradiction is counted, and is quoted if it differs" with
     """
   with_tool(() => {
     expect run_on(mails) == CommandResult { exit_code: 1, stdout }
+  })
+}
+
+test "impossible orders leave the history as it was" with scenarios {
+  orders = [
+    order("ORDER: #102 is consolidated into #101.", [101]),
+    order("ORDER: #102 is consolidated into #103.", [101]),
+    order("ORDER: #102 is severed from #103.", [101]),
+    order("ORDER: #104 is consolidated into #102.", [101]),
+    order("ORDER: #104 is reassigned to #101. #104 is reassigned to #103.", [101]),
+    order("ORDER: #104 and #109 are consolidated into #101.", [101]),
+  ]
+  stdout = """
+    Group led by nysd 1:24-cv-00101
+      Member 1:24-cv-00102
+        joined at 10, still joined: 1 entry while joined, 10
+      Sequence 10, document 1
+        consolidation: 1:24-cv-00102 joins 1:24-cv-00101
+        filing: notice 1, mailed under 1:24-cv-00101
+          | ORDER: 1:24-cv-102 is consolidated into 1:24-cv-101.
+
+    Contradictions
+      Sequence 20, document 2, in nysd
+        reason: 1:24-cv-00102 was already joined to 1:24-cv-00101
+        contradiction: notice 2, mailed under 1:24-cv-00101
+          | ORDER: 1:24-cv-102 is consolidated into 1:24-cv-103.
+      Sequence 30, document 3, in nysd
+        reason: 1:24-cv-00102 was joined to 1:24-cv-00101 then, not 1:24-cv-00103
+        contradiction: notice 3, mailed under 1:24-cv-00101
+          | ORDER: 1:24-cv-102 is severed from 1:24-cv-103.
+      Sequence 40, document 4, in nysd
+        reason: 1:24-cv-00102 can't lead while it's joined to 1:24-cv-00101
+        contradiction: notice 4, mailed under 1:24-cv-00101
+          | ORDER: 1:24-cv-104 is consolidated into 1:24-cv-102.
+      Sequence 50, document 5, in nysd
+        reason: it gives 1:24-cv-00104 two leads
+        contradiction: notice 5, mailed under 1:24-cv-00101
+          | ORDER: 1:24-cv-104 is reassigned to 1:24-cv-101. 1:24-cv-104 is reassigned to
+          | 1:24-cv-103.
+      Sequence 60, document 6, in nysd
+        reason: it names 1:24-cv-00109, which isn't on the docket list
+        contradiction: notice 6, mailed under 1:24-cv-00101
+          | ORDER: 1:24-cv-104 and 1:24-cv-109 are consolidated into 1:24-cv-101.
+
+    6 notices: 1 filing, 0 duplicates, 5 contradictions.
+
+    """
+  with_tool(() => {
+    expect run_orders(orders) == CommandResult { exit_code: 1, stdout }
+  })
+}
+
+test "the lower document keeps a sequence number, and another court may use it too" with scenarios {
+  mails = [
+    mail(101, 20, "LETTER", 3),
+    mail(101, 20, "ANSWER", 2),
+    mail(109, 20, "ANSWER", 2),
+    mail(109, 30, "REPLY", 4),
+    mail(101, 20, "COMPLAINT", 2).replace("nysd", "cand"),
+    "From ecf Mon Mar  4 10:00:00 2024\nFrom: ann@firm.example\nSubject: Lunch?\n\nNoon.\n",
+  ]
+  stdout = """
+    On its own: cand 1:24-cv-00101
+      Sequence 20, document 2
+        filing: notice 5, mailed under 1:24-cv-00101
+          | COMPLAINT
+
+    On its own: nysd 1:24-cv-00101
+      Sequence 20, document 2
+        filing: notice 2, mailed under 1:24-cv-00101
+          | ANSWER
+        duplicate of notice 2: notice 3, mailed under 1:24-cv-00109
+          CHECK: 1:24-cv-00109 isn't on the docket list
+
+    Contradictions
+      Sequence 20, document 3, in nysd
+        reason: the history of 1:24-cv-00101 already has that sequence number, with document 2
+        contradiction: notice 1, mailed under 1:24-cv-00101
+          | LETTER
+      Sequence 30, document 4, in nysd
+        reason: it wasn't mailed under any docket on the docket list
+        contradiction: notice 4, mailed under 1:24-cv-00109
+          | REPLY
+      Not readable as a notice
+        reason: it gives no docket number
+        contradiction: notice 6
+          | Lunch?
+
+    6 notices: 2 filings, 1 duplicate, 3 contradictions.
+    1 line is marked CHECK.
+
+    """
+  with_tool(() => {
+    expect run_with("nysd | 1:24-cv-101\ncand | 1:24-cv-101", mails.join(""))
+      == CommandResult { exit_code: 1, stdout }
   })
 }

@@ -22,8 +22,8 @@ pub fn dated(date: Str, message: Str) -> Text {
 
 pub fn on_march(day: Int, message: Str) -> Text { dated("{day} Mar 2024 10:00:00 -0500", message) }
 
-// Attaches a docket sheet with these rows to a mail.
-pub fn with_rows(message: Str, rows: Str) -> Text {
+// Attaches a file to a mail. `kind` is its content type, which other headers may follow.
+pub fn with_file(message: Str, kind: Str, contents: Str) -> Text {
   (headers, body) = message.cut_text("\n\n")
   """
     {headers}
@@ -32,19 +32,29 @@ pub fn with_rows(message: Str, rows: Str) -> Text {
     --b
 
     {body else ""}--b
-    Content-Type: text/csv
+    Content-Type: {kind}
 
-    Sequence,Document,Docket Text
-    {rows}
+    {contents}
     --b--
 
 
     """
 }
 
-// Makes a mail's docket sheet a text file whose columns are separated by bars.
+// Attaches a CSV docket sheet with these rows.
+pub fn with_rows(message: Str, rows: Str) -> Text {
+  with_file(message, "text/csv", "Sequence,Document,Docket Text\n{rows}")
+}
+
+// Attaches a docket sheet as a text file, whose columns are separated by bars.
 pub fn with_barred_rows(message: Str, rows: [Str]) -> Text {
-  with_rows(message, rows.join("\n"))
-    .replace("text/csv", "text/plain\nContent-Disposition: attachment; filename=docket.txt")
-    .replace("Sequence,Document,Docket Text", "Sequence | Document | Docket Text")
+  with_file(message, named("text/plain", "docket.txt"), """
+    Sequence | Document | Docket Text
+    {rows.join("\n")}
+    """)
+}
+
+// Returns the `kind` of a file that has a name.
+pub fn named(content_type: Str, name: Str) -> Text {
+  "{content_type}\nContent-Disposition: attachment; filename={name}"
 }

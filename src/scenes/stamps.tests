@@ -268,3 +268,41 @@ test "a filing that stands is shown just as it would be if its stamp were other 
     expect CommandResult { ..stamped, stdout: shown } == plain
   })
 }
+
+test "a stamp in another cell is shown with the row, unless the filing stands" with scenarios {
+  mails = [
+    with_rows(
+      mail(101, 10, ""),
+      "10,1,ORDER: #102 is consolidated into #101.,Exhibit A was filed in error",
+    ),
+    with_rows(mail(101, 20, "", 2), "20,2,ORDER: #103 is consolidated into #101.,Entered in error"),
+    mail(101, 30, "ORDER: #104 is consolidated into #101, filed in error as a new action.", 3),
+  ].map(message => message.replace(",Docket Text", ",Docket Text,Remarks"))
+  lines: List<Text> = ["nysd | 10 | 1 | stands", "nysd | 30 | 3 | stands"]
+  stdout = """
+    Group led by nysd 1:24-cv-00101
+      Member 1:24-cv-00102
+        joined at 10, still joined: 3 entries while joined, 10 to 30
+      Member 1:24-cv-00104
+        joined at 30, still joined: 1 entry while joined, 30
+      Sequence 10, document 1
+        consolidation: 1:24-cv-00102 joins 1:24-cv-00101
+        correction, line 1: nysd | 10 | 1 | stands
+        filing: notice 1, mailed under 1:24-cv-00101
+          | ORDER: 1:24-cv-102 is consolidated into 1:24-cv-101.
+      Sequence 20, document 2
+        filing: notice 2, mailed under 1:24-cv-00101
+          CHECK: it may have been entered in error, so its order isn't shown
+          | ORDER: 1:24-cv-103 is consolidated into 1:24-cv-101. Entered in error
+      Sequence 30, document 3
+        consolidation: 1:24-cv-00104 joins 1:24-cv-00101
+        correction, line 2: nysd | 30 | 3 | stands
+        filing: notice 3, mailed under 1:24-cv-00101
+          | ORDER: 1:24-cv-104 is consolidated into 1:24-cv-101, filed in error as a new action.
+
+    3 notices: 3 filings, 0 duplicates, 0 contradictions.
+    1 line is marked CHECK.
+
+    """
+  with_tool(() => { expect run_five(mails, lines) == CommandResult { stdout } })
+}

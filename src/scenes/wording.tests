@@ -343,3 +343,48 @@ test "a first sentence that isn't understood is marked, unless the rest carries 
     """
   with_tool(() => { expect run_orders(orders) == CommandResult { stdout } })
 }
+
+test "\"related\" may stand before a verb, and \"new\" before a new lead, but not the reverse"
+    with scenarios {
+  orders = [
+    order("ORDER: Related cases #102 and #103 are consolidated into #101.", [101]),
+    order("ORDER: The new case #104 is consolidated into #101.", [101]),
+    order("ORDER: #102 is reassigned to related case #105.", [101]),
+    order("ORDER: #103 is reassigned to the new case #105.", [101]),
+  ]
+  stdout = """
+    Group led by nysd 1:24-cv-00101
+      Member 1:24-cv-00102
+        joined at 10, still joined: 4 entries while joined, 10 to 40
+      Member 1:24-cv-00103
+        joined at 10, left at 40: 3 entries while joined, 10 to 30
+      Sequence 10, document 1
+        consolidation: 1:24-cv-00102 joins 1:24-cv-00101
+        consolidation: 1:24-cv-00103 joins 1:24-cv-00101
+        filing: notice 1, mailed under 1:24-cv-00101
+          | ORDER: Related cases 1:24-cv-102 and 1:24-cv-103 are consolidated into 1:24-cv-101.
+      Sequence 20, document 2
+        filing: notice 2, mailed under 1:24-cv-00101
+          CHECK: it may order a consolidation, severance or reassignment that isn't shown
+          | ORDER: The new case 1:24-cv-104 is consolidated into 1:24-cv-101.
+      Sequence 30, document 3
+        filing: notice 3, mailed under 1:24-cv-00101
+          CHECK: it may order a consolidation, severance or reassignment that isn't shown
+          | ORDER: 1:24-cv-102 is reassigned to related case 1:24-cv-105.
+      Sequence 40, document 4: see the history of 1:24-cv-00105
+        reassignment: 1:24-cv-00103 leaves 1:24-cv-00101 and joins 1:24-cv-00105
+
+    Group led by nysd 1:24-cv-00105
+      Member 1:24-cv-00103
+        joined at 40, still joined: 1 entry while joined, 40
+      Sequence 40, document 4
+        reassignment: 1:24-cv-00103 leaves 1:24-cv-00101 and joins 1:24-cv-00105
+        filing: notice 4, mailed under 1:24-cv-00101
+          | ORDER: 1:24-cv-103 is reassigned to the new case 1:24-cv-105.
+
+    4 notices: 4 filings, 0 duplicates, 0 contradictions.
+    2 lines are marked CHECK.
+
+    """
+  with_tool(() => { expect run_orders(orders) == CommandResult { stdout } })
+}
