@@ -7,8 +7,8 @@ import history/notices { FilingKey, Notice, has_stamp, sheet_says, unclear_order
 import ./fields { Field, Fields, Flaw, parse_docket }
 import ./html_text { html_text }
 import ./sheets { Sheet }
-import ./tokens { Context }
 import ./wording
+import ./wording/tokens { Context }
 
 // What a message says, before it's known to be a whole notice.
 data Draft {

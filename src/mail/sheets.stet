@@ -2,7 +2,7 @@
 import csv
 import history/notices { has_stamp }
 import ./fields { Fields, Label, one_line, parse_document, parse_label, parse_number }
-import ./tokens { has_letter_or_digit }
+import ./wording/tokens { has_letter_or_digit }
 
 // `heading` has the sheet's court and docket.
 pub data Sheet { heading: Fields, rows: List<Row> }

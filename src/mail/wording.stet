@@ -1,10 +1,11 @@
-// Recognises consolidation, severance and reassignment in a notice's docket text.
+// Recognises consolidation, severance and reassignment in a notice's docket text. Its steps are in
+// the folder wording/.
 import history/notices { Event, Statement, this_case }
-import ./clauses { Clause }
-import ./outlines { heading_words }
-import ./sentences { Unclear, named_leads, read_sentence }
-import ./titles { is_title }
-import ./tokens { Context, Token, has_action, is_one_of, plain_word }
+import ./wording/clauses { Clause }
+import ./wording/outlines { heading_words }
+import ./wording/statements { Unclear, named_leads, read_sentence }
+import ./wording/titles { is_title }
+import ./wording/tokens { Context, Token, has_action, is_one_of, plain_word }
 
 pub data Wording {
   statements: List<Statement> = [],

@@ -2,7 +2,7 @@
 import ./lists { has_unread_item, has_unread_number, split_outside_lists }
 import ./objects { has_stray_docket }
 import ./outlines { Part, has_verb, is_verb, outline, request_start, tokens_without_caption }
-import ./sentences { named_leads }
+import ./statements { named_leads }
 import ./subjects { Subjects, find_subjects }
 import ./targets { has_doubtful_judge, has_indirect_lead }
 import ./tokens { Action, Context, Sentence, Token, Word, is_one_of, tokenize, tokens_in }
