@@ -4,6 +4,7 @@ stet 55 sha384:26ddffcae810c9e652173bd82c143449b901fbec22662ef3d37be99e9c436ea6b
 folder src/history restricted
 folder src/mail restricted
 folder src/report restricted
+folder src/text restricted
 
 // All that this program may access.
 limits src/main.stet

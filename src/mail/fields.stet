@@ -2,7 +2,7 @@
 import unicode
 import history/dockets { normal_court, normal_number }
 import history/notices { DocumentNumber }
-import ./wording/tokens { has_digit }
+import text/words { has_digit }
 
 pub table Field | title: Str               | header: Str {
   court         | "court"                  | "x-court"

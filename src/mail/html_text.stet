@@ -1,6 +1,6 @@
 // Turns an HTML notice into the lines of text that its plain form would have.
 import html
-import ./wording/tokens { is_one_of }
+import text/words { is_one_of }
 
 const line_breaks = "br p div tr li table h1 h2 h3 h4 h5 h6 pre center blockquote hr dt"
 

@@ -8,7 +8,7 @@ import ./fields { Field, Fields, Flaw, parse_docket }
 import ./html_text { html_text }
 import ./sheets { Sheet }
 import ./wording
-import ./wording/tokens { Context }
+import ./wording/docket_numbers { Context }
 
 // What a message says, before it's known to be a whole notice.
 data Draft {

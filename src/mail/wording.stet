@@ -1,11 +1,15 @@
 // Recognises consolidation, severance and reassignment in a notice's docket text. Its steps are in
 // the folder wording/.
 import history/notices { Event, Statement, this_case }
+import text/words { is_one_of }
 import ./wording/clauses { Clause }
+import ./wording/docket_numbers { Context }
 import ./wording/outlines { heading_words }
+import ./wording/sentences { split_sentences }
 import ./wording/statements { Unclear, named_leads, read_sentence }
 import ./wording/titles { is_title }
-import ./wording/tokens { Context, Token, has_action, is_one_of, plain_word }
+import ./wording/tokens { Token }
+import ./wording/vocabulary { has_action, plain_word }
 
 pub data Wording {
   statements: List<Statement> = [],
@@ -17,7 +21,7 @@ pub fn read_events(text: Str, context: Context) -> Wording {
   lower = text.lower_ascii()
   if not has_action(lower) { return Wording {} }
 
-  all = tokens.sentences(text).flat_map(sentence => clauses.split(sentence, context))
+  all = split_sentences(text).flat_map(sentence => clauses.split(sentence, context))
   is_relevant = all.any(clause => has_verb(clause.tokens) or clause.is_undecided)
   match author(all[0].written, all[0].tokens) {
     :party => Wording {

@@ -130,14 +130,14 @@ test "a clear sentence counts beside an unclear one" {
     == Reading { events: [:consolidation("a1", "l3")], is_unclear: true }
 }
 
-const vocabulary: List<Text> = """
+const order_words: List<Text> = """
   A1 B2 L3 this case is are and , . lead into with from to consolidated consolidating severed
   reassigned Judge order ordered motion consolidate granted notice of
   """.words()
   .map(word => copy word)
 
 test "no motion or proposed order has an event, whatever it says" (choices: List<u8>) {
-  text = choices.map(choice => vocabulary[choice % vocabulary.size]).join(" ")
+  text = choices.map(choice => order_words[choice % order_words.size]).join(" ")
   _ = read(text)
   expect read("MOTION {text}").events.is_empty()
   expect read("Proposed Order {text}").events.is_empty()

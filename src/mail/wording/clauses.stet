@@ -1,11 +1,15 @@
 // Splits a sentence at its semicolons, and decides which clauses may change who is joined.
+import text/words { is_one_of }
+import ./docket_numbers { Context }
 import ./lists { has_unread_item, has_unread_number, split_outside_lists }
 import ./objects { has_stray_docket }
 import ./outlines { Part, has_verb, is_verb, outline, request_start, tokens_without_caption }
+import ./sentences { Sentence }
 import ./statements { named_leads }
 import ./subjects { Subjects, find_subjects }
 import ./targets { has_doubtful_judge, has_indirect_lead }
-import ./tokens { Action, Context, Sentence, Token, Word, is_one_of, tokenize, tokens_in }
+import ./tokens { Token, Word, tokenize, tokens_in }
+import ./vocabulary { Action }
 
 pub data Clause {
   written: List<Text>,

@@ -1,7 +1,10 @@
 // Finds where a list of dockets runs on past a semicolon, and whether all of it can be read.
 import history/notices { this_case }
+import text/words { has_digit, is_one_of }
+import ./docket_numbers { Context }
 import ./outlines { Part, has_verb, is_verb, outline }
-import ./tokens { Context, Sentence, Word, has_digit, is_one_of, tokenize, tokens_in }
+import ./sentences { Sentence }
+import ./tokens { Word, tokenize, tokens_in }
 
 // Splits a sentence at each semicolon that isn't between two items of a list.
 pub fn split_outside_lists(sentence: Sentence, context: Context) -> List<List<Text>> {

@@ -1,7 +1,9 @@
 // Reduces a clause to its dockets, case names, verbs and the words that aren't understood.
 // README.md lists the wording that's passed over here, so keep the two alike.
 import history/notices { this_case }
-import ./tokens { Context, Token, Word, is_one_of, tokens_in }
+import text/words { is_one_of }
+import ./docket_numbers { Context }
+import ./tokens { Token, Word, tokens_in }
 
 pub type Part = token(Token) | case_name | condition | unknown(Text)
 

@@ -1,6 +1,7 @@
 // Works out which dockets one sentence of an order acts on. It gives up rather than guess.
 import history/notices { Event, Statement, this_case }
-import ./tokens { Action, Preposition, Token }
+import ./tokens { Preposition, Token }
+import ./vocabulary { Action }
 
 pub data Unclear {}
 

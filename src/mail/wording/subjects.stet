@@ -1,9 +1,10 @@
 // Decides whether the dockets beside "reassigned to Judge Lee" are the ones that get that judge.
 // Any words may stand before that verb, so a docket there may belong to them.
 import history/notices { this_case }
+import text/words { is_one_of }
 import ./objects { is_direction, is_other_word }
 import ./outlines { Part, is_verb }
-import ./tokens { Word, is_one_of }
+import ./tokens { Word }
 
 pub type Subjects =
   | one_list

@@ -1,7 +1,8 @@
 // Decides whether a reassignment goes straight to the docket or the judge after its "to".
 // README.md lists the words that may stand between, so keep the two alike.
+import text/words { is_one_of }
 import ./outlines { case_names, is_initials, is_name_word }
-import ./tokens { Word, is_one_of }
+import ./tokens { Word }
 
 // Whether a docket after "to" may only say which judge is meant, as in "to the judge handling X".
 pub fn has_indirect_lead(words: [Word]) -> Bool {

@@ -1,9 +1,11 @@
 // Decides whether a first clause that isn't understood only announces the rest of its order.
 import history/notices { Event }
+import text/words { is_one_of }
 import ./clauses { Clause }
+import ./docket_numbers { Context }
 import ./lists { has_bare_number }
 import ./outlines { is_name_word, outline }
-import ./tokens { Context, Word, is_one_of, tokenize }
+import ./tokens { Word, tokenize }
 
 // A title such as "ORDER CONSOLIDATING CASES" names no case, and `events` carry out all of it.
 pub fn is_title(clause: Clause, events: [Event], context: Context) -> Bool {

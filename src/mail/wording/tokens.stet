@@ -1,18 +1,10 @@
-// Splits docket text into sentences, and picks out the words that matter to an order.
-import unicode
-import history/dockets { DocketList, federal_number, normal_number }
+// Gives each word of a clause a token, which says what part it may play in an order.
 import history/notices { this_case }
-
-// What's needed to tell which words name dockets. `stands` is whether the clerk says that the
-// filing's "entered in error" is about something else.
-pub data Context { dockets: read DocketList, court: Str, mailed_under: Str, stands: Bool = false }
-
-pub table Action | infinitive: Str | participle: Str  | gerund: Str       | noun: Str {
-  consolidate    | "consolidate"   | "consolidated"   | "consolidating"   | "consolidation"
-  sever          | "sever"         | "severed"        | "severing"        | "severance"
-  deconsolidate  | "deconsolidate" | "deconsolidated" | "deconsolidating" | "deconsolidation"
-  reassign       | "reassign"      | "reassigned"     | "reassigning"     | "reassignment"
-}
+import text/words { has_digit, is_one_of }
+import ./docket_numbers { Context }
+import ./judges { judge_at }
+import ./sentences { Sentence }
+import ./vocabulary { Action, has_action, plain_word }
 
 pub type Preposition = into | alongside | from | within
 
@@ -33,112 +25,6 @@ pub type Token =
   | other
 
 pub fn Token.is_verb(self) -> Bool { self is :passive(_) | :active(_) }
-
-// The words of a sentence, with ":" and ";" for those marks, and "," for a comma or a bracket.
-pub type Sentence = List<Text>
-
-pub fn is_one_of(word: Str, choices: Str) -> Bool { choices.words().has(word) }
-
-pub fn sentences(text: Str) -> List<Sentence> {
-  var spaced: Text = text.replace(";", " ; ").replace(": ", " : ")
-  for mark in [",", "(", ")"] { spaced = spaced.replace(mark, " {mark} ") }
-
-  var all = List<Sentence>(), sentence = List<Text>()
-  raws = spaced.words().list()
-  closings = bracket_pairs(raws)
-  var brackets_end = 0
-  for at, raw in raws {
-    if closings.get(at) is some(closing) { brackets_end = max(brackets_end, closing) }
-    word = match raw {
-      ":" => ":"
-      "(" | ")" => ","
-      else => raw.trim_chars(decoration)
-    }
-
-    if has_full_stop(word) and not is_one_of(raws.get(at + 1) else "", ", ; and & v.") {
-      last = word.trim_suffix(".").trim_chars(decoration)
-      is_bracketed = at < brackets_end
-      if not last.is_empty() {
-        sentence.push(if is_bracketed { "{last}." } else { last })
-      }
-
-      if not is_bracketed { all.push(replace(edit sentence, [])) }
-    } else if not word.is_empty() {
-      sentence.push(word)
-    }
-  }
-
-  all.push(sentence)
-  all.filter(words => not words.is_empty())
-}
-
-const decoration = ascii_set("\"'[]*#:")
-
-// Returns where each pair of round brackets closes, by where it opens.
-fn bracket_pairs(words: [Str]) -> Map<Int, Int> {
-  var pairs = Map<Int, Int>(), open = List<Int>()
-  for at, word in words {
-    if word == "(" { open.push(at) }
-    if word == ")" and open.pop() is some(start) { pairs[start] = at }
-  }
-
-  pairs
-}
-
-// Whether a word ends in a period that isn't an abbreviation's.
-fn has_full_stop(word: Str) -> Bool {
-  word.strip_suffix(".") is some(stem) and not is_abbreviation(stem.lower_ascii())
-}
-
-// README.md lists these and the months, so keep the two alike.
-const abbreviations = """
-  al assn bros civ co corp cr crim cv dept dkt doc dr fed hon inc ins jr litig ltd mfg mr mrs ms nat
-  no nos pharm sec sept sr st univ vs
-  """
-
-fn is_abbreviation(stem: Str) -> Bool {
-  // Something may stand against it, as in "mid-Mar." But a docket's number may end in initials.
-  (before, letters) = unicode.split_suffix_where(stem, unicode.is_letter)
-  is_listed = is_one_of(letters, abbreviations) or is_one_of(letters, months) and letters != "may"
-  is_listed and before.bytes.count(byte => byte.is_digit()) <= 2
-    or letters.size == 1 and not has_letter_or_digit(before)
-    or stem.has('.') and not has_digit(stem)
-}
-
-pub fn has_letter_or_digit(text: Str) -> Bool {
-  text.char_list().any(it => unicode.is_letter(it) or unicode.is_digit(it))
-}
-
-pub fn plain_word(word: Str) -> Text { word.lower_ascii().trim_suffix(".") }
-
-// Returns the docket that a word names. It needn't be listed, so that a mistake can be reported.
-fn Context.docket(self, word: Str) -> Text? {
-  bare = word.trim_prefix("no.")
-  number = try normal_number(bare)
-  if @dockets.id(@court, number) is not none { return number }
-  if federal_number(bare) is not none {
-    is_date = bare.split('-').any(it => is_one_of(it, months))
-    full = @dockets.complete(@court, number)
-    return if is_date or @dockets.id(@court, full) is none and is_range(full) { none } else { full }
-  }
-
-  is_alike = shape(number) == shape(@mailed_under) and number.parse_digits(10) is none
-  if is_alike { number } else { none }
-}
-
-// Tells 1:24-cv-102-104 from 1:24-cr-102-2, which is the docket of a second defendant.
-fn is_range(number: Str) -> Bool {
-  pieces = number.split('-').list()
-  pieces[1] != "cr" and pieces[3..].any(piece => has_digit(piece))
-}
-
-pub fn has_digit(word: Str) -> Bool { word.bytes.any(byte => byte.is_digit()) }
-
-const months = "jan feb mar apr may jun jul aug sep oct nov dec"
-
-fn shape(number: Str) -> List<u8> {
-  number.bytes.map(byte => if byte.is_digit() { u8('0') } else { byte })
-}
 
 // A sentence in lower case, without the words that only add emphasis.
 type Words {
@@ -284,7 +170,7 @@ fn Words.token(self, at: Int) -> Token? {
   }
 
   if @is_unread_verb(at) { return :mention }
-  if @judge(at) is some(name) { return :judge(name) }
+  if judge_at(@written, @plain, at) is some(name) { return :judge(name) }
   if word == "lead" and not is_one_of(@at(at + 1), "counsel plaintiff plaintiffs attorney") {
     return :lead
   }
@@ -351,11 +237,6 @@ fn Words.is_unread_verb(self, at: Int) -> Bool {
   })
 }
 
-// Whether a text may speak of an action. It's in lower case.
-pub fn has_action(text: Str) -> Bool {
-  ["consolidat", "sever", "reassign", "re-assign"].any(stem => text.contains(stem))
-}
-
 // Whether a participle only describes the next word, as in "the consolidated complaint".
 fn Words.is_adjective(self, at: Int) -> Bool {
   for before in reverse at - 3..at {
@@ -380,21 +261,4 @@ fn Words.is_own_act(self, at: Int) -> Bool {
   is_cited = @at(at - 1) == "order"
     and (is_one_of(article, "the an its prior court's re") or article.parse_digits(10) is not none)
   not is_cited and (@requested_at else at) >= at
-}
-
-// Reads the title and the name in "to Magistrate Judge Ann B. Lee".
-fn Words.judge(self, at: Int) -> Text? {
-  if @at(at - 1) != "to" and not (@at(at - 1) == "the" and @at(at - 2) == "to") { return none }
-  var end = at
-  while end < @plain.size
-      and not @written[end].starts_with(plain_word(@written[end]))
-      and not is_one_of(@plain[end], "the to for and as in from by pursuant effective signed")
-      and not (is_one_of(@plain[end], "due owing") and @at(end + 1) == "to") {
-    end += 1
-    if has_full_stop(@written[end - 1]) { break }  // as in "(to Judge Lee. Judge Kim is off)"
-  }
-
-  if not @plain[at..end].any(word => is_one_of(word, "judge hon honorable justice")) { return none }
-  name = @written[at..end].join(" ")
-  if has_full_stop(@written[end - 1]) { name.trim_suffix(".") } else { name }
 }

@@ -1,12 +1,10 @@
+import history/dockets { DocketList }
+import ./sentences { split_sentences }
+
 fn tokens_of(text: Str, mailed_under: Str = "1:24-cv-00002") -> List<Token> {
   dockets = DocketList.parse("nysd | 1:24-cv-1\nnysd | 1:24-cv-2\nnysd | CV-0007")
   context = Context { dockets, court: "nysd", mailed_under }
-  sentences(text).flat_map(sentence => tokens_in(tokenize(sentence, context)))
-}
-
-test "a sentence ends at a period, but not at an abbreviation" {
-  expect sentences("See No. 5 (Alder v. Acme). So ordered; [7] filed")
-    == [["See", "No.", "5", ",", "Alder", "v.", "Acme", ","], ["So", "ordered", ";", "7", "filed"]]
+  split_sentences(text).flat_map(sentence => tokens_in(tokenize(sentence, context)))
 }
 
 test "a docket is found however it's written" {
