@@ -9,7 +9,7 @@ import ./wording/sentences { split_sentences }
 import ./wording/statements { Unclear, named_leads, read_sentence }
 import ./wording/titles { is_title }
 import ./wording/tokens { Token }
-import ./wording/vocabulary { has_action, plain_word }
+import ./wording/vocabulary { has_verb_stem, plain_word }
 
 pub data Wording {
   statements: List<Statement> = [],
@@ -19,7 +19,7 @@ pub data Wording {
 
 pub fn read_events(text: Str, context: Context) -> Wording {
   lower = text.lower_ascii()
-  if not has_action(lower) { return Wording {} }
+  if not has_verb_stem(lower) { return Wording {} }
 
   all = split_sentences(text).flat_map(sentence => clauses.split(sentence, context))
   is_relevant = all.any(clause => has_verb(clause.tokens) or clause.is_undecided)
@@ -136,12 +136,12 @@ fn former_leads(sentence: [Token]) -> List<Text> {
 type Author = court | party | unknown
 
 // Docket text begins with the kind of document, in this many words at most.
-const heading_size = 4
+const max_kind_words = 4
 
 // Only the court's own entries change the groups, whatever a party's paper says.
 fn author(first_sentence: [Text], first_tokens: [Token]) -> Author {
   words = first_sentence.map(word => plain_word(word))
-  heading = words.first_items(heading_size)
+  heading = words.first_items(max_kind_words)
   for at, word in heading {
     rest = words[at + 1..]
     if is_one_of(word, "order ordered minute") {

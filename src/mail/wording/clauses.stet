@@ -9,7 +9,7 @@ import ./statements { named_leads }
 import ./subjects { Subjects, find_subjects }
 import ./targets { has_doubtful_judge, has_indirect_lead }
 import ./tokens { Token, Word, tokenize, tokens_in }
-import ./vocabulary { Action }
+import ./vocabulary { Verb }
 
 pub data Clause {
   written: List<Text>,
@@ -92,7 +92,7 @@ fn is_undecided(words: [Word]) -> Bool {
     is_asked = piece[..mention].any(word => is_one_of(word.plain, requests))
 
     // As in "motion to sever and reassign".
-    is_asked_too = Action.all.any(action => action.infinitive == piece[0].plain)
+    is_asked_too = Verb.all.any(verb => verb.infinitive == piece[0].plain)
       and pieces.get(at - 1)?.last()?.token == :mention
     if not (has_token(piece, :denial) or is_asked or is_asked_too) { return true }
   }

@@ -5,6 +5,7 @@ import ./docket_numbers { Context }
 import ./outlines { Part, has_verb, is_verb, outline }
 import ./sentences { Sentence }
 import ./tokens { Word, tokenize, tokens_in }
+import ./vocabulary { is_case_word }
 
 // Splits a sentence at each semicolon that isn't between two items of a list.
 pub fn split_outside_lists(sentence: Sentence, context: Context) -> List<List<Text>> {
@@ -64,7 +65,7 @@ fn is_item(part: Part) -> Bool {
 }
 
 fn is_in_list(part: Part) -> Bool {
-  is_item(part) or part == :token(:conjunction) or is_range(part)
+  is_item(part) or part == :token(:conjunction) or is_range_word(part)
 }
 
 fn is_any_verb(part: Part) -> Bool {
@@ -118,7 +119,7 @@ pub fn has_unread_item(words: [Word], parts: [Part]) -> Bool {
   spaced = parts.filter(part => part is not :case_name | :token(:lead) | :unknown("no"))
   for at, part in spaced {
     if is_short_form(part)
-        or is_range(part) and is_in_range(spaced, at)
+        or is_range_word(part) and is_in_range(spaced, at)
         or is_listed_number(spaced, at) {
       return true
     }
@@ -144,7 +145,8 @@ pub fn has_unread_number(words: [Word]) -> Bool {
     previous = kept.get(at - 1)?.plain else ""
     (before, after) = (kept.get(at - 1)?.token, kept.get(at + 1)?.token)
     if is_short_form(:unknown(word.plain))
-        or is_one_of(previous, "{case_kinds} case cases action actions")
+        or is_case_word(previous)
+        or is_one_of(previous, case_kinds)
         or before is some(:active(_))
         or after is some(:passive(_))
         or before == :conjunction and kept.get(at - 2)?.token is some(:docket(_))
@@ -177,7 +179,7 @@ fn is_short_form(part: Part) -> Bool {
         .any(letters => case_kinds.words().any(kind => kind.bytes == letters)))
 }
 
-fn is_range(part: Part) -> Bool {
+fn is_range_word(part: Part) -> Bool {
   part is :unknown(word) and is_one_of(word, "through thru between - -- – — et seq")
 }
 
@@ -256,8 +258,7 @@ fn adds_described_item(words: [Word], follows_verb: Bool) -> Bool {
     return false
   }
 
-  end = words.first_items(5).find_where(word => is_one_of(word.plain, "case cases action actions"))
-    else return false
+  end = words.first_items(5).find_where(word => is_case_word(word.plain)) else return false
   if words[1..=end].any(word => word.token is not none | some(:other)) { return false }
 
   // It may have a number after all, or begin a statement, as "and the cases are stayed" does.
@@ -272,8 +273,8 @@ fn has_range_with_to(words: [Word]) -> Bool {
   kept = words.filter(word => word.token is not none)
   var is_consolidation = false
   for at, word in kept {
-    if word.token is some(:passive(action) | :active(action)) {
-      is_consolidation = action == :consolidate
+    if word.token is some(:passive(verb) | :active(verb)) {
+      is_consolidation = verb == :consolidate
     }
 
     if is_consolidation

@@ -8,7 +8,7 @@ pub fn has_stray_docket(parts: [Part], leads: [Text]) -> Bool {
   for at, part in parts {
     if is_verb(part) {
       is_severance =
-        part is :token(:passive(action) | :active(action)) and action is :sever | :deconsolidate
+        part is :token(:passive(verb) | :active(verb)) and verb is :sever | :deconsolidate
       objects = Objects { is_severance }
       start = at + 1
     } else if part is :token(:docket(number)) {

@@ -52,7 +52,7 @@ fn can_be_limited(parts: [Part]) -> Bool {
 fn is_link(words: [Word], at: Int) -> Bool {
   word = words[at]
   if word.plain == "no" { return words.get(at + 1)?.token is some(:docket(_)) }
-  word.token is none or is_initials(words, at) or is_one_of(word.plain, links)
+  word.token is none or is_initials(words, at) or is_one_of(word.plain, linking_words)
 }
 
 // Whether this is the "ABC" of "X (ABC)".
@@ -64,7 +64,7 @@ pub fn is_initials(words: [Word], at: Int) -> Bool {
     and words.get(at + 1)?.plain == ","
 }
 
-const links = "both each these following related above-captioned matter matters designates"
+const linking_words = "both each these following related above-captioned matter matters designates"
 
 // A phrase has a slot for each word, and pauses between them don't count. In a slot, | separates
 // the choices, and ? at the end makes it optional. # is a number, 's is a possessive, and * is any

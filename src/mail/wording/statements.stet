@@ -1,7 +1,7 @@
 // Works out which dockets one sentence of an order acts on. It gives up rather than guess.
 import history/notices { Event, Statement, this_case }
 import ./tokens { Preposition, Token }
-import ./vocabulary { Action }
+import ./vocabulary { Verb }
 
 pub data Unclear {}
 
@@ -30,8 +30,8 @@ pub fn named_leads(tokens: [Token]) -> List<Text> {
 }
 
 // One verb, and the dockets around it by the part that they play.
-data Phrase {
-  action: Action? = none,
+data Predicate {
+  verb: Verb? = none,
   is_active: Bool = false,
   subjects: Set<Text> = Set(),
   // The subjects that are the verb's own: those before a passive verb, or after an active one.
@@ -50,40 +50,42 @@ pub fn read_sentence(sentence: [Token], leads: Set<Text>, mailed_under: Str) -> 
   if sentence.any(token => token is :doubt | :denial) { fail Unclear {} }
 
   tokens = sentence.filter(token => token is not :pause)
-  var statement = Statement { mailed_under, events: [] }, phrase = Phrase {}
+  var statement = Statement { mailed_under, events: [] }, predicate = Predicate {}
   for at, token in tokens {
     match token {
       :docket(number) => {
         if begins_another_statement(tokens[at + 1..]) { fail Unclear {} }
-        phrase.add_docket(number, tokens.get(at - 1), leads)
+        predicate.add_docket(number, tokens.get(at - 1), leads)
       }
-      :passive(action) | :active(action) => {
+      :passive(verb) | :active(verb) => {
         is_active = token is :active(_)
-        if phrase.action is not none and not phrase.is_heading_for(action) {
+        if predicate.verb is not none and not predicate.is_heading_for(verb) {
           // The subjects carry over, as in "X is severed from Y and consolidated into Z".
           if tokens[..at].last_where(it => it is not :auxiliary) != :conjunction { fail Unclear {} }
-          phrase.add_to(edit statement, leads)
+          predicate.add_to(edit statement, leads)
           has_own = is_active and tokens.get(at + 1) is some(:docket(_))
-          phrase = Phrase { subjects: if has_own { Set() } else { phrase.subjects } }
-        } else if is_active and not phrase.subjects.is_empty() {
+          predicate = Predicate { subjects: if has_own { Set() } else { predicate.subjects } }
+        } else if is_active and not predicate.subjects.is_empty() {
           fail Unclear {}
         }
 
-        phrase.action = action
-        phrase.is_active = is_active
-        phrase.own_subjects = if is_active { Set() } else { phrase.subjects }
-        phrase.preposition = none
+        predicate.verb = verb
+        predicate.is_active = is_active
+        predicate.own_subjects = if is_active { Set() } else { predicate.subjects }
+        predicate.preposition = none
       }
-      :preposition(preposition) => if phrase.action is not none and preposition != :within {
-        phrase.preposition = preposition
+      :preposition(preposition) => if predicate.verb is not none and preposition != :within {
+        predicate.preposition = preposition
       }
-      :judge(name) => if phrase.action == :reassign and phrase.judge is none { phrase.judge = name }
+      :judge(name) => if predicate.verb == :reassign and predicate.judge is none {
+        predicate.judge = name
+      }
       :mention | :lead | :auxiliary | :conjunction | :pause | :granted | :denial | :doubt
         | :other => {}
     }
   }
 
-  phrase.add_to(edit statement, leads)
+  predicate.add_to(edit statement, leads)
   statement
 }
 
@@ -94,13 +96,14 @@ fn begins_another_statement(rest: [Token]) -> Bool {
       is not some(:passive(_) | :lead | :granted)
 }
 
-// Whether the phrase so far only announces the action, as in "ORDER SEVERING CASE: X is severed".
-fn Phrase.is_heading_for(self, action: Action) -> Bool {
-  @action == action and @into.is_empty() and @alongside.is_empty() and @from.is_empty()
+// Whether the predicate so far only announces the action, as in "ORDER SEVERING CASE: X is
+// severed".
+fn Predicate.is_heading_for(self, verb: Verb) -> Bool {
+  @verb == verb and @into.is_empty() and @alongside.is_empty() and @from.is_empty()
 }
 
-fn Phrase.add_docket(edit self, number: Str, previous: Token?, leads: Set<Text>) {
-  if previous is some(:preposition(preposition)) and (preposition == :within or @action is none) {
+fn Predicate.add_docket(edit self, number: Str, previous: Token?, leads: Set<Text>) {
+  if previous is some(:preposition(preposition)) and (preposition == :within or @verb is none) {
     // "The claims in X" aren't X itself. But "all filings are made in Y" may follow an order.
     if @into.has(number) or @alongside.has(number) { return }
     fail Unclear {}
@@ -111,7 +114,7 @@ fn Phrase.add_docket(edit self, number: Str, previous: Token?, leads: Set<Text>)
     some(:alongside) => @alongside.add(number)
     some(:from) => @from.add(number)
     some(:within) | none => {
-      if @action is not none and not @is_active and not leads.has(number) { fail Unclear {} }
+      if @verb is not none and not @is_active and not leads.has(number) { fail Unclear {} }
       @subjects.add(number)
       if @is_active { @own_subjects.add(number) }
     }
@@ -123,15 +126,15 @@ fn at_most_one(numbers: Set<Text>) -> Text? {
   copy numbers.keys().first()
 }
 
-fn Phrase.add_to(self, edit statement: Statement, leads: Set<Text>) {
+fn Predicate.add_to(self, edit statement: Statement, leads: Set<Text>) {
   statement.events.append(@events(leads))
-  if @action == :consolidate and @into.is_empty() and leads.is_empty() {
+  if @verb == :consolidate and @into.is_empty() and leads.is_empty() {
     statement.assumed_leads.append(@alongside.keys())
   }
 }
 
 // A list may have the lead in it, and a docket is never joined to itself, or taken from itself.
-fn Phrase.events(self, leads: Set<Text>) -> List<Event> {
+fn Predicate.events(self, leads: Set<Text>) -> List<Event> {
   from = at_most_one(@from)
   members = @subjects.filter(number => number != from)
   has_target = not @into.is_empty() or not @alongside.is_empty()
@@ -143,7 +146,7 @@ fn Phrase.events(self, leads: Set<Text>) -> List<Event> {
   }
 
   if @subjects.is_empty() { fail Unclear {} }
-  match @action else fail Unclear {} {
+  match @verb else fail Unclear {} {
     :sever | :deconsolidate => {
       if has_target { fail Unclear {} }
       members.map(member => Event.severance(member, from))

@@ -3,6 +3,7 @@
 import text/words { is_one_of }
 import ./outlines { case_names, is_initials, is_name_word }
 import ./tokens { Word }
+import ./vocabulary { is_case_word }
 
 // Whether a docket after "to" may only say which judge is meant, as in "to the judge handling X".
 pub fn has_indirect_lead(words: [Word]) -> Bool {
@@ -66,12 +67,14 @@ fn find_lead(words: [Word]) -> Int? {
   none
 }
 
-const links = """
+// These and the words for a case may stand before a new lead. They aren't the linking words that
+// may stand before a verb: "new" is only here, and "related" is only there.
+const words_before_target = """
   , & and from to into under the this these both it them new current former lead member civil civ
-  case cases action actions docket dockets dkt matter matters no nos number numbers
+  docket dockets dkt matter matters no nos number numbers
   """
 
-// Whether there are only dockets, case names and links before `target`.
+// Whether there are only dockets, case names and those words before `target`.
 fn is_direct(words: [Word], target: Int) -> Bool {
   names = case_names(words, 0)
   var at = 0
@@ -82,7 +85,8 @@ fn is_direct(words: [Word], target: Int) -> Bool {
     } else if words[at..].first_items(3).map(it => it.plain) == ["as", "well", "as"] {
       at += 3
     } else if word.token is some(:docket(_))
-        or is_one_of(word.plain, links)
+        or is_case_word(word.plain)
+        or is_one_of(word.plain, words_before_target)
         or is_initials(words, at) {
       at += 1
     } else {

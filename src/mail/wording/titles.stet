@@ -6,6 +6,7 @@ import ./docket_numbers { Context }
 import ./lists { has_bare_number }
 import ./outlines { is_name_word, outline }
 import ./tokens { Word, tokenize }
+import ./vocabulary { is_case_word }
 
 // A title such as "ORDER CONSOLIDATING CASES" names no case, and `events` carry out all of it.
 pub fn is_title(clause: Clause, events: [Event], context: Context) -> Bool {
@@ -30,7 +31,10 @@ fn has_party_case(words: [Word]) -> Bool {
     if word.plain != "the" { continue }
     rest = words[at + 1..]
     end = rest.find_where(it => not is_name_word(it)) else continue
-    if end > 0 and is_one_of(rest[end].written, "case cases action actions matter") { return true }
+
+    // It has to be in lower case, since "the Member Case" names none. "Matter" will do here too.
+    noun = rest[end].written
+    if end > 0 and (is_case_word(noun) or noun == "matter") { return true }
   }
 
   false

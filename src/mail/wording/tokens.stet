@@ -4,15 +4,15 @@ import text/words { has_digit, is_one_of }
 import ./docket_numbers { Context }
 import ./judges { judge_at }
 import ./sentences { Sentence }
-import ./vocabulary { Action, has_action, plain_word }
+import ./vocabulary { Verb, has_verb_stem, is_case_word, plain_word }
 
 pub type Preposition = into | alongside | from | within
 
 pub type Token =
-  | docket(Text)     // a number, or `this_case`
-  | passive(Action)  // "is severed"
-  | active(Action)   // "severing"
-  | mention          // an action that's spoken of but not taken, as in "motion to sever"
+  | docket(Text)   // a number, or `this_case`
+  | passive(Verb)  // "is severed"
+  | active(Verb)   // "severing"
+  | mention        // an action that's spoken of but not taken, as in "motion to sever"
   | preposition(Preposition)
   | lead  // "lead case"
   | judge(Text)
@@ -92,7 +92,7 @@ fn Words.is_naming_verb(self, at: Int) -> Bool {
 }
 
 // Returns the words as they're written and as they're compared. "De-consolidated" and
-// "unconsolidated" are spelled as Action does, even if a line of the mail ended at the hyphen.
+// "unconsolidated" are spelled as Verb does, even if a line of the mail ended at the hyphen.
 fn spell(sentence: Sentence) -> (List<Text>, List<Text>) {
   var all_written = List<Text>(), all_plain = List<Text>()
   for written in sentence {
@@ -143,7 +143,7 @@ fn Words.is_docket(self, at: Int) -> Bool { 0 <= at < @dockets.size and @dockets
 
 // Whether this is "case" in "this case" or "Case severed", with no number to say which.
 fn Words.is_this_case(self, at: Int) -> Bool {
-  if @at(at) is not "case" | "action" | "matter" { return false }
+  if not is_single_case(@at(at)) { return false }
   if @at(at - 1) == "this" {
     var next = at + 1
     while is_one_of(@at(next), ", no number") { next += 1 }
@@ -154,19 +154,22 @@ fn Words.is_this_case(self, at: Int) -> Bool {
   }
 
   verb = if @at(at + 1) == "is" { at + 2 } else { at + 1 }
-  (at == 0 or is_one_of(@at(at - 1), ", the")) and Action.all.any(it => it.participle == @at(verb))
+  (at == 0 or is_one_of(@at(at - 1), ", the")) and Verb.all.any(it => it.participle == @at(verb))
 }
+
+// "This case" is never a plural, and may be "this matter".
+fn is_single_case(word: Str) -> Bool { word is "case" | "action" | "matter" }
 
 // Returns none for a word that may come between two others without changing how they relate.
 fn Words.token(self, at: Int) -> Token? {
   if @dockets[at] is some(number) { return :docket(number) }
   word = @plain[at]
-  for action in Action.all {
-    if word == action.participle { return @participle(at, action) }
-    if word == action.infinitive and @granted_at == at { return :active(action) }
-    if word == action.gerund and @is_own_act(at) { return :active(action) }
-    if word.strip_suffix("s") == action.infinitive { return :active(action) }
-    if word == action.infinitive or word == action.gerund or word == action.noun { return :mention }
+  for verb in Verb.all {
+    if word == verb.participle { return @participle(at, verb) }
+    if word == verb.infinitive and @granted_at == at { return :active(verb) }
+    if word == verb.gerund and @is_own_act(at) { return :active(verb) }
+    if word.strip_suffix("s") == verb.infinitive { return :active(verb) }
+    if word == verb.infinitive or word == verb.gerund or word == verb.noun { return :mention }
   }
 
   if @is_unread_verb(at) { return :mention }
@@ -179,6 +182,7 @@ fn Words.token(self, at: Int) -> Token? {
     return :doubt
   }
 
+  if is_case_word(word) { return none }
   match word[..] {
     "into" | "to" | "under" => :preposition(:into)
     "with" => :preposition(:alongside)
@@ -192,7 +196,7 @@ fn Words.token(self, at: Int) -> Token? {
     "not" | "never" | "neither" | "nor" | "longer" | "except" | "but" | "if" | "unless" => :doubt
     "whether" | "why" | "should" | "would" | "will" | "was" | "were" | "previously" => :doubt
     "vacating" | "vacated" | "requests" | "argues" | "proposes" | "recommends" => :doubt
-    "case" | "cases" | "action" | "actions" | "docket" | "dockets" | "civil" | "member" => none
+    "docket" | "dockets" | "civil" | "member" => none
     "no" | "nos" | "number" | "numbers" | "the" | "this" | "as" | "designated" => none
     "civ" | "dkt" if @leads_to_docket(at + 1) => none
     else => :other
@@ -202,38 +206,36 @@ fn Words.token(self, at: Int) -> Token? {
 // Tells "Dkt. No. X" from "Dkt. No. 12", which cites a document.
 fn Words.leads_to_docket(self, at: Int) -> Bool {
   var next = at
-  while is_one_of(@at(next), "action actions case cases no nos") { next += 1 }
+  while is_case_word(@at(next)) or is_one_of(@at(next), "no nos") { next += 1 }
   @is_docket(next)
 }
 
 // Tells "is consolidated" and "consolidated into" from "the consolidated complaint".
-fn Words.participle(self, at: Int, action: Action) -> Token {
+fn Words.participle(self, at: Int, verb: Verb) -> Token {
   (previous, next) = (@at(at - 1), @at(at + 1))
   if is_one_of(previous, "is are been") or previous == "be" and @at(at - 2) == "shall" {
-    return :passive(action)
+    return :passive(verb)
   }
 
   if is_one_of(previous, "be not longer was were") { return :mention }
   has_subject =
-    at == 0 or has_digit(previous) or is_one_of(previous, "case cases action actions and ,")
+    at == 0 or has_digit(previous) or is_case_word(previous) or is_one_of(previous, "and ,")
   is_verb = next.is_empty() or is_one_of(next, "into with under to from for as and ,")
-  if has_subject and is_verb { return :passive(action) }
+  if has_subject and is_verb { return :passive(verb) }
 
   // As in "Case reassigned at random to X".
-  goes_somewhere = action == :reassign
-    and has_subject
-    and not is_one_of(next, "case cases action actions")
-    and @plain[at..].has("to")
+  goes_somewhere =
+    verb == :reassign and has_subject and not is_case_word(next) and @plain[at..].has("to")
   if goes_somewhere or @is_unread_verb(at) { :mention } else { :other }
 }
 
 // Whether this may be the verb, as in "is reconsolidated", "stands severed" or "re-assigning".
 fn Words.is_unread_verb(self, at: Int) -> Bool {
-  if not has_action(@plain[at]) { return false }
+  if not has_verb_stem(@plain[at]) { return false }
   word = @plain[at].replace("-", "")
-  Action.all.any(action => {
-    [action.infinitive, action.gerund, action.noun].any(form => word.ends_with(form))
-      or word.contains(action.participle) and not @is_adjective(at)
+  Verb.all.any(verb => {
+    [verb.infinitive, verb.gerund, verb.noun].any(form => word.ends_with(form))
+      or word.contains(verb.participle) and not @is_adjective(at)
   })
 }
 
