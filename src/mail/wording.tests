@@ -1,5 +1,6 @@
 import random
 import history/dockets { DocketList }
+import history/notices { Event }
 import ./shorthand { Choice, in_full, pick }
 
 // What a text says by itself, if "this case" is the docket that it was mailed under.

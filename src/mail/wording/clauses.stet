@@ -1,11 +1,11 @@
 // Splits a sentence at its semicolons, and decides which clauses may change who is joined.
 import text/words { is_one_of }
 import ./docket_numbers { Context }
+import ./leads { named_leads }
 import ./lists { has_unread_item, has_unread_number, split_outside_lists }
 import ./objects { has_stray_docket }
 import ./outlines { Part, has_verb, is_verb, outline, request_start, tokens_without_caption }
 import ./sentences { Sentence }
-import ./statements { named_leads }
 import ./subjects { Subjects, find_subjects }
 import ./targets { has_doubtful_judge, has_indirect_lead }
 import ./tokens { Token, Word, tokenize, tokens_in }
@@ -32,6 +32,8 @@ pub data Clause {
   // A request or a refusal stands before its verb.
   is_request: Bool,
 }
+
+pub fn Clause.has_verb(self) -> Bool { @tokens.any(token => token.is_verb()) }
 
 pub fn split(sentence: Sentence, context: Context) -> List<Clause> {
   var clauses = List<Clause>(), is_conditional = false, is_reported = false, follows_order = true

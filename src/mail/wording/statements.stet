@@ -1,33 +1,10 @@
 // Works out which dockets one sentence of an order acts on. It gives up rather than guess.
 import history/notices { Event, Statement, this_case }
+import ./leads { Leads }
 import ./tokens { Preposition, Token }
 import ./vocabulary { Verb }
 
 pub data Unclear {}
-
-// Returns the dockets that a sentence calls the lead, as in "lead case X" or "X is the lead".
-pub fn named_leads(tokens: [Token]) -> List<Text> {
-  var leads = List<Text>()
-  words = tokens.filter(token => token is not :pause | :auxiliary)
-  var position = 0  // in `words`
-  for at, token in tokens {
-    if token is :pause | :auxiliary { continue }
-    if token is :lead {
-      // "With X, the lead case is Y" isn't about X.
-      if tokens.get(at + 1) != :pause and words.get(position + 1) is some(:docket(number)) {
-        leads.push(number)
-      } else if words.get(position - 1) is some(:docket(number)) {
-        leads.push(number)
-      } else if words.get(position + 1) is some(:docket(number)) {
-        leads.push(number)
-      }
-    }
-
-    position += 1
-  }
-
-  leads
-}
 
 // One verb, and the dockets around it by the part that they play.
 data Predicate {
@@ -44,8 +21,7 @@ data Predicate {
   preposition: Preposition? = none,
 }
 
-// `leads` are the dockets that the whole order names as the lead.
-pub fn read_sentence(sentence: [Token], leads: Set<Text>, mailed_under: Str) -> Statement
+pub fn read_sentence(sentence: [Token], leads: Leads, mailed_under: Str) -> Statement
     fails Unclear {
   if sentence.any(token => token is :doubt | :denial) { fail Unclear {} }
 
@@ -102,7 +78,7 @@ fn Predicate.is_heading_for(self, verb: Verb) -> Bool {
   @verb == verb and @into.is_empty() and @alongside.is_empty() and @from.is_empty()
 }
 
-fn Predicate.add_docket(edit self, number: Str, previous: Token?, leads: Set<Text>) {
+fn Predicate.add_docket(edit self, number: Str, previous: Token?, leads: Leads) {
   if previous is some(:preposition(preposition)) and (preposition == :within or @verb is none) {
     // "The claims in X" aren't X itself. But "all filings are made in Y" may follow an order.
     if @into.has(number) or @alongside.has(number) { return }
@@ -114,7 +90,7 @@ fn Predicate.add_docket(edit self, number: Str, previous: Token?, leads: Set<Tex
     some(:alongside) => @alongside.add(number)
     some(:from) => @from.add(number)
     some(:within) | none => {
-      if @verb is not none and not @is_active and not leads.has(number) { fail Unclear {} }
+      if @verb is not none and not @is_active and not leads.chosen.has(number) { fail Unclear {} }
       @subjects.add(number)
       if @is_active { @own_subjects.add(number) }
     }
@@ -126,15 +102,15 @@ fn at_most_one(numbers: Set<Text>) -> Text? {
   copy numbers.keys().first()
 }
 
-fn Predicate.add_to(self, edit statement: Statement, leads: Set<Text>) {
+fn Predicate.add_to(self, edit statement: Statement, leads: Leads) {
   statement.events.append(@events(leads))
-  if @verb == :consolidate and @into.is_empty() and leads.is_empty() {
-    statement.assumed_leads.append(@alongside.keys())
+  if @verb == :consolidate and @into.is_empty() and leads.chosen.is_empty() {
+    statement.assumed_leads.append(@alongside.difference(leads.former).keys())
   }
 }
 
 // A list may have the lead in it, and a docket is never joined to itself, or taken from itself.
-fn Predicate.events(self, leads: Set<Text>) -> List<Event> {
+fn Predicate.events(self, leads: Leads) -> List<Event> {
   from = at_most_one(@from)
   members = @subjects.filter(number => number != from)
   has_target = not @into.is_empty() or not @alongside.is_empty()
@@ -158,7 +134,7 @@ fn Predicate.events(self, leads: Set<Text>) -> List<Event> {
     :consolidate => {
       if from is not none { fail Unclear {} }
       lead = at_most_one(@into)
-        else at_most_one(leads)
+        else at_most_one(leads.chosen)
         else at_most_one(@alongside)
         else fail Unclear {}
       named = @subjects.union(@alongside)
