@@ -125,12 +125,12 @@ fn add_wording(edit notice: Notice, draft: Draft, dockets: DocketList, stands: B
     } else if text != notice.text and has_stamp(text) and not stands {
       // Whether it's quoted depends on the filing's other copies.
       notice.stamped_rows.push_unique(text)
-    } else if text != notice.text and (reading.is_unclear or adds_events) {
+    } else if text != notice.text and (reading.is_unclear() or adds_events) {
       notice.remarks.push(sheet_says(text))
     }
 
     notice.statements.append(reading.statements)
-    if reading.is_unclear { notice.remarks.push_unique(unclear_order) }
+    if reading.is_unclear() { notice.remarks.push_unique(unclear_order) }
   }
 }
 

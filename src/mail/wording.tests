@@ -1,6 +1,7 @@
 import random
 import history/dockets { DocketList }
 import history/notices { Event }
+import text/words { is_one_of }
 import ./shorthand { Choice, in_full, pick }
 
 // What a text says by itself, if "this case" is the docket that it was mailed under.
@@ -9,7 +10,7 @@ data Reading { events: List<Event> = [], is_unclear: Bool = false }
 fn Wording.alone(self) -> Reading {
   Reading {
     events: @statements.flat_map(statement => statement.resolved()),
-    is_unclear: @is_unclear,
+    is_unclear: @is_unclear(),
   }
 }
 
@@ -152,7 +153,7 @@ const openings = """
   Pursuant to Rule 42(a),|Accordingly, pursuant to Fed. R. Civ. P. 42(a)(2), IT IS ORDERED that
   """
 
-const subjects = """
+const plain_subjects = """
   A1|Case No. A1 (ABC)|Birch v. Acme, Inc., A1,|A1 (Bank of Utah et al. v. The Acme Co.)|
   In re Acme Widget Litigation, A1,|BIRCH V. ACME CORP., A1,
   """
@@ -162,7 +163,12 @@ data PlainOrder { heading: Choice, opening: Choice, subject: Choice, verb: Choic
 
 fn PlainOrder.pieces(self) -> List<Text> {
   verbs = "is consolidated with L3|shall be severed from L3|reassigned to lead case L3"
-  [pick(headings, @heading), pick(openings, @opening), pick(subjects, @subject), pick(verbs, @verb)]
+  [
+    pick(headings, @heading),
+    pick(openings, @opening),
+    pick(plain_subjects, @subject),
+    pick(verbs, @verb),
+  ]
 }
 
 fn PlainOrder.event(self) -> Event {

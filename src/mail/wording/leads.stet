@@ -15,7 +15,7 @@ pub data Leads {
 pub fn Leads.of(clauses: [Clause]) -> Leads {
   var called = Set<Text>(), left = Set<Text>()
   for clause in clauses {
-    if not clause.is_plain { continue }
+    if not clause.is_plain() { continue }
 
     // "Severed from lead case X" only says which lead is left.
     sources = Set.of(dockets_after_from(clause.tokens))
@@ -60,13 +60,13 @@ fn dockets_after_from(sentence: [Token]) -> List<Text> {
   leads
 }
 
-
 // Whether wording that isn't plain names a lead, and the order was taken to have other ones.
 pub fn has_other_lead(all: [Clause], events: [Event]) -> Bool {
   chosen =
     Set.of(events.filter_map(event => if event is :consolidation(_, lead) { lead } else { none }))
   not chosen.is_empty()
     and all.any(
-      clause => not clause.is_plain and named_leads(clause.tokens).any(lead => not chosen.has(lead))
+      clause => not clause.is_plain()
+        and named_leads(clause.tokens).any(lead => not chosen.has(lead))
     )
 }

@@ -21,7 +21,7 @@ pub fn outline(words: [Word], context: Context) -> List<Part> {
     } else if phrase_size(words[at..], conditions) is not none {
       parts.push(:condition)
     } else if begins_limit(words[at..], context) and can_be_limited(parts) {
-      parts.push(:token(:doubt))
+      parts.push(:token(:caveat))
     } else if names.get(at) is some(end) {
       parts.push(:case_name)
       size = end - at

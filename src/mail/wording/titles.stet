@@ -2,27 +2,26 @@
 import history/notices { Event }
 import text/words { is_one_of }
 import ./clauses { Clause }
-import ./docket_numbers { Context }
-import ./lists { has_bare_number }
-import ./outlines { is_name_word, outline }
-import ./tokens { Word, tokenize }
+import ./lists { has_bare_number, has_unread_item, has_unread_number }
+import ./outlines { is_name_word }
+import ./tokens { Word }
 import ./vocabulary { is_case_word }
 
 // A title such as "ORDER CONSOLIDATING CASES" names no case, and `events` carry out all of it.
-pub fn is_title(clause: Clause, events: [Event], context: Context) -> Bool {
-  words = tokenize(clause.written, context)
-  not names_case(clause, words, context)
-    and (clause.is_plain or not clause.tokens.any(token => token is :passive(_)))
-    and words.flat_map(word => kinds_in(word)).all(kind => events.any(it => kind_of(it) == kind))
+pub fn is_title(clause: Clause, events: [Event]) -> Bool {
+  kinds = clause.words.flat_map(word => kinds_in(word))
+  not names_case(clause)
+    and (clause.is_plain() or not clause.tokens.any(token => token is :passive(_)))
+    and kinds.all(kind => events.any(event => kind_of(event) == kind))
 }
 
-fn names_case(clause: Clause, words: [Word], context: Context) -> Bool {
+fn names_case(clause: Clause) -> Bool {
   clause.tokens.any(token => token is :docket(_))
-    or clause.has_unread_item
-    or clause.has_unread_number
-    or has_bare_number(words)
-    or outline(words, context).has(:case_name)
-    or has_party_case(words)
+    or has_unread_item(clause.words, clause.parts)
+    or clause.has_judge() and has_unread_number(clause.words)
+    or has_bare_number(clause.words)
+    or clause.parts.has(:case_name)
+    or has_party_case(clause.words)
 }
 
 // Whether it names a case as "the Birch action" does.

@@ -21,7 +21,7 @@ pub type Token =
   | pause  // a comma, a colon or a bracket
   | granted
   | denial
-  | doubt  // a word that may undo or limit the rest of the sentence
+  | caveat  // a word that may undo or limit the rest of the sentence
   | other
 
 pub fn Token.is_verb(self) -> Bool { self is :passive(_) | :active(_) }
@@ -179,7 +179,7 @@ fn Words.token(self, at: Int) -> Token? {
   }
 
   if word == "may" and @at(at + 1) == "be" or word == "part" and @at(at - 1) == "in" {
-    return :doubt
+    return :caveat
   }
 
   if is_case_word(word) { return none }
@@ -193,9 +193,9 @@ fn Words.token(self, at: Int) -> Token? {
     "," => :pause
     "granted" | "granting" | "grants" => :granted
     "deny" | "denies" | "denying" | "denied" => :denial
-    "not" | "never" | "neither" | "nor" | "longer" | "except" | "but" | "if" | "unless" => :doubt
-    "whether" | "why" | "should" | "would" | "will" | "was" | "were" | "previously" => :doubt
-    "vacating" | "vacated" | "requests" | "argues" | "proposes" | "recommends" => :doubt
+    "not" | "never" | "neither" | "nor" | "longer" | "except" | "but" | "if" | "unless" => :caveat
+    "whether" | "why" | "should" | "would" | "will" | "was" | "were" | "previously" => :caveat
+    "vacating" | "vacated" | "requests" | "argues" | "proposes" | "recommends" => :caveat
     "docket" | "dockets" | "civil" | "member" => none
     "no" | "nos" | "number" | "numbers" | "the" | "this" | "as" | "designated" => none
     "civ" | "dkt" if @leads_to_docket(at + 1) => none
