@@ -133,11 +133,12 @@ fn Statement.resolve(self, event: Event) -> Event? {
   }
 }
 
-// The remark for a sentence that's left to the clerk.
-pub const unclear_order = "it may order a consolidation, severance or reassignment that isn't shown"
-
-// The remark that quotes a docket sheet's row.
-pub fn sheet_says(row: Str) -> Text { "its docket sheet says: {row}" }
+// What the clerk should check by hand, as far as one notice shows it.
+pub type Remark =
+  | unreadable_sheet
+  | no_one_row         // Its docket sheet has no row for the filing, or has several.
+  | row_differs(Text)  // This row says something that the notice's own text doesn't.
+  | unclear_order      // A sentence is left to the clerk.
 
 pub data Notice {
   number: Int,  // its position in the mailbox, from 1
@@ -147,7 +148,7 @@ pub data Notice {
   // Its docket sheets' rows that have a stamp, and differ from `text`.
   stamped_rows: List<Text> = [],
   statements: List<Statement> = [],
-  remarks: List<Text> = [],  // what the clerk should check by hand
+  remarks: List<Remark> = [],
   message_id: Text? = none,
   mailed_on: time.Date? = none,
 }
@@ -161,7 +162,7 @@ pub fn has_stamp(text: Str) -> Bool {
 pub fn Notice.is_stamped(self) -> Bool { has_stamp(@text) or not @stamped_rows.is_empty() }
 
 // Whether it has an order, or wording that's left to the clerk.
-pub fn Notice.may_order(self) -> Bool { not @statements.is_empty() or @remarks.has(unclear_order) }
+pub fn Notice.may_order(self) -> Bool { not @statements.is_empty() or @remarks.has(:unclear_order) }
 
 fn Notice.version(self) -> Version { Version.of(@docket, @mailed_on, @text) }
 

@@ -3,7 +3,7 @@ import time
 import zone
 import extra/mime
 import history/dockets { DocketList }
-import history/notices { FilingKey, Notice, has_stamp, sheet_says, unclear_order }
+import history/notices { FilingKey, Notice, Remark, has_stamp }
 import ./fields { Field, Fields, Flaw, parse_docket }
 import ./html_text { html_text }
 import ./sheets { Sheet }
@@ -16,7 +16,7 @@ data Draft {
   text: Text = "",
   sheet_texts: List<SheetText> = [],
   sheet_docket: Text? = none,
-  remarks: List<Text> = [],
+  remarks: List<Remark> = [],
 }
 
 // A docket sheet's text for the filing. "This case" in it is the sheet's docket, if it names one.
@@ -93,7 +93,7 @@ fn read_sheet(part: mime.Part) -> Sheet? {
 
 fn Draft.add_sheet(edit self, part: mime.Part) {
   sheet = read_sheet(part) else {
-    @remarks.push_unique("its docket sheet can't be read")
+    @remarks.push_unique(:unreadable_sheet)
     return
   }
 
@@ -107,7 +107,7 @@ fn Draft.add_sheet(edit self, part: mime.Part) {
     })
   } else {
     @fields.add_from_sheet(sheet.heading, Fields {})
-    @remarks.push_unique("its docket sheet has no one entry for this filing")
+    @remarks.push_unique(:no_one_row)
   }
 }
 
@@ -126,11 +126,11 @@ fn add_wording(edit notice: Notice, draft: Draft, dockets: DocketList, stands: B
       // Whether it's quoted depends on the filing's other copies.
       notice.stamped_rows.push_unique(text)
     } else if text != notice.text and (reading.is_unclear() or adds_events) {
-      notice.remarks.push(sheet_says(text))
+      notice.remarks.push(:row_differs(text))
     }
 
     notice.statements.append(reading.statements)
-    if reading.is_unclear() { notice.remarks.push_unique(unclear_order) }
+    if reading.is_unclear() { notice.remarks.push_unique(:unclear_order) }
   }
 }
 

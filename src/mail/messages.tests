@@ -118,7 +118,7 @@ test "an order that only the docket sheet has is about the sheet's docket, and i
   notice = read(with_sheet("{labelled}Docket Text: ORDER.", sheet))
   expect notice.docket == "1:24-cv-00001"
   expect events(notice) == [:consolidation("1:24-cv-00002", "1:24-cv-00001")]
-  expect notice.remarks == ["its docket sheet says: Case consolidated into 1:24-cv-1."]
+  expect notice.remarks == [:row_differs("Case consolidated into 1:24-cv-1.")]
 }
 
 test "a docket sheet that disagrees is a flaw" {
@@ -136,9 +136,8 @@ test "a docket sheet that's no help gets a remark, and other attachments are lef
     with_sheet(labelled, "%PDF", "Content-Type: application/pdf; name=docket.pdf"),
     with_sheet(labelled, "{sheet}\n50,13,\"unclosed"),
   )
-  expect read(unreadable).remarks == ["its docket sheet can't be read"]
-  expect read(with_sheet(labelled, sheet.replace("40,12", "41,12"))).remarks
-    == ["its docket sheet has no one entry for this filing"]
+  expect read(unreadable).remarks == [:unreadable_sheet]
+  expect read(with_sheet(labelled, sheet.replace("40,12", "41,12"))).remarks == [:no_one_row]
   expect read(with_sheet(labelled, "%PDF", "Content-Type: application/pdf; name=order.pdf")).remarks
     .is_empty()
 }
@@ -159,7 +158,7 @@ test "a condition that only the docket sheet has is left to the clerk, and is qu
     )
   )
   expect events(notice).is_empty()
-  expect notice.remarks == ["its docket sheet says: {text}", unclear_order]
+  expect notice.remarks == [:row_differs(text), :unclear_order]
 }
 
 type Digit = Int where 1 <= it <= 2

@@ -6,11 +6,12 @@ import history/copies { Ruling }
 import history/corrections { Correction }
 import history/dockets { DocketId, DocketList }
 import history/lineage { Accepted, Lineage, Move, Reason }
-import history/notices { Filing, FilingKey, Notice, sheet_says, unclear_order }
+import history/notices { Filing, FilingKey, Notice }
 import history/orders { Conflict }
 import history/timelines { Stay }
 import mail/mailboxes { Mailbox, Unreadable }
 import unicode/wrapping
+import ./marks { Mark, wording_marks }
 
 const text_width = 88.0
 
@@ -32,9 +33,8 @@ fn Report.line(edit self, depth: Int, line: Str) {
   @text.push('\n')
 }
 
-// Something that didn't stop a notice from being placed, but that the clerk should look at.
-fn Report.check(edit self, remark: Str) {
-  @line(3, "CHECK: {remark}")
+fn Report.check(edit self, mark: Mark) {
+  @line(3, "CHECK: {mark.words()}")
   @checks += 1
 }
 
@@ -146,24 +146,12 @@ fn Report.add_corrections(edit self, depth: Int, corrections: [Correction]) {
 fn Report.add_copy(edit self, role: Str, listed: Listed, ruling: Ruling, strays: Set<Int>) {
   notice = listed.notice
   @line(2, "{role}: {describe_notice(notice)}")
-  if listed.is_replaced { return @check("a later notice replaces it") }
+  if listed.is_replaced { return @check(:replaced) }
 
-  ignores_wording = ruling.has_withdrawn_order or ruling.is_corrected
-  for remark in notice.remarks {
-    if remark != unclear_order or not ignores_wording { @check(remark) }
-  }
-
-  if ruling.has_withdrawn_order {
-    for row in notice.stamped_rows { @check(sheet_says(row)) }
-    @check("it may have been entered in error, so its order isn't shown")
-  }
-
-  if ruling.is_unclear and not notice.remarks.has(unclear_order) { @check(unclear_order) }
-  for lead in ruling.doubtful_leads { @check("only the order of the words makes {lead} the lead") }
+  for mark in wording_marks(notice, ruling) { @check(mark) }
   if strays.has(notice.number) {
     is_listed = @dockets.id(notice.key.court, notice.docket) is not none
-    problem = if is_listed { "wasn't in this group then" } else { "isn't on the docket list" }
-    @check("{notice.docket} {problem}")
+    @check(if is_listed { :outside_group(notice.docket) } else { :unlisted(notice.docket) })
   }
 }
 

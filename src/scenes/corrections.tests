@@ -1,5 +1,4 @@
 // What the clerk's corrections do, and how they're shown.
-import history/notices { unclear_order }
 import server/scenarios { CommandResult, run_command }
 import ./mailing { mail, with_rows }
 import ./running { marks, refusal, run_five, with_tool }
@@ -7,7 +6,8 @@ import ./running { marks, refusal, run_five, with_tool }
 // Returns the marks of filing 10, which has these actions, with a bar between them.
 fn marks_after(mails: [Text], actions: Str) -> Text {
   lines = actions.split(',').map(action => "nysd | 10 | 1 | {action}")
-  marks(run_five(mails, lines).stdout).join("|").replace(unclear_order, "unclear")
+  unclear = "it may order a consolidation, severance or reassignment that isn't shown"
+  marks(run_five(mails, lines).stdout).join("|").replace(unclear, "unclear")
 }
 
 test "a corrected order loses its marks, and later filings are judged by it" with scenarios {
