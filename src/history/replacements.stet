@@ -1,6 +1,6 @@
 // Finds the notices that a court has replaced, by mailing them again with another wording.
-import printf
 import time
+import text/display { as_quoted, printable }
 
 // A copy of a filing, with its docket and its text as the report shows them.
 pub data Version { docket: Text, day: time.Date?, text: Text }
@@ -8,11 +8,7 @@ pub data Version { docket: Text, day: time.Date?, text: Text }
 pub fn Version.of(docket: Str, day: time.Date?, text: Str) -> Version {
   claim result.day == day
 
-  Version {
-    docket: printf.replace_control_chars(docket),
-    day,
-    text: printf.replace_control_chars(text.words().list().join(" ")),
-  }
+  Version { docket: printable(docket), day, text: as_quoted(text) }
 }
 
 // The rule, for two versions of one filing.

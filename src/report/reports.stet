@@ -1,7 +1,6 @@
 // Writes the histories and the contradictions as text for the clerk.
 pub module
 
-import printf
 import history/copies { Ruling }
 import history/corrections { Correction }
 import history/dockets { DocketId, DocketList }
@@ -10,10 +9,8 @@ import history/notices { Filing, FilingKey, Notice }
 import history/orders { Conflict }
 import history/timelines { Stay }
 import mail/mailboxes { Mailbox, Unreadable }
-import unicode/wrapping
+import text/display { printable, quote_rows }
 import ./marks { Mark, wording_marks }
-
-const text_width = 88.0
 
 type Report { dockets: read DocketList, lineage: read Lineage, text: Text = "", checks: Int = 0 }
 
@@ -29,7 +26,7 @@ pub fn render(dockets: DocketList, mailbox: Mailbox, lineage: Lineage) -> Text {
 // All output goes through here, so that mail can't forge a line or control the terminal.
 fn Report.line(edit self, depth: Int, line: Str) {
   @text.add("  ".repeat(depth))
-  @text.add(printf.replace_control_chars(line))
+  @text.add(printable(line))
   @text.push('\n')
 }
 
@@ -156,10 +153,7 @@ fn Report.add_copy(edit self, role: Str, listed: Listed, ruling: Ruling, strays:
 }
 
 fn Report.quote(edit self, text: Str) {
-  if text.is_empty() { return }
-  for row in wrapping.at_spaces(text, text_width, word => F64(word.char_count())) {
-    @line(3, "| {row}")
-  }
+  for row in quote_rows(text) { @line(3, "| {row}") }
 }
 
 fn document(key: FilingKey) -> Text {
