@@ -2,9 +2,10 @@
 import cli
 import io
 import system
-import history/corrections { Correction, standing }
+import history/corrections { Correction }
 import history/dockets { BadLine, DocketList }
 import history/lineage
+import history/stamps { filings_that_stand }
 import mail/correction_files { parse_corrections }
 import mail/mailboxes { Mailbox }
 import report/reports
@@ -41,7 +42,7 @@ fn read_corrections(given: cli.File?, dockets: DocketList) -> List<Correction> {
 fn read_mailbox(file: cli.FileOrDash, dockets: DocketList, corrections: [Correction]) -> Mailbox {
   {
     var reader = io.reader_or_stdin(file.path())
-    Mailbox.read(dockets, standing(corrections), () => reader.next())
+    Mailbox.read(dockets, filings_that_stand(corrections), () => reader.next())
   } catch e {
     message: Text = match e {
       io.Error(problem) => problem.unquoted()

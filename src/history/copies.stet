@@ -7,6 +7,7 @@ import ./copy_rules { Copies, is_severance, is_this_lead, names_own_docket, targ
 import ./dockets { DocketId, DocketList, is_later }
 import ./notices { Event, Filing, Statement, this_case }
 import ./order_rules { are_groups }
+import ./stamps
 
 pub data Ruling {
   events: List<Event> = [],
@@ -47,8 +48,7 @@ pub fn combine(filing: Filing, leads: [DocketId], dockets: DocketList) -> Ruling
       }
     }
 
-  is_withdrawn =
-    filing.is_stamped() and not filing.corrections.any(correction => correction.action == :stands)
+  is_withdrawn = stamps.is_withdrawn(filing)
   if filing.corrections.any(correction => correction.action != :stands) {
     ordered = Set.of(filing.corrections.filter_map(correction => correction.event()))
     if is_withdrawn {

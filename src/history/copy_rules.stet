@@ -3,6 +3,7 @@
 import ./corrections { Correction }
 import ./dockets { DocketId, DocketList }
 import ./notices { Event, Filing, Notice, Statement, this_case }
+import ./stamps { is_stamped }
 
 // A filing's copies and corrections, and the groups that it finds.
 pub spec data Copies {
@@ -139,7 +140,7 @@ pub spec fn Copies.is_obeyed(self, statement: Statement) -> Bool {
 }
 
 pub spec fn Copies.is_withdrawn(self) -> Bool {
-  (@notices.any(it => it.is_stamped()) or @replaced.any(it => it.is_stamped()))
+  (@notices.any(it => is_stamped(it)) or @replaced.any(it => is_stamped(it)))
     and not @corrections.any(it => it.action is :stands)
 }
 
@@ -170,7 +171,7 @@ pub spec fn Copies.orders(self, event: Event) -> Bool {
 // The order of the mail doesn't change what a filing orders, and nor does a copy that comes twice.
 pub proof fn order_of_copies_is_ignored(a: Copies, b: Copies) {
   require identical(a, Copies { ..b, notices: a.notices, replaced: a.replaced })
-  require a.replaced.any(it => it.is_stamped()) == b.replaced.any(it => it.is_stamped())
+  require a.replaced.any(it => is_stamped(it)) == b.replaced.any(it => is_stamped(it))
   require a.notices.all(it => b.notices.any(other => say_the_same(it, other)))
   require b.notices.all(it => a.notices.any(other => say_the_same(it, other)))
   claim every event: Event { a.orders(event) == b.orders(event) }
@@ -211,7 +212,7 @@ pub proof fn order_of_corrections_is_ignored(a: Copies, b: Copies) {
 
 // A notice's number is its place in the mail, so it's left out.
 spec fn say_the_same(a: Notice, b: Notice) -> Bool {
-  a.docket == b.docket and a.statements == b.statements and a.is_stamped() == b.is_stamped()
+  a.docket == b.docket and a.statements == b.statements and is_stamped(a) == is_stamped(b)
 }
 
 // The same words are mailed to a whole group, so obeying every copy would break the group up.

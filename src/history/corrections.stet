@@ -16,8 +16,3 @@ pub fn Correction.event(self) -> Event? {
 
   if @action is :order(event) { event } else { none }
 }
-
-// Returns the filings that no stamp withdraws.
-pub fn standing(corrections: [Correction]) -> Set<FilingKey> {
-  Set.of(corrections.filter(it => it.action == :stands).map(it => it.key))
-}

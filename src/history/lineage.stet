@@ -7,9 +7,10 @@ import ./copies { Ruling, combine }
 import ./copy_rules { Copies }
 import ./corrections { Correction }
 import ./dockets { DocketId, DocketList }
-import ./notices { Event, Filing, FilingKey, Notice, collate, has_stamp }
+import ./notices { Event, Filing, FilingKey, Notice, collate }
 import ./order_rules { Order, are_groups }
 import ./orders { Conflict, leads_after }
+import ./stamps { has_stamp }
 import ./timelines { Entry, History, Memberships }
 
 // A docket's change of group. A docket that's on its own is its own group.

@@ -1,6 +1,7 @@
 import random
 import ./drawn
 import ./notices { Statement }
+import ./stamps { is_stamped }
 import ./timelines { Stay }
 
 // Each docket is named for its id.
@@ -315,7 +316,7 @@ test "the drawn corrections reach the cases that they're drawn for" {
     unmatched += lineage.unmatched.size
   }
 
-  stamped = accepted.filter(it => it.filing.copies.any(notice => notice.is_stamped()))
+  stamped = accepted.filter(it => it.filing.copies.any(notice => is_stamped(notice)))
   expect accepted.count(it => it.ruling.is_corrected and it.ruling.events.size > 1) >= 10
   expect stamped.count(it => it.ruling.has_withdrawn_order) >= 5
   expect stamped.count(it => not it.placement.moves.is_empty()) >= 5
@@ -343,6 +344,6 @@ test "the mended mailboxes reach the cases that they're drawn for" {
   withdrawn = accepted.filter(it => it.ruling.has_withdrawn_order)
   expect accepted.count(it => not it.placement.moves.is_empty()) >= 10
   expect accepted.count(it => it.filing.replaced.size > 1) >= 10
-  expect withdrawn.count(it => not it.filing.copies.any(notice => notice.is_stamped())) >= 5
+  expect withdrawn.count(it => not it.filing.copies.any(notice => is_stamped(notice))) >= 5
   expect rejected.count(it => it.reason is :impossible_order(_)) >= 10
 }

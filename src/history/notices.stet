@@ -153,14 +153,6 @@ pub data Notice {
   mailed_on: time.Date? = none,
 }
 
-// Whether a text has the words with which a court withdraws an entry.
-pub fn has_stamp(text: Str) -> Bool {
-  lower = text.lower_ascii()
-  lower.contains("entered in error") or lower.contains("filed in error")
-}
-
-pub fn Notice.is_stamped(self) -> Bool { has_stamp(@text) or not @stamped_rows.is_empty() }
-
 // Whether it has an order, or wording that's left to the clerk.
 pub fn Notice.may_order(self) -> Bool { not @statements.is_empty() or @remarks.has(:unclear_order) }
 
@@ -224,11 +216,6 @@ pub spec fn Filing.is_split_from(self, notices: [Notice]) -> Bool {
 }
 
 pub fn Filing.notice_count(self) -> Int { @copies.size + @replaced.size }
-
-// A later notice replaces an earlier one's wording, but doesn't lift its stamp.
-pub fn Filing.is_stamped(self) -> Bool {
-  @copies.any(notice => notice.is_stamped()) or @replaced.any(notice => notice.is_stamped())
-}
 
 // Gathers the notices into filings, in filing order.
 pub fn collate(notices: [Notice], corrections: [Correction] = []) -> List<Filing> {

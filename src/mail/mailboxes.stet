@@ -22,17 +22,16 @@ pub type Mailbox {
       == if 1 <= number <= @count { 1 } else { 0 }
   }
 
-// `standing` has the filings whose stamps the clerk says are about something else.
 pub fn Mailbox.read<E>(
   dockets: DocketList,
-  standing: Set<FilingKey>,
+  filings_that_stand: Set<FilingKey>,
   next_chunk: fn() -> List<u8>? fails E,
 ) -> Mailbox fails E | mbox.FormatError | mbox.TooLargeError {
   var mailbox = Mailbox {}, reader = mbox.Reader.new()
   reader.max_message_bytes = system.no_limit
   reader.trusts_content_length = false  // A wrong length could hide the next notice.
   while reader.next(() => next_chunk()) is some(message) {
-    if not is_folder_data(message) { mailbox.add(message.bytes, dockets, standing) }
+    if not is_folder_data(message) { mailbox.add(message.bytes, dockets, filings_that_stand) }
   }
 
   mailbox
@@ -45,11 +44,11 @@ fn is_folder_data(message: mbox.Message) -> Bool {
     and subject.contains("FOLDER INTERNAL DATA")
 }
 
-fn Mailbox.add(edit self, bytes: [u8], dockets: DocketList, standing: Set<FilingKey>) {
+fn Mailbox.add(edit self, bytes: [u8], dockets: DocketList, filings_that_stand: Set<FilingKey>) {
   claim @count == old @count + 1
 
   number = @count + 1
-  @notices.push(messages.read_notice(number, bytes, dockets, standing)) catch flaw {
+  @notices.push(messages.read_notice(number, bytes, dockets, filings_that_stand)) catch flaw {
     headers = mime.Headers.parse(bytes)
     @unreadable.push(Unreadable {
       number,

@@ -3,7 +3,8 @@ import time
 import zone
 import extra/mime
 import history/dockets { DocketList }
-import history/notices { FilingKey, Notice, Remark, has_stamp }
+import history/notices { FilingKey, Notice, Remark }
+import history/stamps { has_stamp }
 import ./fields { Field, Fields, Flaw, parse_docket }
 import ./html_text { html_text }
 import ./sheets { Sheet }
@@ -23,12 +24,12 @@ data Draft {
 // `own_text` is as in its row.
 data SheetText { docket: Text?, text: Text, own_text: Text? = none }
 
-// A notice of one of the `standing` filings is read as if its stamps were any other words.
+// A notice of one of the `filings_that_stand` is read as if its stamps were any other words.
 pub fn read_notice(
   number: Int,
   bytes: [u8],
   dockets: DocketList,
-  standing: Set<FilingKey> = Set(),
+  filings_that_stand: Set<FilingKey> = Set(),
 ) -> Notice fails Flaw {
   // A message that's cut short could still be read, but as another number or another order.
   (message, problems) = mime.parse(bytes, mime.Limits {})
@@ -51,7 +52,7 @@ pub fn read_notice(
     mailed_on: mailed_on(headers),
   }
 
-  stands = standing.has(notice.key)
+  stands = filings_that_stand.has(notice.key)
   add_wording(edit notice, draft, dockets, stands)
   notice
 }

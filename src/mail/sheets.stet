@@ -1,6 +1,6 @@
 // Reads a docket sheet: labelled lines, and then perhaps a table with a row for each entry.
 import csv
-import history/notices { has_stamp }
+import history/stamps { has_stamp }
 import text/words { has_letter_or_digit }
 import ./fields { Fields, Label, one_line, parse_document, parse_label, parse_number }
 

@@ -1,6 +1,7 @@
 // Reduces a clause to its dockets, case names, verbs and the words that aren't understood.
 // README.md lists the wording that's passed over here, so keep the two alike.
 import history/notices { this_case }
+import history/stamps { stamp_wordings }
 import text/words { is_one_of }
 import ./docket_numbers { Context }
 import ./tokens { Token, Word, tokens_in }
@@ -40,7 +41,7 @@ pub fn outline(words: [Word], context: Context) -> List<Part> {
 
 fn begins_limit(words: [Word], context: Context) -> Bool {
   phrase_size(words, limits) is not none
-    or not context.stands and phrase_size(words, stamps) is not none
+    or not context.stands and phrase_size(words, stamp_phrases) is not none
 }
 
 // Whether the next words would be about an order's verb, or its dockets.
@@ -121,8 +122,8 @@ const limits = phrases("""
   only? for? count|counts|claim|claims|counterclaim|counterclaims
   """)
 
-// So do these, unless the filing stands.
-const stamps = phrases("entered|filed in error")
+// So do a stamp's words, even with punctuation among them, unless the filing stands.
+const stamp_phrases = phrases(stamp_wordings.join("\n"))
 
 const askings = phrases("""
   ask|asks|asked|suggest|suggests|suggested|urge|urges|urged|propose|proposed that|to|for
