@@ -4,25 +4,20 @@ import zone
 import extra/mime
 import history/dockets { DocketList }
 import history/notices { FilingKey, Notice, Remark }
-import history/stamps { has_stamp }
 import ./fields { Field, Fields, Flaw, parse_docket }
 import ./html_text { html_text }
 import ./sheets { Sheet }
-import ./wording
+import ./sources { SheetRow, read_sources, remarks_on, shown_text, stamped_rows }
 import ./wording/docket_numbers { Context }
 
 // What a message says, before it's known to be a whole notice.
 data Draft {
   fields: Fields = Fields {},
   text: Text = "",
-  sheet_texts: List<SheetText> = [],
+  rows: List<SheetRow> = [],
   sheet_docket: Text? = none,
   remarks: List<Remark> = [],
 }
-
-// A docket sheet's text for the filing. "This case" in it is the sheet's docket, if it names one.
-// `own_text` is as in its row.
-data SheetText { docket: Text?, text: Text, own_text: Text? = none }
 
 // A notice of one of the `filings_that_stand` is read as if its stamps were any other words.
 pub fn read_notice(
@@ -43,18 +38,23 @@ pub fn read_notice(
   court = fields.court else sender_court(headers) else fail missing(:court)
   sequence = fields.sequence else fail missing(:sequence)
   document = fields.document else fail missing(:document)
-  var notice = Notice {
+  key = FilingKey { court, sequence, document }
+
+  mailed_under = dockets.complete(court, docket)
+  stands = filings_that_stand.has(key)
+  texts = read_sources(draft.text, draft.rows, Context { dockets, court, mailed_under, stands })
+  stamped = if stands { List<Text>() } else { stamped_rows(texts) }
+  Notice {
     number,
-    key: FilingKey { court, sequence, document },
-    docket: dockets.complete(court, docket),
-    remarks: draft.remarks,
+    key,
+    docket: mailed_under,
+    text: shown_text(texts),
+    stamped_rows: stamped,
+    statements: texts.flat_map(source => source.said.statements),
+    remarks: draft.remarks + remarks_on(texts, stamped),
     message_id: message_id(headers),
     mailed_on: mailed_on(headers),
   }
-
-  stands = filings_that_stand.has(notice.key)
-  add_wording(edit notice, draft, dockets, stands)
-  notice
 }
 
 fn read_parts(message: mime.Part) -> Draft {
@@ -101,37 +101,10 @@ fn Draft.add_sheet(edit self, part: mime.Part) {
   if @sheet_docket is none { @sheet_docket = sheet.heading.docket }
   if sheet.row_for(@fields) is some(row) {
     @fields.add_from_sheet(sheet.heading, row.fields)
-    @sheet_texts.push(SheetText {
-      docket: sheet.heading.docket,
-      text: row.text,
-      own_text: row.own_text,
-    })
+    @rows.push(SheetRow { docket: sheet.heading.docket, row })
   } else {
     @fields.add_from_sheet(sheet.heading, Fields {})
     @remarks.push_unique(:no_one_row)
-  }
-}
-
-// Gives the notice its text, and the orders that the text and the docket sheet describe.
-fn add_wording(edit notice: Notice, draft: Draft, dockets: DocketList, stands: Bool) {
-  court = notice.key.court
-  for source in [SheetText { docket: none, text: draft.text }] + draft.sheet_texts {
-    text = if stands and source.own_text is some(own) { own } else { source.text }
-    mailed_under = dockets.complete(court, source.docket else notice.docket)
-    reading = wording.read_events(text, Context { dockets, court, mailed_under, stands })
-    known = Set.of(notice.statements.flat_map(statement => statement.resolved()))
-    adds_events = reading.statements.any(it => it.resolved().any(event => not known.has(event)))
-    if notice.text.is_empty() {
-      notice.text = text
-    } else if text != notice.text and has_stamp(text) and not stands {
-      // Whether it's quoted depends on the filing's other copies.
-      notice.stamped_rows.push_unique(text)
-    } else if text != notice.text and (reading.is_unclear() or adds_events) {
-      notice.remarks.push(:row_differs(text))
-    }
-
-    notice.statements.append(reading.statements)
-    if reading.is_unclear() { notice.remarks.push_unique(:unclear_order) }
   }
 }
 

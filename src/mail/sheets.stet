@@ -10,10 +10,21 @@ pub data Sheet { heading: Fields, rows: List<Row> }
 pub data Row {
   fields: Fields,
   text: Text,
-  // The text alone, if `text` has a stamp from another cell added to it.
-  own_text: Text? = none,
+  stamp: StampedCell? = none,
   // Whether its table has a column for a document, which the row leaves blank.
   has_no_document: Bool = false,
+}
+
+// Another cell of a row, which has a stamp. It came after `at` bytes of the row's text.
+pub data StampedCell { words: Text, at: Size }
+
+// A stamp counts anywhere in a row, so one in another cell is read and quoted with the text.
+pub fn Row.text_with_stamp(self) -> Text {
+  stamp = @stamp else return @text
+  var whole: Text = @text[..stamp.at]
+  add_words(edit whole, stamp.words)
+  add_words(edit whole, @text[stamp.at..].trim_prefix(" "))
+  whole
 }
 
 pub fn Sheet.parse(whole: Str) -> Sheet {
@@ -94,18 +105,14 @@ fn short_line_text(cells: [Text], separator: csv.Separator) -> Text {
   if ends_in_comma { "{text}," } else { text }
 }
 
-fn Row.add_text(edit self, written: Str) {
-  more = one_line(written)
-  add_words(edit @text, more)
-  if edit @own_text is some(own) { add_words(edit own, more) }
-}
+fn Row.add_text(edit self, written: Str) { add_words(edit @text, one_line(written)) }
 
-// A stamp counts anywhere in a row, so one in another cell is added to the text.
+// Keeps a cell if it has the row's first stamp.
 fn Row.add_stamp(edit self, written: Str) {
   words = one_line(written)
-  if not has_stamp(words) or has_stamp(@text) { return }
-  @own_text = @text
-  add_words(edit @text, words)
+  if has_stamp(words) and @stamp is none and not has_stamp(@text) {
+    @stamp = StampedCell { words, at: @text.size }
+  }
 }
 
 fn add_words(edit text: Text, words: Str) {

@@ -26,7 +26,8 @@ test "a row is used only if no other could be the notice's" {
 
 test "a row's text isn't cut short at a comma, or at the end of its line" {
   row = each("7,3,A1 and B2, C3", "7,3,\"A1 and B2,\"\n,,C3")
-  expect Sheet.parse("Sequence,Document,Text\n{row}").rows.map(it => it.text) == ["A1 and B2, C3"]
+  expect Sheet.parse("Sequence,Document,Text\n{row}").rows.map(it => it.text_with_stamp())
+    == ["A1 and B2, C3"]
 }
 
 type Gap = space | separator | new_line
@@ -81,7 +82,7 @@ test "a stamp in any cell of a row is part of its text, once" {
     "7,3,Case severed.,Filed  in error",
     "7,Filed in error,Case severed.,",
   )
-  expect Sheet.parse("Sequence,Document,Text,Status\n{row}").rows.map(it => it.text)
+  expect Sheet.parse("Sequence,Document,Text,Status\n{row}").rows.map(it => it.text_with_stamp())
     == ["Case severed. Filed in error"]
 }
 
@@ -107,7 +108,7 @@ fn Table.texts(self, lines: [Text]) -> List<Text> {
 
   all: List<Text> = [columns, first] + lines + [last]
   sheet = all.join(if @is_crlf { "\r\n" } else { "\n" }).replace("~", @separator.mark())
-  Sheet.parse(sheet).rows.map(row => row.text)
+  Sheet.parse(sheet).rows.map(row => row.text_with_stamp())
 }
 
 // A line of a row after its first. It has fewer cells than any of the tables.
@@ -158,11 +159,14 @@ test "a full line with no sequence number is no part of the row, and ends it" (s
 }
 
 test "a row's text may begin on its next line, and a line above the first row is in none" {
-  expect Sheet.parse("Seq|Doc|Text\nFiled in error\n7|3|\nANSWER").rows.map(it => it.text)
+  expect Sheet.parse("Seq|Doc|Text\nFiled in error\n7|3|\nANSWER").rows
+      .map(it => it.text_with_stamp())
     == ["ANSWER"]
 }
 
 test "a stamp in another cell stays out of the row's own text, on any line" {
   rows = each("7,3,A1 is,Filed in error\nsevered", "7,3,A1 is,\n,,,Filed in error\nsevered")
-  expect Sheet.parse("Seq,Doc,Text,Status\n{rows}").rows.map(it => it.own_text) == ["A1 is severed"]
+  sheet = Sheet.parse("Seq,Doc,Text,Status\n{rows}")
+  expect sheet.rows.map(it => it.text) == ["A1 is severed"]
+  expect sheet.rows.map(it => it.text_with_stamp()) == ["A1 is Filed in error severed"]
 }
