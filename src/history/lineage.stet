@@ -1,6 +1,8 @@
 // Replays the filings in order, to rebuild who was joined to whom and what was filed meanwhile.
 pub module
 
+part lineage_rules
+
 must only panic explicitly
 
 import ./copies { Ruling, combine }
@@ -84,64 +86,6 @@ pub type Lineage {
     }
   }
 
-// Each history has only its own court's filings.
-spec fn Lineage.keeps_courts_apart(self, dockets: DocketList) -> Bool {
-  @histories.size == dockets.all.size and every group, history in @histories {
-    every entry in history.entries {
-      @accepted[entry.filing].filing.key.court == dockets.all[group].court
-    }
-  }
-}
-
-// Whether a filing with this key may follow all the accepted ones.
-spec fn Lineage.comes_before(self, key: FilingKey) -> Bool {
-  every earlier in @accepted { earlier.filing.key.precedes(key) }
-}
-
-// How many times a filing is among the accepted and the rejected ones.
-spec fn Lineage.places_of(self, filing: Filing) -> Int {
-  @accepted.count(it => identical(it.filing, filing))
-    + @rejected.count(it => identical(it.filing, filing))
-}
-
-// Whether a copy was mailed under a docket that the stays now show in this group.
-spec fn Lineage.is_mailed_to(self, dockets: DocketList, filing: Filing, group: DocketId) -> Bool {
-  any notice in filing.copies {
-    dockets.position(filing.key.court, notice.docket) is some(docket)
-      and (@memberships.get(docket)?.lead() else docket) == group
-  }
-}
-
-// Whether a filing is mailed to a group, or its order changes that group.
-spec fn Lineage.concerns(self, filing: Filing, order: Order, group: DocketId) -> Bool {
-  @is_mailed_to(order.dockets, filing, group) or order.changes(group)
-}
-
-// A filing needs a group, a possible order, and a sequence number that's free wherever it goes.
-spec fn Lineage.admits(self, filing: Filing, order: Order) -> Bool {
-  (any group in 0..@histories.size { @is_mailed_to(order.dockets, filing, group) })
-    and order.is_possible()
-    and every group, history in @histories {
-      not (@concerns(filing, order, group) and history.has(filing.key.sequence))
-    }
-}
-
-// What the one filing that was added to `was` was taken to order.
-spec fn Lineage.order_since(self, was: Lineage, dockets: DocketList, court: Str) -> Order {
-  ruling = if @accepted.size > was.accepted.size {
-    @accepted.last()?.ruling
-  } else {
-    @rejected.last()?.ruling
-  }
-
-  Order { before: was.leads, events: ruling?.events else [], dockets, court }
-}
-
-// Whether a docket joins or leaves a group.
-spec fn is_changed(moves: [Move], group: DocketId) -> Bool {
-  moves.any(move => move.from == group or move.to == group)
-}
-
 pub fn rebuild(dockets: DocketList, notices: [Notice], corrections: [Correction] = []) -> Lineage {
   // Each filing, with all its notices and corrections, is accepted or rejected, once. No other is
   // made up.
@@ -194,90 +138,26 @@ fn unmatched(corrections: [Correction], notices: [Notice]) -> List<Correction> {
   corrections.filter(correction => not keys.has(correction.key))
 }
 
+// Accepts the next filing, or lists it as a contradiction.
 fn Lineage.add(edit self, dockets: DocketList, take filing: Filing) {
   proved require are_groups(@leads, dockets) and @keeps_courts_apart(dockets)
   proved require @comes_before(filing.key)
+  spec turn = Turn { was: old self, filing: old filing, dockets }
   claim are_groups(@leads, dockets) and @keeps_courts_apart(dockets)
-  claim every later: FilingKey {
-    if (old self).comes_before(later) and (old filing).key.precedes(later) { @comes_before(later) }
-  }
-
-  claim every other: Filing {
-    @places_of(other)
-      == (old self).places_of(other) + if identical(old filing, other) { 1 } else { 0 }
-  }
-
-  // The filing orders what its copies or its corrections say, and is accepted exactly if the
-  // history admits that.
-  spec was = old self
-  spec key = (old filing).key
-  spec copies = Copies.of(old filing, was.leads, dockets)
-  claim every event: Event {
-    @order_since(was, dockets, key.court).events.has(event) == copies.orders(event)
-  }
-
-  claim (@accepted.size > was.accepted.size)
-    == was.admits(old filing, @order_since(was, dockets, key.court))
-
-  // A withdrawn filing never changes who is joined, whichever copy has the stamp, even one that's
-  // replaced, and whatever its corrections order.
-  spec mailed = (old filing).copies + (old filing).replaced
-  claim if mailed.any(notice => has_stamp(notice.text) or notice.stamped_rows != [])
-      and (old filing).corrections.all(correction => correction.action != :stands) {
-    every docket, memberships in @memberships { identical(memberships, was.memberships[docket]) }
-  }
-
-  // Whatever it orders, it never changes who was joined earlier, or anything in another court.
-  claim every docket, memberships in @memberships {
-    memberships.agrees_before(was.memberships[docket], key.sequence)
-  }
-
-  claim every id, docket in dockets.all {
-    docket.court == key.court
-      or identical(@memberships[id], was.memberships[id])
-        and @histories[id].entries == was.histories[id].entries
-  }
-
-  // A contradiction leaves no mark on the history, or on how later filings are placed.
-  claim if @rejected.size > old @rejected.size {
-    identical(self, Lineage { ..old self, rejected: @rejected })
-  }
-
-  // An accepted filing moves the dockets as its order does, at its own sequence number.
-  claim if @accepted.size > was.accepted.size {
-    order = @order_since(was, dockets, key.court)
-    every docket, lead in @leads {
-      lead == order.lead_after(docket)
-        and if lead == was.leads[docket] {
-          identical(@memberships[docket], was.memberships[docket])
-        } else {
-          @memberships[docket].last_change() == key.sequence
-        }
-    }
-  }
-
-  // The moves that it's printed with are those changes, once each.
-  claim if @accepted.size > was.accepted.size {
-    are_moves(@accepted[@accepted.size - 1].placement.moves, @order_since(was, dockets, key.court))
-  }
-
-  // It's added once to each group that it concerns, and to no other.
-  claim if @accepted.size > was.accepted.size {
-    order = @order_since(was, dockets, key.court)
-    entry = Entry { sequence: key.sequence, filing: was.accepted.size }
-    every group, history in @histories {
-      history.entries
-        == was.histories[group].entries
-          + if was.concerns(old filing, order, group) { [entry] } else { [] }
-    }
-  }
+  claim turn.lets_later_filings_follow(self)
+  claim turn.places_filing_once(self)
+  claim turn.orders_what_filing_says(self)
+  claim turn.is_accepted(self) == turn.was.admits(turn.filing, turn.order(self))
+  claim turn.keeps_earlier_stays(self)
+  claim turn.keeps_other_courts(self)
+  claim if turn.has_binding_stamp() { turn.moves_no_docket(self) }
+  claim if turn.is_rejected(self) { turn.changes_only_contradictions(self) }
+  claim if turn.is_accepted(self) { turn.moves_dockets_as_ordered(self) }
+  claim if turn.is_accepted(self) { turn.records_its_moves(self) }
+  claim if turn.is_accepted(self) { turn.enters_each_group_once(self) }
 
   ruling = combine(filing, @leads, dockets)
-  prove if mailed.any(notice => has_stamp(notice.text) or notice.stamped_rows != [])
-      and filing.corrections.all(correction => correction.action != :stands) {
-    ruling.events.is_empty()
-  }
-
+  prove if turn.has_binding_stamp() { ruling.events.is_empty() }
   placement = @place(dockets, filing, ruling.events) catch reason {
     @rejected.push(Rejected { filing, ruling, reason })
     return
@@ -302,7 +182,7 @@ fn Lineage.add(edit self, dockets: DocketList, take filing: Filing) {
     }
 
     invariant every other, memberships in @memberships {
-      memberships.agrees_before(was.memberships[other], sequence)
+      memberships.agrees_before(turn.was.memberships[other], sequence)
     }
 
     @memberships[docket].change_lead(sequence, if to == docket { none } else { to })
@@ -336,26 +216,12 @@ fn Lineage.place(self, dockets: DocketList, filing: Filing, events: [Event]) -> 
     fails Reason {
   proved require are_groups(@leads, dockets) and @keeps_courts_apart(dockets)
   proved require @comes_before(filing.key)
-  claim if succeeds { result.groups.all_distinct(group => group) }
-  claim if succeeds {
-    result.groups.has(result.home) and result.original < filing.copies.size
-  }
-
-  claim if succeeds {
-    every move in result.moves { result.groups.has(move.from) and result.groups.has(move.to) }
-  }
-
   spec order = Order { before: @leads, events, dockets, court: filing.key.court }
   claim succeeds == @admits(filing, order)
+  claim if succeeds { @has_concerned_groups(result, filing, order) }
+  claim if succeeds { @has_room_for(result, filing.key, dockets) }
   claim if succeeds {
-    every group: DocketId { result.groups.has(group) == @concerns(filing, order, group) }
-  }
-
-  claim if succeeds {
-    every group in result.groups {
-      dockets.all.get(group)?.court == filing.key.court
-        and @histories[group].is_before(filing.key.sequence)
-    }
+    result.has_its_groups() and result.original < filing.copies.size
   }
 
   claim if succeeds { are_moves(result.moves, order) }
@@ -407,20 +273,6 @@ fn Lineage.place(self, dockets: DocketList, filing: Filing, events: [Event]) -> 
   Placement { home, moves, groups, original: original else 0, strays }
 }
 
-// Whether there's one move for each docket whose lead changes, and no other.
-spec fn are_moves(moves: [Move], order: Order) -> Bool {
-  moves.all_distinct(move => move.docket)
-    and moves.all(move => move.is_made_by(order))
-    and order.leaves_groups()
-    and every docket, lead in order.before {
-      order.lead_after(docket) == lead or moves.any(move => move.docket == docket)
-    }
-}
-
-spec fn Move.is_made_by(self, order: Order) -> Bool {
-  order.before.get(@docket) == @from and @to == order.lead_after(@docket) and @from != @to
-}
-
 fn Lineage.moves(self, dockets: DocketList, court: Str, events: [Event]) -> List<Move> {
   proved require are_groups(@leads, dockets)
   spec order = Order { before: @leads, events, dockets, court }
@@ -438,19 +290,13 @@ fn Lineage.moves(self, dockets: DocketList, court: Str, events: [Event]) -> List
   moves
 }
 
-// By the stays, a group has members (0), once had (1) or never has (2).
-spec fn Lineage.standing(self, group: DocketId) -> Int {
-  if @memberships.any(it => it.lead() == group) { return 0 }
-  if @memberships.any(it => it.has_joined(group)) { 1 } else { 2 }
-}
-
 // An order belongs to the group that it adds to, or else the one that it takes from. Any other
 // filing belongs where it was mailed, by preference to a group that has members, or once had.
 fn Lineage.home(self, moves: [Move], mailed_groups: [DocketId]) -> DocketId {
   proved require not mailed_groups.is_empty() and mailed_groups.all(group => group < @leads.size)
   claim mailed_groups.has(result) or is_changed(moves, result)
   claim if moves.is_empty() {
-    every group in mailed_groups { (@standing(result), result) <= (@standing(group), group) }
+    every group in mailed_groups { @is_preferred(result, group) }
   }
 
   joined = moves.filter(move => move.to != move.docket).map(move => move.to)
