@@ -12,11 +12,9 @@ import ./dockets { DocketId, DocketList }
 import ./notices { Event, Filing, FilingKey, Notice, collate }
 import ./order_rules { Order, are_groups }
 import ./orders { Conflict, leads_after }
+import ./rosters { Move, Roster }
 import ./stamps { has_stamp }
-import ./timelines { Entry, History, Memberships }
-
-// A docket's change of group. A docket that's on its own is its own group.
-pub data Move { docket: DocketId, from: DocketId, to: DocketId }
+import ./timelines { Entry, History }
 
 pub data Placement {
   // The group that the filing belongs to. Any others that it concerns only refer to it.
@@ -44,24 +42,11 @@ pub type Lineage {
   pub readonly rejected: List<Rejected> = [],
   // The corrections that match no filing, in the file's order.
   pub readonly unmatched: List<Correction>,
-  // The rest have an item for each listed docket.
+  // Each listed docket's history, and who is joined to whom.
   pub readonly histories: List<History>,
-  pub readonly memberships: List<Memberships>,
-  has_led: List<Bool>,
-  member_counts: List<Int>,
-  leads: List<DocketId>,
+  pub readonly roster: Roster,
 }
-  claim @histories.size == @leads.size and @memberships.size == @leads.size
-  claim @has_led.size == @leads.size and @member_counts.size == @leads.size
-  // Later filings are placed by the three private lists. They agree with the stays that are
-  // printed.
-  claim every docket, lead in @leads {
-    @memberships[docket].lead() == if lead == docket { none } else { lead }
-  }
-  claim every group, count in @member_counts {
-    count == @memberships.count(it => it.lead() == group)
-  }
-  claim every group, has_led in @has_led { has_led == @memberships.any(it => it.has_joined(group)) }
+  claim @histories.size == @roster.leads.size
   // An entry has the sequence number of the filing that it points to.
   claim every history in @histories {
     every entry in history.entries {
@@ -69,9 +54,11 @@ pub type Lineage {
     }
   }
   // A docket's latest move is in the history of the group that it's now in.
-  claim every docket, lead in @leads {
+  claim every docket, lead in @roster.leads {
     lead < @histories.size
-      and if @memberships[docket].last_change() is some(sequence) { @histories[lead].has(sequence) }
+      and if @roster.memberships[docket].last_change() is some(sequence) {
+        @histories[lead].has(sequence)
+      }
   }
   // The report finds each accepted filing through an entry in its home's history.
   claim every at, accepted in @accepted {
@@ -80,7 +67,7 @@ pub type Lineage {
       and history.entries.has(Entry { sequence: accepted.filing.key.sequence, filing: at })
   }
   // A stay begins with an entry in its lead's history, so the report has one to show for it.
-  claim every memberships in @memberships {
+  claim every memberships in @roster.memberships {
     every stay in memberships.stays {
       @histories.get(stay.lead) is some(history) and history.has(stay.joined)
     }
@@ -97,17 +84,14 @@ pub fn rebuild(dockets: DocketList, notices: [Notice], corrections: [Correction]
     == corrections.filter(it => not notices.any(notice => notice.key == it.key))
 
   // Each docket ends with a lead in its own court, and no lead is a member.
-  claim are_groups(result.leads, dockets)
+  claim are_groups(result.roster.leads, dockets)
   claim result.keeps_courts_apart(dockets)
 
   count = dockets.all.size
   var lineage = Lineage {
     unmatched: unmatched(corrections, notices),
     histories: List.filled(count, History.new()),
-    memberships: List.filled(count, Memberships.new()),
-    has_led: List.filled(count, false),
-    member_counts: List.filled(count, 0),
-    leads: List.filled_by(count, docket => docket),
+    roster: Roster.new(count),
   }
 
   filings = collate(notices, corrections)
@@ -140,10 +124,10 @@ fn unmatched(corrections: [Correction], notices: [Notice]) -> List<Correction> {
 
 // Accepts the next filing, or lists it as a contradiction.
 fn Lineage.add(edit self, dockets: DocketList, take filing: Filing) {
-  proved require are_groups(@leads, dockets) and @keeps_courts_apart(dockets)
+  proved require are_groups(@roster.leads, dockets) and @keeps_courts_apart(dockets)
   proved require @comes_before(filing.key)
   spec turn = Turn { was: old self, filing: old filing, dockets }
-  claim are_groups(@leads, dockets) and @keeps_courts_apart(dockets)
+  claim are_groups(@roster.leads, dockets) and @keeps_courts_apart(dockets)
   claim turn.lets_later_filings_follow(self)
   claim turn.places_filing_once(self)
   claim turn.orders_what_filing_says(self)
@@ -156,67 +140,40 @@ fn Lineage.add(edit self, dockets: DocketList, take filing: Filing) {
   claim if turn.is_accepted(self) { turn.records_its_moves(self) }
   claim if turn.is_accepted(self) { turn.enters_each_group_once(self) }
 
-  ruling = combine(filing, @leads, dockets)
+  ruling = combine(filing, @roster.leads, dockets)
   prove if turn.has_binding_stamp() { ruling.events.is_empty() }
   placement = @place(dockets, filing, ruling.events) catch reason {
     @rejected.push(Rejected { filing, ruling, reason })
     return
   }
 
-  sequence = filing.key.sequence
-  for at, Move { docket, from, to } in placement.moves {
-    invariant every move in placement.moves[..at] { move.to == @leads[move.docket] }
-    invariant every memberships in @memberships {
-      every stay in memberships.stays {
-        stay.joined == sequence and placement.groups.has(stay.lead)
-          or @histories.get(stay.lead) is some(history) and history.has(stay.joined)
-      }
-    }
-
-    invariant every other, memberships in @memberships {
-      if placement.moves[..at].any(move => move.docket == other) {
-        memberships.last_change() == sequence
-      } else {
-        identical(memberships, old @memberships[other])
-      }
-    }
-
-    invariant every other, memberships in @memberships {
-      memberships.agrees_before(turn.was.memberships[other], sequence)
-    }
-
-    @memberships[docket].change_lead(sequence, if to == docket { none } else { to })
-    @leads[docket] = to
-    if from != docket { @member_counts[from] -= 1 }
-    if to != docket {
-      @member_counts[to] += 1
-      @has_led[to] = true
-    }
-  }
-
-  for at, group in placement.groups {
-    invariant every other, history in @histories {
-      history.entries
-        == (old @histories)[other].entries
-          + if placement.groups[..at].has(other) {
-            [Entry { sequence, filing: @accepted.size }]
-          } else {
-            []
-          }
-    }
-
-    @histories[group].add(Entry { sequence, filing: @accepted.size })
-  }
-
+  entry = Entry { sequence: filing.key.sequence, filing: @accepted.size }
+  @roster.apply(placement.moves, entry.sequence)
+  add_entry(edit @histories, placement.groups, entry)
   @accepted.push(Accepted { filing, ruling, placement })
+}
+
+fn add_entry(edit histories: [History], groups: [DocketId], entry: Entry) {
+  proved require groups.all_distinct(group => group)
+  proved require every group in groups {
+    group < histories.size and histories[group].is_before(entry.sequence)
+  }
+
+  claim gain_entry(histories, old histories, groups, entry)
+
+  for at, group in groups {
+    invariant gain_entry(histories, old histories, groups[..at], entry)
+
+    histories[group].add(entry)
+  }
 }
 
 // Decides where the next filing goes, or fails if it contradicts the history so far.
 fn Lineage.place(self, dockets: DocketList, filing: Filing, events: [Event]) -> Placement
     fails Reason {
-  proved require are_groups(@leads, dockets) and @keeps_courts_apart(dockets)
+  proved require are_groups(@roster.leads, dockets) and @keeps_courts_apart(dockets)
   proved require @comes_before(filing.key)
-  spec order = Order { before: @leads, events, dockets, court: filing.key.court }
+  spec order = Order { before: @roster.leads, events, dockets, court: filing.key.court }
   claim succeeds == @admits(filing, order)
   claim if succeeds { @has_concerned_groups(result, filing, order) }
   claim if succeeds { @has_room_for(result, filing.key, dockets) }
@@ -228,7 +185,7 @@ fn Lineage.place(self, dockets: DocketList, filing: Filing, events: [Event]) -> 
   claim if succeeds and events.is_empty() { result.moves.is_empty() }
 
   mailed_under = filing.copies.map(notice => dockets.id(filing.key.court, notice.docket))
-  mailed_groups = mailed_under.filter_map(docket => docket.map(id => @leads[id]))
+  mailed_groups = mailed_under.filter_map(docket => docket.map(id => @roster.leads[id]))
   prove every group in mailed_groups { @is_mailed_to(dockets, filing, group) }
 
   if mailed_groups.is_empty() { fail Reason.unlisted_docket }
@@ -262,7 +219,7 @@ fn Lineage.place(self, dockets: DocketList, filing: Filing, events: [Event]) -> 
 
   var strays = Set<Int>(), original: Size? = mailed_under.find(home)
   for at, docket in mailed_under {
-    if docket is some(id) and concerned.has(@leads[id]) {
+    if docket is some(id) and concerned.has(@roster.leads[id]) {
       if original is none { original = at }
     } else {
       strays.add(filing.copies[at].number)
@@ -274,8 +231,8 @@ fn Lineage.place(self, dockets: DocketList, filing: Filing, events: [Event]) -> 
 }
 
 fn Lineage.moves(self, dockets: DocketList, court: Str, events: [Event]) -> List<Move> {
-  proved require are_groups(@leads, dockets)
-  spec order = Order { before: @leads, events, dockets, court }
+  proved require are_groups(@roster.leads, dockets)
+  spec order = Order { before: @roster.leads, events, dockets, court }
   claim succeeds == order.is_possible()
   claim if succeeds { are_moves(result, order) }
   claim if succeeds and events.is_empty() { result.is_empty() }
@@ -283,8 +240,8 @@ fn Lineage.moves(self, dockets: DocketList, court: Str, events: [Event]) -> List
   var moves = List<Move>()
   if events.is_empty() { return moves }
 
-  for docket, to in leads_after(@leads, events, dockets, court) {
-    if to != @leads[docket] { moves.push(Move { docket, from: @leads[docket], to }) }
+  for docket, to in leads_after(@roster.leads, events, dockets, court) {
+    if to != @roster.leads[docket] { moves.push(Move { docket, from: @roster.leads[docket], to }) }
   }
 
   moves
@@ -293,7 +250,8 @@ fn Lineage.moves(self, dockets: DocketList, court: Str, events: [Event]) -> List
 // An order belongs to the group that it adds to, or else the one that it takes from. Any other
 // filing belongs where it was mailed, by preference to a group that has members, or once had.
 fn Lineage.home(self, moves: [Move], mailed_groups: [DocketId]) -> DocketId {
-  proved require not mailed_groups.is_empty() and mailed_groups.all(group => group < @leads.size)
+  proved require not mailed_groups.is_empty()
+    and mailed_groups.all(group => group < @roster.leads.size)
   claim mailed_groups.has(result) or is_changed(moves, result)
   claim if moves.is_empty() {
     every group in mailed_groups { @is_preferred(result, group) }
@@ -302,6 +260,6 @@ fn Lineage.home(self, moves: [Move], mailed_groups: [DocketId]) -> DocketId {
   joined = moves.filter(move => move.to != move.docket).map(move => move.to)
   joined.min()
     else moves.map(move => move.from).min()
-    else mailed_groups.min_by(group => (@member_counts[group] == 0, not @has_led[group], group))
+    else mailed_groups.min_by(group => @roster.preference(group))
     else never
 }

@@ -31,7 +31,7 @@ test "a member's filings belong to the lead only while it's joined" {
     notice("1", 10),
   ])
   expect lineage.accepted.map(it => it.placement.home) == [1, 0, 0, 0, 1]
-  expect lineage.memberships[1].stays == [Stay { lead: 0, joined: 20, left: 40 }]
+  expect lineage.roster.memberships[1].stays == [Stay { lead: 0, joined: 20, left: 40 }]
   expect lineage.sequences(0) == [20, 30, 40]
 }
 
@@ -73,13 +73,13 @@ test "a docket can't move twice at one sequence number" {
     notice("2", 10, [:new_lead("1", "0", "2")], document: 2),
   ])
   expect lineage.rejected[0].reason is :sequence_taken(0, _)
-  expect lineage.memberships[1].stays == [Stay { lead: 0, joined: 10 }]
+  expect lineage.roster.memberships[1].stays == [Stay { lead: 0, joined: 10 }]
 }
 
 test "an order that's rejected changes nothing" {
   lineage = rebuilt([notice("0", 10, [:consolidation("1", "0"), :severance("2", none)])])
   expect lineage.rejected[0].reason == :impossible_order(:not_joined(2))
-  expect lineage.memberships[1].stays.is_empty() and lineage.sequences(0).is_empty()
+  expect lineage.roster.memberships[1].stays.is_empty() and lineage.sequences(0).is_empty()
 }
 
 test "a filing needs a copy under a listed docket" {
@@ -106,7 +106,7 @@ fn Mail.notice(self) -> Notice {
 
 // The leads that the clerk would see for a docket at a sequence number.
 fn Lineage.leads_at(self, docket: DocketId, sequence: Int) -> List<DocketId> {
-  @memberships[docket].stays
+  @roster.memberships[docket].stays
     .filter(stay => stay.joined <= sequence < (stay.left else 100))
     .map(stay => stay.lead)
 }
@@ -154,7 +154,7 @@ fn expect_one_history(notices: [Notice], dockets: DocketList, seed: u32) {
   expect a.accepted.map(it => (it.filing.key, it.placement.home))
     == b.accepted.map(it => (it.filing.key, it.placement.home))
   for docket in 0..dockets.all.size {
-    expect a.memberships[docket].stays == b.memberships[docket].stays
+    expect a.roster.memberships[docket].stays == b.roster.memberships[docket].stays
     expect a.histories[docket].entries == b.histories[docket].entries
   }
 }
@@ -186,7 +186,7 @@ test "one court's mail doesn't change another's history" (seed: u32) {
     alone = rebuilt(notices.filter(it => it.key.court == court), dockets)
     for id, docket in dockets.all {
       if docket.court != court { continue }
-      expect both.memberships[id].stays == alone.memberships[id].stays
+      expect both.roster.memberships[id].stays == alone.roster.memberships[id].stays
       expect both.sequences(id) == alone.sequences(id)
     }
   }
@@ -287,7 +287,7 @@ test "a correction changes nothing before its filing, or in another court" (
         expect a.leads_at(id, sequence) == b.leads_at(id, sequence)
       }
     } else {
-      expect a.memberships[id].stays == b.memberships[id].stays
+      expect a.roster.memberships[id].stays == b.roster.memberships[id].stays
       expect a.sequences(id) == b.sequences(id)
       expect a.shown_for(docket.court) == b.shown_for(docket.court)
     }
@@ -303,7 +303,9 @@ test "the order of the corrections doesn't change who was joined when" (
   var shuffled = copy all, rng = random.new(order)
   rng.shuffle(edit shuffled)
   (a, b) = (rebuild(dockets, notices, all), rebuild(dockets, notices, shuffled))
-  for id in 0..dockets.all.size { expect a.memberships[id].stays == b.memberships[id].stays }
+  for id in 0..dockets.all.size {
+    expect a.roster.memberships[id].stays == b.roster.memberships[id].stays
+  }
 }
 
 test "the drawn corrections reach the cases that they're drawn for" {

@@ -26,7 +26,7 @@ spec fn Lineage.places_of(self, filing: Filing) -> Int {
 spec fn Lineage.is_mailed_to(self, dockets: DocketList, filing: Filing, group: DocketId) -> Bool {
   any notice in filing.copies {
     dockets.position(filing.key.court, notice.docket) is some(docket)
-      and (@memberships.get(docket)?.lead() else docket) == group
+      and (@roster.memberships.get(docket)?.lead() else docket) == group
   }
 }
 
@@ -52,28 +52,25 @@ spec fn is_changed(moves: [Move], group: DocketId) -> Bool {
 // Whether there's one move for each docket whose lead changes, and no other.
 spec fn are_moves(moves: [Move], order: Order) -> Bool {
   moves.all_distinct(move => move.docket)
-    and moves.all(move => move.is_made_by(order))
+    and moves.all(move => is_made_by(move, order))
     and order.leaves_groups()
     and every docket, lead in order.before {
       order.lead_after(docket) == lead or moves.any(move => move.docket == docket)
     }
 }
 
-spec fn Move.is_made_by(self, order: Order) -> Bool {
-  order.before.get(@docket) == @from and @to == order.lead_after(@docket) and @from != @to
+spec fn is_made_by(move: Move, order: Order) -> Bool {
+  order.before.get(move.docket) == move.from
+    and move.to == order.lead_after(move.docket)
+    and move.from != move.to
 }
 
-// How strongly a group claims a filing that was mailed to several, strongest first.
-type Precedence = has_members | had_members | never_led
-
-spec fn Lineage.precedence(self, group: DocketId) -> Precedence {
-  if @memberships.any(it => it.lead() == group) { return :has_members }
-  if @memberships.any(it => it.has_joined(group)) { :had_members } else { :never_led }
-}
-
-// A tie goes to the lower docket.
+// By the stays, a group that has members comes first, then one that once had, and then the lower
+// docket.
 spec fn Lineage.is_preferred(self, group: DocketId, other: DocketId) -> Bool {
-  (Int(@precedence(group)), group) <= (Int(@precedence(other)), other)
+  if @roster.has_members(group) != @roster.has_members(other) { return @roster.has_members(group) }
+  if @roster.ever_led(group) != @roster.ever_led(other) { return @roster.ever_led(group) }
+  group <= other
 }
 
 // Whether it lists each group that the filing concerns, once, and no other.
@@ -105,6 +102,13 @@ spec fn Placement.has_its_groups(self) -> Bool {
   @groups.has(@home) and every move in @moves { @groups.has(move.from) and @groups.has(move.to) }
 }
 
+// Whether the histories of just these groups have gained the entry, at their ends.
+spec fn gain_entry(now: [History], was: [History], groups: [DocketId], entry: Entry) -> Bool {
+  now.size == was.size and every group, history in now {
+    history.entries == was[group].entries + if groups.has(group) { [entry] } else { [] }
+  }
+}
+
 // One filing's turn, with the lineage as it was before. Each method below takes the lineage as it
 // is afterward, and most are promises that `Lineage.add` makes.
 spec data Turn { was: Lineage, filing: Filing, dockets: DocketList }
@@ -116,7 +120,7 @@ spec fn Turn.is_rejected(self, now: Lineage) -> Bool { now.rejected.size > @was.
 spec fn Turn.order(self, now: Lineage) -> Order {
   ruling = if @is_accepted(now) { now.accepted.last()?.ruling } else { now.rejected.last()?.ruling }
   Order {
-    before: @was.leads,
+    before: @was.roster.leads,
     events: ruling?.events else [],
     dockets: @dockets,
     court: @filing.key.court,
@@ -138,21 +142,21 @@ spec fn Turn.places_filing_once(self, now: Lineage) -> Bool {
 
 // It orders what its copies or its corrections say, by copy_rules.stet.
 spec fn Turn.orders_what_filing_says(self, now: Lineage) -> Bool {
-  copies = Copies.of(@filing, @was.leads, @dockets)
+  copies = Copies.of(@filing, @was.roster.leads, @dockets)
   every event: Event { @order(now).events.has(event) == copies.orders(event) }
 }
 
 // Whatever it orders, it never changes who was joined before its sequence number.
 spec fn Turn.keeps_earlier_stays(self, now: Lineage) -> Bool {
-  every docket, memberships in now.memberships {
-    memberships.agrees_before(@was.memberships[docket], @filing.key.sequence)
+  every docket, memberships in now.roster.memberships {
+    memberships.agrees_before(@was.roster.memberships[docket], @filing.key.sequence)
   }
 }
 
 spec fn Turn.keeps_other_courts(self, now: Lineage) -> Bool {
   every id, docket in @dockets.all {
     docket.court == @filing.key.court
-      or identical(now.memberships[id], @was.memberships[id])
+      or identical(now.roster.memberships[id], @was.roster.memberships[id])
         and now.histories[id].entries == @was.histories[id].entries
   }
 }
@@ -165,7 +169,9 @@ spec fn Turn.has_binding_stamp(self) -> Bool {
 }
 
 spec fn Turn.moves_no_docket(self, now: Lineage) -> Bool {
-  every docket, memberships in now.memberships { identical(memberships, @was.memberships[docket]) }
+  every docket, memberships in now.roster.memberships {
+    identical(memberships, @was.roster.memberships[docket])
+  }
 }
 
 // It leaves no mark on the history, or on how later filings are placed.
@@ -175,12 +181,12 @@ spec fn Turn.changes_only_contradictions(self, now: Lineage) -> Bool {
 
 // Each docket goes where the order puts it, at the filing's own sequence number.
 spec fn Turn.moves_dockets_as_ordered(self, now: Lineage) -> Bool {
-  every docket, lead in now.leads {
+  every docket, lead in now.roster.leads {
     lead == @order(now).lead_after(docket)
-      and if lead == @was.leads[docket] {
-        identical(now.memberships[docket], @was.memberships[docket])
+      and if lead == @was.roster.leads[docket] {
+        identical(now.roster.memberships[docket], @was.roster.memberships[docket])
       } else {
-        now.memberships[docket].last_change() == @filing.key.sequence
+        now.roster.memberships[docket].last_change() == @filing.key.sequence
       }
   }
 }

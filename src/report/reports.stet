@@ -4,9 +4,10 @@ pub module
 import history/copies { Ruling }
 import history/corrections { Correction }
 import history/dockets { DocketId, DocketList }
-import history/lineage { Accepted, Lineage, Move, Reason }
+import history/lineage { Accepted, Lineage, Reason }
 import history/notices { Filing, FilingKey, Notice }
 import history/orders { Conflict }
+import history/rosters { Move }
 import history/timelines { Stay }
 import mail/mailboxes { Mailbox, Unreadable }
 import text/display { printable, quote_rows }
@@ -44,7 +45,7 @@ fn Report.caption(self, docket: DocketId) -> Text {
 
 fn Report.add_histories(edit self) {
   var members = List.filled(@dockets.all.size, List<(DocketId, Stay)>())
-  for member, memberships in @lineage.memberships {
+  for member, memberships in @lineage.roster.memberships {
     for stay in memberships.stays { members[stay.lead].push((member, stay)) }
   }
 
