@@ -159,10 +159,10 @@ fn add_entry(edit histories: [History], groups: [DocketId], entry: Entry) {
     group < histories.size and histories[group].is_before(entry.sequence)
   }
 
-  claim gain_entry(histories, old histories, groups, entry)
+  claim have_gained_entry(histories, old histories, groups, entry)
 
   for at, group in groups {
-    invariant gain_entry(histories, old histories, groups[..at], entry)
+    invariant have_gained_entry(histories, old histories, groups[..at], entry)
 
     histories[group].add(entry)
   }
@@ -190,44 +190,80 @@ fn Lineage.place(self, dockets: DocketList, filing: Filing, events: [Event]) -> 
 
   if mailed_groups.is_empty() { fail Reason.unlisted_docket }
 
+  // Naming one such group makes the proof much quicker.
+  prove mailed_groups[0] < @histories.size and @is_mailed_to(dockets, filing, mailed_groups[0])
+
   moves = @moves(dockets, filing.key.court, events) catch conflict {
     fail Reason.impossible_order(conflict)
   }
 
   prove every group: DocketId { is_changed(moves, group) == order.changes(group) }
   home = @home(moves, mailed_groups)
-  var concerned = Set.of([home])
-  for at, move in moves {
-    invariant every group in concerned { group == home or is_changed(moves, group) }
-    invariant every done in moves[..at] { concerned.has(done.from) and concerned.has(done.to) }
-
-    concerned.extend([move.from, move.to])
-  }
-
-  all_groups = concerned.union(Set.of(mailed_groups))
-  groups = all_groups.keys().sorted()
-  prove every group: DocketId { groups.has(group) == all_groups.has(group) }
+  own = own_groups(home, moves)
+  groups = sorted_union(own, mailed_groups)
   prove every group: DocketId { groups.has(group) == @concerns(filing, order, group) }
 
-  for at, group in groups {
-    invariant every done in groups[..at] { @histories[done].is_before(filing.key.sequence) }
+  @check_sequence_is_free(groups, filing.key.sequence)
 
-    if @histories[group].entries.last() is some(last) and last.sequence == filing.key.sequence {
+  // The lead's copy stands for the filing, or else the first that isn't a stray, or else the first.
+  is_stray = mailed_under.map(docket => not (docket is some(id) and own.has(@roster.leads[id])))
+  original = mailed_under.find(home) else is_stray.find(false) else 0
+  Placement { home, moves, groups, original, strays: numbers_where(filing.copies, is_stray) }
+}
+
+// Returns the groups that a filing is about. A copy that was mailed to any other is a stray.
+fn own_groups(home: DocketId, moves: [Move]) -> Set<DocketId> {
+  claim every group: DocketId {
+    result.has(group) == (group == home or is_changed(moves, group))
+  }
+
+  var groups = Set.of([home])
+  for at, move in moves {
+    invariant every group: DocketId {
+      groups.has(group) == (group == home or is_changed(moves[..at], group))
+    }
+
+    groups.extend([move.from, move.to])
+  }
+
+  groups
+}
+
+fn sorted_union(groups: Set<DocketId>, others: [DocketId]) -> List<DocketId> {
+  claim every group: DocketId {
+    result.has(group) == (groups.has(group) or others.has(group))
+  }
+
+  claim result.all_distinct(group => group)
+
+  groups.union(Set.of(others)).keys().sorted()
+}
+
+fn Lineage.check_sequence_is_free(self, groups: [DocketId], sequence: Int) fails Reason {
+  proved require every group in groups {
+    group < @histories.size and @histories[group].is_before(sequence + 1)
+  }
+
+  claim succeeds == groups.all(group => @histories[group].is_before(sequence))
+
+  for at, group in groups {
+    invariant every done in groups[..at] { @histories[done].is_before(sequence) }
+
+    if @histories[group].entries.last() is some(last) and last.sequence == sequence {
       fail Reason.sequence_taken(group, @accepted[last.filing].filing.key)
     }
   }
+}
 
-  var strays = Set<Int>(), original: Size? = mailed_under.find(home)
-  for at, docket in mailed_under {
-    if docket is some(id) and concerned.has(@roster.leads[id]) {
-      if original is none { original = at }
-    } else {
-      strays.add(filing.copies[at].number)
-    }
+fn numbers_where(notices: [Notice], is_chosen: [Bool]) -> Set<Int> {
+  proved require is_chosen.size == notices.size
+
+  var numbers = Set<Int>()
+  for at, notice in notices {
+    if is_chosen[at] { numbers.add(notice.number) }
   }
 
-  // If every copy went astray, the first stands for the filing.
-  Placement { home, moves, groups, original: original else 0, strays }
+  numbers
 }
 
 fn Lineage.moves(self, dockets: DocketList, court: Str, events: [Event]) -> List<Move> {

@@ -103,7 +103,12 @@ spec fn Placement.has_its_groups(self) -> Bool {
 }
 
 // Whether the histories of just these groups have gained the entry, at their ends.
-spec fn gain_entry(now: [History], was: [History], groups: [DocketId], entry: Entry) -> Bool {
+spec fn have_gained_entry(
+  now: [History],
+  was: [History],
+  groups: [DocketId],
+  entry: Entry,
+) -> Bool {
   now.size == was.size and every group, history in now {
     history.entries == was[group].entries + if groups.has(group) { [entry] } else { [] }
   }
