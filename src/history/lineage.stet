@@ -203,7 +203,7 @@ fn Lineage.place(self, dockets: DocketList, filing: Filing, events: [Event]) -> 
   groups = sorted_union(own, mailed_groups)
   prove every group: DocketId { groups.has(group) == @concerns(filing, order, group) }
 
-  @check_sequence_is_free(groups, filing.key.sequence)
+  @check_sequence_is_free(dockets, groups, filing.key)
 
   // The lead's copy stands for the filing, or else the first that isn't a stray, or else the first.
   is_stray = mailed_under.map(docket => not (docket is some(id) and own.has(@roster.leads[id])))
@@ -239,17 +239,19 @@ fn sorted_union(groups: Set<DocketId>, others: [DocketId]) -> List<DocketId> {
   groups.union(Set.of(others)).keys().sorted()
 }
 
-fn Lineage.check_sequence_is_free(self, groups: [DocketId], sequence: Int) fails Reason {
-  proved require every group in groups {
-    group < @histories.size and @histories[group].is_before(sequence + 1)
+fn Lineage.check_sequence_is_free(self, dockets: DocketList, groups: [DocketId], key: FilingKey)
+    fails Reason {
+  proved require @keeps_courts_apart(dockets) and @comes_before(key)
+  proved require every group in groups { dockets.all.get(group)?.court == key.court }
+  claim fails == any group in groups { @histories[group].has(key.sequence) }
+  claim if succeeds {
+    groups.all(group => @histories[group].is_before(key.sequence))
   }
 
-  claim succeeds == groups.all(group => @histories[group].is_before(sequence))
-
   for at, group in groups {
-    invariant every done in groups[..at] { @histories[done].is_before(sequence) }
+    invariant every done in groups[..at] { @histories[done].is_before(key.sequence) }
 
-    if @histories[group].entries.last() is some(last) and last.sequence == sequence {
+    if @histories[group].entries.last() is some(last) and last.sequence == key.sequence {
       fail Reason.sequence_taken(group, @accepted[last.filing].filing.key)
     }
   }
