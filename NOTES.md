@@ -125,7 +125,7 @@ These are the ones that neither SPEC.md nor README.md gives.
   the report, so neither replaces the other. A change of capitals is a change.
 
 ### Corrections
-- A docket may end in punctuation, but no case name may follow it. A note may have bars in it, and a
-  `#` after the start of a line begins no comment.
+- A docket may end in punctuation, as in a notice's field, but no case name may follow it. A note may
+  have bars in it, and a `#` after the start of a line begins no comment.
 - A correction that's repeated is shown each time, and takes effect once.
 - A message that isn't readable as a notice is no filing, so no correction matches it.

@@ -115,9 +115,9 @@ These are proved of notices and corrections:
 - Notices are one filing exactly when their court, sequence number and document number agree.
 - A court's filings are taken by sequence number, and then by document number. Each, with all its
   notices, goes once into the history or into the contradictions.
-- A notice is replaced exactly by [the rule for mended notices](#a-notice-thats-mailed-again), whatever the order of
-  the mail, and a filing always has one that isn't. That dockets and texts are compared as the report
-  shows them is only tested.
+- A notice is replaced exactly by [the rule for mended notices](#a-notice-thats-mailed-again), whatever
+  the order of the mail, and a filing always has one that isn't. That dockets and texts are compared as
+  the report shows them is only tested.
 - Each correction is kept once, in the file's order: with the filing that it names, or else as matching
   none.
 
@@ -158,8 +158,8 @@ These are proved of the history:
 - No filing can crash the code in src/history by an index that's out of range, or by failing the checks
   on rising sequence numbers and overlapping leads.
 
-The rules that the code is proved to follow are in src/history/copy_rules.stet and order_rules.stet,
-and the one for replacing is in notices.stet.
+The rules that the code is proved to follow are in src/history/copy_rules.stet, order_rules.stet and
+lineage_rules.stet, and the one for replacing is in notices.stet.
 
 ### Only tested
 
@@ -554,3 +554,20 @@ does nothing, and is listed under "Corrections that match no filing", before the
 **The file is refused**, with its first bad line, if a line has a missing or malformed field or an
 unknown action, names a docket that isn't listed for that court, joins or moves a docket to itself, or
 gives a filing both `nothing` and an action that orders something.
+
+## Where the code is
+
+src/main.stet reads the files and prints the report. It's the only code that does either.
+
+| Folder | What it does | Where to begin |
+|-|-|-|
+| src/mail | Reads the mailbox and the corrections. | messages.stet reads one notice. |
+| src/mail/wording | Recognises orders in a docket text. | src/mail/wording.stet gives the order of its steps, and doubts.stet lists why a sentence is left to the clerk. |
+| src/history | Gathers notices into filings, and replays them. | lineage.stet places each filing, and stamps.stet decides which are withdrawn. |
+| src/report | Writes the report. | marks.stet has each `CHECK`. |
+| src/text | Has the helpers for text that the others share. | display.stet decides how mail is shown. |
+| src/scenes | Tests the whole command, with a file for each kind of rule. | running.tests has the helpers that run it. |
+
+A module's own tests are beside it, in a .tests file. A change has to pass `stet prove --thorough`, and
+then `stet test --thorough --scripts`. NOTES.md has the rules that must always hold, and the smaller
+ones that aren't given here.
